@@ -1,0 +1,6 @@
+# Class section picker
+
+Narrows a student's possible weekly timetables as sections are pinned.
+
+    stet build
+    tmp/main example/sections.csv

@@ -1,0 +1,147 @@
+// Reads a term from the CSV files that README.md describes.
+import csv
+import unicode
+import ./term { Course, CourseId, Day, Kind, Meeting, Minute, Section, SectionId, Term, Week }
+
+// Something that's wrong with a file, in words for the adviser.
+pub data Mistake { message: Text }
+
+fn mistake_at(line: Int, message: Str) -> Mistake { Mistake { message: "line {line}: {message}" } }
+
+// Calls `handle` with the reader at each row, once it's sure that the header has `columns`.
+fn each_row(text: Str, columns: [Str], handle: fn(csv.Reader) fails Mistake) {
+  {
+    var rows = csv.named_reader(text, ',')
+    rows.rename_columns(name => name.trim().lower_ascii())
+    if columns.first_where(column => not rows.names.has(column)) is some(missing) {
+      fail mistake_at(1, "there's no column called {missing}")
+    }
+
+    while rows.next() {
+      // A spreadsheet writes an empty row as a line of commas.
+      if not rows.row.all(value => value.is_blank()) { handle(rows) }
+    }
+  } catch csv.ParseError(e) {
+    fail Mistake { message: "{e}" }
+  }
+}
+
+// Returns the cell with its spaces tidied. That's empty if the file has no such column.
+fn optional_cell(row: csv.Reader, column: Str) -> Text {
+  value = unicode.nfc(unicode.words(row.get(column) else "").join(" "))
+  if value.chars.any(char => char.is_unsafe_to_print()) {
+    fail mistake_at(row.line, "`{column}` has a control character")
+  }
+
+  value
+}
+
+fn cell(row: csv.Reader, column: Str) -> Text {
+  value = optional_cell(row, column)
+  if value.is_empty() { fail mistake_at(row.line, "`{column}` is empty") }
+  value
+}
+
+fn parsed_cell<T: Owned>(row: csv.Reader, column: Str, expected: Str, parse: fn(Str) -> T?) -> T {
+  value = cell(row, column)
+  parse(value) else fail mistake_at(row.line, "`{column}` should be {expected}, not \"{value}\"")
+}
+
+// Splits a cell that holds several values, with spaces or commas between them.
+fn items(value: Str) -> List<Text> { value.replace(",", " ").words().map(word => copy word) }
+
+fn parse_time(value: Str) -> Minute? {
+  (hour_digits, some(minute_digits)) = value.cut(':') else return none
+  if hour_digits.size > 2 or minute_digits.size != 2 { return none }
+  hour = try u8.of(try hour_digits.parse_digits(10))
+  minute = try u8.of(try minute_digits.parse_digits(10))
+  if minute < 60 { Minute.of(Int(hour) * 60 + minute) } else { none }
+}
+
+fn parse_days(value: Str) -> List<Day>? {
+  var days = List<Day>()
+  for word in items(value.lower_ascii()) {
+    days.push_unique(try Day.all.first_where(day => word == day.name or word == day.name[..3]))
+  }
+
+  if days.is_empty() { none } else { days }
+}
+
+// Returns the weeks in order, each of them once.
+fn parse_weeks(value: Str) -> List<Week>? {
+  var weeks = List<Week>()
+  for range in items(value) {
+    (from, to) = range.cut('-')
+    first = try Week.of(try from.parse_digits(10))
+    last = try Week.of(try (to else from).parse_digits(10))
+    if first > last { return none }
+    for week in first..=last { weeks.push_unique(week) }
+  }
+
+  if weeks.is_empty() { none } else { weeks.sorted() }
+}
+
+// Returns a meeting for each of the row's days.
+fn read_meetings(row: csv.Reader) -> List<Meeting> {
+  days = parsed_cell(row, "days", "like Mon Wed", parse_days)
+  start = parsed_cell(row, "start", "a time like 14:00", parse_time)
+  end = parsed_cell(row, "end", "a time like 14:50", parse_time)
+  if end <= start {
+    fail mistake_at(row.line, "the class has to end after it starts")
+  }
+
+  weeks = parsed_cell(row, "weeks", "like 1-6 8 10, from 0 to 53", parse_weeks)
+  building = cell(row, "building")
+  room = optional_cell(row, "room")
+  days.map(day => Meeting { day, start, end, weeks, building, room })
+}
+
+// A term that's partly read. Names are looked up without regard to case.
+type Draft {
+  term: Term = Term {},
+  course_ids: Map<Text, CourseId> = Map(),
+  section_ids: Map<(CourseId, Kind, Text), SectionId> = Map(),
+}
+
+// Returns the row's course, which is added if it's new.
+fn Draft.course_for(edit self, row: csv.Reader) -> CourseId {
+  code = cell(row, "course")
+  key = unicode.name_key(code)
+  if @course_ids.get(key) is some(known) { return known }
+
+  @term.courses.push(Course { code, title: optional_cell(row, "title") })
+  id = CourseId.at(@term.courses, @term.courses.size - 1)
+  @course_ids[key] = id
+  id
+}
+
+// Returns the row's section, which is added if it's new.
+fn Draft.section_for(edit self, row: csv.Reader) -> SectionId {
+  course = @course_for(row)
+  kind = parsed_cell(row, "kind", "lecture or lab", word => Kind.from_name(word.lower_ascii()))
+  name = cell(row, "section")
+  key = (course, kind, unicode.name_key(name))
+  if @section_ids.get(key) is some(known) { return known }
+
+  @term.sections.push(Section { course, kind, name })
+  id = SectionId.at(@term.sections, @term.sections.size - 1)
+  @section_ids[key] = id
+  match kind {
+    :lecture => @term.courses[course].lectures.push(id)
+    :lab => @term.courses[course].labs.push(id)
+  }
+
+  id
+}
+
+pub fn read_term(text: Str) -> Term {
+  var draft = Draft {}
+  columns = ["course", "kind", "section", "days", "start", "end", "weeks", "building"]
+  each_row(text, columns, row => {
+    id = draft.section_for(row)
+    for meeting in read_meetings(row) { draft.term.sections[id].meetings.push_unique(meeting) }
+  })
+
+  if draft.term.courses.is_empty() { fail Mistake { message: "it has no classes" } }
+  draft.term
+}

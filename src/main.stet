@@ -1,0 +1,61 @@
+// picker SECTIONS
+//
+// Loads a term, and shows the picker on the terminal until the adviser quits.
+import cli
+import io
+import screen_io { ScreenIo }
+import system
+import terminal
+import extra/term_ui as ui
+import ./app { App }
+import ./load
+import ./view
+
+// Narrows a student's possible timetables as sections are pinned.
+data Options {
+  sections: cli.File,  // a CSV file of the term's lectures and labs
+}
+
+Options is cli.Cli { sections as "SECTIONS" }
+
+// How long the program has to finish after a signal such as SIGTERM.
+const time_to_stop = 5s
+
+// Takes over the terminal, runs the view until it ends, and then puts the terminal back.
+fn run_on_screen(edit app: App) -> ui.Ending {
+  (ending, received) = terminal.full_screen(time_to_stop, screen => with ScreenIo = screen.io() {
+    ui.run(edit app, (edit draft, edit provider) => with ui.View = edit provider {
+      view.show(edit draft)
+    })
+  })
+
+  // If a signal stopped the program, it exits by that signal once main has returned.
+  if received is some(signal) { Signals.exit_with_signal(signal) }
+  ending
+}
+
+type LoadFailure { message: LogLine }
+
+fn read_file<T: Owned>(path: Path, parse: fn(Str) -> T fails load.Mistake) -> T {
+  text = io.read_text(path) catch e { fail LoadFailure { message: "{e}" } }
+  parse(text) catch e {
+    fail LoadFailure { message: "{path.display()}: {system.unquoted_line(e.message)}" }
+  }
+}
+
+fn main() -> u8 {
+  options = cli.read<Options>("picker") catch e { return cli.report(e) }
+  loaded = read_file(options.sections.path(), load.read_term) catch e {
+    return io.report(1, "picker: {e.message}")
+  }
+
+  var app = App.new(loaded)
+  ending = run_on_screen(edit app) catch e {
+    return io.report(1, "picker: can't use the terminal: {e}")
+  }
+
+  match ending {
+    :quit => 0
+    :interrupted => 130  // as a shell reports Ctrl-C
+  }
+}

@@ -1,0 +1,13 @@
+import ./load
+
+const example_sections: Str = embed "../example/sections.csv"
+
+// Returns the text on the screen after these keys are typed.
+fn screen_after(keys: Str) -> Text {
+  var app = App.new(load.read_term(example_sections)), session = ui.Session.new((80, 24))
+  session.send_keys(keys)
+  frame = session.render((edit provider) => with ui.View = edit provider { show(edit app) })
+  frame.text()
+}
+
+expect screen_after("").contains("CHEM101  General Chemistry")
