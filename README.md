@@ -3,4 +3,4 @@
 Narrows a student's possible weekly timetables as sections are pinned.
 
     stet build
-    tmp/main example/sections.csv
+    tmp/main example/sections.csv example/walks.csv

@@ -1,7 +1,9 @@
 // Reads a term from the CSV files that README.md describes.
 import csv
 import unicode
-import ./term { Course, CourseId, Day, Kind, Meeting, Minute, Section, SectionId, Term, Week }
+import ./term {
+  BuildingId, Course, CourseId, Day, Kind, Meeting, Minute, Section, SectionId, Term, Week,
+}
 
 // Something that's wrong with a file, in words for the adviser.
 pub data Mistake { message: Text }
@@ -50,6 +52,11 @@ fn parsed_cell<T: Owned>(row: csv.Reader, column: Str, expected: Str, parse: fn(
 // Splits a cell that holds several values, with spaces or commas between them.
 fn items(value: Str) -> List<Text> { value.replace(",", " ").words().map(word => copy word) }
 
+// A section's name has to be one of `items`, so that a lab can list it.
+fn parse_word(value: Str) -> Text? {
+  if items(value) == [value] { value } else { none }
+}
+
 fn parse_time(value: Str) -> Minute? {
   (hour_digits, some(minute_digits)) = value.cut(':') else return none
   if hour_digits.size > 2 or minute_digits.size != 2 { return none }
@@ -57,6 +64,8 @@ fn parse_time(value: Str) -> Minute? {
   minute = try u8.of(try minute_digits.parse_digits(10))
   if minute < 60 { Minute.of(Int(hour) * 60 + minute) } else { none }
 }
+
+fn parse_minutes(value: Str) -> Minute? { Minute.of(try value.parse_digits(10)) }
 
 fn parse_days(value: Str) -> List<Day>? {
   var days = List<Day>()
@@ -82,7 +91,7 @@ fn parse_weeks(value: Str) -> List<Week>? {
 }
 
 // Returns a meeting for each of the row's days.
-fn read_meetings(row: csv.Reader) -> List<Meeting> {
+fn read_meetings(row: csv.Reader, building: BuildingId) -> List<Meeting> {
   days = parsed_cell(row, "days", "like Mon Wed", parse_days)
   start = parsed_cell(row, "start", "a time like 14:00", parse_time)
   end = parsed_cell(row, "end", "a time like 14:50", parse_time)
@@ -91,16 +100,43 @@ fn read_meetings(row: csv.Reader) -> List<Meeting> {
   }
 
   weeks = parsed_cell(row, "weeks", "like 1-6 8 10, from 0 to 53", parse_weeks)
-  building = cell(row, "building")
   room = optional_cell(row, "room")
   days.map(day => Meeting { day, start, end, weeks, building, room })
 }
+
+// The minutes from one building to another, by the keys of their names.
+pub type Walks { minutes: Map<(Text, Text), Minute> }
+
+pub fn read_walks(text: Str) -> Walks {
+  var minutes = Map<(Text, Text), Minute>()
+  each_row(text, ["from", "to", "minutes"], row => {
+    route = (unicode.name_key(cell(row, "from")), unicode.name_key(cell(row, "to")))
+    walk = parsed_cell(row, "minutes", "a whole number up to 1440", parse_minutes)
+    if minutes.get_or_insert(route, walk) != walk {
+      fail mistake_at(row.line, "an earlier line gives this walk a different time")
+    }
+  })
+
+  Walks { minutes }
+}
+
+// A walk takes as long in both directions, unless the file gives each its own time.
+fn Walks.between(self, from: Str, to: Str) -> Minute? {
+  (from_key, to_key) = (unicode.name_key(from), unicode.name_key(to))
+  given = @minutes.get((from_key, to_key)) else @minutes.get((to_key, from_key))
+  if given is none and from_key == to_key { 0 } else { given }
+}
+
+// A lab's lecture groups, as one row names them. They may be further down the file.
+type Tie { line: Int, lab: SectionId, lectures: List<Text> }
 
 // A term that's partly read. Names are looked up without regard to case.
 type Draft {
   term: Term = Term {},
   course_ids: Map<Text, CourseId> = Map(),
   section_ids: Map<(CourseId, Kind, Text), SectionId> = Map(),
+  building_ids: Map<Text, BuildingId> = Map(),
+  ties: List<Tie> = [],
 }
 
 // Returns the row's course, which is added if it's new.
@@ -119,7 +155,7 @@ fn Draft.course_for(edit self, row: csv.Reader) -> CourseId {
 fn Draft.section_for(edit self, row: csv.Reader) -> SectionId {
   course = @course_for(row)
   kind = parsed_cell(row, "kind", "lecture or lab", word => Kind.from_name(word.lower_ascii()))
-  name = cell(row, "section")
+  name = parsed_cell(row, "section", "one word", parse_word)
   key = (course, kind, unicode.name_key(name))
   if @section_ids.get(key) is some(known) { return known }
 
@@ -134,14 +170,61 @@ fn Draft.section_for(edit self, row: csv.Reader) -> SectionId {
   id
 }
 
-pub fn read_term(text: Str) -> Term {
+// Returns the row's building, which is added if it's new. A walk that's missing is a mistake, since
+// a guess could leave a student without time to get to class.
+fn Draft.building_for(edit self, row: csv.Reader, walks: Walks) -> BuildingId {
+  name = cell(row, "building")
+  key = unicode.name_key(name)
+  if @building_ids.get(key) is some(known) { return known }
+
+  @term.buildings.push(name)
+  id = BuildingId.at(@term.buildings, @term.buildings.size - 1)
+  @building_ids[key] = id
+  for other: BuildingId, other_name in @term.buildings {
+    (some(there), some(back)) = (walks.between(name, other_name), walks.between(other_name, name))
+      else fail mistake_at(row.line, "there's no walking time between {name} and {other_name}")
+    @term.walks[(id, other)] = there
+    @term.walks[(other, id)] = back
+  }
+
+  id
+}
+
+fn Draft.tie(edit self, tie: Tie) {
+  edit lab = @term.sections[tie.lab]
+  if lab.kind is not :lab {
+    fail mistake_at(tie.line, "only a lab can be tied to lectures")
+  }
+
+  var lectures = List<SectionId>()
+  for name in tie.lectures {
+    lecture = @section_ids.get((lab.course, :lecture, unicode.name_key(name)))
+      else fail mistake_at(tie.line, "{@term.courses[lab.course].code} has no lecture {name}")
+    lectures.push_unique(lecture)
+  }
+
+  lectures.sort()
+  if not lab.tied_to.is_empty() and lab.tied_to != lectures {
+    fail mistake_at(tie.line, "an earlier line ties this lab to different lectures")
+  }
+
+  lab.tied_to = lectures
+}
+
+pub fn read_term(text: Str, walks: Walks) -> Term {
   var draft = Draft {}
-  columns = ["course", "kind", "section", "days", "start", "end", "weeks", "building"]
+  columns = ["course", "kind", "section", "days", "start", "end", "weeks", "building", "lectures"]
   each_row(text, columns, row => {
     id = draft.section_for(row)
-    for meeting in read_meetings(row) { draft.term.sections[id].meetings.push_unique(meeting) }
+    for meeting in read_meetings(row, draft.building_for(row, walks)) {
+      draft.term.sections[id].meetings.push_unique(meeting)
+    }
+
+    lectures = items(optional_cell(row, "lectures"))
+    if not lectures.is_empty() { draft.ties.push(Tie { line: row.line, lab: id, lectures }) }
   })
 
   if draft.term.courses.is_empty() { fail Mistake { message: "it has no classes" } }
+  for tie in copy draft.ties { draft.tie(tie) }
   draft.term
 }

@@ -1,18 +1,29 @@
-const header = "course,title,kind,section,days,start,end,weeks,building,room\n"
+const header = "course,title,kind,section,days,start,end,weeks,building,room,lectures\n"
+
+const campus = """
+  from,to,minutes
+  Curie,Darwin,4
+  Curie,Hill,15
+  hill,curie,9
+  Hill,Hill,2
+  Curie,X,1
+  """
+
+fn read(text: Str) -> Term { read_term(text, read_walks(campus)) }
 
 fn complaint(text: Str) -> Text {
-  _ = read_term(text) catch e { return e.message }
+  _ = read(text) catch e { return e.message }
   "no complaint"
 }
 
 test "rows with the same course, kind and name are one section" {
-  loaded = read_term(
+  loaded = read(
     header + """
-      BIO1,Cells,lecture,1,Mon Wed,9:00,09:50,1-3 7,Darwin,G1
-      BIO1,,lab,1,Tue,14:00,24:00,"4,2",Curie,
-      ,,,,,,,,,
-      bio1,, Lecture ,1,friday,10:00,10:50,0,Curie,
-      BIO1,,lab,1,Tue,14:00,24:00,2 4,Curie,
+      BIO1,Cells,lecture,1,Mon Wed,9:00,09:50,1-3 7,Darwin,G1,
+      BIO1,,lab,1,Tue,14:00,24:00,"4,2",Curie,,
+      ,,,,,,,,,,
+      bio1,, Lecture ,1,friday,10:00,10:50,0,Curie,,
+      BIO1,,lab,1,Tue,14:00,24:00,2 4,Curie,,
       """
   )
   [course] = loaded.courses else panic("there's one course")
@@ -26,30 +37,41 @@ test "rows with the same course, kind and name are one section" {
     start: 540,
     end: 590,
     weeks: [1, 2, 3, 7],
-    building: "Darwin",
+    building: BuildingId.at(loaded.buildings, 0),
     room: "G1",
   }
 
-  expect loaded.sections[course.labs[0]].meetings
-    == [Meeting { day: :tuesday, start: 840, end: 1440, weeks: [2, 4], building: "Curie" }]
+  expect loaded.sections[course.labs[0]].meetings == [
+    Meeting {
+      day: :tuesday,
+      start: 840,
+      end: 1440,
+      weeks: [2, 4],
+      building: BuildingId.at(loaded.buildings, 1),
+    },
+  ]
 }
 
 test "columns can be in any order, and others are ignored" {
-  text = "\u{feff}Weeks,Staff,Kind,Course,Section,Days,Start,End,Building\r\n"
-    + "1,Ann,lab,A,1,Sun,9:00,9:01,X\r\n"
-  expect read_term(text).sections.size == 1
+  text = "\u{feff}Weeks,Staff,Kind,Course,Section,Days,Start,End,Building,Lectures\r\n"
+    + "1,Ann,lab,A,1,Sun,9:00,9:01,X,\r\n"
+  expect read(text).sections.size == 1
 }
 
 test "a mistake is reported with its line" {
   (row, expected) = each(
-    ("A,,talk,1,Mon,9:00,9:50,1,X,", "`kind` should be lecture or lab, not \"talk\""),
-    ("A,,lab,1,Mo,9:00,9:50,1,X,", "`days` should be like Mon Wed, not \"Mo\""),
-    ("A,,lab,1,Mon,9,9:50,1,X,", "`start` should be a time like 14:00, not \"9\""),
-    ("A,,lab,1,Mon,9:50,9:50,1,X,", "the class has to end after it starts"),
-    ("A,,lab,1,Mon,9:00,9:50,1,,", "`building` is empty"),
-    ("A\x1b[2J,,lab,1,Mon,9:00,9:50,1,X,", "`course` has a control character"),
+    ("A,,talk,1,Mon,9:00,9:50,1,X,,", "`kind` should be lecture or lab, not \"talk\""),
+    ("A,,lab,1,Mo,9:00,9:50,1,X,,", "`days` should be like Mon Wed, not \"Mo\""),
+    ("A,,lab,1,Mon,9,9:50,1,X,,", "`start` should be a time like 14:00, not \"9\""),
+    ("A,,lab,1,Mon,9:50,9:50,1,X,,", "the class has to end after it starts"),
+    ("A,,lab,1,Mon,9:00,9:50,1,,,", "`building` is empty"),
+    ("A\x1b[2J,,lab,1,Mon,9:00,9:50,1,X,,", "`course` has a control character"),
+    ("A,,lab,B 1,Mon,9:00,9:50,1,X,,", "`section` should be one word, not \"B 1\""),
+    ("A,,lab,1,Tue,9:00,9:50,1,Hill,,", "there's no walking time between Hill and X"),
+    ("A,,lab,1,Tue,9:00,9:50,1,X,,1", "A has no lecture 1"),
+    ("A,,lecture,1,Tue,9:00,9:50,1,X,,1", "only a lab can be tied to lectures"),
   )
-  expect complaint("{header}A,,lab,1,Mon,9:00,9:50,1,X,\n{row}\n") == "line 3: {expected}"
+  expect complaint("{header}A,,lab,1,Mon,9:00,9:50,1,X,,\n{row}\n") == "line 3: {expected}"
 }
 
 expect complaint(header) == "it has no classes"
@@ -60,7 +82,39 @@ expect parse_weeks(each(",", "54", "3-1", "1-", "-1", "1-2-3", "1-99999999999999
 expect parse_days(",") is none
 
 test "no cell makes the reader panic" (column: u8, value: Text) {
-  var cells: List<Text> = ["A", "", "lab", "1", "Mon", "9:00", "9:50", "1", "X", ""]
+  var cells: List<Text> = ["A", "", "lab", "1", "Mon", "9:00", "9:50", "1", "X", "", ""]
   cells[column % cells.size] = value
   _ = complaint(header + cells.join(","))
+}
+
+test "a walk is the same both ways unless both are given, and takes no time within a building" {
+  loaded = read(header + "A,,lab,1,Mon,9:00,9:50,1,Curie,,\nA,,lab,2,Mon,9:00,9:50,1,HILL,,\n")
+  (curie, hill) = (BuildingId.at(loaded.buildings, 0), BuildingId.at(loaded.buildings, 1))
+  expect loaded.walks == Map.of_pairs([
+    ((curie, curie), 0),
+    ((curie, hill), 15),
+    ((hill, curie), 9),
+    ((hill, hill), 2),
+  ])
+  expect read_walks(campus).between("Darwin", "Curie") == 4
+}
+
+expect read_walks("from,to,minutes\nA,B,4\na,b,5\n") fails Mistake {
+  message: "line 3: an earlier line gives this walk a different time",
+}
+
+expect read_walks("from,to,minutes\nA,B,{each("-1", "2.5", "1441", "")}\n") fails Mistake { .. }
+
+test "a lab can be tied to lectures further down, and one of its rows is enough to say so" {
+  rows = """
+    A,,lab,B1,Mon,9:00,9:50,1,X,,l2 L1
+    A,,lab,B1,Tue,9:00,9:50,1,X,,
+    B,,lecture,L1,Wed,9:00,9:50,1,X,,
+    A,,lecture,L1,Wed,9:00,9:50,1,X,,
+    A,,lecture,L2,Thu,9:00,9:50,1,X,,
+    """
+  loaded = read(header + rows)
+  expect loaded.sections[0].tied_to == loaded.courses[0].lectures
+  expect complaint("{header}{rows}\nA,,lab,B1,Fri,9:00,9:50,1,X,,L1")
+    == "line 7: an earlier line ties this lab to different lectures"
 }

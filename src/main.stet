@@ -1,4 +1,4 @@
-// picker SECTIONS
+// picker SECTIONS WALKS
 //
 // Loads a term, and shows the picker on the terminal until the adviser quits.
 import cli
@@ -9,14 +9,16 @@ import terminal
 import extra/term_ui as ui
 import ./app { App }
 import ./load
+import ./term { Term }
 import ./view
 
 // Narrows a student's possible timetables as sections are pinned.
 data Options {
   sections: cli.File,  // a CSV file of the term's lectures and labs
+  walks: cli.File,     // a CSV file of the minutes that it takes to walk between buildings
 }
 
-Options is cli.Cli { sections as "SECTIONS" }
+Options is cli.Cli { sections as "SECTIONS", walks as "WALKS" }
 
 // How long the program has to finish after a signal such as SIGTERM.
 const time_to_stop = 5s
@@ -43,11 +45,14 @@ fn read_file<T: Owned>(path: Path, parse: fn(Str) -> T fails load.Mistake) -> T 
   }
 }
 
+fn load_term(options: Options) -> Term {
+  walks = read_file(options.walks.path(), load.read_walks)
+  read_file(options.sections.path(), text => load.read_term(text, walks))
+}
+
 fn main() -> u8 {
   options = cli.read<Options>("picker") catch e { return cli.report(e) }
-  loaded = read_file(options.sections.path(), load.read_term) catch e {
-    return io.report(1, "picker: {e.message}")
-  }
+  loaded = load_term(options) catch e { return io.report(1, "picker: {e.message}") }
 
   var app = App.new(loaded)
   ending = run_on_screen(edit app) catch e {

@@ -2,16 +2,16 @@
 import sockets { FakeSignals }
 import system { FakeDisk, FakeEnv, FakeLog, FakeStdin, FakeStdout }
 import unix { FakeTerminal }
-
-const example_sections: [u8] = embed "../example/sections.csv"
+import ./fixtures
 
 fn disk_with_example() -> FakeDisk {
   var disk = FakeDisk.new()
-  disk.files["sections.csv"] = copy example_sections
+  disk.files["sections.csv"] = copy fixtures.example_sections.bytes
+  disk.files["walks.csv"] = copy fixtures.example_walks.bytes
   disk
 }
 
-with Env = FakeEnv { vars: Map(), arguments: ["sections.csv"] },
+with Env = FakeEnv { vars: Map(), arguments: ["sections.csv", "walks.csv"] },
   Fs, Disk = disk_with_example(),
   Log = FakeLog.new(),
   Signals = FakeSignals.new(),

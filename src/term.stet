@@ -2,6 +2,7 @@
 
 pub type CourseId = index of Term.courses
 pub type SectionId = index of Term.sections
+pub type BuildingId = index of Term.buildings
 
 pub table Day | label: Str {
   monday      | "Mon"
@@ -13,7 +14,7 @@ pub table Day | label: Str {
   sunday      | "Sun"
 }
 
-// A time of day, in minutes since midnight.
+// A number of minutes within a day. A time of day counts them from midnight.
 pub type Minute = Int where 0 <= it <= 24 * 60
 
 // A year has no more than 53 weeks, and some terms begin with a week 0.
@@ -25,14 +26,21 @@ pub data Meeting {
   start: Minute,
   end: Minute,
   weeks: List<Week>,
-  building: Text,
+  building: BuildingId,
   room: Text = "",
 } where start < end
 
 pub type Kind = lecture | lab
 
 // A lecture group or a lab. A student who's in it goes to all of its meetings.
-pub data Section { course: CourseId, kind: Kind, name: Text, meetings: List<Meeting> = [] }
+pub data Section {
+  course: CourseId,
+  kind: Kind,
+  name: Text,
+  meetings: List<Meeting> = [],
+  // The lecture groups that a lab may be taken with. If it's empty, any will do.
+  tied_to: List<SectionId> = [],
+}
 
 pub data Course {
   code: Text,
@@ -41,4 +49,10 @@ pub data Course {
   labs: List<SectionId> = [],
 }
 
-pub data Term { courses: List<Course> = [], sections: List<Section> = [] }
+pub data Term {
+  courses: List<Course> = [],
+  sections: List<Section> = [],
+  buildings: List<Text> = [],
+  // The minutes that it takes to walk from each building to each, itself included.
+  walks: Map<(BuildingId, BuildingId), Minute> = Map(),
+}

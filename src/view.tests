@@ -1,10 +1,8 @@
-import ./load
-
-const example_sections: Str = embed "../example/sections.csv"
+import ./fixtures
 
 // Returns the text on the screen after these keys are typed.
 fn screen_after(keys: Str) -> Text {
-  var app = App.new(load.read_term(example_sections)), session = ui.Session.new((80, 24))
+  var app = App.new(fixtures.example()), session = ui.Session.new((80, 24))
   session.send_keys(keys)
   frame = session.render((edit provider) => with ui.View = edit provider { show(edit app) })
   frame.text()

@@ -7,6 +7,7 @@ import tasks
 import extra/tui
 
 const example_sections: [u8] = embed "../example/sections.csv"
+const example_walks: [u8] = embed "../example/walks.csv"
 
 // Plays the program's output on `screen`, which is a terminal emulator, until that shows `text`.
 fn wait_for(terminal: net.Conn, edit screen: tui.Pane, text: Str) {
@@ -27,7 +28,9 @@ fn main() {
   }
 
   io.save("sections.csv", example_sections)
-  :started(child) = exec.start("{program} sections.csv", options) else panic("it didn't start")
+  io.save("walks.csv", example_walks)
+  :started(child) =
+    exec.start("{program} sections.csv walks.csv", options) else panic("it didn't start")
   terminal = Exec.stream(child, :input) else panic("it has no terminal")
   var screen = tui.Pane.new(80, 24, 0)
   wait_for(terminal, edit screen, "Calculus")
