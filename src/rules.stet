@@ -1,0 +1,118 @@
+// Which sections can be in one timetable. The spec functions say what's allowed, and the code is
+// proved to agree with them.
+import ./term { Meeting, Section, SectionId, Term }
+
+spec fn can_walk(term: Term, from: Meeting, to: Meeting) -> Bool {
+  term.walks.get((from.building, to.building)) is some(walk) and from.end + walk <= to.start
+}
+
+// Classes are only in each other's way on the same day of the same week.
+pub spec fn can_attend_both(term: Term, a: Meeting, b: Meeting) -> Bool {
+  a.day != b.day
+    or (every week in a.weeks { not b.weeks.has(week) })
+    or can_walk(term, a, b)
+    or can_walk(term, b, a)
+}
+
+// Two sections of a course have to be a lecture and a lab that's allowed with it.
+spec fn is_allowed_pairing(lecture: Section, lecture_id: SectionId, lab: Section) -> Bool {
+  lecture.kind == :lecture
+    and lab.kind == :lab
+    and (lab.tied_to.size == 0 or lab.tied_to.has(lecture_id))
+}
+
+// A section is compatible with itself unless its own classes are in each other's way.
+pub spec fn compatible(term: Term, a: SectionId, b: SectionId) -> Bool {
+  opaque
+  first = term.sections.get(Int(a)) else return false
+  second = term.sections.get(Int(b)) else return false
+  (a == b
+      or first.course != second.course
+      or is_allowed_pairing(first, a, second)
+      or is_allowed_pairing(second, b, first))
+    and every i, one in first.meetings {
+      every j, other in second.meetings { (a == b and i == j) or can_attend_both(term, one, other) }
+    }
+}
+
+pub proof fn compatible_both_ways(term: Term, a: SectionId, b: SectionId) {
+  claim compatible(term, a, b) == compatible(term, b, a)
+}
+
+// Why two sections can't be in one timetable.
+pub type Conflict =
+  // They're two lectures, or two labs, of one course.
+  | alternatives
+  // The lab is tied to other lecture groups.
+  | wrong_lecture
+  // These classes, by their positions in the two sections, overlap or are too far apart.
+  | classes(Size, Size)
+
+pub fn walking_time(term: Term, from: Meeting, to: Meeting) -> Int {
+  term.walks.get((from.building, to.building)) else panic("every walk is loaded with the term")
+}
+
+fn are_in_the_way(term: Term, a: Meeting, b: Meeting) -> Bool {
+  claim result == not can_attend_both(term, a, b)
+
+  if a.day != b.day { return false }
+  has_time = if a.start < b.start {
+    a.end + walking_time(term, a, b) <= b.start
+  } else {
+    b.end + walking_time(term, b, a) <= a.start
+  }
+
+  not has_time and a.weeks.any(week => b.weeks.has(week))
+}
+
+pub fn conflict(term: Term, a: SectionId, b: SectionId) -> Conflict? {
+  claim (result is none) == compatible(term, a, b)
+
+  first = term.sections[a]
+  second = term.sections[b]
+  if a != b and first.course == second.course {
+    if first.kind == second.kind { return :alternatives }
+    lecture = if first.kind is :lecture { a } else { b }
+    lab = if first.kind is :lab { first } else { second }
+    if not lab.tied_to.is_empty() and not lab.tied_to.has(lecture) { return :wrong_lecture }
+  }
+
+  for i, one in first.meetings {
+    for j, other in second.meetings {
+      if (a != b or i != j) and are_in_the_way(term, one, other) { return :classes(i, j) }
+    }
+  }
+
+  none
+}
+
+// The lemmas below say what must never happen to a student, without the rules' own terms.
+
+spec fn is_in_class(meeting: Meeting, week: Int, minute: Int) -> Bool {
+  (any taught in meeting.weeks { taught == week }) and meeting.start <= minute < meeting.end
+}
+
+pub proof fn never_in_two_classes_at_once(
+  term: Term,
+  a: Meeting,
+  b: Meeting,
+  week: Int,
+  minute: Int,
+) {
+  require can_attend_both(term, a, b), a.day == b.day
+  claim not (is_in_class(a, week, minute) and is_in_class(b, week, minute))
+}
+
+pub proof fn never_late(term: Term, a: Meeting, b: Meeting, week: Int) {
+  require can_attend_both(term, a, b), a.day == b.day, a.start <= b.start
+  require is_in_class(a, week, a.start), is_in_class(b, week, b.start)
+  claim term.walks.get((a.building, b.building)) is some(walk) and b.start - a.end >= walk
+}
+
+pub proof fn never_with_the_wrong_lecture(term: Term, lab: SectionId, other: SectionId) {
+  require compatible(term, lab, other), lab != other
+  claim if term.sections[lab].kind == :lab
+      and term.sections[other].course == term.sections[lab].course {
+    term.sections[lab].tied_to.size == 0 or term.sections[lab].tied_to.has(other)
+  }
+}

@@ -1,0 +1,43 @@
+import ./fixtures { section, term_of }
+
+// Sets a class against one that's in Near on Mondays from 10:00 to 11:00, in weeks 1 to 6.
+fn conflict_with(class: Str) -> Conflict? {
+  term = term_of("A,lecture,L1,Mon,10:00,11:00,1-6,Near,\nB,lecture,L1,{class},")
+  conflict(term, section(term, "A L1"), section(term, "B L1"))
+}
+
+test "classes at the same hour clash only if they share a week" {
+  expect conflict_with("Mon,10:00,11:00,6-12,Near") == :classes(0, 0)
+  expect conflict_with("Tue Mon,10:59,12:00,3,Near") == :classes(0, 1)
+  expect conflict_with("Mon,09:00,12:00,1,Near") == :classes(0, 0)
+  expect conflict_with("Mon,10:00,11:00,0 7-12,Near") is none
+  expect conflict_with("Tue,10:00,11:00,1-6,Near") is none
+}
+
+test "the gap has to be as long as the walk, in the direction that it's walked" {
+  expect conflict_with("Mon,11:00,12:00,1-6,Near") is none
+  expect conflict_with("Mon,11:15,12:00,1-6,Far") is none
+  expect conflict_with("Mon,11:14,12:00,1-6,Far") == :classes(0, 0)
+  expect conflict_with("Mon,09:00,09:55,1-6,Far") is none
+  expect conflict_with("Mon,09:00,09:56,1-6,Far") == :classes(0, 0)
+  expect conflict_with("Mon,11:00,12:00,7-12,Far") is none
+}
+
+test "a tied lab goes with its own lectures alone, and an untied one with any" {
+  term = fixtures.example()
+  (a, b, expected) = each<(Str, Str, Conflict?)>(
+    ("CHEM101 B1", "CHEM101 L1", none),
+    ("CHEM101 B1", "CHEM101 L2", :wrong_lecture),
+    ("CHEM101 B1", "BIO110 L2", none),
+    ("PHYS101 B2", "PHYS101 L2", none),
+    ("BIO110 B1", "BIO110 L2", none),
+    ("BIO110 B1", "BIO110 B2", :alternatives),
+  )
+  expect conflict(term, section(term, a), section(term, b)) == expected
+  expect conflict(term, section(term, b), section(term, a)) == expected
+}
+
+test "a section can be in its own way" {
+  term = term_of("A,lab,B1,Mon,10:00,11:00,1,Near,\nA,lab,B1,Mon,11:10,12:00,1,Far,")
+  expect conflict(term, section(term, "A B1"), section(term, "A B1")) == :classes(0, 1)
+}
