@@ -1,6 +1,8 @@
 // Terms for the other tests to use.
+import random
 import ./load
-import ./term { SectionId, Term }
+import ./search { Choice }
+import ./term { CourseId, SectionId, Term }
 
 pub const example_sections: Str = embed "../example/sections.csv"
 pub const example_walks: Str = embed "../example/walks.csv"
@@ -23,4 +25,55 @@ pub fn section(term: Term, name: Str) -> SectionId {
     section => "{term.courses[section.course].code} {section.name}" == name
   )
   SectionId.at(term.sections, at else panic("there's no section {name}"))
+}
+
+// Finds choices by names such as "CHEM101" for a course, and "CHEM101 B2" for a pin.
+pub fn choices_of(term: Term, names: [Str]) -> List<Choice> {
+  names.map(name => match term.courses.find_where(course => course.code == name) {
+    some(at) => Choice.course(CourseId.at(term.courses, at))
+    none => Choice.pin(section(term, name))
+  })
+}
+
+pub fn every_course(term: Term) -> List<Choice> {
+  List.filled_by(term.courses.size, at => Choice.course(CourseId.at(term.courses, at)))
+}
+
+fn random_class(edit rng: random.Rng) -> Text {
+  days = ["Mon", "Tue", "Wed", "Mon Wed", "Thu Tue"][rng.below(5)]
+  hour = 9 + rng.below(4)
+  end = ["{hour}:50", "{hour}:55", "{hour + 1}:00", "{hour + 1}:45"][rng.below(4)]
+  weeks = ["1-4", "1-4", "1 3", "2 4", "3-4"][rng.below(5)]
+  "{days},{hour}:00,{end},{weeks},{["Near", "Far"][rng.below(2)]}"
+}
+
+// Makes up to four small courses, which are crowded enough that some can't be taken together.
+pub fn random_term(seed: u32) -> Term {
+  var rng = random.new(seed), rows = ""
+  for course in 0..=rng.below(4) {
+    lectures = rng.below(4)
+    for lecture in 0..lectures {
+      for _ in 0..=rng.below(5) / 4 {
+        rows.add("C{course},lecture,L{lecture},{random_class(edit rng)},\n")
+      }
+    }
+
+    for lab in 0..rng.below(4) + if lectures == 0 { 1 } else { 0 } {
+      var ties = ""
+      for lecture in 0..lectures {
+        if rng.below(3) == 0 { ties.add("L{lecture} ") }
+      }
+
+      rows.add("C{course},lab,B{lab},{random_class(edit rng)},{ties}\n")
+    }
+  }
+
+  term_of(rows)
+}
+
+// Chooses every course, and pins up to three sections, whether or not they fit.
+pub fn random_choices(term: Term, pins: [u8]) -> List<Choice> {
+  every_course(term) + pins.first_items(3).map(pin => {
+    Choice.pin(SectionId.at(term.sections, pin % term.sections.size))
+  })
 }

@@ -1,0 +1,192 @@
+// Finds a timetable for a student's choices, or shows that there's none.
+import ./rules { compatible }
+import ./term { CourseId, Kind, SectionId, Term }
+
+pub type Choice = course(CourseId) | pin(SectionId)
+
+// A course needs one of its lectures if it has any, and likewise one of its labs.
+spec fn has_one_of(timetable: [SectionId], sections: [SectionId]) -> Bool {
+  sections.size == 0 or any section in sections { timetable.has(section) }
+}
+
+pub spec fn honors(term: Term, timetable: [SectionId], choice: Choice) -> Bool {
+  match choice {
+    :pin(section) => timetable.has(section)
+    :course(id) => term.courses.get(Int(id)) is some(course)
+      and has_one_of(timetable, course.lectures)
+      and has_one_of(timetable, course.labs)
+  }
+}
+
+pub spec fn has_no_conflict(term: Term, timetable: [SectionId]) -> Bool {
+  every a in timetable {
+    every b in timetable { compatible(term, a, b) }
+  }
+}
+
+pub spec fn is_timetable(term: Term, timetable: [SectionId], choices: [Choice]) -> Bool {
+  has_no_conflict(term, timetable) and every choice in choices { honors(term, timetable, choice) }
+}
+
+pub spec fn is_possible(term: Term, choices: [Choice]) -> Bool {
+  any timetable: List<SectionId> { is_timetable(term, timetable, choices) }
+}
+
+// The section is pinned, or it's a lecture or a lab of a course that was chosen.
+pub spec fn is_called_for(term: Term, section: SectionId, choice: Choice) -> Bool {
+  match choice {
+    :pin(pinned) => section == pinned
+    :course(id) => term.courses.get(Int(id)) is some(course)
+      and (course.lectures.has(section) or course.labs.has(section))
+  }
+}
+
+// A place in the timetable, which one of `options` has to fill.
+pub data Slot { course: CourseId, kind: Kind, options: List<SectionId> }
+
+spec fn is_filled(timetable: [SectionId], slot: Slot) -> Bool {
+  any option in slot.options { timetable.has(option) }
+}
+
+spec fn fills(timetable: [SectionId], slots: [Slot]) -> Bool {
+  every slot in slots {
+    any option in slot.options { timetable.has(option) }
+  }
+}
+
+spec fn is_dead_end(term: Term, slots: [Slot]) -> Bool {
+  every timetable: List<SectionId> {
+    not (has_no_conflict(term, timetable) and fills(timetable, slots))
+  }
+}
+
+fn slots_for(term: Term, choices: [Choice]) -> List<Slot> {
+  claim every timetable: List<SectionId> {
+    fills(timetable, result) == every choice in choices { honors(term, timetable, choice) }
+  }
+
+  claim every slot in result {
+    every option in slot.options {
+      any choice in choices { is_called_for(term, option, choice) }
+    }
+  }
+
+  var slots = List<Slot>()
+  for at, choice in choices {
+    invariant every timetable: List<SectionId> {
+      fills(timetable, slots) == every done in choices[..at] { honors(term, timetable, done) }
+    }
+
+    match choice {
+      :pin(id) => {
+        section = term.sections[id]
+        slots.push(Slot { course: section.course, kind: section.kind, options: [id] })
+      }
+      :course(course) => {
+        (lectures, labs) = (term.courses[course].lectures, term.courses[course].labs)
+        if lectures.size > 0 {
+          slots.push(Slot { course, kind: :lecture, options: lectures })
+        }
+
+        if labs.size > 0 { slots.push(Slot { course, kind: :lab, options: labs }) }
+      }
+    }
+  }
+
+  slots
+}
+
+// Returns what's left to fill once `chosen` has filled the slot at `filled`.
+fn slots_after(term: Term, slots: [Slot], filled: Size, chosen: SectionId) -> List<Slot> {
+  require filled < slots.size
+  claim result.size == slots.size - 1
+  claim every at, slot in result {
+    every option: SectionId {
+      slot.options.has(option)
+        == (slots[if at < filled { at } else { at + 1 }].options.has(option)
+          and compatible(term, chosen, option))
+    }
+  }
+
+  List.filled_by(slots.size - 1, at => {
+    slot = slots[if at < filled { at } else { at + 1 }]
+    options = slot.options.filter(option => rules.conflict(term, chosen, option) is none)
+    Slot { course: slot.course, kind: slot.kind, options }
+  })
+}
+
+// What a search has learned from its failures.
+type Search {
+  // Parallel labs leave the same options behind them. Without this, a search for six labs in five
+  // afternoons would try every room on every afternoon.
+  dead_ends: Set<List<Slot>> = Set(),
+  failures: Map<(CourseId, Kind), Int> = Map(),
+}
+
+// Returns the slot to fill next. Starting with those that keep failing means that courses which
+// can't be taken together aren't tried again for each arrangement of the others.
+fn Search.hardest(self, slots: [Slot]) -> Size? {
+  slots.find_min_by(slot => {
+    F64(slot.options.size) / (1.0 + F64(@failures.get((slot.course, slot.kind)) else 0))
+  })
+}
+
+fn Search.fill(edit self, term: Term, slots: List<Slot>) -> List<SectionId>? {
+  proved require every known in @dead_ends { is_dead_end(term, known) }
+  claim every known in @dead_ends { is_dead_end(term, known) }
+  claim if result is some(timetable) {
+    has_no_conflict(term, timetable) and fills(timetable, slots) and every section in timetable {
+      any slot in slots { slot.options.has(section) }
+    }
+  } else {
+    is_dead_end(term, slots)
+  }
+
+  if @dead_ends.has(slots) { return none }
+  at = @hardest(slots) else return some([])
+  for tried, option in slots[at].options {
+    invariant every known in @dead_ends { is_dead_end(term, known) }
+    invariant every timetable: List<SectionId> {
+      if has_no_conflict(term, timetable) and fills(timetable, slots) {
+        every failed in slots[at].options[..tried] { not timetable.has(failed) }
+      }
+    }
+
+    if rules.conflict(term, option, option) is not none { continue }
+    remaining = slots_after(term, slots, at, option)
+    rest = @fill(term, remaining) else continue
+    prove every other in rest {
+      compatible(term, option, other) and compatible(term, other, option)
+    } by {
+      prove compatible(term, option, other)
+      rules.compatible_both_ways(term, option, other)
+    }
+
+    timetable = if rest.has(option) { rest } else { rest + [option] }
+    prove has_no_conflict(term, timetable)
+    prove fills(timetable, remaining)
+    prove every i in 0..slots.size { is_filled(timetable, slots[i]) } by {
+      prove if i < at { is_filled(timetable, remaining[i]) }
+      prove if i > at { is_filled(timetable, remaining[i - 1]) }
+    }
+
+    return timetable
+  }
+
+  @failures.increment((slots[at].course, slots[at].kind))
+  @dead_ends.add(slots)
+  none
+}
+
+// Returns a complete timetable that honors the choices, or none if there isn't one.
+pub fn find_timetable(term: Term, choices: [Choice]) -> List<SectionId>? {
+  claim (result is not none) == is_possible(term, choices)
+  claim if result is some(timetable) {
+    is_timetable(term, timetable, choices) and every section in timetable {
+      any choice in choices { is_called_for(term, section, choice) }
+    }
+  }
+
+  var search = Search {}
+  search.fill(term, slots_for(term, choices))
+}
