@@ -1,6 +1,7 @@
 // Terms for the other tests to use.
 import random
 import ./load
+import ./plan { Plan }
 import ./search { Choice }
 import ./term { CourseId, SectionId, Term }
 
@@ -76,4 +77,19 @@ pub fn random_choices(term: Term, pins: [u8]) -> List<Choice> {
   every_course(term) + pins.first_items(3).map(pin => {
     Choice.pin(SectionId.at(term.sections, pin % term.sections.size))
   })
+}
+
+// Makes these choices in turn, in the example term.
+pub fn plan_of(names: [Str]) -> Plan {
+  var plan = Plan.new(Frozen.of(example()))
+  for at, choice in choices_of(example(), names) {
+    is_accepted = match choice {
+      :course(course) => plan.pick(course)
+      :pin(pinned) => plan.pin(pinned)
+    }
+
+    if not is_accepted { panic("{names[at]} was refused") }
+  }
+
+  plan
 }

@@ -1,0 +1,138 @@
+// One student's choices, and the sections that those leave on offer.
+import ./search { Choice, find_timetable, is_called_for, is_possible, is_timetable }
+import ./term { CourseId, SectionId, Term }
+
+pub const max_courses = 6
+
+// The section belongs to a chosen course, and to a complete timetable that honors every choice.
+pub spec fn should_be_offered(term: Term, choices: [Choice], section: SectionId) -> Bool {
+  (any choice in choices { is_called_for(term, section, choice) })
+    and any timetable: List<SectionId> {
+      is_timetable(term, timetable, choices) and timetable.has(section)
+    }
+}
+
+// The term is frozen so that a plan is cheap to copy.
+pub type Plan {
+  pub readonly term: Frozen<Term>,
+  pub readonly choices: List<Choice> = [],
+  pub readonly offered: List<SectionId> = [],
+}
+  claim @choices.count(choice => choice is :course(_)) <= 6
+  claim every section: SectionId {
+    @offered.has(section) == should_be_offered(@term, @choices, section)
+  }
+
+pub fn Plan.new(take term: Frozen<Term>) -> Plan { Plan { term } }
+
+// Returns the sections that a choice could put in the timetable, with lectures first.
+pub fn sections_of(term: Term, choice: Choice) -> List<SectionId> {
+  claim every section: SectionId { result.has(section) == is_called_for(term, section, choice) }
+
+  match choice {
+    :pin(section) => [section]
+    :course(course) => term.courses[course].lectures + term.courses[course].labs
+  }
+}
+
+fn candidates(term: Term, choices: [Choice]) -> List<SectionId> {
+  claim every section: SectionId {
+    result.has(section) == any choice in choices { is_called_for(term, section, choice) }
+  }
+
+  var sections = List<SectionId>()
+  for at, choice in choices {
+    invariant every section: SectionId {
+      sections.has(section) == any done in choices[..at] { is_called_for(term, section, done) }
+    }
+
+    unseen = sections_of(term, choice).filter(section => not sections.has(section))
+    sections.append(unseen)
+  }
+
+  sections
+}
+
+fn can_pin(term: Term, choices: [Choice], section: SectionId) -> Bool {
+  claim result == any timetable: List<SectionId> {
+    is_timetable(term, timetable, choices) and timetable.has(section)
+  }
+
+  find_timetable(term, choices + [Choice.pin(section)]) is not none
+}
+
+fn offers(term: Term, choices: [Choice]) -> List<SectionId> {
+  claim every section: SectionId {
+    result.has(section) == should_be_offered(term, choices, section)
+  }
+
+  // Finding that there's no timetable is the slow case, so it's only done once.
+  if find_timetable(term, choices) is none { return [] }
+
+  var offered = List<SectionId>()
+  for section in candidates(term, choices) {
+    if can_pin(term, choices, section) { offered.push(section) }
+  }
+
+  offered
+}
+
+fn Plan.choose(edit self, take choices: List<Choice>) {
+  proved require choices.count(choice => choice is :course(_)) <= max_courses
+  claim @choices == choices and identical(@term, old @term)
+
+  @offered = offers(@term, choices)
+  @choices = choices
+}
+
+pub fn Plan.courses(self) -> List<CourseId> {
+  @choices.filter_map(choice => if choice is :course(course) { course } else { none })
+}
+
+pub fn Plan.is_pinned(self, section: SectionId) -> Bool { @choices.has(:pin(section)) }
+
+// Adds a course even if it leaves no timetable, so that the adviser can find out why. Returns false
+// if there's no room for another.
+pub fn Plan.pick(edit self, course: CourseId) -> Bool {
+  claim result == @choices.has(:course(course))
+  claim result or @choices.count(choice => choice is :course(_)) == 6
+
+  if @choices.has(:course(course)) { return true }
+  if @choices.count(choice => choice is :course(_)) == max_courses { return false }
+  @choose(@choices + [Choice.course(course)])
+  true
+}
+
+// Returns false, and changes nothing, if the section isn't on offer.
+pub fn Plan.pin(edit self, section: SectionId) -> Bool {
+  claim result == (old @offered).has(section)
+  claim if result { @choices.has(:pin(section)) } else { @choices == old @choices }
+
+  // A pin never leads to a dead end.
+  claim if result { is_possible(@term, @choices) }
+
+  if not @offered.has(section) { return false }
+  if not @is_pinned(section) { @choose(@choices + [Choice.pin(section)]) }
+  true
+}
+
+// Unpins a section, or drops a course along with its pins.
+pub fn Plan.withdraw(edit self, withdrawn: Choice) {
+  sections = sections_of(@term, withdrawn)
+  @choose(@choices.filter(choice => match choice {
+    :pin(section) => not sections.has(section)
+    :course(_) => choice != withdrawn
+  }))
+}
+
+// Returns the timetable once it's the only one left. The last options needn't be pinned.
+pub fn Plan.finished(self) -> List<SectionId>? {
+  claim if result is some(timetable) {
+    is_timetable(@term, timetable, @choices)
+      and every section: SectionId { timetable.has(section) == @offered.has(section) }
+  }
+
+  timetable = try find_timetable(@term, @choices)
+  if timetable.is_empty() or @offered.any(section => not timetable.has(section)) { return none }
+  timetable
+}
