@@ -1,4 +1,5 @@
 // One student's choices, and the sections that those leave on offer.
+import ./blame { Blocker }
 import ./search { Choice, find_timetable, is_called_for, is_possible, is_timetable }
 import ./term { CourseId, SectionId, Term }
 
@@ -135,4 +136,17 @@ pub fn Plan.finished(self) -> List<SectionId>? {
   timetable = try find_timetable(@term, @choices)
   if timetable.is_empty() or @offered.any(section => not timetable.has(section)) { return none }
   timetable
+}
+
+// Returns the choices that shut a section out. Unpinning is easier than giving up a course, so a
+// course is only blamed if unpinning everything wouldn't help.
+pub fn Plan.blockers_of(self, section: SectionId) -> List<Blocker> {
+  own_course = Choice.course(@term.sections[section].course)
+  by_importance = @choices.sorted_by(choice => (choice is :pin(_), choice != own_course))
+  blame.blockers(@term, [:pin(section)], by_importance)
+}
+
+// Returns the choices that leave the student with no timetable at all.
+pub fn Plan.blockers(self) -> List<Blocker> {
+  blame.blockers(@term, [], @choices.sorted_by(choice => choice is :pin(_)))
 }

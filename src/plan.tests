@@ -44,3 +44,51 @@ test "offers and the finished timetable agree with the model" (seed: u32, steps:
       == if is_finished { some(timetables[0].sorted()) } else { none }
   }
 }
+
+// Names each blocker, followed by the choices that it's in the way along with.
+fn Plan.expect_blamed(self, found: [Blocker], names: [List<Str>]) {
+  expect found.map(blocker => [blocker.choice] + blocker.along_with)
+    == names.map(cause => fixtures.choices_of(@term, cause))
+}
+
+test "a pin is blamed for what it shuts out through a third section" {
+  plan = plan_of(["BIO110", "BIO110 B1", "CHEM101", "CHEM101 B1", "MATH101"])
+  found = plan.blockers_of(fixtures.section(plan.term, "MATH101 L1"))
+  plan.expect_blamed(found, [["CHEM101 B1", "CHEM101"]])
+}
+
+test "each pin that's in the way by itself is blamed" {
+  plan = plan_of(["CHEM101", "CHEM101 L1", "MATH101", "MATH101 L2"])
+  found = plan.blockers_of(fixtures.section(plan.term, "MATH101 L1"))
+  plan.expect_blamed(found, [["CHEM101 L1"], ["MATH101 L2"]])
+}
+
+test "a course is blamed when no pin of it would help, and a pin when one would" {
+  plan = plan_of(["MATH101", "MUS115"])
+  plan.expect_blamed(plan.blockers_of(fixtures.section(plan.term, "MATH101 L2")), [["MUS115"]])
+  plan.expect_blamed(plan.blockers(), [])
+
+  stuck = plan_of(["MATH101", "MATH101 L2", "MUS115", "CS105", "GEOL120"])
+  stuck.expect_blamed(stuck.blockers(), [["GEOL120", "MUS115"], ["MATH101 L2", "MUS115"]])
+}
+
+test "withdrawing the blockers brings a section back" (seed: u32, pins: List<u8>) {
+  term = fixtures.random_term(seed)
+  var plan = Plan.new(Frozen.of(term))
+  for choice in fixtures.random_choices(term, pins) {
+    _ = match choice {
+      :course(course) => plan.pick(course)
+      :pin(section) => plan.pin(section)
+    }
+  }
+
+  for id: SectionId, section in term.sections {
+    found = plan.blockers_of(id)
+    expect found.is_empty() == plan.offered.has(id)
+
+    var relaxed = copy plan
+    for blocker in found { relaxed.withdraw(blocker.choice) }
+    is_hopeless = model.timetables(term, [:course(section.course), :pin(id)]).is_empty()
+    expect relaxed.offered.has(id) == not is_hopeless
+  }
+}
