@@ -79,17 +79,27 @@ pub fn random_choices(term: Term, pins: [u8]) -> List<Choice> {
   })
 }
 
+fn make(edit plan: Plan, choice: Choice) -> Bool {
+  match choice {
+    :course(course) => plan.pick(course)
+    :pin(pinned) => plan.pin(pinned)
+  }
+}
+
 // Makes these choices in turn, in the example term.
 pub fn plan_of(names: [Str]) -> Plan {
   var plan = Plan.new(Frozen.of(example()))
   for at, choice in choices_of(example(), names) {
-    is_accepted = match choice {
-      :course(course) => plan.pick(course)
-      :pin(pinned) => plan.pin(pinned)
-    }
-
-    if not is_accepted { panic("{names[at]} was refused") }
+    if not make(edit plan, choice) { panic("{names[at]} was refused") }
   }
 
+  plan
+}
+
+// Makes the `random_choices` that are accepted, in a `random_term`.
+pub fn random_plan(seed: u32, pins: [u8]) -> Plan {
+  term = random_term(seed)
+  var plan = Plan.new(Frozen.of(term))
+  for choice in random_choices(term, pins) { _ = make(edit plan, choice) }
   plan
 }

@@ -73,15 +73,8 @@ test "a course is blamed when no pin of it would help, and a pin when one would"
 }
 
 test "withdrawing the blockers brings a section back" (seed: u32, pins: List<u8>) {
-  term = fixtures.random_term(seed)
-  var plan = Plan.new(Frozen.of(term))
-  for choice in fixtures.random_choices(term, pins) {
-    _ = match choice {
-      :course(course) => plan.pick(course)
-      :pin(section) => plan.pin(section)
-    }
-  }
-
+  plan = fixtures.random_plan(seed, pins)
+  term = plan.term
   for id: SectionId, section in term.sections {
     found = plan.blockers_of(id)
     expect found.is_empty() == plan.offered.has(id)

@@ -1,0 +1,69 @@
+import ./fixtures
+import ./model
+import ./plan { Plan }
+
+fn every_section(term: Term) -> List<SectionId> {
+  List.filled_by(term.sections.size, at => SectionId.at(term.sections, at))
+}
+
+// A small limit on the diagram makes it leave out some of the groups, or all of them.
+fn expect_model_counts(plan: Plan) {
+  timetables = model.timetables(plan.term, plan.choices)
+  for max_nodes in [0, 4, 30, 200_000] {
+    counts = count(plan.term, plan.offered, max_nodes) else panic("there aren't many")
+    expect counts.total == timetables.size
+    expect Set.of(counts.by_section.keys()) == Set.of(plan.offered)
+    for section, ways in counts.by_section {
+      expect ways == timetables.count(timetable => timetable.has(section))
+    }
+  }
+}
+
+test "the counts are the model's" (seed: u32, pins: List<u8>) {
+  expect_model_counts(fixtures.random_plan(seed, pins))
+}
+
+test "the counts are the model's for six of the example's courses" {
+  last = each("ECON100", "GEOL120", "HIST130", "MUS115")
+  expect_model_counts(fixtures.plan_of(["BIO110", "CHEM101", "CS105", "MATH101", "PHYS101", last]))
+}
+
+// Makes courses whose lectures and labs never clash with another's, with `size` of each.
+fn parallel_term(courses: Int, size: Int) -> Term {
+  var rows = ""
+  for hour in 0..courses {
+    for number in 0..size {
+      rows.add("C{hour},lecture,L{number},Mon,{hour}:00,{hour}:50,1,Near,\n")
+      rows.add("C{hour},lab,B{number},Tue,{hour}:00,{hour}:50,1,Near,\n")
+    }
+  }
+
+  fixtures.term_of(rows)
+}
+
+test "a count can be more than 64 bits" {
+  term = parallel_term(6, 40)
+  counts = count(term, every_section(term)) else panic("40 to the 12th fits")
+  expect "{counts.total}" == "16777216000000000000"
+  expect counts.by_section.all((_, ways) => ways * 40 == counts.total)
+}
+
+test "it gives no count if that might be more than 128 bits" {
+  term = parallel_term(20, 10)
+  expect count(term, every_section(term)) is none
+}
+
+test "six labs, each offered at the same 40 times, can be placed in 40 * 39 * … * 35 ways" {
+  var rows = ""
+  for course in 0..6 {
+    for time in 0..40 {
+      (day, hour) = (Day.all[time % 5].label, 9 + time / 5)
+      rows.add("C{course},lab,B{time},{day},{hour}:00,{hour}:50,1-12,Near,\n")
+    }
+  }
+
+  term = fixtures.term_of(rows)
+  counts = count(term, every_section(term)) else panic("that fits")
+  expect counts.total == 40 * 39 * 38 * 37 * 36 * 35
+  expect counts.by_section.all((_, ways) => ways == 39 * 38 * 37 * 36 * 35)
+}

@@ -1,0 +1,91 @@
+// Counts the ways to take one option from each of some groups, so that every two of them fit.
+//
+// It uses a zero-suppressed decision diagram. Each node takes an option or skips it, and paths that
+// leave the same options behind them share a node, so billions of paths can fit in a few thousand.
+import bitset { BitSet }
+
+// Options are numbered in the order that they're decided. The diagram is small if those that don't
+// fit are near each other.
+pub data Puzzle {
+  // For each option, the options in other groups that fit with it.
+  fits: List<BitSet>,
+  groups: List<BitSet>,
+}
+
+// The first two nodes are where paths end.
+const dead_end = 0
+const complete = 1
+
+// A node comes after the two that it leads to.
+type Node { option: u32, if_skipped: u32, if_taken: u32 }
+
+pub type Diagram { nodes: List<Node>, root: u32 }
+
+pub type TooLarge {}
+
+type Builder { nodes: List<Node>, known: Map<List<u64>, u32> = Map(), max_nodes: Size }
+
+// Returns the node for the ways to fill `open_groups` groups from the options that are `left`.
+fn Builder.node_for(edit self, puzzle: Puzzle, take left: BitSet, open_groups: Int) -> u32
+    fails TooLarge {
+  if puzzle.groups.count(group => group.has_any(left)) < open_groups { return dead_end }
+  option = left.first_from(0) else return complete
+  if @known.get(left.key()) is some(node) { return node }
+  if @known.size >= @max_nodes { fail TooLarge {} }
+
+  var after_taking = copy left, after_skipping = copy left
+  after_taking.retain_all(puzzle.fits[option])
+  after_skipping.remove(option)
+  if_taken = @node_for(puzzle, after_taking, open_groups - 1)
+  if_skipped = @node_for(puzzle, after_skipping, open_groups)
+
+  var node = if_skipped
+  if if_taken != dead_end {
+    node = u32(@nodes.size)
+    @nodes.push(Node { option: u32(option), if_skipped, if_taken })
+  }
+
+  @known[copy left.key()] = node
+  node
+}
+
+// Fails if it would take more than about `max_nodes`.
+pub fn Diagram.new(puzzle: Puzzle, max_nodes: Size) -> Diagram {
+  var every_option = BitSet.new()
+  for group in puzzle.groups { every_option.add_all(group) }
+
+  ending = Node { option: 0, if_skipped: dead_end, if_taken: dead_end }
+  var builder = Builder { nodes: [ending, ending], max_nodes }
+  root = builder.node_for(puzzle, every_option, puzzle.groups.size)
+  Diagram { nodes: take builder.nodes, root }
+}
+
+pub fn Diagram.size(self) -> Size { @nodes.size }
+
+// Returns the number of ways, where each option can be taken in `weights[option]` ways of its own,
+// which may be 0. For each option, it adds `scale` times the ways to fill the other groups to
+// `uses`.
+pub fn Diagram.count(self, weights: [u32], scale: i128, edit uses: [i128]) -> i128 {
+  var ways_to = List.filled(@nodes.size, i128(0))
+  ways_to[@root] = scale
+  for at in reverse 2..@nodes.size {
+    ways = ways_to[at]
+    if ways == 0 { continue }
+    node = @nodes[at]
+    ways_to[node.if_skipped] += ways
+    ways_to[node.if_taken] += ways * weights[node.option]
+  }
+
+  var ways_from = List.filled(@nodes.size, i128(0))
+  ways_from[complete] = 1
+  for at in 2..@nodes.size {
+    if ways_to[at] == 0 { continue }
+    node = @nodes[at]
+    ways_from[at] = ways_from[node.if_skipped]
+    if weights[node.option] == 0 { continue }
+    ways_from[at] += ways_from[node.if_taken] * weights[node.option]
+    uses[node.option] += ways_to[at] * ways_from[node.if_taken]
+  }
+
+  ways_to[complete]
+}
