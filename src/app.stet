@@ -1,7 +1,75 @@
-// The state of the interface. This module knows nothing about the screen.
-import ./term { Term }
+// The state of the interface, and what the adviser can do to it. This module draws nothing.
+import unicode
+import ./plan { Plan, max_courses }
+import ./term { CourseId, Term }
 
-// The term is frozen because the whole state is copied at each key.
-pub data App { term: Frozen<Term>, row: Size = 0 }
+// A search of the term's courses, for one to add.
+pub data Catalog { query: Text = "", row: Size = 0 }
 
-pub fn App.new(take loaded: Term) -> App { App { term: Frozen.of(loaded) } }
+pub data App {
+  plan: Plan,
+  // The plan as it was before each change, for undoing them.
+  history: List<Frozen<Plan>> = [],
+  course_row: Size = 0,
+  catalog: Catalog? = none,
+  // What the last key did, or why it did nothing.
+  notice: Text = "",
+}
+
+pub fn App.new(take loaded: Term) -> App { App { plan: Plan.new(Frozen.of(loaded)) } }
+
+fn App.remember(edit self) { @history.push(Frozen.of(@plan)) }
+
+pub fn App.selected_course(self) -> CourseId? { @plan.courses().get(@course_row) }
+
+pub fn App.open_catalog(edit self) {
+  if @plan.courses().size < max_courses {
+    @catalog = Catalog {}
+  } else {
+    @notice = "A student can take up to {max_courses} courses, so drop one first."
+  }
+}
+
+// Returns the courses whose code or title has every word of the query. One whose code is the whole
+// query comes first, so that typing a code and Enter always adds that course.
+pub fn App.courses_matching(self, query: Str) -> List<CourseId> {
+  wanted = unicode.fold_full(query.trim())
+  var matches = List<CourseId>()
+  for id: CourseId, course in @plan.term.courses {
+    code = unicode.fold_full(course.code)
+    text = "{code} {unicode.fold_full(course.title)}"
+    if code == wanted {
+      matches.insert(0, id)
+    } else if wanted.words().all(word => text.contains(word)) {
+      matches.push(id)
+    }
+  }
+
+  matches
+}
+
+pub fn App.add_course(edit self, course: CourseId) {
+  if not @plan.courses().has(course) { @remember() }
+  if not @plan.pick(course) { panic("the catalog only opens when there's room") }
+  @course_row = @plan.courses().find(course) else panic("it has been picked")
+  @catalog = none
+}
+
+pub fn App.drop_course(edit self) {
+  course = @selected_course() else return
+  @remember()
+  @plan.withdraw(:course(course))
+  @notice = "Dropped {@plan.term.courses[course].code}."
+}
+
+pub fn App.start_again(edit self) {
+  if not @plan.choices.is_empty() { @remember() }
+  @plan = Plan.new(@plan.term)
+  @notice = "Ready for the next student."
+}
+
+pub fn App.undo(edit self) {
+  earlier = @history.pop() else return @notice.add("There's nothing to undo.")
+  @plan = earlier.into_owned()
+  @notice = "Undid the last change."
+}

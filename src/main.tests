@@ -22,6 +22,7 @@ with Env = FakeEnv { vars: Map(), arguments: ["sections.csv", "walks.csv"] },
 test "q quits, and the terminal is put back" {
   // If the q were lost, the program would rightly keep running.
   run_as_written()
+  Stdin.after(1s, "amath\r")
   Stdin.after(2s, "q")
   expect main() == 0 and Terminal.mode is :normal
   expect Stdout.out.contains("Calculus")

@@ -33,7 +33,9 @@ fn main() {
     exec.start("{program} sections.csv walks.csv", options) else panic("it didn't start")
   terminal = Exec.stream(child, :input) else panic("it has no terminal")
   var screen = tui.Pane.new(80, 24, 0)
-  wait_for(terminal, edit screen, "Calculus")
+  wait_for(terminal, edit screen, "add a course")
+  terminal.add("achem\ramath\r".bytes)
+  wait_for(terminal, edit screen, "Courses (2 of 6)")
   terminal.add("q".bytes)
 
   // Read to the end, since it can't end while the terminal's buffer is full.
