@@ -1,7 +1,8 @@
 // The state of the interface, and what the adviser can do to it. This module draws nothing.
 import unicode
-import ./plan { Plan, max_courses }
-import ./term { CourseId, Term }
+import ./plan { Plan, max_courses, sections_of }
+import ./term { CourseId, SectionId, Term }
+import ./wording
 
 // A search of the term's courses, for one to add.
 pub data Catalog { query: Text = "", row: Size = 0 }
@@ -11,6 +12,8 @@ pub data App {
   // The plan as it was before each change, for undoing them.
   history: List<Frozen<Plan>> = [],
   course_row: Size = 0,
+  // The selected section of the selected course, if that course is open.
+  section: SectionId? = none,
   catalog: Catalog? = none,
   // What the last key did, or why it did nothing.
   notice: Text = "",
@@ -62,14 +65,52 @@ pub fn App.drop_course(edit self) {
   @notice = "Dropped {@plan.term.courses[course].code}."
 }
 
+// Opens the course in this row, if there's one, at its first section.
+pub fn App.open_course(edit self, row: Int) {
+  course = @plan.courses().get(row) else return
+  @course_row = row
+  @section = @listed_sections(course)[0]
+}
+
+// Sections that are shut out leave the list of those on offer, and go below it.
+pub fn App.listed_sections(self, course: CourseId) -> List<SectionId> {
+  sections_of(@plan.term, :course(course)).sorted_by(section => not @plan.offered.has(section))
+}
+
+pub fn App.toggle_pin(edit self, section: SectionId) {
+  name = wording.section_name(@plan.term, section)
+  before = @plan.offered.size
+  if @plan.is_pinned(section) {
+    @remember()
+    @plan.withdraw(:pin(section))
+    gained = @plan.offered.size - before
+    @notice = "Unpinned {name}, which brings back {gained.with_noun("section", "sections")}."
+    return
+  }
+
+  earlier = Frozen.of(@plan)
+  if not @plan.pin(section) {
+    return @notice.add("{name} is shut out, so it can't be pinned.")
+  }
+
+  @history.push(earlier)
+  lost = before - @plan.offered.size
+  @notice = "Pinned {name}, which shuts out {lost.with_noun("section", "sections")}."
+}
+
 pub fn App.start_again(edit self) {
   if not @plan.choices.is_empty() { @remember() }
   @plan = Plan.new(@plan.term)
+  @section = none
   @notice = "Ready for the next student."
 }
 
 pub fn App.undo(edit self) {
   earlier = @history.pop() else return @notice.add("There's nothing to undo.")
   @plan = earlier.into_owned()
+  if @section is some(open) and @selected_course() != @plan.term.sections[open].course {
+    @section = none
+  }
+
   @notice = "Undid the last change."
 }

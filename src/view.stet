@@ -2,7 +2,9 @@
 import extra/term_ui as ui
 import extra/tui { Style }
 import ./app { App }
-import ./plan { Plan, max_courses }
+import ./plan { Plan, max_courses, sections_of }
+import ./term { CourseId, SectionId }
+import ./wording
 
 const good = Style { color: :green, bold: true }
 const bad = Style { color: :red, bold: true }
@@ -15,7 +17,8 @@ pub fn show(edit app: App) {
   })
 
   verdict(app.plan)
-  course_list(edit app)
+  if app.section is some(section) { section_list(edit app, section) } else { course_list(edit app) }
+  details(app)
   ui.label(app.notice, style: Style { color: :yellow })
   if ui.is_pressed(:char('u'), help: "undo") { app.undo() }
   if ui.is_pressed(:char('n'), help: "next student") { app.start_again() }
@@ -40,12 +43,68 @@ fn course_list(edit app: App) {
     if courses.is_empty() { return ui.text("Press a to add a course.", style: muted) }
     app.course_row = ui.list("courses", courses.size, app.course_row, row => {
       course = app.plan.term.courses[courses[row]]
-      ui.label("{course.code}  {course.title}")
+      ui.row(gap: 1, () => {
+        ui.label("{course.code}  {course.title}", width: :fill)
+        ui.label(pinned_names(app.plan, courses[row]), style: good)
+      })
     })
   })
 
   if ui.is_pressed(:char('a'), help: "add") { app.open_catalog() }
-  if not courses.is_empty() and ui.is_pressed(:char('d'), help: "drop") { app.drop_course() }
+  if courses.is_empty() { return }
+  if ui.is_pressed(:enter, help: "open") { app.open_course(app.course_row) }
+  if ui.is_pressed(:char('d'), help: "drop") { app.drop_course() }
+}
+
+fn pinned_names(plan: Plan, course: CourseId) -> Text {
+  pinned = sections_of(plan.term, :course(course)).filter(section => plan.is_pinned(section))
+  pinned.map(section => plan.term.sections[section].name).join(" ")
+}
+
+fn section_list(edit app: App, selected: SectionId) {
+  course = app.plan.term.sections[selected].course
+  sections = app.listed_sections(course)
+  ui.panel("{app.plan.term.courses[course].code}  (←→ other courses)", height: :fill, () => {
+    row = sections.find(selected) else panic("a course lists all of its sections")
+    moved = ui.list("sections", sections.size, row, at => section_row(app.plan, sections[at]))
+    app.section = sections[moved]
+  })
+
+  action = if app.plan.is_pinned(selected) { "unpin" } else { "pin" }
+  if ui.is_pressed(:enter, help: action) { app.toggle_pin(selected) }
+  if ui.is_pressed(:escape, help: "back") { app.section = none }
+  if ui.is_pressed(:left) { app.open_course(app.course_row - 1) }
+  if ui.is_pressed(:right) { app.open_course(app.course_row + 1) }
+}
+
+fn section_row(plan: Plan, id: SectionId) {
+  section = plan.term.sections[id]
+  is_offered = plan.offered.has(id)
+  (mark, style) = if plan.is_pinned(id) {
+    ("●", if is_offered { good } else { bad })
+  } else if is_offered {
+    (" ", Style {})
+  } else {
+    ("×", muted)
+  }
+
+  ui.row(gap: 1, () => {
+    ui.label("{mark} {section.kind.name[..3]} {section.name}", style: style)
+    ui.label(wording.start_times(plan.term, id), style: style, width: :fill)
+    if not is_offered { ui.label("shut out", style: style) }
+  })
+}
+
+// Describes the selected section.
+fn details(app: App) {
+  section = app.section else return
+  term = app.plan.term
+  ui.panel(wording.section_name(term, section), height: :percent(33), () => {
+    for line in wording.schedule(term, section) { ui.text(line) }
+    if not term.sections[section].tied_to.is_empty() {
+      ui.text("Only with {wording.tied_lectures(term, section)}")
+    }
+  })
 }
 
 fn catalog_dialog(edit app: App) {

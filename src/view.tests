@@ -1,6 +1,8 @@
 import ./fixtures
 
 const down = "\x1b[B"
+const left = "\x1b[D"
+const right = "\x1b[C"
 const escape = "\x1b"
 
 // The view, running on the example term with no terminal.
@@ -57,6 +59,34 @@ test "n clears the desk for the next student, and u undoes that too" {
   _ = desk.press("u")
   expect desk.has_choices(["BIO110", "CHEM101"])
   expect desk.press("uuu").contains("nothing to undo") and desk.has_choices([])
+}
+
+test "opening a course lists its sections, and describes the selected one" {
+  var desk = Desk.new()
+  screen = desk.press("aphys\r\r{down}{down}{down}")
+  expect screen.contains("lec L2 MoWeFr 13:00") and screen.contains("lab B3 Th 14:00")
+  expect screen.contains("Wed 14:00-16:50, Curie Lab C, weeks 2, 4, 6, 8, 10, 12")
+  expect screen.contains("Only with lecture L1 or L2")
+  expect desk.press("{escape}ahist\r\r").contains("lec L1 Tu 09:00, Fr 13:00")
+}
+
+test "a pin moves the sections that it shuts out below the rest, where they can't be pinned" {
+  var desk = Desk.new()
+  expect desk.press("amath\rachem\r\r{down}{down}\r").contains("which shuts out 5 sections")
+  expect ui.highlighted_text(desk.frame()).contains("● lab B1")
+
+  expect desk.press("{left}{left}{down}{down}\r").contains("MATH101 lecture L1 is shut out")
+  expect ui.highlighted_text(desk.frame()).contains("× lec L1")
+  expect desk.has_choices(["MATH101", "CHEM101", "CHEM101 B1"])
+
+  expect desk.press("{right}{right}{down}\r").contains("which brings back 5 sections")
+  expect desk.has_choices(["MATH101", "CHEM101"])
+}
+
+test "undo takes back a pin, and closes a course that it takes away" {
+  var desk = Desk.new()
+  expect desk.press("amath\rachem\r\r\ru").contains("lab B4")
+  expect desk.press("u").contains("Courses (1 of 6)") and desk.has_choices(["MATH101"])
 }
 
 test "no keys make it panic, at any size" (columns: u8, rows: u8, picks: List<u8>) {

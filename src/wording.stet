@@ -1,0 +1,57 @@
+// How sections, times and weeks are written for people.
+import ./term { Meeting, Minute, SectionId, Term, Week }
+
+pub fn clock(minute: Minute) -> Text { "{(minute / 60).zero_pad(2)}:{(minute % 60).zero_pad(2)}" }
+
+// Writes weeks that are in order as "week 3" or "weeks 1-6, 8".
+pub fn weeks(numbers: [Week]) -> Text {
+  var runs = List<Text>(), first = 0
+  for at, week in numbers {
+    if numbers.get(at + 1) is some(next) and next == week + 1 { continue }
+    runs.push(if at == first { "{week}" } else { "{numbers[first]}-{week}" })
+    first = at + 1
+  }
+
+  "{if numbers.size == 1 { "week" } else { "weeks" }} {runs.join(", ")}"
+}
+
+pub fn hours(meeting: Meeting) -> Text { "{clock(meeting.start)}-{clock(meeting.end)}" }
+
+pub fn place(term: Term, meeting: Meeting) -> Text {
+  "{term.buildings[meeting.building]} {meeting.room}".trim()
+}
+
+// Such as "CHEM101 lab B2".
+pub fn section_name(term: Term, id: SectionId) -> Text {
+  section = term.sections[id]
+  "{term.courses[section.course].code} {section.kind.name} {section.name}"
+}
+
+// Gathers a section's meetings that differ only in their day.
+fn patterns(term: Term, id: SectionId) -> List<List<Meeting>> {
+  in_order = term.sections[id].meetings.sorted_by(meeting => (Int(meeting.day), meeting.start))
+  in_order.group_by(meeting => Meeting { ..meeting, day: :monday }).values()
+}
+
+// Such as "MoWe 09:00, Fr 13:00", for a narrow list.
+pub fn start_times(term: Term, id: SectionId) -> Text {
+  patterns(term, id)
+    .map(same => "{same.map(meeting => meeting.day.label[..2]).join("")} {clock(same[0].start)}")
+    .join(", ")
+}
+
+// Returns lines such as "Mon Wed 09:00-09:50, Curie 101, weeks 1-12".
+pub fn schedule(term: Term, id: SectionId) -> List<Text> {
+  patterns(term, id).map(same => {
+    days = same.map(meeting => meeting.day.label).join(" ")
+    "{days} {hours(same[0])}, {place(term, same[0])}, {weeks(same[0].weeks)}"
+  })
+}
+
+// Such as "lecture L1 or L2".
+pub fn tied_lectures(term: Term, lab: SectionId) -> Text {
+  "lecture {term.sections[lab].tied_to.map(id => term.sections[id].name).join(" or ")}"
+}
+
+expect weeks([53]) == "week 53"
+expect weeks([0, 1, 2, 4, 6, 7]) == "weeks 0-2, 4, 6-7"
