@@ -2,6 +2,7 @@
 import extra/term_ui as ui
 import extra/tui { Style }
 import ./app { App }
+import ./explain
 import ./plan { Plan, max_courses, sections_of }
 import ./term { CourseId, SectionId }
 import ./wording
@@ -95,16 +96,40 @@ fn section_row(plan: Plan, id: SectionId) {
   })
 }
 
-// Describes the selected section.
+// Describes the selected section, or says why there's no timetable.
 fn details(app: App) {
-  section = app.section else return
-  term = app.plan.term
-  ui.panel(wording.section_name(term, section), height: :percent(33), () => {
-    for line in wording.schedule(term, section) { ui.text(line) }
-    if not term.sections[section].tied_to.is_empty() {
-      ui.text("Only with {wording.tied_lectures(term, section)}")
-    }
+  plan = app.plan
+  if app.section is some(section) {
+    details_panel(wording.section_name(plan.term, section), () => {
+      ui.text(wording.schedule(plan.term, section).join("; "))
+      if not plan.offered.has(section) {
+        explanation(explain.why_shut_out(plan, section))
+      } else if not plan.term.sections[section].tied_to.is_empty() {
+        ui.text("Only with {wording.tied_lectures(plan.term, section)}")
+      }
+    })
+  } else if plan.offered.is_empty() and not plan.choices.is_empty() {
+    details_panel("Why not", () => explanation(explain.why_no_timetable(plan)))
+  }
+}
+
+// The text scrolls by its own keys, so that the arrows stay with the list.
+fn details_panel(title: Str, children: fn()) {
+  ui.panel("{title}  ([ ] scroll)", height: :percent(35), () => {
+    ui.scroll(title, takes_focus: false, children)
+    if ui.is_pressed(:char('[')) { ui.scroll_by(title, -1) }
+    if ui.is_pressed(:char(']')) { ui.scroll_by(title, 1) }
   })
+}
+
+fn explanation(lines: [explain.Line]) {
+  for line in lines {
+    match line {
+      :cause(text) => ui.text(text, style: bad)
+      :evidence(text) => ui.column(padding: (2, 0), () => ui.text(text))
+      :remedy(text) => ui.text(text, style: Style { bold: true })
+    }
+  }
 }
 
 fn catalog_dialog(edit app: App) {

@@ -43,6 +43,7 @@ test "a whole code comes before the courses that only contain it" {
 test "it says when courses can't be taken together, until one is dropped" {
   var desk = Desk.new()
   expect desk.press("ageol\ramus\r").contains("There's no timetable")
+  expect desk.press("").contains("No timetable allows taking MUS115 and GEOL120.")
   expect desk.press("d").contains("can be taken together") and desk.has_choices(["GEOL120"])
 }
 
@@ -81,6 +82,13 @@ test "a pin moves the sections that it shuts out below the rest, where they can'
 
   expect desk.press("{right}{right}{down}\r").contains("which brings back 5 sections")
   expect desk.has_choices(["MATH101", "CHEM101"])
+}
+
+test "a section that's shut out is explained, and a long explanation scrolls" {
+  var desk = Desk.new()
+  screen = desk.press("amath\rachem\r\r{down}{down}\r{left}{down}{down}")
+  expect screen.contains("Shut out by pinning CHEM101 lab B1") and not screen.contains("To get it")
+  expect desk.press("]]]").contains("To get it back, unpin CHEM101 lab B1.")
 }
 
 test "undo takes back a pin, and closes a course that it takes away" {

@@ -1,0 +1,151 @@
+// Says in words why a section is shut out, or why there's no timetable at all.
+import ./blame { Blocker }
+import ./plan { Plan, sections_of }
+import ./rules { Conflict }
+import ./search { Choice }
+import ./term { Meeting, SectionId, Term }
+import ./wording { clock, hours, section_name }
+
+// A `cause` names some choices, and the `evidence` after it shows the classes that are at fault.
+pub type Line = cause(Text) | evidence(Text) | remedy(Text)
+
+pub fn why_shut_out(plan: Plan, section: SectionId) -> List<Line> {
+  term = plan.term
+  if rules.conflict(term, section, section) is not none {
+    return [Line.cause("Nobody can get to all of this section's classes.")]
+      + evidence(term, [:pin(section)])
+  }
+
+  blockers = plan.blockers_of(section)
+  course = term.sections[section].course
+  if blockers.any(blocker => blocker.choice == :course(course)) {
+    return [Line.cause("No timetable for {term.courses[course].code} has it, whatever is chosen.")]
+      + evidence(term, [:pin(section), :course(course)])
+  }
+
+  blockers.flat_map(blocker => {
+    cause = [blocker.choice] + blocker.along_with
+    [Line.cause("Shut out by {choice_names(term, cause)}.")]
+      + evidence(term, [Choice.pin(section)] + cause)
+  }) + [Line.remedy("To get it back, {undoing(term, blockers)}.")]
+}
+
+pub fn why_no_timetable(plan: Plan) -> List<Line> {
+  blockers = plan.blockers()
+  blockers.flat_map(blocker => {
+    cause = [blocker.choice] + blocker.along_with
+    [Line.cause("No timetable allows {choice_names(plan.term, cause)}.")]
+      + evidence(plan.term, cause)
+  }) + [Line.remedy("To get a timetable, {undoing(plan.term, blockers)}.")]
+}
+
+// Joins phrases as "a, b and c".
+fn listed(phrases: [Text]) -> Text {
+  last = phrases.last() else panic("there's always something to list")
+  if phrases.size == 1 { last } else { "{phrases[..phrases.size - 1].join(", ")} and {last}" }
+}
+
+fn choice_names(term: Term, choices: [Choice]) -> Text {
+  pins =
+    choices.filter_map(choice => if choice is :pin(id) { section_name(term, id) } else { none })
+  codes = choices.filter_map(choice => if choice is :course(id) {
+    copy term.courses[id].code
+  } else {
+    none
+  })
+
+  var phrases = List<Text>()
+  if not pins.is_empty() { phrases.push("pinning {listed(pins)}") }
+  if not codes.is_empty() { phrases.push("taking {listed(codes)}") }
+  phrases.join(" while ")
+}
+
+fn undoing(term: Term, blockers: [Blocker]) -> Text {
+  var actions = List<Text>()
+  for blocker in blockers {
+    match blocker.choice {
+      :course(course) => actions.push("drop {term.courses[course].code}")
+      :pin(section) => {
+        is_dropped = blockers.any(other => other.choice == :course(term.sections[section].course))
+        if not is_dropped { actions.push("unpin {section_name(term, section)}") }
+      }
+    }
+  }
+
+  listed(actions)
+}
+
+// Shows why choices that leave no timetable can't be honored together.
+fn evidence(term: Term, choices: [Choice]) -> List<Line> {
+  groups = choices.flat_map(choice => {
+    sections_of(term, choice).group_by(id => term.sections[id].kind).values()
+  })
+
+  // The student has to be in these, since they're pinned or have no alternative.
+  fixed = groups.filter(group => group.size == 1).map(group => group[0])
+  for at, section in fixed {
+    if first_conflict(term, section, fixed[at..]) is some(line) { return [line] }
+  }
+
+  var partial = List<Line>()
+  for group in groups {
+    if group.any(section => fixed.has(section)) { continue }
+    lines = group.filter_map(section => {
+      first_conflict(term, section, [section]) else first_conflict(term, section, fixed)
+    })
+
+    if lines.size == group.size {
+      first = term.sections[group[0]]
+      return [Line.evidence("That leaves no {term.courses[first.course].code} {first.kind.name}:")]
+        + lines
+    }
+
+    partial.append(lines)
+  }
+
+  partial + [Line.evidence("Each way to choose the remaining sections has a conflict among them.")]
+}
+
+fn first_conflict(term: Term, section: SectionId, others: [SectionId]) -> Line? {
+  for other in others {
+    if rules.conflict(term, section, other) is some(found) {
+      return :evidence(describe(term, section, other, found))
+    }
+  }
+
+  none
+}
+
+fn describe(term: Term, a: SectionId, b: SectionId, conflict: Conflict) -> Text {
+  match conflict {
+    :alternatives => "A student takes only one {term.sections[a].kind.name} of a course."
+    :wrong_lecture => {
+      (lab, lecture) = if term.sections[a].kind is :lab { (a, b) } else { (b, a) }
+      allowed = wording.tied_lectures(term, lab)
+      "{section_name(term, lab)} is tied to {allowed}, not {term.sections[lecture].name}."
+    }
+    :classes(i, j) => {
+      one = Class { name: section_name(term, a), meeting: term.sections[a].meetings[i] }
+      other = Class { name: section_name(term, b), meeting: term.sections[b].meetings[j] }
+      if one.meeting.start <= other.meeting.start {
+        describe_classes(term, one, other)
+      } else {
+        describe_classes(term, other, one)
+      }
+    }
+  }
+}
+
+type Class { name: Text, meeting: Meeting }
+
+fn describe_classes(term: Term, earlier: Class, later: Class) -> Text {
+  (from, to) = (earlier.meeting, later.meeting)
+  when = "on {from.day.label} in {wording.weeks(from.weeks.filter(week => to.weeks.has(week)))}"
+  if to.start < from.end {
+    return "{earlier.name} ({hours(from)}) clashes with {later.name} ({hours(to)}) {when}."
+  }
+
+  walk = rules.walking_time(term, from, to).with_noun("minute", "minutes")
+  "{earlier.name} ends at {clock(from.end)} and {later.name} starts at {clock(to.start)} {when}, "
+    + "but the walk from {term.buildings[from.building]} to {term.buildings[to.building]} takes {walk}."
+}

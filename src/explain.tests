@@ -1,0 +1,94 @@
+import ./fixtures { plan_of }
+
+fn as_text(lines: [Line]) -> Text {
+  lines
+    .map(line => match line {
+      :cause(text) | :remedy(text) => text
+      :evidence(text) => "- {text}"
+    })
+    .join("\n")
+}
+
+fn why(plan: Plan, name: Str) -> Text {
+  as_text(why_shut_out(plan, fixtures.section(plan.term, name)))
+}
+
+// Picks every course of a term that's made from these rows.
+fn plan_for(rows: Str) -> Plan {
+  var plan = Plan.new(Frozen.of(fixtures.term_of(rows)))
+  for choice in fixtures.every_course(plan.term) {
+    if choice is :course(course) { _ = plan.pick(course) }
+  }
+
+  plan
+}
+
+test "every pin that's in the way is named, with the clash" {
+  expect why(plan_of(["CHEM101", "CHEM101 L1", "MATH101", "MATH101 L2"]), "MATH101 L1") == """
+    Shut out by pinning CHEM101 lecture L1.
+    - MATH101 lecture L1 (09:00-09:50) clashes with CHEM101 lecture L1 (09:00-09:50) on Mon in weeks 1-12.
+    Shut out by pinning MATH101 lecture L2.
+    - A student takes only one lecture of a course.
+    To get it back, unpin CHEM101 lecture L1 and unpin MATH101 lecture L2.
+    """
+}
+
+test "a walk that's too long is given with its buildings" {
+  expect why(plan_of(["GEOL120", "CHEM101"]), "CHEM101 L1") == """
+    Shut out by taking GEOL120.
+    - CHEM101 lecture L1 ends at 09:50 and GEOL120 lecture L1 starts at 10:00 on Mon in weeks 1-12, but the walk from Curie to Field Station takes 20 minutes.
+    To get it back, drop GEOL120.
+    """
+}
+
+test "a pin that works through a pairing is traced to the lecture that it leaves" {
+  expect why(plan_of(["CHEM101", "CHEM101 B1", "MATH101"]), "MATH101 L1") == """
+    Shut out by pinning CHEM101 lab B1 while taking CHEM101.
+    - That leaves no CHEM101 lecture:
+    - CHEM101 lecture L1 (09:00-09:50) clashes with MATH101 lecture L1 (09:00-09:50) on Mon in weeks 1-12.
+    - CHEM101 lab B1 is tied to lecture L1, not L2.
+    To get it back, unpin CHEM101 lab B1.
+    """
+}
+
+test "no choice is blamed for a section that nobody could take" {
+  plan = plan_for("""
+    A,lecture,L1,Mon,9:00,9:50,1,Near,
+    A,lecture,L2,Tue,9:00,9:50,1,Near,
+    A,lab,B1,Wed,9:00,9:50,1,Near,L1
+    A,lab,B2,Thu,9:00,9:50,1-3,Near,L1
+    A,lab,B2,Thu,9:30,10:20,3-4,Near,
+    """)
+  expect why(plan, "A B2") == """
+    Nobody can get to all of this section's classes.
+    - A lab B2 (09:00-09:50) clashes with A lab B2 (09:30-10:20) on Thu in week 3.
+    """
+  expect why(plan, "A L2")
+    .starts_with("No timetable for A has it, whatever is chosen.\n- That leaves no A lab:")
+}
+
+test "courses that fit in pairs can still be too many for their hours" {
+  var rows = "D,lab,1,Fri,9:00,9:50,1,Near,\n"
+  for code in ["A", "B", "C"] {
+    rows.add("{code},lab,1,Mon,9:00,9:50,1,Near,\n{code},lab,2,Tue,9:00,9:50,1,Near,\n")
+  }
+
+  expect as_text(why_no_timetable(plan_for(rows))) == """
+    No timetable allows taking C, A and B.
+    - Each way to choose the remaining sections has a conflict among them.
+    To get a timetable, drop C.
+    """
+}
+
+test "everything that's shut out has a cause and evidence" (seed: u32, pins: List<u8>) {
+  plan = fixtures.random_plan(seed, pins)
+  for id: SectionId, _ in plan.term.sections {
+    if not plan.offered.has(id) {
+      expect why_shut_out(plan, id) is [:cause(_), :evidence(_), ..]
+    }
+  }
+
+  if plan.offered.is_empty() {
+    expect why_no_timetable(plan) is [:cause(_), :evidence(_), ..]
+  }
+}
