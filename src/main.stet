@@ -5,10 +5,12 @@ import cli
 import io
 import screen_io { ScreenIo }
 import system
+import tasks
 import terminal
 import extra/term_ui as ui
 import ./app { App }
 import ./load
+import ./tally { Tallies }
 import ./term { Term }
 import ./view
 
@@ -23,13 +25,25 @@ Options is cli.Cli { sections as "SECTIONS", walks as "WALKS" }
 // How long the program has to finish after a signal such as SIGTERM.
 const time_to_stop = 5s
 
-// Takes over the terminal, runs the view until it ends, and then puts the terminal back.
+// Runs the view until it ends, while another task counts timetables for it.
+fn run_view(edit app: App) -> ui.Ending {
+  term = copy app.plan.term
+  changed = tasks.Notify.new()
+  with Tallies = tally.Board.new(changed) {
+    tasks.cancel_when(
+      () => ui.run(edit app, ui.Options { redraw_on: changed }, (edit draft, edit provider) => {
+        counted = Tallies.tally_for(draft.plan.offered)
+        with ui.View = edit provider { view.show(edit draft, counted) }
+      }),
+      () => tally.keep_counting(term, changed),
+    )
+  }
+}
+
+// Takes over the terminal, runs the view, and then puts the terminal back.
 fn run_on_screen(edit app: App) -> ui.Ending {
-  (ending, received) = terminal.full_screen(time_to_stop, screen => with ScreenIo = screen.io() {
-    ui.run(edit app, (edit draft, edit provider) => with ui.View = edit provider {
-      view.show(edit draft)
-    })
-  })
+  (ending, received) =
+    terminal.full_screen(time_to_stop, screen => with ScreenIo = screen.io() { run_view(edit app) })
 
   // If a signal stopped the program, it exits by that signal once main has returned.
   if received is some(signal) { Signals.exit_with_signal(signal) }

@@ -25,7 +25,7 @@ test "q quits, and the terminal is put back" {
   Stdin.after(1s, "amath\r")
   Stdin.after(2s, "q")
   expect main() == 0 and Terminal.mode is :normal
-  expect Stdout.out.contains("Calculus")
+  expect Stdout.out.contains("Calculus") and Stdout.out.contains("3 complete timetables")
 }
 
 test "Ctrl-C isn't a success" {

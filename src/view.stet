@@ -4,6 +4,7 @@ import extra/tui { Style }
 import ./app { App }
 import ./explain
 import ./plan { Plan, max_courses, sections_of }
+import ./tally { Tally }
 import ./term { CourseId, SectionId }
 import ./wording
 
@@ -11,14 +12,20 @@ const good = Style { color: :green, bold: true }
 const bad = Style { color: :red, bold: true }
 const muted = Style { dim: true }
 
-pub fn show(edit app: App) {
+// `tally` is for the plan as it stands. After a key changes that, the view is run again.
+pub fn show(edit app: App, tally: Tally) {
   ui.intercept_keys(_ => {
     app.notice.clear()
     false
   })
 
-  verdict(app.plan)
-  if app.section is some(section) { section_list(edit app, section) } else { course_list(edit app) }
+  verdict(app.plan, tally)
+  if app.section is some(section) {
+    section_list(edit app, section, tally)
+  } else {
+    course_list(edit app)
+  }
+
   details(app)
   ui.label(app.notice, style: Style { color: :yellow })
   if ui.is_pressed(:char('u'), help: "undo") { app.undo() }
@@ -28,13 +35,19 @@ pub fn show(edit app: App) {
   catalog_dialog(edit app)
 }
 
-fn verdict(plan: Plan) {
+fn verdict(plan: Plan, tally: Tally) {
   if plan.choices.is_empty() {
     ui.label("Class section picker", style: Style { bold: true })
   } else if plan.offered.is_empty() {
     ui.label("There's no timetable with these choices", style: bad)
   } else {
-    ui.label("These courses can be taken together", style: good)
+    total = match tally {
+      :pending => "counting timetables…"
+      :counted(counts) => wording.timetables(counts.total)
+      :too_many => "too many timetables to count"
+    }
+
+    ui.label("These courses can be taken together: {total}", style: good)
   }
 }
 
@@ -62,12 +75,13 @@ fn pinned_names(plan: Plan, course: CourseId) -> Text {
   pinned.map(section => plan.term.sections[section].name).join(" ")
 }
 
-fn section_list(edit app: App, selected: SectionId) {
+fn section_list(edit app: App, selected: SectionId, tally: Tally) {
   course = app.plan.term.sections[selected].course
   sections = app.listed_sections(course)
   ui.panel("{app.plan.term.courses[course].code}  (←→ other courses)", height: :fill, () => {
     row = sections.find(selected) else panic("a course lists all of its sections")
-    moved = ui.list("sections", sections.size, row, at => section_row(app.plan, sections[at]))
+    moved =
+      ui.list("sections", sections.size, row, at => section_row(app.plan, sections[at], tally))
     app.section = sections[moved]
   })
 
@@ -78,7 +92,15 @@ fn section_list(edit app: App, selected: SectionId) {
   if ui.is_pressed(:right) { app.open_course(app.course_row + 1) }
 }
 
-fn section_row(plan: Plan, id: SectionId) {
+fn count_for(tally: Tally, section: SectionId) -> Text {
+  match tally {
+    :counted(counts) if counts.by_section.get(section) is some(count) => wording.with_commas(count)
+    :counted(_) | :pending => "…"
+    :too_many => "many"
+  }
+}
+
+fn section_row(plan: Plan, id: SectionId, tally: Tally) {
   section = plan.term.sections[id]
   is_offered = plan.offered.has(id)
   (mark, style) = if plan.is_pinned(id) {
@@ -92,7 +114,7 @@ fn section_row(plan: Plan, id: SectionId) {
   ui.row(gap: 1, () => {
     ui.label("{mark} {section.kind.name[..3]} {section.name}", style: style)
     ui.label(wording.start_times(plan.term, id), style: style, width: :fill)
-    if not is_offered { ui.label("shut out", style: style) }
+    ui.label(if is_offered { count_for(tally, id) } else { "shut out" }, style: style)
   })
 }
 

@@ -1,4 +1,5 @@
 import ./fixtures
+import ./tally { tally_of }
 
 const down = "\x1b[B"
 const left = "\x1b[D"
@@ -6,14 +7,17 @@ const right = "\x1b[C"
 const escape = "\x1b"
 
 // The view, running on the example term with no terminal.
-type Desk { app: App, session: ui.Session }
+type Desk { app: App, session: ui.Session, is_counting: Bool = false }
 
 fn Desk.new(size: (Int, Int) = (80, 24)) -> Desk {
   Desk { app: App.new(fixtures.example()), session: ui.Session.new(size) }
 }
 
 fn Desk.frame(edit self) -> tui.Frame {
-  @session.render((edit provider) => with ui.View = edit provider { show(edit @app) })
+  @session.render((edit provider) => {
+    counted = if @is_counting { :pending } else { tally_of(@app.plan.term, @app.plan.offered) }
+    with ui.View = edit provider { show(edit @app, counted) }
+  })
 }
 
 // Returns the text on the screen after these keys are typed.
@@ -82,6 +86,33 @@ test "a pin moves the sections that it shuts out below the rest, where they can'
 
   expect desk.press("{right}{right}{down}\r").contains("which brings back 5 sections")
   expect desk.has_choices(["MATH101", "CHEM101"])
+}
+
+// Whether a line of the screen has these words in a row, however they're spaced.
+fn has_row(screen: Str, words: Str) -> Bool {
+  screen.lines()
+    .any(line => " {line.replace("│", " ").words().list().join(" ")} ".contains(" {words} "))
+}
+
+test "each section shows how many timetables it allows" {
+  var desk = Desk.new()
+
+  // Each CHEM101 lecture has two labs, and the one at 09:00 clashes with MATH101 L1.
+  screen = desk.press("achem\ramath\r\r")
+  expect screen.contains("10 complete timetables")
+  expect has_row(screen, "lec L1 MoWeFr 09:00 2") and has_row(screen, "lec L2 MoWeFr 10:00 4")
+
+  pinned = desk.press("\r{left}")
+  expect pinned.contains("2 complete timetables")
+  expect has_row(pinned, "lec L2 MoWeFr 11:00 2")
+    and has_row(pinned, "lec L1 MoWeFr 09:00 shut out")
+}
+
+test "sections can be pinned before their counts are ready" {
+  var desk = Desk { ..Desk.new(), is_counting: true }
+  screen = desk.press("achem\r\r\r")
+  expect screen.contains("counting timetables…") and has_row(screen, "lab B1 Mo 14:00 …")
+  expect desk.has_choices(["CHEM101", "CHEM101 L1"])
 }
 
 test "a section that's shut out is explained, and a long explanation scrolls" {

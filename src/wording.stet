@@ -53,5 +53,18 @@ pub fn tied_lectures(term: Term, lab: SectionId) -> Text {
   "lecture {term.sections[lab].tied_to.map(id => term.sections[id].name).join(" or ")}"
 }
 
+pub fn with_commas(count: i128) -> Text {
+  if count < 1000 {
+    "{count}"
+  } else {
+    "{with_commas(count / 1000)},{Int(count % 1000).zero_pad(3)}"
+  }
+}
+
+pub fn timetables(count: i128) -> Text {
+  "{with_commas(count)} complete {if count == 1 { "timetable" } else { "timetables" }}"
+}
+
+expect with_commas(999) == "999" and with_commas(1_000_020) == "1,000,020"
 expect weeks([53]) == "week 53"
 expect weeks([0, 1, 2, 4, 6, 7]) == "weeks 0-2, 4, 6-7"

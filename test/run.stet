@@ -35,7 +35,7 @@ fn main() {
   var screen = tui.Pane.new(80, 24, 0)
   wait_for(terminal, edit screen, "add a course")
   terminal.add("achem\ramath\r".bytes)
-  wait_for(terminal, edit screen, "Courses (2 of 6)")
+  wait_for(terminal, edit screen, "10 complete timetables")
   terminal.add("q".bytes)
 
   // Read to the end, since it can't end while the terminal's buffer is full.
