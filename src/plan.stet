@@ -92,6 +92,17 @@ pub fn Plan.courses(self) -> List<CourseId> {
 
 pub fn Plan.is_pinned(self, section: SectionId) -> Bool { @choices.has(:pin(section)) }
 
+// Returns the sections that are pinned, or are the only lecture or lab that their course has left.
+pub fn Plan.settled(self) -> List<SectionId> {
+  groups = @offered.group_by(id => (@term.sections[id].course, @term.sections[id].kind))
+  var settled = groups.filter_map((_, group) => if group.size == 1 { group[0] } else { none })
+  for choice in @choices {
+    if choice is :pin(section) { settled.push_unique(section) }
+  }
+
+  settled
+}
+
 // Adds a course even if it leaves no timetable, so that the adviser can find out why. Returns false
 // if there's no room for another.
 pub fn Plan.pick(edit self, course: CourseId) -> Bool {

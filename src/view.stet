@@ -1,8 +1,9 @@
 // What the screen shows, and what each key does.
 import extra/term_ui as ui
-import extra/tui { Style }
+import extra/tui { Color, Style }
 import ./app { App }
 import ./explain
+import ./grid
 import ./plan { Plan, max_courses, sections_of }
 import ./tally { Tally }
 import ./term { CourseId, SectionId }
@@ -12,6 +13,15 @@ const good = Style { color: :green, bold: true }
 const bad = Style { color: :red, bold: true }
 const muted = Style { dim: true }
 
+const course_colors: [Color; max_courses] = [
+  :cyan,
+  :yellow,
+  :green,
+  :magenta,
+  :blue,
+  :numbered(208),
+]
+
 // `tally` is for the plan as it stands. After a key changes that, the view is run again.
 pub fn show(edit app: App, tally: Tally) {
   ui.intercept_keys(_ => {
@@ -20,11 +30,16 @@ pub fn show(edit app: App, tally: Tally) {
   })
 
   verdict(app.plan, tally)
-  if app.section is some(section) {
-    section_list(edit app, section, tally)
-  } else {
-    course_list(edit app)
-  }
+  ui.row(height: :fill, () => {
+    ui.column(width: :percent(45), () => match app.section {
+      some(section) => section_list(edit app, section, tally)
+      none => course_list(edit app)
+    })
+
+    ui.panel("Week", width: :fill, () => {
+      ui.canvas((edit frame) => grid.draw(edit frame, app.plan.term, grid_entries(app)))
+    })
+  })
 
   details(app)
   ui.label(app.notice, style: Style { color: :yellow })
@@ -58,7 +73,8 @@ fn course_list(edit app: App) {
     app.course_row = ui.list("courses", courses.size, app.course_row, row => {
       course = app.plan.term.courses[courses[row]]
       ui.row(gap: 1, () => {
-        ui.label("{course.code}  {course.title}", width: :fill)
+        ui.label(course.code, style: Style { color: color_of(app.plan, courses[row]) })
+        ui.label(course.title, width: :fill)
         ui.label(pinned_names(app.plan, courses[row]), style: good)
       })
     })
@@ -118,7 +134,33 @@ fn section_row(plan: Plan, id: SectionId, tally: Tally) {
   })
 }
 
-// Describes the selected section, or says why there's no timetable.
+fn color_of(plan: Plan, course: CourseId) -> Color {
+  course_colors[plan.courses().find(course) else panic("only picked courses are drawn")]
+}
+
+// The grid shows what's settled, and where the selected section would go.
+fn grid_entries(app: App) -> List<grid.Entry> {
+  plan = app.plan
+  settled = plan.settled()
+  var entries = settled.map(section => {
+    color = color_of(plan, plan.term.sections[section].course)
+    grid.Entry { section, edge: "▌", style: Style { color, bold: plan.is_pinned(section) } }
+  })
+
+  if app.section is some(section) and not settled.has(section) {
+    entries.push(
+      if plan.offered.has(section) {
+        grid.Entry { section, edge: "?", style: Style { reverse: true } }
+      } else {
+        grid.Entry { section, edge: "×", style: Style { color: :red, reverse: true } }
+      }
+    )
+  }
+
+  entries
+}
+
+// Describes the selected section or course, or says why there's no timetable.
 fn details(app: App) {
   plan = app.plan
   if app.section is some(section) {
@@ -132,6 +174,23 @@ fn details(app: App) {
     })
   } else if plan.offered.is_empty() and not plan.choices.is_empty() {
     details_panel("Why not", () => explanation(explain.why_no_timetable(plan)))
+  } else if app.selected_course() is some(course) {
+    details_panel(plan.term.courses[course].code, () => course_summary(plan, course))
+  }
+}
+
+fn course_summary(plan: Plan, course: CourseId) {
+  ui.text(plan.term.courses[course].title, style: Style { bold: true })
+  sections = sections_of(plan.term, :course(course))
+  for kind, group in sections.group_by(id => plan.term.sections[id].kind) {
+    offered = group.filter(id => plan.offered.has(id))
+    if offered is [only] {
+      state = if plan.is_pinned(only) { "pinned" } else { "the only one left" }
+      schedule = wording.schedule(plan.term, only).join("; ")
+      ui.text("{kind.name} {plan.term.sections[only].name} ({state}): {schedule}")
+    } else {
+      ui.text("{offered.size} of {group.size} {kind.name}s on offer")
+    }
   }
 }
 

@@ -108,6 +108,16 @@ test "each section shows how many timetables it allows" {
     and has_row(pinned, "lec L1 MoWeFr 09:00 shut out")
 }
 
+test "the grid shows pins, what they settle, and where the selected section would go" {
+  var desk = Desk.new()
+  expect has_row(desk.press("achem\r\r"), "09?CHEM101 . ?CHEM101 . ?CHEM101")
+  screen = desk.press("{down}{down}\r")
+  expect has_row(screen, "09▌CHEM101 . ▌CHEM101 . ▌CHEM101")
+    and has_row(screen, "15▌lab B1 . . . .")
+  expect has_row(desk.press("{down}"), "11×CHEM101 . ×CHEM101 . ×CHEM101")
+  expect desk.press(escape).contains("lecture L1 (the only one left): Mon Wed Fri 09:00-09:50")
+}
+
 test "sections can be pinned before their counts are ready" {
   var desk = Desk { ..Desk.new(), is_counting: true }
   screen = desk.press("achem\r\r\r")

@@ -1,0 +1,116 @@
+// Draws sections on a grid of the week, with a column for each day.
+import unicode
+import extra/tui { Frame, Style }
+import ./term { Day, Meeting, SectionId, Term }
+import ./wording
+
+// `edge` is one character, which runs down the left of each class so that it shows without color.
+pub data Entry { section: SectionId, edge: Text, style: Style = Style {} }
+
+const hour_label_width = 2
+
+// The hours that the grid covers, and how finely.
+type Scale { first_hour: Int, end_hour: Int, minutes_per_row: Int }
+
+// It covers the working day and any classes outside it, as finely as `max_rows` allows.
+fn Scale.new(meetings: [Meeting], max_rows: Int) -> Scale {
+  var scale = Scale { first_hour: 9, end_hour: 17, minutes_per_row: 0 }
+  for meeting in meetings {
+    scale.first_hour = min(scale.first_hour, meeting.start / 60)
+    scale.end_hour = max(scale.end_hour, Int(meeting.end).ceil_div(60))
+  }
+
+  for minutes in [15, 20, 30, 60, 120, 180, 240] {
+    scale.minutes_per_row = minutes
+    if scale.rows() <= max_rows { break }
+  }
+
+  scale
+}
+
+fn Scale.rows(self) -> Int { ((@end_hour - @first_hour) * 60).ceil_div(@minutes_per_row) }
+
+fn Scale.row_at(self, minute: Int) -> Int { (minute - @first_hour * 60) / @minutes_per_row }
+
+// One class, which covers the rows from `top` up to `bottom`. Classes that share a row, as those in
+// alternate weeks do, are put side by side in lanes.
+type Block { entry: Entry, meeting: Meeting, top: Int, bottom: Int, lane: Int = 0 }
+
+// Returns a day's classes in clusters, each of which shares no row with another.
+fn clusters_on(term: Term, entries: [Entry], day: Day, scale: Scale) -> List<List<Block>> {
+  classes = entries
+    .flat_map(entry => term.sections[entry.section].meetings.map(meeting => (entry, meeting)))
+    .filter(((_, meeting)) => meeting.day == day)
+    .sorted_by(((_, meeting)) => meeting.start)
+
+  var clusters = List<List<Block>>()
+  for (entry, meeting) in classes {
+    var block = Block {
+      entry,
+      meeting,
+      top: scale.row_at(meeting.start),
+      bottom: scale.row_at(meeting.end - 1) + 1,
+    }
+
+    // A class gives up its last row to one that follows it, or they'd seem to overlap.
+    if classes.first_where(((_, next)) => next.start >= meeting.end) is some((_, next)) {
+      block.bottom = max(block.top + 1, min(block.bottom, scale.row_at(next.start)))
+    }
+
+    beside = (clusters.last() else []).filter(other => other.bottom > block.top)
+    while beside.any(other => other.lane == block.lane) { block.lane += 1 }
+    if beside.is_empty() { clusters.push([block]) } else { clusters[clusters.size - 1].push(block) }
+  }
+
+  clusters
+}
+
+fn Block.draw(self, edit frame: Frame, term: Term, left: Int, width: Size) {
+  section = term.sections[@entry.section]
+  lines = [
+    copy term.courses[section.course].code,
+    "{section.kind.name[..3]} {section.name}",
+    wording.hours(@meeting),
+    wording.place(term, @meeting),
+    wording.weeks(@meeting.weeks),
+  ]
+
+  for row in @top..@bottom {
+    line = lines.get(row - @top) else ""
+
+    // Half of a time or a list of weeks would mislead, but half of a name still tells them apart.
+    shown = if row - @top < 2 or tui.display_width(line) < width { line } else { "" }
+    frame.put(left, 1 + row, unicode.fit("{@entry.edge}{shown}", width, ellipsis: ""), @entry.style)
+  }
+}
+
+// Saturday and Sunday only get a column if they have a class.
+pub fn draw(edit frame: Frame, term: Term, entries: [Entry]) {
+  meetings = entries.flat_map(entry => term.sections[entry.section].meetings)
+  days = Day.all.filter(day => {
+    day is not (:saturday | :sunday) or meetings.any(meeting => meeting.day == day)
+  })
+
+  day_width = (frame.columns - hour_label_width) / days.size
+  if day_width < 1 { return }
+
+  scale = Scale.new(meetings, frame.rows - 1)
+  for row in 0..scale.rows() {
+    minute = scale.first_hour * 60 + row * scale.minutes_per_row
+    if minute % 60 != 0 { continue }
+    rule = " .".pad_end(day_width).repeat(days.size)
+    frame.put(0, 1 + row, "{(minute / 60).zero_pad(2)}{rule}", Style { dim: true })
+  }
+
+  for column, day in days {
+    left = hour_label_width + column * day_width
+    frame.put(left, 0, " {day.label}", Style { bold: true })
+    for cluster in clusters_on(term, entries, day, scale) {
+      lanes = 1 + (cluster.map(block => block.lane).max() else panic("a cluster has a class"))
+      for block in cluster {
+        (from, to) = (block.lane * day_width / lanes, (block.lane + 1) * day_width / lanes)
+        block.draw(edit frame, term, left + from, to - from)
+      }
+    }
+  }
+}

@@ -1,0 +1,61 @@
+import ./fixtures
+
+// Draws every section of a term that's made from these rows.
+fn drawn(rows: Str, size: (Int, Int)) -> Text {
+  term = fixtures.term_of(rows)
+  var frame = Frame.new(size)
+  entries = List.filled_by(term.sections.size, at => {
+    Entry { section: SectionId.at(term.sections, at), edge: "|" }
+  })
+
+  draw(edit frame, term, entries)
+  frame.text().lines().map(line => copy line.trim_end()).join("\n").trim_end()
+}
+
+test "classes in alternate weeks are side by side, and those that follow each other aren't" {
+  rows = """
+    CHEM101,lab,B1,Mon,14:00,16:50,1 3,Near,
+    BIO110,lab,B2,Mon,15:00,17:00,2 4,Near,
+    MATH101,lecture,L1,Tue Thu,09:00,10:20,1-4,Near,
+    ECON100,lecture,L2,Tue,10:30,11:50,1-4,Near,
+    """
+  expect drawn(rows, (42, 9)) == """
+       Mon     Tue     Wed     Thu     Fri
+    09 .      |MATH101 .      |MATH101 .
+    10 .      |ECON100 .      |lec L1  .
+    11 .      |lec L2  .       .       .
+    12 .       .       .       .       .
+    13 .       .       .       .       .
+    14|CHE     .       .       .       .
+    15|lab|BIO .       .       .       .
+    16|   |lab .       .       .       .
+    """
+}
+
+test "it makes room for weekends, and for classes at both ends of the day" {
+  rows = "A,lab,1,Sun,00:00,00:01,1,Near,\nB,lab,1,Mon,23:00,24:00,1,Near,"
+  expect drawn(rows, (32, 7)) == """
+       Mon  Tue  Wed  Thu  Fri  Sun
+    00 .    .    .    .    .   |A
+    04 .    .    .    .    .    .
+    08 .    .    .    .    .    .
+    12 .    .    .    .    .    .
+    16 .    .    .    .    .    .
+    20|B    .    .    .    .    .
+    """
+}
+
+test "with room to spare, a class shows its hours, place and weeks" {
+  screen = drawn("A,lab,1,Mon,09:00,11:50,1-4,Near,", (80, 17))
+  expect ["|09:00-11:50", "|Near", "|weeks 1-4"].all(line => screen.contains(line))
+}
+
+test "no class is hidden by another" (seed: u32, rows: u8) {
+  term = fixtures.random_term(seed)
+  var frame = Frame.new((400, 4 + rows % 40))
+  draw(edit frame, term, List.filled_by(term.sections.size, at => {
+    Entry { section: SectionId.at(term.sections, at), edge: "|" }
+  }))
+
+  expect frame.text().count("|C") == term.sections.sum(section => section.meetings.size)
+}
