@@ -1,6 +1,7 @@
 // The state of the interface, and what the adviser can do to it. This module draws nothing.
 import unicode
 import ./plan { Plan, max_courses, sections_of }
+import ./sheet
 import ./term { CourseId, SectionId, Term }
 import ./wording
 
@@ -15,6 +16,8 @@ pub data App {
   // The selected section of the selected course, if that course is open.
   section: SectionId? = none,
   catalog: Catalog? = none,
+  // A page that the adviser has asked to print, until main takes it.
+  page: Text? = none,
   // What the last key did, or why it did nothing.
   notice: Text = "",
 }
@@ -96,6 +99,13 @@ pub fn App.toggle_pin(edit self, section: SectionId) {
   @history.push(earlier)
   lost = before - @plan.offered.size
   @notice = "Pinned {name}, which shuts out {lost.with_noun("section", "sections")}."
+}
+
+pub fn App.ask_to_print(edit self) {
+  @page = sheet.for_plan(@plan)
+  if @page is none {
+    @notice = "There has to be exactly one timetable left before it's printed."
+  }
 }
 
 pub fn App.start_again(edit self) {

@@ -1,4 +1,4 @@
-// picker SECTIONS WALKS
+// picker SECTIONS WALKS [--printer NAME]
 //
 // Loads a term, and shows the picker on the terminal until the adviser quits.
 import cli
@@ -10,6 +10,7 @@ import terminal
 import extra/term_ui as ui
 import ./app { App }
 import ./load
+import ./printer
 import ./tally { Tallies }
 import ./term { Term }
 import ./view
@@ -18,15 +19,18 @@ import ./view
 data Options {
   sections: cli.File,  // a CSV file of the term's lectures and labs
   walks: cli.File,     // a CSV file of the minutes that it takes to walk between buildings
+  printer: Text?,      // also send each finished timetable to this printer, by lp
 }
 
-Options is cli.Cli { sections as "SECTIONS", walks as "WALKS" }
+Options is cli.Cli {
+  sections as "SECTIONS", walks as "WALKS", printer as "--printer NAME"
+}
 
 // How long the program has to finish after a signal such as SIGTERM.
 const time_to_stop = 5s
 
 // Runs the view until it ends, while another task counts timetables for it.
-fn run_view(edit app: App) -> ui.Ending {
+fn run_view(edit app: App, printer_name: Text?) -> ui.Ending {
   term = copy app.plan.term
   changed = tasks.Notify.new()
   with Tallies = tally.Board.new(changed) {
@@ -34,6 +38,7 @@ fn run_view(edit app: App) -> ui.Ending {
       () => ui.run(edit app, ui.Options { redraw_on: changed }, (edit draft, edit provider) => {
         counted = Tallies.tally_for(draft.plan.offered)
         with ui.View = edit provider { view.show(edit draft, counted) }
+        if draft.page.take() is some(page) { draft.notice = printer.print(page, printer_name) }
       }),
       () => tally.keep_counting(term, changed),
     )
@@ -41,9 +46,10 @@ fn run_view(edit app: App) -> ui.Ending {
 }
 
 // Takes over the terminal, runs the view, and then puts the terminal back.
-fn run_on_screen(edit app: App) -> ui.Ending {
-  (ending, received) =
-    terminal.full_screen(time_to_stop, screen => with ScreenIo = screen.io() { run_view(edit app) })
+fn run_on_screen(edit app: App, printer_name: Text?) -> ui.Ending {
+  (ending, received) = terminal.full_screen(time_to_stop, screen => with ScreenIo = screen.io() {
+    run_view(edit app, printer_name)
+  })
 
   // If a signal stopped the program, it exits by that signal once main has returned.
   if received is some(signal) { Signals.exit_with_signal(signal) }
@@ -69,7 +75,7 @@ fn main() -> u8 {
   loaded = load_term(options) catch e { return io.report(1, "picker: {e.message}") }
 
   var app = App.new(loaded)
-  ending = run_on_screen(edit app) catch e {
+  ending = run_on_screen(edit app, options.printer) catch e {
     return io.report(1, "picker: can't use the terminal: {e}")
   }
 

@@ -2,6 +2,7 @@
 import sockets { FakeSignals }
 import system { FakeDisk, FakeEnv, FakeLog, FakeStdin, FakeStdout }
 import unix { FakeTerminal }
+import extra/tui
 import ./fixtures
 
 fn disk_with_example() -> FakeDisk {
@@ -19,13 +20,20 @@ with Env = FakeEnv { vars: Map(), arguments: ["sections.csv", "walks.csv"] },
   Stdout, Console = FakeStdout.new(),
   Terminal = FakeTerminal.new()
 
+// Returns what the terminal showed just before the program left its screen.
+fn last_screen() -> Text {
+  var pane = tui.Pane.new(80, 24, 0)
+  _ = pane.push(Stdout.out.cut_bytes("\x1b[?1049l").0)
+  pane.frame(0).text()
+}
+
 test "q quits, and the terminal is put back" {
   // If the q were lost, the program would rightly keep running.
   run_as_written()
   Stdin.after(1s, "amath\r")
   Stdin.after(2s, "q")
   expect main() == 0 and Terminal.mode is :normal
-  expect Stdout.out.contains("Calculus") and Stdout.out.contains("3 complete timetables")
+  expect last_screen().contains("Calculus") and last_screen().contains("3 complete timetables")
 }
 
 test "Ctrl-C isn't a success" {
@@ -51,4 +59,22 @@ test "a mistake in a file is reported with the file's name" {
   Fs.files["sections.csv"] = copy "course\n".bytes
   expect main() == 1
   expect Log.lines == [`picker: "sections.csv": line 1: there's no column called kind`]
+}
+
+test "a finished timetable is saved, and an unfinished one isn't" {
+  run_as_written()
+  Stdin.after(1s, "amath\rp")
+  Stdin.after(2s, "\r\rp")
+  Stdin.after(3s, "q")
+  expect main() == 0 and last_screen().contains("Saved timetables/timetable-1.txt")
+  expect io.list_names("timetables") == ["timetable-1.txt"]
+  expect io.read_text("timetables/timetable-1.txt").contains("lecture L1  Mon Wed Fri 09:00-09:50")
+}
+
+test "it says so if the timetable can't be saved, and carries on" {
+  run_as_written()
+  Fs.free_bytes = 0
+  Stdin.after(1s, "amus\rp")
+  Stdin.after(2s, "q")
+  expect main() == 0 and last_screen().contains("Couldn't save the timetable")
 }

@@ -42,7 +42,13 @@ pub fn show(edit app: App, tally: Tally) {
   })
 
   details(app)
-  ui.label(app.notice, style: Style { color: :yellow })
+  if app.notice.is_empty() {
+    ui.label("")
+  } else {
+    ui.text(app.notice, style: Style { color: :yellow })
+  }
+
+  if ui.is_pressed(:char('p'), help: "print") { app.ask_to_print() }
   if ui.is_pressed(:char('u'), help: "undo") { app.undo() }
   if ui.is_pressed(:char('n'), help: "next student") { app.start_again() }
   if ui.is_pressed(:char('q'), help: "quit") { ui.quit() }
@@ -55,6 +61,8 @@ fn verdict(plan: Plan, tally: Tally) {
     ui.label("Class section picker", style: Style { bold: true })
   } else if plan.offered.is_empty() {
     ui.label("There's no timetable with these choices", style: bad)
+  } else if plan.finished() is not none {
+    ui.label("The timetable is finished: press p to print it", style: good)
   } else {
     total = match tally {
       :pending => "counting timetables…"

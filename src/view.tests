@@ -132,6 +132,14 @@ test "a section that's shut out is explained, and a long explanation scrolls" {
   expect desk.press("]]]").contains("To get it back, unpin CHEM101 lab B1.")
 }
 
+test "only a finished timetable can be printed" {
+  var desk = Desk.new()
+  expect desk.press("amath\rp").contains("exactly one timetable left") and desk.app.page is none
+  expect desk.press("\r\r").contains("The timetable is finished")
+  _ = desk.press("p")
+  expect desk.app.page is some(page) and page.contains("MATH101  Calculus I")
+}
+
 test "undo takes back a pin, and closes a course that it takes away" {
   var desk = Desk.new()
   expect desk.press("amath\rachem\r\r\ru").contains("lab B4")

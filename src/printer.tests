@@ -1,0 +1,27 @@
+import exec { FakeExec, Script }
+import fake_net
+import system { Disks, FakeDisk, FakeLog }
+import tasks
+
+with fake_net
+with Fs, Disk, Disks = FakeDisk.new(), Exec = FakeExec.new(), Log = FakeLog.new()
+
+test "a page never replaces another, even if several desks print at once" {
+  Fs.files["timetables/timetable-2.txt"] = copy "earlier".bytes
+  paths = tasks.map(["Ann", "Bo", "Cy"], page => save(page))
+  expect paths.map(path => io.read_text(path)) == ["Ann", "Bo", "Cy"]
+  expect Fs.files["timetables/timetable-2.txt"] == "earlier"
+}
+
+test "a page only goes to lp if there's a printer" {
+  Exec.register("lp", Script {})
+  expect print("Ann", none).starts_with("Saved") and Exec.calls.is_empty()
+  expect print("Bo", "desk").starts_with("Sent")
+  expect Exec.calls == [["lp", "-d", "desk", "./timetables/timetable-2.txt"]]
+}
+
+test "if lp fails, it says so, and the page is still saved" {
+  Exec.register("lp", Script { code: 1 })
+  expect print("Ann", "desk").starts_with("Printing failed")
+  expect io.read_text("timetables/timetable-1.txt") == "Ann"
+}
