@@ -80,7 +80,8 @@ fn Block.draw(self, edit frame: Frame, term: Term, left: Int, width: Size) {
 
     // Half of a time or a list of weeks would mislead, but half of a name still tells them apart.
     shown = if row - @top < 2 or tui.display_width(line) < width { line } else { "" }
-    frame.put(left, 1 + row, unicode.fit("{@entry.edge}{shown}", width, ellipsis: ""), @entry.style)
+    text = unicode.fit("{@entry.edge}{shown}", width, ellipsis: if width > 4 { "…" } else { "" })
+    frame.put(left, 1 + row, text, @entry.style)
   }
 }
 

@@ -59,3 +59,8 @@ test "no class is hidden by another" (seed: u32, rows: u8) {
 
   expect frame.text().count("|C") == term.sections.sum(section => section.meetings.size)
 }
+
+test "a name that's cut short can't be taken for another" {
+  screen = drawn("CHEM1010,lab,B123,Mon,09:00,11:50,1-4,Near,", (42, 9))
+  expect screen.contains("|CHEM10…") and screen.contains("|lab B1…")
+}
