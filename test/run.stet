@@ -1,44 +1,23 @@
-// Types into the built program, PROGRAM, on a terminal of its own, and checks what it draws.
-import exec
+// Follows the example in README.md, in the built program.
 import io
-import net
-import settings
-import tasks
-import extra/tui
+import ./driver
 
-const example_sections: [u8] = embed "../example/sections.csv"
-const example_walks: [u8] = embed "../example/walks.csv"
+const example_sections: Str = embed "../example/sections.csv"
+const example_walks: Str = embed "../example/walks.csv"
 
-// Plays the program's output on `screen`, which is a terminal emulator, until that shows `text`.
-fn wait_for(terminal: net.Conn, edit screen: tui.Pane, text: Str) {
-  while not screen.frame(0).text().contains(text) {
-    output = tasks.limit_waits(10s, () => terminal.next()) catch _ { none }
-    _ = screen.push(output else panic("it didn't show {text}, but {screen.frame(0).text()}"))
-  }
-}
+const down = "\x1b[B"
+const up = "\x1b[A"
+const right = "\x1b[C"
 
 fn main() {
-  program = settings.program("PROGRAM") else panic("PROGRAM isn't set")
-  options = exec.Start {
-    input: :terminal,
-    output: :terminal,
-    rows: 24,
-    columns: 80,
-    input_permit: exec.any_input(),
-  }
+  var picker = driver.start(example_sections, example_walks)
+  picker.press("achem\ramath\r", "10 complete timetables")
+  picker.press("{up}\r{down}{down}\r", "2 complete timetables")
+  picker.press("{right}{down}{down}", "Shut out by pinning CHEM101 lab B1")
+  picker.press("{up}\r", "The timetable is finished")
+  picker.press("p", "Saved timetables/timetable-1.txt")
+  picker.quit()
 
-  io.save("sections.csv", example_sections)
-  io.save("walks.csv", example_walks)
-  :started(child) =
-    exec.start("{program} sections.csv walks.csv", options) else panic("it didn't start")
-  terminal = Exec.stream(child, :input) else panic("it has no terminal")
-  var screen = tui.Pane.new(80, 24, 0)
-  wait_for(terminal, edit screen, "add a course")
-  terminal.add("achem\ramath\r".bytes)
-  wait_for(terminal, edit screen, "10 complete timetables")
-  terminal.add("q".bytes)
-
-  // Read to the end, since it can't end while the terminal's buffer is full.
-  while tasks.limit_waits(10s, () => terminal.next()) is not none {}
-  if not exec.wait_for_end(child) is :exited(0) { panic("it didn't end cleanly") }
+  page = io.read_text("timetables/timetable-1.txt")
+  if not page.contains("lecture L3  Tue Thu 09:00-10:20") { panic("it printed {page}") }
 }

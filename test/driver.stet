@@ -1,0 +1,49 @@
+// Types into the built program, PROGRAM, on a terminal of its own, and watches what it draws.
+import exec
+import io
+import settings
+import tasks
+import extra/tui
+
+const patience = 30s
+
+// `screen` is a terminal emulator, which plays the program's output.
+pub type Picker { child: exec.Child, screen: tui.Pane }
+
+pub fn start(sections: Str, walks: Str) -> Picker {
+  program = settings.program("PROGRAM") else panic("PROGRAM isn't set")
+  io.save("sections.csv", sections)
+  io.save("walks.csv", walks)
+  options = exec.Start {
+    input: :terminal,
+    output: :terminal,
+    rows: 24,
+    columns: 80,
+    input_permit: exec.any_input(),
+  }
+
+  :started(child) =
+    exec.start("{program} sections.csv walks.csv", options) else panic("it didn't start")
+  var picker = Picker { child, screen: tui.Pane.new(80, 24, 0) }
+  picker.press("", "add a course")
+  picker
+}
+
+// Types the keys, and waits for the screen to show `expected`.
+pub fn Picker.press(edit self, keys: Str, expected: Str) {
+  terminal = Exec.stream(@child, :input) else panic("it has no terminal")
+  terminal.add(keys.bytes)
+  while not @screen.frame(0).text().contains(expected) {
+    output = tasks.limit_waits(patience, () => terminal.next()) catch _ { none }
+    _ = @screen.push(output else panic("it didn't show {expected}, but {@screen.frame(0).text()}"))
+  }
+}
+
+pub fn Picker.quit(take self) {
+  terminal = Exec.stream(@child, :input) else panic("it has no terminal")
+  terminal.add("q".bytes)
+
+  // Read to the end, since it can't end while the terminal's buffer is full.
+  while tasks.limit_waits(patience, () => terminal.next()) is not none {}
+  if not exec.wait_for_end(@child) is :exited(0) { panic("it didn't end cleanly") }
+}

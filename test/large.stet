@@ -1,0 +1,80 @@
+// Runs the built program on a large university's term: 3,000 courses in 100 buildings.
+import random
+import ./driver
+
+const days = ["Mon", "Tue", "Wed", "Thu", "Fri"]
+const buildings = 100
+
+fn walks() -> Text {
+  var rows = "from,to,minutes\n"
+  for from in 0..buildings {
+    for to in 0..from { rows.add("H{from},H{to},{2 + (from + to) % 14}\n") }
+  }
+
+  rows
+}
+
+// Each lecture group meets on two days, and each lab on one, at any hour.
+fn scattered_course(edit rng: random.Rng, code: Str, lectures: Int, labs: Int) -> Text {
+  var rows = ""
+  for number in 0..lectures {
+    first_day = rng.below(5)
+    for day in [first_day, (first_day + 1 + rng.below(4)) % 5] {
+      hour = 8 + rng.below(10)
+      rows.add(
+        "{code},lecture,L{number},{days[day]},{hour}:00,{hour}:50,1-12,H{rng.below(buildings)},\n"
+      )
+    }
+  }
+
+  for number in 0..labs {
+    (day, hour) = (days[rng.below(5)], 8 + rng.below(10))
+    weeks = ["1-12", "1 3 5 7 9 11", "2 4 6 8 10 12"][rng.below(3)]
+    rows.add(
+      "{code},lab,B{number},{day},{hour}:00,{hour + 1}:50,{weeks},H{rng.below(buildings)},\n"
+    )
+  }
+
+  rows
+}
+
+// There's a lecture and a lab at each of the week's first 16 hours.
+fn even_course(code: Str) -> Text {
+  var rows = ""
+  for time in 0..16 {
+    when = "{days[time % 5]},{9 + time / 5}:00,{9 + time / 5}:50,1-12,H0,"
+    rows.add("{code},lecture,L{time},{when}\n{code},lab,B{time},{when}\n")
+  }
+
+  rows
+}
+
+fn sections() -> Text {
+  var rng = random.new(1), rows = "course,kind,section,days,start,end,weeks,building,lectures\n"
+  for number in 0..6 {
+    rows.add(even_course("EVEN{number}"))
+    rows.add(scattered_course(edit rng, "HUGE{number}", 20, 100))
+  }
+
+  for number in 12..3000 { rows.add(scattered_course(edit rng, "C{number}", 2, 6)) }
+  rows
+}
+
+fn adding_six(prefix: Str) -> Text { List.filled_by(6, number => "a{prefix}{number}\r").join("") }
+
+fn main() {
+  var picker = driver.start(sections(), walks())
+
+  // Counting these would take minutes, but keys are answered meanwhile.
+  picker.press(adding_six("HUGE"), "Courses (6 of 6)")
+  picker.press("\r\r", "Pinned HUGE5 lecture L0")
+  picker.press("", "counting timetables…")
+
+  // A new question interrupts that count. Twelve classes go in 16 hours in 16! / 4! ways.
+  picker.press("n{adding_six("EVEN")}", "871,782,912,000 complete timetables")
+  picker.press("\r", "54,486,432,000")
+
+  // Quitting doesn't wait for a count either.
+  picker.press("n{adding_six("HUGE")}", "HUGE5")
+  picker.quit()
+}
