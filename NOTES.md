@@ -5,6 +5,9 @@
   a course if it has any, and one lab if it has any.
 - Can a pairing reach into another course? We assume not. A lab is tied to one or more lecture
   groups of its own course, or goes with all of them.
+- Is walking time only needed between one class and the next? We ask for it between any two classes
+  on a day. That differs only if the direct walk is longer than going by way of a third class.
+- What does the office print on? We assume plain text, saved to a file and optionally sent to `lp`.
 
 ## Rules that must always hold
 1. I'm never put in two classes at once. Classes at the same hour clash only if they share a
@@ -17,3 +20,19 @@
 6. When a section is shut out, the choices that are blamed really do shut it out, and undoing the
    ones that I'm told to undo brings it back.
 7. What's printed is a complete timetable, with every section that I pinned.
+
+## Other rules
+- A gap that's exactly as long as the walk is enough, and a class may start as another ends.
+- A mistake in a file stops the program with its line. A missing walk is one, and is never guessed.
+- Names of courses, sections and buildings are matched without regard to case. A course's title
+  comes from its first row, and a row that repeats another is ignored.
+- A tie on any row of a lab applies to the whole lab. Rows that give different ties are a mistake.
+- A section whose own classes conflict is loaded, but is always shut out, and says why.
+- A course can be added even if it leaves no timetable. The screen then says which choices conflict.
+- Dropping a course removes its pins. To change a pin, unpin it first: it shuts out its alternatives.
+- Sections that are shut out stay listed, below those on offer.
+- A course is only blamed for a section, as the thing to undo, if unpinning everything wouldn't
+  bring it back. Where there's a choice of what to undo, earlier choices are spared.
+- Timetables that differ only in the room of a parallel section count as different ones.
+- If a count might not fit in 128 bits, the screen says "too many" in its place.
+- Printing never replaces an earlier page. Nothing else is saved, so quitting forgets the choices.
