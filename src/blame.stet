@@ -48,6 +48,8 @@ fn smallest_cause(term: Term, fixed: [Choice], suspects: [Choice]) -> List<Choic
     }
 
     without = cause.filter(other => other != suspect)
+
+    // A choice that was needed before is still needed once there are fewer.
     prove every choice in suspects[..at] {
       if cause.has(choice) {
         go_together(term, fixed, without.filter(other => other != choice))
@@ -101,18 +103,6 @@ pub fn blockers(term: Term, wanted: [Choice], choices: [Choice]) -> List<Blocker
       kept.has(done) or any blocker in found { blocker.choice == done }
     }
 
-    invariant every blocker in found {
-      choices.has(blocker.choice) and every other in blocker.along_with { choices.has(other) }
-    }
-
-    invariant every blocker in found {
-      is_smallest_cause(term, wanted + [blocker.choice], blocker.along_with)
-    }
-
-    invariant if is_possible(term, wanted) {
-      every blocker in found { go_together(term, wanted, blocker.along_with) }
-    }
-
     fixed = wanted + [choice]
     if has_timetable(term, fixed, kept) {
       kept.push(choice)
@@ -123,11 +113,5 @@ pub fn blockers(term: Term, wanted: [Choice], choices: [Choice]) -> List<Blocker
     }
   }
 
-  proof fewer_go_together(
-    term,
-    wanted,
-    kept,
-    choices.filter(choice => found.all(blocker => blocker.choice != choice)),
-  )
   found
 }

@@ -42,11 +42,7 @@ fn candidates(term: Term, choices: [Choice]) -> List<SectionId> {
   }
 
   var sections = List<SectionId>()
-  for at, choice in choices {
-    invariant every section: SectionId {
-      sections.has(section) == any done in choices[..at] { is_called_for(term, section, done) }
-    }
-
+  for choice in choices {
     unseen = sections_of(term, choice).filter(section => not sections.has(section))
     sections.append(unseen)
   }

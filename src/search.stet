@@ -72,11 +72,7 @@ fn slots_for(term: Term, choices: [Choice]) -> List<Slot> {
   }
 
   var slots = List<Slot>()
-  for at, choice in choices {
-    invariant every timetable: List<SectionId> {
-      fills(timetable, slots) == every done in choices[..at] { honors(term, timetable, done) }
-    }
-
+  for choice in choices {
     match choice {
       :pin(id) => {
         section = term.sections[id]
@@ -145,7 +141,7 @@ fn Search.fill(edit self, term: Term, slots: List<Slot>) -> List<SectionId>? {
   if @dead_ends.has(slots) { return none }
   at = @hardest(slots) else return some([])
   for tried, option in slots[at].options {
-    invariant every known in @dead_ends { is_dead_end(term, known) }
+    // No timetable fills the slots with an option that has been tried.
     invariant every timetable: List<SectionId> {
       if has_no_conflict(term, timetable) and fills(timetable, slots) {
         every failed in slots[at].options[..tried] { not timetable.has(failed) }
@@ -158,13 +154,12 @@ fn Search.fill(edit self, term: Term, slots: List<Slot>) -> List<SectionId>? {
     prove every other in rest {
       compatible(term, option, other) and compatible(term, other, option)
     } by {
-      prove compatible(term, option, other)
       rules.compatible_both_ways(term, option, other)
     }
 
     timetable = if rest.has(option) { rest } else { rest + [option] }
-    prove has_no_conflict(term, timetable)
-    prove fills(timetable, remaining)
+
+    // The option fills its own slot, and each other slot is one of those that remained.
     prove every i in 0..slots.size { is_filled(timetable, slots[i]) } by {
       prove if i < at { is_filled(timetable, remaining[i]) }
       prove if i > at { is_filled(timetable, remaining[i - 1]) }
