@@ -23,6 +23,18 @@ test "the counts are the model's" (seed: u32, pins: List<u8>) {
   expect_model_counts(fixtures.random_plan(seed, pins))
 }
 
+test "the counts are the model's when there are many timetables" {
+  var total = 0
+  for seed in 0..200 {
+    plan = fixtures.plan_of_every_course(fixtures.roomy_term(u32(seed)))
+    expect_model_counts(plan)
+    total += model.timetables(plan.term, plan.choices).size
+  }
+
+  // If the terms became crowded, this test would show very little.
+  expect total > 200 * 50
+}
+
 test "the counts are the model's for six of the example's courses" {
   last = each("ECON100", "GEOL120", "HIST130", "MUS115")
   expect_model_counts(fixtures.plan_of(["BIO110", "CHEM101", "CS105", "MATH101", "PHYS101", last]))

@@ -14,14 +14,7 @@ fn why(plan: Plan, name: Str) -> Text {
 }
 
 // Picks every course of a term that's made from these rows.
-fn plan_for(rows: Str) -> Plan {
-  var plan = Plan.new(Frozen.of(fixtures.term_of(rows)))
-  for choice in fixtures.every_course(plan.term) {
-    if choice is :course(course) { _ = plan.pick(course) }
-  }
-
-  plan
-}
+fn plan_for(rows: Str) -> Plan { fixtures.plan_of_every_course(fixtures.term_of(rows)) }
 
 test "every pin that's in the way is named, with the clash" {
   expect why(plan_of(["CHEM101", "CHEM101 L1", "MATH101", "MATH101 L2"]), "MATH101 L1") == """

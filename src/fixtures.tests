@@ -40,9 +40,9 @@ pub fn every_course(term: Term) -> List<Choice> {
   List.filled_by(term.courses.size, at => Choice.course(CourseId.at(term.courses, at)))
 }
 
-fn random_class(edit rng: random.Rng) -> Text {
+fn random_class(edit rng: random.Rng, hours: u8 = 4) -> Text {
   days = ["Mon", "Tue", "Wed", "Mon Wed", "Thu Tue"][rng.below(5)]
-  hour = 9 + rng.below(4)
+  hour = 9 + rng.below(hours)
   end = ["{hour}:50", "{hour}:55", "{hour + 1}:00", "{hour + 1}:45"][rng.below(4)]
   weeks = ["1-4", "1-4", "1 3", "2 4", "3-4"][rng.below(5)]
   "{days},{hour}:00,{end},{weeks},{["Near", "Far"][rng.below(2)]}"
@@ -72,6 +72,23 @@ pub fn random_term(seed: u32) -> Term {
   term_of(rows)
 }
 
+// Makes three courses that are spread over the day, and usually leave dozens of timetables.
+pub fn roomy_term(seed: u32) -> Term {
+  var rng = random.new(seed), rows = ""
+  for course in 0..3 {
+    for lecture in 0..3 {
+      rows.add("C{course},lecture,L{lecture},{random_class(edit rng, 9)},\n")
+    }
+
+    for lab in 0..3 {
+      ties = ["", "", "L0", "L1 L2"][rng.below(4)]
+      rows.add("C{course},lab,B{lab},{random_class(edit rng, 9)},{ties}\n")
+    }
+  }
+
+  term_of(rows)
+}
+
 // Chooses every course, and pins up to three sections, whether or not they fit.
 pub fn random_choices(term: Term, pins: [u8]) -> List<Choice> {
   every_course(term) + pins.first_items(3).map(pin => {
@@ -93,6 +110,12 @@ pub fn plan_of(names: [Str]) -> Plan {
     if not make(edit plan, choice) { panic("{names[at]} was refused") }
   }
 
+  plan
+}
+
+pub fn plan_of_every_course(term: Term) -> Plan {
+  var plan = Plan.new(Frozen.of(term))
+  for choice in every_course(term) { _ = make(edit plan, choice) }
   plan
 }
 
