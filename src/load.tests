@@ -1,6 +1,9 @@
+import ./campus
+import ./office
+
 const header = "course,title,kind,section,days,start,end,weeks,building,room,lectures\n"
 
-const campus = """
+const campus_walks = """
   from,to,minutes
   Curie,Darwin,4
   Curie,Hill,15
@@ -9,7 +12,7 @@ const campus = """
   Curie,X,1
   """
 
-fn read(text: Str) -> Term { read_term(text, read_walks(campus)) }
+fn read(text: Str) -> Term { read_term(text, read_walks(campus_walks)) }
 
 fn complaint(text: Str) -> Text {
   _ = read(text) catch e { return e.message }
@@ -96,7 +99,7 @@ test "a walk is the same both ways unless both are given, and takes no time with
     ((hill, curie), 9),
     ((hill, hill), 2),
   ])
-  expect read_walks(campus).between("Darwin", "Curie") == 4
+  expect read_walks(campus_walks).between("Darwin", "Curie") == 4
 }
 
 expect read_walks("from,to,minutes\nA,B,4\na,b,5\n") fails Mistake {
@@ -117,4 +120,63 @@ test "a lab can be tied to lectures further down, and one of its rows is enough 
   expect loaded.sections[0].tied_to == loaded.courses[0].lectures
   expect complaint("{header}{rows}\nA,,lab,B1,Fri,9:00,9:50,1,X,,L1")
     == "line 7: an earlier line ties this lab to different lectures"
+}
+
+// Says all that a term holds, by names and not by ids. Walks are left to `walks_among`.
+fn facts(term: Term) -> List<Text> {
+  var found: List<Text> = ["{term.sections.size} sections"]
+  for course in term.courses {
+    found.push("{course.code} is called {course.title}")
+    for id in course.lectures {
+      found.push("{course.code}'s lectures have {full_name(term, id)}")
+    }
+
+    for id in course.labs {
+      found.push("{course.code}'s labs have {full_name(term, id)}")
+    }
+  }
+
+  for id: SectionId, section in term.sections {
+    name = full_name(term, id)
+    for lecture in section.tied_to { found.push("{name} is tied to {full_name(term, lecture)}") }
+    for class in section.meetings {
+      place = "{term.buildings[class.building]}/{class.room}"
+      found.push("{name} meets {class.day.name} {class.start}-{class.end} {class.weeks} {place}")
+    }
+  }
+
+  found.sorted()
+}
+
+fn full_name(term: Term, id: SectionId) -> Text {
+  section = term.sections[id]
+  "{term.courses[section.course].code} {section.kind.name} {section.name}"
+}
+
+fn walks_among(term: Term, buildings: [Text]) -> Map<(Text, Text), Minute> {
+  all = Map.of(term.walks.entry_list(), walk => {
+    ((copy term.buildings[walk.key.0], copy term.buildings[walk.key.1]), walk.value)
+  })
+
+  Map.of_pairs(all.filter_map((route, minutes) => {
+    if buildings.has(route.0) and buildings.has(route.1) { (route, minutes) } else { none }
+  }))
+}
+
+test "a term that's written out is loaded with nothing lost, added or misfiled" (
+  seed: u32,
+  style: u32,
+) {
+  written = campus.draw(seed)
+  loaded = office.through_files(written, style)
+  expect facts(loaded) == facts(written)
+
+  // A building with no classes isn't loaded.
+  expect walks_among(loaded, loaded.buildings) == walks_among(written, loaded.buildings)
+}
+
+test "a tie isn't lost to a comma without quotes, or to a second column of its name" {
+  rows = "A,,lecture,L1,Mon,9:00,9:50,1,X,,\nA,,lecture,L2,Tue,9:00,9:50,1,X,,\n"
+  expect complaint("{header}{rows}A,,lab,B1,Wed,9:00,9:50,1,X,,L1,L2\n").contains("line 4")
+  expect complaint("Lectures,{header}L1,A,,lab,B1,Wed,9:00,9:50,1,X,,\n").contains("line 1")
 }

@@ -1,0 +1,100 @@
+// Draws terms for the other tests. They're built without the loader, so they can be used to judge
+// it.
+import random { Rng }
+import ./term { BuildingId, Course, CourseId, Day, Kind, Meeting, Section, SectionId, Term, Week }
+
+const building_names: List<Text> = ["Curie", "Main Hall", "École", "Turing", "Field Station"]
+
+// The model lists every way to choose the sections, so it's given no more ways than this.
+const max_combinations = 3000
+
+// Makes `courses` courses in up to five buildings. Some terms are so crowded that they have no
+// timetable, and others have hundreds.
+pub fn draw(seed: u32, courses: Size = 6) -> Term {
+  var rng = random.new(seed), term = Term {}
+  term.buildings = copy building_names[..rng.between(2, 5)]
+  for from: BuildingId, _ in term.buildings {
+    for to: BuildingId, _ in term.buildings {
+      term.walks[(from, to)] =
+        one_of(edit rng, if from == to { [0, 0, 0, 5] } else { [5, 10, 11, 40] })
+    }
+  }
+
+  hours = one_of(edit rng, [2, 4, 9])
+  var combinations = 1
+  for _ in 0..courses {
+    var lectures = rng.below(4), labs = rng.below(5)
+    if lectures + labs == 0 { labs = 2 }
+    if combinations * max(lectures, 1) * max(labs, 1) > max_combinations {
+      (lectures, labs) = (1, 1)
+    }
+
+    combinations *= max(lectures, 1) * max(labs, 1)
+    add_course(edit rng, edit term, lectures, labs, hours)
+  }
+
+  term
+}
+
+pub fn one_of<T: Copy>(edit rng: Rng, items: [T]) -> T {
+  rng.choice(items) else panic("there's something to choose")
+}
+
+// Sections are just numbered, so only their course and kind tell them apart.
+fn add_course(edit rng: Rng, edit term: Term, lectures: Int, labs: Int, hours: Int) {
+  number = term.courses.size
+  term.courses.push(Course { code: "Co{number}", title: "Part {number}, \"Basics\"" })
+  course = CourseId.at(term.courses, number)
+  for at in 0..lectures {
+    meetings = draw_meetings(edit rng, term, hours)
+    id = add(edit term, Section { course, kind: :lecture, name: "G{at}", meetings })
+    term.courses[course].lectures.push(id)
+  }
+
+  for at in 0..labs {
+    var lab = Section { course, kind: :lab, name: "G{at}" }
+    if at > 0 and rng.chance(0.3) {
+      // It's held beside the lab before it, in another room.
+      beside = term.sections[term.sections.size - 1]
+      lab.meetings = beside.meetings.map(meeting => Meeting { ..meeting, room: "{meeting.room}+" })
+    } else {
+      lab.meetings = draw_meetings(edit rng, term, hours)
+    }
+
+    lab.tied_to = term.courses[course].lectures.filter(_ => rng.chance(0.3))
+    id = add(edit term, lab)
+    term.courses[course].labs.push(id)
+  }
+}
+
+fn add(edit term: Term, take section: Section) -> SectionId {
+  term.sections.push(section)
+  SectionId.at(term.sections, term.sections.size - 1)
+}
+
+// Classes start within `hours` of 9:00, and many gaps between them are within a minute of a walk.
+fn draw_meetings(edit rng: Rng, term: Term, hours: Int) -> List<Meeting> {
+  var meetings = List<Meeting>()
+  for _ in 0..one_of(edit rng, [1, 1, 1, 2]) {
+    start = (9 + rng.below(hours)) * 60 + one_of(edit rng, [0, 0, 0, 30])
+    end = start + one_of(edit rng, [49, 50, 50, 55, 60, 110])
+    weeks = draw_weeks(edit rng)
+    building = BuildingId.at(term.buildings, rng.below(term.buildings.size))
+    room = one_of<Text>(edit rng, ["", "101", "Lab A"])
+    days = Day.all[..one_of(edit rng, [5, 5, 5, 7])]
+    for day in rng.sample(days, one_of(edit rng, [1, 1, 1, 2])) {
+      meetings.push_unique(Meeting { day, start, end, weeks, building, room })
+    }
+  }
+
+  meetings
+}
+
+fn draw_weeks(edit rng: Rng) -> List<Week> {
+  if rng.chance(0.5) {
+    return one_of<List<Week>>(edit rng, [[1, 2, 3, 4, 5, 6], [1, 3, 5], [2, 4, 6], [6, 7, 8]])
+  }
+
+  possible: List<Week> = [0, 1, 2, 3, 4, 6, 7, 31, 32, 52, 53]
+  rng.sample(possible, rng.between(1, 7)).sorted()
+}

@@ -1,0 +1,125 @@
+// Writes a term as the two CSV files, in any of the ways that README.md and NOTES.md allow.
+import random { Rng }
+import unicode
+import ./campus { one_of }
+import ./load
+import ./term { BuildingId, Meeting, Section, Term, Week }
+
+// Writes the term's files and loads them. Its courses and sections may get other ids.
+pub fn through_files(term: Term, seed: u32) -> Term {
+  var clerk = Clerk { rng: random.new(seed) }
+  walks = load.read_walks(clerk.walks_file(term))
+  load.read_term(clerk.sections_file(term), walks)
+}
+
+type Clerk { rng: Rng, written: Set<Text> = Set() }
+
+// A name keeps the spelling that it first has, so only later ones are in another case.
+fn Clerk.spell(edit self, name: Str, within: Str = "") -> Text {
+  is_first = not @written.has("{within} {name}")
+  @written.add("{within} {name}")
+  if is_first { name } else { @any_case(name) }
+}
+
+fn Clerk.any_case(edit self, name: Str) -> Text {
+  one_of<Text>(edit @rng, [name, unicode.lower(name), " {unicode.upper(name)} "])
+}
+
+fn Clerk.list(edit self, take items: List<Text>) -> Text {
+  @rng.shuffle(edit items)
+  items.join(one_of<Text>(edit @rng, [" ", ",", ", "]))
+}
+
+// The columns are in any order, and some rows are repeated.
+fn Clerk.file(edit self, header: List<Text>, rows: [List<Text>]) -> Text {
+  var order = List.filled_by(header.size, at => at), text = ""
+  @rng.shuffle(edit order)
+  for row in [header] + rows + @rng.sample(rows, min(rows.size, 2)) {
+    text.add(order.map(at => "\"{row[at].replace("\"", "\"\"")}\"").join(","))
+    text.add(one_of<Text>(edit @rng, ["\n", "\r\n"]))
+  }
+
+  text
+}
+
+// It may leave out a walk that's the same as the walk back, or that takes no time in one building.
+fn Clerk.walks_file(edit self, term: Term) -> Text {
+  var rows = List<List<Text>>()
+  for (from, to), minutes in term.walks {
+    is_implied = if from == to {
+      minutes == 0
+    } else {
+      from < to and term.walks[(to, from)] == minutes
+    }
+
+    if is_implied and @rng.chance(0.7) { continue }
+    rows.push([@any_case(term.buildings[from]), @any_case(term.buildings[to]), "{minutes}"])
+  }
+
+  @rng.shuffle(edit rows)
+  @file(["from", "to", "minutes"], rows)
+}
+
+// One row's meetings differ only in their day.
+type Row { section: Section, meetings: List<Meeting>, gives_tie: Bool }
+
+fn Clerk.sections_file(edit self, term: Term) -> Text {
+  var rows = List<Row>()
+  for section in term.sections {
+    by_row = if @rng.chance(0.7) {
+      section.meetings.group_by(meeting => Meeting { ..meeting, day: :monday }).values()
+    } else {
+      section.meetings.map(meeting => List.filled(1, meeting))
+    }
+
+    for at, meetings in by_row {
+      rows.push(Row { section, meetings, gives_tie: at == 0 or @rng.chance(0.5) })
+    }
+  }
+
+  @rng.shuffle(edit rows)
+  header = "course title kind section days start end weeks building room lectures"
+  cells = rows.map(row => @cells(term, row))
+  @file(header.words().map(name => copy name), cells)
+}
+
+fn Clerk.cells(edit self, term: Term, row: Row) -> List<Text> {
+  (section, meeting) = (row.section, row.meetings[0])
+  course = term.courses[section.course]
+  title: Text = if @written.has(" {course.code}") { "Not the first row" } else { course.title }
+  days = row.meetings.map(same => one_of<Text>(edit @rng, [same.day.label, same.day.name]))
+  ties = if row.gives_tie { section.tied_to } else { [] }
+  lectures = ties.map(id => @any_case(term.sections[id].name))
+  weeks = @ranges(meeting.weeks)
+  [
+    @spell(course.code),
+    title,
+    @any_case(section.kind.name),
+    @spell(section.name, within: "{course.code} {section.kind.name}"),
+    @list(days),
+    @time(meeting.start),
+    @time(meeting.end),
+    @list(weeks),
+    @spell(term.buildings[meeting.building]),
+    meeting.room,
+    @list(lectures),
+  ]
+}
+
+fn Clerk.time(edit self, minute: Int) -> Text {
+  "{(minute / 60).zero_pad(@rng.between(1, 2))}:{(minute % 60).zero_pad(2)}"
+}
+
+// Each week that's not in a range yet starts one, which may overlap the one before.
+fn Clerk.ranges(edit self, weeks: [Week]) -> List<Text> {
+  var ranges = List<Text>(), covered = -1
+  for first in weeks {
+    if first <= covered and @rng.chance(0.8) { continue }
+    var last = Int(first)
+    while weeks.any(week => week == last + 1) and @rng.chance(0.8) { last += 1 }
+    ranges.push(if last == first { "{first}" } else { "{first}-{last}" })
+    covered = max(covered, last)
+  }
+
+  ranges
+}
