@@ -5,12 +5,21 @@ import ./term { BuildingId, Course, CourseId, Day, Kind, Meeting, Section, Secti
 
 const building_names: List<Text> = ["Curie", "Main Hall", "École", "Turing", "Field Station"]
 
-// The model lists every way to choose the sections, so it's given no more ways than this.
-const max_combinations = 3000
+// Lecture groups and labs. They're few enough for the model to list every way to choose them.
+const small_sizes: List<(Int, Int)> = [
+  (1, 0),
+  (3, 0),
+  (0, 2),
+  (0, 4),
+  (1, 3),
+  (2, 2),
+  (2, 3),
+  (3, 2),
+]
 
 // Makes `courses` courses in up to five buildings. Some terms are so crowded that they have no
 // timetable, and others have hundreds.
-pub fn draw(seed: u32, courses: Size = 6) -> Term {
+pub fn draw(seed: u32, courses: Size = 6, sizes: [(Int, Int)] = small_sizes) -> Term {
   var rng = random.new(seed), term = Term {}
   term.buildings = copy building_names[..rng.between(2, 5)]
   for from: BuildingId, _ in term.buildings {
@@ -20,16 +29,9 @@ pub fn draw(seed: u32, courses: Size = 6) -> Term {
     }
   }
 
-  hours = one_of(edit rng, [2, 4, 9])
-  var combinations = 1
+  hours = one_of(edit rng, [3, 9, 12, 12])
   for _ in 0..courses {
-    var lectures = rng.below(4), labs = rng.below(5)
-    if lectures + labs == 0 { labs = 2 }
-    if combinations * max(lectures, 1) * max(labs, 1) > max_combinations {
-      (lectures, labs) = (1, 1)
-    }
-
-    combinations *= max(lectures, 1) * max(labs, 1)
+    (lectures, labs) = one_of(edit rng, sizes)
     add_course(edit rng, edit term, lectures, labs, hours)
   }
 

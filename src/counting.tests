@@ -1,3 +1,5 @@
+import random
+import ./campus
 import ./fixtures
 import ./model
 import ./plan { Plan }
@@ -38,6 +40,39 @@ test "the counts are the model's when there are many timetables" {
 test "the counts are the model's for six of the example's courses" {
   last = each("ECON100", "GEOL120", "HIST130", "MUS115")
   expect_model_counts(fixtures.plan_of(["BIO110", "CHEM101", "CS105", "MATH101", "PHYS101", last]))
+}
+
+test "the counts are the model's for six courses in up to five buildings" (seed: u32) {
+  expect_model_counts(fixtures.campus_plan(seed))
+}
+
+test "six-course terms have from no timetables to hundreds" {
+  totals = List.filled_by(200, seed => {
+    plan = fixtures.campus_plan(u32(seed))
+    (count(plan.term, plan.offered) else panic("there aren't many")).total
+  })
+
+  // If the terms became too crowded or too roomy, the tests that use them would show very little.
+  expect totals.count(total => total == 0) >= 20 and totals.count(total => total >= 100) >= 15
+}
+
+// These are too many to list, and the sets of options take more than one 64-bit word.
+test "among millions of timetables, a section's count is the total once it's pinned" (seed: u32) {
+  term = campus.draw(seed, sizes: [(2, 12), (3, 12)])
+  plan = fixtures.plan_of_every_course(term)
+  counts = count(term, plan.offered) else panic("that fits")
+  for course in term.courses {
+    for group in [course.lectures, course.labs] {
+      expect group.sum(id => counts.by_section.get(id) else 0) == counts.total
+    }
+  }
+
+  var rng = random.new(seed)
+  for section in rng.sample(plan.offered, min(plan.offered.size, 2)) {
+    var pinned = copy plan
+    expect pinned.pin(section)
+    expect count(term, pinned.offered, max_nodes: 300)?.total == counts.by_section[section]
+  }
 }
 
 // Makes courses whose lectures and labs never clash with another's, with `size` of each.

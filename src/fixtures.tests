@@ -1,5 +1,6 @@
 // Terms for the other tests to use.
 import random
+import ./campus
 import ./load
 import ./plan { Plan }
 import ./search { Choice }
@@ -124,5 +125,23 @@ pub fn random_plan(seed: u32, pins: [u8]) -> Plan {
   term = random_term(seed)
   var plan = Plan.new(Frozen.of(term))
   for choice in random_choices(term, pins) { _ = make(edit plan, choice) }
+  plan
+}
+
+// Picks every course of a `campus` term, and pins up to three sections, in a random order. A pin
+// that comes before another course may end up leaving no timetable.
+pub fn campus_plan(seed: u32, courses: Size = 6) -> Plan {
+  term = campus.draw(seed, courses)
+  var rng = random.new(seed)
+  var plan = Plan.new(Frozen.of(term))
+  var pins = campus.one_of(edit rng, [0, 0, 1, 2, 3])
+  for choice in rng.sample(every_course(term), courses) {
+    _ = make(edit plan, choice)
+    while pins > 0 and rng.chance(0.4) {
+      if rng.choice(plan.offered) is some(offered) { _ = plan.pin(offered) }
+      pins -= 1
+    }
+  }
+
   plan
 }
