@@ -76,7 +76,7 @@ test "among millions of timetables, a section's count is the total once it's pin
 }
 
 // Makes courses whose lectures and labs never clash with another's, with `size` of each.
-fn parallel_term(courses: Int, size: Int) -> Term {
+fn parallel_rows(courses: Int, size: Int) -> Text {
   var rows = ""
   for hour in 0..courses {
     for number in 0..size {
@@ -85,19 +85,26 @@ fn parallel_term(courses: Int, size: Int) -> Term {
     }
   }
 
-  fixtures.term_of(rows)
+  rows
 }
 
 test "a count can be more than 64 bits" {
-  term = parallel_term(6, 40)
+  term = fixtures.term_of(parallel_rows(6, 40))
   counts = count(term, every_section(term)) else panic("40 to the 12th fits")
   expect "{counts.total}" == "16777216000000000000"
   expect counts.by_section.all((_, ways) => ways * 40 == counts.total)
 }
 
 test "it gives no count if that might be more than 128 bits" {
-  term = parallel_term(20, 10)
+  term = fixtures.term_of(parallel_rows(20, 10))
   expect count(term, every_section(term)) is none
+}
+
+test "a count that only just fits in 128 bits is given" {
+  rows = parallel_rows(19, 10) + "Y,lab,B1,Wed,9:00,9:50,1,Near,\nZ,lab,B1,Thu,9:00,9:50,1,Near,"
+  term = fixtures.term_of(rows)
+  counts = count(term, every_section(term)) else panic("10 to the 38th fits")
+  expect "{counts.total}" == "1{"0".repeat(38)}"
 }
 
 test "six labs, each offered at the same 40 times, can be placed in 40 * 39 * … * 35 ways" {

@@ -72,7 +72,9 @@ pub fn Diagram.count(self, weights: [u32], scale: i128, edit uses: [i128]) -> i1
     ways = ways_to[at]
     if ways == 0 { continue }
     node = @nodes[at]
-    ways_to[node.if_skipped] += ways
+
+    // There can be more ways to a dead end than to fill the groups, and too many for an i128.
+    if node.if_skipped != dead_end { ways_to[node.if_skipped] += ways }
     ways_to[node.if_taken] += ways * weights[node.option]
   }
 
