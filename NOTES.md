@@ -18,7 +18,7 @@
    timetable. And no section that belongs to one is kept from me.
 5. The number beside a section is exactly how many complete timetables it allows.
 6. When a section is shut out, the choices that are blamed really do shut it out, and undoing the
-   ones that I'm told to undo brings it back.
+   ones that I'm told to undo brings it back. I'm never told to undo one that I could keep.
 7. What's printed is a complete timetable, with every section that I pinned.
 
 ## Other rules
@@ -33,6 +33,7 @@
 - Sections that are shut out stay listed, below those on offer.
 - A course is only blamed for a section, as the thing to undo, if unpinning everything wouldn't
   bring it back. Where there's a choice of what to undo, earlier choices are spared.
+- The pins of a course that has to be dropped aren't named in any cause, since they go with it.
 - Timetables that differ only in the room of a parallel section count as different ones.
 - If a count might not fit in 128 bits, the screen says "too many" in its place.
 - Printing never replaces an earlier page. Nothing else is saved, so quitting forgets the choices.

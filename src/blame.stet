@@ -1,5 +1,5 @@
 // Works out which of a student's choices leave no timetable.
-import ./search { Choice, find_timetable, is_possible, is_timetable }
+import ./search { Choice, find_timetable, goes_with, is_possible, is_timetable, is_undone_by }
 import ./term { SectionId, Term }
 
 // A choice that's in the way. If `along_with` isn't empty, that's only because of those choices
@@ -69,48 +69,111 @@ fn smallest_cause(term: Term, fixed: [Choice], suspects: [Choice]) -> List<Choic
   cause
 }
 
+// The choice is still there once the blockers have been withdrawn.
+pub spec fn survives(term: Term, choice: Choice, undone: [Blocker]) -> Bool {
+  every blocker in undone { not goes_with(term, choice, blocker.choice) }
+}
+
+pub spec fn left_after(term: Term, choices: [Choice], undone: [Blocker]) -> [Choice] {
+  choices.filter(choice => survives(term, choice, undone))
+}
+
+// Only the student's own choices are blamed. They really are in the way, and none is named that has
+// no part in that.
+pub spec fn is_to_blame(term: Term, wanted: [Choice], choices: [Choice], blocker: Blocker) -> Bool {
+  choices.has(blocker.choice)
+    and (every other in blocker.along_with { choices.has(other) })
+    and is_smallest_cause(term, wanted + [blocker.choice], blocker.along_with)
+    and if is_possible(term, wanted) { go_together(term, wanted, blocker.along_with) } else { true }
+}
+
+// No blocker would go with another one anyway.
+spec fn are_separate(term: Term, all: [Blocker]) -> Bool {
+  every a in all {
+    every b in all { a == b or not goes_with(term, a.choice, b.choice) }
+  }
+}
+
+// Undoing all but this one wouldn't be enough.
+pub spec fn is_needed(
+  term: Term,
+  wanted: [Choice],
+  choices: [Choice],
+  blocker: Blocker,
+  all: [Blocker],
+) -> Bool {
+  not go_together(term, wanted, left_after(term, choices, all.filter(other => other != blocker)))
+}
+
+proof fn needed_if_its_cause_survives(
+  term: Term,
+  wanted: [Choice],
+  choices: [Choice],
+  blocker: Blocker,
+  all: [Blocker],
+) {
+  require is_to_blame(term, wanted, choices, blocker), are_separate(term, all), all.has(blocker)
+  require every choice in blocker.along_with { survives(term, choice, all) }
+  claim is_needed(term, wanted, choices, blocker, all)
+
+  left = left_after(term, choices, all.filter(other => other != blocker))
+  prove left.has(blocker.choice)
+  prove every choice in blocker.along_with { left.has(choice) }
+}
+
 // Returns the choices that have to be undone before a timetable can honor `wanted`. Where there's
 // more than one way, it spares those that come first in `choices`.
 pub fn blockers(term: Term, wanted: [Choice], choices: [Choice]) -> List<Blocker> {
-  // Only the student's own choices are blamed.
-  claim every blocker in result {
-    choices.has(blocker.choice) and every other in blocker.along_with { choices.has(other) }
+  // Courses come first, so it's known which pins go with a dropped course before any is weighed.
+  proved require every at, choice in choices {
+    if choice is :course(_) {
+      every earlier in choices[..at] { earlier is :course(_) }
+    }
   }
 
-  // They really are in the way, and none is named that has no part in that.
-  claim every blocker in result {
-    is_smallest_cause(term, wanted + [blocker.choice], blocker.along_with)
-  }
+  claim every blocker in result { is_to_blame(term, wanted, choices, blocker) }
 
+  // Undoing them is enough, and each of them has to be undone.
   claim if is_possible(term, wanted) {
-    every blocker in result { go_together(term, wanted, blocker.along_with) }
+    go_together(term, wanted, left_after(term, choices, result))
   }
 
-  // Undoing them is enough.
-  claim if is_possible(term, wanted) {
-    go_together(
-      term,
-      wanted,
-      choices.filter(choice => result.all(blocker => blocker.choice != choice)),
-    )
-  }
+  claim every blocker in result { is_needed(term, wanted, choices, blocker, result) }
 
   var kept = List<Choice>(), found = List<Blocker>()
   for at, choice in choices {
-    invariant if is_possible(term, wanted) { go_together(term, wanted, kept) }
-    invariant every other in kept { choices.has(other) }
-    invariant every done in choices[..at] {
-      kept.has(done) or any blocker in found { blocker.choice == done }
+    invariant if is_possible(term, wanted) or kept.size > 0 { go_together(term, wanted, kept) }
+    invariant every other in kept { choices[..at].has(other) and survives(term, other, found) }
+    invariant every done in choices[..at] { kept.has(done) or not survives(term, done, found) }
+    invariant every blocker in found { choices[..at].has(blocker.choice) }
+    invariant every blocker in found { is_to_blame(term, wanted, choices, blocker) }
+    invariant every blocker in found {
+      every other in blocker.along_with { kept.has(other) }
     }
+
+    invariant are_separate(term, found)
+
+    // A pin that goes with a dropped course is in nobody's way.
+    if found.any(blocker => is_undone_by(term, choice, blocker.choice)) { continue }
 
     fixed = wanted + [choice]
     if has_timetable(term, fixed, kept) {
       kept.push(choice)
     } else {
+      prove not kept.has(choice)
       along_with = smallest_cause(term, fixed, kept)
       proof fewer_go_together(term, wanted, kept, along_with)
+      prove every earlier in choices[..at] {
+        earlier == choice or not goes_with(term, earlier, choice)
+      }
+
       found.push(Blocker { choice, along_with })
     }
+  }
+
+  proof fewer_go_together(term, wanted, kept, left_after(term, choices, found))
+  prove every blocker in found { is_needed(term, wanted, choices, blocker, found) } by {
+    needed_if_its_cause_survives(term, wanted, choices, blocker, found)
   }
 
   found

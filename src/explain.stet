@@ -61,18 +61,10 @@ fn choice_names(term: Term, choices: [Choice]) -> Text {
 }
 
 fn undoing(term: Term, blockers: [Blocker]) -> Text {
-  var actions = List<Text>()
-  for blocker in blockers {
-    match blocker.choice {
-      :course(course) => actions.push("drop {term.courses[course].code}")
-      :pin(section) => {
-        is_dropped = blockers.any(other => other.choice == :course(term.sections[section].course))
-        if not is_dropped { actions.push("unpin {section_name(term, section)}") }
-      }
-    }
-  }
-
-  listed(actions)
+  listed(blockers.map(blocker => match blocker.choice {
+    :course(course) => "drop {term.courses[course].code}"
+    :pin(section) => "unpin {section_name(term, section)}"
+  }))
 }
 
 // Shows why choices that leave no timetable can't be honored together.

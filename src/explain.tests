@@ -73,6 +73,28 @@ test "courses that fit in pairs can still be too many for their hours" {
     """
 }
 
+test "a pin isn't blamed for clashing with one that goes when its course is dropped" {
+  // S L2 clashes with D's lecture. It also needs a lab on Tuesday or Wednesday, and the pins take
+  // both, but dropping D frees Tuesday.
+  rows = """
+    S,lecture,L1,Sun,9:00,9:50,1,Near,
+    S,lecture,L2,Mon Fri,9:00,9:50,1,Near,
+    S,lab,B1,Fri,9:00,9:50,1,Near,
+    S,lab,B2,Tue,9:00,9:50,1,Near,
+    S,lab,B3,Wed,9:00,9:50,1,Near,
+    D,lecture,L1,Mon,9:00,9:50,1,Near,
+    D,lab,B1,Tue,9:00,9:50,1,Near,
+    X,lecture,L1,Wed,9:00,9:50,1,Near,
+    X,lecture,L2,Thu,9:00,9:50,1,Near,
+    """
+  plan = fixtures.plan_in(fixtures.term_of(rows), ["S", "D", "X", "D B1", "X L1"])
+  expect why(plan, "S L2") == """
+    Shut out by taking D.
+    - S lecture L2 (09:00-09:50) clashes with D lecture L1 (09:00-09:50) on Mon in week 1.
+    To get it back, drop D.
+    """
+}
+
 test "everything that's shut out has a cause and evidence" (seed: u32, pins: List<u8>) {
   plan = fixtures.random_plan(seed, pins)
   for id: SectionId, _ in plan.term.sections {

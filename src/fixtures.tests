@@ -105,9 +105,11 @@ fn make(edit plan: Plan, choice: Choice) -> Bool {
 }
 
 // Makes these choices in turn, in the example term.
-pub fn plan_of(names: [Str]) -> Plan {
-  var plan = Plan.new(Frozen.of(example()))
-  for at, choice in choices_of(example(), names) {
+pub fn plan_of(names: [Str]) -> Plan { plan_in(example(), names) }
+
+pub fn plan_in(term: Term, names: [Str]) -> Plan {
+  var plan = Plan.new(Frozen.of(term))
+  for at, choice in choices_of(term, names) {
     if not make(edit plan, choice) { panic("{names[at]} was refused") }
   }
 

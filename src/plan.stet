@@ -126,11 +126,7 @@ pub fn Plan.pin(edit self, section: SectionId) -> Bool {
 
 // Unpins a section, or drops a course along with its pins.
 pub fn Plan.withdraw(edit self, withdrawn: Choice) {
-  sections = sections_of(@term, withdrawn)
-  @choose(@choices.filter(choice => match choice {
-    :pin(section) => not sections.has(section)
-    :course(_) => choice != withdrawn
-  }))
+  @choose(@choices.filter(choice => not search.is_undone_by(@term, choice, withdrawn)))
 }
 
 // Returns the timetable once it's the only one left. The last options needn't be pinned.

@@ -41,6 +41,18 @@ pub spec fn is_called_for(term: Term, section: SectionId, choice: Choice) -> Boo
   }
 }
 
+// Withdrawing a choice takes it away, and if it's a course, that course's pins too.
+pub spec fn goes_with(term: Term, choice: Choice, withdrawn: Choice) -> Bool {
+  choice == withdrawn or (choice is :pin(section) and is_called_for(term, section, withdrawn))
+}
+
+pub fn is_undone_by(term: Term, choice: Choice, withdrawn: Choice) -> Bool {
+  claim result == goes_with(term, choice, withdrawn)
+
+  (:pin(section), :course(course)) = (choice, withdrawn) else return choice == withdrawn
+  term.courses[course].lectures.has(section) or term.courses[course].labs.has(section)
+}
+
 // A place in the timetable, which one of `options` has to fill.
 pub data Slot { course: CourseId, kind: Kind, options: List<SectionId> }
 
