@@ -1,6 +1,6 @@
 // One student's choices, and the sections that those leave on offer.
-import ./blame { Blocker }
-import ./search { Choice, find_timetable, is_called_for, is_possible, is_timetable }
+import ./blame { Blocker, go_together, is_needed, is_to_blame, left_after }
+import ./search { Choice, find_timetable, goes_with, is_called_for, is_possible, is_timetable }
 import ./term { CourseId, SectionId, Term }
 
 pub const max_courses = 6
@@ -13,6 +13,15 @@ pub spec fn should_be_offered(term: Term, choices: [Choice], section: SectionId)
     }
 }
 
+// A pin is never left without its course.
+spec fn pins_have_courses(term: Term, choices: [Choice]) -> Bool {
+  every choice in choices {
+    if choice is :pin(section) {
+      any other in choices { other is :course(_) and is_called_for(term, section, other) }
+    }
+  }
+}
+
 // The term is frozen so that a plan is cheap to copy.
 pub type Plan {
   pub readonly term: Frozen<Term>,
@@ -20,11 +29,17 @@ pub type Plan {
   pub readonly offered: List<SectionId> = [],
 }
   claim @choices.count(choice => choice is :course(_)) <= 6
+  claim pins_have_courses(@term, @choices)
+  claim every method { identical(@term, old @term) }
   claim every section: SectionId {
     @offered.has(section) == should_be_offered(@term, @choices, section)
   }
 
-pub fn Plan.new(take term: Frozen<Term>) -> Plan { Plan { term } }
+pub fn Plan.new(take term: Frozen<Term>) -> Plan {
+  claim result.choices.size == 0 and identical(result.term, old term)
+
+  Plan { term }
+}
 
 // Returns the sections that a choice could put in the timetable, with lectures first.
 pub fn sections_of(term: Term, choice: Choice) -> List<SectionId> {
@@ -76,6 +91,7 @@ fn offers(term: Term, choices: [Choice]) -> List<SectionId> {
 
 fn Plan.choose(edit self, take choices: List<Choice>) {
   proved require choices.count(choice => choice is :course(_)) <= max_courses
+  proved require pins_have_courses(@term, choices)
   claim @choices == choices and identical(@term, old @term)
 
   @offered = offers(@term, choices)
@@ -83,6 +99,8 @@ fn Plan.choose(edit self, take choices: List<Choice>) {
 }
 
 pub fn Plan.courses(self) -> List<CourseId> {
+  claim every course: CourseId { result.has(course) == @choices.has(:course(course)) }
+
   @choices.filter_map(choice => if choice is :course(course) { course } else { none })
 }
 
@@ -105,6 +123,14 @@ pub fn Plan.pick(edit self, course: CourseId) -> Bool {
   claim result == @choices.has(:course(course))
   claim result or @choices.count(choice => choice is :course(_)) == 6
 
+  // Every other choice is kept, in its order.
+  claim @choices
+    == if result and not (old @choices).has(:course(course)) {
+      old @choices + [Choice.course(course)]
+    } else {
+      old @choices
+    }
+
   if @choices.has(:course(course)) { return true }
   if @choices.count(choice => choice is :course(_)) == max_courses { return false }
   @choose(@choices + [Choice.course(course)])
@@ -114,7 +140,15 @@ pub fn Plan.pick(edit self, course: CourseId) -> Bool {
 // Returns false, and changes nothing, if the section isn't on offer.
 pub fn Plan.pin(edit self, section: SectionId) -> Bool {
   claim result == (old @offered).has(section)
-  claim if result { @choices.has(:pin(section)) } else { @choices == old @choices }
+  claim if result { @choices.has(:pin(section)) }
+
+  // Every other choice is kept, in its order.
+  claim @choices
+    == if result and not (old @choices).has(:pin(section)) {
+      old @choices + [Choice.pin(section)]
+    } else {
+      old @choices
+    }
 
   // A pin never leads to a dead end.
   claim if result { is_possible(@term, @choices) }
@@ -126,6 +160,13 @@ pub fn Plan.pin(edit self, section: SectionId) -> Bool {
 
 // Unpins a section, or drops a course along with its pins.
 pub fn Plan.withdraw(edit self, withdrawn: Choice) {
+  claim @choices == (old @choices).filter(choice => not goes_with(@term, choice, withdrawn))
+
+  // Unpinning never takes a section off offer.
+  claim if withdrawn is :pin(_) {
+    every section in old @offered { @offered.has(section) }
+  }
+
   @choose(@choices.filter(choice => not search.is_undone_by(@term, choice, withdrawn)))
 }
 
