@@ -3,6 +3,7 @@ import csv
 import unicode
 import ./term {
   BuildingId, Course, CourseId, Day, Kind, Meeting, Minute, Section, SectionId, Term, Week,
+  is_filed_as, is_well_filed,
 }
 
 // Something that's wrong with a file, in words for the adviser.
@@ -138,6 +139,9 @@ type Draft {
   building_ids: Map<Text, BuildingId> = Map(),
   ties: List<Tie> = [],
 }
+  claim is_well_filed(@term)
+  claim every _, id in @course_ids { Int(id) < @term.courses.size }
+  claim every key, id in @section_ids { is_filed_as(@term, id, key.0, key.1) }
 
 // Returns the row's course, which is added if it's new.
 fn Draft.course_for(edit self, row: csv.Reader) -> CourseId {
@@ -190,20 +194,39 @@ fn Draft.building_for(edit self, row: csv.Reader, walks: Walks) -> BuildingId {
   id
 }
 
-fn Draft.tie(edit self, tie: Tie) {
-  edit lab = @term.sections[tie.lab]
-  if lab.kind is not :lab {
-    fail mistake_at(tie.line, "only a lab can be tied to lectures")
+fn Draft.add_row(edit self, row: csv.Reader, walks: Walks) {
+  id = @section_for(row)
+  for meeting in read_meetings(row, @building_for(row, walks)) {
+    @term.sections[id].meetings.push_unique(meeting)
+  }
+
+  lectures = items(optional_cell(row, "lectures"))
+  if not lectures.is_empty() { @ties.push(Tie { line: row.line, lab: id, lectures }) }
+}
+
+// Returns the lectures of `course` that a tie names, in order.
+fn Draft.lectures_of(self, course: CourseId, tie: Tie) -> List<SectionId> {
+  claim if succeeds {
+    every lecture in result { is_filed_as(@term, lecture, course, :lecture) }
   }
 
   var lectures = List<SectionId>()
   for name in tie.lectures {
-    lecture = @section_ids.get((lab.course, :lecture, unicode.name_key(name)))
-      else fail mistake_at(tie.line, "{@term.courses[lab.course].code} has no lecture {name}")
+    lecture = @section_ids.get((course, :lecture, unicode.name_key(name)))
+      else fail mistake_at(tie.line, "{@term.courses[course].code} has no lecture {name}")
     lectures.push_unique(lecture)
   }
 
-  lectures.sort()
+  lectures.sorted()
+}
+
+fn Draft.tie(edit self, tie: Tie) {
+  if @term.sections[tie.lab].kind is not :lab {
+    fail mistake_at(tie.line, "only a lab can be tied to lectures")
+  }
+
+  lectures = @lectures_of(@term.sections[tie.lab].course, tie)
+  edit lab = @term.sections[tie.lab]
   if not lab.tied_to.is_empty() and lab.tied_to != lectures {
     fail mistake_at(tie.line, "an earlier line ties this lab to different lectures")
   }
@@ -212,18 +235,11 @@ fn Draft.tie(edit self, tie: Tie) {
 }
 
 pub fn read_term(text: Str, walks: Walks) -> Term {
+  claim if succeeds { is_well_filed(result) }
+
   var draft = Draft {}
   columns = ["course", "kind", "section", "days", "start", "end", "weeks", "building", "lectures"]
-  each_row(text, columns, row => {
-    id = draft.section_for(row)
-    for meeting in read_meetings(row, draft.building_for(row, walks)) {
-      draft.term.sections[id].meetings.push_unique(meeting)
-    }
-
-    lectures = items(optional_cell(row, "lectures"))
-    if not lectures.is_empty() { draft.ties.push(Tie { line: row.line, lab: id, lectures }) }
-  })
-
+  each_row(text, columns, row => draft.add_row(row, walks))
   if draft.term.courses.is_empty() { fail Mistake { message: "it has no classes" } }
   for tie in copy draft.ties { draft.tie(tie) }
   draft.term

@@ -56,3 +56,27 @@ pub data Term {
   // The minutes that it takes to walk from each building to each, itself included.
   walks: Map<(BuildingId, BuildingId), Minute> = Map(),
 }
+
+pub spec fn is_filed_as(term: Term, id: SectionId, course: CourseId, kind: Kind) -> Bool {
+  term.sections.get(Int(id)) is some(section) and section.course == course and section.kind == kind
+}
+
+// Each course lists all of its own lectures and labs, and no others. Only a lab has ties, and those
+// are to lectures of its own course.
+pub spec fn is_well_filed(term: Term) -> Bool {
+  (every id: CourseId {
+    if term.courses.get(Int(id)) is some(course) {
+      (every lecture in course.lectures { is_filed_as(term, lecture, id, :lecture) })
+        and every lab in course.labs { is_filed_as(term, lab, id, :lab) }
+    }
+  })
+    and every id: SectionId {
+      if term.sections.get(Int(id)) is some(section) {
+        term.courses.get(Int(section.course)) is some(course)
+          and (if section.kind == :lecture { course.lectures } else { course.labs }).has(id)
+          and every lecture in section.tied_to {
+            section.kind == :lab and is_filed_as(term, lecture, section.course, :lecture)
+          }
+      }
+    }
+}
