@@ -2,7 +2,7 @@
 import unicode
 import ./plan { Plan, max_courses, sections_of }
 import ./sheet
-import ./term { CourseId, SectionId, Term }
+import ./term { CourseId, SectionId, Term, is_well_filed }
 import ./wording
 
 // A search of the term's courses, for one to add.
@@ -22,7 +22,11 @@ pub data App {
   notice: Text = "",
 }
 
-pub fn App.new(take loaded: Term) -> App { App { plan: Plan.new(Frozen.of(loaded)) } }
+pub fn App.new(take loaded: Term) -> App {
+  proved require is_well_filed(loaded)
+
+  App { plan: Plan.new(Frozen.of(loaded)) }
+}
 
 fn App.remember(edit self) { @history.push(Frozen.of(@plan)) }
 

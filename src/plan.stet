@@ -1,15 +1,35 @@
 // One student's choices, and the sections that those leave on offer.
 import ./blame { Blocker, go_together, is_needed, is_to_blame, left_after }
-import ./search { Choice, find_timetable, goes_with, is_called_for, is_possible, is_timetable }
-import ./term { CourseId, SectionId, Term }
+import ./search {
+  Choice, are_rivals, find_timetable, goes_with, is_called_for, is_possible, is_timetable,
+}
+import ./term { CourseId, Kind, SectionId, Term, is_well_filed }
 
 pub const max_courses = 6
 
+// The section is a lecture or a lab of a chosen course.
+pub spec fn is_wanted(term: Term, choices: [Choice], section: SectionId) -> Bool {
+  any choice in choices { is_called_for(term, section, choice) }
+}
+
 // The section belongs to a chosen course, and to a complete timetable that honors every choice.
 pub spec fn should_be_offered(term: Term, choices: [Choice], section: SectionId) -> Bool {
-  (any choice in choices { is_called_for(term, section, choice) })
-    and any timetable: List<SectionId> {
-      is_timetable(term, timetable, choices) and timetable.has(section)
+  is_wanted(term, choices, section) and any timetable: List<SectionId> {
+    is_timetable(term, timetable, choices) and timetable.has(section)
+  }
+}
+
+// This is a complete timetable of the chosen courses, and there's no other.
+pub spec fn is_only_timetable(term: Term, choices: [Choice], timetable: [SectionId]) -> Bool {
+  timetable.size > 0
+    and is_timetable(term, timetable, choices)
+    and (every section in timetable { is_wanted(term, choices, section) })
+    and every other: List<SectionId> {
+      if is_timetable(term, other, choices) {
+        every section: SectionId {
+          if is_wanted(term, choices, section) { other.has(section) == timetable.has(section) }
+        }
+      }
     }
 }
 
@@ -22,6 +42,21 @@ spec fn pins_have_courses(term: Term, choices: [Choice]) -> Bool {
   }
 }
 
+// Every timetable has this section, or another in its place.
+proof fn fills_the_place_of(
+  term: Term,
+  choices: [Choice],
+  timetable: [SectionId],
+  section: SectionId,
+) {
+  require is_well_filed(term),
+    is_timetable(term, timetable, choices),
+    is_wanted(term, choices, section)
+  claim any rival in timetable {
+    are_rivals(term, section, rival) and is_wanted(term, choices, rival)
+  }
+}
+
 // The term is frozen so that a plan is cheap to copy.
 pub type Plan {
   pub readonly term: Frozen<Term>,
@@ -29,6 +64,7 @@ pub type Plan {
   pub readonly offered: List<SectionId> = [],
 }
   claim @choices.count(choice => choice is :course(_)) <= 6
+  claim is_well_filed(@term)
   claim pins_have_courses(@term, @choices)
   claim every method { identical(@term, old @term) }
   claim every section: SectionId {
@@ -36,6 +72,7 @@ pub type Plan {
   }
 
 pub fn Plan.new(take term: Frozen<Term>) -> Plan {
+  proved require is_well_filed(term)
   claim result.choices.size == 0 and identical(result.term, old term)
 
   Plan { term }
@@ -106,10 +143,24 @@ pub fn Plan.courses(self) -> List<CourseId> {
 
 pub fn Plan.is_pinned(self, section: SectionId) -> Bool { @choices.has(:pin(section)) }
 
+fn place_of(term: Term, id: SectionId) -> (CourseId, Kind) {
+  (term.sections[id].course, term.sections[id].kind)
+}
+
 // Returns the sections that are pinned, or are the only lecture or lab that their course has left.
 pub fn Plan.settled(self) -> List<SectionId> {
-  groups = @offered.group_by(id => (@term.sections[id].course, @term.sections[id].kind))
-  var settled = groups.filter_map((_, group) => if group.size == 1 { group[0] } else { none })
+  claim every section: SectionId {
+    result.has(section)
+      == (@choices.has(:pin(section))
+        or (@offered.has(section) and every other in @offered {
+          other == section or not are_rivals(@term, section, other)
+        }))
+  }
+
+  var settled = @offered.filter(id => {
+    @offered.all(other => other == id or place_of(@term, other) != place_of(@term, id))
+  })
+
   for choice in @choices {
     if choice is :pin(section) { settled.push_unique(section) }
   }
@@ -177,8 +228,30 @@ pub fn Plan.finished(self) -> List<SectionId>? {
       and every section: SectionId { timetable.has(section) == @offered.has(section) }
   }
 
+  // It finishes exactly when one timetable is left.
+  claim if result is some(timetable) {
+    is_only_timetable(@term, @choices, timetable)
+  } else {
+    every timetable: List<SectionId> { not is_only_timetable(@term, @choices, timetable) }
+  }
+
   timetable = try find_timetable(@term, @choices)
   if timetable.is_empty() or @offered.any(section => not timetable.has(section)) { return none }
+  prove every other: List<SectionId> {
+    if is_timetable(@term, other, @choices) {
+      every section in timetable {
+        any rival in other { are_rivals(@term, section, rival) and @offered.has(rival) }
+      }
+    }
+  } by {
+    prove every section in timetable {
+      any rival in other { are_rivals(@term, section, rival) and @offered.has(rival) }
+    } by {
+      fills_the_place_of(@term, @choices, other, section)
+    }
+  }
+
+  proof search.takes_only_one(@term, timetable)
   timetable
 }
 

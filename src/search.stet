@@ -1,6 +1,6 @@
 // Finds a timetable for a student's choices, or shows that there's none.
 import ./rules { compatible }
-import ./term { CourseId, Kind, SectionId, Term }
+import ./term { CourseId, Kind, SectionId, Term, is_filed_as, is_well_filed }
 
 pub type Choice = course(CourseId) | pin(SectionId)
 
@@ -39,6 +39,27 @@ pub spec fn is_called_for(term: Term, section: SectionId, choice: Choice) -> Boo
     :course(id) => term.courses.get(Int(id)) is some(course)
       and (course.lectures.has(section) or course.labs.has(section))
   }
+}
+
+// They're both lectures, or both labs, of one course.
+pub spec fn are_rivals(term: Term, a: SectionId, b: SectionId) -> Bool {
+  term.sections.get(Int(a)) is some(section) and is_filed_as(term, b, section.course, section.kind)
+}
+
+// Nobody is put in two lecture groups, or two labs, of one course.
+pub proof fn takes_only_one(term: Term, timetable: [SectionId]) {
+  require has_no_conflict(term, timetable)
+  claim every a in timetable {
+    every b in timetable { a == b or not are_rivals(term, a, b) }
+  }
+}
+
+// A student in a tied lab is always in one of its lecture groups too.
+pub proof fn has_the_tied_lecture(term: Term, timetable: [SectionId], lab: SectionId) {
+  require is_well_filed(term), timetable.has(lab), Int(lab) < term.sections.size
+  require is_timetable(term, timetable, [:course(term.sections[lab].course)])
+  claim term.sections[lab].tied_to.size == 0
+    or any lecture in term.sections[lab].tied_to { timetable.has(lecture) }
 }
 
 // Withdrawing a choice takes it away, and if it's a course, that course's pins too.
