@@ -87,6 +87,20 @@ pub spec fn is_to_blame(term: Term, wanted: [Choice], choices: [Choice], blocker
     and if is_possible(term, wanted) { go_together(term, wanted, blocker.along_with) } else { true }
 }
 
+pub spec fn has_courses_first(choices: [Choice]) -> Bool {
+  every at, choice in choices {
+    if choice is :course(_) {
+      every earlier in choices[..at] { earlier is :course(_) }
+    }
+  }
+}
+
+pub spec fn follows_its_cause(choices: [Choice], blocker: Blocker) -> Bool {
+  any at, choice in choices {
+    choice == blocker.choice and every other in blocker.along_with { choices[..at].has(other) }
+  }
+}
+
 // No blocker would go with another one anyway.
 spec fn are_separate(term: Term, all: [Blocker]) -> Bool {
   every a in all {
@@ -103,6 +117,58 @@ pub spec fn is_needed(
   all: [Blocker],
 ) -> Bool {
   not go_together(term, wanted, left_after(term, choices, all.filter(other => other != blocker)))
+}
+
+// Every blocker is one of the student's own choices, really is in the way, and has to be undone.
+pub spec fn are_rightly_blamed(
+  term: Term,
+  wanted: [Choice],
+  choices: [Choice],
+  blockers: [Blocker],
+) -> Bool {
+  every blocker in blockers {
+    is_to_blame(term, wanted, choices, blocker)
+      and is_needed(term, wanted, choices, blocker, blockers)
+  }
+}
+
+// A course is only blamed if unpinning everything wouldn't help.
+pub spec fn spares_courses(
+  term: Term,
+  wanted: [Choice],
+  choices: [Choice],
+  blockers: [Blocker],
+) -> Bool {
+  (every blocker in blockers { blocker.choice is :pin(_) })
+    or not go_together(term, wanted, choices.filter(choice => choice is :course(_)))
+}
+
+// What's claimed of some blockers doesn't depend on the order of the choices.
+pub proof fn order_is_ignored(
+  term: Term,
+  wanted: [Choice],
+  sorted: [Choice],
+  choices: [Choice],
+  all: [Blocker],
+) {
+  require every choice: Choice { sorted.has(choice) == choices.has(choice) }
+  require are_rightly_blamed(term, wanted, sorted, all), spares_courses(term, wanted, sorted, all)
+  claim are_rightly_blamed(term, wanted, choices, all), spares_courses(term, wanted, choices, all)
+  claim if go_together(term, wanted, left_after(term, sorted, all)) {
+    go_together(term, wanted, left_after(term, choices, all))
+  }
+
+  fewer_go_together(term, wanted, left_after(term, sorted, all), left_after(term, choices, all))
+  fewer_go_together(
+    term,
+    wanted,
+    choices.filter(choice => choice is :course(_)),
+    sorted.filter(choice => choice is :course(_)),
+  )
+  prove every blocker in all { is_needed(term, wanted, choices, blocker, all) } by {
+    rest = all.filter(other => other != blocker)
+    fewer_go_together(term, wanted, left_after(term, choices, rest), left_after(term, sorted, rest))
+  }
 }
 
 proof fn needed_if_its_cause_survives(
@@ -125,20 +191,20 @@ proof fn needed_if_its_cause_survives(
 // more than one way, it spares those that come first in `choices`.
 pub fn blockers(term: Term, wanted: [Choice], choices: [Choice]) -> List<Blocker> {
   // Courses come first, so it's known which pins go with a dropped course before any is weighed.
-  proved require every at, choice in choices {
-    if choice is :course(_) {
-      every earlier in choices[..at] { earlier is :course(_) }
-    }
-  }
+  proved require has_courses_first(choices)
+  claim are_rightly_blamed(term, wanted, choices, result)
+  claim spares_courses(term, wanted, choices, result)
 
-  claim every blocker in result { is_to_blame(term, wanted, choices, blocker) }
-
-  // Undoing them is enough, and each of them has to be undone.
-  claim if is_possible(term, wanted) {
+  // Undoing them is enough.
+  claim if is_possible(term, wanted) or left_after(term, choices, result).size > 0 {
     go_together(term, wanted, left_after(term, choices, result))
   }
 
-  claim every blocker in result { is_needed(term, wanted, choices, blocker, result) }
+  // A choice is only blamed for the sake of those before it.
+  claim every blocker in result { follows_its_cause(choices, blocker) }
+  claim if choices.size > 0 {
+    survives(term, choices[0], result) == go_together(term, wanted, [choices[0]])
+  }
 
   var kept = List<Choice>(), found = List<Blocker>()
   for at, choice in choices {
@@ -152,6 +218,12 @@ pub fn blockers(term: Term, wanted: [Choice], choices: [Choice]) -> List<Blocker
     }
 
     invariant are_separate(term, found)
+    invariant spares_courses(term, wanted, choices, found)
+    invariant if at > 0 {
+      kept.has(choices[0]) == go_together(term, wanted, [choices[0]])
+    }
+
+    invariant every blocker in found { follows_its_cause(choices, blocker) }
 
     // A pin that goes with a dropped course is in nobody's way.
     if found.any(blocker => is_undone_by(term, choice, blocker.choice)) { continue }
@@ -161,12 +233,24 @@ pub fn blockers(term: Term, wanted: [Choice], choices: [Choice]) -> List<Blocker
       kept.push(choice)
     } else {
       prove not kept.has(choice)
+      prove if choice is :course(_) {
+        not go_together(term, wanted, choices.filter(other => other is :course(_)))
+      } by {
+        fewer_go_together(
+          term,
+          wanted,
+          choices.filter(other => other is :course(_)),
+          kept + [choice],
+        )
+      }
+
       along_with = smallest_cause(term, fixed, kept)
       proof fewer_go_together(term, wanted, kept, along_with)
       prove every earlier in choices[..at] {
         earlier == choice or not goes_with(term, earlier, choice)
       }
 
+      prove follows_its_cause(choices, Blocker { choice, along_with })
       found.push(Blocker { choice, along_with })
     }
   }

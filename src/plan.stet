@@ -1,5 +1,5 @@
 // One student's choices, and the sections that those leave on offer.
-import ./blame { Blocker, go_together, is_needed, is_to_blame, left_after }
+import ./blame { Blocker, are_rightly_blamed, go_together, left_after, spares_courses }
 import ./search {
   Choice, are_rivals, find_timetable, goes_with, is_called_for, is_possible, is_timetable,
 }
@@ -258,12 +258,43 @@ pub fn Plan.finished(self) -> List<SectionId>? {
 // Returns the choices that shut a section out. Unpinning is easier than giving up a course, so a
 // course is only blamed if unpinning everything wouldn't help.
 pub fn Plan.blockers_of(self, section: SectionId) -> List<Blocker> {
+  spec wanted = [Choice.pin(section)]
+  spec own = Choice.course(@term.sections[section].course)
+  claim are_rightly_blamed(@term, wanted, @choices, result)
+  claim spares_courses(@term, wanted, @choices, result)
+
+  // If a timetable of its own course has the section, withdrawing the blockers puts it on offer.
+  // Otherwise that course is what's blamed.
+  claim if @choices.has(own) {
+    if go_together(@term, wanted, [own]) {
+      should_be_offered(@term, left_after(@term, @choices, result), section)
+    } else {
+      any blocker in result { blocker.choice == own }
+    }
+  }
+
   own_course = Choice.course(@term.sections[section].course)
   by_importance = @choices.sorted_by(choice => (choice is :pin(_), choice != own_course))
-  blame.blockers(@term, [:pin(section)], by_importance)
+  found = blame.blockers(@term, [:pin(section)], by_importance)
+  proof blame.order_is_ignored(@term, wanted, by_importance, @choices, found)
+  prove if @choices.has(own) { by_importance[0] == own }
+  prove if @choices.has(own) and go_together(@term, wanted, [own]) {
+    left_after(@term, @choices, found).has(own)
+  }
+
+  prove is_called_for(@term, section, own)
+  found
 }
 
 // Returns the choices that leave the student with no timetable at all.
 pub fn Plan.blockers(self) -> List<Blocker> {
-  blame.blockers(@term, [], @choices.sorted_by(choice => choice is :pin(_)))
+  claim are_rightly_blamed(@term, [], @choices, result)
+  claim spares_courses(@term, [], @choices, result)
+  claim is_possible(@term, left_after(@term, @choices, result))
+
+  by_importance = @choices.sorted_by(choice => choice is :pin(_))
+  found = blame.blockers(@term, [], by_importance)
+  proof blame.order_is_ignored(@term, [], by_importance, @choices, found)
+  prove is_timetable(@term, [], [])
+  found
 }
