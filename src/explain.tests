@@ -1,3 +1,4 @@
+import ./fact_check
 import ./fixtures { plan_of }
 
 fn as_text(lines: [Line]) -> Text {
@@ -106,4 +107,22 @@ test "everything that's shut out has a cause and evidence" (seed: u32, pins: Lis
   if plan.offered.is_empty() {
     expect why_no_timetable(plan) is [:cause(_), :evidence(_), ..]
   }
+}
+
+fn expect_true_explanations(plan: Plan) {
+  for id: SectionId, _ in plan.term.sections {
+    if not plan.offered.has(id) {
+      fact_check.expect_true_of_section(plan, id, why_shut_out(plan, id))
+    }
+  }
+
+  if plan.offered.is_empty() { fact_check.expect_true_of_plan(plan, why_no_timetable(plan)) }
+}
+
+test "all that's said of a small, crowded term is true" (seed: u32, pins: List<u8>) {
+  expect_true_explanations(fixtures.random_plan(seed, pins))
+}
+
+test "all that's said of up to six courses is true" (seed: u32, fewer: u8) {
+  expect_true_explanations(fixtures.campus_plan(seed, courses: 6 - fewer % 3))
 }

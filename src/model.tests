@@ -21,25 +21,33 @@ fn can_be_attended(term: Term, timetable: [SectionId]) -> Bool {
   true
 }
 
+// Any two sections of a course are a lecture and a lab that goes with it.
 fn is_paired_properly(term: Term, timetable: [SectionId]) -> Bool {
   timetable.all(id => {
-    ties = term.sections[id].tied_to
-    ties.is_empty() or ties.any(lecture => timetable.has(lecture))
+    section = term.sections[id]
+    timetable
+      .filter(other => other != id and term.sections[other].course == section.course)
+      .all(other => {
+        term.sections[other].kind != section.kind
+          and (section.tied_to.is_empty() or section.tied_to.has(other))
+      })
   })
 }
 
-// Lists every complete timetable. Each pin has to be in a course that's among the choices.
+// Lists every complete timetable. A pin needn't be in a course that's among the choices.
 pub fn timetables(term: Term, choices: [Choice]) -> List<List<SectionId>> {
-  var all: List<List<SectionId>> = [[]]
-  for choice in choices {
+  pins = Set.of(choices.filter_map(choice => if choice is :pin(id) { id } else { none })).keys()
+  var all: List<List<SectionId>> = if can_be_attended(term, pins) { [pins] } else { [] }
+  for choice in Set.of(choices) {
     :course(id) = choice else continue
     for options in [term.courses[id].lectures, term.courses[id].labs] {
-      if options.is_empty() { continue }
+      if options.is_empty() or options.any(option => pins.has(option)) { continue }
       all = all.flat_map(start => options.map(option => start + [option]))
       all.retain(timetable => can_be_attended(term, timetable))
     }
   }
 
-  pins = choices.filter_map(choice => if choice is :pin(id) { id } else { none })
-  all.filter(timetable => is_paired_properly(term, timetable) and pins.all(id => timetable.has(id)))
+  all.filter(timetable => is_paired_properly(term, timetable))
 }
+
+pub fn allows(term: Term, choices: [Choice]) -> Bool { not timetables(term, choices).is_empty() }
