@@ -3,7 +3,7 @@
 import random { Rng }
 import ./term { BuildingId, Course, CourseId, Day, Kind, Meeting, Section, SectionId, Term, Week }
 
-const building_names: List<Text> = ["Curie", "Main Hall", "École", "Turing", "Field Station"]
+const building_names: List<Text> = ["Darwin", "Main Hall", "École", "Turing", "Field Station"]
 
 // Lecture groups and labs. They're few enough for the model to list every way to choose them.
 const small_sizes: List<(Int, Int)> = [

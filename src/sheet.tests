@@ -1,3 +1,9 @@
+import random
+import ./campus
+import ./model
+import ./office
+import ./term { Meeting, Term }
+import ./words
 import ./fixtures { plan_of }
 
 expect for_plan(plan_of([])) is none
@@ -18,4 +24,97 @@ test "the page has the week, and every class of every section, pinned or not" {
       lecture L1  Fri 13:00-13:50, Main Hall 14, weeks 1-12
 
     """)
+}
+
+// Reads the list below the grid, and returns a line for each class, with all that's said of it.
+fn classes_listed(list: Str) -> List<Text> {
+  var classes = List<Text>()
+  for paragraph in list.split_text("\n\n") {
+    lines = paragraph.lines()
+    for line in lines[1..] {
+      (when, some(rest)) = line.cut(',') else panic("there's no place in {line}")
+      [kind, name, ..] = when.words().list() else panic("there's no section in {line}")
+      times = when.words().list()[2..]
+      for day in times[..times.size - 1] {
+        classes.push("{lines[0]}: {kind} {name} {day} {times[times.size - 1]},{rest}")
+      }
+    }
+  }
+
+  classes.sorted()
+}
+
+fn classes_of(term: Term, timetable: [SectionId]) -> List<Text> {
+  timetable
+    .flat_map(id => {
+      section = term.sections[id]
+      course = term.courses[section.course]
+      section.meetings.map(class => {
+        when = "{section.kind.name} {section.name} {words.day(class)} {words.span(class)}"
+        place = "{term.buildings[class.building]} {class.room}"
+        weeks = words.shared_weeks(class, class) else panic("a class has a week")
+        "{course.code}  {course.title}: {when}, {place.trim()}, {weeks}"
+      })
+    })
+    .sorted()
+}
+
+// Each class is drawn once, under its day, and starts in the row that has its time.
+fn expect_drawn(week: Str, term: Term, timetable: [SectionId]) {
+  rows = week.lines().map(line => line.char_list())
+  labels = week.lines()[0].words().list()
+  width = 75 / labels.size
+
+  // These terms' classes are between 9:00 and 23:00, so a row is 20 or 30 minutes.
+  rows_per_hour =
+    1 + (rows[2..].find_where(row => row.first() == '1') else panic("there's no 10:00"))
+  var undrawn = timetable.flat_map(id => {
+    code = term.courses[term.sections[id].course].code
+    term.sections[id].meetings.map(class => {
+      "{words.day(class)} row {(class.start - 9 * 60) * rows_per_hour / 60} {code}"
+    })
+  })
+
+  for row, cells in rows {
+    for column, cell in cells {
+      if cell != '|' or cells.get(column + 1) != 'C' { continue }
+
+      // A narrow lane has room for just the start of the code.
+      code = Text.from_chars(cells[column + 1..].first_items(3)).cut('|').0.trim_end()
+      drawn = "{labels[(column - 2) / width]} row {row - 1} {code}"
+      undrawn.remove(
+        undrawn.find_where(class => class.starts_with(drawn)) else panic("{drawn} is wrong")
+      )
+    }
+  }
+
+  expect undrawn == []
+}
+
+// The plan is made from the term's files, and the model has the term that they were written from.
+test "the page is printed once one timetable is left, and has just its classes" (
+  seed: u32,
+  fewer: u8,
+) {
+  term = campus.draw(seed, courses: 6 - fewer % 6)
+  var plan = fixtures.plan_of_every_course(office.through_files(term, seed))
+  var rng = random.new(seed), left = model.timetables(term, fixtures.every_course(term))
+  while left.size > 1 {
+    expect for_plan(plan) is none
+    pinned = campus.one_of(edit rng, campus.one_of(edit rng, left))
+    :pin(loaded) = words.pin_named(plan.term, words.name(term, pinned)) else panic("it's a pin")
+    expect plan.pin(loaded)
+    left.retain(timetable => timetable.has(pinned))
+  }
+
+  [timetable] = left else {
+    expect for_plan(plan) is none
+    return
+  }
+
+  page = for_plan(plan) else panic("it's finished")
+  (week, some(list)) = words.between(page, "WEEKLY TIMETABLE\n\n", "").cut_text("\n\nCo")
+    else panic("it lists no course")
+  expect classes_listed("Co{list}") == classes_of(term, timetable)
+  expect_drawn(week, term, timetable)
 }
