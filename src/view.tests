@@ -1,4 +1,11 @@
+import random
+import ./campus
 import ./fixtures
+import ./model
+import ./office
+import ./search { Choice }
+import ./term { Term }
+import ./words
 import ./tally { tally_of }
 
 const down = "\x1b[B"
@@ -7,7 +14,8 @@ const right = "\x1b[C"
 const escape = "\x1b"
 
 // The view, running on the example term with no terminal.
-type Desk { app: App, session: ui.Session, is_counting: Bool = false }
+// If `tally` is set, it's shown in place of the real one.
+type Desk { app: App, session: ui.Session, tally: Tally? = none }
 
 fn Desk.new(size: (Int, Int) = (80, 24)) -> Desk {
   Desk { app: App.new(fixtures.example()), session: ui.Session.new(size) }
@@ -15,7 +23,7 @@ fn Desk.new(size: (Int, Int) = (80, 24)) -> Desk {
 
 fn Desk.frame(edit self) -> tui.Frame {
   @session.render((edit provider) => {
-    counted = if @is_counting { :pending } else { tally_of(@app.plan.term, @app.plan.offered) }
+    counted = @tally else tally_of(@app.plan.term, @app.plan.offered)
     with ui.View = edit provider { show(edit @app, counted) }
   })
 }
@@ -108,6 +116,62 @@ test "each section shows how many timetables it allows" {
     and has_row(pinned, "lec L1 MoWeFr 09:00 shut out")
 }
 
+// Expects the model's total, and its count beside each section of the course that's open.
+fn expect_counts(screen: Str, term: Term, choices: [Choice], open: CourseId) {
+  timetables = model.timetables(term, choices)
+  expect screen.lines()[0].trim() == match timetables.size {
+    0 => "There's no timetable with these choices"
+    1 => "The timetable is finished: press p to print it"
+    else =>
+      "These courses can be taken together: {timetables.size.with_commas()} complete timetables"
+  }
+
+  rows = screen.lines().filter_map(line => line.split_text("│").get(1)?.trim())
+  for id in term.courses[open].lectures + term.courses[open].labs {
+    section = term.sections[id]
+    name = "{section.kind.name[..3]} {section.name} "
+    row = rows.first_where(row => row.contains(name)) else panic("{name} isn't listed")
+    count = timetables.count(timetable => timetable.has(id))
+    expect row.ends_with(if count == 0 { " shut out" } else { " {count.with_commas()}" })
+    expect row.starts_with("●") == choices.has(:pin(id))
+  }
+}
+
+// The desk has the term from its files, and the model has the one that they were written from.
+test "the screen has the model's counts, as sections are pinned, unpinned and undone" (seed: u32) {
+  term = campus.draw(seed)
+  loaded = office.through_files(term, seed)
+  var desk = Desk { app: App.new(loaded), session: ui.Session.new((100, 24)) }
+  var rng = random.new(seed), choices = fixtures.every_course(term), history = List<List<Choice>>()
+  _ = desk.press(term.courses.map(course => "a{course.code}\r").join(""))
+  for _ in 0..5 {
+    id = SectionId.at(term.sections, rng.below(term.sections.size))
+    course = term.sections[id].course
+    desk.app.open_course(Int(course))
+    :pin(selected) = words.pin_named(loaded, words.name(term, id)) else panic("it's a pin")
+    desk.app.section = selected
+
+    is_undo = not history.is_empty() and rng.chance(0.2)
+    if is_undo {
+      choices = history.pop() else panic("it isn't empty")
+    } else if choices.has(:pin(id)) {
+      history.push(choices)
+      choices.retain(choice => choice != :pin(id))
+    } else if model.allows(term, choices + [Choice.pin(id)]) {
+      history.push(choices)
+      choices.push(:pin(id))
+    }
+
+    expect_counts(desk.press(if is_undo { "u" } else { "\r" }), term, choices, course)
+  }
+}
+
+test "a count that's too large isn't shown as a number" {
+  var desk = Desk { ..Desk.new(), tally: :too_many }
+  screen = desk.press("amath\r\r")
+  expect screen.contains("too many timetables") and has_row(screen, "lec L1 MoWeFr 09:00 many")
+}
+
 test "the grid shows pins, what they settle, and where the selected section would go" {
   var desk = Desk.new()
   expect has_row(desk.press("achem\r\r"), "09?CHEM101 . ?CHEM101 . ?CHEM101")
@@ -119,7 +183,7 @@ test "the grid shows pins, what they settle, and where the selected section woul
 }
 
 test "sections can be pinned before their counts are ready" {
-  var desk = Desk { ..Desk.new(), is_counting: true }
+  var desk = Desk { ..Desk.new(), tally: :pending }
   screen = desk.press("achem\r\r\r")
   expect screen.contains("counting timetables…") and has_row(screen, "lab B1 Mo 14:00 …")
   expect desk.has_choices(["CHEM101", "CHEM101 L1"])
