@@ -4,7 +4,8 @@
 // Those that meet on several days, or have labs tied to them, can make it too large. So as many of
 // those as necessary are left out, and it's run once for each way to choose them.
 import bitset { BitSet }
-import ./diagram { Diagram, Puzzle, TooLarge }
+import ./diagram { Diagram, TooLarge }
+import ./puzzle { Puzzle }
 import ./rules
 import ./term { Day, SectionId, Term }
 

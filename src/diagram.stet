@@ -3,14 +3,7 @@
 // It uses a zero-suppressed decision diagram. Each node takes an option or skips it, and paths that
 // leave the same options behind them share a node, so billions of paths can fit in a few thousand.
 import bitset { BitSet }
-
-// Options are numbered in the order that they're decided. The diagram is small if those that don't
-// fit are near each other.
-pub data Puzzle {
-  // For each option, the options in other groups that fit with it.
-  fits: List<BitSet>,
-  groups: List<BitSet>,
-}
+import ./puzzle { Puzzle }
 
 // The first two nodes are where paths end.
 const dead_end = 0

@@ -1,0 +1,87 @@
+part of puzzle
+
+proof fn same_below(fits: [BitSet], a: [u32], b: [u32], end: Int, needed: Int) {
+  require 0 <= end <= a.size, a.size == fits.size, b.size == fits.size
+  require every at in 0..end { a[at] == b[at] }
+  claim ways_below(fits, a, end, needed) == ways_below(fits, b, end, needed)
+  decreases end
+
+  if end > 0 {
+    same_below(fits, a, b, end - 1, needed)
+    same_below(fits, only(a, fits[end - 1]), only(b, fits[end - 1]), end - 1, needed - 1)
+  }
+}
+
+pub proof fn same_ways(fits: [BitSet], a: [u32], b: [u32], needed: Int) {
+  require a.size == fits.size, b.size == fits.size, every at in 0..a.size { a[at] == b[at] }
+  claim ways(fits, a, needed) == ways(fits, b, needed)
+
+  same_below(fits, a, b, a.size, needed)
+}
+
+proof fn split_below(fits: [BitSet], weights: [u32], end: Int, needed: Int, option: Int) {
+  require is_mutual(fits), weights.size == fits.size, 0 <= option < end <= weights.size
+  claim ways_below(fits, weights, end, needed)
+    == ways_below(fits, weights.with_item_at(option, 0), end, needed)
+      + weights[option] * ways_below(fits, only(weights, fits[option]), end, needed - 1)
+  decreases end
+
+  last = end - 1
+  (skipped, taken) = (weights.with_item_at(option, 0), only(weights, fits[option]))
+  if needed <= 0 { return }
+  prove ways_below(fits, taken, end, needed - 1)
+    == ways_below(fits, taken, last, needed - 1)
+      + taken[last] * ways_below(fits, only(taken, fits[last]), last, needed - 2)
+  prove ways_below(fits, skipped, end, needed)
+    == ways_below(fits, skipped, last, needed)
+      + skipped[last] * ways_below(fits, only(skipped, fits[last]), last, needed - 1)
+  if option == last {
+    same_below(fits, weights, skipped, last, needed)
+  } else {
+    after_last = only(weights, fits[last])
+    split_below(fits, weights, last, needed, option)
+    split_below(fits, after_last, last, needed - 1, option)
+    same_below(
+      fits,
+      after_last.with_item_at(option, 0),
+      only(skipped, fits[last]),
+      last,
+      needed - 1,
+    )
+    same_below(fits, only(after_last, fits[option]), only(taken, fits[last]), last, needed - 2)
+    prove weights[last] * after_last[option] == weights[option] * taken[last]
+  }
+}
+
+// Options can be decided in any order: each way either skips this one or takes it.
+pub proof fn split_on(fits: [BitSet], weights: [u32], needed: Int, option: Int) {
+  require is_mutual(fits), weights.size == fits.size, 0 <= option < weights.size
+  claim ways(fits, weights, needed)
+    == ways(fits, weights.with_item_at(option, 0), needed)
+      + ways_with(fits, weights, needed, option)
+
+  split_below(fits, weights, weights.size, needed, option)
+}
+
+proof fn too_few_below(fits: [BitSet], weights: [u32], end: Int, needed: Int, groups: [BitSet]) {
+  require are_exclusive(fits, groups), are_within(weights, groups), groups.size < needed
+  require 0 <= end <= weights.size, weights.size == fits.size
+  claim ways_below(fits, weights, end, needed) == 0
+  decreases end
+
+  if end == 0 { return }
+  last = end - 1
+  too_few_below(fits, weights, last, needed, groups)
+  if weights[last] == 0 { return }
+  rest = groups.filter(group => not group.has(last))
+  too_few_below(fits, only(weights, fits[last]), last, needed - 1, rest)
+}
+
+// A group gives at most one option, so there's no way to take more options than there are groups.
+pub proof fn too_few_groups(fits: [BitSet], weights: [u32], needed: Int, groups: [BitSet]) {
+  require are_exclusive(fits, groups), are_within(weights, groups), groups.size < needed
+  require weights.size == fits.size
+  claim ways(fits, weights, needed) == 0
+
+  too_few_below(fits, weights, weights.size, needed, groups)
+}
