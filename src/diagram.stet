@@ -2,6 +2,8 @@
 //
 // It uses a zero-suppressed decision diagram. Each node takes an option or skips it, and paths that
 // leave the same options behind them share a node, so billions of paths can fit in a few thousand.
+part proofs/diagram
+
 import bitset { BitSet }
 import ./puzzle { Puzzle }
 
@@ -13,6 +15,36 @@ const complete = 1
 type Node { option: u32, if_skipped: u32, if_taken: u32 }
 
 pub type Diagram { nodes: List<Node>, root: u32 }
+
+// The number of paths from a node to `complete`, where an option can be taken in its weight of
+// ways.
+spec fn paths(nodes: [Node], weights: [u32], at: Int) -> Int {
+  decreases at
+
+  if at == complete { return 1 }
+  if not 2 <= at < nodes.size { return 0 }
+  node = nodes[at]
+  if node.if_skipped >= at or node.if_taken >= at { return 0 }
+  paths(nodes, weights, node.if_skipped)
+    + weight_of(weights, node) * paths(nodes, weights, node.if_taken)
+}
+
+spec fn weight_of(weights: [u32], node: Node) -> Int { weights.get(node.option) else 0 }
+
+// A node leads to earlier nodes, for later options.
+spec fn are_ordered(nodes: [Node]) -> Bool {
+  nodes.size >= 2 and every at in 2..nodes.size {
+    leads_on(nodes, at, nodes[at].if_skipped) and leads_on(nodes, at, nodes[at].if_taken)
+  }
+}
+
+spec fn leads_on(nodes: [Node], from: Int, to: Int) -> Bool {
+  0 <= to < from < nodes.size and (to < 2 or nodes[to].option > nodes[from].option)
+}
+
+pub spec fn Diagram.is_ordered(self) -> Bool { are_ordered(@nodes) and @root < @nodes.size }
+
+pub spec fn Diagram.paths(self, weights: [u32]) -> Int { paths(@nodes, weights, @root) }
 
 pub type TooLarge {}
 
@@ -55,25 +87,68 @@ pub fn Diagram.new(puzzle: Puzzle, max_nodes: Size) -> Diagram {
 
 pub fn Diagram.size(self) -> Size { @nodes.size }
 
+// Returns `scale` times the number of paths from the root to each node but `dead_end`.
+fn Diagram.ways_to(self, weights: [u32], scale: i128) -> List<i128> {
+  proved require @is_ordered(), scale >= 0
+  claim has_flowed(@nodes, weights, @root, scale, result, 2)
+
+  var ways_to = List.filled(@nodes.size, i128(0))
+  ways_to[@root] = scale
+  proof start_flow(@nodes, weights, @root, scale, ways_to)
+  for at in reverse 2..@nodes.size {
+    invariant has_flowed(@nodes, weights, @root, scale, ways_to, at)
+
+    spec before = ways_to
+    ways = ways_to[at]
+    if ways != 0 {
+      node = @nodes[at]
+
+      // There can be more ways to a dead end than to fill the groups, and too many for an i128.
+      if node.if_skipped != dead_end { ways_to[node.if_skipped] += ways }
+      ways_to[node.if_taken] += ways * weights[node.option]
+    }
+
+    proof pass_flow_on(@nodes, weights, @root, scale, before, ways_to, at)
+  }
+
+  ways_to
+}
+
 // Returns the number of ways, where each option can be taken in `weights[option]` ways of its own,
 // which may be 0. For each option, it adds `scale` times the ways to fill the other groups to
 // `uses`.
 pub fn Diagram.count(self, weights: [u32], scale: i128, edit uses: [i128]) -> i128 {
-  var ways_to = List.filled(@nodes.size, i128(0))
-  ways_to[@root] = scale
-  for at in reverse 2..@nodes.size {
-    ways = ways_to[at]
-    if ways == 0 { continue }
-    node = @nodes[at]
-
-    // There can be more ways to a dead end than to fill the groups, and too many for an i128.
-    if node.if_skipped != dead_end { ways_to[node.if_skipped] += ways }
-    ways_to[node.if_taken] += ways * weights[node.option]
+  proved require @is_ordered(), scale >= 0, uses.size == weights.size
+  claim result == scale * @paths(weights)
+  claim every option, weight in weights {
+    added = uses[option] - (old uses)[option]
+    if weight == 0 {
+      added == 0
+    } else {
+      added * weight == scale * (@paths(weights) - @paths(weights.with_item_at(option, 0)))
+    }
   }
 
+  ways_to = @ways_to(weights, scale)
   var ways_from = List.filled(@nodes.size, i128(0))
   ways_from[complete] = 1
   for at in 2..@nodes.size {
+    invariant ways_from.size == @nodes.size
+    invariant every done in 0..at {
+      if done < 2 or ways_to[done] != 0 { ways_from[done] == paths(@nodes, weights, done) }
+    }
+
+    invariant every option, weight in weights {
+      uses[option] - (old uses)[option]
+        == if weight == 0 {
+          0
+        } else {
+          flow_by(@nodes, weights, ways_to, option, 2)
+            - flow_by(@nodes, weights, ways_to, option, at)
+        }
+    }
+
+    proof unroll_flow(@nodes, weights, ways_to, at)
     if ways_to[at] == 0 { continue }
     node = @nodes[at]
     ways_from[at] = ways_from[node.if_skipped]
@@ -82,5 +157,6 @@ pub fn Diagram.count(self, weights: [u32], scale: i128, edit uses: [i128]) -> i1
     uses[node.option] += ways_to[at] * ways_from[node.if_taken]
   }
 
+  proof end_flow(@nodes, weights, @root, scale, ways_to)
   ways_to[complete]
 }
