@@ -2,10 +2,10 @@
 //
 // It uses a zero-suppressed decision diagram. Each node takes an option or skips it, and paths that
 // leave the same options behind them share a node, so billions of paths can fit in a few thousand.
-part proofs/diagram
+part proofs/building, proofs/flow
 
 import bitset { BitSet }
-import ./puzzle { Puzzle }
+import ./puzzle { Puzzle, are_within, is_mutual, only, same_ways, split_on, too_few_groups, ways }
 
 // The first two nodes are where paths end.
 const dead_end = 0
@@ -46,23 +46,64 @@ pub spec fn Diagram.is_ordered(self) -> Bool { are_ordered(@nodes) and @root < @
 
 pub spec fn Diagram.paths(self, weights: [u32]) -> Int { paths(@nodes, weights, @root) }
 
+// Whatever the weights, there's a path for each way to take an option from every group.
+pub spec fn Diagram.solves(self, puzzle: Puzzle) -> Bool {
+  @is_ordered() and every weights: List<u32> {
+    if weights.size == puzzle.fits.size and are_within(weights, puzzle.groups) {
+      @paths(weights) == ways(puzzle.fits, weights, puzzle.groups.size)
+    }
+  }
+}
+
 pub type TooLarge {}
 
 type Builder { nodes: List<Node>, known: Map<List<u64>, u32> = Map(), max_nodes: Size }
 
+fn count_groups_in(puzzle: Puzzle, left: BitSet) -> Size {
+  proved require puzzle.is_sound()
+  claim result == groups_in(puzzle, left)
+
+  puzzle.groups.count(group => group.has_any(left))
+}
+
 // Returns the node for the ways to fill `open_groups` groups from the options that are `left`.
 fn Builder.node_for(edit self, puzzle: Puzzle, take left: BitSet, open_groups: Int) -> u32
     fails TooLarge {
-  if puzzle.groups.count(group => group.has_any(left)) < open_groups { return dead_end }
-  option = left.first_from(0) else return complete
-  if @known.get(left.key()) is some(node) { return node }
+  proved require puzzle.is_sound(), is_consistent(@nodes, @known, puzzle)
+  proved require are_in_groups(puzzle, left), groups_in(puzzle, left) <= open_groups
+  claim if succeeds {
+    is_consistent(@nodes, @known, puzzle) and (old @nodes).is_prefix_of(@nodes)
+  }
+
+  claim if succeeds { stands_for(@nodes, puzzle, result, old left, open_groups) }
+
+  if count_groups_in(puzzle, left) < open_groups {
+    proof is_dead_end(@nodes, puzzle, left, open_groups)
+    return dead_end
+  }
+
+  option = left.first_from(0) else {
+    proof is_complete(@nodes, puzzle, left)
+    return complete
+  }
+
+  if @known.get(left.key()) is some(node) {
+    proof was_known(@nodes, @known, puzzle, left, node)
+    return node
+  }
+
   if @known.size >= @max_nodes { fail TooLarge {} }
 
   var after_taking = copy left, after_skipping = copy left
   after_taking.retain_all(puzzle.fits[option])
   after_skipping.remove(option)
+  proof leaves_fewer_groups(puzzle, left, option, after_taking, after_skipping)
+  spec (taken, skipped) = (after_taking, after_skipping)
   if_taken = @node_for(puzzle, after_taking, open_groups - 1)
+  spec halfway = @nodes
   if_skipped = @node_for(puzzle, after_skipping, open_groups)
+  proof still_stands_for(halfway, @nodes, puzzle, if_taken, taken, open_groups - 1)
+  spec before = @nodes
 
   var node = if_skipped
   if if_taken != dead_end {
@@ -70,18 +111,32 @@ fn Builder.node_for(edit self, puzzle: Puzzle, take left: BitSet, open_groups: I
     @nodes.push(Node { option: u32(option), if_skipped, if_taken })
   }
 
+  proof joins(
+    before, @nodes, puzzle, option, if_skipped, if_taken, node, left, taken, skipped, open_groups,
+  )
+  proof stays_consistent(before, @nodes, @known, puzzle)
   @known[copy left.key()] = node
+  prove is_answer(@nodes, puzzle, left.key(), node)
   node
 }
 
 // Fails if it would take more than about `max_nodes`.
 pub fn Diagram.new(puzzle: Puzzle, max_nodes: Size) -> Diagram {
+  proved require puzzle.is_sound()
+  claim if succeeds { result.solves(puzzle) }
+
   var every_option = BitSet.new()
   for group in puzzle.groups { every_option.add_all(group) }
 
   ending = Node { option: 0, if_skipped: dead_end, if_taken: dead_end }
   var builder = Builder { nodes: [ending, ending], max_nodes }
+  spec all = every_option
+  prove every option: Int {
+    all.has(option) == any group in puzzle.groups { group.has(option) }
+  }
+
   root = builder.node_for(puzzle, every_option, puzzle.groups.size)
+  proof is_solved(builder.nodes, puzzle, root, all)
   Diagram { nodes: take builder.nodes, root }
 }
 
@@ -99,13 +154,13 @@ fn Diagram.ways_to(self, weights: [u32], scale: i128) -> List<i128> {
     invariant has_flowed(@nodes, weights, @root, scale, ways_to, at)
 
     spec before = ways_to
-    ways = ways_to[at]
-    if ways != 0 {
+    arrived = ways_to[at]
+    if arrived != 0 {
       node = @nodes[at]
 
       // There can be more ways to a dead end than to fill the groups, and too many for an i128.
-      if node.if_skipped != dead_end { ways_to[node.if_skipped] += ways }
-      ways_to[node.if_taken] += ways * weights[node.option]
+      if node.if_skipped != dead_end { ways_to[node.if_skipped] += arrived }
+      ways_to[node.if_taken] += arrived * weights[node.option]
     }
 
     proof pass_flow_on(@nodes, weights, @root, scale, before, ways_to, at)

@@ -27,6 +27,14 @@ pub spec fn are_exclusive(fits: [BitSet], groups: [BitSet]) -> Bool {
   }
 }
 
+pub spec fn Puzzle.is_sound(self) -> Bool {
+  is_mutual(@fits) and are_exclusive(@fits, @groups) and every group in @groups {
+    every option: Int {
+      if group.has(option) { 0 <= option < @fits.size }
+    }
+  }
+}
+
 // An option's weight is the number of ways to take it. This sets all but `kept` to 0.
 pub spec fn only(weights: [u32], kept: BitSet) -> [u32] {
   opaque

@@ -41,7 +41,7 @@ spec fn accounts_for(
 spec fn has_reached(nodes: [Node], weights: [u32], ways_to: [i128], at: Int) -> Bool {
   ways_to.size == nodes.size
     and 2 <= at
-    and (every ways in ways_to { ways >= 0 })
+    and (every count in ways_to { count >= 0 })
     and every done in at..nodes.size {
       node = nodes[done]
       if ways_to[done] > 0 {
@@ -69,7 +69,7 @@ spec fn has_flowed(
 
 proof fn only_the_root_waits(nodes: [Node], weights: [u32], root: Int, ways_to: [i128], at: Int) {
   require 0 <= root < ways_to.size, 0 <= at <= ways_to.size
-  require every other, ways in ways_to { other == root or ways == 0 }
+  require every other, count in ways_to { other == root or count == 0 }
   claim waiting(nodes, weights, ways_to, at)
     == if root < at { ways_to[root] * paths(nodes, weights, root) } else { 0 }
   decreases at
