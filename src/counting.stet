@@ -3,9 +3,14 @@
 // Classes that meet once a week are cheap to count with a diagram that sweeps through the week.
 // Those that meet on several days, or have labs tied to them, can make it too large. So as many of
 // those as necessary are left out, and it's run once for each way to choose them.
+part proofs/counter
+
 import bitset { BitSet }
 import ./diagram { Diagram, TooLarge }
-import ./puzzle { Puzzle }
+import ./puzzle {
+  Puzzle, are_exclusive, are_within, is_mutual, only, same_ways, split_on_group, too_few_groups,
+  ways, ways_by_group, ways_with,
+}
 import ./rules
 import ./term { Day, SectionId, Term }
 
@@ -52,6 +57,8 @@ fn sweep_order(term: Term, options: [Twins]) -> List<Twins> {
 // The groups, split between a diagram and those that are tried an option at a time.
 type Counter {
   options: List<Twins>,
+  // The number of sections that each option stands for.
+  sizes: List<u32>,
   fits: List<BitSet>,
   groups: List<BitSet>,
   // The number of groups, from the first, that the diagram leaves out.
@@ -68,7 +75,14 @@ fn Counter.new(term: Term, groups: [Group], left_out: Size, max_nodes: Size) -> 
 
   members = groups.map(group => positions(options, twins => group.has(twins)))
   diagram = Diagram.new(Puzzle { fits, groups: members[left_out..] }, max_nodes)
-  Counter { options, fits, groups: members, left_out, diagram }
+  Counter {
+    options,
+    sizes: options.map(twins => u32(twins.size)),
+    fits,
+    groups: members,
+    left_out,
+    diagram,
+  }
 }
 
 fn positions(options: [Twins], is_wanted: fn(Twins) -> Bool) -> BitSet {
@@ -83,24 +97,67 @@ fn positions(options: [Twins], is_wanted: fn(Twins) -> Bool) -> BitSet {
 // Counts the ways to fill the groups from `first` on with the options that are `left`, times
 // `scale`. For each option, it adds those that take any one of its twins to `uses`.
 fn Counter.count(self, first: Size, left: BitSet, scale: i128, edit uses: [i128]) -> i128 {
-  if not @groups[first..].all(group => group.has_any(left)) { return 0 }
+  spec weights = only(@sizes, left)
+  spec open = @groups[first..]
+  proved require @is_sound(), first <= @left_out, are_within(weights, open)
+  proved require scale >= 0, uses.size == @sizes.size
+  claim result == scale * ways(@fits, weights, open.size)
+  claim every option in 0..uses.size {
+    (uses[option] - (old uses)[option]) * @sizes[option]
+      == scale * (
+        ways(@fits, weights, open.size) - ways(@fits, weights.with_item_at(option, 0), open.size)
+      )
+  }
+
+  if not @groups[first..].all(group => group.has_any(left)) {
+    proof has_no_way(self, first, left)
+    return 0
+  }
+
   if first == @left_out {
-    weights =
-      List.filled_by(@options.size, at => u32(if left.has(at) { @options[at].size } else { 0 }))
-    return @diagram.count(weights, scale, edit uses)
+    left_sizes = List.filled_by(@sizes.size, at => if left.has(at) { @sizes[at] } else { 0 })
+    prove left_sizes == weights
+    proof is_left_to_diagram(self, left_sizes)
+    return @diagram.count(left_sizes, scale, edit uses)
   }
 
   var total = i128(0)
-  for option in @groups[first].iter() {
-    if not left.has(option) { continue }
+  for option, twins in @sizes {
+    invariant total == scale * ways_by_group(@fits, weights, open.size, open[0], option)
+    invariant every other in 0..uses.size {
+      (uses[other] - (old uses)[other]) * @sizes[other]
+        == scale * share(@fits, weights, open, option, other)
+    }
+
+    if not (@groups[first].has(option) and left.has(option)) {
+      proof adds_nothing(@fits, weights, open, option)
+      continue
+    }
+
     var rest = copy left
     rest.retain_all(@fits[option])
-    twins = @options[option].size
-    ways = @count(first + 1, rest, scale * twins, edit uses)
-    uses[option] += ways / twins
-    total += ways
+    proof leaves_later_groups(self, first, left, option, rest)
+    spec before = uses[..]
+    found = @count(first + 1, rest, scale * twins, edit uses)
+    spec between = uses[..]
+    uses[option] += found / twins
+    total += found
+    proof adds_its_share(
+      self,
+      first,
+      left,
+      option,
+      rest,
+      scale,
+      found,
+      old uses,
+      before,
+      between,
+      uses,
+    )
   }
 
+  proof shares_add_up(self, first, weights)
   total
 }
 

@@ -3,7 +3,7 @@ import ./blame { Blocker, are_rightly_blamed, go_together, left_after, spares_co
 import ./search {
   Choice, are_rivals, find_timetable, goes_with, is_called_for, is_possible, is_timetable,
 }
-import ./term { CourseId, Kind, SectionId, Term, is_well_filed }
+import ./term { CourseId, SectionId, Term, is_well_filed, place_of }
 
 pub const max_courses = 6
 
@@ -142,10 +142,6 @@ pub fn Plan.courses(self) -> List<CourseId> {
 }
 
 pub fn Plan.is_pinned(self, section: SectionId) -> Bool { @choices.has(:pin(section)) }
-
-fn place_of(term: Term, id: SectionId) -> (CourseId, Kind) {
-  (term.sections[id].course, term.sections[id].kind)
-}
 
 // Returns the sections that are pinned, or are the only lecture or lab that their course has left.
 pub fn Plan.settled(self) -> List<SectionId> {

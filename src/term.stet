@@ -57,6 +57,13 @@ pub data Term {
   walks: Map<(BuildingId, BuildingId), Minute> = Map(),
 }
 
+// A timetable has a place for a lecture of each course, and one for a lab.
+pub type Place = (CourseId, Kind)
+
+pub fn place_of(term: Term, id: SectionId) -> Place {
+  (term.sections[id].course, term.sections[id].kind)
+}
+
 pub spec fn is_filed_as(term: Term, id: SectionId, course: CourseId, kind: Kind) -> Bool {
   term.sections.get(Int(id)) is some(section) and section.course == course and section.kind == kind
 }

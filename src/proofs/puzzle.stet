@@ -85,3 +85,66 @@ pub proof fn too_few_groups(fits: [BitSet], weights: [u32], needed: Int, groups:
 
   too_few_below(fits, weights, weights.size, needed, groups)
 }
+
+// The ways that take one of the group's options below `end`.
+pub spec fn ways_by_group(
+  fits: [BitSet],
+  weights: [u32],
+  needed: Int,
+  group: BitSet,
+  end: Int,
+) -> Int {
+  decreases end
+
+  if end <= 0 { return 0 }
+  earlier = ways_by_group(fits, weights, needed, group, end - 1)
+  if group.has(end - 1) { earlier + ways_with(fits, weights, needed, end - 1) } else { earlier }
+}
+
+// `left` is `weights` without the group's options below `end`.
+proof fn split_up_to(
+  fits: [BitSet],
+  weights: [u32],
+  left: [u32],
+  needed: Int,
+  group: BitSet,
+  end: Int,
+) {
+  require is_mutual(fits), are_exclusive(fits, [group]), 0 <= end <= fits.size
+  require weights.size == fits.size, left.size == fits.size
+  require every at in 0..fits.size {
+    left[at] == if at < end and group.has(at) { 0 } else { weights[at] }
+  }
+
+  claim ways(fits, weights, needed)
+    == ways(fits, left, needed) + ways_by_group(fits, weights, needed, group, end)
+  decreases end
+
+  if end == 0 {
+    same_ways(fits, weights, left, needed)
+    return
+  }
+
+  last = end - 1
+  before = left.with_item_at(last, weights[last])
+  split_up_to(fits, weights, before, needed, group, last)
+  if group.has(last) {
+    split_on(fits, before, needed, last)
+    same_ways(fits, before.with_item_at(last, 0), left, needed)
+    same_ways(fits, only(before, fits[last]), only(weights, fits[last]), needed - 1)
+  } else {
+    same_ways(fits, before, left, needed)
+  }
+}
+
+// Each way to fill the groups takes just one option of the first.
+pub proof fn split_on_group(fits: [BitSet], weights: [u32], groups: [BitSet]) {
+  require is_mutual(fits), are_exclusive(fits, groups), are_within(weights, groups)
+  require weights.size == fits.size, groups.size > 0
+  claim ways(fits, weights, groups.size)
+    == ways_by_group(fits, weights, groups.size, groups[0], fits.size)
+
+  left = range_list(0, fits.size).map(at => if groups[0].has(at) { 0 } else { weights[at] })
+  split_up_to(fits, weights, left, groups.size, groups[0], fits.size)
+  too_few_groups(fits, left, groups.size, groups[1..])
+}
