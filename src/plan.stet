@@ -19,6 +19,13 @@ pub spec fn should_be_offered(term: Term, choices: [Choice], section: SectionId)
   }
 }
 
+// These are the sections to offer, each of them once.
+pub spec fn are_offers(term: Term, choices: [Choice], offered: [SectionId]) -> Bool {
+  is_well_filed(term) and offered.all_distinct(section => section) and every section: SectionId {
+    offered.has(section) == should_be_offered(term, choices, section)
+  }
+}
+
 // This is a complete timetable of the chosen courses, and there's no other.
 pub spec fn is_only_timetable(term: Term, choices: [Choice], timetable: [SectionId]) -> Bool {
   timetable.size > 0
@@ -43,7 +50,7 @@ spec fn pins_have_courses(term: Term, choices: [Choice]) -> Bool {
 }
 
 // Every timetable has this section, or another in its place.
-proof fn fills_the_place_of(
+pub proof fn fills_the_place_of(
   term: Term,
   choices: [Choice],
   timetable: [SectionId],
@@ -64,12 +71,9 @@ pub type Plan {
   pub readonly offered: List<SectionId> = [],
 }
   claim @choices.count(choice => choice is :course(_)) <= 6
-  claim is_well_filed(@term)
   claim pins_have_courses(@term, @choices)
   claim every method { identical(@term, old @term) }
-  claim every section: SectionId {
-    @offered.has(section) == should_be_offered(@term, @choices, section)
-  }
+  claim are_offers(@term, @choices, @offered)
 
 pub fn Plan.new(take term: Frozen<Term>) -> Plan {
   proved require is_well_filed(term)
@@ -115,12 +119,14 @@ fn offers(term: Term, choices: [Choice]) -> List<SectionId> {
     result.has(section) == should_be_offered(term, choices, section)
   }
 
+  claim result.all_distinct(section => section)
+
   // Finding that there's no timetable is the slow case, so it's only done once.
   if find_timetable(term, choices) is none { return [] }
 
   var offered = List<SectionId>()
   for section in candidates(term, choices) {
-    if can_pin(term, choices, section) { offered.push(section) }
+    if can_pin(term, choices, section) { offered.push_unique(section) }
   }
 
   offered

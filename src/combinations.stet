@@ -1,0 +1,81 @@
+// Says what the number of complete timetables is. Nothing here runs: `counting` is proved against
+// it.
+part proofs/combinations
+
+import ./plan { are_offers, fills_the_place_of }
+import ./rules { compatible }
+import ./search { Choice, are_rivals, has_no_conflict, is_called_for, is_timetable }
+import ./term { SectionId, Term }
+
+// Tries every way to add some of `undecided` to `chosen`, and counts those that are timetables.
+pub spec fn timetables_with(
+  term: Term,
+  choices: [Choice],
+  chosen: [SectionId],
+  undecided: [SectionId],
+) -> Int {
+  decreases undecided.size
+
+  last = undecided.last() else return if is_timetable(term, chosen, choices) { 1 } else { 0 }
+  rest = undecided[..undecided.size - 1]
+  without = timetables_with(term, choices, chosen, rest)
+  if chosen.has(last) {
+    without
+  } else {
+    without + timetables_with(term, choices, chosen + [last], rest)
+  }
+}
+
+pub spec fn can_join(term: Term, a: SectionId, b: SectionId) -> Bool {
+  a != b and compatible(term, a, b)
+}
+
+pub spec fn fitting(term: Term, section: SectionId, others: [SectionId]) -> [SectionId] {
+  others.filter(other => can_join(term, section, other))
+}
+
+// The number of ways to take `size` of the sections, so that every two of them are compatible.
+pub spec fn sets_of(term: Term, sections: [SectionId], size: Int) -> Int {
+  decreases sections.size
+
+  last = sections.last() else return if size == 0 { 1 } else { 0 }
+  rest = sections[..sections.size - 1]
+  sets_of(term, rest, size) + sets_of(term, fitting(term, last, rest), size - 1)
+}
+
+// `places` has just one of the sections for each course and kind among them.
+pub spec fn are_places(term: Term, sections: [SectionId], places: [SectionId]) -> Bool {
+  (every section in sections {
+    any place in places { are_rivals(term, place, section) }
+  })
+    and every i, place in places {
+      sections.has(place)
+        and every j, other in places { i == j or not are_rivals(term, place, other) }
+    }
+}
+
+// Among the sections on offer, the timetables are the compatible sets with one for each place.
+pub proof fn timetables_are_sets(
+  term: Term,
+  choices: [Choice],
+  offered: [SectionId],
+  places: [SectionId],
+) {
+  require are_offers(term, choices, offered), offered.size > 0, are_places(term, offered, places)
+  claim timetables_with(term, choices, [], offered) == sets_of(term, offered, places.size) by {
+    completes(term, choices, offered, places, [], offered)
+    prove joining(term, [], offered) == offered
+    prove unfilled(term, places, []) == places.size
+  }
+
+  claim every section in offered {
+    timetables_with(term, choices, [section], offered)
+      == sets_of(term, fitting(term, section, offered), places.size - 1)
+  } by {
+    prove has_no_conflict(term, [section])
+    completes(term, choices, offered, places, [section], offered)
+    prove joining(term, [section], offered) == fitting(term, section, offered)
+    fills_one_place(term, offered, places, [], section)
+    prove unfilled(term, places, []) == places.size
+  }
+}
