@@ -3,16 +3,19 @@
 // Classes that meet once a week are cheap to count with a diagram that sweeps through the week.
 // Those that meet on several days, or have labs tied to them, can make it too large. So as many of
 // those as necessary are left out, and it's run once for each way to choose them.
-part proofs/counter
+part proofs/counter, proofs/twins
 
 import bitset { BitSet }
+import ./combinations { are_places, can_join, fitting, sets_of, timetables_with }
 import ./diagram { Diagram, TooLarge }
+import ./plan { are_offers }
 import ./puzzle {
-  Puzzle, are_exclusive, are_within, is_mutual, only, same_ways, split_on_group, too_few_groups,
-  ways, ways_by_group, ways_with,
+  Puzzle, are_exclusive, are_within, is_mutual, only, same_ways, split_on, split_on_group,
+  too_few_groups, ways, ways_by_group, ways_with,
 }
 import ./rules
-import ./term { Day, SectionId, Term }
+import ./search { Choice, are_rivals }
+import ./term { Day, SectionId, Term, place_of }
 
 pub data Counts { total: i128 = 0, by_section: Map<SectionId, i128> = Map() }
 
@@ -22,13 +25,59 @@ type Twins = List<SectionId>
 // The lectures or the labs of one course.
 type Group = List<Twins>
 
-fn fit(term: Term, a: SectionId, b: SectionId) -> Bool { rules.conflict(term, a, b) is none }
+fn fit(term: Term, a: SectionId, b: SectionId) -> Bool {
+  claim result == can_join(term, a, b)
+
+  a != b and rules.conflict(term, a, b) is none
+}
+
+// Splits the lectures or the labs of one course by which of `sections` they fit with.
+fn twins_among(term: Term, sections: [SectionId], members: [SectionId]) -> Group {
+  proved require members.size > 0,
+    every member in members {
+      sections.has(member) and are_rivals(term, members[0], member)
+    }
+
+  claim is_group(term, sections, result) and members.has(result[0][0])
+
+  by_fit = members.group_by(id => sections.map(other => fit(term, id, other)))
+  prove by_fit.has(sections.map(other => fit(term, members[0], other)))
+  prove every key, twins in by_fit {
+    are_twins(term, sections, twins) and members.has(twins[0])
+  } by {
+    prove every id in twins {
+      members.has(id) and every at, other in sections { key[at] == can_join(term, id, other) }
+    }
+  }
+
+  by_fit.values()
+}
 
 fn groups_of(term: Term, sections: [SectionId]) -> List<Group> {
-  by_group = sections.group_by(id => (term.sections[id].course, term.sections[id].kind))
-  by_group.values().map(members => {
-    members.group_by(id => sections.map(other => other != id and fit(term, id, other))).values()
-  })
+  require sections.all(id => Int(id) < term.sections.size)
+  claim are_groups(term, sections, result)
+
+  by_place = sections.group_by(id => place_of(term, id))
+  prove every place, members in by_place {
+    members.size > 0
+      and every member in members { sections.has(member) and place_of(term, member) == place }
+  }
+
+  all = by_place.values()
+  groups = all.map(members => twins_among(term, sections, members))
+  prove every section in sections {
+    any members in all { members.has(section) }
+  }
+
+  prove every i, a in all {
+    every j, b in all { i == j or place_of(term, a[0]) != place_of(term, b[0]) }
+  }
+
+  prove every at, group in groups {
+    is_group(term, sections, group) and place_of(term, group[0][0]) == place_of(term, all[at][0])
+  }
+
+  groups
 }
 
 // Whether the section links one day of the week to another.
@@ -41,6 +90,8 @@ fn links_days(term: Term, id: SectionId) -> Bool {
 // Sorts the options into the order of the sweep. That's by time of day, within each set of days
 // that some section joins, such as Monday, Wednesday and Friday.
 fn sweep_order(term: Term, options: [Twins]) -> List<Twins> {
+  claim every twins in result { options.has(twins) }
+
   var set_of_day = Day.all.map(day => Int(day))
   for twins in options {
     meetings = term.sections[twins[0]].meetings
@@ -66,29 +117,63 @@ type Counter {
   diagram: Diagram,
 }
 
-fn Counter.new(term: Term, groups: [Group], left_out: Size, max_nodes: Size) -> Counter {
+fn Counter.new(
+  term: Term,
+  offered: [SectionId],
+  groups: [Group],
+  left_out: Size,
+  max_nodes: Size,
+) -> Counter {
+  proved require are_groups(term, offered, groups)
+  claim if succeeds {
+    result.is_sound() and result.mirrors(term, offered) and result.groups.size == groups.size
+  }
+
   options = sweep_order(term, groups[left_out..].flat_map(group => group))
     + groups[..left_out].flat_map(group => group)
-  fits = options.map(twins => {
-    positions(options, other => other != twins and fit(term, twins[0], other[0]))
+  prove every twins in options {
+    any group in groups { group.has(twins) }
+  }
+
+  fits = options.map(twins => positions(options.map(other => fit(term, twins[0], other[0]))))
+  members = groups.map(group => {
+    positions(options.map(twins => place_of(term, twins[0]) == place_of(term, group[0][0])))
   })
 
-  members = groups.map(group => positions(options, twins => group.has(twins)))
+  sizes = sizes_of(options, offered)
+  proof is_set_up(term, offered, groups, options, sizes, fits, members)
   diagram = Diagram.new(Puzzle { fits, groups: members[left_out..] }, max_nodes)
-  Counter {
-    options,
-    sizes: options.map(twins => u32(twins.size)),
-    fits,
-    groups: members,
-    left_out,
-    diagram,
-  }
+  Counter { options, sizes, fits, groups: members, left_out, diagram }
 }
 
-fn positions(options: [Twins], is_wanted: fn(Twins) -> Bool) -> BitSet {
+fn find_option(options: [Twins], section: SectionId) -> Size {
+  claim result == option_of(options, section)
+
+  options.find_where(twins => twins.has(section)) else panic("every section is in a group")
+}
+
+fn sizes_of(options: [Twins], offered: [SectionId]) -> List<u32> {
+  claim result.size == options.size and are_sizes(options, offered, result)
+  claim every section in offered { option_of(options, section) >= 0 }
+
+  var sizes = List.filled(options.size, u32(0))
+  for at, section in offered {
+    invariant sizes.size == options.size and are_sizes(options, offered[..at], sizes)
+
+    sizes[find_option(options, section)] += 1
+  }
+
+  sizes
+}
+
+fn positions(are_wanted: [Bool]) -> BitSet {
+  claim every at: Int {
+    result.has(at) == (0 <= at < are_wanted.size and are_wanted[at])
+  }
+
   var wanted = BitSet.new()
-  for at, twins in options {
-    if is_wanted(twins) { wanted.add(at) }
+  for at, is_wanted in are_wanted {
+    if is_wanted { wanted.add(at) }
   }
 
   wanted
@@ -161,37 +246,81 @@ fn Counter.count(self, first: Size, left: BitSet, scale: i128, edit uses: [i128]
   total
 }
 
-fn counter_for(term: Term, groups: [Group], max_nodes: Size) -> Counter {
+fn counter_for(term: Term, offered: [SectionId], groups: [Group], max_nodes: Size) -> Counter {
+  proved require are_groups(term, offered, groups)
+  claim result.is_sound() and result.mirrors(term, offered) and result.groups.size == groups.size
+
   var left_out = 0
   loop {
     // This ends, since a diagram of no groups is never too large.
-    return Counter.new(term, groups, left_out, max_nodes) catch TooLarge(_) {
+    return Counter.new(term, offered, groups, left_out, max_nodes) catch TooLarge(_) {
       left_out += 1
       continue
     }
   }
 }
 
+// Counts the ways to take one of `offered` from each group.
+fn count_sets(term: Term, offered: [SectionId], groups: [Group], max_nodes: Size) -> Counts {
+  proved require are_groups(term, offered, groups)
+  claim result.total == sets_of(term, offered, groups.size)
+  claim every section in offered {
+    result.by_section.get(section) is some(count)
+      and count == sets_of(term, fitting(term, section, offered), groups.size - 1)
+  }
+
+  counter = counter_for(term, offered, groups, max_nodes)
+  var uses = List.filled(counter.options.size, i128(0))
+  every_option = positions(counter.options.map(_ => true))
+  prove only(counter.sizes, every_option) == counter.sizes
+  total = counter.count(0, every_option, 1, edit uses)
+  proof sets_are_ways(term, offered, counter, offered, counter.sizes, groups.size)
+
+  var by_section = Map<SectionId, i128>()
+  for section in offered {
+    option = find_option(counter.options, section)
+    proof uses_are_sets(term, offered, counter, section, uses[option], groups.size)
+    by_section[section] = uses[option]
+  }
+
+  Counts { total, by_section }
+}
+
+// The total is the number of complete timetables, and each section has the number that it's in.
+pub spec fn Counts.are_right(self, term: Term, choices: [Choice], offered: [SectionId]) -> Bool {
+  @total == timetables_with(term, choices, [], offered) and every section in offered {
+    @by_section.get(section) is some(count)
+      and count == timetables_with(term, choices, [section], offered)
+  }
+}
+
 // Counts the timetables that have one of `offered` for each course and kind among them. Returns
 // none if there might be too many for an i128, which takes thousands of sections in each course.
 pub fn count(term: Term, offered: [SectionId], max_nodes: Size = 200_000) -> Counts? {
+  // They're right for any choices that leave these sections on offer, as a Plan's do.
+  claim if result is some(counts) and offered.size > 0 {
+    every choices: List<Choice> {
+      if are_offers(term, choices, offered) { counts.are_right(term, choices, offered) }
+    }
+  }
+
   if offered.is_empty() { return Counts {} }
   groups = groups_of(term, offered)
     .sorted_by(group => (not group.any(twins => links_days(term, twins[0])), group.size))
+  prove are_groups(term, offered, groups)
 
   var bound = i128(1)
   for group in groups {
     bound = try bound.checked_mul(group.sum(twins => twins.size))
   }
 
-  counter = counter_for(term, groups, max_nodes)
-  var uses = List.filled(counter.options.size, i128(0))
-  total = counter.count(0, positions(counter.options, _ => true), 1, edit uses)
-
-  var by_section = Map<SectionId, i128>()
-  for at, twins in counter.options {
-    for section in twins { by_section[section] = uses[at] }
+  counts = count_sets(term, offered, groups, max_nodes)
+  prove every choices: List<Choice> {
+    if are_offers(term, choices, offered) { counts.are_right(term, choices, offered) }
+  } by {
+    has_places(term, offered, groups)
+    combinations.timetables_are_sets(term, choices, offered, firsts(groups))
   }
 
-  Counts { total, by_section }
+  counts
 }
