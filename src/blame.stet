@@ -218,7 +218,6 @@ pub fn blockers(term: Term, wanted: [Choice], choices: [Choice]) -> List<Blocker
     }
 
     invariant are_separate(term, found)
-    invariant spares_courses(term, wanted, choices, found)
     invariant if at > 0 {
       kept.has(choices[0]) == go_together(term, wanted, [choices[0]])
     }
@@ -245,7 +244,6 @@ pub fn blockers(term: Term, wanted: [Choice], choices: [Choice]) -> List<Blocker
       }
 
       along_with = smallest_cause(term, fixed, kept)
-      proof fewer_go_together(term, wanted, kept, along_with)
       prove every earlier in choices[..at] {
         earlier == choice or not goes_with(term, earlier, choice)
       }

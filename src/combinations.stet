@@ -2,7 +2,7 @@
 // it.
 part proofs/combinations
 
-import ./plan { are_offers, fills_the_place_of }
+import ./plan { are_offers }
 import ./rules { compatible }
 import ./search { Choice, are_rivals, has_no_conflict, is_called_for, is_timetable }
 import ./term { SectionId, Term }
@@ -64,7 +64,6 @@ pub proof fn timetables_are_sets(
   require are_offers(term, choices, offered), offered.size > 0, are_places(term, offered, places)
   claim timetables_with(term, choices, [], offered) == sets_of(term, offered, places.size) by {
     completes(term, choices, offered, places, [], offered)
-    prove joining(term, [], offered) == offered
     prove unfilled(term, places, []) == places.size
   }
 
@@ -72,10 +71,8 @@ pub proof fn timetables_are_sets(
     timetables_with(term, choices, [section], offered)
       == sets_of(term, fitting(term, section, offered), places.size - 1)
   } by {
-    prove has_no_conflict(term, [section])
     completes(term, choices, offered, places, [section], offered)
     prove joining(term, [section], offered) == fitting(term, section, offered)
     fills_one_place(term, offered, places, [], section)
-    prove unfilled(term, places, []) == places.size
   }
 }

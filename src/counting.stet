@@ -131,9 +131,6 @@ fn Counter.new(
 
   options = sweep_order(term, groups[left_out..].flat_map(group => group))
     + groups[..left_out].flat_map(group => group)
-  prove every twins in options {
-    any group in groups { group.has(twins) }
-  }
 
   fits = options.map(twins => positions(options.map(other => fit(term, twins[0], other[0]))))
   members = groups.map(group => {
@@ -157,11 +154,7 @@ fn sizes_of(options: [Twins], offered: [SectionId]) -> List<u32> {
   claim every section in offered { option_of(options, section) >= 0 }
 
   var sizes = List.filled(options.size, u32(0))
-  for at, section in offered {
-    invariant sizes.size == options.size and are_sizes(options, offered[..at], sizes)
-
-    sizes[find_option(options, section)] += 1
-  }
+  for section in offered { sizes[find_option(options, section)] += 1 }
 
   sizes
 }
@@ -202,7 +195,6 @@ fn Counter.count(self, first: Size, left: BitSet, scale: i128, edit uses: [i128]
   if first == @left_out {
     left_sizes = List.filled_by(@sizes.size, at => if left.has(at) { @sizes[at] } else { 0 })
     prove left_sizes == weights
-    proof is_left_to_diagram(self, left_sizes)
     return @diagram.count(left_sizes, scale, edit uses)
   }
 
@@ -214,14 +206,10 @@ fn Counter.count(self, first: Size, left: BitSet, scale: i128, edit uses: [i128]
         == scale * share(@fits, weights, open, option, other)
     }
 
-    if not (@groups[first].has(option) and left.has(option)) {
-      proof adds_nothing(@fits, weights, open, option)
-      continue
-    }
+    if not (@groups[first].has(option) and left.has(option)) { continue }
 
     var rest = copy left
     rest.retain_all(@fits[option])
-    proof leaves_later_groups(self, first, left, option, rest)
     spec before = uses[..]
     found = @count(first + 1, rest, scale * twins, edit uses)
     spec between = uses[..]
@@ -307,7 +295,6 @@ pub fn count(term: Term, offered: [SectionId], max_nodes: Size = 200_000) -> Cou
   if offered.is_empty() { return Counts {} }
   groups = groups_of(term, offered)
     .sorted_by(group => (not group.any(twins => links_days(term, twins[0])), group.size))
-  prove are_groups(term, offered, groups)
 
   var bound = i128(1)
   for group in groups {

@@ -131,9 +131,6 @@ pub fn Diagram.new(puzzle: Puzzle, max_nodes: Size) -> Diagram {
   ending = Node { option: 0, if_skipped: dead_end, if_taken: dead_end }
   var builder = Builder { nodes: [ending, ending], max_nodes }
   spec all = every_option
-  prove every option: Int {
-    all.has(option) == any group in puzzle.groups { group.has(option) }
-  }
 
   root = builder.node_for(puzzle, every_option, puzzle.groups.size)
   proof is_solved(builder.nodes, puzzle, root, all)
@@ -151,6 +148,7 @@ fn Diagram.ways_to(self, weights: [u32], scale: i128) -> List<i128> {
   ways_to[@root] = scale
   proof start_flow(@nodes, weights, @root, scale, ways_to)
   for at in reverse 2..@nodes.size {
+    // No path is lost or doubled on its way down.
     invariant has_flowed(@nodes, weights, @root, scale, ways_to, at)
 
     spec before = ways_to
@@ -188,7 +186,6 @@ pub fn Diagram.count(self, weights: [u32], scale: i128, edit uses: [i128]) -> i1
   var ways_from = List.filled(@nodes.size, i128(0))
   ways_from[complete] = 1
   for at in 2..@nodes.size {
-    invariant ways_from.size == @nodes.size
     invariant every done in 0..at {
       if done < 2 or ways_to[done] != 0 { ways_from[done] == paths(@nodes, weights, done) }
     }
@@ -203,7 +200,6 @@ pub fn Diagram.count(self, weights: [u32], scale: i128, edit uses: [i128]) -> i1
         }
     }
 
-    proof unroll_flow(@nodes, weights, ways_to, at)
     if ways_to[at] == 0 { continue }
     node = @nodes[at]
     ways_from[at] = ways_from[node.if_skipped]

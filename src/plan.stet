@@ -50,7 +50,7 @@ spec fn pins_have_courses(term: Term, choices: [Choice]) -> Bool {
 }
 
 // Every timetable has this section, or another in its place.
-pub proof fn fills_the_place_of(
+proof fn fills_the_place_of(
   term: Term,
   choices: [Choice],
   timetable: [SectionId],
@@ -239,6 +239,8 @@ pub fn Plan.finished(self) -> List<SectionId>? {
 
   timetable = try find_timetable(@term, @choices)
   if timetable.is_empty() or @offered.any(section => not timetable.has(section)) { return none }
+
+  // Any other timetable fills each place with a section on offer, and this one has all of those.
   prove every other: List<SectionId> {
     if is_timetable(@term, other, @choices) {
       every section in timetable {
@@ -280,9 +282,6 @@ pub fn Plan.blockers_of(self, section: SectionId) -> List<Blocker> {
   found = blame.blockers(@term, [:pin(section)], by_importance)
   proof blame.order_is_ignored(@term, wanted, by_importance, @choices, found)
   prove if @choices.has(own) { by_importance[0] == own }
-  prove if @choices.has(own) and go_together(@term, wanted, [own]) {
-    left_after(@term, @choices, found).has(own)
-  }
 
   prove is_called_for(@term, section, own)
   found

@@ -59,11 +59,6 @@ proof fn is_complete(nodes: [Node], puzzle: Puzzle, left: BitSet) {
   claim groups_in(puzzle, left) == 0, stands_for(nodes, puzzle, complete, left, 0)
 }
 
-proof fn keys_differ(a: BitSet, b: BitSet) {
-  require a.key() == b.key()
-  claim every option: Int { a.has(option) == b.has(option) }
-}
-
 proof fn was_known(
   nodes: [Node],
   known: Map<List<u64>, u32>,
@@ -75,14 +70,12 @@ proof fn was_known(
     known.get(left.key()) is some(found) and found == node
   claim stands_for(nodes, puzzle, node, left, groups_in(puzzle, left))
 
-  prove is_answer(nodes, puzzle, left.key(), node)
   prove every other: BitSet {
     if other.key() == left.key()
         and stands_for(nodes, puzzle, node, other, groups_in(puzzle, other)) {
       stands_for(nodes, puzzle, node, left, groups_in(puzzle, left))
     }
   } by {
-    keys_differ(other, left)
     stands_for_equal(nodes, puzzle, node, other, left)
   }
 }
@@ -93,14 +86,6 @@ proof fn stands_for_equal(nodes: [Node], puzzle: Puzzle, node: Int, a: BitSet, b
   claim stands_for(nodes, puzzle, node, b, groups_in(puzzle, b))
 
   count_same(puzzle.groups, group => meet(puzzle, group, a), group => meet(puzzle, group, b))
-  needed = groups_in(puzzle, a)
-  prove every weights: List<u32> {
-    if weights.size == puzzle.fits.size {
-      ways(puzzle.fits, only(weights, a), needed) == ways(puzzle.fits, only(weights, b), needed)
-    }
-  } by {
-    same_ways(puzzle.fits, only(weights, a), only(weights, b), needed)
-  }
 }
 
 // These are what's left after taking the first option of `left`, and after skipping it.
@@ -130,19 +115,6 @@ proof fn leaves_fewer_groups(
     are_branches(puzzle, left, option, taken, skipped)
   claim are_in_groups(puzzle, taken), groups_in(puzzle, taken) < groups_in(puzzle, left)
   claim are_in_groups(puzzle, skipped), groups_in(puzzle, skipped) <= groups_in(puzzle, left)
-
-  prove any group in puzzle.groups { meet(puzzle, group, left) and not meet(puzzle, group, taken) }
-}
-
-proof fn same_paths(before: [Node], after: [Node], weights: [u32], at: Int) {
-  require before.is_prefix_of(after), at < before.size
-  claim paths(after, weights, at) == paths(before, weights, at)
-  decreases at
-
-  if at >= 2 and before[at].if_skipped < at and before[at].if_taken < at {
-    same_paths(before, after, weights, before[at].if_skipped)
-    same_paths(before, after, weights, before[at].if_taken)
-  }
 }
 
 proof fn still_stands_for(
@@ -155,12 +127,6 @@ proof fn still_stands_for(
 ) {
   require before.is_prefix_of(after), stands_for(before, puzzle, node, left, needed)
   claim stands_for(after, puzzle, node, left, needed)
-
-  prove every weights: List<u32> {
-    paths(after, weights, node) == paths(before, weights, node)
-  } by {
-    same_paths(before, after, weights, node)
-  }
 }
 
 proof fn stays_consistent(
@@ -177,8 +143,6 @@ proof fn stays_consistent(
       if stands_for(before, puzzle, node, left, groups_in(puzzle, left)) {
         stands_for(after, puzzle, node, left, groups_in(puzzle, left))
       }
-    } by {
-      still_stands_for(before, after, puzzle, node, left, groups_in(puzzle, left))
     }
   }
 }
@@ -237,16 +201,12 @@ proof fn joins(
 
   claim are_ordered(after), stands_for(after, puzzle, node, left, needed)
 
-  still_stands_for(before, after, puzzle, if_skipped, skipped, needed)
-  still_stands_for(before, after, puzzle, if_taken, taken, needed - 1)
   prove every weights: List<u32> {
     if weights.size == puzzle.fits.size {
       paths(after, weights, node) == ways(puzzle.fits, only(weights, left), needed)
     }
   } by {
     ways_by_branch(puzzle, weights, left, option, taken, skipped, needed)
-    prove paths(after, weights, node)
-      == paths(after, weights, if_skipped) + weights[option] * paths(after, weights, if_taken)
   }
 }
 

@@ -55,14 +55,7 @@ proof fn fills_one_place(
   prove every other in chosen { not are_rivals(term, other, section) }
 
   at = places.find_where(place => are_rivals(term, place, section)) else return
-  prove not is_taken(term, places[at], chosen)
   prove every i, place in places { are_rivals(term, place, section) == (i == at) }
-  count_differs_at(
-    places,
-    at,
-    place => not is_taken(term, place, chosen),
-    place => not is_taken(term, place, chosen + [section]),
-  )
 }
 
 // Filling every place honors a choice, since a pin leaves no rival on offer.
@@ -109,11 +102,7 @@ proof fn complete_if_full(
   require has_no_conflict(term, chosen), every section in chosen { offered.has(section) }
   claim is_timetable(term, chosen, choices) == (unfilled(term, places, chosen) == 0)
 
-  if is_timetable(term, chosen, choices) {
-    prove every place in places { is_taken(term, place, chosen) } by {
-      fills_the_place_of(term, choices, chosen, place)
-    }
-  } else {
+  if not is_timetable(term, chosen, choices) {
     prove plan.should_be_offered(term, choices, offered[0])
     prove every timetable: List<SectionId> {
       if is_timetable(term, timetable, choices) {
@@ -124,8 +113,6 @@ proof fn complete_if_full(
         honors_if_full(term, choices, offered, chosen, timetable)
       }
     }
-
-    prove any place in places { not is_taken(term, place, chosen) }
   }
 }
 
@@ -152,17 +139,14 @@ proof fn completes(
   (last, rest) = (undecided[undecided.size - 1], undecided[..undecided.size - 1])
   completes(term, choices, offered, places, chosen, rest)
   if joins_all(term, chosen, last) {
-    prove compatible(term, last, last)
     prove every other in chosen { compatible(term, last, other) } by {
       rules.compatible_both_ways(term, last, other)
     }
 
     completes(term, choices, offered, places, chosen + [last], rest)
     fills_one_place(term, offered, places, chosen, last)
-    prove joining(term, chosen, undecided) == joining(term, chosen, rest) + [last]
     joins_one_more(term, chosen, last, rest)
   } else {
-    prove joining(term, chosen, undecided) == joining(term, chosen, rest)
     if not chosen.has(last) { conflict_stays(term, choices, chosen + [last], rest) }
   }
 }

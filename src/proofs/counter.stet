@@ -32,39 +32,10 @@ proof fn has_no_way(counter: Counter, first: Int, left: BitSet) {
   fewer =
     open.filter(group => any option in 0..fits.size { group.has(option) and left.has(option) })
   prove are_exclusive(fits, fewer) and are_within(weights, fewer) and fewer.size < open.size
-  too_few_groups(fits, weights, open.size, fewer)
   prove every option in 0..fits.size {
     ways(fits, weights.with_item_at(option, 0), open.size) == 0
   } by {
     too_few_groups(fits, weights.with_item_at(option, 0), open.size, fewer)
-  }
-}
-
-proof fn is_left_to_diagram(counter: Counter, weights: List<u32>) {
-  spec open = counter.groups[counter.left_out..]
-
-  require counter.is_sound(), weights.size == counter.fits.size, are_within(weights, open)
-
-  claim counter.diagram.paths(weights) == ways(counter.fits, weights, open.size)
-  claim every option in 0..weights.size {
-    without = weights.with_item_at(option, 0)
-    counter.diagram.paths(without) == ways(counter.fits, without, open.size)
-      and (weights[option] != 0
-        or ways(counter.fits, without, open.size) == ways(counter.fits, weights, open.size))
-  } by {
-    prove are_within(weights.with_item_at(option, 0), open)
-    if weights[option] == 0 {
-      same_ways(counter.fits, weights.with_item_at(option, 0), weights, open.size)
-    }
-  }
-}
-
-proof fn adds_nothing(fits: [BitSet], weights: [u32], open: [BitSet], option: Int) {
-  require open.size > 0, 0 <= option < weights.size, not open[0].has(option) or weights[option] == 0
-  claim ways_by_group(fits, weights, open.size, open[0], option + 1)
-    == ways_by_group(fits, weights, open.size, open[0], option)
-  claim every other in 0..weights.size {
-    share(fits, weights, open, option + 1, other) == share(fits, weights, open, option, other)
   }
 }
 
@@ -76,18 +47,6 @@ spec fn is_rest(counter: Counter, first: Int, left: BitSet, option: Int, rest: B
     and every other: Int {
       rest.has(other) == (left.has(other) and counter.fits[option].has(other))
     }
-}
-
-proof fn leaves_later_groups(
-  counter: Counter,
-  first: Int,
-  left: BitSet,
-  option: Int,
-  rest: BitSet,
-) {
-  require counter.is_sound(), is_rest(counter, first, left, option, rest)
-  require are_within(only(counter.sizes, left), counter.groups[first..])
-  claim are_within(only(counter.sizes, rest), counter.groups[first + 1..])
 }
 
 // How one option's share grows when the first group's next option is tried.
@@ -122,7 +81,6 @@ proof fn next_share(
     later.with_item_at(other, 0),
     open.size - 1,
   )
-  same_ways(fits, later.with_item_at(option, 0), later, open.size - 1)
 }
 
 // `start`, `before`, `between` and `after` are the uses at the start of the count, on each side of
@@ -172,7 +130,6 @@ proof fn adds_its_share(
   } by {
     next_share(counter, first, left, option, rest, other)
     prove found / sizes[option] == scale * ways(fits, later, open.size - 1)
-    cases other == option
   }
 }
 
@@ -194,7 +151,6 @@ proof fn shares_add_up(counter: Counter, first: Int, weights: [u32]) {
     share(fits, weights, open, fits.size, option)
       == ways(fits, weights, open.size) - ways(fits, weights.with_item_at(option, 0), open.size)
   } by {
-    split_on_group(fits, weights, open)
     split_on_group(fits, weights.with_item_at(option, 0), open)
   }
 }

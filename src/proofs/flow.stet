@@ -85,7 +85,6 @@ proof fn start_flow(nodes: [Node], weights: [u32], root: Int, scale: Int, ways_t
 
   claim has_flowed(nodes, weights, root, scale, ways_to, nodes.size)
 
-  only_the_root_waits(nodes, weights, root, ways_to, nodes.size)
   prove every option in 0..weights.size {
     accounts_for(nodes, weights, root, scale, ways_to, nodes.size, option)
   } by {
@@ -201,12 +200,7 @@ proof fn still_accounts_for(
   prove paths(nodes, without, at)
     == paths(nodes, without, node.if_skipped)
       + weight_of(without, node) * paths(nodes, without, node.if_taken)
-  if node.option == option {
-    is_past(nodes, weights, option, node.if_taken)
-    prove flow_by(nodes, weights, before, option, at)
-      == flow_by(nodes, weights, before, option, at + 1)
-        + before[at] * paths(nodes, weights, node.if_taken)
-  }
+  if node.option == option { is_past(nodes, weights, option, node.if_taken) }
 }
 
 proof fn pass_flow_on(
@@ -242,24 +236,10 @@ proof fn pass_flow_on(
     at,
   )
   prove waiting(nodes, weights, after, at) == waiting(nodes, weights, before, at + 1)
-  prove has_reached(nodes, weights, after, at)
   prove every option in 0..weights.size {
     accounts_for(nodes, weights, root, scale, after, at, option)
   } by {
     still_accounts_for(nodes, weights, root, scale, before, after, at, option)
-  }
-}
-
-proof fn unroll_flow(nodes: [Node], weights: [u32], ways_to: [i128], at: Int) {
-  require ways_to.size == nodes.size, 0 <= at < nodes.size
-  claim every option in 0..weights.size {
-    flow_by(nodes, weights, ways_to, option, at)
-      == flow_by(nodes, weights, ways_to, option, at + 1)
-        + if nodes[at].option == option {
-          ways_to[at] * paths(nodes, weights, nodes[at].if_taken)
-        } else {
-          0
-        }
   }
 }
 
@@ -269,9 +249,5 @@ proof fn end_flow(nodes: [Node], weights: [u32], root: Int, scale: Int, ways_to:
   claim every option, weight in weights {
     flow_by(nodes, weights, ways_to, option, 2) * weight
       == scale * (paths(nodes, weights, root) - paths(nodes, weights.with_item_at(option, 0), root))
-  } by {
-    prove waiting(nodes, weights, ways_to, 2) == ways_to[complete]
-    prove waiting(nodes, weights.with_item_at(option, 0), ways_to, 2) == ways_to[complete]
-    prove accounts_for(nodes, weights, root, scale, ways_to, 2, option)
   }
 }

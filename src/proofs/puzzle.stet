@@ -15,8 +15,6 @@ proof fn same_below(fits: [BitSet], a: [u32], b: [u32], end: Int, needed: Int) {
 pub proof fn same_ways(fits: [BitSet], a: [u32], b: [u32], needed: Int) {
   require a.size == fits.size, b.size == fits.size, every at in 0..a.size { a[at] == b[at] }
   claim ways(fits, a, needed) == ways(fits, b, needed)
-
-  same_below(fits, a, b, a.size, needed)
 }
 
 proof fn split_below(fits: [BitSet], weights: [u32], end: Int, needed: Int, option: Int) {
@@ -35,9 +33,7 @@ proof fn split_below(fits: [BitSet], weights: [u32], end: Int, needed: Int, opti
   prove ways_below(fits, skipped, end, needed)
     == ways_below(fits, skipped, last, needed)
       + skipped[last] * ways_below(fits, only(skipped, fits[last]), last, needed - 1)
-  if option == last {
-    same_below(fits, weights, skipped, last, needed)
-  } else {
+  if option != last {
     after_last = only(weights, fits[last])
     split_below(fits, weights, last, needed, option)
     split_below(fits, after_last, last, needed - 1, option)
@@ -120,20 +116,14 @@ proof fn split_up_to(
     == ways(fits, left, needed) + ways_by_group(fits, weights, needed, group, end)
   decreases end
 
-  if end == 0 {
-    same_ways(fits, weights, left, needed)
-    return
-  }
+  if end == 0 { return }
 
   last = end - 1
   before = left.with_item_at(last, weights[last])
   split_up_to(fits, weights, before, needed, group, last)
   if group.has(last) {
     split_on(fits, before, needed, last)
-    same_ways(fits, before.with_item_at(last, 0), left, needed)
     same_ways(fits, only(before, fits[last]), only(weights, fits[last]), needed - 1)
-  } else {
-    same_ways(fits, before, left, needed)
   }
 }
 

@@ -38,9 +38,6 @@ spec fn firsts(groups: [Group]) -> [SectionId] {
 proof fn has_places(term: Term, sections: [SectionId], groups: [Group]) {
   require are_groups(term, sections, groups)
   claim firsts(groups).size == groups.size, are_places(term, sections, firsts(groups))
-
-  prove firsts(groups).size == groups.size
-    and every at, group in groups { firsts(groups)[at] == group[0][0] }
 }
 
 spec fn option_of(options: [Twins], section: SectionId) -> Int {
@@ -84,8 +81,6 @@ proof fn twins_fit_alike(
   claim can_join(term, these[0], those[0]) == can_join(term, a, b)
 
   rules.compatible_both_ways(term, these[0], b)
-  rules.compatible_both_ways(term, these[0], those[0])
-  prove can_join(term, b, these[0]) == can_join(term, those[0], these[0])
 }
 
 proof fn is_set_up(
@@ -127,7 +122,6 @@ proof fn is_set_up(
     are_within(sizes, members),
     fit_alike(term, offered, options, fits)
 
-  prove every twins in options { are_twins(term, offered, twins) }
   prove every a in 0..options.size {
     every b in 0..options.size { fits[a].has(b) == fits[b].has(a) }
   } by {
@@ -212,9 +206,7 @@ proof fn sets_are_ways(
     only(fewer, fits[option]),
     needed - 1,
   )
-  split_on(fits, sizes, needed, option)
   split_on(fits, fewer, needed, option)
-  same_ways(fits, sizes.with_item_at(option, 0), fewer.with_item_at(option, 0), needed)
   same_ways(fits, only(sizes, fits[option]), only(fewer, fits[option]), needed - 1)
 }
 
@@ -237,7 +229,6 @@ proof fn uses_are_sets(
 
   prove counter.sizes[option] > 0
   split_on(counter.fits, counter.sizes, needed, option)
-  sizes_of_fitting(term, offered, counter, section, offered, counter.sizes)
   sets_are_ways(
     term,
     offered,
