@@ -42,23 +42,45 @@ The second has `from,to,minutes` for each pair of buildings. A walk takes as lon
 directions unless each has a row, and no time within a building unless that has a row to itself.
 
 ## What's proved
-For the term as it was loaded:
-- Two sections are only put together if no class of one overlaps a class of the other in a week
-  that they share, and there's time to walk between them. A tied lab is only put with its own
-  lecture groups. Nothing else keeps sections of different courses apart.
-- A section of a picked course is on offer exactly when some complete timetable has it along with
-  every pin. So a pin never leads to a dead end. There are never more than six courses.
-- The choices that are blamed for a section do shut it out, each one in a cause is needed, and a
-  timetable has the section once the blockers are undone, if one ever could. Handing the student's
-  choices to that search, and putting its answer into words, are only tested.
-- A timetable that's called finished is complete, has no conflict and has every pin.
+These hold for the term as it was loaded, and for each call that returns. They don't rule out a
+panic or a long wait.
+- **The term.** Each course lists all of its own lectures and labs, and no others. A tie always leads
+  from a lab to lectures of the same course.
+- **Clashes, walks and ties.** Two sections are only put together if no class of one overlaps a class
+  of the other in a week that they share, and there's time to walk between them. Nothing else keeps
+  sections of different courses apart. A timetable never has two lecture groups or two labs of a
+  course, and with a tied lab it has one of that lab's lecture groups.
+- **Offers.** A section of a picked course is on offer exactly when some complete timetable has it
+  along with every pin. So a pin never leads to a dead end.
+- **Choices.** Picking a course or pinning a section keeps every other choice. Unpinning takes away
+  just that pin, and dropping a course just that course and its pins. There are never more than six
+  courses. What's settled is just the pins and the sections that are the only ones left.
+- **Counts.** When sections are on offer and a count is given, the total is exactly the number of
+  complete timetables, and each section on offer has exactly the number that it's in.
+- **Blame.** The choices in a cause are the student's own, they do shut the section out, and each
+  of them is needed for that. Undoing the ones that are to be undone puts it back on offer, and
+  undoing all but one of them doesn't. If no timetable of its own course has it, that course is
+  blamed. No course is blamed if unpinning would do. The same goes for choices that leave no
+  timetable at all.
+- **Finishing.** A timetable is called finished exactly when it's the only complete one left, and
+  there's a page to print just then. The sections that are chosen for the page's list are that
+  timetable's, each under its own course, with every pin among them.
 
 ## What's only tested
-The counts are compared with a plain listing of every timetable on small random terms, and with
-known answers on large ones. That listing also checks that a timetable is called finished whenever
-it's the only one left. Reading the files, the screen, the grid and the printed page are tested by
-examples, and `lp` only against a stand-in.
+The proofs stop at the files, the keys and the words. These are tested on drawn terms of up to six
+courses in up to five buildings, against a plain listing of every timetable:
+- **Reading the files.** A term is written out with its rows, columns and spellings in any order,
+  and has to come back with the same sections, meetings, weeks, ties and walks.
+- **Explanations.** Each choice, class, week and walk that the words name is read back and checked,
+  as is that earlier choices are spared.
+- **The screen and the page,** from the files on. The screen has to show the right count beside each
+  section as sections are pinned, unpinned and undone. The page has to list just the timetable's
+  classes, with their times, places and weeks, and draw each under its day and time.
 
-Counting takes about half a second for six courses with 6 lecture groups and 60 labs each, at
-scattered times. With 10 groups each it takes about 15 seconds, and more can take minutes. It runs
+Examples cover the mistakes in a file, the other keys, the grid on the screen, saving the page, and
+that "too many" is only shown for a count that might not fit. Generated runs check that a count
+from the background is never shown for other choices. `lp` is only tried against a stand-in.
+
+Counting takes up to two seconds for six courses with 6 lecture groups and 60 labs each, at
+scattered times. With 8 groups each it takes about 8 seconds, and more can take minutes. It runs
 in the background, so offers, pins and explanations don't wait for it, and each pin shortens it.
