@@ -77,7 +77,7 @@ fn add(edit term: Term, take section: Section) -> SectionId {
 // Classes start within `hours` of 9:00, and many gaps between them are within a minute of a walk.
 fn draw_meetings(edit rng: Rng, term: Term, hours: Int) -> List<Meeting> {
   var meetings = List<Meeting>()
-  for _ in 0..one_of(edit rng, [1, 1, 1, 2]) {
+  for _ in 0..one_of(edit rng, [1, 1, 1, 1, 1, 1, 2]) {
     start = (9 + rng.below(hours)) * 60 + one_of(edit rng, [0, 0, 0, 30])
     end = start + one_of(edit rng, [49, 50, 50, 55, 60, 110])
     weeks = draw_weeks(edit rng)
@@ -87,6 +87,19 @@ fn draw_meetings(edit rng: Rng, term: Term, hours: Int) -> List<Meeting> {
     for day in rng.sample(days, one_of(edit rng, [1, 1, 1, 2])) {
       meetings.push_unique(Meeting { day, start, end, weeks, building, room })
     }
+  }
+
+  // Some sections also meet at the same time on another day, with just one thing changed.
+  if rng.chance(0.15) {
+    free_days = Day.all.filter(day => meetings.all(meeting => meeting.day != day))
+    var again = Meeting { ..meetings[0], day: one_of(edit rng, free_days) }
+    match rng.below(3) {
+      0 => again.room = "Annex"
+      1 => again.weeks = draw_weeks(edit rng)
+      else => again.building = BuildingId.at(term.buildings, rng.below(term.buildings.size))
+    }
+
+    meetings.push(again)
   }
 
   meetings

@@ -96,6 +96,23 @@ test "a pin isn't blamed for clashing with one that goes when its course is drop
     """
 }
 
+test "if undoing either of two pins would do, it's the later one that's named" {
+  rows = """
+    S,lecture,L1,Sun,9:00,9:50,1,Near,
+    S,lecture,L2,Mon,9:00,9:50,1,Near,
+    S,lab,B1,Tue,9:00,9:50,1,Near,
+    S,lab,B2,Wed,9:00,9:50,1,Near,
+    S,lab,B3,Mon,9:00,9:50,1,Near,
+    X,lab,B1,Tue,9:00,9:50,1,Near,
+    X,lab,B2,Thu,9:00,9:50,1,Near,
+    Y,lab,B1,Wed,9:00,9:50,1,Near,
+    Y,lab,B2,Fri,9:00,9:50,1,Near,
+    """
+  (first, second) = each(("X", "Y"), ("Y", "X"))
+  plan = fixtures.plan_in(fixtures.term_of(rows), ["S", "X", "Y", "{first} B1", "{second} B1"])
+  expect why(plan, "S L2").ends_with("To get it back, unpin {second} lab B1.")
+}
+
 test "everything that's shut out has a cause and evidence" (seed: u32, pins: List<u8>) {
   plan = fixtures.random_plan(seed, pins)
   for id: SectionId, _ in plan.term.sections {
