@@ -41,3 +41,18 @@ test "a section can be in its own way" {
   term = term_of("A,lab,B1,Mon,10:00,11:00,1,Near,\nA,lab,B1,Mon,11:10,12:00,1,Far,")
   expect conflict(term, section(term, "A B1"), section(term, "A B1")) == :classes(0, 1)
 }
+
+test "there has to be time to walk from one day's class to the next day's" {
+  (late, early, expected) = each<(Str, Str, Conflict?)>(
+    ("Tue,22:00,24:00,1-6,Near", "Wed,00:14,01:00,6-9,Far", :classes(0, 0)),
+    ("Tue,22:00,24:00,1-6,Near", "Wed,00:15,01:00,6-9,Far", none),
+    ("Tue,22:00,24:00,1-6,Near", "Wed,00:00,01:00,7-9,Far", none),
+    ("Tue,22:00,24:00,1-6,Near", "Wed,00:00,01:00,1-6,Near", none),
+    ("Tue,22:00,23:55,1-6,Far", "Wed,00:00,01:00,1-6,Near", none),
+    ("Sun,22:00,24:00,6,Near", "Mon,00:00,01:00,7,Far", :classes(0, 0)),
+    ("Sun,22:00,24:00,6,Near", "Mon,00:00,01:00,6,Far", none),
+  )
+  term = term_of("A,lab,B1,{late},\nB,lab,B1,{early},")
+  expect conflict(term, section(term, "A B1"), section(term, "B B1")) == expected
+  expect conflict(term, section(term, "B B1"), section(term, "A B1")) == expected
+}
