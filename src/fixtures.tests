@@ -90,6 +90,22 @@ pub fn roomy_term(seed: u32) -> Term {
   term_of(rows)
 }
 
+// Makes three courses whose labs are within a walk of midnight, in and around a weekend.
+pub fn night_term(seed: u32) -> Term {
+  var rng = random.new(seed), rows = ""
+  for course in 0..3 {
+    for _ in 0..3 {
+      day = ["Sat", "Sun", "Mon", "Tue"][rng.below(4)]
+      hours = ["23:00,23:55", "23:00,24:00", "0:00,0:50", "0:10,0:50"][rng.below(4)]
+      weeks = ["1-4", "1 3", "2 4", "0 53"][rng.below(4)]
+      building = ["Near", "Far"][rng.below(2)]
+      rows.add("C{course},lab,B{rng.below(3)},{day},{hours},{weeks},{building},\n")
+    }
+  }
+
+  term_of(rows)
+}
+
 // Chooses every course, and pins up to three sections, whether or not they fit.
 pub fn random_choices(term: Term, pins: [u8]) -> List<Choice> {
   every_course(term) + pins.first_items(3).map(pin => {

@@ -2,19 +2,25 @@
 import ./search { Choice }
 import ./term { Meeting, SectionId, Term }
 
-fn is_taught(class: Meeting, week: Int) -> Bool { class.weeks.any(taught => taught == week) }
+// Lists when the class begins, in minutes from the start of week 0.
+fn starts(class: Meeting) -> List<Int> {
+  class.weeks.map(week => (week * 7 + Int(class.day)) * 24 * 60 + class.start)
+}
 
-// Goes through the student's days, and looks for a class that they can't get to in time.
+// Goes through the student's term, and looks for a class that they can't get to in time.
 fn can_be_attended(term: Term, timetable: [SectionId]) -> Bool {
-  classes = timetable.flat_map(id => term.sections[id].meetings).sorted_by(class => class.start)
-  for at, earlier in classes {
-    for later in classes[at + 1..] {
-      walk = term.walks.get((earlier.building, later.building)) else panic("a walk is missing")
-      if earlier.day == later.day and earlier.end + walk > later.start {
-        for week in 0..=53 {
-          if is_taught(earlier, week) and is_taught(later, week) { return false }
-        }
-      }
+  classes = timetable.flat_map(id => term.sections[id].meetings)
+  diary = List
+    .filled_by(classes.size, at => starts(classes[at]).map(start => (start, at)))
+    .flat_map(times => times)
+    .sorted()
+  for position, (start, at) in diary {
+    earlier = classes[at]
+    end = start + earlier.end - earlier.start
+    for (next_start, next) in diary[position + 1..] {
+      // No walk takes more than a day.
+      if next_start > end + 24 * 60 { break }
+      if end + term.walks[(earlier.building, classes[next].building)] > next_start { return false }
     }
   }
 

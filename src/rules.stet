@@ -103,10 +103,19 @@ pub proof fn never_in_two_classes_at_once(
   claim not (is_in_class(a, week, minute) and is_in_class(b, week, minute))
 }
 
-pub proof fn never_late(term: Term, a: Meeting, b: Meeting, week: Int) {
-  require can_attend_both(term, a, b), a.day == b.day, a.start <= b.start
-  require is_in_class(a, week, a.start), is_in_class(b, week, b.start)
-  claim term.walks.get((a.building, b.building)) is some(walk) and b.start - a.end >= walk
+// Counts the minutes from the start of week 0, so that classes on any two days can be compared.
+spec fn minute_of_term(meeting: Meeting, week: Int, minute: Int) -> Int {
+  (week * 7 + Int(meeting.day)) * 24 * 60 + minute
+}
+
+pub proof fn never_late(term: Term, a: Meeting, a_week: Int, b: Meeting, b_week: Int) {
+  require can_attend_both(term, a, b)
+  require is_in_class(a, a_week, a.start), is_in_class(b, b_week, b.start)
+  require minute_of_term(a, a_week, a.start) <= minute_of_term(b, b_week, b.start)
+
+  // No walk takes more than a day, so that's what an unknown one is given.
+  claim minute_of_term(b, b_week, b.start) - minute_of_term(a, a_week, a.end)
+    >= (term.walks.get((a.building, b.building)) else (24 * 60))
 }
 
 pub proof fn never_with_the_wrong_lecture(term: Term, lab: SectionId, other: SectionId) {
