@@ -5,8 +5,8 @@
   a course if it has any, and one lab if it has any.
 - Can a pairing reach into another course? We assume not. A lab is tied to one or more lecture
   groups of its own course, or goes with all of them.
-- Is walking time only needed between one class and the next? We ask for it between any two classes
-  on a day. That differs only if the direct walk is longer than going by way of a third class.
+- Is walking time only needed between one class and the next? We ask for it between any two classes.
+  That differs only if the direct walk is longer than going by way of a third class.
 - What does the office print on? We assume plain text, saved to a file and optionally sent to `lp`.
 
 ## Rules that must always hold
@@ -23,6 +23,8 @@
 
 ## Other rules
 - A gap that's exactly as long as the walk is enough, and a class may start as another ends.
+- A walk across midnight counts like any other. A week runs from Monday to Sunday, and the week with
+  the next number is taken to start straight after it.
 - A mistake in a file stops the program with its line. A missing walk is one, and is never guessed.
 - Names of courses, sections and buildings are matched without regard to case. A course's title
   comes from its first row, and a row that repeats another is ignored.

@@ -119,7 +119,11 @@ fn describe(term: Term, a: SectionId, b: SectionId, conflict: Conflict) -> Text 
     :classes(i, j) => {
       one = Class { name: section_name(term, a), meeting: term.sections[a].meetings[i] }
       other = Class { name: section_name(term, b), meeting: term.sections[b].meetings[j] }
-      if one.meeting.start <= other.meeting.start {
+      if rules.is_late_overnight(term, one.meeting, other.meeting) {
+        describe_night(term, one, other)
+      } else if rules.is_late_overnight(term, other.meeting, one.meeting) {
+        describe_night(term, other, one)
+      } else if one.meeting.start <= other.meeting.start {
         describe_classes(term, one, other)
       } else {
         describe_classes(term, other, one)
@@ -137,7 +141,18 @@ fn describe_classes(term: Term, earlier: Class, later: Class) -> Text {
     return "{earlier.name} ({hours(from)}) clashes with {later.name} ({hours(to)}) {when}."
   }
 
-  walk = rules.walking_time(term, from, to).with_noun("minute", "minutes")
   "{earlier.name} ends at {clock(from.end)} and {later.name} starts at {clock(to.start)} {when}, "
-    + "but the walk from {term.buildings[from.building]} to {term.buildings[to.building]} takes {walk}."
+    + "but {describe_walk(term, from, to)}."
+}
+
+fn describe_night(term: Term, earlier: Class, later: Class) -> Text {
+  (from, to) = (earlier.meeting, later.meeting)
+  weeks = wording.weeks(from.weeks.filter(week => rules.is_followed_by(from, week, to)))
+  "{earlier.name} ends at {clock(from.end)} on {from.day.label} in {weeks} and {later.name} "
+    + "starts at {clock(to.start)} the next day, but {describe_walk(term, from, to)}."
+}
+
+fn describe_walk(term: Term, from: Meeting, to: Meeting) -> Text {
+  walk = rules.walking_time(term, from, to).with_noun("minute", "minutes")
+  "the walk from {term.buildings[from.building]} to {term.buildings[to.building]} takes {walk}"
 }

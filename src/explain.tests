@@ -35,6 +35,15 @@ test "a walk that's too long is given with its buildings" {
     """
 }
 
+test "a walk across midnight is given with the nights that it's too long on" {
+  plan = plan_for("A,lab,B1,Mon,0:10,1:00,1-3,Far,\nB,lab,B1,Sun,22:00,24:00,1-3,Near,")
+  expect as_text(why_no_timetable(plan)) == """
+    No timetable allows taking B and A.
+    - B lab B1 ends at 24:00 on Sun in weeks 1-2 and A lab B1 starts at 00:10 the next day, but the walk from Near to Far takes 15 minutes.
+    To get a timetable, drop B.
+    """
+}
+
 test "a pin that works through a pairing is traced to the lecture that it leaves" {
   expect why(plan_of(["CHEM101", "CHEM101 B1", "MATH101"]), "MATH101 L1") == """
     Shut out by pinning CHEM101 lab B1 while taking CHEM101.
@@ -138,6 +147,10 @@ fn expect_true_explanations(plan: Plan) {
 
 test "all that's said of a small, crowded term is true" (seed: u32, pins: List<u8>) {
   expect_true_explanations(fixtures.random_plan(seed, pins))
+}
+
+test "all that's said of classes around midnight is true" (seed: u32) {
+  expect_true_explanations(fixtures.plan_of_every_course(fixtures.night_term(seed)))
 }
 
 test "all that's said of up to six courses is true" (seed: u32, fewer: u8) {

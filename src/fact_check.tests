@@ -157,13 +157,22 @@ fn faults_in_order(term: Term, a: SectionId, b: SectionId) -> List<Text> {
 
 fn fault_of_classes(term: Term, first: Str, from: Meeting, second: Str, to: Meeting) -> Text? {
   walk = term.walks[(from.building, to.building)]
+  route = "from {term.buildings[from.building]} to {term.buildings[to.building]}"
+  if "MonTueWedThuFriSatSunMon".contains("{words.day(from)}{words.day(to)}") {
+    if 24 * 60 - from.end + to.start >= walk { return none }
+    step = if from.day is :sunday { 1 } else { 0 }
+    eves = from.weeks.filter(week => to.weeks.any(next => next == week + step))
+    weeks = try words.shared_weeks(from, Meeting { ..from, weeks: eves })
+    return "{first} ends at {words.time(from.end)} on {words.day(from)} in {weeks} and {second} "
+      + "starts at {words.time(to.start)} the next day, but the walk {route} takes {walk} minutes."
+  }
+
   if from.day != to.day or from.start > to.start or to.start - from.end >= walk { return none }
   when = "on {words.day(from)} in {try words.shared_weeks(from, to)}"
   if from.end > to.start {
     return "{first} ({words.span(from)}) clashes with {second} ({words.span(to)}) {when}."
   }
 
-  route = "from {term.buildings[from.building]} to {term.buildings[to.building]}"
   "{first} ends at {words.time(from.end)} and {second} starts at {words.time(to.start)} {when}, "
     + "but the walk {route} takes {walk} minutes."
 }

@@ -1,17 +1,29 @@
 // Which sections can be in one timetable. The spec functions say what's allowed, and the code is
 // proved to agree with them.
-import ./term { Meeting, Section, SectionId, Term }
+import ./term { Meeting, Section, SectionId, Term, Week, minutes_per_day }
 
-spec fn can_walk(term: Term, from: Meeting, to: Meeting) -> Bool {
-  term.walks.get((from.building, to.building)) is some(walk) and from.end + walk <= to.start
+spec fn can_walk(term: Term, from: Meeting, to: Meeting, days_later: Int) -> Bool {
+  term.walks.get((from.building, to.building)) is some(walk)
+    and from.end + walk <= days_later * minutes_per_day + to.start
 }
 
-// Classes are only in each other's way on the same day of the same week.
+// At least once, `to` is held on the day after `from`. A week runs from Monday to Sunday.
+spec fn is_on_the_eve_of(from: Meeting, to: Meeting) -> Bool {
+  any week in from.weeks {
+    any other in to.weeks { other * 7 + Int(to.day) == week * 7 + Int(from.day) + 1 }
+  }
+}
+
+// Classes are only in each other's way on the same day of the same week, or across one midnight.
 pub spec fn can_attend_both(term: Term, a: Meeting, b: Meeting) -> Bool {
-  a.day != b.day
-    or (every week in a.weeks { not b.weeks.has(week) })
-    or can_walk(term, a, b)
-    or can_walk(term, b, a)
+  if a.day == b.day {
+    (every week in a.weeks { not b.weeks.has(week) })
+      or can_walk(term, a, b, 0)
+      or can_walk(term, b, a, 0)
+  } else {
+    (not is_on_the_eve_of(a, b) or can_walk(term, a, b, 1))
+      and (not is_on_the_eve_of(b, a) or can_walk(term, b, a, 1))
+  }
 }
 
 // Two sections of a course have to be a lecture and a lab that's allowed with it.
@@ -52,10 +64,26 @@ pub fn walking_time(term: Term, from: Meeting, to: Meeting) -> Int {
   term.walks.get((from.building, to.building)) else panic("every walk is loaded with the term")
 }
 
+// Whether `to` is held on the day after the class of `from` in this week.
+pub fn is_followed_by(from: Meeting, week: Week, to: Meeting) -> Bool {
+  to.weeks.any(other => other * 7 + Int(to.day) == week * 7 + Int(from.day) + 1)
+}
+
+pub fn is_late_overnight(term: Term, from: Meeting, to: Meeting) -> Bool {
+  claim result == (is_on_the_eve_of(from, to) and not can_walk(term, from, to, 1))
+
+  Int(to.day) == (Int(from.day) + 1) % 7
+    and from.end + walking_time(term, from, to) > minutes_per_day + to.start
+    and from.weeks.any(week => is_followed_by(from, week, to))
+}
+
 fn are_in_the_way(term: Term, a: Meeting, b: Meeting) -> Bool {
   claim result == not can_attend_both(term, a, b)
 
-  if a.day != b.day { return false }
+  if a.day != b.day {
+    return is_late_overnight(term, a, b) or is_late_overnight(term, b, a)
+  }
+
   has_time = if a.start < b.start {
     a.end + walking_time(term, a, b) <= b.start
   } else {

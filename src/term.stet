@@ -14,8 +14,10 @@ pub table Day | label: Str {
   sunday      | "Sun"
 }
 
+pub const minutes_per_day = 24 * 60
+
 // A number of minutes within a day. A time of day counts them from midnight.
-pub type Minute = Int where 0 <= it <= 24 * 60
+pub type Minute = Int where 0 <= it <= minutes_per_day
 
 // A year has no more than 53 weeks, and some terms begin with a week 0.
 pub type Week = Int where 0 <= it <= 53
