@@ -71,6 +71,15 @@ test "a finished timetable is saved, and an unfinished one isn't" {
   expect io.read_text("timetables/timetable-1.txt").contains("lecture L1  Mon Wed Fri 09:00-09:50")
 }
 
+test "Esc and the key behind it are two keys, even if they arrive together" {
+  run_as_written()
+  Stdin.after(1s, "amus\r\r")
+  Stdin.after(2s, "\x1baphys\r")
+  Stdin.after(3s, "q")
+  expect main() == 0 and not io.exists("timetables")
+  expect last_screen().contains("Courses (2 of 6)")
+}
+
 test "it says so if the timetable can't be saved, and carries on" {
   run_as_written()
   Fs.free_bytes = 0
