@@ -33,9 +33,12 @@ const time_to_stop = 5s
 fn run_view(edit app: App, printer_name: Text?) -> ui.Ending {
   term = copy app.plan.term
   changed = tasks.Notify.new()
+
+  // No key uses Alt, so an Esc that's typed ahead mustn't be joined to the key behind it.
+  options = ui.Options { redraw_on: changed, uses_alt: false }
   with Tallies = tally.Board.new(changed) {
     tasks.cancel_when(
-      () => ui.run(edit app, ui.Options { redraw_on: changed }, (edit draft, edit provider) => {
+      () => ui.run(edit app, options, (edit draft, edit provider) => {
         counted = Tallies.tally_for(draft.plan.offered)
         with ui.View = edit provider { view.show(edit draft, counted) }
         if draft.page.take() is some(page) { draft.notice = printer.print(page, printer_name) }
