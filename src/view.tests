@@ -52,6 +52,12 @@ test "a whole code comes before the courses that only contain it" {
   expect App.new(term).courses_matching(" b1").map(id => Int(id)) == [1, 0]
 }
 
+test "a course is found however its accents and spaces are typed" {
+  term = fixtures.term_of("ÉCO 10,lab,1,Mon,9:00,9:50,1,Near,\nÉCO 1,lab,1,Mon,9:00,9:50,1,Near,")
+  query = each("éco 1", "E\u{301}CO 1", "ÉCO\u{a0}1", "ÉCO  1")
+  expect App.new(term).courses_matching(query).map(id => Int(id)) == [1, 0]
+}
+
 test "it says when courses can't be taken together, until one is dropped" {
   var desk = Desk.new()
   expect desk.press("ageol\ramus\r").contains("There's no timetable")
