@@ -43,11 +43,11 @@ pub fn App.open_catalog(edit self) {
 // Returns the courses whose code or title has every word of the query. One whose code is the whole
 // query comes first, so that typing a code and Enter always adds that course.
 pub fn App.courses_matching(self, query: Str) -> List<CourseId> {
-  wanted = unicode.fold_full(query.trim())
+  wanted = unicode.name_key(unicode.words(query).join(" "))
   var matches = List<CourseId>()
   for id: CourseId, course in @plan.term.courses {
-    code = unicode.fold_full(course.code)
-    text = "{code} {unicode.fold_full(course.title)}"
+    code = unicode.name_key(course.code)
+    text = "{code} {unicode.name_key(course.title)}"
     if code == wanted {
       matches.insert(0, id)
     } else if wanted.words().all(word => text.contains(word)) {
