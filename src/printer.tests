@@ -25,3 +25,8 @@ test "if lp fails, it says so, and the page is still saved" {
   expect print("Ann", "desk").starts_with("Printing failed")
   expect io.read_text("timetables/timetable-1.txt") == "Ann"
 }
+
+test "a page that lp may have queued isn't said to have failed" {
+  Exec.register("lp", Script { steps: [:stdout("request id is desk-1"), :sleep(1m)] })
+  expect not print("Ann", "desk").contains("failed")
+}
