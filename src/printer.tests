@@ -30,3 +30,25 @@ test "a page that lp may have queued isn't said to have failed" {
   Exec.register("lp", Script { steps: [:stdout("request id is desk-1"), :sleep(1m)] })
   expect not print("Ann", "desk").contains("failed")
 }
+
+test "what's said follows from how lp ended, whatever it wrote on the way" {
+  saved = "timetables/timetable-1.txt is saved"
+  (script, expected) = each<(Script, Text)>(
+    (
+      Script { steps: [:stderr("a warning"), :sleep(9s)] },
+      "Sent timetables/timetable-1.txt to desk.",
+    ),
+    (
+      Script { code: 1, steps: [:stderr("lp: No such\nprinter.\n")] },
+      "Printing failed, but {saved}: lp: No such printer.",
+    ),
+    (Script { code: 2 }, "Printing failed, but {saved}: lp exited with code 2"),
+    (Script { runnable: false }, "Printing failed, but {saved}: lp couldn't be started"),
+    (
+      Script { steps: [:sleep(11s)] },
+      "lp didn't finish, so check desk before printing again. {saved}.",
+    ),
+  )
+  Exec.register("lp", script)
+  expect print("Ann", "desk") == expected
+}
