@@ -38,4 +38,5 @@
 - The pins of a course that has to be dropped aren't named in any cause, since they go with it.
 - Timetables that differ only in the room of a parallel section count as different ones.
 - If a count might not fit in 128 bits, the screen says "too many" in its place.
+- If `lp` is stopped, or takes over 10 seconds, the page may have been queued, and the screen says so.
 - Printing never replaces an earlier page. Nothing else is saved, so quitting forgets the choices.

@@ -23,12 +23,24 @@ fn save(page: Str) -> Path {
 pub fn print(page: Str, printer: Text?) -> Text {
   path = save(page) catch e { return "Couldn't save the timetable: {e}" }
   name = printer else return "Saved {path.display()}, ready to print."
-  _ = exec.output(
+  run = exec.run(
     "lp -d {any_argument(name)} {any_argument(path)}",
     timeout: time_to_queue,
   ) catch e {
-    return "Printing failed, but {path.display()} is saved: {e}"
+    e.result
   }
 
-  "Sent {path.display()} to {name}."
+  saved = "{path.display()} is saved"
+  match run.status {
+    :exited(0) => "Sent {path.display()} to {name}."
+    :exited(code) => {
+      reason = run.error.utf8_lossy().words().list().join(" ")
+      "Printing failed, but {saved}: "
+        + if reason.is_empty() { "lp exited with code {code}" } else { reason }
+    }
+    :not_runnable | :failed(_) => "Printing failed, but {saved}: lp couldn't be started"
+
+    // It may have queued the page before it was stopped.
+    else => "lp didn't finish, so check {name} before printing again. {saved}."
+  }
 }

@@ -1,10 +1,11 @@
-import exec { FakeExec, Script }
-import fake_net
+import exec { FakeExec, FakeStreams, Script, Scripts }
 import system { Disks, FakeDisk, FakeLog }
 import tasks
 
-with fake_net
-with Fs, Disk, Disks = FakeDisk.new(), Exec = FakeExec.new(), Log = FakeLog.new()
+with Fs, Disk, Disks = FakeDisk.new(),
+  Exec, Scripts = FakeExec.new(),
+  Net = FakeStreams.new(),
+  Log = FakeLog.new()
 
 test "a page never replaces another, even if several desks print at once" {
   Fs.files["timetables/timetable-2.txt"] = copy "earlier".bytes
