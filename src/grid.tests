@@ -64,3 +64,12 @@ test "a name that's cut short can't be taken for another" {
   screen = drawn("CHEM1010,lab,B123,Mon,09:00,11:50,1-4,Near,", (42, 9))
   expect screen.contains("|CHEM10…") and screen.contains("|lab B1…")
 }
+
+test "a lab that moves from week to week is one class, and doesn't crowd out another" {
+  var rows = "BIO1,lab,B1,Mon,09:00,10:50,13,Near,\n"
+  for week in 1..=12 {
+    rows.add("ART1,lab,B1,Mon,09:00,10:50,{week},{["Near", "Far"][week % 2]},\n")
+  }
+
+  expect drawn(rows, (42, 9)).contains("09|BIO|ART .")
+}

@@ -89,6 +89,13 @@ test "opening a course lists its sections, and describes the selected one" {
   expect desk.press("{escape}ahist\r\r").contains("lec L1 Tu 09:00, Fr 13:00")
 }
 
+test "a section's row gives each of its times once" {
+  rows =
+    "A,lab,1,Mon,9:00,9:50,1,Near,\nA,lab,1,Mon,9:00,9:50,2,Far,\nA,lab,1,Thu,14:00,14:50,1,Far,"
+  var desk = Desk { ..Desk.new(), app: App.new(fixtures.term_of(rows)) }
+  expect has_row(desk.press("a\r\r"), "lab 1 Mo 09:00, Th 14:00 1")
+}
+
 test "a pin moves the sections that it shuts out below the rest, where they can't be pinned" {
   var desk = Desk.new()
   expect desk.press("amath\rachem\r\r{down}{down}\r").contains("which shuts out 5 sections")
