@@ -1,8 +1,10 @@
+import ./campus
 import ./fixtures
 
 // Draws every section of a term that's made from these rows.
-fn drawn(rows: Str, size: (Int, Int)) -> Text {
-  term = fixtures.term_of(rows)
+fn drawn(rows: Str, size: (Int, Int)) -> Text { drawn_term(fixtures.term_of(rows), size) }
+
+fn drawn_term(term: Term, size: (Int, Int)) -> Text {
   var frame = Frame.new(size)
   entries = List.filled_by(term.sections.size, at => {
     Entry { section: SectionId.at(term.sections, at), edge: "|" }
@@ -72,4 +74,20 @@ test "a lab that moves from week to week is one class, and doesn't crowd out ano
   }
 
   expect drawn(rows, (42, 9)).contains("09|BIO|ART .")
+}
+
+test "a term looks the same if its files give each week a row" (seed: u32, columns: u8, rows: u8) {
+  term = campus.draw(seed, courses: 2)
+  var by_week = copy term
+  for edit section in by_week.sections {
+    section.meetings = section.meetings.flat_map(meeting => {
+      meeting.weeks.map(week => Meeting { ..meeting, weeks: [week] })
+    })
+  }
+
+  size = (Int(columns), Int(rows % 50))
+  expect drawn_term(by_week, size) == drawn_term(term, size)
+  for id: SectionId, _ in term.sections {
+    expect wording.start_times(by_week, id) == wording.start_times(term, id)
+  }
 }
