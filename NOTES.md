@@ -33,6 +33,8 @@
 - A course can be added even if it leaves no timetable. The screen then says which choices conflict.
 - Dropping a course removes its pins. To change a pin, unpin it first: it shuts out its alternatives.
 - Sections that are shut out stay listed, below those on offer.
+- A section's rows for one time of one day, as when its room changes by the week, are one class on
+  the grid. If more classes share an hour than the day has columns, some aren't drawn.
 - A course is only blamed for a section, as the thing to undo, if unpinning everything wouldn't
   bring it back. Where there's a choice of what to undo, earlier choices are spared.
 - The pins of a course that has to be dropped aren't named in any cause, since they go with it.

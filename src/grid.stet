@@ -1,7 +1,7 @@
 // Draws sections on a grid of the week, with a column for each day.
 import unicode
 import extra/tui { Frame, Style }
-import ./term { Day, Meeting, SectionId, Term }
+import ./term { Day, Meeting, Minute, SectionId, Term }
 import ./wording
 
 // `edge` is one character, which runs down the left of each class so that it shows without color.
@@ -32,29 +32,42 @@ fn Scale.rows(self) -> Int { ((@end_hour - @first_hour) * 60).ceil_div(@minutes_
 
 fn Scale.row_at(self, minute: Int) -> Int { (minute - @first_hour * 60) / @minutes_per_row }
 
-// One class, which covers the rows from `top` up to `bottom`. Classes that share a row, as those in
+// A section's meetings at one time of one day. There are several if its room changes by the week.
+type Class { entry: Entry, meetings: List<Meeting> }
+
+// Returns the day's classes in the order that they start.
+fn classes_on(term: Term, entries: [Entry], day: Day) -> List<Class> {
+  entries
+    .flat_map(entry => {
+      meetings = term.sections[entry.section].meetings.filter(meeting => meeting.day == day)
+      by_time = meetings.group_by(meeting => (meeting.start, meeting.end)).values()
+      by_time.map(same => Class { entry, meetings: same })
+    })
+    .sorted_by(class => class.start())
+}
+
+fn Class.start(self) -> Minute { @meetings[0].start }
+
+fn Class.end(self) -> Minute { @meetings[0].end }
+
+// A class covers the rows from `top` up to `bottom`. Classes that share a row, as those in
 // alternate weeks do, are put side by side in lanes.
-type Block { entry: Entry, meeting: Meeting, top: Int, bottom: Int, lane: Int = 0 }
+type Block { class: Class, top: Int, bottom: Int, lane: Int = 0 }
 
 // Returns a day's classes in clusters, each of which shares no row with another.
 fn clusters_on(term: Term, entries: [Entry], day: Day, scale: Scale) -> List<List<Block>> {
-  classes = entries
-    .flat_map(entry => term.sections[entry.section].meetings.map(meeting => (entry, meeting)))
-    .filter(((_, meeting)) => meeting.day == day)
-    .sorted_by(((_, meeting)) => meeting.start)
-
+  classes = classes_on(term, entries, day)
   var clusters = List<List<Block>>()
-  for (entry, meeting) in classes {
+  for class in classes {
     var block = Block {
-      entry,
-      meeting,
-      top: scale.row_at(meeting.start),
-      bottom: scale.row_at(meeting.end - 1) + 1,
+      class,
+      top: scale.row_at(class.start()),
+      bottom: scale.row_at(class.end() - 1) + 1,
     }
 
     // A class gives up its last row to one that follows it, or they'd seem to overlap.
-    if classes.first_where(((_, next)) => next.start >= meeting.end) is some((_, next)) {
-      block.bottom = max(block.top + 1, min(block.bottom, scale.row_at(next.start)))
+    if classes.first_where(next => next.start() >= class.end()) is some(next) {
+      block.bottom = max(block.top + 1, min(block.bottom, scale.row_at(next.start())))
     }
 
     beside = (clusters.last() else []).filter(other => other.bottom > block.top)
@@ -66,13 +79,16 @@ fn clusters_on(term: Term, entries: [Entry], day: Day, scale: Scale) -> List<Lis
 }
 
 fn Block.draw(self, edit frame: Frame, term: Term, left: Int, width: Size) {
-  section = term.sections[@entry.section]
+  (entry, meetings) = (@class.entry, @class.meetings)
+  section = term.sections[entry.section]
+  places = Set.of(meetings.map(meeting => wording.place(term, meeting))).keys()
+  weeks = Set.of(meetings.flat_map(meeting => meeting.weeks)).keys().sorted()
   lines = [
     copy term.courses[section.course].code,
     "{section.kind.name[..3]} {section.name}",
-    wording.hours(@meeting),
-    wording.place(term, @meeting),
-    wording.weeks(@meeting.weeks),
+    wording.hours(meetings[0]),
+    places.join(" or "),
+    wording.weeks(weeks),
   ]
 
   for row in @top..@bottom {
@@ -80,8 +96,8 @@ fn Block.draw(self, edit frame: Frame, term: Term, left: Int, width: Size) {
 
     // Half of a time or a list of weeks would mislead, but half of a name still tells them apart.
     shown = if row - @top < 2 or tui.display_width(line) < width { line } else { "" }
-    text = unicode.fit("{@entry.edge}{shown}", width, ellipsis: if width > 4 { "…" } else { "" })
-    frame.put(left, 1 + row, text, @entry.style)
+    text = unicode.fit("{entry.edge}{shown}", width, ellipsis: if width > 4 { "…" } else { "" })
+    frame.put(left, 1 + row, text, entry.style)
   }
 }
 

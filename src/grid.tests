@@ -52,6 +52,11 @@ test "with room to spare, a class shows its hours, place and weeks" {
   expect ["|09:00-11:50", "|Near", "|weeks 1-4"].all(line => screen.contains(line))
 }
 
+test "a class that moves shows all of its places and weeks" {
+  screen = drawn("A,lab,1,Mon,09:00,11:50,3-4,Near,\nA,lab,1,Mon,09:00,11:50,1-2,Far,", (80, 17))
+  expect screen.contains("|Near or Far") and screen.contains("|weeks 1-4")
+}
+
 test "no class is hidden by another" (seed: u32, rows: u8) {
   term = fixtures.random_term(seed)
   var frame = Frame.new((400, 4 + rows % 40))
@@ -59,7 +64,9 @@ test "no class is hidden by another" (seed: u32, rows: u8) {
     Entry { section: SectionId.at(term.sections, at), edge: "|" }
   }))
 
-  expect frame.text().count("|C") == term.sections.sum(section => section.meetings.size)
+  expect frame.text().count("|C") == term.sections.sum(section => {
+    Set.of(section.meetings.map(meeting => (meeting.day, meeting.start, meeting.end))).size
+  })
 }
 
 test "a name that's cut short can't be taken for another" {

@@ -70,7 +70,9 @@ fn expect_drawn(week: Str, term: Term, timetable: [SectionId]) {
     1 + (rows[2..].find_where(row => row.first() == '1') else panic("there's no 10:00"))
   var undrawn = timetable.flat_map(id => {
     code = term.courses[term.sections[id].course].code
-    term.sections[id].meetings.map(class => {
+    by_time = term.sections[id].meetings.group_by(class => (class.day, class.start, class.end))
+    by_time.values().map(same => {
+      class = same[0]
       "{words.day(class)} row {(class.start - 9 * 60) * rows_per_hour / 60} {code}"
     })
   })

@@ -1,5 +1,5 @@
 // How sections, times and weeks are written for people.
-import ./term { Meeting, Minute, SectionId, Term, Week }
+import ./term { Day, Meeting, Minute, SectionId, Term, Week }
 
 pub fn clock(minute: Minute) -> Text { "{(minute / 60).zero_pad(2)}:{(minute % 60).zero_pad(2)}" }
 
@@ -27,22 +27,26 @@ pub fn section_name(term: Term, id: SectionId) -> Text {
   "{term.courses[section.course].code} {section.kind.name} {section.name}"
 }
 
-// Gathers a section's meetings that differ only in their day.
-fn patterns(term: Term, id: SectionId) -> List<List<Meeting>> {
-  in_order = term.sections[id].meetings.sorted_by(meeting => (Int(meeting.day), meeting.start))
-  in_order.group_by(meeting => Meeting { ..meeting, day: :monday }).values()
+fn meetings_in_order(term: Term, id: SectionId) -> List<Meeting> {
+  term.sections[id].meetings.sorted_by(meeting => (Int(meeting.day), meeting.start))
 }
 
 // Such as "MoWe 09:00, Fr 13:00", for a narrow list.
 pub fn start_times(term: Term, id: SectionId) -> Text {
-  patterns(term, id)
-    .map(same => "{same.map(meeting => meeting.day.label[..2]).join("")} {clock(same[0].start)}")
-    .join(", ")
+  by_start = meetings_in_order(term, id).group_by(meeting => meeting.start)
+  times = by_start.map((start, same) => {
+    days = Day.all.filter(day => same.any(meeting => meeting.day == day))
+    "{days.map(day => day.label[..2]).join("")} {clock(start)}"
+  })
+
+  times.join(", ")
 }
 
-// Returns lines such as "Mon Wed 09:00-09:50, Curie 101, weeks 1-12".
+// Returns lines such as "Mon Wed 09:00-09:50, Curie 101, weeks 1-12". Meetings share a line if
+// they differ only in their day.
 pub fn schedule(term: Term, id: SectionId) -> List<Text> {
-  patterns(term, id).map(same => {
+  patterns = meetings_in_order(term, id).group_by(meeting => Meeting { ..meeting, day: :monday })
+  patterns.values().map(same => {
     days = same.map(meeting => meeting.day.label).join(" ")
     "{days} {hours(same[0])}, {place(term, same[0])}, {weeks(same[0].weeks)}"
   })
