@@ -1,0 +1,45 @@
+// Runs the built program on terms where it's slow work to show that something doesn't fit.
+import random
+import ./driver
+
+const days = ["Mon", "Tue", "Wed", "Thu", "Fri"]
+const buildings = 8
+const up = "\x1b[A"
+const down = "\x1b[B"
+
+fn walks() -> Text {
+  var rows = "from,to,minutes\n"
+  for from in 0..buildings {
+    for to in 0..from { rows.add("H{from},H{to},{3 + from * to % 13}\n") }
+  }
+
+  rows
+}
+
+// Six courses need twelve classes, and have only eleven hours. C5's labs are each in `rooms` rooms.
+fn sections(rooms: Int) -> Text {
+  var rng = random.new(1), rows = "course,kind,section,days,start,end,weeks,building,lectures\n"
+  for course in 0..6 {
+    for time in 0..11 {
+      when = "{days[time % 5]},{9 + time / 5}:00,{9 + time / 5}:50,1-12"
+      rows.add("C{course},lecture,L{time},{when},H{rng.below(buildings)},\n")
+      building = rng.below(buildings)
+      for room in 0..if course == 5 { rooms } else { 1 } {
+        rows.add("C{course},lab,B{time}.{room},{when},H{building},\n")
+      }
+    }
+  }
+
+  rows
+}
+
+const adding_six = "aC0\raC1\raC2\raC3\raC4\raC5\r"
+
+// The driver gives up after 30 s, which is enough to do the work a few times, but not hundreds.
+fn main() {
+  // Keys that leave the explanation as it is don't wait for it again.
+  var picker = driver.start(sections(rooms: 1), walks())
+  picker.press(adding_six, "To get a timetable, drop C5")
+  picker.press("{"{up}{down}".repeat(50)}d", "Dropped C5")
+  picker.quit()
+}
