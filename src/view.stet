@@ -5,6 +5,7 @@ import ./app { App }
 import ./explain
 import ./grid
 import ./plan { Plan, max_courses, sections_of }
+import ./rules
 import ./tally { Tally }
 import ./term { CourseId, SectionId }
 import ./wording
@@ -57,6 +58,9 @@ pub fn show(edit app: App, tally: Tally) {
 }
 
 fn verdict(plan: Plan, tally: Tally) {
+  // This is drawn several times for each key, so it can't afford a search.
+  claim rules.conflict never called
+
   if plan.choices.is_empty() {
     ui.label("Class section picker", style: Style { bold: true })
   } else if plan.offered.is_empty() {
@@ -170,6 +174,8 @@ fn grid_entries(app: App) -> List<grid.Entry> {
 
 // Describes the selected section or course, or says why there's no timetable.
 fn details(app: App) {
+  claim rules.conflict never called
+
   plan = app.plan
   if app.section is some(section) {
     details_panel(wording.section_name(plan.term, section), () => {
