@@ -1,5 +1,6 @@
 // The state of the interface, and what the adviser can do to it. This module draws nothing.
 import unicode
+import ./explain
 import ./plan { Plan, max_courses, sections_of }
 import ./sheet
 import ./term { CourseId, SectionId, Term, is_well_filed }
@@ -15,6 +16,7 @@ pub data App {
   course_row: Size = 0,
   // The selected section of the selected course, if that course is open.
   section: SectionId? = none,
+  explanation: explain.Latest,
   catalog: Catalog? = none,
   // A page that the adviser has asked to print, until main takes it.
   page: Text? = none,
@@ -25,7 +27,7 @@ pub data App {
 pub fn App.new(take loaded: Term) -> App {
   proved require is_well_filed(loaded)
 
-  App { plan: Plan.new(Frozen.of(loaded)) }
+  App { plan: Plan.new(Frozen.of(loaded)), explanation: explain.Latest.new() }
 }
 
 fn App.remember(edit self) { @history.push(Frozen.of(@plan)) }

@@ -64,6 +64,45 @@ proof fn fills_the_place_of(
   }
 }
 
+spec fn have_no_rivals(term: Term, sections: [SectionId]) -> Bool {
+  every a in sections {
+    every b in sections { a == b or not are_rivals(term, a, b) }
+  }
+}
+
+// Any timetable fills each place with a section on offer, so it has those that have no rival.
+proof fn has_every_offer(
+  term: Term,
+  choices: [Choice],
+  offered: [SectionId],
+  timetable: [SectionId],
+) {
+  require are_offers(term, choices, offered), have_no_rivals(term, offered)
+  require is_timetable(term, timetable, choices)
+  claim every section in offered { timetable.has(section) } by {
+    fills_the_place_of(term, choices, timetable, section)
+  }
+
+  claim is_timetable(term, offered, choices)
+
+  prove every section in timetable {
+    if is_wanted(term, choices, section) { offered.has(section) }
+  }
+}
+
+proof fn only_timetable_has_no_rivals(
+  term: Term,
+  choices: [Choice],
+  offered: [SectionId],
+  timetable: [SectionId],
+) {
+  require are_offers(term, choices, offered)
+  claim if is_only_timetable(term, choices, timetable) { have_no_rivals(term, offered) } by {
+    prove every section in offered { timetable.has(section) }
+    search.takes_only_one(term, timetable)
+  }
+}
+
 // The term is frozen so that a plan is cheap to copy.
 pub type Plan {
   pub readonly term: Frozen<Term>,
@@ -149,6 +188,10 @@ pub fn Plan.courses(self) -> List<CourseId> {
 
 pub fn Plan.is_pinned(self, section: SectionId) -> Bool { @choices.has(:pin(section)) }
 
+fn Plan.has_rival_on_offer(self, section: SectionId) -> Bool {
+  @offered.any(other => other != section and place_of(@term, other) == place_of(@term, section))
+}
+
 // Returns the sections that are pinned, or are the only lecture or lab that their course has left.
 pub fn Plan.settled(self) -> List<SectionId> {
   claim every section: SectionId {
@@ -159,10 +202,7 @@ pub fn Plan.settled(self) -> List<SectionId> {
         }))
   }
 
-  var settled = @offered.filter(id => {
-    @offered.all(other => other == id or place_of(@term, other) != place_of(@term, id))
-  })
-
+  var settled = @offered.filter(id => not @has_rival_on_offer(id))
   for choice in @choices {
     if choice is :pin(section) { settled.push_unique(section) }
   }
@@ -237,26 +277,28 @@ pub fn Plan.finished(self) -> List<SectionId>? {
     every timetable: List<SectionId> { not is_only_timetable(@term, @choices, timetable) }
   }
 
-  timetable = try find_timetable(@term, @choices)
-  if timetable.is_empty() or @offered.any(section => not timetable.has(section)) { return none }
-
-  // Any other timetable fills each place with a section on offer, and this one has all of those.
-  prove every other: List<SectionId> {
-    if is_timetable(@term, other, @choices) {
-      every section in timetable {
-        any rival in other { are_rivals(@term, section, rival) and @offered.has(rival) }
-      }
-    }
-  } by {
-    prove every section in timetable {
-      any rival in other { are_rivals(@term, section, rival) and @offered.has(rival) }
+  if @offered.is_empty() { return none }
+  if @offered.any(section => @has_rival_on_offer(section)) {
+    prove every timetable: List<SectionId> {
+      not is_only_timetable(@term, @choices, timetable)
     } by {
-      fills_the_place_of(@term, @choices, other, section)
+      only_timetable_has_no_rivals(@term, @choices, @offered, timetable)
     }
+
+    return none
   }
 
-  proof search.takes_only_one(@term, timetable)
-  timetable
+  prove have_no_rivals(@term, @offered)
+  prove every other: List<SectionId> {
+    if is_timetable(@term, other, @choices) {
+      is_timetable(@term, @offered, @choices) and every section in @offered { other.has(section) }
+    }
+  } by {
+    has_every_offer(@term, @choices, @offered, other)
+  }
+
+  prove should_be_offered(@term, @choices, @offered[0])
+  @offered
 }
 
 // Returns the choices that shut a section out. Unpinning is easier than giving up a course, so a

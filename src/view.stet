@@ -42,6 +42,7 @@ pub fn show(edit app: App, tally: Tally) {
     })
   })
 
+  app.explanation.update(app.plan, app.section)
   details(app)
   if app.notice.is_empty() {
     ui.label("")
@@ -181,13 +182,13 @@ fn details(app: App) {
     details_panel(wording.section_name(plan.term, section), () => {
       ui.text(wording.schedule(plan.term, section).join("; "))
       if not plan.offered.has(section) {
-        explanation(explain.why_shut_out(plan, section))
+        explanation(app.explanation.lines)
       } else if not plan.term.sections[section].tied_to.is_empty() {
         ui.text("Only with {wording.tied_lectures(plan.term, section)}")
       }
     })
   } else if plan.offered.is_empty() and not plan.choices.is_empty() {
-    details_panel("Why not", () => explanation(explain.why_no_timetable(plan)))
+    details_panel("Why not", () => explanation(app.explanation.lines))
   } else if app.selected_course() is some(course) {
     details_panel(plan.term.courses[course].code, () => course_summary(plan, course))
   }

@@ -209,6 +209,21 @@ test "a section that's shut out is explained, and a long explanation scrolls" {
   expect desk.press("]]]").contains("To get it back, unpin CHEM101 lab B1.")
 }
 
+test "the explanation on the screen is never a stale one" (seed: u32, picks: List<u8>) {
+  var desk = Desk { ..Desk.new(), tally: :pending }
+  desk.app = App.new(campus.draw(seed, courses: 4))
+  _ = desk.press("aCo0\raCo1\raCo2\raCo3\r")
+  for pick in picks.first_items(20) {
+    _ = desk.press(["\r", "\r", down, down, left, right, escape, "d", "u"][pick % 9])
+    (plan, shown) = (desk.app.plan, desk.app.explanation.lines)
+    if desk.app.section is some(id) {
+      expect shown == if plan.offered.has(id) { [] } else { explain.why_shut_out(plan, id) }
+    } else if plan.offered.is_empty() and not plan.choices.is_empty() {
+      expect shown == explain.why_no_timetable(plan)
+    }
+  }
+}
+
 test "only a finished timetable can be printed" {
   var desk = Desk.new()
   expect desk.press("amath\rp").contains("exactly one timetable left") and desk.app.page is none
