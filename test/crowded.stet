@@ -42,4 +42,9 @@ fn main() {
   picker.press(adding_six, "To get a timetable, drop C5")
   picker.press("{"{up}{down}".repeat(50)}d", "Dropped C5")
   picker.quit()
+
+  // Only the lab on Saturday fits, and the other 1,100 are shut out for the same few reasons.
+  picker = driver.start(sections(rooms: 100) + "C5,lab,S,Sat,9:00,9:50,1-12,H0,\n", walks())
+  picker.press(adding_six, "lab S (the only one left)")
+  picker.quit()
 }
