@@ -1,8 +1,6 @@
 // One student's choices, and the sections that those leave on offer.
 import ./blame { Blocker, are_rightly_blamed, go_together, left_after, spares_courses }
-import ./search {
-  Choice, are_rivals, find_timetable, goes_with, is_called_for, is_possible, is_timetable,
-}
+import ./search { Choice, Search, are_rivals, goes_with, is_called_for, is_possible, is_timetable }
 import ./term { CourseId, SectionId, Term, is_well_filed, place_of }
 
 pub const max_courses = 6
@@ -145,12 +143,10 @@ fn candidates(term: Term, choices: [Choice]) -> List<SectionId> {
   sections
 }
 
-fn can_pin(term: Term, choices: [Choice], section: SectionId) -> Bool {
-  claim result == any timetable: List<SectionId> {
+spec fn is_in_a_timetable(term: Term, choices: [Choice], section: SectionId) -> Bool {
+  any timetable: List<SectionId> {
     is_timetable(term, timetable, choices) and timetable.has(section)
   }
-
-  find_timetable(term, choices + [Choice.pin(section)]) is not none
 }
 
 fn offers(term: Term, choices: [Choice]) -> List<SectionId> {
@@ -161,11 +157,24 @@ fn offers(term: Term, choices: [Choice]) -> List<SectionId> {
   claim result.all_distinct(section => section)
 
   // Finding that there's no timetable is the slow case, so it's only done once.
-  if find_timetable(term, choices) is none { return [] }
+  var searches = Search.new()
+  if searches.find(term, choices) is none { return [] }
 
-  var offered = List<SectionId>()
-  for section in candidates(term, choices) {
-    if can_pin(term, choices, section) { offered.push_unique(section) }
+  // The searches share their dead ends, and a timetable that's found answers for all its sections.
+  var placed = List<SectionId>(), offered = List<SectionId>()
+  sections = candidates(term, choices)
+  for at, section in sections {
+    invariant searches.is_true_of(term)
+    invariant every other in placed { is_in_a_timetable(term, choices, other) }
+    invariant every other: SectionId {
+      offered.has(other) == (sections[..at].has(other) and is_in_a_timetable(term, choices, other))
+    }
+
+    if not placed.has(section) {
+      placed.append(searches.find(term, choices + [Choice.pin(section)]) else continue)
+    }
+
+    offered.push_unique(section)
   }
 
   offered

@@ -144,25 +144,36 @@ fn slots_after(term: Term, slots: [Slot], filled: Size, chosen: SectionId) -> Li
   })
 }
 
-// What a search has learned from its failures.
-type Search {
+// What searches of one term have learned from their failures.
+pub type Search {
   // Parallel labs leave the same options behind them. Without this, a search for six labs in five
   // afternoons would try every room on every afternoon.
   dead_ends: Set<List<Slot>> = Set(),
   failures: Map<(CourseId, Kind), Int> = Map(),
 }
 
-// Returns the slot to fill next. Starting with those that keep failing means that courses which
-// can't be taken together aren't tried again for each arrangement of the others.
+pub spec fn Search.is_true_of(self, term: Term) -> Bool {
+  every known in @dead_ends { is_dead_end(term, known) }
+}
+
+pub fn Search.new() -> Search {
+  claim every term: Term { result.is_true_of(term) }
+
+  Search {}
+}
+
+// Returns the slot to fill next. Those with no choice left come first. After them, starting with
+// those that keep failing means that courses which can't be taken together aren't tried again for
+// each arrangement of the others.
 fn Search.hardest(self, slots: [Slot]) -> Size? {
   slots.find_min_by(slot => {
-    F64(slot.options.size) / (1.0 + F64(@failures.get((slot.course, slot.kind)) else 0))
+    F64(slot.options.size - 1) / (1.0 + F64(@failures.get((slot.course, slot.kind)) else 0))
   })
 }
 
 fn Search.fill(edit self, term: Term, slots: List<Slot>) -> List<SectionId>? {
-  proved require every known in @dead_ends { is_dead_end(term, known) }
-  claim every known in @dead_ends { is_dead_end(term, known) }
+  proved require @is_true_of(term)
+  claim @is_true_of(term)
   claim if result is some(timetable) {
     has_no_conflict(term, timetable) and fills(timetable, slots) and every section in timetable {
       any slot in slots { slot.options.has(section) }
@@ -207,6 +218,20 @@ fn Search.fill(edit self, term: Term, slots: List<Slot>) -> List<SectionId>? {
 }
 
 // Returns a complete timetable that honors the choices, or none if there isn't one.
+pub fn Search.find(edit self, term: Term, choices: [Choice]) -> List<SectionId>? {
+  proved require @is_true_of(term)
+  claim @is_true_of(term)
+  claim (result is not none) == is_possible(term, choices)
+  claim if result is some(timetable) {
+    is_timetable(term, timetable, choices) and every section in timetable {
+      any choice in choices { is_called_for(term, section, choice) }
+    }
+  }
+
+  @fill(term, slots_for(term, choices))
+}
+
+// The same, for a single question.
 pub fn find_timetable(term: Term, choices: [Choice]) -> List<SectionId>? {
   claim (result is not none) == is_possible(term, choices)
   claim if result is some(timetable) {
@@ -215,6 +240,6 @@ pub fn find_timetable(term: Term, choices: [Choice]) -> List<SectionId>? {
     }
   }
 
-  var search = Search {}
-  search.fill(term, slots_for(term, choices))
+  var search = Search.new()
+  search.find(term, choices)
 }
