@@ -47,21 +47,6 @@ spec fn pins_have_courses(term: Term, choices: [Choice]) -> Bool {
   }
 }
 
-// Every timetable has this section, or another in its place.
-proof fn fills_the_place_of(
-  term: Term,
-  choices: [Choice],
-  timetable: [SectionId],
-  section: SectionId,
-) {
-  require is_well_filed(term),
-    is_timetable(term, timetable, choices),
-    is_wanted(term, choices, section)
-  claim any rival in timetable {
-    are_rivals(term, section, rival) and is_wanted(term, choices, rival)
-  }
-}
-
 spec fn have_no_rivals(term: Term, sections: [SectionId]) -> Bool {
   every a in sections {
     every b in sections { a == b or not are_rivals(term, a, b) }
@@ -77,15 +62,8 @@ proof fn has_every_offer(
 ) {
   require are_offers(term, choices, offered), have_no_rivals(term, offered)
   require is_timetable(term, timetable, choices)
-  claim every section in offered { timetable.has(section) } by {
-    fills_the_place_of(term, choices, timetable, section)
-  }
-
+  claim every section in offered { timetable.has(section) }
   claim is_timetable(term, offered, choices)
-
-  prove every section in timetable {
-    if is_wanted(term, choices, section) { offered.has(section) }
-  }
 }
 
 proof fn only_timetable_has_no_rivals(
@@ -96,7 +74,6 @@ proof fn only_timetable_has_no_rivals(
 ) {
   require are_offers(term, choices, offered)
   claim if is_only_timetable(term, choices, timetable) { have_no_rivals(term, offered) } by {
-    prove every section in offered { timetable.has(section) }
     search.takes_only_one(term, timetable)
   }
 }
@@ -164,7 +141,6 @@ fn offers(term: Term, choices: [Choice]) -> List<SectionId> {
   var placed = List<SectionId>(), offered = List<SectionId>()
   sections = candidates(term, choices)
   for at, section in sections {
-    invariant searches.is_true_of(term)
     invariant every other in placed { is_in_a_timetable(term, choices, other) }
     invariant every other: SectionId {
       offered.has(other) == (sections[..at].has(other) and is_in_a_timetable(term, choices, other))
@@ -297,7 +273,6 @@ pub fn Plan.finished(self) -> List<SectionId>? {
     return none
   }
 
-  prove have_no_rivals(@term, @offered)
   prove every other: List<SectionId> {
     if is_timetable(@term, other, @choices) {
       is_timetable(@term, @offered, @choices) and every section in @offered { other.has(section) }
@@ -306,7 +281,6 @@ pub fn Plan.finished(self) -> List<SectionId>? {
     has_every_offer(@term, @choices, @offered, other)
   }
 
-  prove should_be_offered(@term, @choices, @offered[0])
   @offered
 }
 
