@@ -8,6 +8,15 @@
 - Is walking time only needed between one class and the next? We ask for it between any two classes.
   That differs only if the direct walk is longer than going by way of a third class.
 - What does the office print on? We assume plain text, saved to a file and optionally sent to `lp`.
+  A line with a long place or list of weeks can pass 80 columns, and is left for the printer to wrap.
+- Can one class be listed in two rooms at once? We assume that's a mistake, so the section is shut
+  out as clashing with itself. The other way is to take the rows as one class.
+- Does a building's walk to itself apply when the room is the same? We assume so, which keeps apart
+  two classes that follow each other in one room. The other way is to need no time for those.
+- Do courses have more than about 8 lecture groups? We assume not. With 12 each and many labs, six
+  courses take over a minute to count, and show "…" meanwhile. The other way is to show an estimate.
+- Should `q` and `n` ask first? They don't, and `u` undoes `n`. But if `a` is pressed in an open
+  course, or with six courses, no search opens, and the letters typed next act as keys.
 
 ## Rules that must always hold
 1. I'm never put in two classes at once. Classes at the same hour clash only if they share a

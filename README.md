@@ -13,7 +13,7 @@ press `p`.
 
 | Key | What it does |
 |-|-|
-| `a`, `d` | Adds a course, found by its code or title, or drops one |
+| `a`, `d` | In the list of courses, adds one, found by its code or title, or drops one |
 | ↑ ↓, Enter | Opens a course, and then pins or unpins a section |
 | ← →, Esc | Opens a neighboring course, or goes back to the list of them |
 | `[` `]` | Scrolls a long explanation |
@@ -60,8 +60,8 @@ panic or a long wait.
 - **Blame.** The choices in a cause are the student's own, they do shut the section out, and each
   of them is needed for that. Undoing the ones that are to be undone puts it back on offer, and
   undoing all but one of them doesn't. If no timetable of its own course has it, that course is
-  blamed. No course is blamed if unpinning would do. The same goes for choices that leave no
-  timetable at all.
+  blamed. No course has to be dropped if unpinning would do. The same goes for choices that leave
+  no timetable at all.
 - **Finishing.** A timetable is called finished exactly when it's the only complete one left, and
   there's a page to print just then. The sections that are chosen for the page's list are that
   timetable's, each under its own course, with every pin among them.
@@ -78,9 +78,15 @@ courses in up to five buildings, against a plain listing of every timetable:
   classes, with their times, places and weeks, and draw each under its day and time.
 
 Examples cover the mistakes in a file, the other keys, the grid on the screen, saving the page, and
-that "too many" is only shown for a count that might not fit. Generated runs check that a count
-from the background is never shown for other choices. `lp` is only tried against a stand-in.
+that "too many" is only shown for a count that might not fit. Generated runs check that neither a
+count from the background nor an explanation is ever shown for other choices. `lp` is only tried
+against a stand-in.
 
+## How long it takes
 Counting takes up to two seconds for six courses with 6 lecture groups and 60 labs each, at
-scattered times. With 8 groups each it takes about 8 seconds, and more can take minutes. It runs
+scattered times. With 8 groups each it takes about 8 seconds, and with 12 over a minute. It runs
 in the background, so offers, pins and explanations don't wait for it, and each pin shortens it.
+
+The screen does wait for the offers and for a new explanation. That's usually too short to notice,
+but it took up to two seconds where six courses of that size only just fitted, or only just didn't.
+No key works meanwhile, not even Ctrl-C, and nothing limits the wait.
