@@ -87,3 +87,11 @@ test "it says so if the timetable can't be saved, and carries on" {
   Stdin.after(2s, "q")
   expect main() == 0 and last_screen().contains("Couldn't save the timetable")
 }
+
+test "a name that's typed after a, in an open course, saves no page" {
+  run_as_written()
+  Stdin.after(1s, "amus\r\raphys")
+  Stdin.after(2s, "\x1b")
+  Stdin.after(3s, "q")
+  expect main() == 0 and not io.exists("timetables")
+}

@@ -65,10 +65,38 @@ test "it says when courses can't be taken together, until one is dropped" {
   expect desk.press("d").contains("can be taken together") and desk.has_choices(["GEOL120"])
 }
 
-test "a seventh course is refused" {
+test "a course that's added from an open one is selected in the list, and the pins are kept" {
   var desk = Desk.new()
-  expect desk.press("abio\rachem\racs1\raecon\rahist\ramath\ra").contains("up to 6 courses")
-  expect desk.app.catalog is none
+  expect desk.press("achem\ramath\r\r\r").contains("a add")
+  screen = desk.press("aecon\r")
+  expect desk.has_choices(["CHEM101", "MATH101", "MATH101 L1", "ECON100"])
+  expect screen.contains("Courses (3 of 6)") and screen.contains(": 4 complete timetables")
+  expect ui.highlighted_text(desk.frame()).contains("ECON100")
+}
+
+test "Esc goes back from the search to the course that was open" {
+  var desk = Desk.new()
+  before = desk.press("amus\r\r")
+  expect desk.press("aphys").contains("PHYS101  Mechanics") and desk.app.page is none
+  expect desk.press(escape) == before and desk.has_choices(["MUS115"])
+  expect ui.highlighted_text(desk.frame()).contains("lec L1")
+}
+
+const adding_six = "achem\ramath\rabio\racs1\raecon\raphys\r"
+
+test "a seventh course is refused, in a search that stays open and leaves nothing to undo" {
+  var desk = Desk.new()
+  before = desk.press(adding_six)
+  expect before.contains("Courses (6 of 6)") and before.contains(": 248 complete timetables")
+  for keys in ["a", "modern", "\r", "q"] {
+    screen = desk.press(keys)
+    expect screen.contains("Add a course") and screen.contains("up to 6 courses, so drop one first")
+  }
+
+  expect desk.press(escape) == before and not desk.session.has_quit()
+  expect desk.press("u").contains(": 289 complete timetables")
+  expect desk.has_choices(["CHEM101", "MATH101", "BIO110", "CS105", "ECON100"])
+  expect not desk.press("a").contains("drop one first")
 }
 
 test "n clears the desk for the next student, and u undoes that too" {
