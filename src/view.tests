@@ -99,6 +99,72 @@ test "a seventh course is refused, in a search that stays open and leaves nothin
   expect not desk.press("a").contains("drop one first")
 }
 
+// Picks up to six courses, and then presses keys that may open, pin, drop or undo any of them.
+fn Desk.wander(edit self, courses: u8, picks: [u8]) {
+  for course in @app.plan.term.courses.map(course => copy course.code).first_items(courses % 7) {
+    _ = @press("a{course}\r")
+  }
+
+  for pick in picks.first_items(10) {
+    _ = @press(["\r", "\r", "\r", down, down, left, right, escape, "\t", "d", "u"][pick % 11])
+  }
+}
+
+// The student's choices, the number of changes that can be undone, and where the adviser is.
+fn Desk.state(self) -> (List<Choice>, Size, Size, SectionId?) {
+  (@app.plan.choices, @app.history.size, @app.course_row, @app.section)
+}
+
+test "wherever a is pressed, at any size, what follows only types until Esc goes back" (
+  size: (u8, u8),
+  courses: u8,
+  picks: List<u8>,
+  letters: List<u8>,
+) {
+  var desk = Desk { ..Desk.new((size.0 % 130, size.1 % 50)), tally: :pending }
+  desk.wander(courses, picks)
+  before = desk.state()
+  typed = Text.from_chars(letters.first_items(20).map(letter => Char(' ' + letter % 95))) + "pundqa"
+  _ = desk.press("a{typed}")
+  expect desk.app.catalog?.query == typed
+
+  // No course has that name, so neither Enter nor a key that moves can leave the search.
+  _ = desk.press("\r\t{down}{left}{right}pundqa")
+  expect desk.app.catalog?.query == "{typed}pundqa"
+  _ = desk.press(escape)
+  expect desk.app.catalog is none and desk.state() == before
+  expect desk.app.page is none and not desk.session.has_quit()
+}
+
+test "wherever a course is chosen, it's selected in the list, unless it would be a seventh" (
+  courses: u8,
+  picks: List<u8>,
+  chosen: u8,
+) {
+  var desk = Desk { ..Desk.new(), tally: :pending }
+  desk.wander(courses, picks)
+  (before, picked) = (desk.state(), desk.app.plan.courses())
+  id = CourseId.at(desk.app.plan.term.courses, chosen % desk.app.plan.term.courses.size)
+  code = desk.app.plan.term.courses[id].code
+  screen = desk.press("a{code}\r")
+  expect desk.app.page is none and not desk.session.has_quit()
+  if picked.size == 6 and not picked.has(id) {
+    expect desk.state() == before and screen.contains("drop one first")
+    expect desk.app.catalog?.query == code
+    return
+  }
+
+  added: List<Choice> = if picked.has(id) { [] } else { [:course(id)] }
+  expect desk.app.plan.choices == before.0 + added
+    and desk.app.history.size == before.1 + added.size
+  expect desk.app.catalog is none and screen.contains("Courses (")
+  expect ui.highlighted_text(desk.frame()).contains(code)
+
+  // The list has the keys again.
+  _ = desk.press("\x1b[H")
+  expect desk.app.course_row == 0
+}
+
 test "n clears the desk for the next student, and u undoes that too" {
   var desk = Desk.new()
   _ = desk.press("abio\rachem\rn")
