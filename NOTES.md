@@ -15,8 +15,7 @@
   two classes that follow each other in one room. The other way is to need no time for those.
 - Do courses have more than about 8 lecture groups? We assume not. With 12 each and many labs, six
   courses take over a minute to count, and show "…" meanwhile. The other way is to show an estimate.
-- Should `q` and `n` ask first? They don't, and `u` undoes `n`. But if `a` is pressed in an open
-  course, or with six courses, no search opens, and the letters typed next act as keys.
+- Should `q` and `n` ask first? They don't, and `u` undoes `n`.
 
 ## Rules that must always hold
 1. I'm never put in two classes at once. Classes at the same hour clash only if they share a
@@ -29,6 +28,7 @@
 6. When a section is shut out, the choices that are blamed really do shut it out, and undoing the
    ones that I'm told to undo brings it back. I'm never told to undo one that I could keep.
 7. What's printed is a complete timetable, with every section that I pinned.
+8. What I type after `a` is a search. No letter of it prints, undoes, drops, clears or quits.
 
 ## Other rules
 - A gap that's exactly as long as the walk is enough, and a class may start as another ends.
@@ -39,6 +39,10 @@
   comes from its first row, and a row that repeats another is ignored.
 - A tie on any row of a lab applies to the whole lab. Rows that give different ties are a mistake.
 - A section whose own classes conflict is loaded, but is always shut out, and says why.
+- Choosing a course in the search goes to the list of courses with that one selected, even if it
+  was already picked. Esc goes back to where the search was opened.
+- With six courses the search says that one has to be dropped first. Enter on a seventh changes
+  nothing, and leaves the search open.
 - A course can be added even if it leaves no timetable. The screen then says which choices conflict.
 - Dropping a course removes its pins. To change a pin, unpin it first: it shuts out its alternatives.
 - Sections that are shut out stay listed, below those on offer.

@@ -13,7 +13,8 @@ press `p`.
 
 | Key | What it does |
 |-|-|
-| `a`, `d` | In the list of courses, adds one, found by its code or title, or drops one |
+| `a` | Opens the search for a course to add, by its code or title. Letters then only type |
+| `d` | In the list of courses, drops one |
 | ↑ ↓, Enter | Opens a course, and then pins or unpins a section |
 | ← →, Esc | Opens a neighboring course, or goes back to the list of them |
 | `[` `]` | Scrolls a long explanation |

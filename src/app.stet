@@ -1,7 +1,7 @@
 // The state of the interface, and what the adviser can do to it. This module draws nothing.
 import unicode
 import ./explain
-import ./plan { Plan, max_courses, sections_of }
+import ./plan { Plan, sections_of }
 import ./sheet
 import ./term { CourseId, SectionId, Term, is_well_filed }
 import ./wording
@@ -34,13 +34,8 @@ fn App.remember(edit self) { @history.push(Frozen.of(@plan)) }
 
 pub fn App.selected_course(self) -> CourseId? { @plan.courses().get(@course_row) }
 
-pub fn App.open_catalog(edit self) {
-  if @plan.courses().size < max_courses {
-    @catalog = Catalog {}
-  } else {
-    @notice = "A student can take up to {max_courses} courses, so drop one first."
-  }
-}
+// This never refuses, or the name that's typed next would act as keys.
+pub fn App.open_catalog(edit self) { @catalog = Catalog {} }
 
 // Returns the courses whose code or title has every word of the query. One whose code is the whole
 // query comes first, so that typing a code and Enter always adds that course.
@@ -60,10 +55,13 @@ pub fn App.courses_matching(self, query: Str) -> List<CourseId> {
   matches
 }
 
+// Goes to the course in the list. If there's no room for it, nothing changes.
 pub fn App.add_course(edit self, course: CourseId) {
-  if not @plan.courses().has(course) { @remember() }
-  if not @plan.pick(course) { panic("the catalog only opens when there's room") }
+  earlier = Frozen.of(@plan)
+  if not @plan.pick(course) { return }
+  if @plan.choices != earlier.choices { @history.push(earlier) }
   @course_row = @plan.courses().find(course) else panic("it has been picked")
+  @section = none
   @catalog = none
 }
 

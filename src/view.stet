@@ -30,6 +30,7 @@ pub fn show(edit app: App, tally: Tally) {
     false
   })
 
+  if ui.is_pressed(:char('a'), help: "add") { app.open_catalog() }
   verdict(app.plan, tally)
   ui.row(height: :fill, () => {
     ui.column(width: :percent(45), () => match app.section {
@@ -93,7 +94,6 @@ fn course_list(edit app: App) {
     })
   })
 
-  if ui.is_pressed(:char('a'), help: "add") { app.open_catalog() }
   if courses.is_empty() { return }
   if ui.is_pressed(:enter, help: "open") { app.open_course(app.course_row) }
   if ui.is_pressed(:char('d'), help: "drop") { app.drop_course() }
@@ -233,6 +233,10 @@ fn catalog_dialog(edit app: App) {
   ui.dialog("catalog", "Add a course", width: :fixed(60), height: :percent(70), () => {
     is_submitted = ui.text_input("query", edit catalog.query, placeholder: "Type a code or a title")
     if ui.has_changed("query", catalog.query) { catalog.row = 0 }
+    if app.plan.courses().size == max_courses {
+      ui.text("A student can take up to {max_courses} courses, so drop one first.", style: bad)
+    }
+
     ui.separator()
 
     matches = app.courses_matching(catalog.query)
