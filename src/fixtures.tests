@@ -21,6 +21,14 @@ pub fn term_of(rows: Str) -> Term {
   )
 }
 
+// The same, with rooms. A walk within Curie takes 5 minutes, and one to or from Darwin takes 4.
+pub fn term_with_rooms(rows: Str) -> Term {
+  load.read_term(
+    "course,kind,section,days,start,end,weeks,building,room,lectures\n{rows}",
+    load.read_walks("from,to,minutes\nCurie,Curie,5\nCurie,Darwin,4\n"),
+  )
+}
+
 // Finds a section by a name such as "CHEM101 B2".
 pub fn section(term: Term, name: Str) -> SectionId {
   at = term.sections.find_where(

@@ -326,6 +326,37 @@ test "only a finished timetable can be printed" {
   expect desk.app.page is some(page) and page.contains("MATH101  Calculus I")
 }
 
+// The screen is wide enough for an explanation's lines to stay whole.
+fn Desk.with_rooms(rows: Str) -> Desk {
+  Desk { app: App.new(fixtures.term_with_rooms(rows)), session: ui.Session.new((200, 30)) }
+}
+
+const in_lab_a = "ART1,lab,B1,Mon,09:00,11:00,1-12,Curie,Lab A,\n"
+
+test "a class in two rooms is on offer and drawn once, and its details and page name both" {
+  var desk = Desk.with_rooms("{in_lab_a}ART1,lab,B1,Mon,09:00,11:00,1-12,Curie,Lab B,")
+  screen = desk.press("aart1\r\rp")
+  expect screen.contains("The timetable is finished")
+  page = desk.app.page else panic("it's finished")
+  expect page.count("|ART1") == 1
+  for room in ["Lab A", "Lab B"] {
+    line = "Mon 09:00-11:00, Curie {room}, weeks 1-12"
+    expect screen.contains(line) and page.contains(line)
+  }
+}
+
+test "a section whose rows overlap in any other way is shut out" {
+  second = each(
+    "09:00,11:00,1-12,Darwin,Lab B",
+    "09:00,10:00,1-12,Curie,Lab B",
+    "10:00,11:00,1-12,Curie,Lab A",
+  )
+  var desk = Desk.with_rooms("{in_lab_a}ART1,lab,B1,Mon,{second},")
+  screen = desk.press("aart1\r\r")
+  expect screen.contains("There's no timetable") and has_row(screen, "shut out")
+  expect screen.contains("ART1 lab B1 (09:00-11:00) clashes with ART1 lab B1")
+}
+
 test "undo takes back a pin, and closes a course that it takes away" {
   var desk = Desk.new()
   expect desk.press("amath\rachem\r\r\ru").contains("lab B4")
