@@ -102,6 +102,11 @@ fn draw_meetings(edit rng: Rng, term: Term, hours: Int) -> List<Meeting> {
     meetings.push(again)
   }
 
+  // Some classes have a second room, in weeks of its own.
+  if rng.chance(0.15) {
+    meetings.push(Meeting { ..meetings[0], room: "Overflow", weeks: draw_weeks(edit rng) })
+  }
+
   meetings
 }
 

@@ -29,6 +29,10 @@ test "the counts are the model's for classes around midnight" (seed: u32) {
   expect_model_counts(fixtures.plan_of_every_course(fixtures.night_term(seed)))
 }
 
+test "the counts are the model's for classes that share a few rooms" (seed: u32) {
+  expect_model_counts(fixtures.plan_of_every_course(fixtures.rooms_term(seed)))
+}
+
 test "the counts are the model's when there are many timetables" {
   var total = 0
   for seed in 0..200 {

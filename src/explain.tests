@@ -153,6 +153,10 @@ test "all that's said of classes around midnight is true" (seed: u32) {
   expect_true_explanations(fixtures.plan_of_every_course(fixtures.night_term(seed)))
 }
 
+test "all that's said of classes that share a few rooms is true" (seed: u32) {
+  expect_true_explanations(fixtures.plan_of_every_course(fixtures.rooms_term(seed)))
+}
+
 test "all that's said of up to six courses is true" (seed: u32, fewer: u8) {
   expect_true_explanations(fixtures.campus_plan(seed, courses: 6 - fewer % 3))
 }

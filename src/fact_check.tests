@@ -144,9 +144,9 @@ fn faults_in_order(term: Term, a: SectionId, b: SectionId) -> List<Text> {
     }
   }
 
-  for i, from in first.meetings {
-    for j, to in second.meetings {
-      if a == b and i == j { continue }
+  for from in first.meetings {
+    for to in second.meetings {
+      if a == b and (Meeting { ..from, room: to.room, weeks: to.weeks }) == to { continue }
       fault = fault_of_classes(term, words.name(term, a), from, words.name(term, b), to)
       if fault is some(sentence) { found.push(sentence) }
     }

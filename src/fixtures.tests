@@ -114,6 +114,31 @@ pub fn night_term(seed: u32) -> Term {
   term_of(rows)
 }
 
+// Makes three courses whose classes follow each other through a few rooms, by day and at midnight.
+// Many have a second row, which is like the first in all but one or two things.
+pub fn rooms_term(seed: u32) -> Term {
+  columns: List<List<Text>> = [
+    ["Sun", "Mon", "Tue"],
+    ["0:00,9:00", "9:00,10:00", "10:00,11:00", "10:00,10:55", "11:00,24:00"],
+    ["1-4", "1-4", "1 3", "2 4"],
+    ["Curie", "Curie", "Curie", "Curie", "Curie", "Darwin"],
+    ["Lab A", "Lab A", "lab a", "LAB A", "Lab B", ""],
+  ]
+
+  var rng = random.new(seed), rows = ""
+  for course in 0..3 {
+    for section in ["lecture,L0", "lecture,L1", "lab,B0", "lab,B1"] {
+      var cells = columns.map(column => campus.one_of(edit rng, column))
+      for _ in 0..=rng.below(2) {
+        rows.add("C{course},{section},{cells.join(",")},\n")
+        for at in [rng.below(5), 4] { cells[at] = campus.one_of(edit rng, columns[at]) }
+      }
+    }
+  }
+
+  term_with_rooms(rows)
+}
+
 // Chooses every course, and pins up to three sections, whether or not they fit.
 pub fn random_choices(term: Term, pins: [u8]) -> List<Choice> {
   every_course(term) + pins.first_items(3).map(pin => {

@@ -1,26 +1,35 @@
 // A slow and obvious version of the rules, written from SPEC.md, to compare the program with.
 import ./search { Choice }
-import ./term { Meeting, SectionId, Term }
+import ./term { BuildingId, Section, SectionId, Term }
 
-// Lists when the class begins, in minutes from the start of week 0.
-fn starts(class: Meeting) -> List<Int> {
-  class.weeks.map(week => (week * 7 + Int(class.day)) * 24 * 60 + class.start)
+// One class on one date. Its times are in minutes from the start of week 0.
+type Lesson { start: Int, end: Int, building: BuildingId }
+
+fn lessons(section: Section) -> List<Lesson> {
+  var found = List<Lesson>()
+  for row in section.meetings {
+    for week in row.weeks {
+      midnight = (week * 7 + Int(row.day)) * 24 * 60
+      found.push_unique(Lesson {
+        start: midnight + row.start,
+        end: midnight + row.end,
+        building: row.building,
+      })
+    }
+  }
+
+  found
 }
 
 // Goes through the student's term, and looks for a class that they can't get to in time.
 fn can_be_attended(term: Term, timetable: [SectionId]) -> Bool {
-  classes = timetable.flat_map(id => term.sections[id].meetings)
-  diary = List
-    .filled_by(classes.size, at => starts(classes[at]).map(start => (start, at)))
-    .flat_map(times => times)
-    .sorted()
-  for position, (start, at) in diary {
-    earlier = classes[at]
-    end = start + earlier.end - earlier.start
-    for (next_start, next) in diary[position + 1..] {
+  var diary = timetable.flat_map(id => lessons(term.sections[id]))
+  diary.sort_by(lesson => lesson.start)
+  for position, earlier in diary {
+    for next in diary[position + 1..] {
       // No walk takes more than a day.
-      if next_start > end + 24 * 60 { break }
-      if end + term.walks[(earlier.building, classes[next].building)] > next_start { return false }
+      if next.start > earlier.end + 24 * 60 { break }
+      if earlier.end + term.walks[(earlier.building, next.building)] > next.start { return false }
     }
   }
 

@@ -33,6 +33,12 @@ spec fn is_allowed_pairing(lecture: Section, lecture_id: SectionId, lab: Section
     and (lab.tied_to.size == 0 or lab.tied_to.has(lecture_id))
 }
 
+// Rows of one section with the same time and building are one class, whatever their rooms and
+// weeks.
+spec fn are_one_class(a: Meeting, b: Meeting) -> Bool {
+  a.day == b.day and a.start == b.start and a.end == b.end and a.building == b.building
+}
+
 // A section is compatible with itself unless its own classes are in each other's way.
 pub spec fn compatible(term: Term, a: SectionId, b: SectionId) -> Bool {
   opaque
@@ -42,8 +48,10 @@ pub spec fn compatible(term: Term, a: SectionId, b: SectionId) -> Bool {
       or first.course != second.course
       or is_allowed_pairing(first, a, second)
       or is_allowed_pairing(second, b, first))
-    and every i, one in first.meetings {
-      every j, other in second.meetings { (a == b and i == j) or can_attend_both(term, one, other) }
+    and every one in first.meetings {
+      every other in second.meetings {
+        (a == b and are_one_class(one, other)) or can_attend_both(term, one, other)
+      }
     }
 }
 
@@ -116,34 +124,42 @@ pub fn conflict(term: Term, a: SectionId, b: SectionId) -> Conflict? {
 
 // The lemmas below say what must never happen to a student, without the rules' own terms.
 
-spec fn is_in_class(meeting: Meeting, week: Int, minute: Int) -> Bool {
-  (any taught in meeting.weeks { taught == week }) and meeting.start <= minute < meeting.end
-}
-
-pub proof fn never_in_two_classes_at_once(
-  term: Term,
-  a: Meeting,
-  b: Meeting,
-  week: Int,
-  minute: Int,
-) {
-  require can_attend_both(term, a, b), a.day == b.day
-  claim not (is_in_class(a, week, minute) and is_in_class(b, week, minute))
-}
-
 // Counts the minutes from the start of week 0, so that classes on any two days can be compared.
 spec fn minute_of_term(meeting: Meeting, week: Int, minute: Int) -> Int {
   (week * 7 + Int(meeting.day)) * 24 * 60 + minute
 }
 
-pub proof fn never_late(term: Term, a: Meeting, a_week: Int, b: Meeting, b_week: Int) {
-  require can_attend_both(term, a, b)
-  require is_in_class(a, a_week, a.start), is_in_class(b, b_week, b.start)
-  require minute_of_term(a, a_week, a.start) <= minute_of_term(b, b_week, b.start)
+// One of a section's rows, in one week. The student may be in the room of any of them.
+spec data Visit { section: SectionId, row: Meeting, week: Int }
+
+spec fn Visit.start(self) -> Int { minute_of_term(@row, @week, @row.start) }
+
+spec fn Visit.end(self) -> Int { minute_of_term(@row, @week, @row.end) }
+
+spec fn Visit.is_taught(self, term: Term) -> Bool {
+  term.sections.get(Int(@section)) is some(section)
+    and section.meetings.has(@row)
+    and any taught in @row.weeks { taught == @week }
+}
+
+spec fn Visit.is_same_class(self, other: Visit) -> Bool {
+  @section == other.section
+    and @start() == other.start()
+    and @end() == other.end()
+    and @row.building == other.row.building
+}
+
+pub proof fn never_in_two_classes_at_once(term: Term, a: Visit, b: Visit, minute: Int) {
+  require compatible(term, a.section, b.section), a.is_taught(term), b.is_taught(term)
+  claim if a.start() <= minute < a.end() and b.start() <= minute < b.end() { a.is_same_class(b) }
+}
+
+pub proof fn never_late(term: Term, a: Visit, b: Visit) {
+  require compatible(term, a.section, b.section), a.is_taught(term), b.is_taught(term)
+  require a.start() <= b.start(), not a.is_same_class(b)
 
   // No walk takes more than a day, so that's what an unknown one is given.
-  claim minute_of_term(b, b_week, b.start) - minute_of_term(a, a_week, a.end)
-    >= (term.walks.get((a.building, b.building)) else (24 * 60))
+  claim b.start() - a.end() >= (term.walks.get((a.row.building, b.row.building)) else (24 * 60))
 }
 
 pub proof fn never_with_the_wrong_lecture(term: Term, lab: SectionId, other: SectionId) {

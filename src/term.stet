@@ -22,7 +22,8 @@ pub type Minute = Int where 0 <= it <= minutes_per_day
 // A year has no more than 53 weeks, and some terms begin with a week 0.
 pub type Week = Int where 0 <= it <= 53
 
-// One class, which is held at the same time in each of its weeks.
+// A class, which is held at the same time in each of its weeks. If it has several rooms, it has a
+// meeting for each.
 pub data Meeting {
   day: Day,
   start: Minute,
