@@ -9,8 +9,6 @@
   That differs only if the direct walk is longer than going by way of a third class.
 - What does the office print on? We assume plain text, saved to a file and optionally sent to `lp`.
   A line with a long place or list of weeks can pass 80 columns, and is left for the printer to wrap.
-- Can one class be listed in two rooms at once? We assume that's a mistake, so the section is shut
-  out as clashing with itself. The other way is to take the rows as one class.
 - Does a building's walk to itself apply when the room is the same? We assume so, which keeps apart
   two classes that follow each other in one room. The other way is to need no time for those.
 - Do courses have more than about 8 lecture groups? We assume not. With 12 each and many labs, six
@@ -18,8 +16,8 @@
 - Should `q` and `n` ask first? They don't, and `u` undoes `n`.
 
 ## Rules that must always hold
-1. I'm never put in two classes at once. Classes at the same hour clash only if they share a
-   teaching week.
+1. I'm never put in two different classes at once, even in one room. Classes at the same hour clash
+   only if they share a teaching week.
 2. I always have time to walk from one class to another.
 3. A lab that's tied to a lecture group is never paired with another.
 4. I can't pin my way into a dead end: every section that I'm offered belongs to a complete
@@ -38,7 +36,9 @@
 - Names of courses, sections and buildings are matched without regard to case. A course's title
   comes from its first row, and a row that repeats another is ignored.
 - A tie on any row of a lab applies to the whole lab. Rows that give different ties are a mistake.
-- A section whose own classes conflict is loaded, but is always shut out, and says why.
+- A section's rows with the same day, start, end and building are one class, whatever their rooms
+  and weeks, and never conflict with each other. Its details and the page name each room.
+- A section whose rows conflict in any other way is loaded, but is always shut out, and says why.
 - Choosing a course in the search goes to the list of courses with that one selected, even if it
   was already picked. Esc goes back to where the search was opened.
 - With six courses the search says that one has to be dropped first. Enter on a seventh changes

@@ -36,7 +36,7 @@ Both are CSV in UTF-8, with a header. The first has a row for each time that a s
 | kind, section | lab, B1 | `lecture` or `lab`, and a one-word name. Repeat them to add more times |
 | days, start, end | Mon Wed, 14:00, 16:50 | Times are on the 24-hour clock |
 | weeks | 1-6 8 10 | Teaching weeks, from 0 to 53 |
-| building, room | Curie, Lab A | The room is optional |
+| building, room | Curie, Lab A | The room is optional. A class in several rooms has a row for each |
 | lectures | L1 L2 | The lecture groups that a lab is tied to. Leave it empty if any will do |
 
 The second has `from,to,minutes` for each pair of buildings. A walk takes as long in both
@@ -49,8 +49,10 @@ panic or a long wait.
   from a lab to lectures of the same course.
 - **Clashes, walks and ties.** Two sections are only put together if no class of one overlaps a class
   of the other in a week that they share, and there's time to walk between them, even across
-  midnight. Nothing else keeps sections of different courses apart. A timetable never has two
-  lecture groups or two labs of a course, and with a tied lab it has one of that lab's lecture groups.
+  midnight. Nothing else keeps sections of different courses apart. The same goes for a section's
+  own classes, where rows with the same day, times and building are one class. A timetable never has
+  two lecture groups or two labs of a course, and with a tied lab it has one of that lab's lecture
+  groups.
 - **Offers.** A section of a picked course is on offer exactly when some complete timetable has it
   along with every pin. So a pin never leads to a dead end.
 - **Choices.** Picking a course or pinning a section keeps every other choice. Unpinning takes away

@@ -1,6 +1,6 @@
 // Which sections can be in one timetable. The spec functions say what's allowed, and the code is
 // proved to agree with them.
-import ./term { Meeting, Section, SectionId, Term, Week, minutes_per_day }
+import ./term { BuildingId, Day, Meeting, Minute, Section, SectionId, Term, Week, minutes_per_day }
 
 spec fn can_walk(term: Term, from: Meeting, to: Meeting, days_later: Int) -> Bool {
   term.walks.get((from.building, to.building)) is some(walk)
@@ -101,6 +101,10 @@ fn are_in_the_way(term: Term, a: Meeting, b: Meeting) -> Bool {
   not has_time and a.weeks.any(week => b.weeks.has(week))
 }
 
+fn time_and_building(meeting: Meeting) -> (Day, Minute, Minute, BuildingId) {
+  (meeting.day, meeting.start, meeting.end, meeting.building)
+}
+
 pub fn conflict(term: Term, a: SectionId, b: SectionId) -> Conflict? {
   claim (result is none) == compatible(term, a, b)
 
@@ -115,7 +119,8 @@ pub fn conflict(term: Term, a: SectionId, b: SectionId) -> Conflict? {
 
   for i, one in first.meetings {
     for j, other in second.meetings {
-      if (a != b or i != j) and are_in_the_way(term, one, other) { return :classes(i, j) }
+      if a == b and time_and_building(one) == time_and_building(other) { continue }
+      if are_in_the_way(term, one, other) { return :classes(i, j) }
     }
   }
 
