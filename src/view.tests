@@ -357,6 +357,52 @@ test "a section whose rows overlap in any other way is shut out" {
   expect screen.contains("ART1 lab B1 (09:00-11:00) clashes with ART1 lab B1")
 }
 
+const labs_at_ten = """
+  ART1,lab,B1,Mon,10:00,11:00,1-12,Curie,lab a,
+  ART1,lab,B2,Mon,10:00,11:00,1-12,Curie,Lab B,
+  ART1,lab,B3,Mon,10:00,11:00,1-12,Curie,,
+  """
+
+fn lecture_in(room: Str) -> Text { "ART1,lecture,L1,Mon,09:00,10:00,1-12,Curie,{room},\n" }
+
+test "a lab can follow its lecture at once, but only in the same room" {
+  var desk = Desk.with_rooms(lecture_in("Lab A") + labs_at_ten)
+  screen = desk.press("aart1\r\r{down}p")
+  expect screen.contains("The timetable is finished") and has_row(screen, "lab B1 Mo 10:00 1")
+  expect desk.app.page is some(page) and page.contains("lab B1      Mon 10:00-11:00, Curie lab a")
+  for lab in ["B2", "B3"] {
+    expect desk.press(down).contains(
+      "ART1 lab {lab} starts at 10:00 on Mon in weeks 1-12, but the walk from Curie to Curie takes 5"
+    )
+  }
+}
+
+test "it takes a walk if the lecture has no room, or the student may be in another" {
+  lecture = each(lecture_in(""), lecture_in("Lab A") + lecture_in("Lab B"))
+  var desk = Desk.with_rooms(lecture + labs_at_ten)
+  expect desk.press("aart1\r").contains("There's no timetable")
+}
+
+test "a student can stay in one room across midnight" {
+  (room, verdict) = each(("Dome", "The timetable is finished"), ("Lab A", "There's no timetable"))
+  var desk = Desk.with_rooms("""
+    ASTR1,lab,B1,Tue,22:00,24:00,1-12,Curie,Dome,
+    ASTR1,lab,B1,Wed,00:00,02:00,1-12,Curie,{room},
+    """)
+  expect desk.press("aastr1\r").contains(verdict)
+}
+
+test "different classes can follow each other in one room, but can't overlap there" {
+  (hours, expected) = each(
+    ("09:00,10:00", "ART2 lecture L1 (09:00-10:00) clashes with ART1 lecture L1 (09:00-10:00)"),
+    ("10:00,11:00", "The timetable is finished"),
+  )
+  var desk = Desk.with_rooms(lecture_in("101") + "ART2,lecture,L1,Mon,{hours},1-12,Curie,101,")
+  screen = desk.press("aart1\raart2\r")
+  expect screen.contains(expected)
+  expect screen.contains("There's no timetable") == (hours == "09:00,10:00")
+}
+
 test "undo takes back a pin, and closes a course that it takes away" {
   var desk = Desk.new()
   expect desk.press("amath\rachem\r\r\ru").contains("lab B4")
