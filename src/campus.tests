@@ -1,7 +1,9 @@
 // Draws terms for the other tests. They're built without the loader, so they can be used to judge
 // it.
 import random { Rng }
-import ./term { BuildingId, Course, CourseId, Day, Kind, Meeting, Section, SectionId, Term, Week }
+import ./term {
+  BuildingId, Course, CourseId, Day, Kind, Meeting, Room, Section, SectionId, Term, Week,
+}
 
 const building_names: List<Text> = ["Darwin", "Main Hall", "École", "Turing", "Field Station"]
 
@@ -58,7 +60,8 @@ fn add_course(edit rng: Rng, edit term: Term, lectures: Int, labs: Int, hours: I
     if at > 0 and rng.chance(0.3) {
       // It's held beside the lab before it, in another room.
       beside = term.sections[term.sections.size - 1]
-      lab.meetings = beside.meetings.map(meeting => Meeting { ..meeting, room: "{meeting.room}+" })
+      lab.meetings =
+        beside.meetings.map(meeting => Meeting { ..meeting, room: Room("{meeting.room.name}+") })
     } else {
       lab.meetings = draw_meetings(edit rng, term, hours)
     }
@@ -82,7 +85,7 @@ fn draw_meetings(edit rng: Rng, term: Term, hours: Int) -> List<Meeting> {
     end = start + one_of(edit rng, [49, 50, 50, 55, 60, 110])
     weeks = draw_weeks(edit rng)
     building = BuildingId.at(term.buildings, rng.below(term.buildings.size))
-    room = one_of<Text>(edit rng, ["", "101", "Lab A"])
+    room = Room(one_of<Text>(edit rng, ["", "101", "Lab A"]))
     days = Day.all[..one_of(edit rng, [5, 5, 5, 7])]
     for day in rng.sample(days, one_of(edit rng, [1, 1, 1, 2])) {
       meetings.push_unique(Meeting { day, start, end, weeks, building, room })
@@ -94,7 +97,7 @@ fn draw_meetings(edit rng: Rng, term: Term, hours: Int) -> List<Meeting> {
     free_days = Day.all.filter(day => meetings.all(meeting => meeting.day != day))
     var again = Meeting { ..meetings[0], day: one_of(edit rng, free_days) }
     match rng.below(3) {
-      0 => again.room = "Annex"
+      0 => again.room = Room("Annex")
       1 => again.weeks = draw_weeks(edit rng)
       else => again.building = BuildingId.at(term.buildings, rng.below(term.buildings.size))
     }
@@ -104,7 +107,7 @@ fn draw_meetings(edit rng: Rng, term: Term, hours: Int) -> List<Meeting> {
 
   // Some classes have a second room, in weeks of its own.
   if rng.chance(0.15) {
-    meetings.push(Meeting { ..meetings[0], room: "Overflow", weeks: draw_weeks(edit rng) })
+    meetings.push(Meeting { ..meetings[0], room: Room("Overflow"), weeks: draw_weeks(edit rng) })
   }
 
   meetings

@@ -1,4 +1,5 @@
 // Reads an explanation as the adviser would, and checks each thing that it says with the model.
+import unicode
 import ./explain { Line }
 import ./model
 import ./plan { Plan }
@@ -156,7 +157,9 @@ fn faults_in_order(term: Term, a: SectionId, b: SectionId) -> List<Text> {
 }
 
 fn fault_of_classes(term: Term, first: Str, from: Meeting, second: Str, to: Meeting) -> Text? {
-  walk = term.walks[(from.building, to.building)]
+  rooms = [from, to].map(class => (class.building, unicode.lower(class.room.name)))
+  stays = rooms[0] == rooms[1] and from.room.name != ""
+  walk = if stays { 0 } else { term.walks[(from.building, to.building)] }
   route = "from {term.buildings[from.building]} to {term.buildings[to.building]}"
   if "MonTueWedThuFriSatSunMon".contains("{words.day(from)}{words.day(to)}") {
     if 24 * 60 - from.end + to.start >= walk { return none }

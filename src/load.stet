@@ -2,7 +2,7 @@
 import csv
 import unicode
 import ./term {
-  BuildingId, Course, CourseId, Day, Kind, Meeting, Minute, Section, SectionId, Term, Week,
+  BuildingId, Course, CourseId, Day, Kind, Meeting, Minute, Room, Section, SectionId, Term, Week,
   is_filed_as, is_well_filed,
 }
 
@@ -101,7 +101,7 @@ fn read_meetings(row: csv.Reader, building: BuildingId) -> List<Meeting> {
   }
 
   weeks = parsed_cell(row, "weeks", "like 1-6 8 10, from 0 to 53", parse_weeks)
-  room = optional_cell(row, "room")
+  room = Room(optional_cell(row, "room"))
   days.map(day => Meeting { day, start, end, weeks, building, room })
 }
 

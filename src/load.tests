@@ -41,7 +41,7 @@ test "rows with the same course, kind and name are one section" {
     end: 590,
     weeks: [1, 2, 3, 7],
     building: BuildingId.at(loaded.buildings, 0),
-    room: "G1",
+    room: Room("G1"),
   }
 
   expect loaded.sections[course.labs[0]].meetings == [
@@ -51,8 +51,20 @@ test "rows with the same course, kind and name are one section" {
       end: 1440,
       weeks: [2, 4],
       building: BuildingId.at(loaded.buildings, 1),
+      room: Room(""),
     },
   ]
+}
+
+test "a row that repeats another is ignored, however it spells the room" {
+  rows = """
+    A,,lab,1,Mon,9:00,9:50,1,X,Salle É,
+    A,,lab,1,Mon,9:00,9:50,1,X, SALLE  e\u{301},
+    A,,lab,2,Mon,9:00,9:50,1,X,salle é,
+    """
+  rooms =
+    read(header + rows).sections.flat_map(section => section.meetings.map(class => class.room))
+  expect rooms.map(room => room.name) == ["Salle É", "salle é"] and rooms[0].key == rooms[1].key
 }
 
 test "columns can be in any order, and others are ignored" {
@@ -140,7 +152,7 @@ fn facts(term: Term) -> List<Text> {
     name = full_name(term, id)
     for lecture in section.tied_to { found.push("{name} is tied to {full_name(term, lecture)}") }
     for class in section.meetings {
-      place = "{term.buildings[class.building]}/{class.room}"
+      place = "{term.buildings[class.building]}/{class.room.name}"
       found.push("{name} meets {class.day.name} {class.start}-{class.end} {class.weeks} {place}")
     }
   }

@@ -1,24 +1,33 @@
 // A slow and obvious version of the rules, written from SPEC.md, to compare the program with.
+import unicode
 import ./search { Choice }
 import ./term { BuildingId, Section, SectionId, Term }
 
-// One class on one date. Its times are in minutes from the start of week 0.
-type Lesson { start: Int, end: Int, building: BuildingId }
+// One class on one date, with the rooms that the student may be in. Its times are in minutes from
+// the start of week 0.
+type Lesson { start: Int, end: Int, building: BuildingId, rooms: List<Text> = [] }
 
 fn lessons(section: Section) -> List<Lesson> {
   var found = List<Lesson>()
   for row in section.meetings {
     for week in row.weeks {
       midnight = (week * 7 + Int(row.day)) * 24 * 60
-      found.push_unique(Lesson {
-        start: midnight + row.start,
-        end: midnight + row.end,
-        building: row.building,
-      })
+      (start, end, building) = (midnight + row.start, midnight + row.end, row.building)
+      at = found.find_where(it => it.start == start and it.end == end and it.building == building)
+        else found.size
+      if at == found.size { found.push(Lesson { start, end, building }) }
+      found[at].rooms.push_unique(unicode.lower(row.room.name))
     }
   }
 
   found
+}
+
+// There's no walk only if the student is sure to be in one named room for both.
+fn walk(term: Term, from: Lesson, to: Lesson) -> Int {
+  stays =
+    from.building == to.building and from.rooms == to.rooms and from.rooms is [room] and room != ""
+  if stays { 0 } else { term.walks[(from.building, to.building)] }
 }
 
 // Goes through the student's term, and looks for a class that they can't get to in time.
@@ -29,7 +38,7 @@ fn can_be_attended(term: Term, timetable: [SectionId]) -> Bool {
     for next in diary[position + 1..] {
       // No walk takes more than a day.
       if next.start > earlier.end + 24 * 60 { break }
-      if earlier.end + term.walks[(earlier.building, next.building)] > next.start { return false }
+      if earlier.end + walk(term, earlier, next) > next.start { return false }
     }
   }
 

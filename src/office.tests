@@ -91,6 +91,7 @@ fn Clerk.cells(edit self, term: Term, row: Row) -> List<Text> {
   ties = if row.gives_tie { section.tied_to } else { [] }
   lectures = ties.map(id => @any_case(term.sections[id].name))
   weeks = @ranges(meeting.weeks)
+  building = term.buildings[meeting.building]
   [
     @spell(course.code),
     title,
@@ -100,8 +101,11 @@ fn Clerk.cells(edit self, term: Term, row: Row) -> List<Text> {
     @time(meeting.start),
     @time(meeting.end),
     @list(weeks),
-    @spell(term.buildings[meeting.building]),
-    meeting.room,
+    @spell(building),
+    @spell(
+      meeting.room.name,
+      within: "{course.code} {section.kind.name} {section.name} {building}",
+    ),
     @list(lectures),
   ]
 }

@@ -2,9 +2,15 @@
 // proved to agree with them.
 import ./term { BuildingId, Day, Meeting, Minute, Section, SectionId, Term, Week, minutes_per_day }
 
+// A row with no room is never in the same room as another.
+spec fn are_in_one_room(a: Meeting, b: Meeting) -> Bool {
+  a.building == b.building and a.room.key == b.room.key and a.room.key != ""
+}
+
 spec fn can_walk(term: Term, from: Meeting, to: Meeting, days_later: Int) -> Bool {
-  term.walks.get((from.building, to.building)) is some(walk)
-    and from.end + walk <= days_later * minutes_per_day + to.start
+  gap = days_later * minutes_per_day + to.start - from.end
+  if are_in_one_room(from, to) { return gap >= 0 }
+  term.walks.get((from.building, to.building)) is some(walk) and gap >= walk
 }
 
 // At least once, `to` is held on the day after `from`. A week runs from Monday to Sunday.
@@ -154,6 +160,12 @@ spec fn Visit.is_same_class(self, other: Visit) -> Bool {
     and @row.building == other.row.building
 }
 
+// Both rows name a room, and it's the same one of the same building.
+spec fn Visit.stays_for(self, next: Visit) -> Bool {
+  (here, there) = (@row.room.key, next.row.room.key)
+  @row.building == next.row.building and here != "" and there != "" and here == there
+}
+
 pub proof fn never_in_two_classes_at_once(term: Term, a: Visit, b: Visit, minute: Int) {
   require compatible(term, a.section, b.section), a.is_taught(term), b.is_taught(term)
   claim if a.start() <= minute < a.end() and b.start() <= minute < b.end() { a.is_same_class(b) }
@@ -163,8 +175,18 @@ pub proof fn never_late(term: Term, a: Visit, b: Visit) {
   require compatible(term, a.section, b.section), a.is_taught(term), b.is_taught(term)
   require a.start() <= b.start(), not a.is_same_class(b)
 
+  claim a.end() <= b.start()
+
   // No walk takes more than a day, so that's what an unknown one is given.
-  claim b.start() - a.end() >= (term.walks.get((a.row.building, b.row.building)) else (24 * 60))
+  claim a.stays_for(b)
+    or b.start() - a.end() >= (term.walks.get((a.row.building, b.row.building)) else (24 * 60))
+}
+
+// Whatever the walks are, two rows in one room are only kept apart if their hours overlap.
+pub proof fn never_walks_to_the_same_room(term: Term, a: Visit, b: Visit) {
+  require a.stays_for(b)
+  require a.row.day != b.row.day or a.row.end <= b.row.start or b.row.end <= a.row.start
+  claim can_attend_both(term, a.row, b.row)
 }
 
 pub proof fn never_with_the_wrong_lecture(term: Term, lab: SectionId, other: SectionId) {

@@ -42,6 +42,20 @@ test "a section can be in its own way" {
   expect conflict(term, section(term, "A B1"), section(term, "A B1")) == :classes(0, 1)
 }
 
+test "a student only stays put in the weeks when both classes have just the one room" {
+  (labs, expected) = each<(List<Text>, Conflict?)>(
+    (["1-6,Curie,101", "7-12,Curie,102"], none),
+    (["1-7,Curie,101", "8-12,Curie,102"], :classes(1, 0)),
+    (["1-6,Curie,101", "6-12,Curie,102"], :classes(0, 1)),
+    (["1-6,Darwin,101"], :classes(0, 0)),
+  )
+  term = fixtures.term_with_rooms(
+    "A,lecture,L1,Mon,9:00,10:00,1-6,Curie,101,\nA,lecture,L1,Mon,9:00,10:00,7-12,Curie,102,\n"
+      + labs.map(lab => "A,lab,B1,Mon,10:00,11:00,{lab},\n").join("")
+  )
+  expect conflict(term, section(term, "A L1"), section(term, "A B1")) == expected
+}
+
 test "there has to be time to walk from one day's class to the next day's" {
   (late, early, expected) = each<(Str, Str, Conflict?)>(
     ("Tue,22:00,24:00,1-6,Near", "Wed,00:14,01:00,6-9,Far", :classes(0, 0)),

@@ -1,4 +1,5 @@
 // What's taught in a term: its courses, their sections, and when and where those meet.
+import unicode
 
 pub type CourseId = index of Term.courses
 pub type SectionId = index of Term.sections
@@ -22,6 +23,12 @@ pub type Minute = Int where 0 <= it <= minutes_per_day
 // A year has no more than 53 weeks, and some terms begin with a week 0.
 pub type Week = Int where 0 <= it <= 53
 
+// Rooms are matched by their keys, which searches compare too often to work out each time. Both
+// fields are empty if a row names no room.
+pub type Room { pub readonly name: Text, pub readonly key: Text }
+
+pub fn Room.new(name: Str) -> Room { Room { name, key: unicode.name_key(name) } }
+
 // A class, which is held at the same time in each of its weeks. If it has several rooms, it has a
 // meeting for each.
 pub data Meeting {
@@ -30,7 +37,7 @@ pub data Meeting {
   end: Minute,
   weeks: List<Week>,
   building: BuildingId,
-  room: Text = "",
+  room: Room,
 } where start < end
 
 pub type Kind = lecture | lab

@@ -18,7 +18,7 @@ pub fn weeks(numbers: [Week]) -> Text {
 pub fn hours(meeting: Meeting) -> Text { "{clock(meeting.start)}-{clock(meeting.end)}" }
 
 pub fn place(term: Term, meeting: Meeting) -> Text {
-  "{term.buildings[meeting.building]} {meeting.room}".trim()
+  "{term.buildings[meeting.building]} {meeting.room.name}".trim()
 }
 
 // Such as "CHEM101 lab B2".
