@@ -9,8 +9,6 @@
   That differs only if the direct walk is longer than going by way of a third class.
 - What does the office print on? We assume plain text, saved to a file and optionally sent to `lp`.
   A line with a long place or list of weeks can pass 80 columns, and is left for the printer to wrap.
-- Does a building's walk to itself apply when the room is the same? We assume so, which keeps apart
-  two classes that follow each other in one room. The other way is to need no time for those.
 - Do courses have more than about 8 lecture groups? We assume not. With 12 each and many labs, six
   courses take over a minute to count, and show "…" meanwhile. The other way is to show an estimate.
 - Should `q` and `n` ask first? They don't, and `u` undoes `n`.
@@ -18,7 +16,7 @@
 ## Rules that must always hold
 1. I'm never put in two different classes at once, even in one room. Classes at the same hour clash
    only if they share a teaching week.
-2. I always have time to walk from one class to another.
+2. I always have time to walk from one class to another, unless I stay in the same room.
 3. A lab that's tied to a lecture group is never paired with another.
 4. I can't pin my way into a dead end: every section that I'm offered belongs to a complete
    timetable. And no section that belongs to one is kept from me.
@@ -32,9 +30,13 @@
 - A gap that's exactly as long as the walk is enough, and a class may start as another ends.
 - A walk across midnight counts like any other. A week runs from Monday to Sunday, and the week with
   the next number is taken to start straight after it.
+- No walk is needed between two rows that name the same building and room, across midnight too. A
+  row with no room is never in the same room as another.
+- If a class is in several rooms in a week, there has to be time to walk from each and to each.
 - A mistake in a file stops the program with its line. A missing walk is one, and is never guessed.
-- Names of courses, sections and buildings are matched without regard to case. A course's title
-  comes from its first row, and a row that repeats another is ignored.
+- Names of courses, sections, buildings and rooms are matched without regard to case. A course's
+  title comes from its first row, and a row that repeats another is ignored. Each section shows a
+  room as its own first row for that room spells it.
 - A tie on any row of a lab applies to the whole lab. Rows that give different ties are a mistake.
 - A section's rows with the same day, start, end and building are one class, whatever their rooms
   and weeks, and never conflict with each other. Its details and the page name each room.

@@ -41,6 +41,7 @@ Both are CSV in UTF-8, with a header. The first has a row for each time that a s
 
 The second has `from,to,minutes` for each pair of buildings. A walk takes as long in both
 directions unless each has a row, and no time within a building unless that has a row to itself.
+Staying in one room never takes any time.
 
 ## What's proved
 These hold for the term as it was loaded, and for each call that returns. They don't rule out a
@@ -48,11 +49,12 @@ panic or a long wait.
 - **The term.** Each course lists all of its own lectures and labs, and no others. A tie always leads
   from a lab to lectures of the same course.
 - **Clashes, walks and ties.** Two sections are only put together if no class of one overlaps a class
-  of the other in a week that they share, and there's time to walk between them, even across
-  midnight. Nothing else keeps sections of different courses apart. The same goes for a section's
-  own classes, where rows with the same day, times and building are one class. A timetable never has
-  two lecture groups or two labs of a course, and with a tied lab it has one of that lab's lecture
-  groups.
+  of the other in a week that they share, and there's time to walk from each room of one to each
+  room of the other, even across midnight. Staying in one named room needs no time. Nothing else
+  keeps sections of different courses apart. The same goes for a section's own classes, where rows
+  with the same day, times and building are one class. A timetable never has two lecture groups or
+  two labs of a course, and with a tied lab it has one of that lab's lecture groups. That a room's
+  name is matched in any case is only tested.
 - **Offers.** A section of a picked course is on offer exactly when some complete timetable has it
   along with every pin. So a pin never leads to a dead end.
 - **Choices.** Picking a course or pinning a section keeps every other choice. Unpinning takes away

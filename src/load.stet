@@ -197,7 +197,10 @@ fn Draft.building_for(edit self, row: csv.Reader, walks: Walks) -> BuildingId {
 fn Draft.add_row(edit self, row: csv.Reader, walks: Walks) {
   id = @section_for(row)
   for meeting in read_meetings(row, @building_for(row, walks)) {
-    @term.sections[id].meetings.push_unique(meeting)
+    // A section keeps its first spelling of a room, or a repeated row could pass for a second room.
+    edit meetings = @term.sections[id].meetings
+    first = meetings.first_where(known => known.shares_room_with(meeting)) else meeting
+    meetings.push_unique(Meeting { ..meeting, room: first.room })
   }
 
   lectures = items(optional_cell(row, "lectures"))

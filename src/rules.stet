@@ -75,6 +75,7 @@ pub type Conflict =
   | classes(Size, Size)
 
 pub fn walking_time(term: Term, from: Meeting, to: Meeting) -> Int {
+  if from.shares_room_with(to) { return 0 }
   term.walks.get((from.building, to.building)) else panic("every walk is loaded with the term")
 }
 

@@ -40,6 +40,10 @@ pub data Meeting {
   room: Room,
 } where start < end
 
+pub fn Meeting.shares_room_with(self, other: Meeting) -> Bool {
+  @building == other.building and not @room.key.is_empty() and @room.key == other.room.key
+}
+
 pub type Kind = lecture | lab
 
 // A lecture group or a lab. A student who's in it goes to all of its meetings.
