@@ -1,17 +1,7 @@
 # Notes
 
 ## Open questions
-- Are lectures and labs the only kinds of class? We assume so. A student takes one lecture group of
-  a course if it has any, and one lab if it has any.
-- Can a pairing reach into another course? We assume not. A lab is tied to one or more lecture
-  groups of its own course, or goes with all of them.
-- Is walking time only needed between one class and the next? We ask for it between any two classes.
-  That differs only if the direct walk is longer than going by way of a third class.
-- What does the office print on? We assume plain text, saved to a file and optionally sent to `lp`.
-  A line with a long place or list of weeks can pass 80 columns, and is left for the printer to wrap.
-- Do courses have more than about 8 lecture groups? We assume not. With 12 each and many labs, six
-  courses take over a minute to count, and show "…" meanwhile. The other way is to show an estimate.
-- Should `q` and `n` ask first? They don't, and `u` undoes `n`.
+There are none.
 
 ## Rules that must always hold
 1. I'm never put in two different classes at once, even in one room. Classes at the same hour clash
@@ -27,9 +17,15 @@
 8. What I type after `a` is a search. No letter of it prints, undoes, drops, clears or quits.
 
 ## Other rules
+- There are only lectures and labs. A student takes one lecture group of a course if it has any, and
+  one lab if it has any.
+- A tie stays within its course. A lab is tied to one or more of its lecture groups, or goes with
+  all of them.
+- Walking time is needed between any two classes, and not just between one and the next. That
+  matters if the direct walk is longer than going by way of a third class.
 - A gap that's exactly as long as the walk is enough, and a class may start as another ends.
 - A walk across midnight counts like any other. A week runs from Monday to Sunday, and the week with
-  the next number is taken to start straight after it.
+  the next number starts straight after it.
 - No walk is needed between two rows that name the same building and room, across midnight too. A
   row with no room is never in the same room as another.
 - If a class is in several rooms in a week, there has to be time to walk from each and to each.
@@ -49,11 +45,17 @@
 - Dropping a course removes its pins. To change a pin, unpin it first: it shuts out its alternatives.
 - Sections that are shut out stay listed, below those on offer.
 - A section's rows for one time of one day, as when its room changes by the week, are one class on
-  the grid. If more classes share an hour than the day has columns, some aren't drawn.
+  the grid. If more classes share an hour than the day has columns, some aren't drawn, but the page
+  lists them all.
 - A course is only blamed for a section, as the thing to undo, if unpinning everything wouldn't
   bring it back. Where there's a choice of what to undo, earlier choices are spared.
 - The pins of a course that has to be dropped aren't named in any cause, since they go with it.
 - Timetables that differ only in the room of a parallel section count as different ones.
+- Counts are never estimated. The screen shows "…" until they're ready, and the waits that README.md
+  gives are acceptable.
 - If a count might not fit in 128 bits, the screen says "too many" in its place.
+- The page is plain text. A line with a long place or list of weeks can pass 80 columns, and is left
+  for the printer to wrap.
 - If `lp` is stopped, or takes over 10 seconds, the page may have been queued, and the screen says so.
 - Printing never replaces an earlier page. Nothing else is saved, so quitting forgets the choices.
+- `q` and `n` don't ask first, and `u` undoes `n`.

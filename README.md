@@ -84,8 +84,8 @@ courses in up to five buildings, against a plain listing of every timetable:
 
 Examples cover the mistakes in a file, the other keys, the grid on the screen, saving the page, and
 that "too many" is only shown for a count that might not fit. Generated runs check that neither a
-count from the background nor an explanation is ever shown for other choices. `lp` is only tried
-against a stand-in.
+count from the background nor an explanation is ever shown for other choices, and that what's typed
+after `a` only searches, wherever it's pressed. `lp` is only tried against a stand-in.
 
 ## How long it takes
 Counting takes up to two seconds for six courses with 6 lecture groups and 60 labs each, at
