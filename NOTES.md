@@ -15,6 +15,10 @@ There are none.
    ones that I'm told to undo brings it back. I'm never told to undo one that I could keep.
 7. What's printed is a complete timetable, with every section that I pinned.
 8. What I type after `a` is a search. No letter of it prints, undoes, drops, clears or quits.
+9. No timetable that's counted, offered or printed has a class in a busy time, or too near to walk,
+   and no other timetable is lost.
+10. I'm never told to give up a busy time when unpinning or dropping other courses would do.
+11. Entering a busy time never changes my other choices, whatever letters it has.
 
 ## Other rules
 - There are only lectures and labs. A student takes one lecture group of a course if it has any, and
@@ -48,8 +52,29 @@ There are none.
   the grid. If more classes share an hour than the day has columns, some aren't drawn, but the page
   lists them all.
 - A course is only blamed for a section, as the thing to undo, if unpinning everything wouldn't
-  bring it back. Where there's a choice of what to undo, earlier choices are spared.
+  bring it back, and a busy time only if dropping every other course as well wouldn't. Where
+  there's a choice of what to undo, earlier choices are spared.
+- The explanation of why there's no timetable only says to unpin and drop, though its causes name
+  the busy times that they need. A section that's selected then still says what would bring it
+  back, which may be removing a busy time.
 - The pins of a course that has to be dropped aren't named in any cause, since they go with it.
+- A student can have twelve busy times, and needs no course first. Names may repeat, and so may
+  whole lines. Busy times never conflict with each other.
+- No class may overlap a busy time in a week that they share. If it names a building, it needs the
+  walks of a class with no room, across midnight too. Otherwise it needs none.
+- A busy time with no weeks is in every week from 0 to 53.
+- A busy time's building needn't have classes, but the walks must join it to every other building
+  that has. It's all that follows the fourth comma, and is shown as the files first spell it.
+- A line with a mistake, or a thirteenth, changes nothing and stays open, with the reason.
+- A busy time is accepted even if it hits a pin or leaves no timetable. The pins stay, and the
+  screen says which choices conflict.
+- A busy time is blamed by its name, days and hours. If another has the same ones, its building and
+  weeks are given too.
+- Busy times are listed below the courses in the order added, and a changed one keeps its place.
+  Adding, changing and removing are each one step for `u`. A line that's left as it was is no step.
+- `n` clears the busy times. Dropping a course leaves them, and ← → skip them.
+- A busy time never adds days or hours to a grid, or takes space from a class, so some or all of it
+  may not be drawn. Those that overlap are side by side. The page lists them all in full.
 - Timetables that differ only in the room of a parallel section count as different ones.
 - Counts are never estimated. The screen shows "…" until they're ready, and the waits that README.md
   gives are acceptable.
