@@ -105,20 +105,24 @@ fn read_meetings(row: csv.Reader, building: BuildingId) -> List<Meeting> {
   days.map(day => Meeting { day, start, end, weeks, building, room })
 }
 
-// The minutes from one building to another, by the keys of their names.
-pub type Walks { minutes: Map<(Text, Text), Minute> }
+// The minutes from one building to another, by the keys of their names, and how each name is first
+// spelled.
+pub type Walks { minutes: Map<(Text, Text), Minute>, names: Map<Text, Text> }
 
 pub fn read_walks(text: Str) -> Walks {
-  var minutes = Map<(Text, Text), Minute>()
+  var minutes = Map<(Text, Text), Minute>(), names = Map<Text, Text>()
   each_row(text, ["from", "to", "minutes"], row => {
-    route = (unicode.name_key(cell(row, "from")), unicode.name_key(cell(row, "to")))
+    (from, to) = (cell(row, "from"), cell(row, "to"))
+    route = (unicode.name_key(from), unicode.name_key(to))
+    if not names.has(route.0) { names[route.0] = from }
+    if not names.has(route.1) { names[route.1] = to }
     walk = parsed_cell(row, "minutes", "a whole number up to 1440", parse_minutes)
     if minutes.get_or_insert(route, walk) != walk {
       fail mistake_at(row.line, "an earlier line gives this walk a different time")
     }
   })
 
-  Walks { minutes }
+  Walks { minutes, names }
 }
 
 // A walk takes as long in both directions, unless the file gives each its own time.
@@ -174,16 +178,20 @@ fn Draft.section_for(edit self, row: csv.Reader) -> SectionId {
   id
 }
 
+fn Draft.add_building(edit self, name: Str) -> BuildingId {
+  @term.buildings.push(name)
+  id = BuildingId.at(@term.buildings, @term.buildings.size - 1)
+  @building_ids[unicode.name_key(name)] = id
+  id
+}
+
 // Returns the row's building, which is added if it's new. A walk that's missing is a mistake, since
 // a guess could leave a student without time to get to class.
 fn Draft.building_for(edit self, row: csv.Reader, walks: Walks) -> BuildingId {
   name = cell(row, "building")
-  key = unicode.name_key(name)
-  if @building_ids.get(key) is some(known) { return known }
+  if @building_ids.get(unicode.name_key(name)) is some(known) { return known }
 
-  @term.buildings.push(name)
-  id = BuildingId.at(@term.buildings, @term.buildings.size - 1)
-  @building_ids[key] = id
+  id = @add_building(name)
   for other: BuildingId, other_name in @term.buildings {
     (some(there), some(back)) = (walks.between(name, other_name), walks.between(other_name, name))
       else fail mistake_at(row.line, "there's no walking time between {name} and {other_name}")
@@ -192,6 +200,20 @@ fn Draft.building_for(edit self, row: csv.Reader, walks: Walks) -> BuildingId {
   }
 
   id
+}
+
+// A busy time can be in a building that has no classes. A walk that it lacks is only a mistake once
+// a busy time names it, so this has to come after the last row.
+fn Draft.add_other_buildings(edit self, walks: Walks) {
+  for key, name in walks.names {
+    if not @building_ids.has(key) { _ = @add_building(name) }
+  }
+
+  for (from_key, to_key), minutes in walks.minutes {
+    (from, to) = (@building_ids[from_key], @building_ids[to_key])
+    @term.walks[(from, to)] = minutes
+    if not @term.walks.has((to, from)) { @term.walks[(to, from)] = minutes }
+  }
 }
 
 fn Draft.add_row(edit self, row: csv.Reader, walks: Walks) {
@@ -245,5 +267,6 @@ pub fn read_term(text: Str, walks: Walks) -> Term {
   each_row(text, columns, row => draft.add_row(row, walks))
   if draft.term.courses.is_empty() { fail Mistake { message: "it has no classes" } }
   for tie in copy draft.ties { draft.tie(tie) }
+  draft.add_other_buildings(walks)
   draft.term
 }

@@ -105,11 +105,19 @@ test "no cell makes the reader panic" (column: u8, value: Text) {
 test "a walk is the same both ways unless both are given, and takes no time within a building" {
   loaded = read(header + "A,,lab,1,Mon,9:00,9:50,1,Curie,,\nA,,lab,2,Mon,9:00,9:50,1,HILL,,\n")
   (curie, hill) = (BuildingId.at(loaded.buildings, 0), BuildingId.at(loaded.buildings, 1))
+
+  // These two have no classes, so it's no mistake that they have no walk to Hill.
+  (darwin, x) = (BuildingId.at(loaded.buildings, 2), BuildingId.at(loaded.buildings, 3))
+  expect loaded.buildings == ["Curie", "HILL", "Darwin", "X"]
   expect loaded.walks == Map.of_pairs([
     ((curie, curie), 0),
     ((curie, hill), 15),
     ((hill, curie), 9),
     ((hill, hill), 2),
+    ((curie, darwin), 4),
+    ((darwin, curie), 4),
+    ((curie, x), 1),
+    ((x, curie), 1),
   ])
   expect read_walks(campus_walks).between("Darwin", "Curie") == 4
 }
@@ -165,13 +173,13 @@ fn full_name(term: Term, id: SectionId) -> Text {
   "{term.courses[section.course].code} {section.kind.name} {section.name}"
 }
 
-fn walks_among(term: Term, buildings: [Text]) -> Map<(Text, Text), Minute> {
-  all = Map.of(term.walks.entry_list(), walk => {
-    ((copy term.buildings[walk.key.0], copy term.buildings[walk.key.1]), walk.value)
-  })
-
-  Map.of_pairs(all.filter_map((route, minutes) => {
-    if buildings.has(route.0) and buildings.has(route.1) { (route, minutes) } else { none }
+// Returns the walks from and to the buildings that have classes, by their names in lower case.
+fn walks_among(term: Term) -> Map<(Text, Text), Minute> {
+  used = term.sections.flat_map(section => section.meetings.map(class => class.building))
+  names = term.buildings.map(name => unicode.lower(name))
+  Map.of_pairs(term.walks.filter_map((route, minutes) => {
+    if not used.has(route.0) and not used.has(route.1) { return none }
+    ((copy names[Int(route.0)], copy names[Int(route.1)]), minutes)
   }))
 }
 
@@ -182,9 +190,12 @@ test "a term that's written out is loaded with nothing lost, added or misfiled" 
   written = campus.draw(seed)
   loaded = office.through_files(written, style)
   expect facts(loaded) == facts(written)
+  expect walks_among(loaded) == walks_among(written)
+}
 
-  // A building with no classes isn't loaded.
-  expect walks_among(loaded, loaded.buildings) == walks_among(written, loaded.buildings)
+test "a building with no classes is loaded with its walks in each direction" (seed: u32) {
+  written = campus.draw(seed, courses: 1)
+  expect walks_among(office.through_files(written, seed)) == walks_among(written)
 }
 
 test "a tie isn't lost to a comma without quotes, or to a second column of its name" {

@@ -66,8 +66,10 @@ pub data Course {
 pub data Term {
   courses: List<Course> = [],
   sections: List<Section> = [],
+  // Those that have classes, and then any others that the walks name.
   buildings: List<Text> = [],
-  // The minutes that it takes to walk from each building to each, itself included.
+  // The minutes that it takes to walk from each building with classes to each, itself included. The
+  // other buildings have just the walks that were given, in both directions.
   walks: Map<(BuildingId, BuildingId), Minute> = Map(),
 }
 
