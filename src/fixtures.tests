@@ -9,9 +9,20 @@ import ./term { CourseId, SectionId, Term }
 pub const example_sections: Str = embed "../example/sections.csv"
 pub const example_walks: Str = embed "../example/walks.csv"
 
-pub fn example() -> Term {
-  load.read_term(example_sections, load.read_walks(example_walks))
+pub fn example() -> Term { example_with("") }
+
+pub fn example_with(more_walks: Str) -> Term {
+  load.read_term(example_sections, load.read_walks(example_walks + more_walks))
 }
+
+pub const library_walks: Str = """
+  Library,Main Hall,11
+  Library,Curie,3
+  Library,Darwin,3
+  Library,Turing,3
+  Library,Field Station,3
+
+  """
 
 // Makes a term from rows that have these columns. Far is 15 minutes from Near, and 5 minutes back.
 pub fn term_of(rows: Str) -> Term {

@@ -6,7 +6,7 @@ import ./term {
   is_filed_as, is_well_filed,
 }
 
-// Something that's wrong with a file, in words for the adviser.
+// Something that's wrong with a file or a typed line, in words for the adviser.
 pub data Mistake { message: Text }
 
 fn mistake_at(line: Int, message: Str) -> Mistake { Mistake { message: "line {line}: {message}" } }
@@ -29,14 +29,15 @@ fn each_row(text: Str, columns: [Str], handle: fn(csv.Reader) fails Mistake) {
   }
 }
 
-// Returns the cell with its spaces tidied. That's empty if the file has no such column.
-fn optional_cell(row: csv.Reader, column: Str) -> Text {
-  value = unicode.nfc(unicode.words(row.get(column) else "").join(" "))
-  if value.chars.any(char => char.is_unsafe_to_print()) {
-    fail mistake_at(row.line, "`{column}` has a control character")
-  }
+// Returns the text with its spaces tidied, or none if it has a control character.
+pub fn tidy(text: Str) -> Text? {
+  value = unicode.nfc(unicode.words(text).join(" "))
+  if value.chars.any(char => char.is_unsafe_to_print()) { none } else { value }
+}
 
-  value
+// Returns the tidied cell. That's empty if the file has no such column.
+fn optional_cell(row: csv.Reader, column: Str) -> Text {
+  tidy(row.get(column) else "") else fail mistake_at(row.line, "`{column}` has a control character")
 }
 
 fn cell(row: csv.Reader, column: Str) -> Text {
@@ -58,7 +59,7 @@ fn parse_word(value: Str) -> Text? {
   if items(value) == [value] { value } else { none }
 }
 
-fn parse_time(value: Str) -> Minute? {
+pub fn parse_time(value: Str) -> Minute? {
   (hour_digits, some(minute_digits)) = value.cut(':') else return none
   if hour_digits.size > 2 or minute_digits.size != 2 { return none }
   hour = try u8.of(try hour_digits.parse_digits(10))
@@ -68,7 +69,7 @@ fn parse_time(value: Str) -> Minute? {
 
 fn parse_minutes(value: Str) -> Minute? { Minute.of(try value.parse_digits(10)) }
 
-fn parse_days(value: Str) -> List<Day>? {
+pub fn parse_days(value: Str) -> List<Day>? {
   var days = List<Day>()
   for word in items(value.lower_ascii()) {
     days.push_unique(try Day.all.first_where(day => word == day.name or word == day.name[..3]))
@@ -78,7 +79,7 @@ fn parse_days(value: Str) -> List<Day>? {
 }
 
 // Returns the weeks in order, each of them once.
-fn parse_weeks(value: Str) -> List<Week>? {
+pub fn parse_weeks(value: Str) -> List<Week>? {
   var weeks = List<Week>()
   for range in items(value) {
     (from, to) = range.cut('-')
