@@ -1,6 +1,8 @@
 // Draws terms for the other tests. They're built without the loader, so they can be used to judge
 // it.
 import random { Rng }
+import ./busy { BusyTime }
+import ./words
 import ./term {
   BuildingId, Course, CourseId, Day, Kind, Meeting, Room, Section, SectionId, Term, Week,
 }
@@ -120,4 +122,28 @@ fn draw_weeks(edit rng: Rng) -> List<Week> {
 
   possible: List<Week> = [0, 1, 2, 3, 4, 6, 7, 31, 32, 52, 53]
   rng.sample(possible, rng.between(1, 7)).sorted()
+}
+
+// Makes a busy time that's over one of the term's classes, or about a walk before or after it. That
+// may be on the other side of midnight.
+pub fn draw_busy_time(edit rng: Rng, term: Term, name: Str) -> BusyTime {
+  class = one_of(edit rng, one_of(edit rng, term.sections).meetings)
+  (gap, length) = (one_of(edit rng, [-30, -1, 0, 3, 4, 5, 10, 14, 15]), rng.between(1, 120))
+  from = if rng.chance(0.5) { class.end + gap } else { class.start - gap - length }
+  start = from.floor_mod(24 * 60)
+  end = min(start + length, 24 * 60)
+  day = Day.all[(Int(class.day) + from.floor_div(24 * 60)).floor_mod(7)]
+  days = Day.all.filter(other => other == day or rng.chance(0.15))
+  weeks = if rng.chance(0.5) { draw_weeks(edit rng) } else { List.filled_by(54, at => Week(at)) }
+  at = rng.below(term.buildings.size + 2)
+  building = if at < term.buildings.size { some(BuildingId.at(term.buildings, at)) } else { none }
+  parts: List<Text> = [
+    name,
+    days.map(each_day => each_day.name).join(" "),
+    "{words.time(start)}-{words.time(end)}",
+    if weeks.size == 54 { "" } else { weeks.map(week => "{week}").join(" ") },
+    term.buildings.get(at) else "",
+  ]
+
+  BusyTime { line: parts.join(", "), name, days, start, end, weeks, building }
 }

@@ -150,6 +150,17 @@ pub fn rooms_term(seed: u32) -> Term {
   term_with_rooms(rows)
 }
 
+// Makes one of the kinds of term above, or a small campus.
+pub fn any_term(seed: u32) -> Term {
+  match seed % 5 {
+    0 => random_term(seed)
+    1 => roomy_term(seed)
+    2 => night_term(seed)
+    3 => rooms_term(seed)
+    else => campus.draw(seed, courses: 4)
+  }
+}
+
 // Chooses every course, and pins up to three sections, whether or not they fit.
 pub fn random_choices(term: Term, pins: [u8]) -> List<Choice> {
   every_course(term) + pins.first_items(3).map(pin => {

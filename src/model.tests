@@ -1,5 +1,6 @@
 // A slow and obvious version of the rules, written from SPEC.md, to compare the program with.
 import unicode
+import ./busy { BusyTime }
 import ./search { Choice }
 import ./term { BuildingId, Section, SectionId, Term }
 
@@ -39,6 +40,29 @@ fn can_be_attended(term: Term, timetable: [SectionId]) -> Bool {
       // No walk takes more than a day.
       if next.start > earlier.end + 24 * 60 { break }
       if earlier.end + walk(term, earlier, next) > next.start { return false }
+    }
+  }
+
+  true
+}
+
+// Sets each lesson against the busy time on each of its dates. That has no room to stay in.
+pub fn leaves_free(term: Term, id: SectionId, busy: BusyTime) -> Bool {
+  for lesson in lessons(term.sections[id]) {
+    there = busy.building.map(building => Int(term.walks[(lesson.building, building)])) else 0
+    back = busy.building.map(building => Int(term.walks[(building, lesson.building)])) else 0
+    for week in busy.weeks {
+      for day in busy.days {
+        midnight = (week * 7 + Int(day)) * 24 * 60
+        (start, end) = (midnight + busy.start, midnight + busy.end)
+        spare = if lesson.start < start {
+          start - lesson.end - there
+        } else {
+          lesson.start - end - back
+        }
+
+        if spare < 0 { return false }
+      }
     }
   }
 

@@ -1,5 +1,6 @@
-// Which sections can be in one timetable. The spec functions say what's allowed, and the code is
-// proved to agree with them.
+// Which sections can be in one timetable, and which a busy time rules out. The spec functions say
+// what's allowed, and the code is proved to agree with them.
+import ./busy { BusyTime }
 import ./term { BuildingId, Day, Meeting, Minute, Section, SectionId, Term, Week, minutes_per_day }
 
 // A row with no room is never in the same room as another.
@@ -134,6 +135,71 @@ pub fn conflict(term: Term, a: SectionId, b: SectionId) -> Conflict? {
   none
 }
 
+// On a date that's `days_later` than the class's, one of them ends in time for the other.
+spec fn is_clear_of(term: Term, class: Meeting, busy: BusyTime, days_later: Int) -> Bool {
+  (start, end) =
+    (days_later * minutes_per_day + busy.start, days_later * minutes_per_day + busy.end)
+  building = busy.building else return class.end <= start or end <= class.start
+  (term.walks.get((class.building, building)) is some(there) and class.end + there <= start)
+    or (term.walks.get((building, class.building)) is some(back) and end + back <= class.start)
+}
+
+// At least once, the busy time is on `day`, and that's `days_later` than the class.
+spec fn falls_after(class: Meeting, busy: BusyTime, day: Day, days_later: Int) -> Bool {
+  any week in class.weeks {
+    any other in busy.weeks {
+      other * 7 + Int(day) == week * 7 + Int(class.day) + days_later
+    }
+  }
+}
+
+// No walk takes more than a day, so a class can only be in the way within a day of its own.
+spec fn keeps_free_on(term: Term, class: Meeting, busy: BusyTime, day: Day) -> Bool {
+  every days_later in -1..=1 {
+    not falls_after(class, busy, day, days_later) or is_clear_of(term, class, busy, days_later)
+  }
+}
+
+pub spec fn keeps_free(term: Term, id: SectionId, busy: BusyTime) -> Bool {
+  opaque
+  term.sections.get(Int(id)) is some(section) and every class in section.meetings {
+    every day in busy.days { keeps_free_on(term, class, busy, day) }
+  }
+}
+
+fn intrudes_on(term: Term, class: Meeting, busy: BusyTime, day: Day) -> Bool {
+  claim result == not keeps_free_on(term, class, busy, day)
+
+  days_later = (Int(day) - Int(class.day) + 8) % 7 - 1
+  if days_later > 1 { return false }
+  (there, back) = match busy.building {
+    some(building) =>
+      (term.walks[(class.building, building)], term.walks[(building, class.building)])
+    none => (0, 0)
+  }
+
+  midnight = days_later * minutes_per_day
+  class.end + there > midnight + busy.start
+    and midnight + busy.end + back > class.start
+    and class.weeks.any(week => {
+      busy.weeks.any(other => other * 7 + Int(day) == week * 7 + Int(class.day) + days_later)
+    })
+}
+
+// Returns a class that overlaps the busy time or is too far from it, by its position in the
+// section, and the day of the busy time that it's in the way of.
+pub fn busy_conflict(term: Term, id: SectionId, busy: BusyTime) -> (Size, Day)? {
+  claim (result is none) == keeps_free(term, id, busy)
+
+  for at, class in term.sections[id].meetings {
+    for day in busy.days {
+      if intrudes_on(term, class, busy, day) { return (at, day) }
+    }
+  }
+
+  none
+}
+
 // The lemmas below say what must never happen to a student, without the rules' own terms.
 
 // Counts the minutes from the start of week 0, so that classes on any two days can be compared.
@@ -188,6 +254,35 @@ pub proof fn never_walks_to_the_same_room(term: Term, a: Visit, b: Visit) {
   require a.stays_for(b)
   require a.row.day != b.row.day or a.row.end <= b.row.start or b.row.end <= a.row.start
   claim can_attend_both(term, a.row, b.row)
+}
+
+// Whichever dates the class and the busy time are on, the first ends in time for the second.
+pub proof fn never_misses_a_busy_time(
+  term: Term,
+  visit: Visit,
+  busy: BusyTime,
+  week: Week,
+  day: Day,
+) {
+  spec midnight = (week * 7 + Int(day)) * 24 * 60
+  spec start = midnight + busy.start
+  spec end = midnight + busy.end
+
+  require keeps_free(term, visit.section, busy), visit.is_taught(term)
+  require busy.weeks.has(week), busy.days.has(day)
+
+  claim visit.end() <= start or end <= visit.start()
+  claim if busy.building is some(building) {
+    start - visit.end() >= (term.walks.get((visit.row.building, building)) else (24 * 60))
+      or visit.start() - end >= (term.walks.get((building, visit.row.building)) else (24 * 60))
+  }
+}
+
+// A busy time in a building rules out just what a class there would, if that had no room.
+pub proof fn is_like_a_class(term: Term, class: Meeting, busy: BusyTime, like: Meeting) {
+  require like.start == busy.start, like.end == busy.end, like.weeks == busy.weeks
+  require busy.building == like.building, like.room.key == ""
+  claim keeps_free_on(term, class, busy, like.day) == can_attend_both(term, class, like)
 }
 
 pub proof fn never_with_the_wrong_lecture(term: Term, lab: SectionId, other: SectionId) {

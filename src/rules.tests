@@ -1,3 +1,7 @@
+import random
+import ./busy
+import ./campus
+import ./model
 import ./fixtures { section, term_of }
 
 // Sets a class against one that's in Near on Mondays from 10:00 to 11:00, in weeks 1 to 6.
@@ -69,4 +73,50 @@ test "there has to be time to walk from one day's class to the next day's" {
   term = term_of("A,lab,B1,{late},\nB,lab,B1,{early},")
   expect conflict(term, section(term, "A B1"), section(term, "B B1")) == expected
   expect conflict(term, section(term, "B B1"), section(term, "A B1")) == expected
+}
+
+// Returns the day of the busy time that the class is in the way of. Far is 15 minutes from Near,
+// and 5 minutes back.
+fn day_in_the_way(class: Str, busy_line: Str) -> Day? {
+  term = term_of("A,lecture,L1,{class},")
+  busy_conflict(term, section(term, "A L1"), busy.read(term, "Job, {busy_line}")).map(it => it.1)
+}
+
+test "a class can't overlap a busy time in a week that they share, or be too far from it" {
+  (line, expected) = each<(Str, Day?)>(
+    ("Mon, 10:59-12:00", :monday),
+    ("Sun Mon Tue, 00:00-24:00, 6-9", :monday),
+    ("Sun Mon Tue, 00:00-24:00, 0 7-9", none),
+    ("Mon, 11:00-12:00", none),
+    ("Mon, 09:00-10:00", none),
+    ("Mon, 11:00-12:00, , Near", none),
+    ("Mon, 11:14-12:00, , Far", :monday),
+    ("Mon, 11:15-12:00, , Far", none),
+    ("Mon, 09:00-09:56, , Far", :monday),
+    ("Mon, 09:00-09:55, , Far", none),
+  )
+  expect day_in_the_way("Mon,10:00,11:00,1-6,Near", line) == expected
+}
+
+test "the walk to or from a busy time counts across midnight, and into the next week" {
+  (class, line, expected) = each<(Str, Str, Day?)>(
+    ("Sun,22:00,24:00,6,Near", "Mon, 00:14-01:00, 7, Far", :monday),
+    ("Sun,22:00,24:00,6,Near", "Mon, 00:15-01:00, 7, Far", none),
+    ("Sun,22:00,24:00,6,Near", "Mon, 00:00-01:00, 6, Far", none),
+    ("Sun,22:00,24:00,6,Near", "Mon, 00:00-01:00", none),
+    ("Mon,00:04,01:00,7,Near", "Sun, 22:00-24:00, 6, Far", :sunday),
+    ("Mon,00:05,01:00,7,Near", "Sun, 22:00-24:00, 6, Far", none),
+    ("Mon,00:00,01:00,7,Near", "Sun, 22:00-24:00, 7, Far", none),
+  )
+  expect day_in_the_way(class, line) == expected
+}
+
+test "a busy time rules out the sections that the model says it does" (seed: u32) {
+  term = fixtures.any_term(seed)
+  var rng = random.new(seed)
+  drawn = campus.draw_busy_time(edit rng, term, "Job")
+  expect busy.read(term, drawn.line) == drawn
+  for id: SectionId, _ in term.sections {
+    expect (busy_conflict(term, id, drawn) is none) == model.leaves_free(term, id, drawn)
+  }
 }
