@@ -17,6 +17,8 @@ pub data BusyTime {
   end: Minute,
   weeks: List<Week>,
   building: BuildingId?,
+  // This tells apart a student's busy times that are alike in everything else.
+  repeat: Size = 0,
 } where start < end
 
 fn should_be(what: Str, expected: Str, given: Str) -> Mistake {

@@ -33,6 +33,23 @@ test "the counts are the model's for classes that share a few rooms" (seed: u32)
   expect_model_counts(fixtures.plan_of_every_course(fixtures.rooms_term(seed)))
 }
 
+test "the counts are the model's around busy times" (seed: u32) {
+  expect_model_counts(fixtures.busy_plan(seed))
+}
+
+test "drawn busy times often take some of the timetables, and often take all" {
+  var some_left = 0, none_left = 0
+  for seed in 0..300 {
+    plan = fixtures.busy_plan(u32(seed))
+    before = model.timetables(plan.term, plan.choices.filter(choice => choice is not :busy(_))).size
+    after = model.timetables(plan.term, plan.choices).size
+    if 0 < after < before { some_left += 1 } else if after < before { none_left += 1 }
+  }
+
+  // If they came to miss every class, or to hit them all, the tests would show very little.
+  expect some_left >= 30 and none_left >= 30
+}
+
 test "the counts are the model's when there are many timetables" {
   var total = 0
   for seed in 0..200 {

@@ -86,6 +86,7 @@ fn undoing(term: Term, blockers: [Blocker]) -> Text {
   listed(blockers.map(blocker => match blocker.choice {
     :course(course) => "drop {term.courses[course].code}"
     :pin(section) => "unpin {section_name(term, section)}"
+    :busy(time) => "remove {time.name}"
   }))
 }
 

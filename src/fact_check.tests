@@ -70,6 +70,7 @@ fn after_undoing(term: Term, made: [Choice], undone: [Choice]) -> List<Choice> {
   made.filter(choice => match choice {
     :course(_) => not undone.has(choice)
     :pin(id) => not undone.has(choice) and not undone.has(:course(term.sections[id].course))
+    :busy(_) => not undone.has(choice)
   })
 }
 
@@ -104,6 +105,7 @@ fn expect_true_evidence(term: Term, choices: [Choice], lines: [Line]) {
     match choice {
       :pin(id) => groups.push([id])
       :course(id) => groups.append([term.courses[id].lectures, term.courses[id].labs])
+      :busy(_) => {}
     }
   }
 

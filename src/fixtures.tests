@@ -1,5 +1,6 @@
 // Terms for the other tests to use.
 import random
+import ./busy
 import ./campus
 import ./load
 import ./plan { Plan }
@@ -48,10 +49,12 @@ pub fn section(term: Term, name: Str) -> SectionId {
   SectionId.at(term.sections, at else panic("there's no section {name}"))
 }
 
-// Finds choices by names such as "CHEM101" for a course, and "CHEM101 B2" for a pin.
+// Finds choices by names such as "CHEM101" for a course, "CHEM101 B2" for a pin, and
+// "Job, Tue, 13:00-17:00" for a busy time.
 pub fn choices_of(term: Term, names: [Str]) -> List<Choice> {
   names.map(name => match term.courses.find_where(course => course.code == name) {
     some(at) => Choice.course(CourseId.at(term.courses, at))
+    none if name.contains(",") => Choice.busy(busy.read(term, name))
     none => Choice.pin(section(term, name))
   })
 }
@@ -172,6 +175,7 @@ fn make(edit plan: Plan, choice: Choice) -> Bool {
   match choice {
     :course(course) => plan.pick(course)
     :pin(pinned) => plan.pin(pinned)
+    :busy(time) => plan.add_busy_time(time)
   }
 }
 
@@ -214,6 +218,29 @@ pub fn campus_plan(seed: u32, courses: Size = 6) -> Plan {
       if rng.choice(plan.offered) is some(offered) { _ = plan.pin(offered) }
       pins -= 1
     }
+  }
+
+  plan
+}
+
+// Picks every course of `any_term` and adds up to four busy times, in a random order and with pins
+// among them. A busy time may have the name and hours of the one before, or be just like it.
+pub fn busy_plan(seed: u32) -> Plan {
+  term = any_term(seed)
+  var rng = random.new(seed), choices = every_course(term)
+  for number in 0..rng.between(1, 4) {
+    var time = campus.draw_busy_time(edit rng, term, "Job{number}")
+    if choices.last() is some(:busy(last)) and rng.chance(0.2) {
+      time = busy.BusyTime { ..last, weeks: campus.one_of(edit rng, [last.weeks, time.weeks]) }
+    }
+
+    choices.push(:busy(time))
+  }
+
+  var plan = Plan.new(Frozen.of(term))
+  for choice in rng.sample(choices, choices.size) {
+    _ = make(edit plan, choice)
+    if rng.chance(0.25) and rng.choice(plan.offered) is some(offered) { _ = plan.pin(offered) }
   }
 
   plan

@@ -69,6 +69,10 @@ pub fn leaves_free(term: Term, id: SectionId, busy: BusyTime) -> Bool {
   true
 }
 
+fn leaves_all_free(term: Term, id: SectionId, choices: [Choice]) -> Bool {
+  choices.all(choice => if choice is :busy(time) { leaves_free(term, id, time) } else { true })
+}
+
 // Any two sections of a course are a lecture and a lab that goes with it.
 fn is_paired_properly(term: Term, timetable: [SectionId]) -> Bool {
   timetable.all(id => {
@@ -86,11 +90,13 @@ fn is_paired_properly(term: Term, timetable: [SectionId]) -> Bool {
 pub fn timetables(term: Term, choices: [Choice]) -> List<List<SectionId>> {
   pins = Set.of(choices.filter_map(choice => if choice is :pin(id) { id } else { none })).keys()
   var all: List<List<SectionId>> = if can_be_attended(term, pins) { [pins] } else { [] }
+  all.retain(_ => pins.all(pin => leaves_all_free(term, pin, choices)))
   for choice in Set.of(choices) {
     :course(id) = choice else continue
     for options in [term.courses[id].lectures, term.courses[id].labs] {
       if options.is_empty() or options.any(option => pins.has(option)) { continue }
-      all = all.flat_map(start => options.map(option => start + [option]))
+      free = options.filter(option => leaves_all_free(term, option, choices))
+      all = all.flat_map(start => free.map(option => start + [option]))
       all.retain(timetable => can_be_attended(term, timetable))
     }
   }

@@ -1,9 +1,11 @@
 // One student's choices, and the sections that those leave on offer.
 import ./blame { Blocker, are_rightly_blamed, go_together, left_after, spares_courses }
+import ./busy { BusyTime }
 import ./search { Choice, Search, are_rivals, goes_with, is_called_for, is_possible, is_timetable }
 import ./term { CourseId, SectionId, Term, is_well_filed, place_of }
 
 pub const max_courses = 6
+pub const max_busy_times = 12
 
 // The section is a lecture or a lab of a chosen course.
 pub spec fn is_wanted(term: Term, choices: [Choice], section: SectionId) -> Bool {
@@ -85,6 +87,7 @@ pub type Plan {
   pub readonly offered: List<SectionId> = [],
 }
   claim @choices.count(choice => choice is :course(_)) <= 6
+  claim @choices.count(choice => choice is :busy(_)) <= 12
   claim pins_have_courses(@term, @choices)
   claim every method { identical(@term, old @term) }
   claim are_offers(@term, @choices, @offered)
@@ -103,6 +106,7 @@ pub fn sections_of(term: Term, choice: Choice) -> List<SectionId> {
   match choice {
     :pin(section) => [section]
     :course(course) => term.courses[course].lectures + term.courses[course].labs
+    :busy(_) => []
   }
 }
 
@@ -158,6 +162,7 @@ fn offers(term: Term, choices: [Choice]) -> List<SectionId> {
 
 fn Plan.choose(edit self, take choices: List<Choice>) {
   proved require choices.count(choice => choice is :course(_)) <= max_courses
+  proved require choices.count(choice => choice is :busy(_)) <= max_busy_times
   proved require pins_have_courses(@term, choices)
   claim @choices == choices and identical(@term, old @term)
 
@@ -169,6 +174,13 @@ pub fn Plan.courses(self) -> List<CourseId> {
   claim every course: CourseId { result.has(course) == @choices.has(:course(course)) }
 
   @choices.filter_map(choice => if choice is :course(course) { course } else { none })
+}
+
+// They're in the order that they were added.
+pub fn Plan.busy_times(self) -> List<BusyTime> {
+  claim every time: BusyTime { result.has(time) == @choices.has(:busy(time)) }
+
+  @choices.filter_map(choice => if choice is :busy(time) { copy time } else { none })
 }
 
 pub fn Plan.is_pinned(self, section: SectionId) -> Bool { @choices.has(:pin(section)) }
@@ -236,12 +248,58 @@ pub fn Plan.pin(edit self, section: SectionId) -> Bool {
   true
 }
 
-// Unpins a section, or drops a course along with its pins.
+// The same line can be entered twice, and each is then a choice of its own, to blame or remove.
+fn Plan.new_choice_for(self, time: BusyTime) -> Choice {
+  claim result is :busy(new) and new == BusyTime { ..time, repeat: new.repeat }
+  claim not @choices.has(result)
+
+  taken = @busy_times()
+  var new = copy time
+  while taken.has(new) { new.repeat += 1 }
+  :busy(new)
+}
+
+// Adds a busy time even if it hits a pin or leaves no timetable. Returns false if there's no room
+// for another.
+pub fn Plan.add_busy_time(edit self, time: BusyTime) -> Bool {
+  claim result == ((old @choices).count(choice => choice is :busy(_)) < 12)
+
+  // Every other choice is kept, in its order.
+  claim if result {
+    @choices.last() is some(:busy(added))
+      and added == BusyTime { ..time, repeat: added.repeat }
+      and not (old @choices).has(:busy(added))
+      and @choices == old @choices + [Choice.busy(added)]
+  } else {
+    @choices == old @choices
+  }
+
+  if @choices.count(choice => choice is :busy(_)) == max_busy_times { return false }
+  @choose(@choices + [@new_choice_for(time)])
+  true
+}
+
+pub fn Plan.change_busy_time(edit self, earlier: BusyTime, time: BusyTime) {
+  // It keeps its place, and so does every other choice.
+  claim any at, choice in old @choices {
+    choice == :busy(earlier)
+      and @choices.get(at) is some(:busy(changed))
+      and changed == BusyTime { ..time, repeat: changed.repeat }
+      and @choices == (old @choices).with_item_at(at, :busy(changed))
+  }
+
+  at = @choices.find(:busy(earlier)) else panic("only the student's own can be changed")
+  var choices = copy @choices
+  choices[at] = @new_choice_for(time)
+  @choose(choices)
+}
+
+// Unpins a section, removes a busy time, or drops a course along with its pins.
 pub fn Plan.withdraw(edit self, withdrawn: Choice) {
   claim @choices == (old @choices).filter(choice => not goes_with(@term, choice, withdrawn))
 
-  // Unpinning never takes a section off offer.
-  claim if withdrawn is :pin(_) {
+  // Only dropping a course ever takes a section off offer.
+  claim if withdrawn is not :course(_) {
     every section in old @offered { @offered.has(section) }
   }
 

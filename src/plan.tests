@@ -1,3 +1,5 @@
+import random
+import ./campus
 import ./fixtures { plan_of }
 import ./model
 
@@ -25,21 +27,48 @@ test "a seventh course is refused until another is dropped, which takes its pins
   expect plan.pick(seventh) and plan.choices.size == 6
 }
 
-type Step = pick(u8) | pin(u8) | withdraw(u8)
+test "a thirteenth busy time is refused, and those that are alike are removed one at a time" {
+  var plan = plan_of(["MATH101"])
+  job = busy.read(plan.term, "Job, Tue, 09:00-12:00")
+  for _ in 0..12 { expect plan.add_busy_time(job) }
+  expect not plan.add_busy_time(job) and plan.busy_times().size == 12
+  for left in reverse 0..12 {
+    expect not plan.offers("MATH101 L3")
+    plan.withdraw(:busy(plan.busy_times()[left / 2]))
+    expect plan.busy_times().size == left
+  }
+
+  expect plan.offers("MATH101 L3")
+}
+
+test "a changed busy time keeps its place, and stays apart from one that it's made like" {
+  var plan = plan_of(["A, Mon, 9:00-10:00", "MATH101", "B, Tue, 9:00-10:00", "C, Sun, 1:00-2:00"])
+  plan.change_busy_time(plan.busy_times()[0], plan.busy_times()[2])
+  expect plan.busy_times().map(time => copy time.name) == ["C", "B", "C"]
+  expect plan.offers("MATH101 L1") and not plan.offers("MATH101 L3")
+  plan.withdraw(plan.choices[0])
+  expect plan.busy_times().map(time => copy time.name) == ["B", "C"]
+}
+
+type Step = pick(u8) | pin(u8) | withdraw(u8) | add_busy_time | change_busy_time
 
 test "offers and the finished timetable agree with the model" (seed: u32, steps: List<Step>) {
   term = fixtures.random_term(seed)
-  var plan = Plan.new(Frozen.of(term))
-  for step in steps.first_items(12) {
+  var plan = Plan.new(Frozen.of(term)), rng = random.new(seed)
+  for step in steps.first_items(20) {
     match step {
       :pick(n) => _ = plan.pick(CourseId.at(term.courses, n % term.courses.size))
       :pin(n) => _ = plan.pin(SectionId.at(term.sections, n % term.sections.size))
       :withdraw(n) => if plan.choices.get(n % 4) is some(choice) { plan.withdraw(choice) }
+      :add_busy_time => _ = plan.add_busy_time(campus.draw_busy_time(edit rng, term, "Job"))
+      :change_busy_time => if rng.choice(plan.busy_times()) is some(earlier) {
+        plan.change_busy_time(earlier, campus.draw_busy_time(edit rng, term, "Care"))
+      }
     }
 
     timetables = model.timetables(term, plan.choices)
     expect Set.of(plan.offered) == Set.of(timetables.flat_map(timetable => timetable))
-    is_finished = timetables.size == 1 and not plan.choices.is_empty()
+    is_finished = timetables.size == 1 and not plan.courses().is_empty()
     expect plan.finished().map(found => found.sorted())
       == if is_finished { some(timetables[0].sorted()) } else { none }
   }

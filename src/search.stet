@@ -1,8 +1,9 @@
 // Finds a timetable for a student's choices, or shows that there's none.
-import ./rules { compatible }
+import ./busy { BusyTime }
+import ./rules { compatible, keeps_free }
 import ./term { CourseId, Kind, SectionId, Term, is_filed_as, is_well_filed }
 
-pub type Choice = course(CourseId) | pin(SectionId)
+pub type Choice = course(CourseId) | pin(SectionId) | busy(BusyTime)
 
 // A course needs one of its lectures if it has any, and likewise one of its labs.
 spec fn has_one_of(timetable: [SectionId], sections: [SectionId]) -> Bool {
@@ -15,6 +16,7 @@ pub spec fn honors(term: Term, timetable: [SectionId], choice: Choice) -> Bool {
     :course(id) => term.courses.get(Int(id)) is some(course)
       and has_one_of(timetable, course.lectures)
       and has_one_of(timetable, course.labs)
+    :busy(time) => every section in timetable { keeps_free(term, section, time) }
   }
 }
 
@@ -38,6 +40,7 @@ pub spec fn is_called_for(term: Term, section: SectionId, choice: Choice) -> Boo
     :pin(pinned) => section == pinned
     :course(id) => term.courses.get(Int(id)) is some(course)
       and (course.lectures.has(section) or course.labs.has(section))
+    :busy(_) => false
   }
 }
 
@@ -95,7 +98,8 @@ spec fn is_dead_end(term: Term, slots: [Slot]) -> Bool {
 
 fn slots_for(term: Term, choices: [Choice]) -> List<Slot> {
   claim every timetable: List<SectionId> {
-    fills(timetable, result) == every choice in choices { honors(term, timetable, choice) }
+    fills(timetable, result)
+      == every choice in choices { choice is :busy(_) or honors(term, timetable, choice) }
   }
 
   claim every slot in result {
@@ -119,10 +123,42 @@ fn slots_for(term: Term, choices: [Choice]) -> List<Slot> {
 
         if labs.size > 0 { slots.push(Slot { course, kind: :lab, options: labs }) }
       }
+      :busy(_) => {}
     }
   }
 
   slots
+}
+
+spec fn keeps_all_free(term: Term, section: SectionId, choices: [Choice]) -> Bool {
+  every choice in choices {
+    if choice is :busy(time) { keeps_free(term, section, time) }
+  }
+}
+
+fn is_ruled_out(term: Term, section: SectionId, choices: [Choice]) -> Bool {
+  claim result == not keeps_all_free(term, section, choices)
+
+  choices.any(
+    choice => choice is :busy(time) and rules.busy_conflict(term, section, time) is not none
+  )
+}
+
+// Takes away the options that are in the way of a busy time. What's left can be searched without
+// regard to them, so what a search learns holds for any busy times.
+fn around_busy_times(term: Term, slots: [Slot], choices: [Choice]) -> List<Slot> {
+  claim result.size == slots.size
+  claim every at, slot in result {
+    every option: SectionId {
+      slot.options.has(option)
+        == (slots[at].options.has(option) and keeps_all_free(term, option, choices))
+    }
+  }
+
+  slots.map(slot => {
+    options = slot.options.filter(option => not is_ruled_out(term, option, choices))
+    Slot { course: slot.course, kind: slot.kind, options }
+  })
 }
 
 // Returns what's left to fill once `chosen` has filled the slot at `filled`.
@@ -228,7 +264,7 @@ pub fn Search.find(edit self, term: Term, choices: [Choice]) -> List<SectionId>?
     }
   }
 
-  @fill(term, slots_for(term, choices))
+  @fill(term, around_busy_times(term, slots_for(term, choices), choices))
 }
 
 // The same, for a single question.
