@@ -87,10 +87,10 @@ pub spec fn is_to_blame(term: Term, wanted: [Choice], choices: [Choice], blocker
     and if is_possible(term, wanted) { go_together(term, wanted, blocker.along_with) } else { true }
 }
 
-pub spec fn has_courses_first(choices: [Choice]) -> Bool {
+pub spec fn has_pins_last(choices: [Choice]) -> Bool {
   every at, choice in choices {
-    if choice is :course(_) {
-      every earlier in choices[..at] { earlier is :course(_) }
+    if choice is not :pin(_) {
+      every earlier in choices[..at] { earlier is not :pin(_) }
     }
   }
 }
@@ -132,7 +132,7 @@ pub spec fn are_rightly_blamed(
   }
 }
 
-// A course is only blamed if unpinning everything wouldn't help.
+// A course or a busy time is only blamed if unpinning everything wouldn't help.
 pub spec fn spares_courses(
   term: Term,
   wanted: [Choice],
@@ -140,7 +140,7 @@ pub spec fn spares_courses(
   blockers: [Blocker],
 ) -> Bool {
   (every blocker in blockers { blocker.choice is :pin(_) })
-    or not go_together(term, wanted, choices.filter(choice => choice is :course(_)))
+    or not go_together(term, wanted, choices.filter(choice => choice is not :pin(_)))
 }
 
 // What's claimed of some blockers doesn't depend on the order of the choices.
@@ -162,8 +162,8 @@ pub proof fn order_is_ignored(
   fewer_go_together(
     term,
     wanted,
-    choices.filter(choice => choice is :course(_)),
-    sorted.filter(choice => choice is :course(_)),
+    choices.filter(choice => choice is not :pin(_)),
+    sorted.filter(choice => choice is not :pin(_)),
   )
   prove every blocker in all { is_needed(term, wanted, choices, blocker, all) } by {
     rest = all.filter(other => other != blocker)
@@ -190,8 +190,8 @@ proof fn needed_if_its_cause_survives(
 // Returns the choices that have to be undone before a timetable can honor `wanted`. Where there's
 // more than one way, it spares those that come first in `choices`.
 pub fn blockers(term: Term, wanted: [Choice], choices: [Choice]) -> List<Blocker> {
-  // Courses come first, so it's known which pins go with a dropped course before any is weighed.
-  proved require has_courses_first(choices)
+  // Pins come last, so it's known which of them go with a dropped course before any is weighed.
+  proved require has_pins_last(choices)
   claim are_rightly_blamed(term, wanted, choices, result)
   claim spares_courses(term, wanted, choices, result)
 
@@ -232,13 +232,13 @@ pub fn blockers(term: Term, wanted: [Choice], choices: [Choice]) -> List<Blocker
       kept.push(choice)
     } else {
       prove not kept.has(choice)
-      prove if choice is :course(_) {
-        not go_together(term, wanted, choices.filter(other => other is :course(_)))
+      prove if choice is not :pin(_) {
+        not go_together(term, wanted, choices.filter(other => other is not :pin(_)))
       } by {
         fewer_go_together(
           term,
           wanted,
-          choices.filter(other => other is :course(_)),
+          choices.filter(other => other is not :pin(_)),
           kept + [choice],
         )
       }

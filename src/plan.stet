@@ -342,13 +342,30 @@ pub fn Plan.finished(self) -> List<SectionId>? {
   @offered
 }
 
-// Returns the choices that shut a section out. Unpinning is easier than giving up a course, so a
-// course is only blamed if unpinning everything wouldn't help.
+// Blame falls on the choices that rank last, which are the easiest to give up.
+fn rank(choice: Choice) -> Int {
+  match choice {
+    :busy(_) => 1
+    :course(_) => 2
+    :pin(_) => 3
+  }
+}
+
+// Returns the choices that shut a section out.
 pub fn Plan.blockers_of(self, section: SectionId) -> List<Blocker> {
   spec wanted = [Choice.pin(section)]
   spec own = Choice.course(@term.sections[section].course)
   claim are_rightly_blamed(@term, wanted, @choices, result)
   claim spares_courses(@term, wanted, @choices, result)
+
+  // A busy time is only blamed if unpinning everything and dropping every other course wouldn't
+  // help.
+  claim (every blocker in result { blocker.choice is not :busy(_) })
+    or not go_together(
+      @term,
+      wanted,
+      @choices.filter(choice => choice is :busy(_) or choice == own),
+    )
 
   // If a timetable of its own course has the section, withdrawing the blockers puts it on offer.
   // Otherwise that course is what's blamed.
@@ -361,7 +378,7 @@ pub fn Plan.blockers_of(self, section: SectionId) -> List<Blocker> {
   }
 
   own_course = Choice.course(@term.sections[section].course)
-  by_importance = @choices.sorted_by(choice => (choice is :pin(_), choice != own_course))
+  by_importance = @choices.sorted_by(choice => if choice == own_course { 0 } else { rank(choice) })
   found = blame.blockers(@term, [:pin(section)], by_importance)
   proof blame.order_is_ignored(@term, wanted, by_importance, @choices, found)
   prove if @choices.has(own) { by_importance[0] == own }
@@ -375,8 +392,9 @@ pub fn Plan.blockers(self) -> List<Blocker> {
   claim are_rightly_blamed(@term, [], @choices, result)
   claim spares_courses(@term, [], @choices, result)
   claim is_possible(@term, left_after(@term, @choices, result))
+  claim every blocker in result { blocker.choice is not :busy(_) }
 
-  by_importance = @choices.sorted_by(choice => choice is :pin(_))
+  by_importance = @choices.sorted_by(rank)
   found = blame.blockers(@term, [], by_importance)
   proof blame.order_is_ignored(@term, [], by_importance, @choices, found)
   prove is_timetable(@term, [], [])

@@ -101,8 +101,27 @@ test "a course is blamed when no pin of it would help, and a pin when one would"
   stuck.expect_blamed(stuck.blockers(), [["GEOL120", "MUS115"], ["MATH101 L2", "MUS115"]])
 }
 
+test "a busy time is only blamed if no pin or other course would help, and then the later one" {
+  (tuesday, wednesday) = ("Job, Tue, 14:00-15:00", "Care, Wed, 14:00-15:00")
+
+  // PHYS101 L1 needs a lab on Tuesday or Wednesday.
+  (first, second) = each((tuesday, wednesday), (wednesday, tuesday))
+  plan = plan_of([first, second, "PHYS101"])
+  lecture = fixtures.section(plan.term, "PHYS101 L1")
+  plan.expect_blamed(plan.blockers_of(lecture), [[second, "PHYS101", first]])
+
+  pinned = plan_of(["PHYS101", "CS105", "CS105 B3", tuesday])
+  pinned.expect_blamed(pinned.blockers_of(lecture), [["CS105 B3", "PHYS101", tuesday]])
+}
+
+test "with no timetable, a course is dropped before a busy time that came after it" {
+  job = "Job, Mon, 10:00-11:00"
+  plan = plan_of(["MUS115", job])
+  plan.expect_blamed(plan.blockers(), [["MUS115", job]])
+}
+
 test "withdrawing the blockers brings a section back" (seed: u32, pins: List<u8>) {
-  plan = fixtures.random_plan(seed, pins)
+  plan = each(fixtures.random_plan(seed, pins), fixtures.busy_plan(seed))
   term = plan.term
   for id: SectionId, section in term.sections {
     found = plan.blockers_of(id)
@@ -112,5 +131,10 @@ test "withdrawing the blockers brings a section back" (seed: u32, pins: List<u8>
     for blocker in found { relaxed.withdraw(blocker.choice) }
     is_hopeless = model.timetables(term, [:course(section.course), :pin(id)]).is_empty()
     expect relaxed.offered.has(id) == not is_hopeless
+
+    busy_times = plan.choices.filter(choice => choice is :busy(_))
+    if model.allows(term, busy_times + [Choice.course(section.course), Choice.pin(id)]) {
+      expect relaxed.busy_times() == plan.busy_times()
+    }
   }
 }
