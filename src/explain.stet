@@ -1,9 +1,10 @@
 // Says in words why a section is shut out, or why there's no timetable at all.
 import ./blame { Blocker }
+import ./busy { BusyTime }
 import ./plan { Plan, sections_of }
 import ./rules { Conflict }
 import ./search { Choice }
-import ./term { Meeting, SectionId, Term }
+import ./term { Day, Meeting, Room, SectionId, Term }
 import ./wording { clock, hours, section_name }
 
 // A `cause` names some choices, and the `evidence` after it shows the classes that are at fault.
@@ -20,13 +21,15 @@ pub fn Latest.new() -> Latest { Latest {} }
 
 // Explains the section, or with none the whole plan. There are no lines if nothing is wrong.
 pub fn Latest.update(edit self, plan: Plan, section: SectionId?) {
-  claim if old @choices == plan.choices and old @section == section { rules.conflict never called }
+  claim if old @choices == plan.choices and old @section == section {
+    rules.conflict never called and rules.busy_conflict never called
+  }
 
   if @choices == plan.choices and @section == section { return }
   (@choices, @section) = (copy plan.choices, section)
   @lines = match section {
     some(id) if not plan.offered.has(id) => why_shut_out(plan, id)
-    none if plan.offered.is_empty() and not plan.choices.is_empty() => why_no_timetable(plan)
+    none if plan.has_no_timetable() => why_no_timetable(plan)
     else => []
   }
 }
@@ -47,18 +50,17 @@ pub fn why_shut_out(plan: Plan, section: SectionId) -> List<Line> {
 
   blockers.flat_map(blocker => {
     cause = [blocker.choice] + blocker.along_with
-    [Line.cause("Shut out by {choice_names(term, cause)}.")]
+    [Line.cause("Shut out by {choice_names(plan, cause)}.")]
       + evidence(term, [Choice.pin(section)] + cause)
-  }) + [Line.remedy("To get it back, {undoing(term, blockers)}.")]
+  }) + [Line.remedy("To get it back, {undoing(plan, blockers)}.")]
 }
 
 pub fn why_no_timetable(plan: Plan) -> List<Line> {
   blockers = plan.blockers()
   blockers.flat_map(blocker => {
     cause = [blocker.choice] + blocker.along_with
-    [Line.cause("No timetable allows {choice_names(plan.term, cause)}.")]
-      + evidence(plan.term, cause)
-  }) + [Line.remedy("To get a timetable, {undoing(plan.term, blockers)}.")]
+    [Line.cause("No timetable allows {choice_names(plan, cause)}.")] + evidence(plan.term, cause)
+  }) + [Line.remedy("To get a timetable, {undoing(plan, blockers)}.")]
 }
 
 // Joins phrases as "a, b and c".
@@ -67,7 +69,16 @@ fn listed(phrases: [Text]) -> Text {
   if phrases.size == 1 { last } else { "{phrases[..phrases.size - 1].join(", ")} and {last}" }
 }
 
-fn choice_names(term: Term, choices: [Choice]) -> Text {
+// Such as "Job (Tue 13:00-17:00)". If that could be another of the student's, it's given in full.
+fn busy_name(plan: Plan, time: BusyTime) -> Text {
+  when = wording.days_and_hours(time)
+  alike = plan.busy_times()
+    .count(other => other.name == time.name and wording.days_and_hours(other) == when)
+  "{time.name} ({if alike > 1 { wording.busy_schedule(plan.term, time) } else { when }})"
+}
+
+fn choice_names(plan: Plan, choices: [Choice]) -> Text {
+  term = plan.term
   pins =
     choices.filter_map(choice => if choice is :pin(id) { section_name(term, id) } else { none })
   codes = choices.filter_map(choice => if choice is :course(id) {
@@ -76,17 +87,21 @@ fn choice_names(term: Term, choices: [Choice]) -> Text {
     none
   })
 
+  times =
+    choices.filter_map(choice => if choice is :busy(time) { busy_name(plan, time) } else { none })
   var phrases = List<Text>()
   if not pins.is_empty() { phrases.push("pinning {listed(pins)}") }
   if not codes.is_empty() { phrases.push("taking {listed(codes)}") }
-  phrases.join(" while ")
+  if not times.is_empty() { phrases.push("keeping {listed(times)} free") }
+  if phrases.size == 1 { phrases[0] } else { "{phrases[0]} while {listed(phrases[1..])}" }
 }
 
-fn undoing(term: Term, blockers: [Blocker]) -> Text {
+fn undoing(plan: Plan, blockers: [Blocker]) -> Text {
+  term = plan.term
   listed(blockers.map(blocker => match blocker.choice {
     :course(course) => "drop {term.courses[course].code}"
     :pin(section) => "unpin {section_name(term, section)}"
-    :busy(time) => "remove {time.name}"
+    :busy(time) => "remove {busy_name(plan, time)}"
   }))
 }
 
@@ -100,13 +115,16 @@ fn evidence(term: Term, choices: [Choice]) -> List<Line> {
   fixed = groups.filter(group => group.size == 1).map(group => group[0])
   for at, section in fixed {
     if first_conflict(term, section, fixed[at..]) is some(line) { return [line] }
+    if first_busy_conflict(term, section, choices) is some(line) { return [line] }
   }
 
   var partial = List<Line>()
   for group in groups {
     if group.any(section => fixed.has(section)) { continue }
     lines = group.filter_map(section => {
-      first_conflict(term, section, [section]) else first_conflict(term, section, fixed)
+      first_conflict(term, section, [section])
+        else first_conflict(term, section, fixed)
+        else first_busy_conflict(term, section, choices)
     })
 
     if lines.size == group.size {
@@ -131,6 +149,28 @@ fn first_conflict(term: Term, section: SectionId, others: [SectionId]) -> Line? 
   none
 }
 
+fn first_busy_conflict(term: Term, section: SectionId, choices: [Choice]) -> Line? {
+  for choice in choices {
+    :busy(time) = choice else continue
+    (at, day) = rules.busy_conflict(term, section, time) else continue
+    class = Class {
+      name: section_name(term, section),
+      meeting: term.sections[section].meetings[at],
+    }
+
+    return :evidence(describe_pair(term, class, as_class(time, day, class)))
+  }
+
+  none
+}
+
+// One with no building can only overlap `other`, and the words for that name no building.
+fn as_class(time: BusyTime, day: Day, other: Class) -> Class {
+  building = time.building else other.meeting.building
+  (start, end, weeks) = (time.start, time.end, time.weeks)
+  Class { name: time.name, meeting: Meeting { day, start, end, weeks, building, room: Room("") } }
+}
+
 fn describe(term: Term, a: SectionId, b: SectionId, conflict: Conflict) -> Text {
   match conflict {
     :alternatives => "A student takes only one {term.sections[a].kind.name} of a course."
@@ -142,20 +182,24 @@ fn describe(term: Term, a: SectionId, b: SectionId, conflict: Conflict) -> Text 
     :classes(i, j) => {
       one = Class { name: section_name(term, a), meeting: term.sections[a].meetings[i] }
       other = Class { name: section_name(term, b), meeting: term.sections[b].meetings[j] }
-      if rules.is_late_overnight(term, one.meeting, other.meeting) {
-        describe_night(term, one, other)
-      } else if rules.is_late_overnight(term, other.meeting, one.meeting) {
-        describe_night(term, other, one)
-      } else if one.meeting.start <= other.meeting.start {
-        describe_classes(term, one, other)
-      } else {
-        describe_classes(term, other, one)
-      }
+      describe_pair(term, one, other)
     }
   }
 }
 
 type Class { name: Text, meeting: Meeting }
+
+fn describe_pair(term: Term, one: Class, other: Class) -> Text {
+  if rules.is_late_overnight(term, one.meeting, other.meeting) {
+    describe_night(term, one, other)
+  } else if rules.is_late_overnight(term, other.meeting, one.meeting) {
+    describe_night(term, other, one)
+  } else if one.meeting.start <= other.meeting.start {
+    describe_classes(term, one, other)
+  } else {
+    describe_classes(term, other, one)
+  }
+}
 
 fn describe_classes(term: Term, earlier: Class, later: Class) -> Text {
   (from, to) = (earlier.meeting, later.meeting)

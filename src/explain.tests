@@ -122,6 +122,36 @@ test "if undoing either of two pins would do, it's the later one that's named" {
   expect why(plan, "S L2").ends_with("To get it back, unpin {second} lab B1.")
 }
 
+test "a busy time is blamed by its name, days and hours, with the weeks of the clash" {
+  plan = plan_of(["CHEM101", "MATH101", "Job, Mon Tue, 13:00-17:00, 2 4-7"])
+  expect why(plan, "CHEM101 L1") == """
+    Shut out by taking CHEM101 while keeping Job (Mon Tue 13:00-17:00) free.
+    - That leaves no CHEM101 lab:
+    - Job (13:00-17:00) clashes with CHEM101 lab B1 (14:00-16:50) on Mon in weeks 5, 7.
+    - Job (13:00-17:00) clashes with CHEM101 lab B2 (14:00-16:50) on Tue in weeks 5, 7.
+    - CHEM101 lab B3 is tied to lecture L2, not L1.
+    - CHEM101 lab B4 is tied to lecture L2, not L1.
+    To get it back, remove Job (Mon Tue 13:00-17:00).
+    """
+}
+
+test "a busy time that could be taken for another is named in full" {
+  plan = plan_of(["CHEM101", "Gym, Mon, 8:00-8:55", "Gym, Mon, 8:00-8:55, , turing"])
+  expect why(plan, "CHEM101 L1") == """
+    Shut out by keeping Gym (Mon 08:00-08:55, Turing, every week) free.
+    - Gym ends at 08:55 and CHEM101 lecture L1 starts at 09:00 on Mon in weeks 1-12, but the walk from Turing to Curie takes 8 minutes.
+    To get it back, remove Gym (Mon 08:00-08:55, Turing, every week).
+    """
+}
+
+test "a cause can have a pin, a course and a busy time" {
+  plan = plan_of(["PHYS101", "CS105", "CS105 B3", "Job, Tue, 14:00-15:00"])
+  lines = why(plan, "PHYS101 L1").lines().map(line => copy line)
+  expect lines[0]
+    == "Shut out by pinning CS105 lab B3 while taking PHYS101 and keeping Job (Tue 14:00-15:00) free."
+  expect lines.last() == "To get it back, unpin CS105 lab B3."
+}
+
 test "everything that's shut out has a cause and evidence" (seed: u32, pins: List<u8>) {
   plan = fixtures.random_plan(seed, pins)
   for id: SectionId, _ in plan.term.sections {
@@ -159,4 +189,8 @@ test "all that's said of classes that share a few rooms is true" (seed: u32) {
 
 test "all that's said of up to six courses is true" (seed: u32, fewer: u8) {
   expect_true_explanations(fixtures.campus_plan(seed, courses: 6 - fewer % 3))
+}
+
+test "all that's said of busy times is true" (seed: u32) {
+  expect_true_explanations(fixtures.busy_plan(seed))
 }

@@ -1,10 +1,11 @@
 // Reads an explanation as the adviser would, and checks each thing that it says with the model.
 import unicode
+import ./busy { BusyTime }
 import ./explain { Line }
 import ./model
 import ./plan { Plan }
 import ./search { Choice }
-import ./term { Meeting, SectionId, Term }
+import ./term { Meeting, Room, SectionId, Term }
 import ./words { between }
 
 pub fn expect_true_of_section(plan: Plan, section: SectionId, lines: [Line]) {
@@ -19,7 +20,7 @@ pub fn expect_true_of_section(plan: Plan, section: SectionId, lines: [Line]) {
     expect_true_evidence(term, [pin, :course(course)], lines[1..])
   } else {
     expect_true_causes(term, [pin], plan.choices, "Shut out by ", lines[..lines.size - 1])
-    undone = read_remedy(term, "To get it back, ", lines[lines.size - 1])
+    undone = read_remedy(term, plan.choices, "To get it back, ", lines[lines.size - 1])
     expect not undone.has(:course(course))
     expect_true_remedy(term, [pin, :course(course)], plan.choices, undone)
     expect lines.count(line => line is :cause(_)) == undone.size
@@ -28,18 +29,42 @@ pub fn expect_true_of_section(plan: Plan, section: SectionId, lines: [Line]) {
 
 pub fn expect_true_of_plan(plan: Plan, lines: [Line]) {
   expect_true_causes(plan.term, [], plan.choices, "No timetable allows ", lines[..lines.size - 1])
-  undone = read_remedy(plan.term, "To get a timetable, ", lines[lines.size - 1])
+  undone = read_remedy(plan.term, plan.choices, "To get a timetable, ", lines[lines.size - 1])
+  expect undone.all(choice => choice is not :busy(_))
   expect_true_remedy(plan.term, [], plan.choices, undone)
   expect lines.count(line => line is :cause(_)) == undone.size
+}
+
+// Replaces the name of each busy time with its position among the choices, as in "#3". Those that
+// are alike in everything are taken in order.
+fn number_busy_times(term: Term, made: [Choice], sentence: Str) -> Text {
+  times = made.filter_map(choice => if choice is :busy(time) { copy time } else { none })
+  var numbered = copy sentence
+  for at, choice in made {
+    :busy(time) = choice else continue
+    when = words.busy_when(time)
+    is_clear = times.count(other => other.name == time.name and words.busy_when(other) == when) == 1
+    name = "{time.name} ({if is_clear { when } else { words.busy_in_full(term, time) }})"
+    if numbered.cut_text(name) is (before, some(after)) { numbered = "{before}#{at}{after}" }
+  }
+
+  numbered
+}
+
+fn busy_time_numbered(made: [Choice], number: Str) -> Choice {
+  made[between(number, "#", "").to_int() else panic("no busy time is {number}")]
 }
 
 // Each cause names choices that the student made, and it takes all of them to rule out `wanted`.
 fn expect_true_causes(term: Term, wanted: [Choice], made: [Choice], opening: Str, lines: [Line]) {
   :cause(sentence) = lines[0] else panic("a cause comes first")
   var cause = List<Choice>()
-  for phrase in between(sentence, opening, ".").split_text(" while ") {
+  phrases = number_busy_times(term, made, sentence).replace(" and keeping ", " while keeping ")
+  for phrase in between(phrases, opening, ".").split_text(" while ") {
     cause.append(match phrase.strip_prefix("pinning ") {
       some(names) => words.items(names).map(name => words.pin_named(term, name))
+      none if phrase.starts_with("keeping ") =>
+        words.items(between(phrase, "keeping ", " free")).map(it => busy_time_numbered(made, it))
       none =>
         words.items(between(phrase, "taking ", "")).map(code => words.course_named(term, code))
     })
@@ -58,10 +83,13 @@ fn expect_true_causes(term: Term, wanted: [Choice], made: [Choice], opening: Str
   }
 }
 
-fn read_remedy(term: Term, opening: Str, line: Line) -> List<Choice> {
+fn read_remedy(term: Term, made: [Choice], opening: Str, line: Line) -> List<Choice> {
   :remedy(sentence) = line else panic("the remedy comes last")
-  words.items(between(sentence, opening, ".")).map(action => match action.strip_prefix("drop ") {
+  actions = words.items(between(number_busy_times(term, made, sentence), opening, "."))
+  actions.map(action => match action.strip_prefix("drop ") {
     some(code) => words.course_named(term, code)
+    none if action.starts_with("remove ") =>
+      busy_time_numbered(made, between(action, "remove ", ""))
     none => words.pin_named(term, between(action, "unpin ", ""))
   })
 }
@@ -84,11 +112,13 @@ fn expect_true_remedy(term: Term, wanted: [Choice], made: [Choice], undone: [Cho
     )
 
     // Undoing a later choice in its place wouldn't help, and nor would unpinning in place of a
-    // drop.
+    // drop, or unpinning and dropping in place of removing a busy time.
     earlier = made[..made.find(choice) else panic("it was never chosen")]
     spared = left.filter(other => match (choice, other) {
       (:pin(_), :course(_)) => true
       (:course(_), :pin(_)) => false
+      (:pin(_) | :course(_), :busy(_)) => true
+      (:busy(_), :pin(_) | :course(_)) => false
       else => earlier.has(other)
     })
 
@@ -100,12 +130,12 @@ fn expect_true_remedy(term: Term, wanted: [Choice], made: [Choice], undone: [Cho
 fn expect_true_evidence(term: Term, choices: [Choice], lines: [Line]) {
   said =
     lines.map(line => if line is :evidence(text) { copy text } else { panic("it's not evidence") })
-  var groups = List<List<SectionId>>()
+  var groups = List<List<SectionId>>(), times = List<BusyTime>()
   for choice in choices {
     match choice {
       :pin(id) => groups.push([id])
       :course(id) => groups.append([term.courses[id].lectures, term.courses[id].labs])
-      :busy(_) => {}
+      :busy(time) => times.push(time)
     }
   }
 
@@ -116,22 +146,41 @@ fn expect_true_evidence(term: Term, choices: [Choice], lines: [Line]) {
     }) else panic("the cause doesn't need a {what}")
 
     expect said.size == 1 + group.size
-    for at, id in group { expect faults(term, [id], forced).has(said[1 + at]) }
+    for at, id in group { expect faults(term, [id], forced, times).has(said[1 + at]) }
   } else if said.last() == "Each way to choose the remaining sections has a conflict among them." {
-    expect faults(term, forced, forced).is_empty()
-    true_ones = faults(term, groups.flat_map(group => group), forced)
+    expect faults(term, forced, forced, times).is_empty()
+    true_ones = faults(term, groups.flat_map(group => group), forced, times)
     for sentence in said[..said.size - 1] { expect true_ones.has(sentence) }
   } else {
-    expect said.size == 1 and faults(term, forced, forced).has(said[0])
+    expect said.size == 1 and faults(term, forced, forced, times).has(said[0])
   }
 }
 
-// Lists all that could truly be said against taking one of `sections` along with `forced`.
-fn faults(term: Term, sections: [SectionId], forced: [SectionId]) -> List<Text> {
+// Lists all that could truly be said against taking one of `sections` along with `forced` and the
+// busy times.
+fn faults(term: Term, sections: [SectionId], forced: [SectionId], times: [BusyTime]) -> List<Text> {
   sections.flat_map(a => {
     faults_in_order(term, a, a)
       + forced.flat_map(b => faults_in_order(term, a, b) + faults_in_order(term, b, a))
+      + times.flat_map(time => busy_faults(term, a, time))
   })
+}
+
+// A busy time is like a class with no room. One with no building is like a class in the same room.
+fn busy_faults(term: Term, id: SectionId, time: BusyTime) -> List<Text> {
+  name = words.name(term, id)
+  var found = List<Text?>()
+  for meeting in term.sections[id].meetings {
+    class = Meeting { ..meeting, room: Room(if time.building is none { "here" } else { "" }) }
+    for day in time.days {
+      building = time.building else class.building
+      like = Meeting { ..class, day, start: time.start, end: time.end, weeks: time.weeks, building }
+      found.push(fault_of_classes(term, name, class, time.name, like))
+      found.push(fault_of_classes(term, time.name, like, name, class))
+    }
+  }
+
+  found.filter_map(fault => fault)
 }
 
 // These are the sentences that would name `a` before `b`.

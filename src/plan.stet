@@ -183,6 +183,11 @@ pub fn Plan.busy_times(self) -> List<BusyTime> {
   @choices.filter_map(choice => if choice is :busy(time) { copy time } else { none })
 }
 
+// Busy times alone are never in conflict, so this takes a course.
+pub fn Plan.has_no_timetable(self) -> Bool {
+  @offered.is_empty() and @choices.any(choice => choice is :course(_))
+}
+
 pub fn Plan.is_pinned(self, section: SectionId) -> Bool { @choices.has(:pin(section)) }
 
 fn Plan.has_rival_on_offer(self, section: SectionId) -> Bool {

@@ -1,4 +1,5 @@
 // How sections, times and weeks are written for people.
+import ./busy { BusyTime, every_week }
 import ./term { Day, Meeting, Minute, SectionId, Term, Week }
 
 pub fn clock(minute: Minute) -> Text { "{(minute / 60).zero_pad(2)}:{(minute % 60).zero_pad(2)}" }
@@ -50,6 +51,23 @@ pub fn schedule(term: Term, id: SectionId) -> List<Text> {
     days = same.map(meeting => meeting.day.label).join(" ")
     "{days} {hours(same[0])}, {place(term, same[0])}, {weeks(same[0].weeks)}"
   })
+}
+
+pub fn busy_hours(time: BusyTime) -> Text { "{clock(time.start)}-{clock(time.end)}" }
+
+// Such as "Mon Tue 13:00-17:00".
+pub fn days_and_hours(time: BusyTime) -> Text {
+  "{time.days.map(day => day.label).join(" ")} {busy_hours(time)}"
+}
+
+pub fn busy_weeks(time: BusyTime) -> Text {
+  if time.weeks == every_week { "every week" } else { weeks(time.weeks) }
+}
+
+// Such as "Mon Tue 13:00-17:00, Turing, weeks 1-6".
+pub fn busy_schedule(term: Term, time: BusyTime) -> Text {
+  building = time.building.map(id => ", {term.buildings[id]}") else ""
+  "{days_and_hours(time)}{building}, {busy_weeks(time)}"
 }
 
 // Such as "lecture L1 or L2".

@@ -1,6 +1,7 @@
 // How the model writes names, times and weeks, and reads choices back. It doesn't use `wording`.
+import ./busy { BusyTime }
 import ./search { Choice }
-import ./term { CourseId, Meeting, SectionId, Term }
+import ./term { CourseId, Meeting, SectionId, Term, Week }
 
 pub fn name(term: Term, id: SectionId) -> Text {
   section = term.sections[id]
@@ -17,7 +18,11 @@ pub fn span(class: Meeting) -> Text { "{time(class.start)}-{time(class.end)}" }
 
 // Names the weeks that both classes are taught in, if there are any.
 pub fn shared_weeks(a: Meeting, b: Meeting) -> Text? {
-  weeks = a.weeks.filter(week => b.weeks.has(week)).map(week => Int(week))
+  week_list(a.weeks.filter(week => b.weeks.has(week)))
+}
+
+fn week_list(numbers: [Week]) -> Text? {
+  weeks = numbers.map(week => Int(week))
   starts = weeks.filter(week => not weeks.has(week - 1))
   ends = weeks.filter(week => not weeks.has(week + 1))
   runs = List.filled_by(starts.size, at => {
@@ -29,6 +34,19 @@ pub fn shared_weeks(a: Meeting, b: Meeting) -> Text? {
     1 => "week {runs[0]}"
     else => "weeks {runs.join(", ")}"
   }
+}
+
+pub fn busy_when(busy: BusyTime) -> Text {
+  days = busy.days.map(it => "MonTueWedThuFriSatSun"[Int(it) * 3..][..3])
+  "{days.join(" ")} {time(busy.start)}-{time(busy.end)}"
+}
+
+pub fn busy_in_full(term: Term, busy: BusyTime) -> Text {
+  var parts: List<Text> = [busy_when(busy)]
+  if busy.building is some(id) { parts.push(term.buildings[id]) }
+  weeks = week_list(busy.weeks) else panic("a busy time has a week")
+  parts.push(if weeks == "weeks 0-53" { "every week" } else { weeks })
+  parts.join(", ")
 }
 
 // Splits "a, b and c".
