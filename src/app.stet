@@ -1,7 +1,8 @@
 // The state of the interface, and what the adviser can do to it. This module draws nothing.
 import unicode
+import ./busy { BusyTime }
 import ./explain
-import ./plan { Plan, sections_of }
+import ./plan { Plan, max_busy_times, sections_of }
 import ./sheet
 import ./term { CourseId, SectionId, Term, is_well_filed }
 import ./wording
@@ -9,15 +10,20 @@ import ./wording
 // A search of the term's courses, for one to add.
 pub data Catalog { query: Text = "", row: Size = 0 }
 
+// The line that a busy time is typed on, and why it was last refused.
+pub data BusyLine { text: Text = "", mistake: Text = "" }
+
 pub data App {
   plan: Plan,
   // The plan as it was before each change, for undoing them.
   history: List<Frozen<Plan>> = [],
-  course_row: Size = 0,
+  // The selected row of the list, which has the courses and then the busy times.
+  row: Size = 0,
   // The selected section of the selected course, if that course is open.
   section: SectionId? = none,
   explanation: explain.Latest,
   catalog: Catalog? = none,
+  busy_line: BusyLine? = none,
   // A page that the adviser has asked to print, until main takes it.
   page: Text? = none,
   // What the last key did, or why it did nothing.
@@ -32,7 +38,11 @@ pub fn App.new(take loaded: Term) -> App {
 
 fn App.remember(edit self) { @history.push(Frozen.of(@plan)) }
 
-pub fn App.selected_course(self) -> CourseId? { @plan.courses().get(@course_row) }
+pub fn App.selected_course(self) -> CourseId? { @plan.courses().get(@row) }
+
+pub fn App.selected_busy_time(self) -> BusyTime? {
+  @plan.busy_times().get(@row - @plan.courses().size)
+}
 
 // This never refuses, or the name that's typed next would act as keys.
 pub fn App.open_catalog(edit self) { @catalog = Catalog {} }
@@ -60,7 +70,7 @@ pub fn App.add_course(edit self, course: CourseId) {
   earlier = Frozen.of(@plan)
   if not @plan.pick(course) { return }
   if @plan.choices != earlier.choices { @history.push(earlier) }
-  @course_row = @plan.courses().find(course) else panic("it has been picked")
+  @row = @plan.courses().find(course) else panic("it has been picked")
   @section = none
   @catalog = none
 }
@@ -72,10 +82,33 @@ pub fn App.drop_course(edit self) {
   @notice = "Dropped {@plan.term.courses[course].code}."
 }
 
+// Like the search, this never refuses.
+pub fn App.open_busy_line(edit self) { @busy_line = BusyLine {} }
+
+// Goes to the busy time in the list. If it's refused, the line stays open and nothing else changes.
+pub fn App.enter_busy_line(edit self) {
+  edit line = @busy_line else return
+  time = busy.read(@plan.term, line.text) catch e {
+    line.mistake = e.message
+    return
+  }
+
+  earlier = Frozen.of(@plan)
+  if not @plan.add_busy_time(time) {
+    line.mistake = "A student can have up to {max_busy_times} busy times, so remove one first."
+    return
+  }
+
+  @history.push(earlier)
+  @row = @plan.courses().size + @plan.busy_times().size - 1
+  @section = none
+  @busy_line = none
+}
+
 // Opens the course in this row, if there's one, at its first section.
 pub fn App.open_course(edit self, row: Int) {
   course = @plan.courses().get(row) else return
-  @course_row = row
+  @row = row
   @section = @listed_sections(course)[0]
 }
 

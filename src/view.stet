@@ -2,6 +2,7 @@
 import extra/term_ui as ui
 import extra/tui { Color, Style }
 import ./app { App }
+import ./busy { BusyTime }
 import ./explain
 import ./grid
 import ./plan { Plan, max_courses, sections_of }
@@ -13,6 +14,8 @@ import ./wording
 const good = Style { color: :green, bold: true }
 const bad = Style { color: :red, bold: true }
 const muted = Style { dim: true }
+
+const busy_edge: Str = "░"
 
 const course_colors: [Color; max_courses] = [
   :cyan,
@@ -31,6 +34,7 @@ pub fn show(edit app: App, tally: Tally) {
   })
 
   if ui.is_pressed(:char('a'), help: "add") { app.open_catalog() }
+  if ui.is_pressed(:char('b'), help: "busy") { app.open_busy_line() }
   verdict(app.plan, tally)
   ui.row(height: :fill, () => {
     ui.column(width: :percent(45), () => match app.section {
@@ -57,13 +61,14 @@ pub fn show(edit app: App, tally: Tally) {
   if ui.is_pressed(:char('q'), help: "quit") { ui.quit() }
   ui.key_help()
   catalog_dialog(edit app)
+  busy_dialog(edit app)
 }
 
 fn verdict(plan: Plan, tally: Tally) {
   // This is drawn several times for each key, so it can't afford a search.
-  claim rules.conflict never called
+  claim rules.conflict never called and rules.busy_conflict never called
 
-  if plan.choices.is_empty() {
+  if plan.courses().is_empty() {
     ui.label("Class section picker", style: Style { bold: true })
   } else if plan.offered.is_empty() {
     ui.label("There's no timetable with these choices", style: bad)
@@ -81,22 +86,28 @@ fn verdict(plan: Plan, tally: Tally) {
 }
 
 fn course_list(edit app: App) {
-  courses = app.plan.courses()
+  (courses, times) = (app.plan.courses(), app.plan.busy_times())
   ui.panel("Courses ({courses.size} of {max_courses})", height: :fill, () => {
-    if courses.is_empty() { return ui.text("Press a to add a course.", style: muted) }
-    app.course_row = ui.list("courses", courses.size, app.course_row, row => {
-      course = app.plan.term.courses[courses[row]]
-      ui.row(gap: 1, () => {
-        ui.label(course.code, style: Style { color: color_of(app.plan, courses[row]) })
-        ui.label(course.title, width: :fill)
-        ui.label(pinned_names(app.plan, courses[row]), style: good)
-      })
+    if courses.is_empty() { ui.text("Press a to add a course.", style: muted) }
+    if app.plan.choices.is_empty() { return }
+    app.row = ui.list("courses", courses.size + times.size, app.row, row => {
+      if row < courses.size { return course_row(app.plan, courses[row]) }
+      time = times[row - courses.size]
+      ui.label("{busy_edge} {time.name}  {wording.days_and_hours(time)}")
     })
   })
 
-  if courses.is_empty() { return }
-  if ui.is_pressed(:enter, help: "open") { app.open_course(app.course_row) }
+  if app.selected_course() is none { return }
+  if ui.is_pressed(:enter, help: "open") { app.open_course(app.row) }
   if ui.is_pressed(:char('d'), help: "drop") { app.drop_course() }
+}
+
+fn course_row(plan: Plan, id: CourseId) {
+  ui.row(gap: 1, () => {
+    ui.label(plan.term.courses[id].code, style: Style { color: color_of(plan, id) })
+    ui.label(plan.term.courses[id].title, width: :fill)
+    ui.label(pinned_names(plan, id), style: good)
+  })
 }
 
 fn pinned_names(plan: Plan, course: CourseId) -> Text {
@@ -117,8 +128,8 @@ fn section_list(edit app: App, selected: SectionId, tally: Tally) {
   action = if app.plan.is_pinned(selected) { "unpin" } else { "pin" }
   if ui.is_pressed(:enter, help: action) { app.toggle_pin(selected) }
   if ui.is_pressed(:escape, help: "back") { app.section = none }
-  if ui.is_pressed(:left) { app.open_course(app.course_row - 1) }
-  if ui.is_pressed(:right) { app.open_course(app.course_row + 1) }
+  if ui.is_pressed(:left) { app.open_course(app.row - 1) }
+  if ui.is_pressed(:right) { app.open_course(app.row + 1) }
 }
 
 fn count_for(tally: Tally, section: SectionId) -> Text {
@@ -173,9 +184,9 @@ fn grid_entries(app: App) -> List<grid.Entry> {
   entries
 }
 
-// Describes the selected section or course, or says why there's no timetable.
+// Describes the selected section, busy time or course, or says why there's no timetable.
 fn details(app: App) {
-  claim rules.conflict never called
+  claim rules.conflict never called and rules.busy_conflict never called
 
   plan = app.plan
   if app.section is some(section) {
@@ -187,11 +198,20 @@ fn details(app: App) {
         ui.text("Only with {wording.tied_lectures(plan.term, section)}")
       }
     })
-  } else if plan.offered.is_empty() and not plan.choices.is_empty() {
-    details_panel("Why not", () => explanation(app.explanation.lines))
+  } else if plan.has_no_timetable() {
+    details_panel("Why not", () => {
+      if app.selected_busy_time() is some(time) { busy_summary(plan, time) }
+      explanation(app.explanation.lines)
+    })
+  } else if app.selected_busy_time() is some(time) {
+    details_panel("Busy time", () => busy_summary(plan, time))
   } else if app.selected_course() is some(course) {
     details_panel(plan.term.courses[course].code, () => course_summary(plan, course))
   }
+}
+
+fn busy_summary(plan: Plan, time: BusyTime) {
+  ui.text("{time.name}: {wording.busy_schedule(plan.term, time)}")
 }
 
 fn course_summary(plan: Plan, course: CourseId) {
@@ -251,5 +271,24 @@ fn catalog_dialog(edit app: App) {
     app.catalog = catalog
     if is_submitted and matches.get(catalog.row) is some(course) { app.add_course(course) }
     if ui.is_pressed(:escape) { app.catalog = none }
+  })
+}
+
+fn busy_dialog(edit app: App) {
+  var line = copy (app.busy_line else return)
+  ui.dialog("busy", "Busy time", width: :fixed(70), () => {
+    ui.label(busy.form)
+    is_submitted = ui.text_input("line", edit line.text, placeholder: "Job, Mon Wed, 13:00-17:00")
+    ui.separator()
+    if line.mistake.is_empty() {
+      ui.text("The weeks and the building may be empty or left off.", style: muted)
+    } else {
+      ui.text(line.mistake, style: bad)
+    }
+
+    ui.label("Enter save  Esc cancel", style: muted)
+    app.busy_line = line
+    if is_submitted { app.enter_busy_line() }
+    if ui.is_pressed(:escape) { app.busy_line = none }
   })
 }

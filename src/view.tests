@@ -112,7 +112,7 @@ fn Desk.wander(edit self, courses: u8, picks: [u8]) {
 
 // The student's choices, the number of changes that can be undone, and where the adviser is.
 fn Desk.state(self) -> (List<Choice>, Size, Size, SectionId?) {
-  (@app.plan.choices, @app.history.size, @app.course_row, @app.section)
+  (@app.plan.choices, @app.history.size, @app.row, @app.section)
 }
 
 test "wherever a is pressed, at any size, what follows only types until Esc goes back" (
@@ -162,7 +162,7 @@ test "wherever a course is chosen, it's selected in the list, unless it would be
 
   // The list has the keys again.
   _ = desk.press("\x1b[H")
-  expect desk.app.course_row == 0
+  expect desk.app.row == 0
 }
 
 test "n clears the desk for the next student, and u undoes that too" {
@@ -407,6 +407,147 @@ test "undo takes back a pin, and closes a course that it takes away" {
   var desk = Desk.new()
   expect desk.press("amath\rachem\r\r\ru").contains("lab B4")
   expect desk.press("u").contains("Courses (1 of 6)") and desk.has_choices(["MATH101"])
+}
+
+// The screen is wide enough for an explanation's lines to stay whole.
+fn Desk.wide() -> Desk { Desk.new((200, 40)) }
+
+fn Desk.enter(edit self, line: Str) -> Text { @press("b{line}\r") }
+
+fn Desk.selected(edit self) -> Text { ui.highlighted_text(@frame()) }
+
+const up = "\x1b[A"
+const home = "\x1b[H"
+
+test "a busy time narrows the counts, and u brings them back" {
+  var desk = Desk.new()
+  expect desk.press(adding_six).contains("b busy")
+  screen = desk.enter("Job, Tue, 13:00-17:00")
+  expect screen.contains(": 26 complete timetables")
+  expect desk.selected().contains("Job  Tue 13:00-17:00")
+  expect screen.contains("Job: Tue 13:00-17:00, every week")
+
+  open = desk.press("{home}{down}\r")
+  expect has_row(open, "lec L1 MoWeFr 09:00 21") and has_row(open, "lec L2 MoWeFr 10:00 5")
+  expect has_row(open, "lec L3 TuTh 09:00 shut out") and open.contains("b busy")
+  expect desk.press("u").contains(": 248 complete timetables")
+}
+
+test "a busy time in a building needs its walk, and one in none doesn't" {
+  (rest, total) =
+    each(("09:00", 10), ("08:55, , turing", 6), ("08:56, , turing", 4), ("08:52, , turing", 10))
+  var desk = Desk.wide()
+  _ = desk.press("achem\ramath\r")
+  expect desk.enter("Gym, Mon, 08:00-{rest}").contains(": {total} complete timetables")
+  if total != 6 { return }
+  screen = desk.press("{home}\r{down}{down}{down}")
+  expect desk.selected().contains("× lec L1")
+  expect screen.contains("the walk from Turing to Curie takes 8 minutes")
+  expect has_row(desk.press(right), "lec L1 MoWeFr 09:00 2")
+}
+
+test "a busy time that hits a pin is accepted, and it's the pin that has to go" {
+  var desk = Desk.wide()
+  _ = desk.press("achem\ramath\r{up}\r{down}{down}\r")
+  screen = desk.enter("Job, Mon, 13:00-17:00")
+  expect desk.has_choices(["CHEM101", "MATH101", "CHEM101 B1", "Job, Mon, 13:00-17:00"])
+  expect screen.contains("There's no timetable") and desk.selected().contains("Job")
+  expect screen.contains("Job: Mon 13:00-17:00, every week")
+  expect screen.contains("allows pinning CHEM101 lab B1 while keeping Job (Mon 13:00-17:00)")
+  expect screen.contains("To get a timetable, unpin CHEM101 lab B1.")
+  expect desk.press("{home}\r{down}{down}\r").contains(": 8 complete timetables")
+}
+
+test "with no timetable, the adviser is told to drop a course and not to remove a busy time" {
+  var desk = Desk.wide()
+  _ = desk.press("amath\ramus\r")
+  expect desk.enter("Job, Tue, 09:00-12:00").contains("The timetable is finished")
+  expect desk.press(home).contains("lecture L1 (the only one left)")
+  screen = desk.enter("Care, Fri, 08:00-09:30")
+  expect screen.contains(
+    "No timetable allows taking MUS115 and MATH101 while keeping Job (Tue 09:00-12:00) and Care "
+      + "(Fri 08:00-09:30) free."
+  )
+  expect screen.contains("To get a timetable, drop MUS115.")
+  dropped = desk.press("{home}{down}d{home}")
+  expect dropped.contains("is finished") and dropped.contains("lecture L2 (the only one left)")
+  expect desk.app.plan.busy_times().size == 2
+}
+
+test "a line with a mistake stays open with its reason, and leaves nothing to undo" {
+  (line, reason) = each(
+    ("Job, Tue", "It needs a name, days and hours."),
+    (", Tue, 13:00-17:00", "The name is empty."),
+    ("Job, Tus, 13:00-17:00", "not \"Tus\""),
+    ("Job, Tue, 22:00-02:00", "end after it starts"),
+    ("Job, Tue, 13:00-17:00, 54", "from 0 to 53, not \"54\""),
+    ("Job, Tue, 13:00-17:00, , Library", "no building called \"Library\""),
+  )
+  var desk = Desk.new()
+  expect desk.press("b").contains("name, days, start-end, weeks, building")
+  screen = desk.press("{line}\r")
+  expect screen.contains(reason) and screen.contains(line) and desk.app.busy_line?.text == line
+  expect desk.press("{escape}u").contains("nothing to undo") and desk.has_choices([])
+}
+
+test "a refused line can be corrected" {
+  var desk = Desk.new()
+  _ = desk.press("bJob, Tue\r, 13:00-17:00\r")
+  expect desk.has_choices(["Job, Tue, 13:00-17:00"]) and desk.app.busy_line is none
+}
+
+test "a busy time can be in a building with no classes, if it has all of its walks" {
+  var desk = Desk { ..Desk.wide(), app: App.new(fixtures.example_with(fixtures.library_walks)) }
+  _ = desk.press("amus\r")
+  expect desk.enter("Desk, Mon, 11:01-13:00, , Library").contains("The timetable is finished")
+  screen = desk.press("ubDesk, Mon, 11:00-13:00, , Library\r")
+  expect screen.contains("There's no timetable")
+  expect screen.contains("the walk from Main Hall to Library takes 11 minutes")
+
+  desk.app = App.new(fixtures.example_with(fixtures.library_walks.replace("Library,Darwin,3", "")))
+  expect desk.enter("Desk, Mon, 11:01-13:00, , Library").contains("between Library and Darwin")
+  expect desk.has_choices([])
+}
+
+test "twelve busy times fit beside six courses, and a thirteenth is refused" {
+  var desk = Desk.new()
+  before = desk.press(adding_six + "bRest, Sun, 9:00-10:00\r".repeat(12))
+  expect before.contains(": 248 complete timetables") and desk.app.plan.choices.size == 18
+  state = desk.state()
+  expect desk.enter("Job, Tue, 13:00-17:00").contains("up to 12 busy times, so remove one first")
+  expect desk.press("q{escape}") == before and desk.state() == state
+  expect not desk.session.has_quit()
+}
+
+test "wherever b is pressed, at any size, what follows only types, and adds just a busy time" (
+  size: (u8, u8),
+  courses: u8,
+  picks: List<u8>,
+  letters: List<u8>,
+  is_entered: Bool,
+) {
+  var desk = Desk { ..Desk.new((size.0 % 130, size.1 % 50)), tally: :pending }
+  desk.wander(courses, picks)
+  before = desk.state()
+  name = Text.from_chars(letters.first_items(20).map(letter => Char(' ' + letter % 95)))
+  line = "{name.replace(",", "")}pundqab, Mon Tue, 9:00-17:00"
+  _ = desk.press("b\r\t{down}{up}{left}{right}{line}")
+  expect desk.app.busy_line?.text == line and desk.state() == before
+  _ = desk.press(if is_entered { "\r" } else { escape })
+  expect desk.app.busy_line is none and desk.app.catalog is none
+  expect desk.app.page is none and not desk.session.has_quit()
+  if is_entered {
+    time = desk.app.selected_busy_time() else panic("it's selected")
+    expect time.line == line and desk.app.section is none
+    expect desk.app.plan.choices == before.0 + [Choice.busy(time)]
+    expect desk.app.history.size == before.1 + 1
+
+    // The list has the keys again.
+    _ = desk.press(home)
+    expect desk.app.row == 0
+  } else {
+    expect desk.state() == before
+  }
 }
 
 test "no keys make it panic, at any size" (columns: u8, rows: u8, picks: List<u8>) {
