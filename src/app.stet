@@ -11,7 +11,12 @@ import ./wording
 pub data Catalog { query: Text = "", row: Size = 0 }
 
 // The line that a busy time is typed on, and why it was last refused.
-pub data BusyLine { text: Text = "", mistake: Text = "" }
+pub data BusyLine {
+  text: Text = "",
+  mistake: Text = "",
+  // The busy time that the line was reopened from.
+  changing: BusyTime? = none,
+}
 
 pub data App {
   plan: Plan,
@@ -85,6 +90,10 @@ pub fn App.drop_course(edit self) {
 // Like the search, this never refuses.
 pub fn App.open_busy_line(edit self) { @busy_line = BusyLine {} }
 
+pub fn App.reopen_busy_line(edit self, time: BusyTime) {
+  @busy_line = BusyLine { text: time.line, changing: time }
+}
+
 // Goes to the busy time in the list. If it's refused, the line stays open and nothing else changes.
 pub fn App.enter_busy_line(edit self) {
   edit line = @busy_line else return
@@ -94,15 +103,24 @@ pub fn App.enter_busy_line(edit self) {
   }
 
   earlier = Frozen.of(@plan)
-  if not @plan.add_busy_time(time) {
+  if line.changing is some(before) {
+    if time.line != before.line { @plan.change_busy_time(before, time) }
+  } else if @plan.add_busy_time(time) {
+    @row = @plan.courses().size + @plan.busy_times().size - 1
+  } else {
     line.mistake = "A student can have up to {max_busy_times} busy times, so remove one first."
     return
   }
 
-  @history.push(earlier)
-  @row = @plan.courses().size + @plan.busy_times().size - 1
+  if @plan.choices != earlier.choices { @history.push(earlier) }
   @section = none
   @busy_line = none
+}
+
+pub fn App.remove_busy_time(edit self, time: BusyTime) {
+  @remember()
+  @plan.withdraw(:busy(time))
+  @notice = "Removed {time.name}."
 }
 
 // Opens the course in this row, if there's one, at its first section.

@@ -97,9 +97,13 @@ fn course_list(edit app: App) {
     })
   })
 
-  if app.selected_course() is none { return }
-  if ui.is_pressed(:enter, help: "open") { app.open_course(app.row) }
-  if ui.is_pressed(:char('d'), help: "drop") { app.drop_course() }
+  if app.selected_busy_time() is some(time) {
+    if ui.is_pressed(:enter, help: "change") { app.reopen_busy_line(time) }
+    if ui.is_pressed(:char('d'), help: "remove") { app.remove_busy_time(time) }
+  } else if not courses.is_empty() {
+    if ui.is_pressed(:enter, help: "open") { app.open_course(app.row) }
+    if ui.is_pressed(:char('d'), help: "drop") { app.drop_course() }
+  }
 }
 
 fn course_row(plan: Plan, id: CourseId) {

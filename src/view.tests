@@ -12,6 +12,9 @@ const down = "\x1b[B"
 const left = "\x1b[D"
 const right = "\x1b[C"
 const escape = "\x1b"
+const up = "\x1b[A"
+const home = "\x1b[H"
+const erase_line = "\x15"
 
 // The view, running on the example term with no terminal.
 // If `tally` is set, it's shown in place of the real one.
@@ -273,6 +276,33 @@ test "the screen has the model's counts, as sections are pinned, unpinned and un
   }
 }
 
+test "the screen has the model's counts, as busy times are typed, changed and removed" (seed: u32) {
+  term = campus.draw(seed, courses: 4)
+  var desk = Desk { ..Desk.new((100, 24)), app: App.new(office.through_files(term, seed)) }
+  var rng = random.new(seed), times = List<Choice>()
+  _ = desk.press(term.courses.map(course => "a{course.code}\r").join(""))
+  for _ in 0..4 {
+    time = campus.draw_busy_time(edit rng, term, "Job")
+    at = rng.below(times.size + 1)
+    _ = desk.press(home + down.repeat(4 + at))
+    if at == times.size {
+      _ = desk.enter(time.line)
+      times.push(:busy(time))
+    } else if rng.chance(0.7) {
+      _ = desk.press("\r{erase_line}{time.line}\r")
+      times[at] = :busy(time)
+    } else {
+      _ = desk.press("d")
+      _ = times.remove(at)
+    }
+
+    course = CourseId.at(term.courses, rng.below(4))
+    screen = desk.press("{home}{down.repeat(Int(course))}\r")
+    expect_counts(screen, term, fixtures.every_course(term) + times, course)
+    _ = desk.press(escape)
+  }
+}
+
 test "a count that's too large isn't shown as a number" {
   var desk = Desk { ..Desk.new(), tally: :too_many }
   screen = desk.press("amath\r\r")
@@ -307,12 +337,23 @@ test "the explanation on the screen is never a stale one" (seed: u32, picks: Lis
   var desk = Desk { ..Desk.new(), tally: :pending }
   desk.app = App.new(campus.draw(seed, courses: 4))
   _ = desk.press("aCo0\raCo1\raCo2\raCo3\r")
+  var rng = random.new(seed)
+  for _ in 0..seed % 3 {
+    _ = desk.enter(campus.draw_busy_time(edit rng, desk.app.plan.term, "Job").line)
+  }
+
   for pick in picks.first_items(20) {
     _ = desk.press(["\r", "\r", down, down, left, right, escape, "d", "u"][pick % 9])
+    if desk.app.busy_line is not none {
+      _ = desk.press(
+        "{erase_line}{campus.draw_busy_time(edit rng, desk.app.plan.term, "Job").line}\r"
+      )
+    }
+
     (plan, shown) = (desk.app.plan, desk.app.explanation.lines)
     if desk.app.section is some(id) {
       expect shown == if plan.offered.has(id) { [] } else { explain.why_shut_out(plan, id) }
-    } else if plan.offered.is_empty() and not plan.choices.is_empty() {
+    } else if plan.offered.is_empty() and not plan.courses().is_empty() {
       expect shown == explain.why_no_timetable(plan)
     }
   }
@@ -416,9 +457,6 @@ fn Desk.enter(edit self, line: Str) -> Text { @press("b{line}\r") }
 
 fn Desk.selected(edit self) -> Text { ui.highlighted_text(@frame()) }
 
-const up = "\x1b[A"
-const home = "\x1b[H"
-
 test "a busy time narrows the counts, and u brings them back" {
   var desk = Desk.new()
   expect desk.press(adding_six).contains("b busy")
@@ -509,6 +547,56 @@ test "a busy time can be in a building with no classes, if it has all of its wal
   expect desk.has_choices([])
 }
 
+test "a busy time is reopened as it was typed, and each change is one step to undo" {
+  var desk = Desk.wide()
+  _ = desk.press("achem\ramath\r")
+  expect desk.enter("Job, Mon Tue, 13:00-17:00").contains(": 6 complete timetables")
+  _ = desk.press("{home}\r{down}{down}")
+  for name in ["lec L1", "lab B1", "lab B2"] {
+    expect desk.press(down).contains("To get it back, remove Job (Mon Tue 13:00-17:00).")
+    expect desk.selected().contains("× {name}")
+  }
+
+  expect desk.press("{escape}{down}{down}").contains("enter change  d remove")
+  expect desk.press("\r").contains("Job, Mon Tue, 13:00-17:00")
+  expect desk.press(", 2 4 6\r").contains(": 10 complete timetables")
+  expect desk.press("\r 7\r").contains(": 6 complete timetables")
+  expect desk.press("u").contains(": 10 complete timetables")
+  expect desk.has_choices(["CHEM101", "MATH101", "Job, Mon Tue, 13:00-17:00, 2 4 6"])
+}
+
+test "a change that's refused, canceled or no change leaves nothing to undo" {
+  var desk = Desk.new()
+  before = desk.enter("  job,tuesday , 9:00-10:00")
+  state = desk.state()
+  _ = desk.press("\r")
+  expect desk.app.busy_line?.text == "  job,tuesday , 9:00-10:00"
+  expect desk.press(each("\r", ", 2{escape}", ", 54\r{escape}")) == before and desk.state() == state
+  _ = desk.press("b")
+  expect desk.app.busy_line == app.BusyLine {}
+}
+
+test "busy times stay below the courses, in the order added, whatever else changes" {
+  (job, gym) = ("Job, Sat, 9:00-10:00", "Gym, Sun, 9:00-10:00")
+  var desk = Desk.new()
+  _ = desk.press("b{job}\ramath\rb{gym}\rachem\r")
+  for row in ["CHEM101", "Job", "Gym"] {
+    expect desk.selected().contains(row)
+    _ = desk.press(down)
+  }
+
+  _ = desk.press("{up}\r, 3\r")
+  expect desk.has_choices(["{job}, 3", "MATH101", gym, "CHEM101"])
+  expect desk.selected().contains("Job")
+  expect desk.press("{home}\r{right}{right}{right}").contains("CHEM101  (←→")
+  _ = desk.press("{escape}d{home}d")
+  expect desk.has_choices(["{job}, 3", gym])
+  expect desk.press("d").contains("Removed Job.") and desk.has_choices([gym])
+  expect desk.press("d").contains("Press a to add a course.") and desk.has_choices([])
+  _ = desk.press("uu")
+  expect desk.has_choices(["{job}, 3", gym])
+}
+
 test "twelve busy times fit beside six courses, and a thirteenth is refused" {
   var desk = Desk.new()
   before = desk.press(adding_six + "bRest, Sun, 9:00-10:00\r".repeat(12))
@@ -517,6 +605,9 @@ test "twelve busy times fit beside six courses, and a thirteenth is refused" {
   expect desk.enter("Job, Tue, 13:00-17:00").contains("up to 12 busy times, so remove one first")
   expect desk.press("q{escape}") == before and desk.state() == state
   expect not desk.session.has_quit()
+
+  // Changing one isn't adding one.
+  expect desk.press("\r, 3\r").contains("Rest: Sun 09:00-10:00, week 3")
 }
 
 test "wherever b is pressed, at any size, what follows only types, and adds just a busy time" (
@@ -553,6 +644,7 @@ test "wherever b is pressed, at any size, what follows only types, and adds just
 test "no keys make it panic, at any size" (columns: u8, rows: u8, picks: List<u8>) {
   var desk = Desk.new((columns % 130, rows % 50))
   _ = desk.press("abio\rachem\ramath\raphys\r")
+  _ = desk.press(each("", "bJob, Mon Tue, 9:00-14:30, , Curie\rbCare, Tue Sun, 0:00-24:00, 1\r"))
   for pick in picks.first_items(40) {
     events = desk.session.active_events()
     if events.is_empty() { return }
