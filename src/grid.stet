@@ -1,7 +1,7 @@
 // Draws sections on a grid of the week, with a column for each day.
 import unicode
 import extra/tui { Frame, Style }
-import ./term { Day, Meeting, Minute, SectionId, Term }
+import ./term { Day, Meeting, SectionId, Term }
 import ./wording
 
 // `edge` is one character, which runs down the left of each class so that it shows without color.
@@ -46,28 +46,24 @@ fn classes_on(term: Term, entries: [Entry], day: Day) -> List<Class> {
     .sorted_by(class => class.start())
 }
 
-fn Class.start(self) -> Minute { @meetings[0].start }
+fn Class.start(self) -> Int { @meetings[0].start }
 
-fn Class.end(self) -> Minute { @meetings[0].end }
+fn Class.end(self) -> Int { @meetings[0].end }
 
 // A class covers the rows from `top` up to `bottom`. Classes that share a row, as those in
 // alternate weeks do, are put side by side in lanes.
-type Block { class: Class, top: Int, bottom: Int, lane: Int = 0 }
+type Block { top: Int, bottom: Int, lane: Int = 0 }
 
-// Returns a day's classes in clusters, each of which shares no row with another.
-fn clusters_on(term: Term, entries: [Entry], day: Day, scale: Scale) -> List<List<Block>> {
-  classes = classes_on(term, entries, day)
+// Returns the blocks for a day's times, which are in the order that they start. They're in
+// clusters, each of which shares no row with another.
+fn clusters_of(times: [(Int, Int)], scale: Scale) -> List<List<Block>> {
   var clusters = List<List<Block>>()
-  for class in classes {
-    var block = Block {
-      class,
-      top: scale.row_at(class.start()),
-      bottom: scale.row_at(class.end() - 1) + 1,
-    }
+  for (start, end) in times {
+    var block = Block { top: scale.row_at(start), bottom: scale.row_at(end - 1) + 1 }
 
     // A class gives up its last row to one that follows it, or they'd seem to overlap.
-    if classes.first_where(next => next.start() >= class.end()) is some(next) {
-      block.bottom = max(block.top + 1, min(block.bottom, scale.row_at(next.start())))
+    if times.first_where(next => next.0 >= end) is some(next) {
+      block.bottom = max(block.top + 1, min(block.bottom, scale.row_at(next.0)))
     }
 
     beside = (clusters.last() else []).filter(other => other.bottom > block.top)
@@ -78,8 +74,30 @@ fn clusters_on(term: Term, entries: [Entry], day: Day, scale: Scale) -> List<Lis
   clusters
 }
 
-fn Block.draw(self, edit frame: Frame, term: Term, left: Int, width: Size) {
-  (entry, meetings) = (@class.entry, @class.meetings)
+// The cells from `top` up to `bottom`, and from `left` up to `right`.
+type Area { top: Int, bottom: Int, left: Int, right: Int }
+
+fn Area.width(self) -> Int { @right - @left }
+
+// Returns an area for each of the times, in the day's column that starts at `left`.
+fn lay_out(times: [(Int, Int)], scale: Scale, left: Int, day_width: Int) -> List<Area> {
+  clusters_of(times, scale).flat_map(cluster => {
+    lanes = 1 + (cluster.map(block => block.lane).max() else panic("a cluster has a class"))
+    cluster.map(block => {
+      (from, to) = (block.lane * day_width / lanes, (block.lane + 1) * day_width / lanes)
+      Area { top: block.top, bottom: block.bottom, left: left + from, right: left + to }
+    })
+  })
+}
+
+// Half of a time or a list of weeks would mislead, but half of a name still tells them apart.
+fn fit_line(edge: Str, line: Str, is_name: Bool, width: Int) -> Text {
+  shown = if is_name or tui.display_width(line) < width { line } else { "" }
+  unicode.fit("{edge}{shown}", width, ellipsis: if width > 4 { "…" } else { "" })
+}
+
+fn Class.draw(self, edit frame: Frame, term: Term, area: Area) {
+  (entry, meetings) = (@entry, @meetings)
   section = term.sections[entry.section]
   places = Set.of(meetings.map(meeting => wording.place(term, meeting))).keys()
   weeks = Set.of(meetings.flat_map(meeting => meeting.weeks)).keys().sorted()
@@ -91,13 +109,9 @@ fn Block.draw(self, edit frame: Frame, term: Term, left: Int, width: Size) {
     wording.weeks(weeks),
   ]
 
-  for row in @top..@bottom {
-    line = lines.get(row - @top) else ""
-
-    // Half of a time or a list of weeks would mislead, but half of a name still tells them apart.
-    shown = if row - @top < 2 or tui.display_width(line) < width { line } else { "" }
-    text = unicode.fit("{entry.edge}{shown}", width, ellipsis: if width > 4 { "…" } else { "" })
-    frame.put(left, 1 + row, text, entry.style)
+  for at in 0..area.bottom - area.top {
+    text = fit_line(entry.edge, lines.get(at) else "", is_name: at < 2, width: area.width())
+    frame.put(area.left, 1 + area.top + at, text, entry.style)
   }
 }
 
@@ -122,12 +136,8 @@ pub fn draw(edit frame: Frame, term: Term, entries: [Entry]) {
   for column, day in days {
     left = hour_label_width + column * day_width
     frame.put(left, 0, " {day.label}", Style { bold: true })
-    for cluster in clusters_on(term, entries, day, scale) {
-      lanes = 1 + (cluster.map(block => block.lane).max() else panic("a cluster has a class"))
-      for block in cluster {
-        (from, to) = (block.lane * day_width / lanes, (block.lane + 1) * day_width / lanes)
-        block.draw(edit frame, term, left + from, to - from)
-      }
-    }
+    classes = classes_on(term, entries, day)
+    areas = lay_out(classes.map(class => (class.start(), class.end())), scale, left, day_width)
+    for at, class in classes { class.draw(edit frame, term, areas[at]) }
   }
 }
