@@ -1,11 +1,15 @@
-// Draws sections on a grid of the week, with a column for each day.
+// Draws sections and busy times on a grid of the week, with a column for each day.
 import unicode
 import extra/tui { Frame, Style }
+import ./busy { BusyTime }
 import ./term { Day, Meeting, SectionId, Term }
 import ./wording
 
 // `edge` is one character, which runs down the left of each class so that it shows without color.
 pub data Entry { section: SectionId, edge: Text, style: Style = Style {} }
+
+// Busy times have an edge of their own, which no class has.
+pub data BusyTimes { times: List<BusyTime> = [], edge: Text = "", style: Style = Style {} }
 
 const hour_label_width = 2
 
@@ -31,6 +35,12 @@ fn Scale.new(meetings: [Meeting], max_rows: Int) -> Scale {
 fn Scale.rows(self) -> Int { ((@end_hour - @first_hour) * 60).ceil_div(@minutes_per_row) }
 
 fn Scale.row_at(self, minute: Int) -> Int { (minute - @first_hour * 60) / @minutes_per_row }
+
+// Returns the part of a busy time that's within the grid's hours, if any is.
+fn Scale.part_of(self, time: BusyTime) -> (Int, Int)? {
+  (start, end) = (max(Int(time.start), @first_hour * 60), min(Int(time.end), @end_hour * 60))
+  if start < end { (start, end) } else { none }
+}
 
 // A section's meetings at one time of one day. There are several if its room changes by the week.
 type Class { entry: Entry, meetings: List<Meeting> }
@@ -79,6 +89,20 @@ type Area { top: Int, bottom: Int, left: Int, right: Int }
 
 fn Area.width(self) -> Int { @right - @left }
 
+// Returns the widest piece of one of its rows that isn't in any of `taken`. That may have no width.
+fn Area.free_part(self, row: Int, taken: [Area]) -> Area {
+  var widest = Area { top: row, bottom: row + 1, left: @left, right: @left }, from = @left
+  for column in @left..@right {
+    if taken.any(area => area.top <= row < area.bottom and area.left <= column < area.right) {
+      from = column + 1
+    } else if column + 1 - from > widest.width() {
+      (widest.left, widest.right) = (from, column + 1)
+    }
+  }
+
+  widest
+}
+
 // Returns an area for each of the times, in the day's column that starts at `left`.
 fn lay_out(times: [(Int, Int)], scale: Scale, left: Int, day_width: Int) -> List<Area> {
   clusters_of(times, scale).flat_map(cluster => {
@@ -115,8 +139,32 @@ fn Class.draw(self, edit frame: Frame, term: Term, area: Area) {
   }
 }
 
-// Saturday and Sunday only get a column if they have a class.
-pub fn draw(edit frame: Frame, term: Term, entries: [Entry]) {
+// A busy time gets the cells of its area that no class has, and its name goes where those are
+// widest.
+fn BusyTimes.draw_one(
+  self,
+  edit frame: Frame,
+  term: Term,
+  time: BusyTime,
+  area: Area,
+  taken: [Area],
+) {
+  parts = List
+    .filled_by(area.bottom - area.top, at => area.free_part(area.top + at, taken))
+    .filter(part => part.width() > 0)
+  name_at = parts.find_max_by(part => part.width()) else return
+  var lines: List<Text> = [time.name, wording.busy_hours(time)]
+  if time.building is some(building) { lines.push(term.buildings[building]) }
+  lines.push(wording.busy_weeks(time))
+  for at, part in parts {
+    line = lines.get(at - name_at) else ""
+    text = fit_line(@edge, line, is_name: at == name_at, width: part.width())
+    frame.put(part.left, 1 + part.top, text, @style)
+  }
+}
+
+// Saturday and Sunday only get a column if they have a class. Only classes set the hours, too.
+pub fn draw(edit frame: Frame, term: Term, entries: [Entry], busy_times: BusyTimes = BusyTimes {}) {
   meetings = entries.flat_map(entry => term.sections[entry.section].meetings)
   days = Day.all.filter(day => {
     day is not (:saturday | :sunday) or meetings.any(meeting => meeting.day == day)
@@ -139,5 +187,13 @@ pub fn draw(edit frame: Frame, term: Term, entries: [Entry]) {
     classes = classes_on(term, entries, day)
     areas = lay_out(classes.map(class => (class.start(), class.end())), scale, left, day_width)
     for at, class in classes { class.draw(edit frame, term, areas[at]) }
+
+    inside = busy_times.times
+      .filter(time => time.days.has(day))
+      .filter_map(time => scale.part_of(time).map(hours => (hours, copy time)))
+      .sorted_by(((hours, _)) => hours.0)
+    for at, area in lay_out(inside.map(((hours, _)) => hours), scale, left, day_width) {
+      busy_times.draw_one(edit frame, term, inside[at].1, area, taken: areas)
+    }
   }
 }

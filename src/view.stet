@@ -43,7 +43,10 @@ pub fn show(edit app: App, tally: Tally) {
     })
 
     ui.panel("Week", width: :fill, () => {
-      ui.canvas((edit frame) => grid.draw(edit frame, app.plan.term, grid_entries(app)))
+      ui.canvas((edit frame) => {
+        busy_times = grid.BusyTimes { times: app.plan.busy_times(), edge: busy_edge }
+        grid.draw(edit frame, app.plan.term, grid_entries(app), busy_times)
+      })
     })
   })
 
