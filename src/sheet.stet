@@ -1,4 +1,5 @@
 // Lays out a finished timetable as a page of plain text.
+import unicode
 import extra/tui { Frame }
 import ./grid
 import ./plan { Plan, is_only_timetable, sections_of }
@@ -52,7 +53,9 @@ pub fn for_plan(plan: Plan) -> Text? {
   timetable = try plan.finished()
   term = plan.term
   var frame = Frame.new(grid_size)
-  grid.draw(edit frame, term, timetable.map(section => grid.Entry { section, edge: "|" }))
+  times = plan.busy_times()
+  entries = timetable.map(section => grid.Entry { section, edge: "|" })
+  grid.draw(edit frame, term, entries, grid.BusyTimes { times, edge: "#" })
   week = frame.text().lines().map(line => line.trim_end()).join("\n")
 
   var page = "WEEKLY TIMETABLE\n\n{week.trim_end()}\n"
@@ -63,6 +66,12 @@ pub fn for_plan(plan: Plan) -> Text? {
       name = "{term.sections[section].kind.name} {term.sections[section].name}"
       for line in wording.schedule(term, section) { page.add("  {name.pad_end(11)} {line}\n") }
     }
+  }
+
+  if not times.is_empty() { page.add("\nBusy times\n") }
+  name_width = times.map(time => tui.display_width(time.name)).max() else 0
+  for time in times {
+    page.add("  {unicode.fit(time.name, name_width)}  {wording.busy_schedule(term, time)}\n")
   }
 
   page

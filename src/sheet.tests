@@ -9,6 +9,7 @@ import ./fixtures { plan_of }
 expect for_plan(plan_of([])) is none
 expect for_plan(plan_of(["CHEM101", "CHEM101 L1"])) is none
 expect for_plan(plan_of(["GEOL120", "MUS115"])) is none
+expect for_plan(plan_of(["Job, Tue, 13:00-17:00"])) is none
 
 test "the page has the week, and every class of every section, pinned or not" {
   page = for_plan(plan_of(["CHEM101", "CHEM101 B3", "HIST130"])) else panic("it's finished")
@@ -22,6 +23,25 @@ test "the page has the week, and every class of every section, pinned or not" {
     HIST130  The Modern World
       lecture L1  Tue 09:00-10:50, Main Hall 12, weeks 1-6
       lecture L1  Fri 13:00-13:50, Main Hall 14, weeks 1-12
+
+    """)
+}
+
+test "the page lists every busy time in full, after the courses" {
+  plan = plan_of([
+    "Job, Sat Tue, 13:00-17:00, 1-3 8, turing",
+    "MUS115",
+    "Looking after Jo, Sun, 0:00-24:00",
+  ])
+  page = for_plan(plan) else panic("it's finished")
+  expect page.count("#Job") == 1 and not page.contains("#Looking")
+  expect page.ends_with("""
+    MUS115  Music Theory
+      lecture L1  Mon Wed 10:00-10:50, Main Hall Recital Room, weeks 1-12
+
+    Busy times
+      Job               Tue Sat 13:00-17:00, Turing, weeks 1-3, 8
+      Looking after Jo  Sun 00:00-24:00, every week
 
     """)
 }
@@ -119,4 +139,27 @@ test "the page is printed once one timetable is left, and has just its classes" 
     else panic("it lists no course")
   expect classes_listed("Co{list}") == classes_of(term, timetable)
   expect_drawn(week, term, timetable)
+}
+
+test "a page with busy times has a timetable that keeps them free, and lists them in order" (
+  seed: u32,
+) {
+  var plan = fixtures.busy_plan(seed), rng = random.new(seed)
+  for blocker in plan.blockers() { plan.withdraw(blocker.choice) }
+  if plan.courses().is_empty() {
+    expect for_plan(plan) is none
+    return
+  }
+
+  while plan.finished() is none { expect plan.pin(campus.one_of(edit rng, plan.offered)) }
+  [timetable] = model.timetables(plan.term, plan.choices) else panic("just one is left")
+  page = for_plan(plan) else panic("it's finished")
+  (rest, some(busy_list)) = page.cut_text("\nBusy times\n") else panic("it lists no busy time")
+  (_, some(list)) = rest.cut_text("\n\nC") else panic("it lists no course")
+
+  // Some of these terms' courses have no title.
+  expect classes_listed("C{list}")
+    == classes_of(plan.term, timetable).map(it => it.replace("  :", ":"))
+  expect busy_list.lines().map(line => copy line)
+    == plan.busy_times().map(time => "  {time.name}  {words.busy_in_full(plan.term, time)}")
 }

@@ -512,6 +512,42 @@ test "with no timetable, the adviser is told to drop a course and not to remove 
   expect desk.app.plan.busy_times().size == 2
 }
 
+// Returns the grid's row of days, and the label of each row below it.
+fn days_and_hours(grid_rows: [Str]) -> List<Text> {
+  [copy grid_rows[0]] + grid_rows[1..].map(row => copy row.first_bytes(2))
+}
+
+fn grid_on(screen: Str) -> List<Text> {
+  days_and_hours(screen.lines().filter_map(line => line.split_text("│").get(3)))
+}
+
+fn grid_in(page: Str) -> List<Text> { days_and_hours(page.cut_text("\nMATH101").0.lines()[2..]) }
+
+test "busy times need no course, and add no days or hours to the screen or the page" {
+  lines = ["Free day, Fri, 00:00-24:00", "Quiz night, Fri Sat, 18:00-22:00"]
+  var desk = Desk.new((120, 30)), plain = Desk.new((120, 30))
+  _ = desk.enter(lines[0])
+  expect desk.enter(lines[1]).starts_with("Class section picker")
+  expect desk.press("p").contains("exactly one timetable left") and desk.app.page is none
+
+  screen = desk.press("amath\rp")
+  expect screen.contains("The timetable is finished")
+  expect has_row(screen, "09 . ▌MATH101 . ▌MATH101 ░Free day") and not screen.contains("░Quiz")
+  expect grid_on(screen) == grid_on(plain.press("amath\r\r{down}{down}\r{escape}p"))
+
+  (some(page), some(plain_page)) = (desk.app.page, plain.app.page) else panic("they're finished")
+  expect has_row(page, "09 . |MATH101 . |MATH101 #Free day") and not page.contains("#Quiz")
+  expect grid_in(page).filter(row => not row.is_blank())
+    == grid_in(plain_page).filter(row => not row.is_blank())
+  expect has_row(page, "Free day Fri 00:00-24:00, every week")
+  expect has_row(page, "Quiz night Fri Sat 18:00-22:00, every week")
+  expect not plain_page.contains("Busy times")
+
+  expect not desk.press("n").contains("Free day") and desk.has_choices([])
+  _ = desk.press("u")
+  expect desk.has_choices([lines[0], lines[1], "MATH101"])
+}
+
 test "a line with a mistake stays open with its reason, and leaves nothing to undo" {
   (line, reason) = each(
     ("Job, Tue", "It needs a name, days and hours."),
