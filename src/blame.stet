@@ -1,5 +1,5 @@
 // Works out which of a student's choices leave no timetable.
-import ./search { Choice, find_timetable, goes_with, is_possible, is_timetable, is_undone_by }
+import ./search { Choice, Search, goes_with, is_possible, is_timetable, is_undone_by }
 import ./term { SectionId, Term }
 
 // A choice that's in the way. If `along_with` isn't empty, that's only because of those choices
@@ -25,20 +25,31 @@ proof fn fewer_go_together(term: Term, fixed: [Choice], more: [Choice], fewer: [
   claim if go_together(term, fixed, more) { go_together(term, fixed, fewer) }
 }
 
-fn has_timetable(term: Term, fixed: [Choice], others: [Choice]) -> Bool {
+// The searches for one explanation share their dead ends. Otherwise each busy time that has no part
+// in a cause would take as long to let off as it took to find that there's no timetable.
+fn has_timetable(edit searches: Search, term: Term, fixed: [Choice], others: [Choice]) -> Bool {
+  proved require searches.is_true_of(term)
+  claim searches.is_true_of(term)
   claim result == go_together(term, fixed, others)
 
-  find_timetable(term, fixed + others) is not none
+  searches.find(term, fixed + others) is not none
 }
 
 // Leaves out each suspect in turn, and keeps it out if there's still no timetable.
-fn smallest_cause(term: Term, fixed: [Choice], suspects: [Choice]) -> List<Choice> {
-  proved require not go_together(term, fixed, suspects)
+fn smallest_cause(
+  edit searches: Search,
+  term: Term,
+  fixed: [Choice],
+  suspects: [Choice],
+) -> List<Choice> {
+  proved require searches.is_true_of(term), not go_together(term, fixed, suspects)
+  claim searches.is_true_of(term)
   claim is_smallest_cause(term, fixed, result)
   claim every choice in result { suspects.has(choice) }
 
   var cause = copy suspects
   for at, suspect in suspects {
+    invariant searches.is_true_of(term)
     invariant not go_together(term, fixed, cause)
     invariant every choice in cause { suspects.has(choice) }
     invariant every choice in suspects[..at] {
@@ -63,7 +74,7 @@ fn smallest_cause(term: Term, fixed: [Choice], suspects: [Choice]) -> List<Choic
       )
     }
 
-    if not has_timetable(term, fixed, without) { cause = without }
+    if not has_timetable(edit searches, term, fixed, without) { cause = without }
   }
 
   cause
@@ -206,8 +217,9 @@ pub fn blockers(term: Term, wanted: [Choice], choices: [Choice]) -> List<Blocker
     survives(term, choices[0], result) == go_together(term, wanted, [choices[0]])
   }
 
-  var kept = List<Choice>(), found = List<Blocker>()
+  var kept = List<Choice>(), found = List<Blocker>(), searches = Search.new()
   for at, choice in choices {
+    invariant searches.is_true_of(term)
     invariant if is_possible(term, wanted) or kept.size > 0 { go_together(term, wanted, kept) }
     invariant every other in kept { choices[..at].has(other) and survives(term, other, found) }
     invariant every done in choices[..at] { kept.has(done) or not survives(term, done, found) }
@@ -228,7 +240,7 @@ pub fn blockers(term: Term, wanted: [Choice], choices: [Choice]) -> List<Blocker
     if found.any(blocker => is_undone_by(term, choice, blocker.choice)) { continue }
 
     fixed = wanted + [choice]
-    if has_timetable(term, fixed, kept) {
+    if has_timetable(edit searches, term, fixed, kept) {
       kept.push(choice)
     } else {
       prove not kept.has(choice)
@@ -243,7 +255,7 @@ pub fn blockers(term: Term, wanted: [Choice], choices: [Choice]) -> List<Blocker
         )
       }
 
-      along_with = smallest_cause(term, fixed, kept)
+      along_with = smallest_cause(edit searches, term, fixed, kept)
       prove every earlier in choices[..at] {
         earlier == choice or not goes_with(term, earlier, choice)
       }

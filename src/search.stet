@@ -146,7 +146,7 @@ fn is_ruled_out(term: Term, section: SectionId, choices: [Choice]) -> Bool {
 
 // Takes away the options that are in the way of a busy time. What's left can be searched without
 // regard to them, so what a search learns holds for any busy times.
-fn around_busy_times(term: Term, slots: [Slot], choices: [Choice]) -> List<Slot> {
+fn around_busy_times(term: Term, take slots: List<Slot>, choices: [Choice]) -> List<Slot> {
   claim result.size == slots.size
   claim every at, slot in result {
     every option: SectionId {
@@ -155,6 +155,7 @@ fn around_busy_times(term: Term, slots: [Slot], choices: [Choice]) -> List<Slot>
     }
   }
 
+  if not choices.any(choice => choice is :busy(_)) { return slots }
   slots.map(slot => {
     options = slot.options.filter(option => not is_ruled_out(term, option, choices))
     Slot { course: slot.course, kind: slot.kind, options }
@@ -265,17 +266,4 @@ pub fn Search.find(edit self, term: Term, choices: [Choice]) -> List<SectionId>?
   }
 
   @fill(term, around_busy_times(term, slots_for(term, choices), choices))
-}
-
-// The same, for a single question.
-pub fn find_timetable(term: Term, choices: [Choice]) -> List<SectionId>? {
-  claim (result is not none) == is_possible(term, choices)
-  claim if result is some(timetable) {
-    is_timetable(term, timetable, choices) and every section in timetable {
-      any choice in choices { is_called_for(term, section, choice) }
-    }
-  }
-
-  var search = Search.new()
-  search.find(term, choices)
 }

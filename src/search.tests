@@ -1,6 +1,11 @@
 import ./fixtures { choices_of }
 import ./model
 
+fn find_timetable(term: Term, choices: [Choice]) -> List<SectionId>? {
+  var search = Search.new()
+  search.find(term, choices)
+}
+
 test "a course needs a lecture, and a lab that goes with it" {
   term = fixtures.example()
   found =

@@ -47,4 +47,11 @@ fn main() {
   picker = driver.start(sections(rooms: 100) + "C5,lab,S,Sat,9:00,9:50,1-12,H0,\n", walks())
   picker.press(adding_six, "lab S (the only one left)")
   picker.quit()
+
+  // A job takes that lab. The other eleven busy times aren't each let off by a search of their own.
+  picker = driver.start(sections(rooms: 1) + "C5,lab,S,Sat,9:00,9:50,1-12,H0,\n", walks())
+  picker.press("{"bRest, Sun, 9:00-10:00, , H1\r".repeat(11)}", "Rest: Sun")
+  picker.press(adding_six, "lab S (the only one left)")
+  picker.press("bJob, Sat, 9:00-10:00\r", "keeping Job")
+  picker.quit()
 }

@@ -70,9 +70,23 @@ fn main() {
   picker.press("\r\r", "Pinned HUGE5 lecture L0")
   picker.press("", "counting timetables…")
 
+  // So are they with twelve busy times, each on every day and with walks of its own.
+  for number in 0..12 {
+    picker.press(
+      "bJob{number}, {days.join(" ")} Sat Sun, 19:{number + 10}-23:00, , H{number}\r",
+      "Job{number}: Mon",
+    )
+  }
+
+  picker.press("\r\x15Job, {days.join(" ")}, 0:00-24:00\r", "There's no timetable")
+  picker.press("d", "counting timetables…")
+
   // A new question interrupts that count. Twelve classes go in 16 hours in 16! / 4! ways.
   picker.press("n{adding_six("EVEN")}", "871,782,912,000 complete timetables")
   picker.press("\r", "54,486,432,000")
+
+  // Without Monday there are 12 hours for them, and so 12! ways.
+  picker.press("bJob, Mon, 0:00-24:00\r", "479,001,600 complete timetables")
 
   // Quitting doesn't wait for a count either.
   picker.press("n{adding_six("HUGE")}", "HUGE5")
