@@ -182,6 +182,19 @@ pub proof fn order_is_ignored(
   }
 }
 
+// Any choices that include a blocker and its cause leave no timetable either.
+pub proof fn cause_is_enough(
+  term: Term,
+  wanted: [Choice],
+  choices: [Choice],
+  blocker: Blocker,
+  others: [Choice],
+) {
+  require is_to_blame(term, wanted, choices, blocker), others.has(blocker.choice)
+  require every choice in blocker.along_with { others.has(choice) }
+  claim not go_together(term, wanted, others)
+}
+
 proof fn needed_if_its_cause_survives(
   term: Term,
   wanted: [Choice],

@@ -360,17 +360,14 @@ fn rank(choice: Choice) -> Int {
 pub fn Plan.blockers_of(self, section: SectionId) -> List<Blocker> {
   spec wanted = [Choice.pin(section)]
   spec own = Choice.course(@term.sections[section].course)
+  spec hardest = @choices.filter(choice => choice is :busy(_) or choice == own)
   claim are_rightly_blamed(@term, wanted, @choices, result)
   claim spares_courses(@term, wanted, @choices, result)
 
   // A busy time is only blamed if unpinning everything and dropping every other course wouldn't
   // help.
   claim (every blocker in result { blocker.choice is not :busy(_) })
-    or not go_together(
-      @term,
-      wanted,
-      @choices.filter(choice => choice is :busy(_) or choice == own),
-    )
+    or not go_together(@term, wanted, hardest)
 
   // If a timetable of its own course has the section, withdrawing the blockers puts it on offer.
   // Otherwise that course is what's blamed.
@@ -388,6 +385,12 @@ pub fn Plan.blockers_of(self, section: SectionId) -> List<Blocker> {
   proof blame.order_is_ignored(@term, wanted, by_importance, @choices, found)
   prove if @choices.has(own) { by_importance[0] == own }
 
+  prove every blocker in found {
+    if blocker.choice is :busy(_) { not go_together(@term, wanted, hardest) }
+  } by {
+    blame.cause_is_enough(@term, wanted, by_importance, blocker, hardest)
+  }
+
   prove is_called_for(@term, section, own)
   found
 }
@@ -403,5 +406,15 @@ pub fn Plan.blockers(self) -> List<Blocker> {
   found = blame.blockers(@term, [], by_importance)
   proof blame.order_is_ignored(@term, [], by_importance, @choices, found)
   prove is_timetable(@term, [], [])
+
+  // Only busy times come before one, and a timetable with no classes keeps them all free.
+  spec busy_only = @choices.filter(choice => choice is :busy(_))
+  prove is_timetable(@term, [], busy_only)
+  prove every blocker in found { blocker.choice is not :busy(_) } by {
+    if blocker.choice is :busy(_) {
+      blame.cause_is_enough(@term, [], by_importance, blocker, busy_only)
+    }
+  }
+
   found
 }
