@@ -50,6 +50,8 @@ fn smallest_cause(
   var cause = copy suspects
   for at, suspect in suspects {
     invariant searches.is_true_of(term)
+
+    // What's left is still a cause, and each suspect that was tried and kept is needed for that.
     invariant not go_together(term, fixed, cause)
     invariant every choice in cause { suspects.has(choice) }
     invariant every choice in suspects[..at] {
@@ -232,7 +234,6 @@ pub fn blockers(term: Term, wanted: [Choice], choices: [Choice]) -> List<Blocker
 
   var kept = List<Choice>(), found = List<Blocker>(), searches = Search.new()
   for at, choice in choices {
-    invariant searches.is_true_of(term)
     invariant if is_possible(term, wanted) or kept.size > 0 { go_together(term, wanted, kept) }
     invariant every other in kept { choices[..at].has(other) and survives(term, other, found) }
     invariant every done in choices[..at] { kept.has(done) or not survives(term, done, found) }
@@ -247,6 +248,7 @@ pub fn blockers(term: Term, wanted: [Choice], choices: [Choice]) -> List<Blocker
       kept.has(choices[0]) == go_together(term, wanted, [choices[0]])
     }
 
+    // A cause comes from what was kept, so it ranks above the choice that's blamed.
     invariant every blocker in found { follows_its_cause(choices, blocker) }
 
     // A pin that goes with a dropped course is in nobody's way.
