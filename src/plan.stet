@@ -285,11 +285,12 @@ pub fn Plan.add_busy_time(edit self, time: BusyTime) -> Bool {
 }
 
 pub fn Plan.change_busy_time(edit self, earlier: BusyTime, time: BusyTime) {
-  // It keeps its place, and so does every other choice.
+  // It keeps its place, and so does every other choice. It can't be taken for any of them.
   claim any at, choice in old @choices {
     choice == :busy(earlier)
       and @choices.get(at) is some(:busy(changed))
       and changed == BusyTime { ..time, repeat: changed.repeat }
+      and not (old @choices).has(:busy(changed))
       and @choices == (old @choices).with_item_at(at, :busy(changed))
   }
 
