@@ -1,7 +1,9 @@
 # Notes
 
 ## Open questions
-There are none.
+- When there's no timetable at all, should a selected section's explanation also avoid saying to
+  remove a busy time? For now it still says so if nothing else brings that section back, since
+  rule 6 needs a remedy that works. The explanation of the whole plan never says so.
 
 ## Rules that must always hold
 1. I'm never put in two different classes at once, even in one room. Classes at the same hour clash

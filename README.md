@@ -1,8 +1,8 @@
 # Class section picker
 
-Tells an adviser whether up to six courses can be taken together. Each section shows how many
-complete timetables it allows, pinning one fills in a weekly grid and narrows the rest, and a
-section that's shut out says which choices did that and what to undo.
+Tells an adviser whether up to six courses can be taken together, around a student's busy times.
+Each section shows how many complete timetables it allows, pinning one fills in a weekly grid and
+narrows the rest, and a section that's shut out says which choices did that and what to undo.
 
     stet build
     tmp/main example/sections.csv example/walks.csv
@@ -14,18 +14,31 @@ press `p`.
 | Key | What it does |
 |-|-|
 | `a` | Opens the search for a course to add, by its code or title. Letters then only type |
-| `d` | In the list of courses, drops one |
-| ↑ ↓, Enter | Opens a course, and then pins or unpins a section |
+| `b` | Opens a line for a busy time. Letters then only type |
+| `d` | In the list, drops a course or removes a busy time |
+| ↑ ↓, Enter | Opens a course, and then pins or unpins a section. On a busy time, reopens its line |
 | ← →, Esc | Opens a neighboring course, or goes back to the list of them |
 | `[` `]` | Scrolls a long explanation |
 | `p` | Prints the timetable, once only one is left |
 | `u`, `n`, `q` | Undoes a change, starts on the next student, or quits |
 
 The grid has the sections that are pinned or are the only ones left. It marks the selected section
-with `?`, or with `×` if that's shut out. Classes in alternate weeks are side by side.
+with `?`, or with `×` if that's shut out. Classes in alternate weeks are side by side. A busy
+time has `░` down its left edge, or `#` on the page.
 
 `p` saves a page of text as timetables/timetable-N.txt. If you start the program with
 `--printer NAME`, it also sends the page to that printer with `lp`.
+
+## Busy times
+A student can have twelve, each typed as `name, days, start-end, weeks, building`:
+
+    Job, Tue, 13:00-17:00
+    Care, Mon Fri, 08:00-09:30, 1-6 8
+    Gym, Mon, 08:00-08:55, , Turing
+
+Days, times and weeks are written as in the term's file, with spaces between items. No weeks means
+every week, and no building means no walk. A night shift takes two lines. The building needn't have
+classes, if the walks join it to every one that has.
 
 ## The term's files
 Both are CSV in UTF-8, with a header. The first has a row for each time that a section meets:
@@ -55,18 +68,25 @@ panic or a long wait.
   with the same day, times and building are one class. A timetable never has two lecture groups or
   two labs of a course, and with a tied lab it has one of that lab's lecture groups. That a room's
   name is matched in any case is only tested.
+- **Busy times.** No class of a complete timetable overlaps a busy time in a week that they share.
+  If the busy time names a building, there's time to walk to it and from it, even across midnight,
+  just as for a class with no room. A busy time rules out no other section. Reading its line is only
+  tested.
 - **Offers.** A section of a picked course is on offer exactly when some complete timetable has it
   along with every pin. So a pin never leads to a dead end.
-- **Choices.** Picking a course or pinning a section keeps every other choice. Unpinning takes away
-  just that pin, and dropping a course just that course and its pins. There are never more than six
-  courses. What's settled is just the pins and the sections that are the only ones left.
+- **Choices.** Picking a course, pinning a section, or adding or changing a busy time keeps every
+  other choice in its place. Unpinning takes away just that pin, removing a busy time just that one,
+  and dropping a course just that course and its pins. There are never more than six courses or
+  twelve busy times. Once its line is read, a busy time is only refused as a thirteenth. What's
+  settled is just the pins and the sections that are the only ones left.
 - **Counts.** When sections are on offer and a count is given, the total is exactly the number of
   complete timetables, and each section on offer has exactly the number that it's in.
 - **Blame.** The choices in a cause are the student's own, they do shut the section out, and each
   of them is needed for that. Undoing the ones that are to be undone puts it back on offer, and
   undoing all but one of them doesn't. If no timetable of its own course has it, that course is
-  blamed. No course has to be dropped if unpinning would do. The same goes for choices that leave
-  no timetable at all.
+  blamed. No course has to be dropped if unpinning would do, and no busy time has to be removed if
+  unpinning and dropping other courses would. The same goes for choices that leave no timetable at
+  all, where no busy time ever has to be removed.
 - **Finishing.** A timetable is called finished exactly when it's the only complete one left, and
   there's a page to print just then. The sections that are chosen for the page's list are that
   timetable's, each under its own course, with every pin among them.
@@ -76,16 +96,19 @@ The proofs stop at the files, the keys and the words. These are tested on drawn 
 courses in up to five buildings, against a plain listing of every timetable:
 - **Reading the files.** A term is written out with its rows, columns and spellings in any order,
   and has to come back with the same sections, meetings, weeks, ties and walks.
+- **Reading a busy time.** Its line has to come back with the same days, hours, weeks and building.
 - **Explanations.** Each choice, class, week and walk that the words name is read back and checked,
   as is that earlier choices are spared.
 - **The screen and the page,** from the files on. The screen has to show the right count beside each
-  section as sections are pinned, unpinned and undone. The page has to list just the timetable's
-  classes, with their times, places and weeks, and draw each under its day and time.
+  section as sections are pinned, unpinned and undone, and as busy times are typed, changed and
+  removed. The page has to list just the timetable's classes, with their times, places and weeks,
+  and draw each under its day and time. It has to list every busy time too.
 
-Examples cover the mistakes in a file, the other keys, the grid on the screen, saving the page, and
-that "too many" is only shown for a count that might not fit. Generated runs check that neither a
-count from the background nor an explanation is ever shown for other choices, and that what's typed
-after `a` only searches, wherever it's pressed. `lp` is only tried against a stand-in.
+Examples cover the mistakes in a file or a busy time's line, the other keys, the grid on the screen,
+saving the page, and that "too many" is only shown for a count that might not fit. Generated runs
+check that neither a count from the background nor an explanation is ever shown for other choices,
+that what follows `a` or `b` only types, wherever it's pressed, and that a busy time changes no day,
+hour or class on a grid. `lp` is only tried against a stand-in.
 
 ## How long it takes
 Counting takes up to two seconds for six courses with 6 lecture groups and 60 labs each, at
@@ -94,4 +117,5 @@ in the background, so offers, pins and explanations don't wait for it, and each 
 
 The screen does wait for the offers and for a new explanation. That's usually too short to notice,
 but it took up to two seconds where six courses of that size only just fitted, or only just didn't.
-No key works meanwhile, not even Ctrl-C, and nothing limits the wait.
+With twelve busy times as well, an explanation took up to four seconds. No key works meanwhile, not
+even Ctrl-C, and nothing limits the wait.
