@@ -85,7 +85,8 @@ pub fn is_followed_by(from: Meeting, week: Week, to: Meeting) -> Bool {
   to.weeks.any(other => other * 7 + Int(to.day) == week * 7 + Int(from.day) + 1)
 }
 
-pub fn is_late_overnight(term: Term, from: Meeting, to: Meeting) -> Bool {
+// Searches ask this of most pairs of classes, and are about 10% slower if it isn't inlined.
+pub inline fn is_late_overnight(term: Term, from: Meeting, to: Meeting) -> Bool {
   claim result == (is_on_the_eve_of(from, to) and not can_walk(term, from, to, 1))
 
   Int(to.day) == (Int(from.day) + 1) % 7
