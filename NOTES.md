@@ -1,9 +1,9 @@
 # Notes
 
 ## Open questions
-- When there's no timetable at all, should a selected section's explanation also avoid saying to
-  remove a busy time? For now it still says so if nothing else brings that section back, since
-  rule 6 needs a remedy that works. The explanation of the whole plan never says so.
+- Should a pin move to a section that something else shuts out too, as from CHEM101's B1 to B3 while
+  L1 is pinned? The ticket makes no exception, but that would leave no timetable, against rule 4. So
+  for now the pin stays, even if there was no timetable before either.
 
 ## Rules that must always hold
 1. I'm never put in two different classes at once, even in one room. Classes at the same hour clash
@@ -21,6 +21,8 @@
    and no other timetable is lost.
 10. I'm never told to give up a busy time when unpinning or dropping other courses would do.
 11. Entering a busy time never changes my other choices, whatever letters it has.
+12. Moving a pin never changes my courses, my busy times or any other pin.
+13. One `u` after a move brings back my choices exactly as they were, in their order.
 
 ## Other rules
 - There are only lectures and labs. A student takes one lecture group of a course if it has any, and
@@ -48,17 +50,22 @@
 - With six courses the search says that one has to be dropped first. Enter on a seventh changes
   nothing, and leaves the search open.
 - A course can be added even if it leaves no timetable. The screen then says which choices conflict.
-- Dropping a course removes its pins. To change a pin, unpin it first: it shuts out its alternatives.
+- Dropping a course removes its pins.
+- A pinned lab shuts out its course's other labs, and they're listed and explained that way. Enter on
+  one moves the pin there if that leaves a timetable, and just then the key help says "move".
+  Otherwise it's refused like any section that's shut out. The same goes for lectures.
+- A move is one step for `u`. The course stays open, with the newly pinned section selected.
 - Sections that are shut out stay listed, below those on offer.
 - A section's rows for one time of one day, as when its room changes by the week, are one class on
   the grid. If more classes share an hour than the day has columns, some aren't drawn, but the page
   lists them all.
 - A course is only blamed for a section, as the thing to undo, if unpinning everything wouldn't
   bring it back, and a busy time only if dropping every other course as well wouldn't. Where
-  there's a choice of what to undo, earlier choices are spared.
+  there's a choice of what to undo, earlier choices are spared. A moved pin counts as made when it
+  was moved.
 - The explanation of why there's no timetable only says to unpin and drop, though its causes name
   the busy times that they need. A section that's selected then still says what would bring it
-  back, which may be removing a busy time.
+  back, which may be removing a busy time if nothing else does.
 - The pins of a course that has to be dropped aren't named in any cause, since they go with it.
 - A student can have twelve busy times, and needs no course first. Names may repeat, and so may
   whole lines. Busy times never conflict with each other.
