@@ -105,3 +105,12 @@ pub fn timetables(term: Term, choices: [Choice]) -> List<List<SectionId>> {
 }
 
 pub fn allows(term: Term, choices: [Choice]) -> Bool { not timetables(term, choices).is_empty() }
+
+// Returns the choices once a pin has moved to this section, or none if no pin can.
+pub fn after_move(term: Term, choices: [Choice], to: SectionId) -> List<Choice>? {
+  course = term.courses[term.sections[to].course]
+  alike = if course.labs.has(to) { course.labs } else { course.lectures }
+  kept = choices.filter(choice => not alike.any(id => id != to and choice == :pin(id)))
+  moved = kept + [Choice.pin(to)]
+  if kept.size < choices.size and allows(term, moved) { moved } else { none }
+}

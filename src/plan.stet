@@ -253,6 +253,27 @@ pub fn Plan.pin(edit self, section: SectionId) -> Bool {
   true
 }
 
+// Returns the lecture or lab of its course that's pinned in place of this one.
+fn Plan.pinned_rival(self, section: SectionId) -> SectionId? {
+  for choice in @choices {
+    :pin(other) = choice else continue
+    if other != section and place_of(@term, other) == place_of(@term, section) { return other }
+  }
+
+  none
+}
+
+// Moves a rival's pin to this section, and returns that rival. Returns none, and changes nothing,
+// if no rival is pinned or the move would leave no timetable.
+pub fn Plan.move_pin(edit self, to: SectionId) -> SectionId? {
+  from = try @pinned_rival(to)
+  choices = @choices.filter(choice => choice != :pin(from)) + [Choice.pin(to)]
+  offered = offers(@term, choices)
+  if not offered.has(to) { return none }
+  (@choices, @offered) = (choices, offered)
+  from
+}
+
 // The same line can be entered twice, and each is then a choice of its own, to blame or remove.
 fn Plan.new_choice_for(self, time: BusyTime) -> Choice {
   claim result is :busy(new) and new == BusyTime { ..time, repeat: new.repeat }
