@@ -156,6 +156,13 @@ pub fn App.toggle_pin(edit self, section: SectionId) {
   @notice = "Pinned {name}, which shuts out {lost.with_noun("section", "sections")}."
 }
 
+pub fn App.move_pin(edit self, to: SectionId) {
+  @remember()
+  from = @plan.move_pin(to) else panic("a move is only offered where it can be made")
+  term = @plan.term
+  @notice = "Moved the pin from {wording.section_name(term, from)} to {term.sections[to].name}."
+}
+
 pub fn App.ask_to_print(edit self) {
   @page = sheet.for_plan(@plan)
   if @page is none {

@@ -15,6 +15,8 @@ pub type Latest {
   choices: List<Choice> = [],
   section: SectionId? = none,
   pub readonly lines: List<Line> = [],
+  // Whether the section is only shut out by a pin that can be moved to it.
+  pub readonly can_move_pin: Bool = false,
 }
 
 pub fn Latest.new() -> Latest { Latest {} }
@@ -27,21 +29,23 @@ pub fn Latest.update(edit self, plan: Plan, section: SectionId?) {
 
   if @choices == plan.choices and @section == section { return }
   (@choices, @section) = (copy plan.choices, section)
-  @lines = match section {
-    some(id) if not plan.offered.has(id) => why_shut_out(plan, id)
-    none if plan.has_no_timetable() => why_no_timetable(plan)
-    else => []
+  (@lines, @can_move_pin) = match section {
+    some(id) if not plan.offered.has(id) => {
+      blockers = plan.blockers_of(id)
+      (why_shut_out(plan, id, blockers), plan.can_move_pin(id, blockers))
+    }
+    none if plan.has_no_timetable() => (why_no_timetable(plan), false)
+    else => ([], false)
   }
 }
 
-pub fn why_shut_out(plan: Plan, section: SectionId) -> List<Line> {
+pub fn why_shut_out(plan: Plan, section: SectionId, blockers: [Blocker]) -> List<Line> {
   term = plan.term
   if rules.conflict(term, section, section) is not none {
     return [Line.cause("Nobody can get to all of this section's classes.")]
       + evidence(term, [:pin(section)])
   }
 
-  blockers = plan.blockers_of(section)
   course = term.sections[section].course
   if blockers.any(blocker => blocker.choice == :course(course)) {
     return [Line.cause("No timetable for {term.courses[course].code} has it, whatever is chosen.")]

@@ -11,7 +11,8 @@ fn as_text(lines: [Line]) -> Text {
 }
 
 fn why(plan: Plan, name: Str) -> Text {
-  as_text(why_shut_out(plan, fixtures.section(plan.term, name)))
+  id = fixtures.section(plan.term, name)
+  as_text(why_shut_out(plan, id, plan.blockers_of(id)))
 }
 
 // Picks every course of a term that's made from these rows.
@@ -156,7 +157,7 @@ test "everything that's shut out has a cause and evidence" (seed: u32, pins: Lis
   plan = fixtures.random_plan(seed, pins)
   for id: SectionId, _ in plan.term.sections {
     if not plan.offered.has(id) {
-      expect why_shut_out(plan, id) is [:cause(_), :evidence(_), ..]
+      expect why_shut_out(plan, id, plan.blockers_of(id)) is [:cause(_), :evidence(_), ..]
     }
   }
 
@@ -168,7 +169,7 @@ test "everything that's shut out has a cause and evidence" (seed: u32, pins: Lis
 fn expect_true_explanations(plan: Plan) {
   for id: SectionId, _ in plan.term.sections {
     if not plan.offered.has(id) {
-      fact_check.expect_true_of_section(plan, id, why_shut_out(plan, id))
+      fact_check.expect_true_of_section(plan, id, why_shut_out(plan, id, plan.blockers_of(id)))
     }
   }
 

@@ -417,6 +417,11 @@ pub fn Plan.blockers_of(self, section: SectionId) -> List<Blocker> {
   found
 }
 
+// Says whether `move_pin` would move one, from the section's blockers and without another search.
+pub fn Plan.can_move_pin(self, to: SectionId, blockers: [Blocker]) -> Bool {
+  @pinned_rival(to) is some(from) and blockers.all(blocker => blocker.choice == :pin(from))
+}
+
 // Returns the choices that leave the student with no timetable at all.
 pub fn Plan.blockers(self) -> List<Blocker> {
   claim are_rightly_blamed(@term, [], @choices, result)

@@ -132,8 +132,14 @@ fn section_list(edit app: App, selected: SectionId, tally: Tally) {
     app.section = sections[moved]
   })
 
-  action = if app.plan.is_pinned(selected) { "unpin" } else { "pin" }
-  if ui.is_pressed(:enter, help: action) { app.toggle_pin(selected) }
+  app.explanation.update(app.plan, selected)
+  if app.explanation.can_move_pin {
+    if ui.is_pressed(:enter, help: "move") { app.move_pin(selected) }
+  } else {
+    action = if app.plan.is_pinned(selected) { "unpin" } else { "pin" }
+    if ui.is_pressed(:enter, help: action) { app.toggle_pin(selected) }
+  }
+
   if ui.is_pressed(:escape, help: "back") { app.section = none }
   if ui.is_pressed(:left) { app.open_course(app.row - 1) }
   if ui.is_pressed(:right) { app.open_course(app.row + 1) }
