@@ -48,6 +48,13 @@ fn main() {
   picker.press(adding_six, "lab S (the only one left)")
   picker.quit()
 
+  // A pin can't move from that lab, and Enter doesn't search to find that out again.
+  picker = driver.start(sections(rooms: 1) + "C5,lab,S,Sat,9:00,9:50,1-12,H0,\n", walks())
+  picker.press("{adding_six}\r{down.repeat(11)}\r", "Pinned C5 lab S")
+  picker.press("{down}\r", "C5 lab B0.0 is shut out, so it can't be pinned.")
+  picker.press("{"\r".repeat(200)}{up}\r", "Unpinned C5 lab S")
+  picker.quit()
+
   // A job takes that lab. The other eleven busy times aren't each let off by a search of their own.
   picker = driver.start(sections(rooms: 1) + "C5,lab,S,Sat,9:00,9:50,1-12,H0,\n", walks())
   picker.press("{"bRest, Sun, 9:00-10:00, , H1\r".repeat(11)}", "Rest: Sun")

@@ -4,6 +4,8 @@ import ./driver
 
 const days = ["Mon", "Tue", "Wed", "Thu", "Fri"]
 const buildings = 100
+const down = "\x1b[B"
+const end = "\x1b[F"
 
 fn walks() -> Text {
   var rows = "from,to,minutes\n"
@@ -80,6 +82,13 @@ fn main() {
 
   picker.press("\r\x15Job, {days.join(" ")}, 0:00-24:00\r", "There's no timetable")
   picker.press("d", "counting timetables…")
+
+  // Once a lab is pinned too, the other lectures are listed just below it.
+  picker.press("aHUGE5\r\r{down}\r", "Pinned HUGE5 lab")
+  picker.press("{down}\r", "Moved the pin from HUGE5 lecture L0 to L1.")
+
+  // The selection follows a moved pin from the end of the list to its top.
+  picker.press("{end}\r", "● lab B99")
 
   // A new question interrupts that count. Twelve classes go in 16 hours in 16! / 4! ways.
   picker.press("n{adding_six("EVEN")}", "871,782,912,000 complete timetables")
