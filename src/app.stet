@@ -157,6 +157,9 @@ pub fn App.toggle_pin(edit self, section: SectionId) {
 }
 
 pub fn App.move_pin(edit self, to: SectionId) {
+  // It's one step for `undo`.
+  claim identical(@history, old @history + [Frozen.of(old @plan)])
+
   @remember()
   from = @plan.move_pin(to) else panic("a move is only offered where it can be made")
   term = @plan.term
@@ -178,6 +181,8 @@ pub fn App.start_again(edit self) {
 }
 
 pub fn App.undo(edit self) {
+  claim if not (old @history).is_empty() { identical(old @history, @history + [Frozen.of(@plan)]) }
+
   earlier = @history.pop() else return @notice.add("There's nothing to undo.")
   @plan = earlier.into_owned()
   if @section is some(open) and @selected_course() != @plan.term.sections[open].course {

@@ -253,11 +253,48 @@ pub fn Plan.pin(edit self, section: SectionId) -> Bool {
   true
 }
 
+// The two are lectures, or labs, of one course. `from` is pinned, and a complete timetable has `to`
+// and honors every other choice.
+spec fn can_move(term: Term, choices: [Choice], from: SectionId, to: SectionId) -> Bool {
+  from != to
+    and are_rivals(term, from, to)
+    and choices.has(:pin(from))
+    and is_in_a_timetable(term, choices.filter(choice => choice != :pin(from)), to)
+}
+
+proof fn pin_shuts_out_rivals(term: Term, choices: [Choice], pinned: SectionId, rival: SectionId) {
+  require pinned != rival, are_rivals(term, pinned, rival)
+  claim if choices.has(:pin(pinned)) { not is_in_a_timetable(term, choices, rival) }
+
+  prove every timetable: List<SectionId> {
+    if is_timetable(term, timetable, choices) {
+      not (timetable.has(pinned) and timetable.has(rival))
+    }
+  } by {
+    search.takes_only_one(term, timetable)
+  }
+}
+
 // Returns the lecture or lab of its course that's pinned in place of this one.
 fn Plan.pinned_rival(self, section: SectionId) -> SectionId? {
+  claim if result is some(rival) {
+    rival != section and are_rivals(@term, rival, section) and @choices.has(:pin(rival))
+  }
+
+  claim every from: SectionId {
+    if can_move(@term, @choices, from, section) { result == from }
+  }
+
   for choice in @choices {
     :pin(other) = choice else continue
-    if other != section and place_of(@term, other) == place_of(@term, section) { return other }
+    if other == section or place_of(@term, other) != place_of(@term, section) { continue }
+    prove every from: SectionId {
+      if can_move(@term, @choices, from, section) { other == from }
+    } by {
+      pin_shuts_out_rivals(@term, @choices.filter(kept => kept != :pin(from)), other, section)
+    }
+
+    return other
   }
 
   none
@@ -266,6 +303,19 @@ fn Plan.pinned_rival(self, section: SectionId) -> SectionId? {
 // Moves a rival's pin to this section, and returns that rival. Returns none, and changes nothing,
 // if no rival is pinned or the move would leave no timetable.
 pub fn Plan.move_pin(edit self, to: SectionId) -> SectionId? {
+  claim every from: SectionId { (result == from) == can_move(@term, old @choices, from, to) }
+
+  // Every other choice is kept, in its order, and the moved pin is the latest.
+  claim @choices
+    == if result is some(from) {
+      (old @choices).filter(choice => choice != :pin(from)) + [Choice.pin(to)]
+    } else {
+      old @choices
+    }
+
+  // A move never leads to a dead end.
+  claim if result is not none { is_possible(@term, @choices) and @offered.has(to) }
+
   from = try @pinned_rival(to)
   choices = @choices.filter(choice => choice != :pin(from)) + [Choice.pin(to)]
   offered = offers(@term, choices)
@@ -378,6 +428,24 @@ fn rank(choice: Choice) -> Int {
   }
 }
 
+// If a timetable of its own course has the section, withdrawing the blockers puts it on offer.
+// Otherwise that course is what's blamed.
+pub spec fn are_enough(
+  term: Term,
+  choices: [Choice],
+  section: SectionId,
+  blockers: [Blocker],
+) -> Bool {
+  shut_out = term.sections.get(Int(section)) else return false
+  own = Choice.course(shut_out.course)
+  not choices.has(own)
+    or if go_together(term, [Choice.pin(section)], [own]) {
+      should_be_offered(term, left_after(term, choices, blockers), section)
+    } else {
+      any blocker in blockers { blocker.choice == own }
+    }
+}
+
 // Returns the choices that shut a section out.
 pub fn Plan.blockers_of(self, section: SectionId) -> List<Blocker> {
   spec wanted = [Choice.pin(section)]
@@ -391,15 +459,7 @@ pub fn Plan.blockers_of(self, section: SectionId) -> List<Blocker> {
   claim (every blocker in result { blocker.choice is not :busy(_) })
     or not go_together(@term, wanted, hardest)
 
-  // If a timetable of its own course has the section, withdrawing the blockers puts it on offer.
-  // Otherwise that course is what's blamed.
-  claim if @choices.has(own) {
-    if go_together(@term, wanted, [own]) {
-      should_be_offered(@term, left_after(@term, @choices, result), section)
-    } else {
-      any blocker in result { blocker.choice == own }
-    }
-  }
+  claim are_enough(@term, @choices, section, result)
 
   own_course = Choice.course(@term.sections[section].course)
   by_importance = @choices.sorted_by(choice => if choice == own_course { 0 } else { rank(choice) })
@@ -419,7 +479,58 @@ pub fn Plan.blockers_of(self, section: SectionId) -> List<Blocker> {
 
 // Says whether `move_pin` would move one, from the section's blockers and without another search.
 pub fn Plan.can_move_pin(self, to: SectionId, blockers: [Blocker]) -> Bool {
-  @pinned_rival(to) is some(from) and blockers.all(blocker => blocker.choice == :pin(from))
+  proved require are_rightly_blamed(@term, [Choice.pin(to)], @choices, blockers)
+  proved require are_enough(@term, @choices, to, blockers)
+  claim result == any from: SectionId { can_move(@term, @choices, from, to) }
+
+  from = @pinned_rival(to) else return false
+  spec others = @choices.filter(choice => choice != :pin(from))
+  spec left = left_after(@term, @choices, blockers)
+
+  // If only that pin is blamed, unpinning it is enough.
+  prove @choices.has(:course(@term.sections[to].course))
+  prove if every blocker in blockers { blocker.choice == :pin(from) } {
+    is_in_a_timetable(@term, others, to)
+  } by {
+    prove should_be_offered(@term, left, to)
+    prove every choice in others { left.has(choice) }
+  }
+
+  // No other blocker has that pin in its cause, so it would still be in the way.
+  prove every blocker in blockers {
+    if blocker.choice != :pin(from) { not is_in_a_timetable(@term, others, to) }
+  } by {
+    outlasts_a_move(@term, @choices, blocker, from, to)
+  }
+
+  blockers.all(blocker => blocker.choice == :pin(from))
+}
+
+proof fn outlasts_a_move(
+  term: Term,
+  choices: [Choice],
+  blocker: Blocker,
+  from: SectionId,
+  to: SectionId,
+) {
+  spec wanted = [Choice.pin(to)]
+
+  require blame.is_to_blame(term, wanted, choices, blocker), blocker.choice != :pin(from)
+
+  claim not can_move(term, choices, from, to)
+
+  if can_move(term, choices, from, to) {
+    prove is_possible(term, wanted)
+    pin_shuts_out_rivals(term, blocker.along_with, from, to)
+    prove not blocker.along_with.has(:pin(from))
+    blame.cause_is_enough(
+      term,
+      wanted,
+      choices,
+      blocker,
+      choices.filter(choice => choice != :pin(from)),
+    )
+  }
 }
 
 // Returns the choices that leave the student with no timetable at all.
