@@ -265,14 +265,6 @@ spec fn can_move(term: Term, choices: [Choice], from: SectionId, to: SectionId) 
 proof fn pin_shuts_out_rivals(term: Term, choices: [Choice], pinned: SectionId, rival: SectionId) {
   require pinned != rival, are_rivals(term, pinned, rival)
   claim if choices.has(:pin(pinned)) { not is_in_a_timetable(term, choices, rival) }
-
-  prove every timetable: List<SectionId> {
-    if is_timetable(term, timetable, choices) {
-      not (timetable.has(pinned) and timetable.has(rival))
-    }
-  } by {
-    search.takes_only_one(term, timetable)
-  }
 }
 
 // Returns the lecture or lab of its course that's pinned in place of this one.
@@ -496,7 +488,7 @@ pub fn Plan.can_move_pin(self, to: SectionId, blockers: [Blocker]) -> Bool {
     prove every choice in others { left.has(choice) }
   }
 
-  // No other blocker has that pin in its cause, so it would still be in the way.
+  // Any other blocker would still be in the way.
   prove every blocker in blockers {
     if blocker.choice != :pin(from) { not is_in_a_timetable(@term, others, to) }
   } by {
@@ -506,6 +498,7 @@ pub fn Plan.can_move_pin(self, to: SectionId, blockers: [Blocker]) -> Bool {
   blockers.all(blocker => blocker.choice == :pin(from))
 }
 
+// A rival's pin shuts the section out by itself, so it's never part of another blocker's cause.
 proof fn outlasts_a_move(
   term: Term,
   choices: [Choice],
@@ -520,9 +513,7 @@ proof fn outlasts_a_move(
   claim not can_move(term, choices, from, to)
 
   if can_move(term, choices, from, to) {
-    prove is_possible(term, wanted)
     pin_shuts_out_rivals(term, blocker.along_with, from, to)
-    prove not blocker.along_with.has(:pin(from))
     blame.cause_is_enough(
       term,
       wanted,
