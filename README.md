@@ -16,11 +16,15 @@ press `p`.
 | `a` | Opens the search for a course to add, by its code or title. Letters then only type |
 | `b` | Opens a line for a busy time. Letters then only type |
 | `d` | In the list, drops a course or removes a busy time |
-| ↑ ↓, Enter | Opens a course, and then pins or unpins a section. On a busy time, reopens its line |
+| ↑ ↓, Enter | Opens a course, and then pins or unpins a section, or moves a pin to it. On a busy time, reopens its line |
 | ← →, Esc | Opens a neighboring course, or goes back to the list of them |
 | `[` `]` | Scrolls a long explanation |
 | `p` | Prints the timetable, once only one is left |
 | `u`, `n`, `q` | Undoes a change, starts on the next student, or quits |
+
+In a course with a pinned lab, Enter on another lab moves the pin there, and likewise for lectures.
+The key help says "move" where that works. If something else shuts the section out too, such as a
+pinned lecture that it can't go with, the pin stays and the explanation says what's in the way.
 
 The grid has the sections that are pinned or are the only ones left. It marks the selected section
 with `?`, or with `×` if that's shut out. Classes in alternate weeks are side by side. A busy
@@ -79,6 +83,11 @@ panic or a long wait.
   and dropping a course just that course and its pins. There are never more than six courses or
   twelve busy times. Once its line is read, a busy time is only refused as a thirteenth. What's
   settled is just the pins and the sections that are the only ones left.
+- **Moves.** A pin moves to another lab of its course, or from a lecture to another, exactly when
+  some complete timetable has that section along with every other choice. So a move never leads to
+  a dead end. Every other choice is kept, in its order, and the moved pin becomes the latest. One
+  undo brings back the choices as they were. That Enter does this, and the key help says so, is only
+  tested.
 - **Counts.** When sections are on offer and a count is given, the total is exactly the number of
   complete timetables, and each section on offer has exactly the number that it's in.
 - **Blame.** The choices in a cause are the student's own, they do shut the section out, and each
@@ -100,7 +109,7 @@ courses in up to five buildings, against a plain listing of every timetable:
 - **Explanations.** Each choice, class, week and walk that the words name is read back and checked,
   as is that earlier choices are spared.
 - **The screen and the page,** from the files on. The screen has to show the right count beside each
-  section as sections are pinned, unpinned and undone, and as busy times are typed, changed and
+  section as pins are made, moved, removed and undone, and as busy times are typed, changed and
   removed. The page has to list just the timetable's classes, with their times, places and weeks,
   and draw each under its day and time. It has to list every busy time too.
 
