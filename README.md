@@ -61,48 +61,53 @@ directions unless each has a row, and no time within a building unless that has 
 Staying in one room never takes any time.
 
 ## What's proved
-These hold for the term as it was loaded, and for each call that returns. They don't rule out a
-panic or a long wait.
+These rules are proved of the answers that the program works out, from the term and the busy times
+as it read them. Reading those, acting on each key, and putting the answers on the screen and the
+page are only tested. The proofs don't rule out a crash or a long wait.
+
+A *choice* is a course, a pin or a busy time. A *complete timetable* keeps to every choice, and has
+a lecture group of each course that has lectures, and a lab of each that has labs.
 - **The term.** Each course lists all of its own lectures and labs, and no others. A tie always leads
   from a lab to lectures of the same course.
-- **Clashes, walks and ties.** Two sections are only put together if no class of one overlaps a class
-  of the other in a week that they share, and there's time to walk from each room of one to each
-  room of the other, even across midnight. Staying in one named room needs no time. Nothing else
-  keeps sections of different courses apart. The same goes for a section's own classes, where rows
-  with the same day, times and building are one class. A timetable never has two lecture groups or
-  two labs of a course, and with a tied lab it has one of that lab's lecture groups. That a room's
-  name is matched in any case is only tested.
+- **Clashes and walks.** Two sections are only put together if their classes never overlap in a week
+  that they share, and there's time to walk from each room of one to each room of the other, even
+  across midnight. Staying in one named room needs no time. Nothing else keeps sections of different
+  courses apart. A section's own classes have to fit together in the same way, but its rows with the
+  same day, times and building count as one class.
+- **Ties.** A timetable never has two lecture groups or two labs of a course. If it has a tied lab,
+  it has one of that lab's lecture groups.
 - **Busy times.** No class of a complete timetable overlaps a busy time in a week that they share.
   If the busy time names a building, there's time to walk to it and from it, even across midnight,
-  just as for a class with no room. A busy time rules out no other section. Reading its line is only
-  tested.
-- **Offers.** A section of a picked course is on offer exactly when some complete timetable has it
-  along with every pin. So a pin never leads to a dead end.
+  just as for a class with no room. A busy time rules out a section for no other reason.
+- **Offers.** A section of a picked course is on offer exactly when some complete timetable has it.
+  So a pin never leads to a dead end.
 - **Choices.** Picking a course, pinning a section, or adding or changing a busy time keeps every
   other choice in its place. Unpinning takes away just that pin, removing a busy time just that one,
   and dropping a course just that course and its pins. There are never more than six courses or
-  twelve busy times. Once its line is read, a busy time is only refused as a thirteenth. What's
-  settled is just the pins and the sections that are the only ones left.
+  twelve busy times. A busy time whose line has no mistake is only refused as a thirteenth.
+- **The grid.** The sections that are chosen for it, besides the selected one, are just the pins and
+  any lecture or lab that's the only one its course has left.
 - **Moves.** A pin moves to another lab of its course, or from a lecture to another, exactly when
-  some complete timetable has that section along with every other choice. So a move never leads to
-  a dead end. Every other choice is kept, in its order, and the moved pin becomes the latest. One
-  undo brings back the choices as they were. That Enter does this, and the key help says so, is only
-  tested.
+  some timetable has that section and keeps to every other choice. So a move never leads to a dead
+  end. Every other choice is kept, in its order, and the moved pin becomes the latest. One undo
+  brings back the choices as they were. Undoing any other change is only tested.
 - **Counts.** When sections are on offer and a count is given, the total is exactly the number of
   complete timetables, and each section on offer has exactly the number that it's in.
-- **Blame.** The choices in a cause are the student's own, they do shut the section out, and each
-  of them is needed for that. Undoing the ones that are to be undone puts it back on offer, and
-  undoing all but one of them doesn't. If no timetable of its own course has it, that course is
-  blamed. No course has to be dropped if unpinning would do, and no busy time has to be removed if
-  unpinning and dropping other courses would. The same goes for choices that leave no timetable at
-  all, where no busy time ever has to be removed.
+- **Blame.** The choices that are blamed together for a section are the student's own, they do shut
+  it out, and each of them is needed for that. If no timetable of its own course has the section,
+  that course is blamed. Choices that are blamed for leaving no timetable at all really do, and each
+  of them is needed too.
+- **What to undo.** Undoing all that the advice names brings the section back, unless its own course
+  is to blame, and undoing any less doesn't. The advice never drops a course if unpinning would do,
+  and never removes a busy time if unpinning and dropping other courses would. With no timetable at
+  all, the advice clears every conflict and never removes a busy time, so it may drop every course.
 - **Finishing.** A timetable is called finished exactly when it's the only complete one left, and
   there's a page to print just then. The sections that are chosen for the page's list are that
   timetable's, each under its own course, with every pin among them.
 
 ## What's only tested
-The proofs stop at the files, the keys and the words. These are tested on drawn terms of up to six
-courses in up to five buildings, against a plain listing of every timetable:
+These are tested on random terms of up to six courses in up to five buildings, against a plain
+listing of every timetable:
 - **Reading the files.** A term is written out with its rows, columns and spellings in any order,
   and has to come back with the same sections, meetings, weeks, ties and walks.
 - **Reading a busy time.** Its line has to come back with the same days, hours, weeks and building.
