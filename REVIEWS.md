@@ -79,3 +79,76 @@ Each of these follows README.md and NOTES.md, but could hurt.
 - **`q` doesn't ask, and can't be undone.** That's what turns bug 1 into lost work.
 - **A file that's cut short can load without a warning.** Cut the example just before the tie of
   CHEM101's B3, and B3 is counted with lecture L1, which the whole file forbids.
+
+## 2027-01-07, second review, of 41f1d61
+I ran the built program in tmux, looking where the review above didn't, and found one more bug. The
+code hasn't changed since that review, so its two bugs still stand.
+
+### What I tried
+- How long counts take, on 22 terms of six courses: with ties, with labs in alternate, rotating or
+  single weeks, at half hours, and with labs that meet twice a week.
+- Quitting, SIGTERM, a closed terminal and a stop and restart during a long count, and pinning during
+  one on a single core. Ctrl-Z in a half-typed line, and 20,000 pins and unpins in one sitting.
+- An `lp` that fails, hangs, is killed, reads its input, leaves a child running, asks on the terminal,
+  or writes escapes or 3 MB. A page that can't be written in full, which leaves no file.
+- 30 runs of 60 random keys and lines, sent all at once and one at a time. Both ended on the same
+  screen each time. They included Tab, Home, End, the page keys and function keys.
+- Titles with joiners, soft hyphens, line breaks and right-to-left text, and files read from pipes.
+- What's readable at 80 by 24, with evening classes, long names, long counts and long explanations.
+
+### Bug 3: if labs meet twice a week, counts that should take two seconds take over 14 minutes
+This writes six courses, each with 6 lecture groups and as many labs as its first argument. With
+`twice`, each lab also has an hour on another day, as a lab with a tutorial does.
+
+```python
+import random, sys
+r = random.Random(1)
+days = "Mon Tue Wed Thu Fri".split()
+print("course,kind,section,days,start,end,weeks,building,lectures")
+for c in range(6):
+    def row(kind, n, day, hours):
+        at = r.randint(8, 18 - hours)
+        print(f"C{c},{kind},S{n},{day},{at}:00,{at + hours - 1}:50,1-12,Curie,")
+    for n in range(6): row("lecture", n, r.choice(["Mon Wed Fri", "Tue Thu"]), 1)
+    for n in range(int(sys.argv[1])):
+        first, second = r.sample(days, 2)
+        row("lab", n, first, 2)
+        if sys.argv[2] == "twice": row("lab", n, second, 1)
+```
+
+Load that with example/walks.csv, and add C0 to C5. **What the program did:** it said "counting
+timetables…", with no number for any section, for this long (one run each, up to three at a time on
+four cores):
+
+| Labs a course | `once` | `twice` |
+|-|-|-|
+| 20 | under 0.1 s | 5 s |
+| 30 | 0.1 s | 38 s |
+| 60 | 0.2 s | still counting when I stopped it, after 850 s |
+
+With `60 twice`, just C0 to C4 took 117 s. With all six, pinning lecture S0 of C5 left it counting
+after 200 s. Pinning C4's as well took 32 s, and then C3's 4 s. Keys still work meanwhile. Unlike
+bug 2, this needs neither a crowded term nor a row for each week. Labs that meet at one hour on both
+of their days were counted in under a second.
+
+**The right answer:** the counts within seconds. README.md says "Counting takes up to two seconds for
+six courses with 6 lecture groups and 60 labs each, at scattered times", and lets any section have
+more times. NOTES.md accepts only the waits that README.md gives. SPEC.md has each section listed
+with its count, and here the adviser has to make the first pins without any.
+
+### For the owner to decide
+I saw each of these, and none breaks a rule in README.md or NOTES.md.
+- **One evening class makes other classes look as if they share an hour.** At 80 by 24, add a class on
+  Tue 18:00-20:00 to the example, take it, and pin L1 of CHEM101 (09:00) and of PHYS101 (10:00). A row
+  is then two hours, and both are in the 09 row as `▌CHE▌PHY`, just as classes in alternate weeks are.
+- **With a row for each week, details and the page repeat each class for every week.** Write the
+  example that way, add CHEM101 and MATH101, pin B1 and select MATH101's L1. At 80 by 24 its twelve
+  weeks fill the panel, so none of the explanation shows without scrolling. With L3 pinned, the page
+  has 61 lines in place of 34.
+- **If buildings are numbered, a comma in a busy time's weeks can lose a week.** With a building
+  called `8`, `Care, Mon, 09:00-10:00, 1-6, 8` is weeks 1-6 in that building, and a clash in week 8
+  is called a finished timetable. README.md asks for spaces, but the screen writes "weeks 1-6, 8".
+- **Long names and counts crowd each other out.** At 80 columns, with counts in the billions, labs
+  named like `Practical-Group-14` all read `lab Practical-Gro… … 2,934,719…`.
+- **An invisible character can split a course.** If its labs have no ties, and their code has a
+  zero-width space, the search lists CHEM101 twice, and the first is finished with no lab.
