@@ -1,9 +1,7 @@
 # Notes
 
 ## Open questions
-- Should a pin move to a section that something else shuts out too, as from CHEM101's B1 to B3 while
-  L1 is pinned? The ticket makes no exception, but that would leave no timetable, against rule 4. So
-  for now the pin stays, even if there was no timetable before either.
+None.
 
 ## Rules that must always hold
 1. I'm never put in two different classes at once, even in one room. Classes at the same hour clash
@@ -54,6 +52,8 @@
 - A pinned lab shuts out its course's other labs, and they're listed and explained that way. Enter on
   one moves the pin there if that leaves a timetable, and just then the key help says "move".
   Otherwise it's refused like any section that's shut out. The same goes for lectures.
+- A pin never moves to a section that something else shuts out too, even if there was no timetable
+  before.
 - A move is one step for `u`. The course stays open, with the newly pinned section selected.
 - Sections that are shut out stay listed, below those on offer.
 - A section's rows for one time of one day, as when its room changes by the week, are one class on
