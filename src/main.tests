@@ -95,3 +95,32 @@ test "a name that's typed after a, in an open course, saves no page" {
   Stdin.after(3s, "q")
   expect main() == 0 and not io.exists("timetables")
 }
+
+// Sends each of these a second after the one before, so that an Esc isn't joined to what follows.
+fn type_slowly(bursts: [Str]) {
+  run_as_written()
+  for at, keys in bursts { Stdin.after(1s * (at + 1), keys) }
+}
+
+test "the line or the search stays open after Alt-Backspace or Alt-D, until Esc" {
+  (keys, help) = each(
+    ("bSqash\x1b\x7fSquash, Mon", "Enter save"),
+    ("aecin\x1b\x7fecon", "Enter add"),
+    ("bJob\x1bd", "Enter save"),
+  )
+  escape = each("", "\x1b")
+  type_slowly(["achem\ramath\r", "{keys}{escape}", "\x03"])
+  expect main() == 130 and last_screen().contains(": 10 complete timetables")
+  expect last_screen().contains(help) == escape.is_empty()
+  expect last_screen().contains("Courses (2 of 6)")
+}
+
+test "in the list, Alt-D, Alt-N and Alt-Q leave the courses" {
+  type_slowly(["achem\ramath\r", each("\x1bd", "\x1bn", "\x1bq"), "\x03"])
+  expect main() == 130 and last_screen().contains(": 10 complete timetables")
+}
+
+test "a name that's typed again after Alt-Backspace saves no page" {
+  type_slowly(["amus\r", "aphus\x1b\x7fphys", "\x03"])
+  expect main() == 130 and not io.exists("timetables")
+}
