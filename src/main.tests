@@ -124,3 +124,34 @@ test "a name that's typed again after Alt-Backspace saves no page" {
   type_slowly(["amus\r", "aphus\x1b\x7fphys", "\x03"])
   expect main() == 130 and not io.exists("timetables")
 }
+
+// A terminal sends Alt as an Esc before the key, or as a number within the key's own sequence.
+fn alt_keys() -> List<Text> {
+  List.filled_by(128, code => "\x1b{Char(u8(code))}")
+    + ["é", "\x1b[A", "\x1b[D", "\x1bOC", "\x1b[3~"].map(key => "\x1b{key}")
+    + ["1;3A", "1;3D", "3;3~", "13;3u", "27;3u", "113;3u", "99;7u"].map(key => "\x1b[{key}")
+}
+
+// This leaves a timetable to print, and the busy time is the one change for `u` to undo.
+const music_and_a_job = "amus\rbJob, Sat, 9:00-10:00\r"
+
+fn expect_just_the_job_undone() {
+  expect not io.exists("timetables") and last_screen().contains("Undid the last change.")
+  expect last_screen().contains("Courses (1 of 6)") and not last_screen().contains("Job")
+}
+
+test "no key with Alt changes the choices, prints or quits, whatever is selected" {
+  select = each("", "\x1b[A", "\x1b[A\r")
+  type_slowly([music_and_a_job + select, each(alt_keys()), "\x1b", "\x1b", "u", "q"])
+  expect main() == 0
+  expect_just_the_job_undone()
+}
+
+test "no key with Alt closes the search or the line, so letters still only type" {
+  open = each("aecon", "bGym, Sun, 9:00-10:00", "\r, 3")
+  (key, letters) = (each(alt_keys()), "pundq")
+  typed: List<Text> = each([key, letters], ["{key}{letters}", "q"])
+  type_slowly([music_and_a_job + open, typed[0], typed[1], "\x1b", "u", "q"])
+  expect main() == 0
+  expect_just_the_job_undone()
+}
