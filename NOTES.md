@@ -21,6 +21,7 @@ None.
 11. Entering a busy time never changes my other choices, whatever letters it has.
 12. Moving a pin never changes my courses, my busy times or any other pin.
 13. One `u` after a move brings back my choices exactly as they were, in their order.
+14. No key that I press with Alt closes what I'm typing, changes my choices, prints or quits.
 
 ## Other rules
 - There are only lectures and labs. A student takes one lecture group of a course if it has any, and

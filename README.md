@@ -22,6 +22,11 @@ press `p`.
 | `p` | Prints the timetable, once only one is left |
 | `u`, `n`, `q` | Undoes a change, starts on the next student, or quits |
 
+No key with Alt closes the search or a busy time's line, changes a choice, prints or quits. Some edit
+the text, as Alt-Backspace deletes a word. If Esc and the next key arrive too close together to tell
+from Alt (within 50 ms, or while the screen is waiting), they're read as Alt. So that what follows
+still only types, Alt-A and Alt-B open the search and the line wherever `a` and `b` do.
+
 In a course with a pinned lab, Enter on another lab moves the pin there, and likewise for lectures.
 The key help says "move" where that works. If something else shuts the section out too, such as a
 pinned lecture that it can't go with, the pin stays and the explanation says what's in the way.

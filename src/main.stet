@@ -9,6 +9,7 @@ import tasks
 import terminal
 import extra/term_ui as ui
 import ./app { App }
+import ./keyboard
 import ./load
 import ./printer
 import ./tally { Tallies }
@@ -33,10 +34,8 @@ const time_to_stop = 5s
 fn run_view(edit app: App, printer_name: Text?) -> ui.Ending {
   term = copy app.plan.term
   changed = tasks.Notify.new()
-
-  // No key uses Alt, so an Esc that's typed ahead mustn't be joined to the key behind it.
-  options = ui.Options { redraw_on: changed, uses_alt: false }
-  with Tallies = tally.Board.new(changed) {
+  options = ui.Options { redraw_on: changed }
+  with Tallies = tally.Board.new(changed), ScreenIo = keyboard.JoinEscapes {} {
     tasks.cancel_when(
       () => ui.run(edit app, options, (edit draft, edit provider) => {
         counted = Tallies.tally_for(draft.plan.offered)

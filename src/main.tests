@@ -71,13 +71,18 @@ test "a finished timetable is saved, and an unfinished one isn't" {
   expect io.read_text("timetables/timetable-1.txt").contains("lecture L1  Mon Wed Fri 09:00-09:50")
 }
 
-test "Esc and the key behind it are two keys, even if they arrive together" {
+test "a still opens the search if an Esc arrives with it, and so is read as Alt" {
   run_as_written()
   Stdin.after(1s, "amus\r\r")
   Stdin.after(2s, "\x1baphys\r")
   Stdin.after(3s, "q")
   expect main() == 0 and not io.exists("timetables")
   expect last_screen().contains("Courses (2 of 6)")
+}
+
+test "b still opens the line if an Esc arrives with it" {
+  type_slowly(["amus\r\r", "\x1bbSquash, Sat, 9:00-10:00\r", "q"])
+  expect main() == 0 and last_screen().contains("Squash: Sat 09:00-10:00")
 }
 
 test "it says so if the timetable can't be saved, and carries on" {
@@ -128,7 +133,7 @@ test "a name that's typed again after Alt-Backspace saves no page" {
 // A terminal sends Alt as an Esc before the key, or as a number within the key's own sequence.
 fn alt_keys() -> List<Text> {
   List.filled_by(128, code => "\x1b{Char(u8(code))}")
-    + ["é", "\x1b[A", "\x1b[D", "\x1bOC", "\x1b[3~"].map(key => "\x1b{key}")
+    + ["é", "\x1bq", "\x1b[A", "\x1b[D", "\x1bOC", "\x1b[3~"].map(key => "\x1b{key}")
     + ["1;3A", "1;3D", "3;3~", "13;3u", "27;3u", "113;3u", "99;7u"].map(key => "\x1b[{key}")
 }
 

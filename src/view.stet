@@ -35,6 +35,11 @@ pub fn show(edit app: App, tally: Tally) {
 
   if ui.is_pressed(:char('a'), help: "add") { app.open_catalog() }
   if ui.is_pressed(:char('b'), help: "busy") { app.open_busy_line() }
+
+  // An Esc that's typed just ahead of these is read as Alt, and what follows mustn't act as keys.
+  if ui.is_pressed(:char('a'), mods: :alt) { app.open_catalog() }
+  if ui.is_pressed(:char('b'), mods: :alt) { app.open_busy_line() }
+
   verdict(app.plan, tally)
   ui.row(height: :fill, () => {
     ui.column(width: :percent(45), () => match app.section {

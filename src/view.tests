@@ -31,7 +31,7 @@ fn Desk.frame(edit self) -> tui.Frame {
   })
 }
 
-// Returns the text on the screen after these keys are typed.
+// Returns the text on the screen after these keys are typed. Each Esc is a key of its own.
 fn Desk.press(edit self, keys: Str) -> Text {
   @session.send_keys(keys, uses_alt: false)
   @frame().text()
