@@ -827,3 +827,28 @@ test "no keys make it panic, at any size" (columns: u8, rows: u8, picks: List<u8
     _ = desk.frame()
   }
 }
+
+test "afternoon hours on the 12-hour clock are refused, and the line stays open" {
+  (line, advice) = each(
+    ("Job, Mon Tue, 1:00-5:00", "1:00 as 13:00 or 01:00"),
+    ("Job, Mon, 9:00-5:00", "5:00 as 17:00 or 05:00"),
+    ("Gym, Mon, 7:30-9:00", "7:30 as 19:30 or 07:30"),
+  )
+  var desk = Desk.new()
+  expect desk.press("achem\r").contains(": 4 complete timetables")
+  before = desk.state()
+  expect desk.enter(line).contains("Use the 24-hour clock: write {advice}.")
+  expect desk.app.busy_line?.text == line and desk.state() == before
+}
+
+test "other hours are on the 24-hour clock" {
+  (line, total) = each(
+    ("Job, Mon Tue, 13:00-17:00", 2),
+    ("Job, Mon Tue, 01:00-05:00", 4),
+    ("Job, Mon, 0:00-0:30", 4),
+    ("Care, Mon, 8:00-9:30", 2),
+  )
+  var desk = Desk.new()
+  expect desk.press("achem\rb{line}\r").contains(": {total} complete timetables")
+  expect desk.has_choices(["CHEM101", line])
+}
