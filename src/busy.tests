@@ -65,3 +65,24 @@ test "no part of a line makes the reader panic" (at: u8, value: Text) {
   parts[at % parts.size] = value
   _ = complaint(fixtures.example(), parts.join(","))
 }
+
+// Each hour's half past, in each way that it can be typed.
+fn typed_times() -> List<(Text, Int)> {
+  List.filled_by(10, hour => ("{hour}:30", hour))
+    + List.filled_by(24, hour => ("{hour.zero_pad(2)}:30", hour))
+}
+
+test "any two times are read as they're typed, unless one could mean the afternoon" {
+  afternoon = Map.of_pairs(List.filled_by(7, at => ("{at + 1}:30", "{at + 13}:30")))
+  ((start, start_hour), (end, end_hour)) = (each(typed_times()), each(typed_times()))
+  line = "Job, Mon, {start}{each("-", " - ")}{end}"
+  if [start, end].first_where(time => afternoon.has(time)) is some(time) {
+    expect complaint(Term {}, line)
+      == "Use the 24-hour clock: write {time} as {afternoon[time]} or 0{time}."
+  } else if start_hour < end_hour {
+    busy = read(Term {}, line)
+    expect busy.start == start_hour * 60 + 30 and busy.end == end_hour * 60 + 30
+  } else {
+    expect complaint(Term {}, line).starts_with("It has to end after it starts")
+  }
+}
