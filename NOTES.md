@@ -76,6 +76,8 @@ None.
 - A busy time's building needn't have classes, but the walks must join it to every other building
   that has. It's all that follows the fourth comma, and is shown as the files first spell it.
 - A line with a mistake, or a thirteenth, changes nothing and stays open, with the reason.
+- If a line's start or end could mean the afternoon, the reason names the first that could. That comes
+  before the reason about ending after the start.
 - A busy time is accepted even if it hits a pin or leaves no timetable. The pins stay, and the
   screen says which choices conflict.
 - A busy time is blamed by its name, days and hours. If another has the same ones, its building and

@@ -49,6 +49,10 @@ Days, times and weeks are written as in the term's file, with spaces between ite
 every week, and no building means no walk. A night shift takes two lines. The building needn't have
 classes, if the walks join it to every one that has.
 
+A start or an end whose hour is one digit from 1 to 7 is refused, so write 1:00 as `13:00` or
+`01:00`. Nothing else is caught: `8:00-10:00` always means the morning, and so does `1:00` in the
+term's file.
+
 ## The term's files
 Both are CSV in UTF-8, with a header. The first has a row for each time that a section meets:
 

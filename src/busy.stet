@@ -30,6 +30,15 @@ fn parse_hours(value: Str) -> (Minute, Minute)? {
   (try load.parse_time(start.trim()), try load.parse_time((try end).trim()))
 }
 
+// A time such as 1:00 is likelier to mean the afternoon than the small hours, so neither is
+// guessed.
+fn check_clock(typed: Str) {
+  if typed.bytes is ['1'..='7', ':', ..] {
+    afternoon = "{typed[0] - '0' + 12}{typed[1..]}"
+    fail Mistake { message: "Use the 24-hour clock: write {typed} as {afternoon} or 0{typed}." }
+  }
+}
+
 // As in the term's files, a missing walk is never guessed.
 fn read_building(term: Term, name: Str) -> BuildingId {
   key = unicode.name_key(name)
@@ -56,6 +65,7 @@ pub fn read(term: Term, line: Str) -> BusyTime {
   if name.is_empty() { fail Mistake { message: "The name is empty." } }
   days = load.parse_days(days_part) else fail should_be("days", "Mon Wed", days_part)
   (start, end) = parse_hours(hours_part) else fail should_be("hours", "13:00-17:00", hours_part)
+  for typed in hours_part.split('-') { check_clock(typed.trim()) }
   if end <= start {
     fail Mistake { message: "It has to end after it starts, so a night takes two lines." }
   }

@@ -133,7 +133,7 @@ test "a busy time is drawn inside the grid, beside another, and around the class
 }
 
 test "with room to spare, a busy time shows its hours, building and weeks" {
-  screen = drawn("A,lab,1,Mon,09:00,11:50,1-4,Near,", (80, 17), ["Job, Tue, 6:00-12:00, 2-3, far"])
+  screen = drawn("A,lab,1,Mon,09:00,11:50,1-4,Near,", (80, 17), ["Job, Tue, 06:00-12:00, 2-3, far"])
   expect ["#Job", "#06:00-12:00", "#Far", "#weeks 2-3"].all(line => screen.contains(line))
 }
 
@@ -171,7 +171,8 @@ test "a busy time is named under its day and first hour, if there's no class the
   var times = List<BusyTime>(), expected = List<(Text, Int, Int)?>()
   for (day, hour, length) in drawn_hours.first_items(12) {
     (name, start, end) = ("J{times.size}J", hour % 20, hour % 20 + 1 + length % 5)
-    times.push(busy.read(term, "{name}, {Day.all[day % 7].label}, {start}:00-{end}:00"))
+    span = "{start.zero_pad(2)}:00-{end.zero_pad(2)}:00"
+    times.push(busy.read(term, "{name}, {Day.all[day % 7].label}, {span}"))
     is_inside = day % 7 < 5 and start < 17 and end > 9
     expected.push(if is_inside { (name, day % 7, max(Int(start), 9)) } else { none })
   }

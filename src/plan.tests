@@ -87,7 +87,7 @@ test "a thirteenth busy time is refused, and those that are alike are removed on
 }
 
 test "a changed busy time keeps its place, and stays apart from one that it's made like" {
-  var plan = plan_of(["A, Mon, 9:00-10:00", "MATH101", "B, Tue, 9:00-10:00", "C, Sun, 1:00-2:00"])
+  var plan = plan_of(["A, Mon, 9:00-10:00", "MATH101", "B, Tue, 9:00-10:00", "C, Sun, 01:00-02:00"])
   plan.change_busy_time(plan.busy_times()[0], plan.busy_times()[2])
   expect plan.busy_times().map(time => copy time.name) == ["C", "B", "C"]
   expect plan.offers("MATH101 L1") and not plan.offers("MATH101 L3")
