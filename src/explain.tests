@@ -153,6 +153,21 @@ test "a cause can have a pin, a course and a busy time" {
   expect lines.last() == "To get it back, unpin CS105 lab B3."
 }
 
+test "a lecture that changes its room is in the way in all of its weeks" {
+  (first_row, walked) = each(("1,Main Hall,Great Hall", "1-12"), ("1,Field Station,", "2-12"))
+  term = fixtures.example_with_music([first_row, "2-12,Main Hall,Recital Room"])
+  (choice, shut_out, expected) = each<(Str, Str, Text)>(
+    ("MATH101", "MATH101 L2", "clashes with MUS115 lecture L1 (10:00-10:50) on Mon in weeks 1-12."),
+    ("Job, Mon, 10:00-12:00, 1-6", "MUS115 L1", "with Job (10:00-12:00) on Mon in weeks 1-6."),
+    (
+      "Job, Mon, 11:00-12:00, , Field Station",
+      "MUS115 L1",
+      "in weeks {walked}, but the walk from Main Hall to Field Station takes 25 minutes.",
+    ),
+  )
+  expect why(fixtures.plan_in(term, ["MUS115", choice]), shut_out).contains(expected)
+}
+
 test "everything that's shut out has a cause and evidence" (seed: u32, pins: List<u8>) {
   plan = fixtures.random_plan(seed, pins)
   for id: SectionId, _ in plan.term.sections {

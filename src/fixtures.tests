@@ -16,6 +16,16 @@ pub fn example_with(more_walks: Str) -> Term {
   load.read_term(example_sections, load.read_walks(example_walks + more_walks))
 }
 
+// The example, with a row of MUS115's lecture for each of these weeks, buildings and rooms.
+pub fn example_with_music(rows: [Str]) -> Term {
+  start = "MUS115,Music Theory,lecture,L1,Mon Wed,10:00,10:50"
+  sections = example_sections.replace(
+    "{start},1-12,Main Hall,Recital Room,\n",
+    rows.map(row => "{start},{row},\n").join(""),
+  )
+  load.read_term(sections, load.read_walks(example_walks))
+}
+
 pub const library_walks: Str = """
   Library,Main Hall,11
   Library,Curie,3
