@@ -1,3 +1,5 @@
+import random
+import ./campus
 import ./fact_check
 import ./fixtures { plan_of }
 
@@ -209,4 +211,17 @@ test "all that's said of up to six courses is true" (seed: u32, fewer: u8) {
 
 test "all that's said of busy times is true" (seed: u32) {
   expect_true_explanations(fixtures.busy_plan(seed))
+}
+
+test "all that's said of classes that change from week to week is true" (seed: u32) {
+  term = fixtures.changing_term(seed)
+  expect_true_explanations(fixtures.plan_of_every_course(term))
+}
+
+test "all that's said of such classes and a busy time is true" (seed: u32) {
+  term = fixtures.changing_term(seed)
+  code = each("C0", "C1")
+  var plan = fixtures.plan_in(term, [code]), rng = random.new(seed)
+  expect plan.add_busy_time(campus.draw_busy_time(edit rng, term, "Job"))
+  if plan.offered.is_empty() { fact_check.expect_true_of_plan(plan, why_no_timetable(plan)) }
 }

@@ -5,7 +5,7 @@ import ./explain { Line }
 import ./model
 import ./plan { Plan }
 import ./search { Choice }
-import ./term { Meeting, Room, SectionId, Term }
+import ./term { Meeting, Room, SectionId, Term, Week }
 import ./words { between }
 
 pub fn expect_true_of_section(plan: Plan, section: SectionId, lines: [Line]) {
@@ -166,10 +166,22 @@ fn faults(term: Term, sections: [SectionId], forced: [SectionId], times: [BusyTi
   })
 }
 
+// A sentence that has WEEKS in place of its weeks, and those in which two rows make it true.
+type Fault { sentence: Text, weeks: List<Week> }
+
+// A sentence has to name every week in which any rows make it true, and no other.
+fn sentences(found: [Fault?]) -> List<Text> {
+  alike = found.filter_map(fault => fault).group_by(fault => copy fault.sentence)
+  alike.filter_map((sentence, same) => {
+    weeks = Set.of(same.flat_map(fault => fault.weeks)).keys().sorted()
+    words.week_list(weeks).map(list => sentence.replace("WEEKS", list))
+  })
+}
+
 // A busy time is like a class with no room. One with no building is like a class in the same room.
 fn busy_faults(term: Term, id: SectionId, time: BusyTime) -> List<Text> {
   name = words.name(term, id)
-  var found = List<Text?>()
+  var found = List<Fault?>()
   for meeting in term.sections[id].meetings {
     class = Meeting { ..meeting, room: Room(if time.building is none { "here" } else { "" }) }
     for day in time.days {
@@ -180,7 +192,7 @@ fn busy_faults(term: Term, id: SectionId, time: BusyTime) -> List<Text> {
     }
   }
 
-  found.filter_map(fault => fault)
+  sentences(found)
 }
 
 // These are the sentences that would name `a` before `b`.
@@ -196,18 +208,18 @@ fn faults_in_order(term: Term, a: SectionId, b: SectionId) -> List<Text> {
     }
   }
 
+  var of_classes = List<Fault?>()
   for from in first.meetings {
     for to in second.meetings {
       if a == b and (Meeting { ..from, room: to.room, weeks: to.weeks }) == to { continue }
-      fault = fault_of_classes(term, words.name(term, a), from, words.name(term, b), to)
-      if fault is some(sentence) { found.push(sentence) }
+      of_classes.push(fault_of_classes(term, words.name(term, a), from, words.name(term, b), to))
     }
   }
 
-  found
+  found + sentences(of_classes)
 }
 
-fn fault_of_classes(term: Term, first: Str, from: Meeting, second: Str, to: Meeting) -> Text? {
+fn fault_of_classes(term: Term, first: Str, from: Meeting, second: Str, to: Meeting) -> Fault? {
   rooms = [from, to].map(class => (class.building, unicode.lower(class.room.name)))
   stays = rooms[0] == rooms[1] and from.room.name != ""
   walk = if stays { 0 } else { term.walks[(from.building, to.building)] }
@@ -216,17 +228,19 @@ fn fault_of_classes(term: Term, first: Str, from: Meeting, second: Str, to: Meet
     if 24 * 60 - from.end + to.start >= walk { return none }
     step = if from.day is :sunday { 1 } else { 0 }
     eves = from.weeks.filter(week => to.weeks.any(next => next == week + step))
-    weeks = try words.shared_weeks(from, Meeting { ..from, weeks: eves })
-    return "{first} ends at {words.time(from.end)} on {words.day(from)} in {weeks} and {second} "
+    sentence = "{first} ends at {words.time(from.end)} on {words.day(from)} in WEEKS and {second} "
       + "starts at {words.time(to.start)} the next day, but the walk {route} takes {walk} minutes."
+    return Fault { sentence, weeks: eves }
   }
 
   if from.day != to.day or from.start > to.start or to.start - from.end >= walk { return none }
-  when = "on {words.day(from)} in {try words.shared_weeks(from, to)}"
-  if from.end > to.start {
-    return "{first} ({words.span(from)}) clashes with {second} ({words.span(to)}) {when}."
+  when = "on {words.day(from)} in WEEKS"
+  sentence = if from.end > to.start {
+    "{first} ({words.span(from)}) clashes with {second} ({words.span(to)}) {when}."
+  } else {
+    "{first} ends at {words.time(from.end)} and {second} starts at {words.time(to.start)} {when}, "
+      + "but the walk {route} takes {walk} minutes."
   }
 
-  "{first} ends at {words.time(from.end)} and {second} starts at {words.time(to.start)} {when}, "
-    + "but the walk {route} takes {walk} minutes."
+  Fault { sentence, weeks: from.weeks.filter(week => to.weeks.has(week)) }
 }

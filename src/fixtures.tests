@@ -174,6 +174,32 @@ pub fn any_term(seed: u32) -> Term {
   }
 }
 
+// Makes two courses of one lecture each, whose day, hours, building or room may change every week.
+// Many of the hours share just a start or an end, and some weeks have two rows.
+pub fn changing_term(seed: u32) -> Term {
+  var rng = random.new(seed), rows = ""
+  by_day: List<Text> = ["Mon,9:00,10:00", "Mon,9:30,10:00", "Mon,10:00,11:00", "Mon,10:00,10:30"]
+  by_night: List<Text> = ["Sun,22:00,24:00", "Sun,23:00,24:00", "Mon,0:00,1:00", "Mon,0:00,2:00"]
+  others: List<Text> = ["Mon,9:00,9:58", "Mon,10:02,11:00", "Tue,9:00,10:00", "Mon,22:00,24:00", "Tue,0:00,1:00"]
+  columns: List<List<Text>> = [
+    campus.one_of(edit rng, [by_day, by_night]) + rng.sample(others, 2),
+    ["Curie", "Darwin"],
+    ["Lab A", "Lab B", ""],
+  ]
+
+  for course in 0..2 {
+    var cells = columns.map(column => campus.one_of(edit rng, column))
+    for row in 1..=12 {
+      week = if rng.chance(0.15) { row - 1 } else { row }
+      rows.add("C{course},lecture,L0,{cells[0]},{week},{cells[1]},{cells[2]},\n")
+      at = rng.below(columns.size)
+      cells[at] = campus.one_of(edit rng, columns[at])
+    }
+  }
+
+  term_with_rooms(rows)
+}
+
 // Chooses every course, and pins up to three sections, whether or not they fit.
 pub fn random_choices(term: Term, pins: [u8]) -> List<Choice> {
   every_course(term) + pins.first_items(3).map(pin => {

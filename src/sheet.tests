@@ -72,7 +72,7 @@ fn classes_of(term: Term, timetable: [SectionId]) -> List<Text> {
       section.meetings.map(class => {
         when = "{section.kind.name} {section.name} {words.day(class)} {words.span(class)}"
         place = "{term.buildings[class.building]} {class.room.name}"
-        weeks = words.shared_weeks(class, class) else panic("a class has a week")
+        weeks = words.week_list(class.weeks) else panic("a class has a week")
         "{course.code}  {course.title}: {when}, {place.trim()}, {weeks}"
       })
     })

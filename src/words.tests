@@ -16,12 +16,8 @@ pub fn time(minute: Int) -> Text {
 
 pub fn span(class: Meeting) -> Text { "{time(class.start)}-{time(class.end)}" }
 
-// Names the weeks that both classes are taught in, if there are any.
-pub fn shared_weeks(a: Meeting, b: Meeting) -> Text? {
-  week_list(a.weeks.filter(week => b.weeks.has(week)))
-}
-
-fn week_list(numbers: [Week]) -> Text? {
+// Names weeks that are in order, if there are any.
+pub fn week_list(numbers: [Week]) -> Text? {
   weeks = numbers.map(week => Int(week))
   starts = weeks.filter(week => not weeks.has(week - 1))
   ends = weeks.filter(week => not weeks.has(week + 1))
