@@ -22,6 +22,8 @@ None.
 12. Moving a pin never changes my courses, my busy times or any other pin.
 13. One `u` after a move brings back my choices exactly as they were, in their order.
 14. No key that I press with Alt closes what I'm typing, changes my choices, prints or quits.
+15. The weeks that I'm told of for a clash or a walk are all the weeks in which it happens, and no
+    others.
 
 ## Other rules
 - There are only lectures and labs. A student takes one lecture group of a course if it has any, and
@@ -67,6 +69,10 @@ None.
 - The explanation of why there's no timetable only says to unpin and drop, though its causes name
   the busy times that they need. A section that's selected then still says what would bring it
   back, which may be removing a busy time if nothing else does.
+- A sentence about a clash or a walk is about one day, and the times that it gives. A clash has its
+  weeks in any rooms and buildings. A walk has those in which the student has to go between the
+  buildings that it names, and across midnight they're the weeks of the first day. Two busy times
+  never share a sentence, even if they have the same name and hours.
 - The pins of a course that has to be dropped aren't named in any cause, since they go with it.
 - A student can have twelve busy times, and needs no course first. Names may repeat, and so may
   whole lines. Busy times never conflict with each other.

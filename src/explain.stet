@@ -2,9 +2,9 @@
 import ./blame { Blocker }
 import ./busy { BusyTime }
 import ./plan { Plan, sections_of }
-import ./rules { Conflict }
+import ./rules { Conflict, time_and_building }
 import ./search { Choice }
-import ./term { Day, Meeting, Room, SectionId, Term }
+import ./term { Day, Meeting, Room, SectionId, Term, Week }
 import ./wording { clock, hours, section_name }
 
 // A `cause` names some choices, and the `evidence` after it shows the classes that are at fault.
@@ -157,11 +157,7 @@ fn first_busy_conflict(term: Term, section: SectionId, choices: [Choice]) -> Lin
   for choice in choices {
     :busy(time) = choice else continue
     (at, day) = rules.busy_conflict(term, section, time) else continue
-    class = Class {
-      name: section_name(term, section),
-      meeting: term.sections[section].meetings[at],
-    }
-
+    class = class_of(term, section, at)
     return :evidence(describe_pair(term, class, as_class(time, day, class)))
   }
 
@@ -172,7 +168,8 @@ fn first_busy_conflict(term: Term, section: SectionId, choices: [Choice]) -> Lin
 fn as_class(time: BusyTime, day: Day, other: Class) -> Class {
   building = time.building else other.meeting.building
   (start, end, weeks) = (time.start, time.end, time.weeks)
-  Class { name: time.name, meeting: Meeting { day, start, end, weeks, building, room: Room("") } }
+  meeting = Meeting { day, start, end, weeks, building, room: Room("") }
+  Class { name: time.name, section: none, meeting, that_day: [meeting] }
 }
 
 fn describe(term: Term, a: SectionId, b: SectionId, conflict: Conflict) -> Text {
@@ -183,15 +180,19 @@ fn describe(term: Term, a: SectionId, b: SectionId, conflict: Conflict) -> Text 
       allowed = wording.tied_lectures(term, lab)
       "{section_name(term, lab)} is tied to {allowed}, not {term.sections[lecture].name}."
     }
-    :classes(i, j) => {
-      one = Class { name: section_name(term, a), meeting: term.sections[a].meetings[i] }
-      other = Class { name: section_name(term, b), meeting: term.sections[b].meetings[j] }
-      describe_pair(term, one, other)
-    }
+    :classes(i, j) => describe_pair(term, class_of(term, a, i), class_of(term, b, j))
   }
 }
 
-type Class { name: Text, meeting: Meeting }
+// One side of a conflict. What's said of `meeting` may be true of others that its section has on
+// `that_day`, as when the room changes by the week.
+type Class { name: Text, section: SectionId?, meeting: Meeting, that_day: List<Meeting> }
+
+fn class_of(term: Term, section: SectionId, at: Size) -> Class {
+  meetings = term.sections[section].meetings
+  that_day = meetings.filter(other => other.day == meetings[at].day)
+  Class { name: section_name(term, section), section, meeting: meetings[at], that_day }
+}
 
 fn describe_pair(term: Term, one: Class, other: Class) -> Text {
   if rules.is_late_overnight(term, one.meeting, other.meeting) {
@@ -207,20 +208,50 @@ fn describe_pair(term: Term, one: Class, other: Class) -> Text {
 
 fn describe_classes(term: Term, earlier: Class, later: Class) -> Text {
   (from, to) = (earlier.meeting, later.meeting)
-  when = "on {from.day.label} in {wording.weeks(from.weeks.filter(week => to.weeks.has(week)))}"
   if to.start < from.end {
-    return "{earlier.name} ({hours(from)}) clashes with {later.name} ({hours(to)}) {when}."
+    return "{earlier.name} ({hours(from)}) clashes with {later.name} ({hours(to)}) "
+      + "on {from.day.label} in {weeks_of_clash(earlier, later)}."
   }
 
-  "{earlier.name} ends at {clock(from.end)} and {later.name} starts at {clock(to.start)} {when}, "
-    + "but {describe_walk(term, from, to)}."
+  "{earlier.name} ends at {clock(from.end)} and {later.name} starts at {clock(to.start)} "
+    + "on {from.day.label} in {weeks_of_walk(earlier, later)}, but {describe_walk(term, from, to)}."
 }
 
 fn describe_night(term: Term, earlier: Class, later: Class) -> Text {
   (from, to) = (earlier.meeting, later.meeting)
-  weeks = wording.weeks(from.weeks.filter(week => rules.is_followed_by(from, week, to)))
+  weeks = weeks_of_walk(earlier, later)
   "{earlier.name} ends at {clock(from.end)} on {from.day.label} in {weeks} and {later.name} "
     + "starts at {clock(to.start)} the next day, but {describe_walk(term, from, to)}."
+}
+
+// Names the weeks of `earlier` in which something is true of one of its meetings and one of
+// `later`.
+fn weeks_when(earlier: Class, later: Class, is_true: fn(Meeting, Week, Meeting) -> Bool) -> Text {
+  weeks = earlier.that_day.flat_map(from => {
+    from.weeks.filter(week => later.that_day.any(to => is_true(from, week, to)))
+  })
+
+  wording.weeks(Set.of(weeks).keys().sorted())
+}
+
+// A clash is named by its hours alone. But a section's rows at one time and building are one class.
+fn weeks_of_clash(earlier: Class, later: Class) -> Text {
+  weeks_when(earlier, later, (from, week, to) => {
+    (from.start, from.end) == (earlier.meeting.start, earlier.meeting.end)
+      and (to.start, to.end) == (later.meeting.start, later.meeting.end)
+      and (earlier.section != later.section or time_and_building(from) != time_and_building(to))
+      and to.weeks.has(week)
+  })
+}
+
+// A walk is named by when and where the student leaves, and when and where they have to arrive.
+fn weeks_of_walk(earlier: Class, later: Class) -> Text {
+  weeks_when(earlier, later, (from, week, to) => {
+    (from.end, from.building) == (earlier.meeting.end, earlier.meeting.building)
+      and (to.start, to.building) == (later.meeting.start, later.meeting.building)
+      and not from.shares_room_with(to)
+      and if from.day == to.day { to.weeks.has(week) } else { rules.is_followed_by(from, week, to) }
+  })
 }
 
 fn describe_walk(term: Term, from: Meeting, to: Meeting) -> Text {

@@ -180,7 +180,9 @@ pub fn changing_term(seed: u32) -> Term {
   var rng = random.new(seed), rows = ""
   by_day: List<Text> = ["Mon,9:00,10:00", "Mon,9:30,10:00", "Mon,10:00,11:00", "Mon,10:00,10:30"]
   by_night: List<Text> = ["Sun,22:00,24:00", "Sun,23:00,24:00", "Mon,0:00,1:00", "Mon,0:00,2:00"]
-  others: List<Text> = ["Mon,9:00,9:58", "Mon,10:02,11:00", "Tue,9:00,10:00", "Mon,22:00,24:00", "Tue,0:00,1:00"]
+  others: List<Text> = [
+    "Mon,9:00,9:58", "Mon,10:02,11:00", "Tue,9:00,10:00", "Mon,22:00,24:00", "Tue,0:00,1:00",
+  ]
   columns: List<List<Text>> = [
     campus.one_of(edit rng, [by_day, by_night]) + rng.sample(others, 2),
     ["Curie", "Darwin"],

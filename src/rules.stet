@@ -110,7 +110,7 @@ fn are_in_the_way(term: Term, a: Meeting, b: Meeting) -> Bool {
   not has_time and a.weeks.any(week => b.weeks.has(week))
 }
 
-fn time_and_building(meeting: Meeting) -> (Day, Minute, Minute, BuildingId) {
+pub fn time_and_building(meeting: Meeting) -> (Day, Minute, Minute, BuildingId) {
   (meeting.day, meeting.start, meeting.end, meeting.building)
 }
 
