@@ -26,6 +26,20 @@ pub fn example_with_music(rows: [Str]) -> Term {
   load.read_term(sections, load.read_walks(example_walks))
 }
 
+// The example, with each row split into a row for each of its weeks.
+pub fn example_by_week() -> Term {
+  lines = example_sections.lines()
+  var rows = "{lines[0]}\n"
+  for line in lines[1..] {
+    cells = line.split(',').list()
+    for week in load.parse_weeks(cells[7]) else panic("that's the column of weeks") {
+      rows.add("{cells[..7].join(",")},{week},{cells[8..].join(",")}\n")
+    }
+  }
+
+  load.read_term(rows, load.read_walks(example_walks))
+}
+
 pub const library_walks: Str = """
   Library,Main Hall,11
   Library,Curie,3

@@ -852,3 +852,24 @@ test "other hours are on the 24-hour clock" {
   expect desk.press("achem\rb{line}\r").contains(": {total} complete timetables")
   expect desk.has_choices(["CHEM101", line])
 }
+
+test "with a row for each week, the screens and the page are the example's own" {
+  var whole = Desk.new(), split = Desk { ..Desk.new(), app: App.new(fixtures.example_by_week()) }
+  for keys in ["achem\ramath\r", "{up}\r{down}{down}\r", "{right}{down}{down}"] {
+    expect split.press(keys) == whole.press(keys)
+  }
+
+  expect has_row(split.press(""), "Mon Wed Fri 09:00-09:50, Main Hall 3, weeks 1-12")
+  expect split.press("{up}\rp") == whole.press("{up}\rp") and split.app.page == whole.app.page
+  expect split.app.page is some(page) and page.lines().size == 34
+}
+
+test "rows whose weeks overlap are one class in the details and on the page" {
+  term = fixtures.example_with_music(["1-8,Main Hall,Recital Room", "5-12,Main Hall,Recital Room"])
+  var desk = Desk { ..Desk.new(), app: App.new(term) }
+  screen = desk.press("amus\r\rp")
+  for text in [screen, desk.app.page else panic("it's finished")] {
+    expect text.contains("Mon Wed 10:00-10:50, Main Hall Recital Room, weeks 1-12")
+    expect text.count("Recital Room") == 1
+  }
+}
