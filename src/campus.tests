@@ -112,7 +112,10 @@ fn draw_meetings(edit rng: Rng, term: Term, hours: Int) -> List<Meeting> {
     meetings.push(Meeting { ..meetings[0], room: Room("Overflow"), weeks: draw_weeks(edit rng) })
   }
 
-  meetings
+  // Any that were drawn with the same day, hours and place are one class, with all of their weeks.
+  meetings.group_by(meeting => Meeting { ..meeting, weeks: [] }).map((class, same) => {
+    Meeting { ..class, weeks: Set.of(same.flat_map(meeting => meeting.weeks)).keys().sorted() }
+  })
 }
 
 fn draw_weeks(edit rng: Rng) -> List<Week> {

@@ -1,4 +1,5 @@
 import ./campus
+import ./fixtures
 import ./office
 
 const header = "course,title,kind,section,days,start,end,weeks,building,room,lectures\n"
@@ -191,6 +192,16 @@ test "a term that's written out is loaded with nothing lost, added or misfiled" 
   loaded = office.through_files(written, style)
   expect facts(loaded) == facts(written)
   expect walks_among(loaded) == walks_among(written)
+}
+
+// The screens, the page and the waits depend on nothing else in the files.
+test "splitting rows' weeks over several rows leaves the loaded term just as it was" (
+  seed: u32,
+  style: u32,
+) {
+  written = each(campus.draw(seed), fixtures.changing_term(seed))
+  expect office.through_files(written, style, splits_weeks: true)
+    == office.through_files(written, style, splits_weeks: false)
 }
 
 test "a building with no classes is loaded with its walks in each direction" (seed: u32) {

@@ -6,13 +6,13 @@ import ./load
 import ./term { BuildingId, Meeting, Section, Term, Week }
 
 // Writes the term's files and loads them. Its courses and sections may get other ids.
-pub fn through_files(term: Term, seed: u32) -> Term {
-  var clerk = Clerk { rng: random.new(seed) }
+pub fn through_files(term: Term, seed: u32, splits_weeks: Bool = true) -> Term {
+  var clerk = Clerk { rng: random.new(seed), splits_weeks }
   walks = load.read_walks(clerk.walks_file(term))
   load.read_term(clerk.sections_file(term), walks)
 }
 
-type Clerk { rng: Rng, written: Set<Text> = Set() }
+type Clerk { rng: Rng, splits_weeks: Bool, written: Set<Text> = Set() }
 
 // A name keeps the spelling that it first has, so only later ones are in another case.
 fn Clerk.spell(edit self, name: Str, within: Str = "") -> Text {
@@ -79,8 +79,27 @@ fn Clerk.sections_file(edit self, term: Term) -> Text {
 
   @rng.shuffle(edit rows)
   header = "course title kind section days start end weeks building room lectures"
-  cells = rows.map(row => @cells(term, row))
-  @file(header.words().map(name => copy name), cells)
+  names = header.words().map(name => copy name)
+  weeks_column = names.find("weeks") else panic("it's in the header")
+  var cells = rows.map(row => @cells(term, row))
+  for at, row in reverse rows {
+    if not @splits_weeks or @rng.chance(0.5) { continue }
+
+    // A row keeps its place and some of its weeks, and the others go anywhere below it.
+    for weeks in @shares_of(row.meetings[0].weeks) {
+      cells[at][weeks_column] = weeks.map(week => "{week}").join(" ")
+      cells.insert(@rng.between(at + 1, cells.size), cells[at])
+    }
+  }
+
+  @file(names, cells)
+}
+
+// Shares out the weeks among up to four rows. A week may be in two of them.
+fn Clerk.shares_of(edit self, weeks: [Week]) -> List<List<Week>> {
+  var shares = List.filled(4, List<Week>())
+  for week in weeks + @rng.sample(weeks, @rng.below(2)) { shares[@rng.below(4)].push(week) }
+  shares.filter(share => not share.is_empty())
 }
 
 fn Clerk.cells(edit self, term: Term, row: Row) -> List<Text> {
