@@ -24,6 +24,7 @@ None.
 14. No key that I press with Alt closes what I'm typing, changes my choices, prints or quits.
 15. The weeks that I'm told of for a clash or a walk are all the weeks in which it happens, and no
     others.
+16. Splitting a row's weeks over several rows changes nothing that I see or print.
 
 ## Other rules
 - There are only lectures and labs. A student takes one lecture group of a course if it has any, and
@@ -45,6 +46,8 @@ None.
 - A tie on any row of a lab applies to the whole lab. Rows that give different ties are a mistake.
 - A section's rows with the same day, start, end and building are one class, whatever their rooms
   and weeks, and never conflict with each other. Its details and the page name each room.
+- Those that have the same room too, or no room, count as one row with all of their weeks. It stands
+  where the first of them does, which sets the order of a class's rooms.
 - A section whose rows conflict in any other way is loaded, but is always shut out, and says why.
 - Choosing a course in the search goes to the list of courses with that one selected, even if it
   was already picked. Esc goes back to where the search was opened.

@@ -61,7 +61,7 @@ Both are CSV in UTF-8, with a header. The first has a row for each time that a s
 | course, title | CHEM101, General Chemistry | The title is optional |
 | kind, section | lab, B1 | `lecture` or `lab`, and a one-word name. Repeat them to add more times |
 | days, start, end | Mon Wed, 14:00, 16:50 | Times are on the 24-hour clock |
-| weeks | 1-6 8 10 | Teaching weeks, from 0 to 53 |
+| weeks | 1-6 8 10 | Teaching weeks, from 0 to 53. They may be split over several rows, which may overlap |
 | building, room | Curie, Lab A | The room is optional. A class in several rooms has a row for each |
 | lectures | L1 L2 | The lecture groups that a lab is tied to. Leave it empty if any will do |
 

@@ -217,13 +217,21 @@ fn Draft.add_other_buildings(edit self, walks: Walks) {
   }
 }
 
+// Rows with the same day, hours, building and room are one meeting, with all of their weeks.
+fn add_meeting(edit meetings: List<Meeting>, meeting: Meeting) {
+  // A section keeps its first spelling of a room, or a repeated row could pass for a second room.
+  first = meetings.first_where(known => known.shares_room_with(meeting)) else meeting
+  added = Meeting { ..meeting, room: first.room }
+  edit same = meetings.first_where(known => known == Meeting { ..added, weeks: known.weeks })
+    else return meetings.push(added)
+  for week in added.weeks { same.weeks.push_unique(week) }
+  same.weeks.sort()
+}
+
 fn Draft.add_row(edit self, row: csv.Reader, walks: Walks) {
   id = @section_for(row)
   for meeting in read_meetings(row, @building_for(row, walks)) {
-    // A section keeps its first spelling of a room, or a repeated row could pass for a second room.
-    edit meetings = @term.sections[id].meetings
-    first = meetings.first_where(known => known.shares_room_with(meeting)) else meeting
-    meetings.push_unique(Meeting { ..meeting, room: first.room })
+    add_meeting(edit @term.sections[id].meetings, meeting)
   }
 
   lectures = items(optional_cell(row, "lectures"))
