@@ -60,3 +60,26 @@ no_timetable = [(ADDING_SIX, "Why not")]
 whole = seconds_for(crowded_term(["1-12"]), no_timetable)
 split = seconds_for(crowded_term(range(1, 13)), no_timetable)
 assert split < 2 * whole + 1, f"{split:.1f} s with a row for each week, and {whole:.1f} s without"
+
+
+def term_with_tutorials(labs):
+    r = random.Random(1)
+
+    def row(course, kind, n, day, hours):
+        at = r.randint(8, 18 - hours)
+        return f"C{course},{kind},S{n},{day},{at}:00,{at + hours - 1}:50,1-12,Curie,\n"
+
+    for c in range(6):
+        for n in range(6):
+            yield row(c, "lecture", n, r.choice(["Mon Wed Fri", "Tue Thu"]), 1)
+        for n in range(labs):
+            first, second = r.sample(DAYS, 2)
+            yield row(c, "lab", n, first, 2)
+            yield row(c, "lab", n, second, 1)
+
+
+# Labs that meet twice a week are counted within ten seconds.
+seconds_for(term_with_tutorials(20), [(ADDING_SIX, "11,289,405")])
+steps = [(ADDING_SIX, "174,043,817"), ("\r", "22,260,526"), ("\x1b[B" * 6, "2,935,472")]
+seconds = seconds_for(term_with_tutorials(30), steps)
+assert seconds < 10, f"{seconds:.1f} s to count 30 labs that meet twice"
