@@ -2,16 +2,17 @@
 //
 // Classes that meet once a week are cheap to count with a diagram that sweeps through the week.
 // Those that meet on several days, or have labs tied to them, can make it too large. So as many of
-// those as necessary are left out, and it's run once for each way to choose them.
-part proofs/counter, proofs/twins
+// those as necessary are left out, and it's run once for each way to choose them. Where that
+// leaves fewer combinations than the diagram has nodes, those are tried one by one instead.
+part proofs/counter, proofs/pairs, proofs/twins
 
 import bitset { BitSet }
 import ./combinations { are_places, can_join, fitting, sets_of, timetables_with }
 import ./diagram { Diagram, TooLarge }
 import ./plan { are_offers }
 import ./puzzle {
-  Puzzle, are_exclusive, are_within, is_mutual, only, same_ways, split_on, split_on_group,
-  too_few_groups, ways, ways_by_group, ways_with,
+  Puzzle, are_exclusive, are_some_of, are_within, is_mutual, only, same_ways, split_on,
+  split_on_group, too_few_groups, ways, ways_by_group, ways_with,
 }
 import ./rules
 import ./search { Choice, are_rivals }
@@ -111,6 +112,9 @@ type Counter {
   // The number of sections that each option stands for.
   sizes: List<u32>,
   fits: List<BitSet>,
+  // For each option, the sizes of those that fit with it, and 0 for the rest. That's
+  // quicker to look up than `fits`.
+  sizes_beside: List<List<u32>>,
   groups: List<BitSet>,
   // The number of groups, from the first, that the diagram leaves out.
   left_out: Size,
@@ -140,7 +144,8 @@ fn Counter.new(
   sizes = sizes_of(options, offered)
   proof is_set_up(term, offered, groups, options, sizes, fits, members)
   diagram = Diagram.new(Puzzle { fits, groups: members[left_out..] }, max_nodes)
-  Counter { options, sizes, fits, groups: members, left_out, diagram }
+  sizes_beside = fits.map(kept => sizes_within(sizes, kept))
+  Counter { options, sizes, fits, sizes_beside, groups: members, left_out, diagram }
 }
 
 fn find_option(options: [Twins], section: SectionId) -> Size {
@@ -172,65 +177,139 @@ fn positions(are_wanted: [Bool]) -> BitSet {
   wanted
 }
 
-// Counts the ways to fill the groups from `first` on with the options that are `left`, times
-// `scale`. For each option, it adds those that take any one of its twins to `uses`.
-fn Counter.count(self, first: Size, left: BitSet, scale: i128, edit uses: [i128]) -> i128 {
-  spec weights = only(@sizes, left)
-  spec open = @groups[first..]
-  proved require @is_sound(), first <= @left_out, are_within(weights, open)
-  proved require scale >= 0, uses.size == @sizes.size
-  claim result == scale * ways(@fits, weights, open.size)
+fn sizes_within(sizes: [u32], kept: BitSet) -> List<u32> {
+  claim result == only(sizes, kept)
+
+  List.filled_by(sizes.size, at => if kept.has(at) { sizes[at] } else { 0 })
+}
+
+// The options of one group that fit with all that have been taken.
+type Left = List<Int>
+
+fn sizes_left(sizes: [u32], left: [Left]) -> List<u32> {
+  claim result == weights_of(sizes, left)
+
+  var weights = List.filled(sizes.size, u32(0))
+  all = left.flat_map(options => options)
+  for done, option in all {
+    invariant every at in 0..sizes.size {
+      weights[at] == if all[..done].has(at) { sizes[at] } else { 0 }
+    }
+
+    weights[option] = sizes[option]
+  }
+
+  weights
+}
+
+// Sets `kept` to the options that have a size. It reuses the list and has no branch, since a large
+// count spends much of its time here.
+fn narrow(edit kept: Left, options: [Int], sizes: [u32]) {
+  proved require every option in options { 0 <= option < sizes.size }
+  claim kept == options.filter(option => sizes[option] > 0)
+
+  kept.grow_to(options.size, 0)
+  var size = 0
+  for at, option in options {
+    invariant 0 <= size <= at and kept.size >= options.size
+    invariant kept[..size] == options[..at].filter(other => sizes[other] > 0)
+
+    kept[size] = option
+    size += Int(sizes[option] > 0)
+  }
+
+  kept.truncate(size)
+}
+
+// The diagram visits all of its nodes, however few options are left.
+fn Counter.is_diagram_quicker(self, left: [Left]) -> Bool {
+  var tries = 1.0
+  for options in left { tries *= F64(options.size) }
+  tries > F64(@diagram.size())
+}
+
+// Counts the ways to take one of `these` and one of `those`, times `scale`. It only adds to the
+// `uses` of `these`.
+fn Counter.count_pairs(self, these: [Int], those: [Int], scale: i128, edit uses: [i128]) -> i128 {
+  proved require @is_sound(), uses.size == @sizes.size, these.all_distinct(option => option)
+  proved require @are_options(these), @are_options(those)
+  claim result == scale * these.sum(option => @sizes[option] * @partners(option, those))
+  claim @has_added_pairs(these, those, scale, old uses, uses)
+
+  var total = 0
+  for at, option in these {
+    invariant total == these[..at].sum(done => @sizes[done] * @partners(done, those))
+    invariant @has_added_pairs(these[..at], those, scale, old uses, uses)
+
+    beside = @sizes_beside[option]
+    partners = those.sum(other => Int(beside[other]))
+    prove partners == @partners(option, those)
+    uses[option] += scale * partners
+    total += @sizes[option] * partners
+  }
+
+  scale * total
+}
+
+// Counts the ways to fill the last groups with the options that each has `left`, times `scale`. For
+// each option, it adds those that take any one of its twins to `uses`.
+fn Counter.count(self, left: [Left], scale: i128, edit uses: [i128]) -> i128 {
+  spec weights = weights_of(@sizes, left)
+  proved require @is_sound(), @are_left(left), scale >= 0, uses.size == @sizes.size
+  claim result == scale * ways(@fits, weights, left.size)
   claim every option in 0..uses.size {
     (uses[option] - (old uses)[option]) * @sizes[option]
       == scale * (
-        ways(@fits, weights, open.size) - ways(@fits, weights.with_item_at(option, 0), open.size)
+        ways(@fits, weights, left.size) - ways(@fits, weights.with_item_at(option, 0), left.size)
       )
   }
 
-  if not @groups[first..].all(group => group.has_any(left)) {
-    proof has_no_way(self, first, left)
+  if left.is_empty() { return scale }
+  if left.any(options => options.is_empty()) {
+    proof has_no_way(self, left)
     return 0
   }
 
-  if first == @left_out {
-    left_sizes = List.filled_by(@sizes.size, at => if left.has(at) { @sizes[at] } else { 0 })
-    prove left_sizes == weights
-    return @diagram.count(left_sizes, scale, edit uses)
+  if left.size == @groups.size - @left_out and @is_diagram_quicker(left) {
+    proof are_in_open_groups(self, left)
+    return @diagram.count(sizes_left(@sizes, left), scale, edit uses)
   }
 
-  var total = i128(0)
-  for option, twins in @sizes {
-    invariant total == scale * ways_by_group(@fits, weights, open.size, open[0], option)
+  if left is [these, those] {
+    _ = @count_pairs(those, these, scale, edit uses)
+    spec halfway = uses[..]
+    pairs = @count_pairs(these, those, scale, edit uses)
+    proof pairs_are_ways(self, left, scale, old uses, halfway, uses)
+    return pairs
+  }
+
+  var total = i128(0), rest = copy left[1..]
+  for tried, option in left[0] {
+    invariant rest.size == left.size - 1
+    invariant total == scale * ways_by_group(@fits, weights, left.size, left[0], tried)
     invariant every other in 0..uses.size {
       (uses[other] - (old uses)[other]) * @sizes[other]
-        == scale * share(@fits, weights, open, option, other)
+        == scale * share(@fits, weights, left, tried, other)
     }
 
-    if not (@groups[first].has(option) and left.has(option)) { continue }
+    for at in 0..rest.size {
+      invariant rest.size == left.size - 1
+      invariant every done in 0..at { @is_narrowed(rest[done], left[done + 1], option) }
 
-    var rest = copy left
-    rest.retain_all(@fits[option])
+      narrow(edit rest[at], left[at + 1], @sizes_beside[option])
+    }
+
+    proof rest_is_left(self, left, tried, rest)
+    twins = @sizes[option]
     spec before = uses[..]
-    found = @count(first + 1, rest, scale * twins, edit uses)
+    found = @count(rest, scale * twins, edit uses)
     spec between = uses[..]
     uses[option] += found / twins
     total += found
-    proof adds_its_share(
-      self,
-      first,
-      left,
-      option,
-      rest,
-      scale,
-      found,
-      old uses,
-      before,
-      between,
-      uses,
-    )
+    proof adds_its_share(self, left, tried, rest, scale, found, old uses, before, between, uses)
   }
 
-  proof shares_add_up(self, first, weights)
+  proof shares_add_up(self, left)
   total
 }
 
@@ -259,9 +338,10 @@ fn count_sets(term: Term, offered: [SectionId], groups: [Group], max_nodes: Size
 
   counter = counter_for(term, offered, groups, max_nodes)
   var uses = List.filled(counter.options.size, i128(0))
-  every_option = positions(counter.options.map(_ => true))
-  prove only(counter.sizes, every_option) == counter.sizes
-  total = counter.count(0, every_option, 1, edit uses)
+  every_option = List.filled_by(counter.options.size, at => Int(at))
+  left = counter.groups.map(group => every_option.filter(option => group.has(option)))
+  prove weights_of(counter.sizes, left) == counter.sizes
+  total = counter.count(left, 1, edit uses)
   proof sets_are_ways(term, offered, counter, offered, counter.sizes, groups.size)
 
   var by_section = Map<SectionId, i128>()

@@ -4,82 +4,143 @@ part of counting
 
 spec fn Counter.is_sound(self) -> Bool {
   @sizes.size == @fits.size
+    and @sizes_beside.size == @fits.size
+    and (every at in 0..@fits.size { @sizes_beside[at] == only(@sizes, @fits[at]) })
     and @left_out <= @groups.size
     and Puzzle { fits: @fits, groups: @groups }.is_sound()
     and @diagram.solves(Puzzle { fits: @fits, groups: @groups[@left_out..] })
 }
 
-// The ways that take `option`, among those that take one of the first group's options below `end`.
-spec fn share(fits: [BitSet], weights: [u32], open: [BitSet], end: Int, option: Int) -> Int {
-  if open.size == 0 or not 0 <= option < weights.size { return 0 }
-  ways_by_group(fits, weights, open.size, open[0], end)
-    - ways_by_group(fits, weights.with_item_at(option, 0), open.size, open[0], end)
+// Each of the last groups has some of its own options left.
+spec fn Counter.are_left(self, left: [Left]) -> Bool {
+  left.size <= @groups.size and every at in 0..left.size {
+    are_some_of(@fits, left[at], @groups[@groups.size - left.size + at])
+  }
 }
 
-proof fn has_no_way(counter: Counter, first: Int, left: BitSet) {
+// The sizes of the options that are left, and 0 for the rest.
+spec fn weights_of(sizes: [u32], left: [Left]) -> [u32] {
+  opaque
+
+  claim result.size == sizes.size
+  claim every at in 0..sizes.size {
+    result[at] == if is_left(left, at) { sizes[at] } else { 0 }
+  }
+
+  range_list(0, sizes.size).map(at => if is_left(left, at) { sizes[at] } else { 0 })
+}
+
+spec fn is_left(left: [Left], option: Int) -> Bool {
+  any options in left { options.has(option) }
+}
+
+// The ways that take `option`, among those that take one of the first `end` of the first group's.
+spec fn share(fits: [BitSet], weights: [u32], left: [Left], end: Int, option: Int) -> Int {
+  if left.size == 0 or not 0 <= option < weights.size { return 0 }
+  ways_by_group(fits, weights, left.size, left[0], end)
+    - ways_by_group(fits, weights.with_item_at(option, 0), left.size, left[0], end)
+}
+
+proof fn are_in_open_groups(counter: Counter, left: [Left]) {
+  spec open = counter.groups[counter.groups.size - left.size..]
+
+  require counter.is_sound(), counter.are_left(left)
+
+  claim are_within(weights_of(counter.sizes, left), open)
+
+  prove every at in 0..left.size { are_some_of(counter.fits, left[at], open[at]) }
+}
+
+proof fn has_no_way(counter: Counter, left: [Left]) {
   spec fits = counter.fits
-  spec weights = only(counter.sizes, left)
-  spec open = counter.groups[first..]
+  spec weights = weights_of(counter.sizes, left)
 
-  require counter.is_sound(), 0 <= first <= counter.left_out, are_within(weights, open)
-  require any group in open {
-    every option in 0..fits.size { not (group.has(option) and left.has(option)) }
+  require counter.is_sound(), counter.are_left(left), any options in left { options.size == 0 }
+
+  claim ways(fits, weights, left.size) == 0
+  claim every option in 0..fits.size { ways(fits, weights.with_item_at(option, 0), left.size) == 0 }
+
+  empty = left.find_where(options => options.size == 0) else return
+  open = counter.groups[counter.groups.size - left.size..]
+  fewer = open.without(empty)
+  prove every at in 0..left.size {
+    at == empty or are_some_of(fits, left[at], fewer[if at < empty { at } else { at - 1 }])
   }
 
-  claim ways(fits, weights, open.size) == 0
-  claim every option in 0..fits.size { ways(fits, weights.with_item_at(option, 0), open.size) == 0 }
-
-  fewer =
-    open.filter(group => any option in 0..fits.size { group.has(option) and left.has(option) })
-  prove are_exclusive(fits, fewer) and are_within(weights, fewer) and fewer.size < open.size
+  prove are_exclusive(fits, fewer) and are_within(weights, fewer)
+  too_few_groups(fits, weights, left.size, fewer)
   prove every option in 0..fits.size {
-    ways(fits, weights.with_item_at(option, 0), open.size) == 0
+    ways(fits, weights.with_item_at(option, 0), left.size) == 0
   } by {
-    too_few_groups(fits, weights.with_item_at(option, 0), open.size, fewer)
+    too_few_groups(fits, weights.with_item_at(option, 0), left.size, fewer)
   }
 }
 
-spec fn is_rest(counter: Counter, first: Int, left: BitSet, option: Int, rest: BitSet) -> Bool {
-  0 <= first < counter.groups.size
-    and 0 <= option < counter.fits.size
-    and counter.groups[first].has(option)
-    and left.has(option)
-    and every other: Int {
-      rest.has(other) == (left.has(other) and counter.fits[option].has(other))
+// `kept` has those of the options that can be taken along with `taken`.
+spec fn Counter.is_narrowed(self, kept: [Int], options: [Int], taken: Int) -> Bool {
+  0 <= taken < @fits.size and kept.all_distinct(option => option) and every option: Int {
+    kept.has(option)
+      == (options.has(option) and @fits[taken].has(option) and (@sizes.get(option) else 0) > 0)
+  }
+}
+
+// `rest` is what the other groups have left, once the first has given the option at `tried`.
+spec fn is_rest(counter: Counter, left: [Left], tried: Int, rest: [Left]) -> Bool {
+  counter.are_left(left)
+    and rest.size == left.size - 1
+    and 0 <= tried < left[0].size
+    and every at in 0..rest.size { counter.is_narrowed(rest[at], left[at + 1], left[0][tried]) }
+}
+
+proof fn rest_is_left(counter: Counter, left: [Left], tried: Int, rest: [Left]) {
+  require counter.is_sound(), is_rest(counter, left, tried, rest)
+  claim counter.are_left(rest)
+}
+
+proof fn weights_of_rest(counter: Counter, left: [Left], tried: Int, rest: [Left]) {
+  spec beside = counter.fits[left[0][tried]]
+
+  require counter.is_sound(), is_rest(counter, left, tried, rest)
+
+  claim every at in 0..counter.fits.size {
+    weights_of(counter.sizes, rest)[at] == only(weights_of(counter.sizes, left), beside)[at]
+  } by {
+    prove if left[0].has(at) { not beside.has(at) }
+    prove if is_left(rest, at) { is_left(left, at) and beside.has(at) }
+    prove every group in 1..left.size {
+      if left[group].has(at) and beside.has(at) and counter.sizes[at] > 0 {
+        rest[group - 1].has(at)
+      }
     }
+  }
 }
 
 // How one option's share grows when the first group's next option is tried.
-proof fn next_share(
-  counter: Counter,
-  first: Int,
-  left: BitSet,
-  option: Int,
-  rest: BitSet,
-  other: Int,
-) {
+proof fn next_share(counter: Counter, left: [Left], tried: Int, rest: [Left], other: Int) {
   spec fits = counter.fits
-  spec weights = only(counter.sizes, left)
-  spec open = counter.groups[first..]
-  spec later = only(counter.sizes, rest)
+  spec weights = weights_of(counter.sizes, left)
+  spec later = weights_of(counter.sizes, rest)
+  spec option = left[0][tried]
 
-  require counter.is_sound(), is_rest(counter, first, left, option, rest), 0 <= other < fits.size
+  require counter.is_sound(), is_rest(counter, left, tried, rest), 0 <= other < fits.size
 
-  claim ways_with(fits, weights, open.size, option)
-    == counter.sizes[option] * ways(fits, later, open.size - 1)
-  claim share(fits, weights, open, option + 1, other) - share(fits, weights, open, option, other)
+  claim ways_with(fits, weights, left.size, option)
+    == counter.sizes[option] * ways(fits, later, rest.size)
+  claim share(fits, weights, left, tried + 1, other) - share(fits, weights, left, tried, other)
     == counter.sizes[option] * (
-      ways(fits, later, open.size - 1)
-        - if other == option { 0 } else { ways(fits, later.with_item_at(other, 0), open.size - 1) }
+      ways(fits, later, rest.size)
+        - if other == option { 0 } else { ways(fits, later.with_item_at(other, 0), rest.size) }
     )
-  claim ways(fits, later.with_item_at(option, 0), open.size - 1) == ways(fits, later, open.size - 1)
+  claim ways(fits, later.with_item_at(option, 0), rest.size) == ways(fits, later, rest.size)
 
-  same_ways(fits, only(weights, fits[option]), later, open.size - 1)
+  weights_of_rest(counter, left, tried, rest)
+  same_ways(fits, later.with_item_at(option, 0), later, rest.size)
+  same_ways(fits, only(weights, fits[option]), later, rest.size)
   same_ways(
     fits,
     only(weights.with_item_at(other, 0), fits[option]),
     later.with_item_at(other, 0),
-    open.size - 1,
+    rest.size,
   )
 }
 
@@ -87,10 +148,9 @@ proof fn next_share(
 // counting the rest, and once the option's own have been added.
 proof fn adds_its_share(
   counter: Counter,
-  first: Int,
-  left: BitSet,
-  option: Int,
-  rest: BitSet,
+  left: [Left],
+  tried: Int,
+  rest: [Left],
   scale: Int,
   found: Int,
   start: [i128],
@@ -100,57 +160,59 @@ proof fn adds_its_share(
 ) {
   spec fits = counter.fits
   spec sizes = counter.sizes
-  spec open = counter.groups[first..]
-  spec weights = only(sizes, left)
-  spec later = only(sizes, rest)
+  spec weights = weights_of(sizes, left)
+  spec later = weights_of(sizes, rest)
+  spec option = left[0][tried]
 
-  require counter.is_sound(), is_rest(counter, first, left, option, rest), sizes[option] > 0
+  require counter.is_sound(), is_rest(counter, left, tried, rest), sizes[option] > 0
   require start.size == sizes.size,
     before.size == sizes.size,
     between.size == sizes.size,
     after.size == sizes.size
-  require found == scale * sizes[option] * ways(fits, later, open.size - 1)
+  require found == scale * sizes[option] * ways(fits, later, rest.size)
   require every other in 0..sizes.size {
     (before[other] - start[other]) * sizes[other]
-        == scale * share(fits, weights, open, option, other)
+        == scale * share(fits, weights, left, tried, other)
       and (between[other] - before[other]) * sizes[other]
-        == scale * sizes[option] * (
-          ways(fits, later, open.size - 1) - ways(fits, later.with_item_at(other, 0), open.size - 1)
-        )
+        == scale * sizes[option]
+          * (ways(fits, later, rest.size) - ways(fits, later.with_item_at(other, 0), rest.size))
       and after[other] == between[other] + if other == option { found / sizes[option] } else { 0 }
   }
 
-  claim found == scale * ways_with(fits, weights, open.size, option) by {
-    next_share(counter, first, left, option, rest, option)
+  claim found == scale * ways_with(fits, weights, left.size, option) by {
+    next_share(counter, left, tried, rest, option)
   }
 
   claim every other in 0..sizes.size {
     (after[other] - start[other]) * sizes[other]
-      == scale * share(fits, weights, open, option + 1, other)
+      == scale * share(fits, weights, left, tried + 1, other)
   } by {
-    next_share(counter, first, left, option, rest, other)
-    prove found / sizes[option] == scale * ways(fits, later, open.size - 1)
+    next_share(counter, left, tried, rest, other)
+    prove found / sizes[option] == scale * ways(fits, later, rest.size)
   }
 }
 
-proof fn shares_add_up(counter: Counter, first: Int, weights: [u32]) {
+proof fn shares_add_up(counter: Counter, left: [Left]) {
   spec fits = counter.fits
-  spec open = counter.groups[first..]
+  spec weights = weights_of(counter.sizes, left)
 
-  require counter.is_sound(),
-    0 <= first < counter.left_out,
-    weights.size == fits.size,
-    are_within(weights, open)
+  require counter.is_sound(), counter.are_left(left), left.size > 0
 
-  claim ways_by_group(fits, weights, open.size, open[0], fits.size)
-      == ways(fits, weights, open.size) by {
-    split_on_group(fits, weights, open)
+  claim ways_by_group(fits, weights, left.size, left[0], left[0].size)
+    == ways(fits, weights, left.size)
+  claim every option in 0..fits.size {
+    share(fits, weights, left, left[0].size, option)
+      == ways(fits, weights, left.size) - ways(fits, weights.with_item_at(option, 0), left.size)
   }
 
-  claim every option in 0..fits.size {
-    share(fits, weights, open, fits.size, option)
-      == ways(fits, weights, open.size) - ways(fits, weights.with_item_at(option, 0), open.size)
+  at = counter.groups.size - left.size
+  (first, others) = (counter.groups[at], counter.groups[at + 1..])
+  prove every later in 1..left.size { are_some_of(fits, left[later], others[later - 1]) }
+  split_on_group(fits, weights, first, left[0], others)
+  prove every option in 0..fits.size {
+    ways_by_group(fits, weights.with_item_at(option, 0), left.size, left[0], left[0].size)
+      == ways(fits, weights.with_item_at(option, 0), left.size)
   } by {
-    split_on_group(fits, weights.with_item_at(option, 0), open)
+    split_on_group(fits, weights.with_item_at(option, 0), first, left[0], others)
   }
 }

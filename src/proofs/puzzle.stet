@@ -82,59 +82,79 @@ pub proof fn too_few_groups(fits: [BitSet], weights: [u32], needed: Int, groups:
   too_few_below(fits, weights, weights.size, needed, groups)
 }
 
-// The ways that take one of the group's options below `end`.
+// The ways that take one of the first `end` of a group's options.
 pub spec fn ways_by_group(
   fits: [BitSet],
   weights: [u32],
   needed: Int,
-  group: BitSet,
+  options: [Int],
   end: Int,
 ) -> Int {
   decreases end
 
-  if end <= 0 { return 0 }
-  earlier = ways_by_group(fits, weights, needed, group, end - 1)
-  if group.has(end - 1) { earlier + ways_with(fits, weights, needed, end - 1) } else { earlier }
+  if not 0 < end <= options.size { return 0 }
+  ways_by_group(fits, weights, needed, options, end - 1)
+    + ways_with(fits, weights, needed, options[end - 1])
 }
 
-// `left` is `weights` without the group's options below `end`.
+// These are some of the group's options, each of them once.
+pub spec fn are_some_of(fits: [BitSet], options: [Int], group: BitSet) -> Bool {
+  options.all_distinct(option => option)
+    and every option in options { 0 <= option < fits.size and group.has(option) }
+}
+
+// `left` is `weights` without the first `end` of the options.
 proof fn split_up_to(
   fits: [BitSet],
   weights: [u32],
   left: [u32],
   needed: Int,
   group: BitSet,
+  options: [Int],
   end: Int,
 ) {
-  require is_mutual(fits), are_exclusive(fits, [group]), 0 <= end <= fits.size
-  require weights.size == fits.size, left.size == fits.size
+  require is_mutual(fits), are_exclusive(fits, [group]), are_some_of(fits, options, group)
+  require weights.size == fits.size, left.size == fits.size, 0 <= end <= options.size
   require every at in 0..fits.size {
-    left[at] == if at < end and group.has(at) { 0 } else { weights[at] }
+    left[at] == if options[..end].has(at) { 0 } else { weights[at] }
   }
 
   claim ways(fits, weights, needed)
-    == ways(fits, left, needed) + ways_by_group(fits, weights, needed, group, end)
+    == ways(fits, left, needed) + ways_by_group(fits, weights, needed, options, end)
   decreases end
 
-  if end == 0 { return }
-
-  last = end - 1
-  before = left.with_item_at(last, weights[last])
-  split_up_to(fits, weights, before, needed, group, last)
-  if group.has(last) {
-    split_on(fits, before, needed, last)
-    same_ways(fits, only(before, fits[last]), only(weights, fits[last]), needed - 1)
+  if end == 0 {
+    same_ways(fits, weights, left, needed)
+    return
   }
+
+  last = options[end - 1]
+  before = left.with_item_at(last, weights[last])
+  prove not options[..end - 1].has(last)
+  split_up_to(fits, weights, before, needed, group, options, end - 1)
+  split_on(fits, before, needed, last)
+  same_ways(fits, before.with_item_at(last, 0), left, needed)
+  same_ways(fits, only(before, fits[last]), only(weights, fits[last]), needed - 1)
 }
 
-// Each way to fill the groups takes just one option of the first.
-pub proof fn split_on_group(fits: [BitSet], weights: [u32], groups: [BitSet]) {
-  require is_mutual(fits), are_exclusive(fits, groups), are_within(weights, groups)
-  require weights.size == fits.size, groups.size > 0
-  claim ways(fits, weights, groups.size)
-    == ways_by_group(fits, weights, groups.size, groups[0], fits.size)
+// Each way to fill the groups takes just one of the options that the first has left.
+pub proof fn split_on_group(
+  fits: [BitSet],
+  weights: [u32],
+  first: BitSet,
+  options: [Int],
+  others: [BitSet],
+) {
+  require is_mutual(fits), are_exclusive(fits, [first]), are_exclusive(fits, others)
+  require weights.size == fits.size, are_some_of(fits, options, first)
+  require every at in 0..weights.size {
+    weights[at] == 0 or options.has(at) or any group in others { group.has(at) }
+  }
 
-  left = range_list(0, fits.size).map(at => if groups[0].has(at) { 0 } else { weights[at] })
-  split_up_to(fits, weights, left, groups.size, groups[0], fits.size)
-  too_few_groups(fits, left, groups.size, groups[1..])
+  claim ways(fits, weights, others.size + 1)
+    == ways_by_group(fits, weights, others.size + 1, options, options.size)
+
+  left = range_list(0, fits.size).map(at => if options.has(at) { 0 } else { weights[at] })
+  split_up_to(fits, weights, left, others.size + 1, first, options, options.size)
+  too_few_groups(fits, left, others.size + 1, others)
 }
