@@ -210,10 +210,7 @@ fn narrow(edit kept: Left, options: [Int], sizes: [u32]) {
 
   kept.grow_to(options.size, 0)
   var size = 0
-  for at, option in options {
-    invariant 0 <= size <= at and kept.size >= options.size
-    invariant kept[..size] == options[..at].filter(other => sizes[other] > 0)
-
+  for option in options {
     kept[size] = option
     size += Int(sizes[option] > 0)
   }
@@ -243,7 +240,6 @@ fn Counter.count_pairs(self, these: [Int], those: [Int], scale: i128, edit uses:
 
     beside = @sizes_beside[option]
     partners = those.sum(other => Int(beside[other]))
-    prove partners == @partners(option, those)
     uses[option] += scale * partners
     total += @sizes[option] * partners
   }
@@ -285,7 +281,6 @@ fn Counter.count(self, left: [Left], scale: i128, edit uses: [i128]) -> i128 {
 
   var total = i128(0), rest = copy left[1..]
   for tried, option in left[0] {
-    invariant rest.size == left.size - 1
     invariant total == scale * ways_by_group(@fits, weights, left.size, left[0], tried)
     invariant every other in 0..uses.size {
       (uses[other] - (old uses)[other]) * @sizes[other]
@@ -293,7 +288,6 @@ fn Counter.count(self, left: [Left], scale: i128, edit uses: [i128]) -> i128 {
     }
 
     for at in 0..rest.size {
-      invariant rest.size == left.size - 1
       invariant every done in 0..at { @is_narrowed(rest[done], left[done + 1], option) }
 
       narrow(edit rest[at], left[at + 1], @sizes_beside[option])

@@ -47,8 +47,6 @@ proof fn are_in_open_groups(counter: Counter, left: [Left]) {
   require counter.is_sound(), counter.are_left(left)
 
   claim are_within(weights_of(counter.sizes, left), open)
-
-  prove every at in 0..left.size { are_some_of(counter.fits, left[at], open[at]) }
 }
 
 proof fn has_no_way(counter: Counter, left: [Left]) {
@@ -68,7 +66,6 @@ proof fn has_no_way(counter: Counter, left: [Left]) {
   }
 
   prove are_exclusive(fits, fewer) and are_within(weights, fewer)
-  too_few_groups(fits, weights, left.size, fewer)
   prove every option in 0..fits.size {
     ways(fits, weights.with_item_at(option, 0), left.size) == 0
   } by {
@@ -105,13 +102,7 @@ proof fn weights_of_rest(counter: Counter, left: [Left], tried: Int, rest: [Left
   claim every at in 0..counter.fits.size {
     weights_of(counter.sizes, rest)[at] == only(weights_of(counter.sizes, left), beside)[at]
   } by {
-    prove if left[0].has(at) { not beside.has(at) }
     prove if is_left(rest, at) { is_left(left, at) and beside.has(at) }
-    prove every group in 1..left.size {
-      if left[group].has(at) and beside.has(at) and counter.sizes[at] > 0 {
-        rest[group - 1].has(at)
-      }
-    }
   }
 }
 
@@ -135,7 +126,6 @@ proof fn next_share(counter: Counter, left: [Left], tried: Int, rest: [Left], ot
 
   weights_of_rest(counter, left, tried, rest)
   same_ways(fits, later.with_item_at(option, 0), later, rest.size)
-  same_ways(fits, only(weights, fits[option]), later, rest.size)
   same_ways(
     fits,
     only(weights.with_item_at(other, 0), fits[option]),
@@ -207,7 +197,6 @@ proof fn shares_add_up(counter: Counter, left: [Left]) {
 
   at = counter.groups.size - left.size
   (first, others) = (counter.groups[at], counter.groups[at + 1..])
-  prove every later in 1..left.size { are_some_of(fits, left[later], others[later - 1]) }
   split_on_group(fits, weights, first, left[0], others)
   prove every option in 0..fits.size {
     ways_by_group(fits, weights.with_item_at(option, 0), left.size, left[0], left[0].size)

@@ -46,7 +46,6 @@ proof fn ways_to_take_one(fits: [BitSet], weights: [u32], sizes: [u32], options:
   }
 
   (last, rest) = (options[options.size - 1], options[..options.size - 1])
-  prove not rest.has(last)
   split_on(fits, weights, 1, last)
   ways_to_take_one(fits, weights.with_item_at(last, 0), sizes, rest)
 }
@@ -64,7 +63,6 @@ proof fn ways_with_partners(counter: Counter, left: [Left], side: Int, option: I
   claim counter.partners(option, left[side]) == 0
 
   prove every other in left[side] { not fits[option].has(other) }
-  prove every other in left[side] { counter.sizes_beside[option][other] == 0 }
   ways_to_take_one(fits, only(weights, fits[option]), counter.sizes_beside[option], left[1 - side])
 }
 

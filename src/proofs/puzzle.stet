@@ -130,7 +130,6 @@ proof fn split_up_to(
 
   last = options[end - 1]
   before = left.with_item_at(last, weights[last])
-  prove not options[..end - 1].has(last)
   split_up_to(fits, weights, before, needed, group, options, end - 1)
   split_on(fits, before, needed, last)
   same_ways(fits, before.with_item_at(last, 0), left, needed)
