@@ -118,10 +118,11 @@ a lecture group of each course that has lectures, and a lab of each that has lab
 These are tested on random terms of up to six courses in up to five buildings, against a plain
 listing of every timetable:
 - **Reading the files.** A term is written out with its rows, columns and spellings in any order,
-  and has to come back with the same sections, meetings, weeks, ties and walks.
+  and has to come back with the same sections, meetings, weeks, ties and walks. Splitting rows' weeks
+  over several rows has to load the very same term.
 - **Reading a busy time.** Its line has to come back with the same days, hours, weeks and building.
 - **Explanations.** Each choice, class, week and walk that the words name is read back and checked,
-  as is that earlier choices are spared.
+  as is that earlier choices are spared. A clash or a walk has to have all of its weeks, and no others.
 - **The screen and the page,** from the files on. The screen has to show the right count beside each
   section as pins are made, moved, removed and undone, and as busy times are typed, changed and
   removed. The page has to list just the timetable's classes, with their times, places and weeks,
@@ -131,14 +132,28 @@ Examples cover the mistakes in a file or a busy time's line, the other keys, the
 saving the page, and that "too many" is only shown for a count that might not fit. Generated runs
 check that neither a count from the background nor an explanation is ever shown for other choices,
 that what follows `a` or `b` only types, wherever it's pressed, and that a busy time changes no day,
-hour or class on a grid. `lp` is only tried against a stand-in.
+hour or class on a grid. Every ASCII key and a few others are pressed with Alt in the list, a course,
+the search and the line. `lp` is only tried against a stand-in.
 
 ## How long it takes
-Counting takes up to two seconds for six courses with 6 lecture groups and 60 labs each, at
-scattered times. With 8 groups each it takes about 8 seconds, and with 12 over a minute. It runs
-in the background, so offers, pins and explanations don't wait for it, and each pin shortens it.
+Counting runs in the background, so offers, pins and explanations don't wait for it, and each pin
+shortens it. These waits were measured for six courses with 6 lecture groups each, at scattered
+times:
+
+| Labs a course | How often they meet | Wait |
+|-|-|-|
+| 60 | once a week | up to about 2 s |
+| 20 | twice a week, at different hours | 0.6 s |
+| 30 | twice | 1.6 s |
+| 60 | twice | 36 s |
+
+The last three are for the term of bug 3 in REVIEWS.md, and other terms can take longer. With 30
+such labs and lectures on any two days, a count took 4 s. With 60 labs a course that meet twice in
+just two of the courses, it took two minutes. With 60 that meet once, 8 lecture groups each take up
+to about 8 s, and 12 over a minute.
 
 The screen does wait for the offers and for a new explanation. That's usually too short to notice,
-but it took up to two seconds where six courses of that size only just fitted, or only just didn't.
-With twelve busy times as well, an explanation took up to four seconds. No key works meanwhile, not
-even Ctrl-C, and nothing limits the wait.
+but it took up to two seconds where six courses with 6 lecture groups and 60 labs each only just
+fitted, or only just didn't. With twelve busy times as well, an explanation took up to four seconds.
+With 12 lecture groups each and no busy times, the screen waited nine. A row for each week makes no
+difference. No key works meanwhile, not even Ctrl-C, and nothing limits the wait.
