@@ -6,39 +6,9 @@ import ./office
 import ./search { Choice }
 import ./term { Term }
 import ./words
-import ./tally { tally_of }
-
-const down = "\x1b[B"
-const left = "\x1b[D"
-const right = "\x1b[C"
-const escape = "\x1b"
-const up = "\x1b[A"
-const home = "\x1b[H"
-const erase_line = "\x15"
-
-// The view, running on the example term with no terminal.
-// If `tally` is set, it's shown in place of the real one.
-type Desk { app: App, session: ui.Session, tally: Tally? = none }
-
-fn Desk.new(size: (Int, Int) = (80, 24)) -> Desk {
-  Desk { app: App.new(fixtures.example()), session: ui.Session.new(size) }
-}
-
-fn Desk.frame(edit self) -> tui.Frame {
-  @session.render((edit provider) => {
-    counted = @tally else tally_of(@app.plan.term, @app.plan.offered)
-    with ui.View = edit provider { show(edit @app, counted) }
-  })
-}
-
-// Returns the text on the screen after these keys are typed. Each Esc is a key of its own.
-fn Desk.press(edit self, keys: Str) -> Text {
-  @session.send_keys(keys, uses_alt: false)
-  @frame().text()
-}
-
-fn Desk.has_choices(self, names: [Str]) -> Bool {
-  @app.plan.choices == fixtures.choices_of(@app.plan.term, names)
+import ./screen/desk {
+  Desk, adding_chem_and_math, adding_every_course, adding_six, down, erase_line, escape, has_row,
+  home, left, printable, right, up, wide,
 }
 
 test "courses are found by code or title, and typing doesn't set off shortcuts" {
@@ -74,7 +44,7 @@ test "a course that's added from an open one is selected in the list, and the pi
   screen = desk.press("aecon\r")
   expect desk.has_choices(["CHEM101", "MATH101", "MATH101 L1", "ECON100"])
   expect screen.contains("Courses (3 of 6)") and screen.contains(": 4 complete timetables")
-  expect ui.highlighted_text(desk.frame()).contains("ECON100")
+  expect desk.selected().contains("ECON100")
 }
 
 test "Esc goes back from the search to the course that was open" {
@@ -82,10 +52,8 @@ test "Esc goes back from the search to the course that was open" {
   before = desk.press("amus\r\r")
   expect desk.press("aphys").contains("PHYS101  Mechanics") and desk.app.page is none
   expect desk.press(escape) == before and desk.has_choices(["MUS115"])
-  expect ui.highlighted_text(desk.frame()).contains("lec L1")
+  expect desk.selected().contains("lec L1")
 }
-
-const adding_six = "achem\ramath\rabio\racs1\raecon\raphys\r"
 
 test "a seventh course is refused, in a search that stays open and leaves nothing to undo" {
   var desk = Desk.new()
@@ -102,32 +70,16 @@ test "a seventh course is refused, in a search that stays open and leaves nothin
   expect not desk.press("a").contains("drop one first")
 }
 
-// Picks up to six courses, and then presses keys that may open, pin, drop or undo any of them.
-fn Desk.wander(edit self, courses: u8, picks: [u8]) {
-  for course in @app.plan.term.courses.map(course => copy course.code).first_items(courses % 7) {
-    _ = @press("a{course}\r")
-  }
-
-  for pick in picks.first_items(10) {
-    _ = @press(["\r", "\r", "\r", down, down, left, right, escape, "\t", "d", "u"][pick % 11])
-  }
-}
-
-// The student's choices, the number of changes that can be undone, and where the adviser is.
-fn Desk.state(self) -> (List<Choice>, Size, Size, SectionId?) {
-  (@app.plan.choices, @app.history.size, @app.row, @app.section)
-}
-
 test "wherever a is pressed, at any size, what follows only types until Esc goes back" (
   size: (u8, u8),
   courses: u8,
   picks: List<u8>,
   letters: List<u8>,
 ) {
-  var desk = Desk { ..Desk.new((size.0 % 130, size.1 % 50)), tally: :pending }
+  var desk = Desk.new(size: (size.0 % 130, size.1 % 50), tally: :pending)
   desk.wander(courses, picks)
   before = desk.state()
-  typed = Text.from_chars(letters.first_items(20).map(letter => Char(' ' + letter % 95))) + "pundqa"
+  typed = printable(letters) + "pundqa"
   _ = desk.press("a{typed}")
   expect desk.app.catalog?.query == typed
 
@@ -144,7 +96,7 @@ test "wherever a course is chosen, it's selected in the list, unless it would be
   picks: List<u8>,
   chosen: u8,
 ) {
-  var desk = Desk { ..Desk.new(), tally: :pending }
+  var desk = Desk.new(tally: :pending)
   desk.wander(courses, picks)
   (before, picked) = (desk.state(), desk.app.plan.courses())
   id = CourseId.at(desk.app.plan.term.courses, chosen % desk.app.plan.term.courses.size)
@@ -161,10 +113,10 @@ test "wherever a course is chosen, it's selected in the list, unless it would be
   expect desk.app.plan.choices == before.0 + added
     and desk.app.history.size == before.1 + added.size
   expect desk.app.catalog is none and screen.contains("Courses (")
-  expect ui.highlighted_text(desk.frame()).contains(code)
+  expect desk.selected().contains(code)
 
   // The list has the keys again.
-  _ = desk.press("\x1b[H")
+  _ = desk.press(home)
   expect desk.app.row == 0
 }
 
@@ -179,7 +131,8 @@ test "n clears the desk for the next student, and u undoes that too" {
 
 test "opening a course lists its sections, and describes the selected one" {
   var desk = Desk.new()
-  screen = desk.press("aphys\r\r{down}{down}{down}")
+  _ = desk.press("aphys\r")
+  screen = desk.select("PHYS101 B2")
   expect screen.contains("lec L2 MoWeFr 13:00") and screen.contains("lab B3 Th 14:00")
   expect screen.contains("Wed 14:00-16:50, Curie Lab C, weeks 2, 4, 6, 8, 10, 12")
   expect screen.contains("Only with lecture L1 or L2")
@@ -189,27 +142,22 @@ test "opening a course lists its sections, and describes the selected one" {
 test "a section's row gives each of its times once" {
   rows =
     "A,lab,1,Mon,9:00,9:50,1,Near,\nA,lab,1,Mon,9:00,9:50,2,Far,\nA,lab,1,Thu,14:00,14:50,1,Far,"
-  var desk = Desk { ..Desk.new(), app: App.new(fixtures.term_of(rows)) }
+  var desk = Desk.new(fixtures.term_of(rows))
   expect has_row(desk.press("a\r\r"), "lab 1 Mo 09:00, Th 14:00 1")
 }
 
 test "a pin moves the sections that it shuts out below the rest, where they can't be pinned" {
   var desk = Desk.new()
-  expect desk.press("amath\rachem\r\r{down}{down}\r").contains("which shuts out 5 sections")
-  expect ui.highlighted_text(desk.frame()).contains("● lab B1")
+  _ = desk.press("amath\rachem\r")
+  expect desk.enter_on("CHEM101 B1").contains("which shuts out 5 sections")
+  expect desk.selected().contains("● lab B1")
 
   expect desk.press("{left}{left}{down}{down}\r").contains("MATH101 lecture L1 is shut out")
-  expect ui.highlighted_text(desk.frame()).contains("× lec L1")
+  expect desk.selected().contains("× lec L1")
   expect desk.has_choices(["MATH101", "CHEM101", "CHEM101 B1"])
 
   expect desk.press("{right}{right}{down}\r").contains("which brings back 5 sections")
   expect desk.has_choices(["MATH101", "CHEM101"])
-}
-
-// Whether a line of the screen has these words in a row, however they're spaced.
-fn has_row(screen: Str, words: Str) -> Bool {
-  screen.lines()
-    .any(line => " {line.replace("│", " ").words().list().join(" ")} ".contains(" {words} "))
 }
 
 test "each section shows how many timetables it allows" {
@@ -251,9 +199,9 @@ fn expect_counts(screen: Str, term: Term, choices: [Choice], open: CourseId) {
 test "the screen has the model's counts, as pins are made, moved, removed and undone" (seed: u32) {
   term = campus.draw(seed)
   loaded = office.through_files(term, seed)
-  var desk = Desk { app: App.new(loaded), session: ui.Session.new((100, 24)) }
+  var desk = Desk.new(loaded, size: (100, 24))
   var rng = random.new(seed), choices = fixtures.every_course(term), history = List<List<Choice>>()
-  _ = desk.press(term.courses.map(course => "a{course.code}\r").join(""))
+  _ = desk.press(adding_every_course(term))
   for _ in 0..5 {
     id = SectionId.at(term.sections, rng.below(term.sections.size))
     course = term.sections[id].course
@@ -281,15 +229,15 @@ test "the screen has the model's counts, as pins are made, moved, removed and un
 
 test "the screen has the model's counts, as busy times are typed, changed and removed" (seed: u32) {
   term = campus.draw(seed, courses: 4)
-  var desk = Desk { ..Desk.new((100, 24)), app: App.new(office.through_files(term, seed)) }
+  var desk = Desk.new(office.through_files(term, seed), size: (100, 24))
   var rng = random.new(seed), times = List<Choice>()
-  _ = desk.press(term.courses.map(course => "a{course.code}\r").join(""))
+  _ = desk.press(adding_every_course(term))
   for _ in 0..4 {
     time = campus.draw_busy_time(edit rng, term, "Job")
     at = rng.below(times.size + 1)
     _ = desk.press(home + down.repeat(4 + at))
     if at == times.size {
-      _ = desk.enter(time.line)
+      _ = desk.add_busy_time(time.line)
       times.push(:busy(time))
     } else if rng.chance(0.7) {
       _ = desk.press("\r{erase_line}{time.line}\r")
@@ -300,14 +248,14 @@ test "the screen has the model's counts, as busy times are typed, changed and re
     }
 
     course = CourseId.at(term.courses, rng.below(4))
-    screen = desk.press("{home}{down.repeat(Int(course))}\r")
+    screen = desk.open_course(Int(course))
     expect_counts(screen, term, fixtures.every_course(term) + times, course)
     _ = desk.press(escape)
   }
 }
 
 test "a count that's too large isn't shown as a number" {
-  var desk = Desk { ..Desk.new(), tally: :too_many }
+  var desk = Desk.new(tally: :too_many)
   screen = desk.press("amath\r\r")
   expect screen.contains("too many timetables") and has_row(screen, "lec L1 MoWeFr 09:00 many")
 }
@@ -315,15 +263,15 @@ test "a count that's too large isn't shown as a number" {
 test "the grid shows pins, what they settle, and where the selected section would go" {
   var desk = Desk.new()
   expect has_row(desk.press("achem\r\r"), "09?CHEM101 . ?CHEM101 . ?CHEM101")
-  screen = desk.press("{down}{down}\r")
+  screen = desk.enter_on("CHEM101 B1")
   expect has_row(screen, "09▌CHEM101 . ▌CHEM101 . ▌CHEM101")
     and has_row(screen, "15▌lab B1 . . . .")
-  expect has_row(desk.press("{down}"), "11×CHEM101 . ×CHEM101 . ×CHEM101")
+  expect has_row(desk.select("CHEM101 L2"), "11×CHEM101 . ×CHEM101 . ×CHEM101")
   expect desk.press(escape).contains("lecture L1 (the only one left): Mon Wed Fri 09:00-09:50")
 }
 
 test "sections can be pinned before their counts are ready" {
-  var desk = Desk { ..Desk.new(), tally: :pending }
+  var desk = Desk.new(tally: :pending)
   screen = desk.press("achem\r\r\r")
   expect screen.contains("counting timetables…") and has_row(screen, "lab B1 Mo 14:00 …")
   expect desk.has_choices(["CHEM101", "CHEM101 L1"])
@@ -331,18 +279,20 @@ test "sections can be pinned before their counts are ready" {
 
 test "a section that's shut out is explained, and a long explanation scrolls" {
   var desk = Desk.new()
-  screen = desk.press("amath\rachem\r\r{down}{down}\r{left}{down}{down}")
+  _ = desk.press("amath\rachem\r")
+  _ = desk.enter_on("CHEM101 B1")
+  screen = desk.select("MATH101 L1")
   expect screen.contains("Shut out by pinning CHEM101 lab B1") and not screen.contains("To get it")
   expect desk.press("]]]").contains("To get it back, unpin CHEM101 lab B1.")
 }
 
 test "the explanation on the screen is never a stale one" (seed: u32, picks: List<u8>) {
-  var desk = Desk { ..Desk.new(), tally: :pending }
-  desk.app = App.new(campus.draw(seed, courses: 4))
-  _ = desk.press("aCo0\raCo1\raCo2\raCo3\r")
+  term = campus.draw(seed, courses: 4)
+  var desk = Desk.new(term, tally: :pending)
+  _ = desk.press(adding_every_course(term))
   var rng = random.new(seed)
   for _ in 0..seed % 3 {
-    _ = desk.enter(campus.draw_busy_time(edit rng, desk.app.plan.term, "Job").line)
+    _ = desk.add_busy_time(campus.draw_busy_time(edit rng, desk.app.plan.term, "Job").line)
   }
 
   for pick in picks.first_items(20) {
@@ -375,15 +325,12 @@ test "only a finished timetable can be printed" {
   expect desk.app.page is some(page) and page.contains("MATH101  Calculus I")
 }
 
-// The screen is wide enough for an explanation's lines to stay whole.
-fn Desk.with_rooms(rows: Str) -> Desk {
-  Desk { app: App.new(fixtures.term_with_rooms(rows)), session: ui.Session.new((200, 30)) }
-}
+fn desk_with_rooms(rows: Str) -> Desk { Desk.new(fixtures.term_with_rooms(rows), size: wide) }
 
 const in_lab_a = "ART1,lab,B1,Mon,09:00,11:00,1-12,Curie,Lab A,\n"
 
 test "a class in two rooms is on offer and drawn once, and its details and page name both" {
-  var desk = Desk.with_rooms("{in_lab_a}ART1,lab,B1,Mon,09:00,11:00,1-12,Curie,Lab B,")
+  var desk = desk_with_rooms("{in_lab_a}ART1,lab,B1,Mon,09:00,11:00,1-12,Curie,Lab B,")
   screen = desk.press("aart1\r\rp")
   expect screen.contains("The timetable is finished")
   page = desk.app.page else panic("it's finished")
@@ -400,7 +347,7 @@ test "a section whose rows overlap in any other way is shut out" {
     "09:00,10:00,1-12,Curie,Lab B",
     "10:00,11:00,1-12,Curie,Lab A",
   )
-  var desk = Desk.with_rooms("{in_lab_a}ART1,lab,B1,Mon,{second},")
+  var desk = desk_with_rooms("{in_lab_a}ART1,lab,B1,Mon,{second},")
   screen = desk.press("aart1\r\r")
   expect screen.contains("There's no timetable") and has_row(screen, "shut out")
   expect screen.contains("ART1 lab B1 (09:00-11:00) clashes with ART1 lab B1")
@@ -415,7 +362,7 @@ const labs_at_ten = """
 fn lecture_in(room: Str) -> Text { "ART1,lecture,L1,Mon,09:00,10:00,1-12,Curie,{room},\n" }
 
 test "a lab can follow its lecture at once, but only in the same room" {
-  var desk = Desk.with_rooms(lecture_in("Lab A") + labs_at_ten)
+  var desk = desk_with_rooms(lecture_in("Lab A") + labs_at_ten)
   screen = desk.press("aart1\r\r{down}p")
   expect screen.contains("The timetable is finished") and has_row(screen, "lab B1 Mo 10:00 1")
   expect desk.app.page is some(page) and page.contains("lab B1      Mon 10:00-11:00, Curie lab a")
@@ -428,13 +375,13 @@ test "a lab can follow its lecture at once, but only in the same room" {
 
 test "it takes a walk if the lecture has no room, or the student may be in another" {
   lecture = each(lecture_in(""), lecture_in("Lab A") + lecture_in("Lab B"))
-  var desk = Desk.with_rooms(lecture + labs_at_ten)
+  var desk = desk_with_rooms(lecture + labs_at_ten)
   expect desk.press("aart1\r").contains("There's no timetable")
 }
 
 test "a student can stay in one room across midnight" {
   (room, verdict) = each(("Dome", "The timetable is finished"), ("Lab A", "There's no timetable"))
-  var desk = Desk.with_rooms("""
+  var desk = desk_with_rooms("""
     ASTR1,lab,B1,Tue,22:00,24:00,1-12,Curie,Dome,
     ASTR1,lab,B1,Wed,00:00,02:00,1-12,Curie,{room},
     """)
@@ -446,7 +393,7 @@ test "different classes can follow each other in one room, but can't overlap the
     ("09:00,10:00", "ART2 lecture L1 (09:00-10:00) clashes with ART1 lecture L1 (09:00-10:00)"),
     ("10:00,11:00", "The timetable is finished"),
   )
-  var desk = Desk.with_rooms(lecture_in("101") + "ART2,lecture,L1,Mon,{hours},1-12,Curie,101,")
+  var desk = desk_with_rooms(lecture_in("101") + "ART2,lecture,L1,Mon,{hours},1-12,Curie,101,")
   screen = desk.press("aart1\raart2\r")
   expect screen.contains(expected)
   expect screen.contains("There's no timetable") == (hours == "09:00,10:00")
@@ -458,22 +405,15 @@ test "undo takes back a pin, and closes a course that it takes away" {
   expect desk.press("u").contains("Courses (1 of 6)") and desk.has_choices(["MATH101"])
 }
 
-// The screen is wide enough for an explanation's lines to stay whole.
-fn Desk.wide() -> Desk { Desk.new((200, 40)) }
-
-fn Desk.enter(edit self, line: Str) -> Text { @press("b{line}\r") }
-
-fn Desk.selected(edit self) -> Text { ui.highlighted_text(@frame()) }
-
 test "a busy time narrows the counts, and u brings them back" {
   var desk = Desk.new()
   expect desk.press(adding_six).contains("b busy")
-  screen = desk.enter("Job, Tue, 13:00-17:00")
+  screen = desk.add_busy_time("Job, Tue, 13:00-17:00")
   expect screen.contains(": 26 complete timetables")
   expect desk.selected().contains("Job  Tue 13:00-17:00")
   expect screen.contains("Job: Tue 13:00-17:00, every week")
 
-  open = desk.press("{home}{down}\r")
+  open = desk.open_course(1)
   expect has_row(open, "lec L1 MoWeFr 09:00 21") and has_row(open, "lec L2 MoWeFr 10:00 5")
   expect has_row(open, "lec L3 TuTh 09:00 shut out") and open.contains("b busy")
   expect desk.press("u").contains(": 248 complete timetables")
@@ -482,34 +422,35 @@ test "a busy time narrows the counts, and u brings them back" {
 test "a busy time in a building needs its walk, and one in none doesn't" {
   (rest, total) =
     each(("09:00", 10), ("08:55, , turing", 6), ("08:56, , turing", 4), ("08:52, , turing", 10))
-  var desk = Desk.wide()
-  _ = desk.press("achem\ramath\r")
-  expect desk.enter("Gym, Mon, 08:00-{rest}").contains(": {total} complete timetables")
+  var desk = Desk.new(size: wide)
+  _ = desk.press(adding_chem_and_math)
+  expect desk.add_busy_time("Gym, Mon, 08:00-{rest}").contains(": {total} complete timetables")
   if total != 6 { return }
-  screen = desk.press("{home}\r{down}{down}{down}")
+  screen = desk.select("CHEM101 L1")
   expect desk.selected().contains("× lec L1")
   expect screen.contains("the walk from Turing to Curie takes 8 minutes")
   expect has_row(desk.press(right), "lec L1 MoWeFr 09:00 2")
 }
 
 test "a busy time that hits a pin is accepted, and it's the pin that has to go" {
-  var desk = Desk.wide()
-  _ = desk.press("achem\ramath\r{up}\r{down}{down}\r")
-  screen = desk.enter("Job, Mon, 13:00-17:00")
+  var desk = Desk.new(size: wide)
+  _ = desk.press(adding_chem_and_math)
+  _ = desk.enter_on("CHEM101 B1")
+  screen = desk.add_busy_time("Job, Mon, 13:00-17:00")
   expect desk.has_choices(["CHEM101", "MATH101", "CHEM101 B1", "Job, Mon, 13:00-17:00"])
   expect screen.contains("There's no timetable") and desk.selected().contains("Job")
   expect screen.contains("Job: Mon 13:00-17:00, every week")
   expect screen.contains("allows pinning CHEM101 lab B1 while keeping Job (Mon 13:00-17:00)")
   expect screen.contains("To get a timetable, unpin CHEM101 lab B1.")
-  expect desk.press("{home}\r{down}{down}\r").contains(": 8 complete timetables")
+  expect desk.enter_on("CHEM101 B1").contains(": 8 complete timetables")
 }
 
 test "with no timetable, the adviser is told to drop a course and not to remove a busy time" {
-  var desk = Desk.wide()
+  var desk = Desk.new(size: wide)
   _ = desk.press("amath\ramus\r")
-  expect desk.enter("Job, Tue, 09:00-12:00").contains("The timetable is finished")
+  expect desk.add_busy_time("Job, Tue, 09:00-12:00").contains("The timetable is finished")
   expect desk.press(home).contains("lecture L1 (the only one left)")
-  screen = desk.enter("Care, Fri, 08:00-09:30")
+  screen = desk.add_busy_time("Care, Fri, 08:00-09:30")
   expect screen.contains(
     "No timetable allows taking MUS115 and MATH101 while keeping Job (Tue 09:00-12:00) and Care "
       + "(Fri 08:00-09:30) free."
@@ -533,15 +474,17 @@ fn grid_in(page: Str) -> List<Text> { days_and_hours(page.cut_text("\nMATH101").
 
 test "busy times need no course, and add no days or hours to the screen or the page" {
   lines = ["Free day, Fri, 00:00-24:00", "Quiz night, Fri Sat, 18:00-22:00"]
-  var desk = Desk.new((120, 30)), plain = Desk.new((120, 30))
-  _ = desk.enter(lines[0])
-  expect desk.enter(lines[1]).starts_with("Class section picker")
+  var desk = Desk.new(size: (120, 30)), plain = Desk.new(size: (120, 30))
+  _ = desk.add_busy_time(lines[0])
+  expect desk.add_busy_time(lines[1]).starts_with("Class section picker")
   expect desk.press("p").contains("exactly one timetable left") and desk.app.page is none
 
   screen = desk.press("amath\rp")
   expect screen.contains("The timetable is finished")
   expect has_row(screen, "09 . ▌MATH101 . ▌MATH101 ░Free day") and not screen.contains("░Quiz")
-  expect grid_on(screen) == grid_on(plain.press("amath\r\r{down}{down}\r{escape}p"))
+  _ = plain.press("amath\r")
+  _ = plain.enter_on("MATH101 L3")
+  expect grid_on(screen) == grid_on(plain.press("{escape}p"))
 
   (some(page), some(plain_page)) = (desk.app.page, plain.app.page) else panic("they're finished")
   expect has_row(page, "09 . |MATH101 . |MATH101 #Free day") and not page.contains("#Quiz")
@@ -579,22 +522,25 @@ test "a refused line can be corrected" {
 }
 
 test "a busy time can be in a building with no classes, if it has all of its walks" {
-  var desk = Desk { ..Desk.wide(), app: App.new(fixtures.example_with(fixtures.library_walks)) }
+  var desk = Desk.new(fixtures.example_with(fixtures.library_walks), size: wide)
   _ = desk.press("amus\r")
-  expect desk.enter("Desk, Mon, 11:01-13:00, , Library").contains("The timetable is finished")
+  expect desk.add_busy_time("Desk, Mon, 11:01-13:00, , Library")
+    .contains("The timetable is finished")
   screen = desk.press("ubDesk, Mon, 11:00-13:00, , Library\r")
   expect screen.contains("There's no timetable")
   expect screen.contains("the walk from Main Hall to Library takes 11 minutes")
 
-  desk.app = App.new(fixtures.example_with(fixtures.library_walks.replace("Library,Darwin,3", "")))
-  expect desk.enter("Desk, Mon, 11:01-13:00, , Library").contains("between Library and Darwin")
+  too_few_walks = fixtures.library_walks.replace("Library,Darwin,3", "")
+  desk = Desk.new(fixtures.example_with(too_few_walks), size: wide)
+  expect desk.add_busy_time("Desk, Mon, 11:01-13:00, , Library")
+    .contains("between Library and Darwin")
   expect desk.has_choices([])
 }
 
 test "a busy time is reopened as it was typed, and each change is one step to undo" {
-  var desk = Desk.wide()
-  _ = desk.press("achem\ramath\r")
-  expect desk.enter("Job, Mon Tue, 13:00-17:00").contains(": 6 complete timetables")
+  var desk = Desk.new(size: wide)
+  _ = desk.press(adding_chem_and_math)
+  expect desk.add_busy_time("Job, Mon Tue, 13:00-17:00").contains(": 6 complete timetables")
   _ = desk.press("{home}\r{down}{down}")
   for name in ["lec L1", "lab B1", "lab B2"] {
     expect desk.press(down).contains("To get it back, remove Job (Mon Tue 13:00-17:00).")
@@ -611,7 +557,7 @@ test "a busy time is reopened as it was typed, and each change is one step to un
 
 test "a change that's refused, canceled or no change leaves nothing to undo" {
   var desk = Desk.new()
-  before = desk.enter("  job,tuesday , 9:00-10:00")
+  before = desk.add_busy_time("  job,tuesday , 9:00-10:00")
   state = desk.state()
   _ = desk.press("\r")
   expect desk.app.busy_line?.text == "  job,tuesday , 9:00-10:00"
@@ -646,7 +592,8 @@ test "twelve busy times fit beside six courses, and a thirteenth is refused" {
   before = desk.press(adding_six + "bRest, Sun, 9:00-10:00\r".repeat(12))
   expect before.contains(": 248 complete timetables") and desk.app.plan.choices.size == 18
   state = desk.state()
-  expect desk.enter("Job, Tue, 13:00-17:00").contains("up to 12 busy times, so remove one first")
+  expect desk.add_busy_time("Job, Tue, 13:00-17:00")
+    .contains("up to 12 busy times, so remove one first")
   expect desk.press("q{escape}") == before and desk.state() == state
   expect not desk.session.has_quit()
 
@@ -661,10 +608,10 @@ test "wherever b is pressed, at any size, what follows only types, and adds just
   letters: List<u8>,
   is_entered: Bool,
 ) {
-  var desk = Desk { ..Desk.new((size.0 % 130, size.1 % 50)), tally: :pending }
+  var desk = Desk.new(size: (size.0 % 130, size.1 % 50), tally: :pending)
   desk.wander(courses, picks)
   before = desk.state()
-  name = Text.from_chars(letters.first_items(20).map(letter => Char(' ' + letter % 95)))
+  name = printable(letters)
   line = "{name.replace(",", "")}pundqab, Mon Tue, 9:00-17:00"
   _ = desk.press("b\r\t{down}{up}{left}{right}{line}")
   expect desk.app.busy_line?.text == line and desk.state() == before
@@ -685,28 +632,9 @@ test "wherever b is pressed, at any size, what follows only types, and adds just
   }
 }
 
-// Opens a section's course and selects it, all by keys, and returns the screen.
-fn Desk.select(edit self, name: Str) -> Text {
-  id = fixtures.section(@app.plan.term, name)
-  course = @app.plan.term.sections[id].course
-  course_row = @app.plan.courses().find(course) else panic("{name}'s course isn't picked")
-  row = @app.listed_sections(course).find(id) else panic("{name} isn't listed")
-  @press("{escape}{home}{down.repeat(course_row)}\r{down.repeat(row)}")
-}
-
-fn Desk.enter_on(edit self, name: Str) -> Text {
-  _ = @select(name)
-  @press("\r")
-}
-
-fn Desk.with_chem_and_math(size: (Int, Int) = (80, 24)) -> Desk {
-  var desk = Desk.new(size)
-  _ = desk.press("achem\ramath\r")
-  desk
-}
-
 test "Enter on another lab moves the pin, and the counts and the grid follow" {
-  var desk = Desk.with_chem_and_math()
+  var desk = Desk.new()
+  _ = desk.press(adding_chem_and_math)
   pinned = desk.enter_on("CHEM101 B1")
   expect pinned.contains(": 2 complete timetables") and pinned.contains("09▌CHEM101")
   selected = desk.select("CHEM101 B3")
@@ -729,7 +657,8 @@ fn has_key_help(screen: Str, enter: Str) -> Bool {
 }
 
 test "a lecture's pin moves too, and the key help says what Enter would do" {
-  var desk = Desk.with_chem_and_math()
+  var desk = Desk.new()
+  _ = desk.press(adding_chem_and_math)
   expect has_key_help(desk.select("MATH101 L1"), "pin")
   expect desk.press("\r").contains(": 2 complete timetables")
   expect has_key_help(desk.select("MATH101 L3"), "move")
@@ -744,7 +673,8 @@ test "a lecture's pin moves too, and the key help says what Enter would do" {
 }
 
 test "a finished timetable is still finished after a move, and its page follows" {
-  var desk = Desk.with_chem_and_math()
+  var desk = Desk.new()
+  _ = desk.press(adding_chem_and_math)
   for name in ["CHEM101 L2", "CHEM101 B3"] { _ = desk.enter_on(name) }
   expect desk.enter_on("MATH101 L1").contains("The timetable is finished")
   expect desk.enter_on("CHEM101 B4").contains("The timetable is finished")
@@ -754,7 +684,8 @@ test "a finished timetable is still finished after a move, and its page follows"
 }
 
 test "each move is one step to undo" {
-  var desk = Desk.with_chem_and_math()
+  var desk = Desk.new()
+  _ = desk.press(adding_chem_and_math)
   for (lab, total) in [("B1", 2), ("B3", 3), ("B4", 3), ("B1", 2)] {
     expect desk.enter_on("CHEM101 {lab}").contains(": {total} complete timetables")
   }
@@ -767,9 +698,10 @@ test "each move is one step to undo" {
 
 test "a pin that a busy time hits can be moved out of its way" {
   job = "Job, Mon, 13:00-17:00"
-  var desk = Desk.with_chem_and_math((200, 40))
+  var desk = Desk.new(size: wide)
+  _ = desk.press(adding_chem_and_math)
   _ = desk.enter_on("CHEM101 B1")
-  screen = desk.enter(job)
+  screen = desk.add_busy_time(job)
   expect screen.contains("There's no timetable")
   expect screen.contains("To get a timetable, unpin CHEM101 lab B1.")
   expect desk.select("CHEM101 B1").contains("To get it back, remove Job (Mon 13:00-17:00).")
@@ -778,7 +710,7 @@ test "a pin that a busy time hits can be moved out of its way" {
 }
 
 test "a moved pin is blamed as the later one, until the move is undone" {
-  var desk = Desk.wide()
+  var desk = Desk.new(size: wide)
   _ = desk.press("aphys\rabio\racs105\r")
   _ = desk.enter_on("BIO110 B3")
   expect desk.enter_on("CS105 B3").contains(": 6 complete timetables")
@@ -791,7 +723,8 @@ test "a moved pin is blamed as the later one, until the move is undone" {
 }
 
 test "a move that would leave no timetable isn't offered, and leaves nothing to undo" {
-  var desk = Desk.with_chem_and_math()
+  var desk = Desk.new()
+  _ = desk.press(adding_chem_and_math)
   for name in ["CHEM101 L1", "CHEM101 B1"] { _ = desk.enter_on(name) }
   expect has_key_help(desk.select(each("CHEM101 B3", "CHEM101 L2")), "pin")
   before = desk.state()
@@ -800,7 +733,7 @@ test "a move that would leave no timetable isn't offered, and leaves nothing to 
 
 test "the help says move just where Enter makes the model's move, which u undoes" (seed: u32) {
   before = each(fixtures.campus_plan(seed, courses: 4), fixtures.busy_plan(seed))
-  var desk = Desk { ..Desk.new(), tally: :pending }
+  var desk = Desk.new(tally: :pending)
   desk.app.plan = before
   for row, course in before.courses() {
     if pinned_names(before, course).is_empty() { continue }
@@ -817,7 +750,7 @@ test "the help says move just where Enter makes the model's move, which u undoes
 }
 
 test "no keys make it panic, at any size" (columns: u8, rows: u8, picks: List<u8>) {
-  var desk = Desk.new((columns % 130, rows % 50))
+  var desk = Desk.new(size: (columns % 130, rows % 50))
   _ = desk.press("abio\rachem\ramath\raphys\r")
   _ = desk.press(each("", "bJob, Mon Tue, 9:00-14:30, , Curie\rbCare, Tue Sun, 0:00-24:00, 1\r"))
   for pick in picks.first_items(40) {
@@ -837,7 +770,7 @@ test "afternoon hours on the 12-hour clock are refused, and the line stays open"
   var desk = Desk.new()
   expect desk.press("achem\r").contains(": 4 complete timetables")
   before = desk.state()
-  expect desk.enter(line).contains("Use the 24-hour clock: write {advice}.")
+  expect desk.add_busy_time(line).contains("Use the 24-hour clock: write {advice}.")
   expect desk.app.busy_line?.text == line and desk.state() == before
 }
 
@@ -854,7 +787,7 @@ test "other hours are on the 24-hour clock" {
 }
 
 test "with a row for each week, the screens and the page are the example's own" {
-  var whole = Desk.new(), split = Desk { ..Desk.new(), app: App.new(fixtures.example_by_week()) }
+  var whole = Desk.new(), split = Desk.new(fixtures.example_by_week())
   for keys in ["achem\ramath\r", "{up}\r{down}{down}\r", "{right}{down}{down}"] {
     expect split.press(keys) == whole.press(keys)
   }
@@ -866,7 +799,7 @@ test "with a row for each week, the screens and the page are the example's own" 
 
 test "rows whose weeks overlap are one class in the details and on the page" {
   term = fixtures.example_with_music(["1-8,Main Hall,Recital Room", "5-12,Main Hall,Recital Room"])
-  var desk = Desk { ..Desk.new(), app: App.new(term) }
+  var desk = Desk.new(term)
   screen = desk.press("amus\r\rp")
   for text in [screen, desk.app.page else panic("it's finished")] {
     expect text.contains("Mon Wed 10:00-10:50, Main Hall Recital Room, weeks 1-12")
