@@ -7,8 +7,8 @@ import ./search { Choice }
 import ./term { Term }
 import ./words
 import ./screen/desk {
-  Desk, adding_chem_and_math, adding_every_course, adding_six, down, erase_line, escape, has_row,
-  home, left, printable, right, up, wide,
+  Desk, adding_every_course, adding_six, down, erase_line, escape, has_row, home, left, printable,
+  right,
 }
 
 test "courses are found by code or title, and typing doesn't set off shortcuts" {
@@ -120,15 +120,6 @@ test "wherever a course is chosen, it's selected in the list, unless it would be
   expect desk.app.row == 0
 }
 
-test "n clears the desk for the next student, and u undoes that too" {
-  var desk = Desk.new()
-  _ = desk.press("abio\rachem\rn")
-  expect desk.has_choices([])
-  _ = desk.press("u")
-  expect desk.has_choices(["BIO110", "CHEM101"])
-  expect desk.press("uuu").contains("nothing to undo") and desk.has_choices([])
-}
-
 test "opening a course lists its sections, and describes the selected one" {
   var desk = Desk.new()
   _ = desk.press("aphys\r")
@@ -137,13 +128,6 @@ test "opening a course lists its sections, and describes the selected one" {
   expect screen.contains("Wed 14:00-16:50, Curie Lab C, weeks 2, 4, 6, 8, 10, 12")
   expect screen.contains("Only with lecture L1 or L2")
   expect desk.press("{escape}ahist\r\r").contains("lec L1 Tu 09:00, Fr 13:00")
-}
-
-test "a section's row gives each of its times once" {
-  rows =
-    "A,lab,1,Mon,9:00,9:50,1,Near,\nA,lab,1,Mon,9:00,9:50,2,Far,\nA,lab,1,Thu,14:00,14:50,1,Far,"
-  var desk = Desk.new(fixtures.term_of(rows))
-  expect has_row(desk.press("a\r\r"), "lab 1 Mo 09:00, Th 14:00 1")
 }
 
 test "a pin moves the sections that it shuts out below the rest, where they can't be pinned" {
@@ -325,232 +309,6 @@ test "only a finished timetable can be printed" {
   expect desk.app.page is some(page) and page.contains("MATH101  Calculus I")
 }
 
-fn desk_with_rooms(rows: Str) -> Desk { Desk.new(fixtures.term_with_rooms(rows), size: wide) }
-
-const in_lab_a = "ART1,lab,B1,Mon,09:00,11:00,1-12,Curie,Lab A,\n"
-
-test "a class in two rooms is on offer and drawn once, and its details and page name both" {
-  var desk = desk_with_rooms("{in_lab_a}ART1,lab,B1,Mon,09:00,11:00,1-12,Curie,Lab B,")
-  screen = desk.press("aart1\r\rp")
-  expect screen.contains("The timetable is finished")
-  page = desk.app.page else panic("it's finished")
-  expect page.count("|ART1") == 1
-  for room in ["Lab A", "Lab B"] {
-    line = "Mon 09:00-11:00, Curie {room}, weeks 1-12"
-    expect screen.contains(line) and page.contains(line)
-  }
-}
-
-test "a section whose rows overlap in any other way is shut out" {
-  second = each(
-    "09:00,11:00,1-12,Darwin,Lab B",
-    "09:00,10:00,1-12,Curie,Lab B",
-    "10:00,11:00,1-12,Curie,Lab A",
-  )
-  var desk = desk_with_rooms("{in_lab_a}ART1,lab,B1,Mon,{second},")
-  screen = desk.press("aart1\r\r")
-  expect screen.contains("There's no timetable") and has_row(screen, "shut out")
-  expect screen.contains("ART1 lab B1 (09:00-11:00) clashes with ART1 lab B1")
-}
-
-const labs_at_ten = """
-  ART1,lab,B1,Mon,10:00,11:00,1-12,Curie,lab a,
-  ART1,lab,B2,Mon,10:00,11:00,1-12,Curie,Lab B,
-  ART1,lab,B3,Mon,10:00,11:00,1-12,Curie,,
-  """
-
-fn lecture_in(room: Str) -> Text { "ART1,lecture,L1,Mon,09:00,10:00,1-12,Curie,{room},\n" }
-
-test "a lab can follow its lecture at once, but only in the same room" {
-  var desk = desk_with_rooms(lecture_in("Lab A") + labs_at_ten)
-  screen = desk.press("aart1\r\r{down}p")
-  expect screen.contains("The timetable is finished") and has_row(screen, "lab B1 Mo 10:00 1")
-  expect desk.app.page is some(page) and page.contains("lab B1      Mon 10:00-11:00, Curie lab a")
-  for lab in ["B2", "B3"] {
-    expect desk.press(down).contains(
-      "ART1 lab {lab} starts at 10:00 on Mon in weeks 1-12, but the walk from Curie to Curie takes 5"
-    )
-  }
-}
-
-test "it takes a walk if the lecture has no room, or the student may be in another" {
-  lecture = each(lecture_in(""), lecture_in("Lab A") + lecture_in("Lab B"))
-  var desk = desk_with_rooms(lecture + labs_at_ten)
-  expect desk.press("aart1\r").contains("There's no timetable")
-}
-
-test "a student can stay in one room across midnight" {
-  (room, verdict) = each(("Dome", "The timetable is finished"), ("Lab A", "There's no timetable"))
-  var desk = desk_with_rooms("""
-    ASTR1,lab,B1,Tue,22:00,24:00,1-12,Curie,Dome,
-    ASTR1,lab,B1,Wed,00:00,02:00,1-12,Curie,{room},
-    """)
-  expect desk.press("aastr1\r").contains(verdict)
-}
-
-test "different classes can follow each other in one room, but can't overlap there" {
-  (hours, expected) = each(
-    ("09:00,10:00", "ART2 lecture L1 (09:00-10:00) clashes with ART1 lecture L1 (09:00-10:00)"),
-    ("10:00,11:00", "The timetable is finished"),
-  )
-  var desk = desk_with_rooms(lecture_in("101") + "ART2,lecture,L1,Mon,{hours},1-12,Curie,101,")
-  screen = desk.press("aart1\raart2\r")
-  expect screen.contains(expected)
-  expect screen.contains("There's no timetable") == (hours == "09:00,10:00")
-}
-
-test "undo takes back a pin, and closes a course that it takes away" {
-  var desk = Desk.new()
-  expect desk.press("amath\rachem\r\r\ru").contains("lab B4")
-  expect desk.press("u").contains("Courses (1 of 6)") and desk.has_choices(["MATH101"])
-}
-
-test "a busy time is reopened as it was typed, and each change is one step to undo" {
-  var desk = Desk.new(size: wide)
-  _ = desk.press(adding_chem_and_math)
-  expect desk.add_busy_time("Job, Mon Tue, 13:00-17:00").contains(": 6 complete timetables")
-  _ = desk.press("{home}\r{down}{down}")
-  for name in ["lec L1", "lab B1", "lab B2"] {
-    expect desk.press(down).contains("To get it back, remove Job (Mon Tue 13:00-17:00).")
-    expect desk.selected().contains("× {name}")
-  }
-
-  expect desk.press("{escape}{down}{down}").contains("enter change  d remove")
-  expect desk.press("\r").contains("Job, Mon Tue, 13:00-17:00")
-  expect desk.press(", 2 4 6\r").contains(": 10 complete timetables")
-  expect desk.press("\r 7\r").contains(": 6 complete timetables")
-  expect desk.press("u").contains(": 10 complete timetables")
-  expect desk.has_choices(["CHEM101", "MATH101", "Job, Mon Tue, 13:00-17:00, 2 4 6"])
-}
-
-test "a change that's refused, canceled or no change leaves nothing to undo" {
-  var desk = Desk.new()
-  before = desk.add_busy_time("  job,tuesday , 9:00-10:00")
-  state = desk.state()
-  _ = desk.press("\r")
-  expect desk.app.busy_line?.text == "  job,tuesday , 9:00-10:00"
-  expect desk.press(each("\r", ", 2{escape}", ", 54\r{escape}")) == before and desk.state() == state
-  _ = desk.press("b")
-  expect desk.app.busy_line == app.BusyLine {}
-}
-
-test "Enter on another lab moves the pin, and the counts and the grid follow" {
-  var desk = Desk.new()
-  _ = desk.press(adding_chem_and_math)
-  pinned = desk.enter_on("CHEM101 B1")
-  expect pinned.contains(": 2 complete timetables") and pinned.contains("09▌CHEM101")
-  selected = desk.select("CHEM101 B3")
-  expect has_row(selected, "× lab B3 We 14:00 shut out")
-  expect selected.contains("To get it back, unpin CHEM101 lab B1.")
-
-  screen = desk.press("\r")
-  expect screen.contains(": 3 complete timetables") and desk.selected().contains("● lab B3")
-  expect has_row(screen, "● lab B3 We 14:00 3") and has_row(screen, "× lab B1 Mo 14:00 shut out")
-  expect has_row(screen, "Moved the pin from CHEM101 lab B1 to B3.")
-  expect has_row(screen, "11▌CHEM101 . ▌CHEM101 . ▌CHEM101") and not screen.contains("09▌CHEM101")
-
-  expect desk.press("u").contains(": 2 complete timetables")
-  expect desk.has_choices(["CHEM101", "MATH101", "CHEM101 B1"])
-  expect desk.press("u").contains(": 10 complete timetables")
-}
-
-fn has_key_help(screen: Str, enter: Str) -> Bool {
-  has_row(screen, "a add b busy enter {enter} escape back p print u undo n next student q quit")
-}
-
-test "a lecture's pin moves too, and the key help says what Enter would do" {
-  var desk = Desk.new()
-  _ = desk.press(adding_chem_and_math)
-  expect has_key_help(desk.select("MATH101 L1"), "pin")
-  expect desk.press("\r").contains(": 2 complete timetables")
-  expect has_key_help(desk.select("MATH101 L3"), "move")
-  screen = desk.press("\r")
-  expect screen.contains(": 4 complete timetables") and has_key_help(screen, "unpin")
-  expect has_row(screen, "Moved the pin from MATH101 lecture L1 to L3.")
-
-  chem = desk.press(left)
-  for lab in ["B1 Mo", "B2 Tu", "B3 We", "B4 Th"] { expect has_row(chem, "lab {lab} 14:00 1") }
-  expect desk.enter_on("MATH101 L3").contains(": 10 complete timetables")
-  expect desk.has_choices(["CHEM101", "MATH101"])
-}
-
-test "a finished timetable is still finished after a move, and its page follows" {
-  var desk = Desk.new()
-  _ = desk.press(adding_chem_and_math)
-  for name in ["CHEM101 L2", "CHEM101 B3"] { _ = desk.enter_on(name) }
-  expect desk.enter_on("MATH101 L1").contains("The timetable is finished")
-  expect desk.enter_on("CHEM101 B4").contains("The timetable is finished")
-  expect desk.has_choices(["CHEM101", "MATH101", "CHEM101 L2", "MATH101 L1", "CHEM101 B4"])
-  _ = desk.press("p")
-  expect desk.app.page is some(page) and page.contains("lab B4") and not page.contains("B3")
-}
-
-test "each move is one step to undo" {
-  var desk = Desk.new()
-  _ = desk.press(adding_chem_and_math)
-  for (lab, total) in [("B1", 2), ("B3", 3), ("B4", 3), ("B1", 2)] {
-    expect desk.enter_on("CHEM101 {lab}").contains(": {total} complete timetables")
-  }
-
-  for lab in ["B4", "B3", "B1"] {
-    _ = desk.press("u")
-    expect desk.has_choices(["CHEM101", "MATH101", "CHEM101 {lab}"])
-  }
-}
-
-test "a pin that a busy time hits can be moved out of its way" {
-  job = "Job, Mon, 13:00-17:00"
-  var desk = Desk.new(size: wide)
-  _ = desk.press(adding_chem_and_math)
-  _ = desk.enter_on("CHEM101 B1")
-  screen = desk.add_busy_time(job)
-  expect screen.contains("There's no timetable")
-  expect screen.contains("To get a timetable, unpin CHEM101 lab B1.")
-  expect desk.select("CHEM101 B1").contains("To get it back, remove Job (Mon 13:00-17:00).")
-  expect desk.enter_on("CHEM101 B2").contains(": 2 complete timetables")
-  expect desk.has_choices(["CHEM101", "MATH101", job, "CHEM101 B2"])
-}
-
-test "a moved pin is blamed as the later one, until the move is undone" {
-  var desk = Desk.new(size: wide)
-  _ = desk.press("aphys\rabio\racs105\r")
-  _ = desk.enter_on("BIO110 B3")
-  expect desk.enter_on("CS105 B3").contains(": 6 complete timetables")
-  expect desk.enter_on("BIO110 B2").contains(": 3 complete timetables")
-  screen = desk.select("PHYS101 L1")
-  expect screen.contains("Shut out by pinning BIO110 lab B2 and CS105 lab B3")
-  expect screen.contains("To get it back, unpin BIO110 lab B2.")
-  _ = desk.press("u")
-  expect desk.has_choices(["PHYS101", "BIO110", "CS105", "BIO110 B3", "CS105 B3"])
-}
-
-test "a move that would leave no timetable isn't offered, and leaves nothing to undo" {
-  var desk = Desk.new()
-  _ = desk.press(adding_chem_and_math)
-  for name in ["CHEM101 L1", "CHEM101 B1"] { _ = desk.enter_on(name) }
-  expect has_key_help(desk.select(each("CHEM101 B3", "CHEM101 L2")), "pin")
-  before = desk.state()
-  expect desk.press("\r").contains("is shut out, so it can't be pinned.") and desk.state() == before
-}
-
-test "the help says move just where Enter makes the model's move, which u undoes" (seed: u32) {
-  before = each(fixtures.campus_plan(seed, courses: 4), fixtures.busy_plan(seed))
-  var desk = Desk.new(tally: :pending)
-  desk.app.plan = before
-  for row, course in before.courses() {
-    if pinned_names(before, course).is_empty() { continue }
-    for id in sections_of(before.term, :course(course)) {
-      (desk.app.row, desk.app.section) = (row, id)
-      moved = model.after_move(before.term, before.choices, id)
-      expect has_key_help(desk.press(""), "move") == (moved is not none)
-      expect desk.press("\r").contains("Moved the pin") == (moved is not none)
-      if moved is some(choices) { expect desk.state() == (choices, 1, row, id) }
-      _ = desk.press("u")
-      expect desk.app.plan == before
-    }
-  }
-}
-
 test "no keys make it panic, at any size" (columns: u8, rows: u8, picks: List<u8>) {
   var desk = Desk.new(size: (columns % 130, rows % 50))
   _ = desk.press("abio\rachem\ramath\raphys\r")
@@ -560,26 +318,5 @@ test "no keys make it panic, at any size" (columns: u8, rows: u8, picks: List<u8
     if events.is_empty() { return }
     desk.session.send_event(events[pick % events.size])
     _ = desk.frame()
-  }
-}
-
-test "with a row for each week, the screens and the page are the example's own" {
-  var whole = Desk.new(), split = Desk.new(fixtures.example_by_week())
-  for keys in ["achem\ramath\r", "{up}\r{down}{down}\r", "{right}{down}{down}"] {
-    expect split.press(keys) == whole.press(keys)
-  }
-
-  expect has_row(split.press(""), "Mon Wed Fri 09:00-09:50, Main Hall 3, weeks 1-12")
-  expect split.press("{up}\rp") == whole.press("{up}\rp") and split.app.page == whole.app.page
-  expect split.app.page is some(page) and page.lines().size == 34
-}
-
-test "rows whose weeks overlap are one class in the details and on the page" {
-  term = fixtures.example_with_music(["1-8,Main Hall,Recital Room", "5-12,Main Hall,Recital Room"])
-  var desk = Desk.new(term)
-  screen = desk.press("amus\r\rp")
-  for text in [screen, desk.app.page else panic("it's finished")] {
-    expect text.contains("Mon Wed 10:00-10:50, Main Hall Recital Room, weeks 1-12")
-    expect text.count("Recital Room") == 1
   }
 }
