@@ -20,33 +20,17 @@ with Env = FakeEnv { vars: Map(), arguments: ["sections.csv", "walks.csv"] },
   Stdout, Console = FakeStdout.new(),
   Terminal = FakeTerminal.new()
 
+// Sends each of these a second after the one before, so that an Esc isn't joined to what follows.
+fn type_slowly(bursts: [Str]) {
+  run_as_written()  // If the last key were lost, the program would rightly keep running.
+  for at, keys in bursts { Stdin.after(1s * (at + 1), keys) }
+}
+
 // Returns what the terminal showed just before the program left its screen.
 fn last_screen() -> Text {
   var pane = tui.Pane.new(80, 24, 0)
   _ = pane.push(Stdout.out.cut_bytes("\x1b[?1049l").0)
   pane.frame(0).text()
-}
-
-test "q quits, and the terminal is put back" {
-  // If the q were lost, the program would rightly keep running.
-  run_as_written()
-  Stdin.after(1s, "amath\r")
-  Stdin.after(2s, "q")
-  expect main() == 0 and Terminal.mode is :normal
-  expect last_screen().contains("Calculus") and last_screen().contains("3 complete timetables")
-}
-
-test "Ctrl-C isn't a success" {
-  run_as_written()
-  Stdin.after(1s, "\x03")
-  expect main() == 130
-}
-
-test "the terminal is put back after SIGTERM" {
-  run_as_written()  // If the signal were lost, the program would rightly keep running.
-  Signals.after(1s, :term)
-  _ = main()
-  expect Terminal.mode is :normal and Signals.exit_signal == :term
 }
 
 test "it says so if there's no terminal" {
@@ -61,21 +45,44 @@ test "a mistake in a file is reported with the file's name" {
   expect Log.lines == [`picker: "sections.csv": line 1: there's no column called kind`]
 }
 
+test "q quits, and the terminal is put back" {
+  type_slowly(["amath\r", "q"])
+  expect main() == 0 and Terminal.mode is :normal
+  expect last_screen().contains("Calculus") and last_screen().contains("3 complete timetables")
+}
+
+test "Ctrl-C isn't a success" {
+  type_slowly(["\x03"])
+  expect main() == 130
+}
+
+test "the terminal is put back after SIGTERM" {
+  run_as_written()  // If the signal were lost, the program would rightly keep running.
+  Signals.after(1s, :term)
+  _ = main()
+  expect Terminal.mode is :normal and Signals.exit_signal == :term
+}
+
 test "a finished timetable is saved, and an unfinished one isn't" {
-  run_as_written()
-  Stdin.after(1s, "amath\rp")
-  Stdin.after(2s, "\r\rp")
-  Stdin.after(3s, "q")
+  type_slowly(["amath\rp", "\r\rp", "q"])
   expect main() == 0 and last_screen().contains("Saved timetables/timetable-1.txt")
   expect io.list_names("timetables") == ["timetable-1.txt"]
   expect io.read_text("timetables/timetable-1.txt").contains("lecture L1  Mon Wed Fri 09:00-09:50")
 }
 
+test "it says so if the timetable can't be saved, and carries on" {
+  Fs.free_bytes = 0
+  type_slowly(["amus\rp", "q"])
+  expect main() == 0 and last_screen().contains("Couldn't save the timetable")
+}
+
+test "a name that's typed after a, in an open course, saves no page" {
+  type_slowly(["amus\r\raphys", "\x1b", "q"])
+  expect main() == 0 and not io.exists("timetables")
+}
+
 test "a still opens the search if an Esc arrives with it, and so is read as Alt" {
-  run_as_written()
-  Stdin.after(1s, "amus\r\r")
-  Stdin.after(2s, "\x1baphys\r")
-  Stdin.after(3s, "q")
+  type_slowly(["amus\r\r", "\x1baphys\r", "q"])
   expect main() == 0 and not io.exists("timetables")
   expect last_screen().contains("Courses (2 of 6)")
 }
@@ -83,28 +90,6 @@ test "a still opens the search if an Esc arrives with it, and so is read as Alt"
 test "b still opens the line if an Esc arrives with it" {
   type_slowly(["amus\r\r", "\x1bbSquash, Sat, 9:00-10:00\r", "q"])
   expect main() == 0 and last_screen().contains("Squash: Sat 09:00-10:00")
-}
-
-test "it says so if the timetable can't be saved, and carries on" {
-  run_as_written()
-  Fs.free_bytes = 0
-  Stdin.after(1s, "amus\rp")
-  Stdin.after(2s, "q")
-  expect main() == 0 and last_screen().contains("Couldn't save the timetable")
-}
-
-test "a name that's typed after a, in an open course, saves no page" {
-  run_as_written()
-  Stdin.after(1s, "amus\r\raphys")
-  Stdin.after(2s, "\x1b")
-  Stdin.after(3s, "q")
-  expect main() == 0 and not io.exists("timetables")
-}
-
-// Sends each of these a second after the one before, so that an Esc isn't joined to what follows.
-fn type_slowly(bursts: [Str]) {
-  run_as_written()
-  for at, keys in bursts { Stdin.after(1s * (at + 1), keys) }
 }
 
 test "the line or the search stays open after Alt-Backspace or Alt-D, until Esc" {
