@@ -45,6 +45,21 @@ test "a mistake in a file is reported with the file's name" {
   expect Log.lines == [`picker: "sections.csv": line 1: there's no column called kind`]
 }
 
+test "a mistake in the walks is reported with that file's name" {
+  run_as_written()
+  Env.arguments = ["sections.csv", "w.csv"]
+  Fs.files["w.csv"] = copy "from,to,minutes\nCurie,Darwin,four\n".bytes
+  expect main() == 1
+  expect Log.lines
+    == ["picker: \"w.csv\": line 2: `minutes` should be a whole number up to 1440, not \"four\""]
+}
+
+test "a missing file is reported by its name" {
+  run_as_written()
+  Env.arguments = ["nope.csv", "walks.csv"]
+  expect main() == 1 and Log.lines == [`picker: "nope.csv": no such file or folder`]
+}
+
 test "q quits, and the terminal is put back" {
   type_slowly(["amath\r", "q"])
   expect main() == 0 and Terminal.mode is :normal

@@ -26,6 +26,29 @@ test "a pin moves the sections that it shuts out below the rest, where they can'
   expect desk.has_choices(["MATH101", "CHEM101"])
 }
 
+test "a pin says how many sections it shuts out" {
+  (code, lost) = each(("ECON100", "1 section"), ("MUS115", "0 sections"))
+  var desk = Desk.new()
+  _ = desk.press("a{code}\r")
+  expect has_row(desk.enter_on("{code} L1"), "Pinned {code} lecture L1, which shuts out {lost}.")
+}
+
+test "a course's row ends in its pins, and its details say what's on offer" {
+  var desk = Desk.new()
+  screen = desk.press("aphys\r")
+  expect has_row(screen, "2 of 2 lectures on offer") and has_row(screen, "3 of 3 labs on offer")
+
+  _ = desk.enter_on("PHYS101 B2")
+  pinned = desk.press(escape)
+  expect has_row(desk.selected(), "PHYS101 Mechanics B2") and desk.selected().trim().ends_with("B2")
+  expect has_row(pinned, "2 of 2 lectures on offer")
+  expect has_row(pinned, "lab B2 (pinned): Wed 14:00-16:50, Curie Lab C, weeks 2, 4, 6, 8, 10, 12")
+
+  _ = desk.enter_on("PHYS101 L1")
+  _ = desk.press(escape)
+  expect desk.selected().trim().ends_with(" L1 B2")
+}
+
 test "the grid shows pins, what they settle, and where the selected section would go" {
   var desk = Desk.new()
   expect has_row(desk.press("achem\r\r"), "09?CHEM101 . ?CHEM101 . ?CHEM101")

@@ -3,7 +3,7 @@ import /src/app { App }
 import /src/fixtures
 import /src/search { Choice }
 import /src/term { CourseId }
-import ./desk { Desk, adding_six, down, escape, home, left, printable, right }
+import ./desk { Desk, adding_six, down, escape, has_row, home, left, printable, right }
 
 test "courses are found by code or title, and typing doesn't set off shortcuts" {
   var desk = Desk.new()
@@ -105,4 +105,13 @@ test "wherever a course is chosen, it's selected in the list, unless it would be
   // The list has the keys again.
   _ = desk.press(home)
   expect desk.app.row == 0
+}
+
+test "the search ticks the courses that are picked, and Enter adds the selected one" {
+  var desk = Desk.new()
+  screen = desk.press("achem\ra101")
+  expect has_row(screen, "✓ CHEM101 General Chemistry") and screen.count("✓") == 1
+  expect has_row(screen, "MATH101 Calculus I") and has_row(screen, "PHYS101 Mechanics")
+  expect desk.press("{down}\r").contains(": 10 complete timetables")
+  expect desk.has_choices(["CHEM101", "MATH101"])
 }

@@ -2,7 +2,10 @@
 import random
 import /src/campus
 import /src/explain
-import ./desk { Desk, adding_every_course, down, erase_line, escape, left, right }
+import ./desk {
+  Desk, adding_chem_and_math, adding_every_course, down, erase_line, escape, has_row, left, right,
+  wide,
+}
 
 test "it says when courses can't be taken together, until one is dropped" {
   var desk = Desk.new()
@@ -18,6 +21,32 @@ test "a section that's shut out is explained, and a long explanation scrolls" {
   screen = desk.select("MATH101 L1")
   expect screen.contains("Shut out by pinning CHEM101 lab B1") and not screen.contains("To get it")
   expect desk.press("]]]").contains("To get it back, unpin CHEM101 lab B1.")
+}
+
+test "an explanation scrolls back to where it was" {
+  var desk = Desk.new()
+  _ = desk.press(adding_chem_and_math)
+  _ = desk.enter_on("CHEM101 B1")
+  before = desk.select("MATH101 L1")
+  expect desk.press("]]]").contains("To get it back, unpin CHEM101 lab B1.")
+  expect desk.press("[[[") == before
+}
+
+test "busy times with the same name and hours are each a cause, with their own weeks" {
+  var desk = Desk.new(size: wide)
+  _ = desk.press("amus\r")
+  for weeks in ["1-3", "7 9"] { _ = desk.add_busy_time("Job, Mon, 10:00-12:00, {weeks}") }
+  screen = desk.select("MUS115 L1")
+  expect screen.count("Shut out by") == 2
+  for weeks in ["1-3", "7, 9"] {
+    expect has_row(screen, "clashes with Job (10:00-12:00) on Mon in weeks {weeks}.")
+  }
+
+  expect has_row(
+    screen,
+    "To get it back, remove Job (Mon 10:00-12:00, weeks 1-3) and remove Job (Mon 10:00-12:00, "
+      + "weeks 7, 9).",
+  )
 }
 
 test "the explanation on the screen is never a stale one" (seed: u32, picks: List<u8>) {

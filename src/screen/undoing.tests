@@ -1,11 +1,24 @@
 // What `u` takes back, and what leaves it nothing to undo.
 import /src/app
-import ./desk { Desk, adding_chem_and_math, down, escape, home, wide }
+import ./desk { Desk, adding_chem_and_math, down, escape, has_row, home, wide }
 
 test "undo takes back a pin, and closes a course that it takes away" {
   var desk = Desk.new()
   expect desk.press("amath\rachem\r\r\ru").contains("lab B4")
   expect desk.press("u").contains("Courses (1 of 6)") and desk.has_choices(["MATH101"])
+}
+
+test "a dropped course comes back in its row, with its pin" {
+  var desk = Desk.new()
+  _ = desk.press(adding_chem_and_math)
+  _ = desk.enter_on("CHEM101 B1")
+  dropped = desk.press("{escape}d")
+  expect has_row(dropped, "Dropped CHEM101.") and dropped.contains(": 3 complete timetables")
+
+  screen = desk.press("u")
+  expect screen.contains(": 2 complete timetables")
+  expect has_row(screen.lines()[2], "CHEM101 General Chemistry B1")
+  expect desk.has_choices(["CHEM101", "MATH101", "CHEM101 B1"])
 }
 
 test "each move is one step to undo" {
@@ -57,4 +70,12 @@ test "n clears the desk for the next student, and u undoes that too" {
   _ = desk.press("u")
   expect desk.has_choices(["BIO110", "CHEM101"])
   expect desk.press("uuu").contains("nothing to undo") and desk.has_choices([])
+}
+
+test "n leaves nothing to undo if there are no choices" {
+  var desk = Desk.new()
+  expect has_row(desk.press("nu"), "There's nothing to undo.")
+  expect has_row(desk.press("amus\rn"), "Ready for the next student.")
+  _ = desk.press("nu")
+  expect desk.has_choices(["MUS115"])
 }
