@@ -4,7 +4,7 @@ import ./busy { BusyTime }
 import ./plan { Plan, sections_of }
 import ./rules { Conflict, time_and_building }
 import ./search { Choice }
-import ./term { Day, Meeting, Room, SectionId, Term, Week }
+import ./term { Day, Meeting, Room, SectionId, Term, Week, join_weeks }
 import ./wording { clock, hours, section_name }
 
 // A `cause` names some choices, and the `evidence` after it shows the classes that are at fault.
@@ -209,8 +209,8 @@ fn describe_pair(term: Term, one: Class, other: Class) -> Text {
 fn describe_classes(term: Term, earlier: Class, later: Class) -> Text {
   (from, to) = (earlier.meeting, later.meeting)
   if to.start < from.end {
-    return "{earlier.name} ({hours(from)}) clashes with {later.name} ({hours(to)}) "
-      + "on {from.day.label} in {weeks_of_clash(earlier, later)}."
+    return "{earlier.name} ({hours(from.start, from.end)}) clashes with {later.name} "
+      + "({hours(to.start, to.end)}) on {from.day.label} in {weeks_of_clash(earlier, later)}."
   }
 
   "{earlier.name} ends at {clock(from.end)} and {later.name} starts at {clock(to.start)} "
@@ -227,11 +227,11 @@ fn describe_night(term: Term, earlier: Class, later: Class) -> Text {
 // Names the weeks of `earlier` in which something is true of one of its meetings and one of
 // `later`.
 fn weeks_when(earlier: Class, later: Class, is_true: fn(Meeting, Week, Meeting) -> Bool) -> Text {
-  weeks = earlier.that_day.flat_map(from => {
+  weeks = earlier.that_day.map(from => {
     from.weeks.filter(week => later.that_day.any(to => is_true(from, week, to)))
   })
 
-  wording.weeks(Set.of(weeks).keys().sorted())
+  wording.weeks(join_weeks(weeks))
 }
 
 // A clash is named by its hours alone. But a section's rows at one time and building are one class.

@@ -2,7 +2,7 @@
 import unicode
 import extra/tui { Frame, Style }
 import ./busy { BusyTime }
-import ./term { Day, Meeting, SectionId, Term }
+import ./term { Day, Meeting, SectionId, Term, join_weeks }
 import ./wording
 
 // `edge` is one character, which runs down the left of each class so that it shows without color.
@@ -124,11 +124,11 @@ fn Class.draw(self, edit frame: Frame, term: Term, area: Area) {
   (entry, meetings) = (@entry, @meetings)
   section = term.sections[entry.section]
   places = Set.of(meetings.map(meeting => wording.place(term, meeting))).keys()
-  weeks = Set.of(meetings.flat_map(meeting => meeting.weeks)).keys().sorted()
+  weeks = join_weeks(meetings.map(meeting => meeting.weeks))
   lines = [
     copy term.courses[section.course].code,
     "{section.kind.name[..3]} {section.name}",
-    wording.hours(meetings[0]),
+    wording.hours(meetings[0].start, meetings[0].end),
     places.join(" or "),
     wording.weeks(weeks),
   ]
@@ -153,7 +153,7 @@ fn BusyTimes.draw_one(
     .filled_by(area.bottom - area.top, at => area.free_part(area.top + at, taken))
     .filter(part => part.width() > 0)
   name_at = parts.find_max_by(part => part.width()) else return
-  var lines: List<Text> = [time.name, wording.busy_hours(time)]
+  var lines: List<Text> = [time.name, wording.hours(time.start, time.end)]
   if time.building is some(building) { lines.push(term.buildings[building]) }
   lines.push(wording.busy_weeks(time))
   for at, part in parts {

@@ -3,7 +3,7 @@ import csv
 import unicode
 import ./term {
   BuildingId, Course, CourseId, Day, Kind, Meeting, Minute, Room, Section, SectionId, Term, Week,
-  is_filed_as, is_well_filed,
+  is_filed_as, is_well_filed, join_weeks,
 }
 
 // Something that's wrong with a file or a typed line, in words for the adviser.
@@ -224,8 +224,7 @@ fn add_meeting(edit meetings: List<Meeting>, meeting: Meeting) {
   added = Meeting { ..meeting, room: first.room }
   edit same = meetings.first_where(known => known == Meeting { ..added, weeks: known.weeks })
     else return meetings.push(added)
-  for week in added.weeks { same.weeks.push_unique(week) }
-  same.weeks.sort()
+  same.weeks = join_weeks([same.weeks, added.weeks])
 }
 
 fn Draft.add_row(edit self, row: csv.Reader, walks: Walks) {

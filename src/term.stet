@@ -23,6 +23,16 @@ pub type Minute = Int where 0 <= it <= minutes_per_day
 // A year has no more than 53 weeks, and some terms begin with a week 0.
 pub type Week = Int where 0 <= it <= 53
 
+// Returns the weeks that are in any of the lists, in order and each of them once.
+pub fn join_weeks(lists: [List<Week>]) -> List<Week> {
+  var weeks = lists.flat_map(list => list)
+  weeks.sort()
+  weeks.dedup()
+  weeks
+}
+
+expect join_weeks([[3, 53], [], [0, 3, 4]]) == [0, 3, 4, 53]
+
 // Rooms are matched by their keys, which searches compare too often to work out each time. Both
 // fields are empty if a row names no room.
 pub type Room { pub readonly name: Text, pub readonly key: Text }

@@ -16,7 +16,7 @@ pub fn weeks(numbers: [Week]) -> Text {
   "{if numbers.size == 1 { "week" } else { "weeks" }} {runs.join(", ")}"
 }
 
-pub fn hours(meeting: Meeting) -> Text { "{clock(meeting.start)}-{clock(meeting.end)}" }
+pub fn hours(start: Minute, end: Minute) -> Text { "{clock(start)}-{clock(end)}" }
 
 pub fn place(term: Term, meeting: Meeting) -> Text {
   "{term.buildings[meeting.building]} {meeting.room.name}".trim()
@@ -49,15 +49,14 @@ pub fn schedule(term: Term, id: SectionId) -> List<Text> {
   patterns = meetings_in_order(term, id).group_by(meeting => Meeting { ..meeting, day: :monday })
   patterns.values().map(same => {
     days = same.map(meeting => meeting.day.label).join(" ")
-    "{days} {hours(same[0])}, {place(term, same[0])}, {weeks(same[0].weeks)}"
+    first = same[0]
+    "{days} {hours(first.start, first.end)}, {place(term, first)}, {weeks(first.weeks)}"
   })
 }
 
-pub fn busy_hours(time: BusyTime) -> Text { "{clock(time.start)}-{clock(time.end)}" }
-
 // Such as "Mon Tue 13:00-17:00".
 pub fn days_and_hours(time: BusyTime) -> Text {
-  "{time.days.map(day => day.label).join(" ")} {busy_hours(time)}"
+  "{time.days.map(day => day.label).join(" ")} {hours(time.start, time.end)}"
 }
 
 pub fn busy_weeks(time: BusyTime) -> Text {
