@@ -1,10 +1,11 @@
 // Says in words why a section is shut out, or why there's no timetable at all.
 import ./blame { Blocker }
 import ./busy { BusyTime }
+import ./collision { Collision, Commitment, Walk }
 import ./plan { Plan, sections_of }
-import ./rules { Conflict, time_and_building }
+import ./rules { Conflict }
 import ./search { Choice }
-import ./term { Day, Meeting, Room, SectionId, Term, Week, join_weeks }
+import ./term { SectionId, Term }
 import ./wording { clock, hours, section_name }
 
 // A `cause` names some choices, and the `evidence` after it shows the classes that are at fault.
@@ -157,19 +158,12 @@ fn first_busy_conflict(term: Term, section: SectionId, choices: [Choice]) -> Lin
   for choice in choices {
     :busy(time) = choice else continue
     (at, day) = rules.busy_conflict(term, section, time) else continue
-    class = class_of(term, section, at)
-    return :evidence(describe_pair(term, class, as_class(time, day, class)))
+    return :evidence(
+      describe_collision(term, collision.with_busy_time(term, section, at, time, day))
+    )
   }
 
   none
-}
-
-// One with no building can only overlap `other`, and the words for that name no building.
-fn as_class(time: BusyTime, day: Day, other: Class) -> Class {
-  building = time.building else other.meeting.building
-  (start, end, weeks) = (time.start, time.end, time.weeks)
-  meeting = Meeting { day, start, end, weeks, building, room: Room("") }
-  Class { name: time.name, section: none, meeting, that_day: [meeting] }
 }
 
 fn describe(term: Term, a: SectionId, b: SectionId, conflict: Conflict) -> Text {
@@ -180,81 +174,35 @@ fn describe(term: Term, a: SectionId, b: SectionId, conflict: Conflict) -> Text 
       allowed = wording.tied_lectures(term, lab)
       "{section_name(term, lab)} is tied to {allowed}, not {term.sections[lecture].name}."
     }
-    :classes(i, j) => describe_pair(term, class_of(term, a, i), class_of(term, b, j))
+    :classes(i, j) => describe_collision(term, collision.between_classes(term, a, i, b, j))
   }
 }
 
-// One side of a conflict. What's said of `meeting` may be true of others that its section has on
-// `that_day`, as when the room changes by the week.
-type Class { name: Text, section: SectionId?, meeting: Meeting, that_day: List<Meeting> }
+fn describe_collision(term: Term, found: Collision) -> Text {
+  (earlier, later) = (found.earlier, found.later)
+  (first, second) = (commitment_name(term, earlier), commitment_name(term, later))
+  when = "on {earlier.day.label} in {wording.weeks(found.weeks)}"
+  walk = found.walk
+    else return "{first} ({hours(earlier.start, earlier.end)}) clashes with "
+      + "{second} ({hours(later.start, later.end)}) {when}."
 
-fn class_of(term: Term, section: SectionId, at: Size) -> Class {
-  meetings = term.sections[section].meetings
-  that_day = meetings.filter(other => other.day == meetings[at].day)
-  Class { name: section_name(term, section), section, meeting: meetings[at], that_day }
-}
-
-fn describe_pair(term: Term, one: Class, other: Class) -> Text {
-  if rules.is_late_overnight(term, one.meeting, other.meeting) {
-    describe_night(term, one, other)
-  } else if rules.is_late_overnight(term, other.meeting, one.meeting) {
-    describe_night(term, other, one)
-  } else if one.meeting.start <= other.meeting.start {
-    describe_classes(term, one, other)
+  ends = "{first} ends at {clock(earlier.end)}"
+  starts = "{second} starts at {clock(later.start)}"
+  if earlier.day == later.day {
+    "{ends} and {starts} {when}, but {describe_walk(term, walk)}."
   } else {
-    describe_classes(term, other, one)
+    "{ends} {when} and {starts} the next day, but {describe_walk(term, walk)}."
   }
 }
 
-fn describe_classes(term: Term, earlier: Class, later: Class) -> Text {
-  (from, to) = (earlier.meeting, later.meeting)
-  if to.start < from.end {
-    return "{earlier.name} ({hours(from.start, from.end)}) clashes with {later.name} "
-      + "({hours(to.start, to.end)}) on {from.day.label} in {weeks_of_clash(earlier, later)}."
+fn commitment_name(term: Term, commitment: Commitment) -> Text {
+  match commitment.source {
+    :class(section, _) => section_name(term, section)
+    :busy_time(time) => time.name
   }
-
-  "{earlier.name} ends at {clock(from.end)} and {later.name} starts at {clock(to.start)} "
-    + "on {from.day.label} in {weeks_of_walk(earlier, later)}, but {describe_walk(term, from, to)}."
 }
 
-fn describe_night(term: Term, earlier: Class, later: Class) -> Text {
-  (from, to) = (earlier.meeting, later.meeting)
-  weeks = weeks_of_walk(earlier, later)
-  "{earlier.name} ends at {clock(from.end)} on {from.day.label} in {weeks} and {later.name} "
-    + "starts at {clock(to.start)} the next day, but {describe_walk(term, from, to)}."
-}
-
-// Names the weeks of `earlier` in which something is true of one of its meetings and one of
-// `later`.
-fn weeks_when(earlier: Class, later: Class, is_true: fn(Meeting, Week, Meeting) -> Bool) -> Text {
-  weeks = earlier.that_day.map(from => {
-    from.weeks.filter(week => later.that_day.any(to => is_true(from, week, to)))
-  })
-
-  wording.weeks(join_weeks(weeks))
-}
-
-// A clash is named by its hours alone. But a section's rows at one time and building are one class.
-fn weeks_of_clash(earlier: Class, later: Class) -> Text {
-  weeks_when(earlier, later, (from, week, to) => {
-    (from.start, from.end) == (earlier.meeting.start, earlier.meeting.end)
-      and (to.start, to.end) == (later.meeting.start, later.meeting.end)
-      and (earlier.section != later.section or time_and_building(from) != time_and_building(to))
-      and to.weeks.has(week)
-  })
-}
-
-// A walk is named by when and where the student leaves, and when and where they have to arrive.
-fn weeks_of_walk(earlier: Class, later: Class) -> Text {
-  weeks_when(earlier, later, (from, week, to) => {
-    (from.end, from.building) == (earlier.meeting.end, earlier.meeting.building)
-      and (to.start, to.building) == (later.meeting.start, later.meeting.building)
-      and not from.shares_room_with(to)
-      and if from.day == to.day { to.weeks.has(week) } else { rules.is_followed_by(from, week, to) }
-  })
-}
-
-fn describe_walk(term: Term, from: Meeting, to: Meeting) -> Text {
-  walk = rules.walking_time(term, from, to).with_noun("minute", "minutes")
-  "the walk from {term.buildings[from.building]} to {term.buildings[to.building]} takes {walk}"
+fn describe_walk(term: Term, walk: Walk) -> Text {
+  minutes = Int(walk.minutes).with_noun("minute", "minutes")
+  "the walk from {term.buildings[walk.from]} to {term.buildings[walk.to]} takes {minutes}"
 }

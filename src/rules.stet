@@ -75,18 +75,18 @@ pub type Conflict =
   // These classes, by their positions in the two sections, overlap or are too far apart.
   | classes(Size, Size)
 
-pub fn walking_time(term: Term, from: Meeting, to: Meeting) -> Int {
+fn walking_time(term: Term, from: Meeting, to: Meeting) -> Int {
   if from.shares_room_with(to) { return 0 }
   term.walks.get((from.building, to.building)) else panic("every walk is loaded with the term")
 }
 
 // Whether `to` is held on the day after the class of `from` in this week.
-pub fn is_followed_by(from: Meeting, week: Week, to: Meeting) -> Bool {
+fn is_followed_by(from: Meeting, week: Week, to: Meeting) -> Bool {
   to.weeks.any(other => other * 7 + Int(to.day) == week * 7 + Int(from.day) + 1)
 }
 
 // Searches ask this of most pairs of classes, and are about 10% slower if it isn't inlined.
-pub inline fn is_late_overnight(term: Term, from: Meeting, to: Meeting) -> Bool {
+inline fn is_late_overnight(term: Term, from: Meeting, to: Meeting) -> Bool {
   claim result == (is_on_the_eve_of(from, to) and not can_walk(term, from, to, 1))
 
   Int(to.day) == (Int(from.day) + 1) % 7
