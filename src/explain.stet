@@ -2,8 +2,9 @@
 import ./blame { Blocker }
 import ./busy { BusyTime }
 import ./collision { Collision, Commitment, Walk }
-import ./plan { Plan, sections_of }
-import ./rules { Conflict }
+import ./evidence { Fact }
+import ./plan { Plan }
+import ./rules
 import ./search { Choice }
 import ./term { SectionId, Term }
 import ./wording { clock, hours, section_name }
@@ -44,28 +45,32 @@ pub fn why_shut_out(plan: Plan, section: SectionId, blockers: [Blocker]) -> List
   term = plan.term
   if rules.conflict(term, section, section) is not none {
     return [Line.cause("Nobody can get to all of this section's classes.")]
-      + evidence(term, [:pin(section)])
+      + evidence_against(term, [:pin(section)])
   }
 
   course = term.sections[section].course
   if blockers.any(blocker => blocker.choice == :course(course)) {
     return [Line.cause("No timetable for {term.courses[course].code} has it, whatever is chosen.")]
-      + evidence(term, [:pin(section), :course(course)])
+      + evidence_against(term, [:pin(section), :course(course)])
   }
 
-  blockers.flat_map(blocker => {
-    cause = [blocker.choice] + blocker.along_with
-    [Line.cause("Shut out by {choice_names(plan, cause)}.")]
-      + evidence(term, [Choice.pin(section)] + cause)
-  }) + [Line.remedy("To get it back, {undoing(plan, blockers)}.")]
+  causes(plan, [:pin(section)], blockers, opening: "Shut out by")
+    + [Line.remedy("To get it back, {undoing(plan, blockers)}.")]
 }
 
 pub fn why_no_timetable(plan: Plan) -> List<Line> {
   blockers = plan.blockers()
+  causes(plan, [], blockers, opening: "No timetable allows")
+    + [Line.remedy("To get a timetable, {undoing(plan, blockers)}.")]
+}
+
+// Gives each blocker's cause, and the evidence that it leaves no timetable with what's `wanted`.
+fn causes(plan: Plan, wanted: [Choice], blockers: [Blocker], opening: Str) -> List<Line> {
   blockers.flat_map(blocker => {
     cause = [blocker.choice] + blocker.along_with
-    [Line.cause("No timetable allows {choice_names(plan, cause)}.")] + evidence(plan.term, cause)
-  }) + [Line.remedy("To get a timetable, {undoing(plan, blockers)}.")]
+    [Line.cause("{opening} {choice_names(plan, cause)}.")]
+      + evidence_against(plan.term, wanted + cause)
+  })
 }
 
 // Joins phrases as "a, b and c".
@@ -110,71 +115,21 @@ fn undoing(plan: Plan, blockers: [Blocker]) -> Text {
   }))
 }
 
-// Shows why choices that leave no timetable can't be honored together.
-fn evidence(term: Term, choices: [Choice]) -> List<Line> {
-  groups = choices.flat_map(choice => {
-    sections_of(term, choice).group_by(id => term.sections[id].kind).values()
-  })
-
-  // The student has to be in these, since they're pinned or have no alternative.
-  fixed = groups.filter(group => group.size == 1).map(group => group[0])
-  for at, section in fixed {
-    if first_conflict(term, section, fixed[at..]) is some(line) { return [line] }
-    if first_busy_conflict(term, section, choices) is some(line) { return [line] }
-  }
-
-  var partial = List<Line>()
-  for group in groups {
-    if group.any(section => fixed.has(section)) { continue }
-    lines = group.filter_map(section => {
-      first_conflict(term, section, [section])
-        else first_conflict(term, section, fixed)
-        else first_busy_conflict(term, section, choices)
-    })
-
-    if lines.size == group.size {
-      first = term.sections[group[0]]
-      return [Line.evidence("That leaves no {term.courses[first.course].code} {first.kind.name}:")]
-        + lines
-    }
-
-    partial.append(lines)
-  }
-
-  partial + [Line.evidence("Each way to choose the remaining sections has a conflict among them.")]
+fn evidence_against(term: Term, choices: [Choice]) -> List<Line> {
+  evidence.against(term, choices).map(fact => Line.evidence(describe(term, fact)))
 }
 
-fn first_conflict(term: Term, section: SectionId, others: [SectionId]) -> Line? {
-  for other in others {
-    if rules.conflict(term, section, other) is some(found) {
-      return :evidence(describe(term, section, other, found))
-    }
-  }
-
-  none
-}
-
-fn first_busy_conflict(term: Term, section: SectionId, choices: [Choice]) -> Line? {
-  for choice in choices {
-    :busy(time) = choice else continue
-    (at, day) = rules.busy_conflict(term, section, time) else continue
-    return :evidence(
-      describe_collision(term, collision.with_busy_time(term, section, at, time, day))
-    )
-  }
-
-  none
-}
-
-fn describe(term: Term, a: SectionId, b: SectionId, conflict: Conflict) -> Text {
-  match conflict {
-    :alternatives => "A student takes only one {term.sections[a].kind.name} of a course."
-    :wrong_lecture => {
-      (lab, lecture) = if term.sections[a].kind is :lab { (a, b) } else { (b, a) }
+fn describe(term: Term, fact: Fact) -> Text {
+  match fact {
+    :only_one(kind) => "A student takes only one {kind.name} of a course."
+    :wrong_lecture(lab, lecture) => {
       allowed = wording.tied_lectures(term, lab)
       "{section_name(term, lab)} is tied to {allowed}, not {term.sections[lecture].name}."
     }
-    :classes(i, j) => describe_collision(term, collision.between_classes(term, a, i, b, j))
+    :collision(found) => describe_collision(term, found)
+    :none_left(course, kind) => "That leaves no {term.courses[course].code} {kind.name}:"
+    :conflict_among_the_rest =>
+      "Each way to choose the remaining sections has a conflict among them."
   }
 }
 
