@@ -1,7 +1,7 @@
 // The state of the interface, and what the adviser can do to it. This module draws nothing.
 import unicode
+import ./assessment { Action, Assessment }
 import ./busy { BusyTime }
-import ./explain
 import ./plan { Plan, max_busy_times, sections_of }
 import ./sheet
 import ./term { CourseId, SectionId, Term, is_well_filed }
@@ -26,7 +26,7 @@ pub data App {
   row: Size = 0,
   // The selected section of the selected course, if that course is open.
   section: SectionId? = none,
-  explanation: explain.Latest,
+  assessment: Assessment,
   catalog: Catalog? = none,
   busy_line: BusyLine? = none,
   // A page that the adviser has asked to print, until main takes it.
@@ -38,7 +38,7 @@ pub data App {
 pub fn App.new(take loaded: Term) -> App {
   proved require is_well_filed(loaded)
 
-  App { plan: Plan.new(Frozen.of(loaded)), explanation: explain.Latest.new() }
+  App { plan: Plan.new(Frozen.of(loaded)), assessment: Assessment.new() }
 }
 
 fn App.remember(edit self) { @history.push(Frozen.of(@plan)) }
@@ -135,35 +135,46 @@ pub fn App.listed_sections(self, course: CourseId) -> List<SectionId> {
   sections_of(@plan.term, :course(course)).sorted_by(section => not @plan.offered.has(section))
 }
 
-pub fn App.toggle_pin(edit self, section: SectionId) {
-  name = wording.section_name(@plan.term, section)
-  before = @plan.offered.size
-  if @plan.is_pinned(section) {
-    @remember()
-    @plan.withdraw(:pin(section))
-    gained = @plan.offered.size - before
-    @notice = "Unpinned {name}, which brings back {gained.with_noun("section", "sections")}."
-    return
-  }
-
-  earlier = Frozen.of(@plan)
-  if not @plan.pin(section) {
-    return @notice.add("{name} is shut out, so it can't be pinned.")
-  }
-
-  @history.push(earlier)
-  lost = before - @plan.offered.size
-  @notice = "Pinned {name}, which shuts out {lost.with_noun("section", "sections")}."
+// Says what Enter would do on this section.
+pub fn App.action_on(edit self, section: SectionId) -> Action {
+  @assessment.update(@plan, section)
+  @assessment.action else panic("a section has been assessed")
 }
 
-pub fn App.move_pin(edit self, to: SectionId) {
+pub fn App.enter_on(edit self, section: SectionId) {
+  match @action_on(section) {
+    :pin => @pin(section)
+    :unpin => @unpin(section)
+    :move_pin => @move_pin(section)
+    :refuse => @notice = "{@section_name(section)} is shut out, so it can't be pinned."
+  }
+}
+
+fn App.section_name(self, section: SectionId) -> Text { wording.section_name(@plan.term, section) }
+
+fn App.pin(edit self, section: SectionId) {
+  before = @plan.offered.size
+  @remember()
+  if not @plan.pin(section) { panic("a pin is only offered where it can be made") }
+  lost = (before - @plan.offered.size).with_noun("section", "sections")
+  @notice = "Pinned {@section_name(section)}, which shuts out {lost}."
+}
+
+fn App.unpin(edit self, section: SectionId) {
+  before = @plan.offered.size
+  @remember()
+  @plan.withdraw(:pin(section))
+  gained = (@plan.offered.size - before).with_noun("section", "sections")
+  @notice = "Unpinned {@section_name(section)}, which brings back {gained}."
+}
+
+fn App.move_pin(edit self, to: SectionId) {
   // It's one step for `undo`.
   claim identical(@history, old @history + [Frozen.of(old @plan)])
 
   @remember()
   from = @plan.move_pin(to) else panic("a move is only offered where it can be made")
-  term = @plan.term
-  @notice = "Moved the pin from {wording.section_name(term, from)} to {term.sections[to].name}."
+  @notice = "Moved the pin from {@section_name(from)} to {@plan.term.sections[to].name}."
 }
 
 pub fn App.ask_to_print(edit self) {

@@ -12,35 +12,6 @@ import ./wording { clock, hours, section_name }
 // A `cause` names some choices, and the `evidence` after it shows the classes that are at fault.
 pub type Line = cause(Text) | evidence(Text) | remedy(Text)
 
-// The explanation on the screen, and what it's about. It's kept because it takes several searches.
-pub type Latest {
-  choices: List<Choice> = [],
-  section: SectionId? = none,
-  pub readonly lines: List<Line> = [],
-  // Whether the section is only shut out by a pin that can be moved to it.
-  pub readonly can_move_pin: Bool = false,
-}
-
-pub fn Latest.new() -> Latest { Latest {} }
-
-// Explains the section, or with none the whole plan. There are no lines if nothing is wrong.
-pub fn Latest.update(edit self, plan: Plan, section: SectionId?) {
-  claim if old @choices == plan.choices and old @section == section {
-    rules.conflict never called and rules.busy_conflict never called
-  }
-
-  if @choices == plan.choices and @section == section { return }
-  (@choices, @section) = (copy plan.choices, section)
-  (@lines, @can_move_pin) = match section {
-    some(id) if not plan.offered.has(id) => {
-      blockers = plan.blockers_of(id)
-      (why_shut_out(plan, id, blockers), plan.can_move_pin(id, blockers))
-    }
-    none if plan.has_no_timetable() => (why_no_timetable(plan), false)
-    else => ([], false)
-  }
-}
-
 pub fn why_shut_out(plan: Plan, section: SectionId, blockers: [Blocker]) -> List<Line> {
   term = plan.term
   if rules.conflict(term, section, section) is not none {

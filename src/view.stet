@@ -55,7 +55,7 @@ pub fn show(edit app: App, tally: Tally) {
     })
   })
 
-  app.explanation.update(app.plan, app.section)
+  app.assessment.update(app.plan, app.section)
   details(app)
   if app.notice.is_empty() {
     ui.label("")
@@ -137,14 +137,7 @@ fn section_list(edit app: App, selected: SectionId, tally: Tally) {
     app.section = sections[moved]
   })
 
-  app.explanation.update(app.plan, selected)
-  if app.explanation.can_move_pin {
-    if ui.is_pressed(:enter, help: "move") { app.move_pin(selected) }
-  } else {
-    action = if app.plan.is_pinned(selected) { "unpin" } else { "pin" }
-    if ui.is_pressed(:enter, help: action) { app.toggle_pin(selected) }
-  }
-
+  if ui.is_pressed(:enter, help: app.action_on(selected).help) { app.enter_on(selected) }
   if ui.is_pressed(:escape, help: "back") { app.section = none }
   if ui.is_pressed(:left) { app.open_course(app.row - 1) }
   if ui.is_pressed(:right) { app.open_course(app.row + 1) }
@@ -211,7 +204,7 @@ fn details(app: App) {
     details_panel(wording.section_name(plan.term, section), () => {
       ui.text(wording.schedule(plan.term, section).join("; "))
       if not plan.offered.has(section) {
-        explanation(app.explanation.lines)
+        explanation(app.assessment.explanation)
       } else if not plan.term.sections[section].tied_to.is_empty() {
         ui.text("Only with {wording.tied_lectures(plan.term, section)}")
       }
@@ -219,7 +212,7 @@ fn details(app: App) {
   } else if plan.has_no_timetable() {
     details_panel("Why not", () => {
       if app.selected_busy_time() is some(time) { busy_summary(plan, time) }
-      explanation(app.explanation.lines)
+      explanation(app.assessment.explanation)
     })
   } else if app.selected_busy_time() is some(time) {
     details_panel("Busy time", () => busy_summary(plan, time))

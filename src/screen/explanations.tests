@@ -66,7 +66,7 @@ test "the explanation on the screen is never a stale one" (seed: u32, picks: Lis
       )
     }
 
-    (plan, shown) = (desk.app.plan, desk.app.explanation.lines)
+    (plan, shown) = (desk.app.plan, desk.app.assessment.explanation)
     if desk.app.section is some(id) {
       expect shown
         == if plan.offered.has(id) {
