@@ -31,7 +31,7 @@ pub data App {
   busy_line: BusyLine? = none,
   // A page that the adviser has asked to print, until main takes it.
   page: Text? = none,
-  // What the last key did, or why it did nothing.
+  // What the last key did, or why it did nothing. The view clears it before each key.
   notice: Text = "",
 }
 
@@ -41,7 +41,14 @@ pub fn App.new(take loaded: Term) -> App {
   App { plan: Plan.new(Frozen.of(loaded)), assessment: Assessment.new() }
 }
 
-fn App.remember(edit self) { @history.push(Frozen.of(@plan)) }
+// Every change to the plan but an undo goes through here. It's one step for `undo`, unless it
+// leaves the choices as they were.
+fn App.change<T: Owned>(edit self, make: fn(edit Plan) -> T) -> T {
+  earlier = Frozen.of(@plan)
+  outcome = make(edit @plan)
+  if @plan.choices != earlier.choices { @history.push(earlier) }
+  outcome
+}
 
 pub fn App.selected_course(self) -> CourseId? { @plan.courses().get(@row) }
 
@@ -72,9 +79,7 @@ pub fn App.courses_matching(self, query: Str) -> List<CourseId> {
 
 // Goes to the course in the list. If there's no room for it, nothing changes.
 pub fn App.add_course(edit self, course: CourseId) {
-  earlier = Frozen.of(@plan)
-  if not @plan.pick(course) { return }
-  if @plan.choices != earlier.choices { @history.push(earlier) }
+  if not @change((edit plan) => plan.pick(course)) { return }
   @row = @plan.courses().find(course) else panic("it has been picked")
   @section = none
   @catalog = none
@@ -82,8 +87,7 @@ pub fn App.add_course(edit self, course: CourseId) {
 
 pub fn App.drop_course(edit self) {
   course = @selected_course() else return
-  @remember()
-  @plan.withdraw(:course(course))
+  @change((edit plan) => plan.withdraw(:course(course)))
   @notice = "Dropped {@plan.term.courses[course].code}."
 }
 
@@ -96,30 +100,28 @@ pub fn App.reopen_busy_line(edit self, time: BusyTime) {
 
 // Goes to the busy time in the list. If it's refused, the line stays open and nothing else changes.
 pub fn App.enter_busy_line(edit self) {
-  edit line = @busy_line else return
+  line = @busy_line else return
   time = busy.read(@plan.term, line.text) catch e {
-    line.mistake = e.message
+    @busy_line = BusyLine { ..line, mistake: e.message }
     return
   }
 
-  earlier = Frozen.of(@plan)
   if line.changing is some(before) {
-    if time.line != before.line { @plan.change_busy_time(before, time) }
-  } else if @plan.add_busy_time(time) {
+    if time.line != before.line { @change((edit plan) => plan.change_busy_time(before, time)) }
+  } else if @change((edit plan) => plan.add_busy_time(time)) {
     @row = @plan.courses().size + @plan.busy_times().size - 1
   } else {
-    line.mistake = "A student can have up to {max_busy_times} busy times, so remove one first."
+    mistake = "A student can have up to {max_busy_times} busy times, so remove one first."
+    @busy_line = BusyLine { ..line, mistake }
     return
   }
 
-  if @plan.choices != earlier.choices { @history.push(earlier) }
   @section = none
   @busy_line = none
 }
 
 pub fn App.remove_busy_time(edit self, time: BusyTime) {
-  @remember()
-  @plan.withdraw(:busy(time))
+  @change((edit plan) => plan.withdraw(:busy(time)))
   @notice = "Removed {time.name}."
 }
 
@@ -154,16 +156,14 @@ fn App.section_name(self, section: SectionId) -> Text { wording.section_name(@pl
 
 fn App.pin(edit self, section: SectionId) {
   before = @plan.offered.size
-  @remember()
-  if not @plan.pin(section) { panic("a pin is only offered where it can be made") }
+  if not @change((edit plan) => plan.pin(section)) { panic("the section is on offer") }
   lost = (before - @plan.offered.size).with_noun("section", "sections")
   @notice = "Pinned {@section_name(section)}, which shuts out {lost}."
 }
 
 fn App.unpin(edit self, section: SectionId) {
   before = @plan.offered.size
-  @remember()
-  @plan.withdraw(:pin(section))
+  @change((edit plan) => plan.withdraw(:pin(section)))
   gained = (@plan.offered.size - before).with_noun("section", "sections")
   @notice = "Unpinned {@section_name(section)}, which brings back {gained}."
 }
@@ -172,8 +172,8 @@ fn App.move_pin(edit self, to: SectionId) {
   // It's one step for `undo`.
   claim identical(@history, old @history + [Frozen.of(old @plan)])
 
-  @remember()
-  from = @plan.move_pin(to) else panic("a move is only offered where it can be made")
+  from = @change((edit plan) => plan.move_pin(to))
+    else panic("a move is only offered where it can be made")
   @notice = "Moved the pin from {@section_name(from)} to {@plan.term.sections[to].name}."
 }
 
@@ -185,8 +185,7 @@ pub fn App.ask_to_print(edit self) {
 }
 
 pub fn App.start_again(edit self) {
-  if not @plan.choices.is_empty() { @remember() }
-  @plan = Plan.new(@plan.term)
+  @change((edit plan) => plan = Plan.new(plan.term))
   @section = none
   @notice = "Ready for the next student."
 }
@@ -194,7 +193,11 @@ pub fn App.start_again(edit self) {
 pub fn App.undo(edit self) {
   claim if not (old @history).is_empty() { identical(old @history, @history + [Frozen.of(@plan)]) }
 
-  earlier = @history.pop() else return @notice.add("There's nothing to undo.")
+  earlier = @history.pop() else {
+    @notice = "There's nothing to undo."
+    return
+  }
+
   @plan = earlier.into_owned()
   if @section is some(open) and @selected_course() != @plan.term.sections[open].course {
     @section = none
