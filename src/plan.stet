@@ -1,4 +1,6 @@
 // One student's choices, and the sections that those leave on offer.
+part plan/finishing, proofs/plan
+
 import ./blame { Blocker, are_rightly_blamed, go_together, left_after, spares_courses }
 import ./busy { BusyTime }
 import ./search { Choice, Search, are_rivals, goes_with, is_called_for, is_possible, is_timetable }
@@ -26,57 +28,12 @@ pub spec fn are_offers(term: Term, choices: [Choice], offered: [SectionId]) -> B
   }
 }
 
-// This is a complete timetable of the chosen courses, and there's no other.
-pub spec fn is_only_timetable(term: Term, choices: [Choice], timetable: [SectionId]) -> Bool {
-  timetable.size > 0
-    and is_timetable(term, timetable, choices)
-    and (every section in timetable { is_wanted(term, choices, section) })
-    and every other: List<SectionId> {
-      if is_timetable(term, other, choices) {
-        every section: SectionId {
-          if is_wanted(term, choices, section) { other.has(section) == timetable.has(section) }
-        }
-      }
-    }
-}
-
 // A pin is never left without its course.
 spec fn pins_have_courses(term: Term, choices: [Choice]) -> Bool {
   every choice in choices {
     if choice is :pin(section) {
       any other in choices { other is :course(_) and is_called_for(term, section, other) }
     }
-  }
-}
-
-spec fn have_no_rivals(term: Term, sections: [SectionId]) -> Bool {
-  every a in sections {
-    every b in sections { a == b or not are_rivals(term, a, b) }
-  }
-}
-
-// Any timetable fills each place with a section on offer, so it has those that have no rival.
-proof fn has_every_offer(
-  term: Term,
-  choices: [Choice],
-  offered: [SectionId],
-  timetable: [SectionId],
-) {
-  require are_offers(term, choices, offered), have_no_rivals(term, offered)
-  require is_timetable(term, timetable, choices)
-  claim every section in offered { timetable.has(section) }
-  claim is_timetable(term, offered, choices)
-}
-
-proof fn only_timetable_has_no_rivals(
-  term: Term,
-  choices: [Choice],
-  offered: [SectionId],
-  timetable: [SectionId],
-) {
-  require are_offers(term, choices, offered)
-  claim if is_only_timetable(term, choices, timetable) { have_no_rivals(term, offered) } by {
-    search.takes_only_one(term, timetable)
   }
 }
 
@@ -190,28 +147,6 @@ pub fn Plan.has_no_timetable(self) -> Bool {
 
 pub fn Plan.is_pinned(self, section: SectionId) -> Bool { @choices.has(:pin(section)) }
 
-fn Plan.has_rival_on_offer(self, section: SectionId) -> Bool {
-  @offered.any(other => other != section and place_of(@term, other) == place_of(@term, section))
-}
-
-// Returns the sections that are pinned, or are the only lecture or lab that their course has left.
-pub fn Plan.settled(self) -> List<SectionId> {
-  claim every section: SectionId {
-    result.has(section)
-      == (@choices.has(:pin(section))
-        or (@offered.has(section) and every other in @offered {
-          other == section or not are_rivals(@term, section, other)
-        }))
-  }
-
-  var settled = @offered.filter(id => not @has_rival_on_offer(id))
-  for choice in @choices {
-    if choice is :pin(section) { settled.push_unique(section) }
-  }
-
-  settled
-}
-
 // Adds a course even if it leaves no timetable, so that the adviser can find out why. Returns false
 // if there's no room for another.
 pub fn Plan.pick(edit self, course: CourseId) -> Bool {
@@ -260,11 +195,6 @@ spec fn can_move(term: Term, choices: [Choice], from: SectionId, to: SectionId) 
     and are_rivals(term, from, to)
     and choices.has(:pin(from))
     and is_in_a_timetable(term, choices.filter(choice => choice != :pin(from)), to)
-}
-
-proof fn pin_shuts_out_rivals(term: Term, choices: [Choice], pinned: SectionId, rival: SectionId) {
-  require pinned != rival, are_rivals(term, pinned, rival)
-  claim if choices.has(:pin(pinned)) { not is_in_a_timetable(term, choices, rival) }
 }
 
 // Returns the lecture or lab of its course that's pinned in place of this one.
@@ -375,42 +305,6 @@ pub fn Plan.withdraw(edit self, withdrawn: Choice) {
   @choose(@choices.filter(choice => not search.is_undone_by(@term, choice, withdrawn)))
 }
 
-// Returns the timetable once it's the only one left. The last options needn't be pinned.
-pub fn Plan.finished(self) -> List<SectionId>? {
-  claim if result is some(timetable) {
-    is_timetable(@term, timetable, @choices)
-      and every section: SectionId { timetable.has(section) == @offered.has(section) }
-  }
-
-  // It finishes exactly when one timetable is left.
-  claim if result is some(timetable) {
-    is_only_timetable(@term, @choices, timetable)
-  } else {
-    every timetable: List<SectionId> { not is_only_timetable(@term, @choices, timetable) }
-  }
-
-  if @offered.is_empty() { return none }
-  if @offered.any(section => @has_rival_on_offer(section)) {
-    prove every timetable: List<SectionId> {
-      not is_only_timetable(@term, @choices, timetable)
-    } by {
-      only_timetable_has_no_rivals(@term, @choices, @offered, timetable)
-    }
-
-    return none
-  }
-
-  prove every other: List<SectionId> {
-    if is_timetable(@term, other, @choices) {
-      is_timetable(@term, @offered, @choices) and every section in @offered { other.has(section) }
-    }
-  } by {
-    has_every_offer(@term, @choices, @offered, other)
-  }
-
-  @offered
-}
-
 // Blame falls on the choices that rank last, which are the easiest to give up.
 fn rank(choice: Choice) -> Int {
   match choice {
@@ -496,32 +390,6 @@ pub fn Plan.can_move_pin(self, to: SectionId, blockers: [Blocker]) -> Bool {
   }
 
   blockers.all(blocker => blocker.choice == :pin(from))
-}
-
-// A rival's pin shuts the section out by itself, so it's never part of another blocker's cause.
-proof fn outlasts_a_move(
-  term: Term,
-  choices: [Choice],
-  blocker: Blocker,
-  from: SectionId,
-  to: SectionId,
-) {
-  spec wanted = [Choice.pin(to)]
-
-  require blame.is_to_blame(term, wanted, choices, blocker), blocker.choice != :pin(from)
-
-  claim not can_move(term, choices, from, to)
-
-  if can_move(term, choices, from, to) {
-    pin_shuts_out_rivals(term, blocker.along_with, from, to)
-    blame.cause_is_enough(
-      term,
-      wanted,
-      choices,
-      blocker,
-      choices.filter(choice => choice != :pin(from)),
-    )
-  }
 }
 
 // Returns the choices that leave the student with no timetable at all.
