@@ -1,5 +1,5 @@
 // One student's choices, and the sections that those leave on offer.
-part plan/finishing, proofs/plan
+part plan/blaming, plan/finishing, plan/moving, proofs/plan
 
 import ./blame { Blocker, are_rightly_blamed, go_together, left_after, spares_courses }
 import ./busy { BusyTime }
@@ -188,64 +188,6 @@ pub fn Plan.pin(edit self, section: SectionId) -> Bool {
   true
 }
 
-// The two are lectures, or labs, of one course. `from` is pinned, and a complete timetable has `to`
-// and honors every other choice.
-spec fn can_move(term: Term, choices: [Choice], from: SectionId, to: SectionId) -> Bool {
-  from != to
-    and are_rivals(term, from, to)
-    and choices.has(:pin(from))
-    and is_in_a_timetable(term, choices.filter(choice => choice != :pin(from)), to)
-}
-
-// Returns the lecture or lab of its course that's pinned in place of this one.
-fn Plan.pinned_rival(self, section: SectionId) -> SectionId? {
-  claim if result is some(rival) {
-    rival != section and are_rivals(@term, rival, section) and @choices.has(:pin(rival))
-  }
-
-  claim every from: SectionId {
-    if can_move(@term, @choices, from, section) { result == from }
-  }
-
-  for choice in @choices {
-    :pin(other) = choice else continue
-    if other == section or place_of(@term, other) != place_of(@term, section) { continue }
-    prove every from: SectionId {
-      if can_move(@term, @choices, from, section) { other == from }
-    } by {
-      pin_shuts_out_rivals(@term, @choices.filter(kept => kept != :pin(from)), other, section)
-    }
-
-    return other
-  }
-
-  none
-}
-
-// Moves a rival's pin to this section, and returns that rival. Returns none, and changes nothing,
-// if no rival is pinned or the move would leave no timetable.
-pub fn Plan.move_pin(edit self, to: SectionId) -> SectionId? {
-  claim every from: SectionId { (result == from) == can_move(@term, old @choices, from, to) }
-
-  // Every other choice is kept, in its order, and the moved pin is the latest.
-  claim @choices
-    == if result is some(from) {
-      (old @choices).filter(choice => choice != :pin(from)) + [Choice.pin(to)]
-    } else {
-      old @choices
-    }
-
-  // A move never leads to a dead end.
-  claim if result is not none { is_possible(@term, @choices) and @offered.has(to) }
-
-  from = try @pinned_rival(to)
-  choices = @choices.filter(choice => choice != :pin(from)) + [Choice.pin(to)]
-  offered = offers(@term, choices)
-  if not offered.has(to) { return none }
-  (@choices, @offered) = (choices, offered)
-  from
-}
-
 // The same line can be entered twice, and each is then a choice of its own, to blame or remove.
 fn Plan.new_choice_for(self, time: BusyTime) -> Choice {
   claim result is :busy(new) and new == BusyTime { ..time, repeat: new.repeat }
@@ -303,115 +245,4 @@ pub fn Plan.withdraw(edit self, withdrawn: Choice) {
   }
 
   @choose(@choices.filter(choice => not search.is_undone_by(@term, choice, withdrawn)))
-}
-
-// Blame falls on the choices that rank last, which are the easiest to give up.
-fn rank(choice: Choice) -> Int {
-  match choice {
-    :busy(_) => 1
-    :course(_) => 2
-    :pin(_) => 3
-  }
-}
-
-// If a timetable of its own course has the section, withdrawing the blockers puts it on offer.
-// Otherwise that course is what's blamed.
-pub spec fn are_enough(
-  term: Term,
-  choices: [Choice],
-  section: SectionId,
-  blockers: [Blocker],
-) -> Bool {
-  shut_out = term.sections.get(Int(section)) else return false
-  own = Choice.course(shut_out.course)
-  not choices.has(own)
-    or if go_together(term, [Choice.pin(section)], [own]) {
-      should_be_offered(term, left_after(term, choices, blockers), section)
-    } else {
-      any blocker in blockers { blocker.choice == own }
-    }
-}
-
-// Returns the choices that shut a section out.
-pub fn Plan.blockers_of(self, section: SectionId) -> List<Blocker> {
-  spec wanted = [Choice.pin(section)]
-  spec own = Choice.course(@term.sections[section].course)
-  spec hardest = @choices.filter(choice => choice is :busy(_) or choice == own)
-  claim are_rightly_blamed(@term, wanted, @choices, result)
-  claim spares_courses(@term, wanted, @choices, result)
-
-  // A busy time is only blamed if unpinning everything and dropping every other course wouldn't
-  // help.
-  claim (every blocker in result { blocker.choice is not :busy(_) })
-    or not go_together(@term, wanted, hardest)
-
-  claim are_enough(@term, @choices, section, result)
-
-  own_course = Choice.course(@term.sections[section].course)
-  by_importance = @choices.sorted_by(choice => if choice == own_course { 0 } else { rank(choice) })
-  found = blame.blockers(@term, [:pin(section)], by_importance)
-  proof blame.order_is_ignored(@term, wanted, by_importance, @choices, found)
-  prove if @choices.has(own) { by_importance[0] == own }
-
-  prove every blocker in found {
-    if blocker.choice is :busy(_) { not go_together(@term, wanted, hardest) }
-  } by {
-    blame.cause_is_enough(@term, wanted, by_importance, blocker, hardest)
-  }
-
-  prove is_called_for(@term, section, own)
-  found
-}
-
-// Says whether `move_pin` would move one, from the section's blockers and without another search.
-pub fn Plan.can_move_pin(self, to: SectionId, blockers: [Blocker]) -> Bool {
-  proved require are_rightly_blamed(@term, [Choice.pin(to)], @choices, blockers)
-  proved require are_enough(@term, @choices, to, blockers)
-  claim result == any from: SectionId { can_move(@term, @choices, from, to) }
-
-  from = @pinned_rival(to) else return false
-  spec others = @choices.filter(choice => choice != :pin(from))
-  spec left = left_after(@term, @choices, blockers)
-
-  // If only that pin is blamed, unpinning it is enough.
-  prove @choices.has(:course(@term.sections[to].course))
-  prove if every blocker in blockers { blocker.choice == :pin(from) } {
-    is_in_a_timetable(@term, others, to)
-  } by {
-    prove should_be_offered(@term, left, to)
-    prove every choice in others { left.has(choice) }
-  }
-
-  // Any other blocker would still be in the way.
-  prove every blocker in blockers {
-    if blocker.choice != :pin(from) { not is_in_a_timetable(@term, others, to) }
-  } by {
-    outlasts_a_move(@term, @choices, blocker, from, to)
-  }
-
-  blockers.all(blocker => blocker.choice == :pin(from))
-}
-
-// Returns the choices that leave the student with no timetable at all.
-pub fn Plan.blockers(self) -> List<Blocker> {
-  claim are_rightly_blamed(@term, [], @choices, result)
-  claim spares_courses(@term, [], @choices, result)
-  claim is_possible(@term, left_after(@term, @choices, result))
-  claim every blocker in result { blocker.choice is not :busy(_) }
-
-  by_importance = @choices.sorted_by(rank)
-  found = blame.blockers(@term, [], by_importance)
-  proof blame.order_is_ignored(@term, [], by_importance, @choices, found)
-  prove is_timetable(@term, [], [])
-
-  // Only busy times come before one, and a timetable with no classes keeps them all free.
-  spec busy_only = @choices.filter(choice => choice is :busy(_))
-  prove is_timetable(@term, [], busy_only)
-  prove every blocker in found { blocker.choice is not :busy(_) } by {
-    if blocker.choice is :busy(_) {
-      blame.cause_is_enough(@term, [], by_importance, blocker, busy_only)
-    }
-  }
-
-  found
 }

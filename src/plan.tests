@@ -19,51 +19,6 @@ test "a pin narrows other courses, and unpinning it opens them again" {
   expect plan.offers("MATH101 L1") and plan.offers("CHEM101 B3")
 }
 
-fn Plan.move_to(edit self, name: Str) -> SectionId? { @move_pin(fixtures.section(@term, name)) }
-
-test "a moved pin becomes the latest choice, and the others keep their order" {
-  job = "Job, Fri, 13:00-17:00"
-  var plan = plan_of(["CHEM101", "CHEM101 B3", job, "CHEM101 L2", "CS105", "CS105 B1"])
-  expect plan.move_to("CHEM101 B4") == fixtures.section(plan.term, "CHEM101 B3")
-  expect plan == plan_of(["CHEM101", job, "CHEM101 L2", "CS105", "CS105 B1", "CHEM101 B4"])
-}
-
-test "a pin only moves to another section of its own course and kind" {
-  before = plan_of(["CHEM101", "CS105", "CHEM101 B1"])
-  var plan = copy before
-  expect plan.move_to(each("CHEM101 B1", "CHEM101 L2", "CS105 B1")) is none and plan == before
-}
-
-test "a pin doesn't move to a section that something else shuts out too" {
-  others: List<Str> = each(
-    ["CHEM101 L1"],
-    ["CS105", "CS105 B3"],
-    ["Job, Wed, 13:00-17:00"],
-    // With these there's no timetable before the move either.
-    ["Job, Mon Wed, 13:00-17:00"],
-    ["GEOL120"],
-  )
-  before = plan_of(["CHEM101", "CHEM101 B1"] + others)
-  var plan = copy before
-  expect plan.move_to("CHEM101 B3") is none and plan == before
-}
-
-test "a pin moves just where the model has a timetable for it" (seed: u32) {
-  before = each(fixtures.campus_plan(seed, courses: 4), fixtures.busy_plan(seed))
-  for id: SectionId, _ in before.term.sections {
-    var plan = copy before
-    moved = model.after_move(plan.term, plan.choices, id)
-    expect (plan.move_pin(id) is none) == (moved is none)
-    if moved is some(choices) {
-      timetables = model.timetables(plan.term, choices)
-      expect plan.choices == choices
-      expect Set.of(plan.offered) == Set.of(timetables.flat_map(timetable => timetable))
-    } else {
-      expect plan == before
-    }
-  }
-}
-
 test "a seventh course is refused until another is dropped, which takes its pins with it" {
   var plan = plan_of(["BIO110", "BIO110 B1", "CHEM101", "CS105", "ECON100", "HIST130", "MATH101"])
   seventh = CourseId.at(plan.term.courses, 8)
@@ -116,70 +71,5 @@ test "offers and the finished timetable agree with the model" (seed: u32, steps:
     is_finished = timetables.size == 1 and not plan.courses().is_empty()
     expect plan.finished().map(found => found.sorted())
       == if is_finished { some(timetables[0].sorted()) } else { none }
-  }
-}
-
-// Names each blocker, followed by the choices that it's in the way along with.
-fn Plan.expect_blamed(self, found: [Blocker], names: [List<Str>]) {
-  expect found.map(blocker => [blocker.choice] + blocker.along_with)
-    == names.map(cause => fixtures.choices_of(@term, cause))
-}
-
-test "a pin is blamed for what it shuts out through a third section" {
-  plan = plan_of(["BIO110", "BIO110 B1", "CHEM101", "CHEM101 B1", "MATH101"])
-  found = plan.blockers_of(fixtures.section(plan.term, "MATH101 L1"))
-  plan.expect_blamed(found, [["CHEM101 B1", "CHEM101"]])
-}
-
-test "each pin that's in the way by itself is blamed" {
-  plan = plan_of(["CHEM101", "CHEM101 L1", "MATH101", "MATH101 L2"])
-  found = plan.blockers_of(fixtures.section(plan.term, "MATH101 L1"))
-  plan.expect_blamed(found, [["CHEM101 L1"], ["MATH101 L2"]])
-}
-
-test "a course is blamed when no pin of it would help, and a pin when one would" {
-  plan = plan_of(["MATH101", "MUS115"])
-  plan.expect_blamed(plan.blockers_of(fixtures.section(plan.term, "MATH101 L2")), [["MUS115"]])
-  plan.expect_blamed(plan.blockers(), [])
-
-  stuck = plan_of(["MATH101", "MATH101 L2", "MUS115", "CS105", "GEOL120"])
-  stuck.expect_blamed(stuck.blockers(), [["GEOL120", "MUS115"], ["MATH101 L2", "MUS115"]])
-}
-
-test "a busy time is only blamed if no pin or other course would help, and then the later one" {
-  (tuesday, wednesday) = ("Job, Tue, 14:00-15:00", "Care, Wed, 14:00-15:00")
-
-  // PHYS101 L1 needs a lab on Tuesday or Wednesday.
-  (first, second) = each((tuesday, wednesday), (wednesday, tuesday))
-  plan = plan_of([first, second, "PHYS101"])
-  lecture = fixtures.section(plan.term, "PHYS101 L1")
-  plan.expect_blamed(plan.blockers_of(lecture), [[second, "PHYS101", first]])
-
-  pinned = plan_of(["PHYS101", "CS105", "CS105 B3", tuesday])
-  pinned.expect_blamed(pinned.blockers_of(lecture), [["CS105 B3", "PHYS101", tuesday]])
-}
-
-test "with no timetable, a course is dropped before a busy time that came after it" {
-  job = "Job, Mon, 10:00-11:00"
-  plan = plan_of(["MUS115", job])
-  plan.expect_blamed(plan.blockers(), [["MUS115", job]])
-}
-
-test "withdrawing the blockers brings a section back" (seed: u32, pins: List<u8>) {
-  plan = each(fixtures.random_plan(seed, pins), fixtures.busy_plan(seed))
-  term = plan.term
-  for id: SectionId, section in term.sections {
-    found = plan.blockers_of(id)
-    expect found.is_empty() == plan.offered.has(id)
-
-    var relaxed = copy plan
-    for blocker in found { relaxed.withdraw(blocker.choice) }
-    is_hopeless = model.timetables(term, [:course(section.course), :pin(id)]).is_empty()
-    expect relaxed.offered.has(id) == not is_hopeless
-
-    busy_times = plan.choices.filter(choice => choice is :busy(_))
-    if model.allows(term, busy_times + [Choice.course(section.course), Choice.pin(id)]) {
-      expect relaxed.busy_times() == plan.busy_times()
-    }
   }
 }
