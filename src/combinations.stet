@@ -43,36 +43,36 @@ pub spec fn sets_of(term: Term, sections: [SectionId], size: Int) -> Int {
   sets_of(term, rest, size) + sets_of(term, fitting(term, last, rest), size - 1)
 }
 
-// `places` has just one of the sections for each course and kind among them.
-pub spec fn are_places(term: Term, sections: [SectionId], places: [SectionId]) -> Bool {
+// `samples` has just one of the sections for each slot among them.
+pub spec fn are_samples(term: Term, sections: [SectionId], samples: [SectionId]) -> Bool {
   (every section in sections {
-    any place in places { are_rivals(term, place, section) }
+    any sample in samples { are_rivals(term, sample, section) }
   })
-    and every i, place in places {
-      sections.has(place)
-        and every j, other in places { i == j or not are_rivals(term, place, other) }
+    and every i, sample in samples {
+      sections.has(sample)
+        and every j, other in samples { i == j or not are_rivals(term, sample, other) }
     }
 }
 
-// Among the sections on offer, the timetables are the compatible sets with one for each place.
+// Among the sections on offer, the timetables are the compatible sets with one for each slot.
 pub proof fn timetables_are_sets(
   term: Term,
   choices: [Choice],
   offered: [SectionId],
-  places: [SectionId],
+  samples: [SectionId],
 ) {
-  require are_offers(term, choices, offered), offered.size > 0, are_places(term, offered, places)
-  claim timetables_with(term, choices, [], offered) == sets_of(term, offered, places.size) by {
-    completes(term, choices, offered, places, [], offered)
-    prove unfilled(term, places, []) == places.size
+  require are_offers(term, choices, offered), offered.size > 0, are_samples(term, offered, samples)
+  claim timetables_with(term, choices, [], offered) == sets_of(term, offered, samples.size) by {
+    completes(term, choices, offered, samples, [], offered)
+    prove unfilled(term, samples, []) == samples.size
   }
 
   claim every section in offered {
     timetables_with(term, choices, [section], offered)
-      == sets_of(term, fitting(term, section, offered), places.size - 1)
+      == sets_of(term, fitting(term, section, offered), samples.size - 1)
   } by {
-    completes(term, choices, offered, places, [section], offered)
+    completes(term, choices, offered, samples, [section], offered)
     prove joining(term, [section], offered) == fitting(term, section, offered)
-    fills_one_place(term, offered, places, [], section)
+    fills_one_slot(term, offered, samples, [], section)
   }
 }

@@ -7,24 +7,24 @@
 part proofs/counter, proofs/pairs, proofs/twins
 
 import bitset { BitSet }
-import ./combinations { are_places, can_join, fitting, sets_of, timetables_with }
+import ./combinations { are_samples, can_join, fitting, sets_of, timetables_with }
 import ./diagram { Diagram, TooLarge }
 import ./plan { are_offers }
 import ./puzzle {
   Puzzle, are_exclusive, are_some_of, are_within, is_mutual, only, same_ways, split_on,
-  split_on_group, too_few_groups, ways, ways_by_group, ways_with,
+  split_on_slot, too_few_slots, ways, ways_by_slot, ways_with,
 }
 import ./rules
 import ./search { Choice, are_rivals }
-import ./term { Day, SectionId, Term, place_of }
+import ./term { Day, SectionId, Term, slot_of }
 
 pub data Counts { total: i128 = 0, by_section: Map<SectionId, i128> = Map() }
 
-// Sections of one course and kind that fit with just the same others, as parallel labs do.
+// Sections of one slot that fit with just the same others, as parallel labs do.
 type Twins = List<SectionId>
 
-// The lectures or the labs of one course.
-type Group = List<Twins>
+// A slot's sections, which are the lectures or the labs of one course, split into twins.
+type SlotTwins = List<Twins>
 
 fn fit(term: Term, a: SectionId, b: SectionId) -> Bool {
   claim result == can_join(term, a, b)
@@ -32,53 +32,51 @@ fn fit(term: Term, a: SectionId, b: SectionId) -> Bool {
   a != b and rules.conflict(term, a, b) is none
 }
 
-// Splits the lectures or the labs of one course by which of `sections` they fit with.
-fn twins_among(term: Term, sections: [SectionId], members: [SectionId]) -> Group {
-  proved require members.size > 0,
-    every member in members {
-      sections.has(member) and are_rivals(term, members[0], member)
-    }
+// Splits a slot's sections by which of `sections` they fit with.
+fn twins_among(term: Term, sections: [SectionId], rivals: [SectionId]) -> SlotTwins {
+  proved require rivals.size > 0,
+    every rival in rivals { sections.has(rival) and are_rivals(term, rivals[0], rival) }
 
-  claim is_group(term, sections, result) and members.has(result[0][0])
+  claim is_slot(term, sections, result) and rivals.has(result[0][0])
 
-  by_fit = members.group_by(id => sections.map(other => fit(term, id, other)))
-  prove by_fit.has(sections.map(other => fit(term, members[0], other)))
+  by_fit = rivals.group_by(id => sections.map(other => fit(term, id, other)))
+  prove by_fit.has(sections.map(other => fit(term, rivals[0], other)))
   prove every key, twins in by_fit {
-    are_twins(term, sections, twins) and members.has(twins[0])
+    are_twins(term, sections, twins) and rivals.has(twins[0])
   } by {
     prove every id in twins {
-      members.has(id) and every at, other in sections { key[at] == can_join(term, id, other) }
+      rivals.has(id) and every at, other in sections { key[at] == can_join(term, id, other) }
     }
   }
 
   by_fit.values()
 }
 
-fn groups_of(term: Term, sections: [SectionId]) -> List<Group> {
+fn slots_of(term: Term, sections: [SectionId]) -> List<SlotTwins> {
   require sections.all(id => Int(id) < term.sections.size)
-  claim are_groups(term, sections, result)
+  claim are_slots(term, sections, result)
 
-  by_place = sections.group_by(id => place_of(term, id))
-  prove every place, members in by_place {
-    members.size > 0
-      and every member in members { sections.has(member) and place_of(term, member) == place }
+  by_slot = sections.group_by(id => slot_of(term, id))
+  prove every slot_id, rivals in by_slot {
+    rivals.size > 0
+      and every rival in rivals { sections.has(rival) and slot_of(term, rival) == slot_id }
   }
 
-  all = by_place.values()
-  groups = all.map(members => twins_among(term, sections, members))
+  all = by_slot.values()
+  slots = all.map(rivals => twins_among(term, sections, rivals))
   prove every section in sections {
-    any members in all { members.has(section) }
+    any rivals in all { rivals.has(section) }
   }
 
   prove every i, a in all {
-    every j, b in all { i == j or place_of(term, a[0]) != place_of(term, b[0]) }
+    every j, b in all { i == j or slot_of(term, a[0]) != slot_of(term, b[0]) }
   }
 
-  prove every at, group in groups {
-    is_group(term, sections, group) and place_of(term, group[0][0]) == place_of(term, all[at][0])
+  prove every at, slot in slots {
+    is_slot(term, sections, slot) and slot_of(term, slot[0][0]) == slot_of(term, all[at][0])
   }
 
-  groups
+  slots
 }
 
 // Whether the section links one day of the week to another.
@@ -106,7 +104,7 @@ fn sweep_order(term: Term, options: [Twins]) -> List<Twins> {
   })
 }
 
-// The groups, split between a diagram and those that are tried an option at a time.
+// The slots, split between a diagram and those that are tried an option at a time.
 type Counter {
   options: List<Twins>,
   // The number of sections that each option stands for.
@@ -115,8 +113,9 @@ type Counter {
   // For each option, the sizes of those that fit with it, and 0 for the rest. That's
   // quicker to look up than `fits`.
   sizes_beside: List<List<u32>>,
-  groups: List<BitSet>,
-  // The number of groups, from the first, that the diagram leaves out.
+  // For each slot, the options that could fill it.
+  slot_bits: List<BitSet>,
+  // The number of slots, from the first, that the diagram leaves out.
   left_out: Size,
   diagram: Diagram,
 }
@@ -124,34 +123,34 @@ type Counter {
 fn Counter.new(
   term: Term,
   offered: [SectionId],
-  groups: [Group],
+  slots: [SlotTwins],
   left_out: Size,
   max_nodes: Size,
 ) -> Counter {
-  proved require are_groups(term, offered, groups)
+  proved require are_slots(term, offered, slots)
   claim if succeeds {
-    result.is_sound() and result.mirrors(term, offered) and result.groups.size == groups.size
+    result.is_sound() and result.mirrors(term, offered) and result.slot_bits.size == slots.size
   }
 
-  options = sweep_order(term, groups[left_out..].flat_map(group => group))
-    + groups[..left_out].flat_map(group => group)
+  options = sweep_order(term, slots[left_out..].flat_map(slot => slot))
+    + slots[..left_out].flat_map(slot => slot)
 
   fits = options.map(twins => positions(options.map(other => fit(term, twins[0], other[0]))))
-  members = groups.map(group => {
-    positions(options.map(twins => place_of(term, twins[0]) == place_of(term, group[0][0])))
+  slot_bits = slots.map(slot => {
+    positions(options.map(twins => slot_of(term, twins[0]) == slot_of(term, slot[0][0])))
   })
 
   sizes = sizes_of(options, offered)
-  proof is_set_up(term, offered, groups, options, sizes, fits, members)
-  diagram = Diagram.new(Puzzle { fits, groups: members[left_out..] }, max_nodes)
+  proof is_set_up(term, offered, slots, options, sizes, fits, slot_bits)
+  diagram = Diagram.new(Puzzle { fits, slot_bits: slot_bits[left_out..] }, max_nodes)
   sizes_beside = fits.map(kept => sizes_within(sizes, kept))
-  Counter { options, sizes, fits, sizes_beside, groups: members, left_out, diagram }
+  Counter { options, sizes, fits, sizes_beside, slot_bits, left_out, diagram }
 }
 
 fn find_option(options: [Twins], section: SectionId) -> Size {
   claim result == option_of(options, section)
 
-  options.find_where(twins => twins.has(section)) else panic("every section is in a group")
+  options.find_where(twins => twins.has(section)) else panic("every section is in a slot")
 }
 
 fn sizes_of(options: [Twins], offered: [SectionId]) -> List<u32> {
@@ -183,7 +182,7 @@ fn sizes_within(sizes: [u32], kept: BitSet) -> List<u32> {
   List.filled_by(sizes.size, at => if kept.has(at) { sizes[at] } else { 0 })
 }
 
-// The options of one group that fit with all that have been taken.
+// The options of one slot that fit with all that have been taken.
 type Left = List<Int>
 
 fn sizes_left(sizes: [u32], left: [Left]) -> List<u32> {
@@ -247,7 +246,7 @@ fn Counter.count_pairs(self, these: [Int], those: [Int], scale: i128, edit uses:
   scale * total
 }
 
-// Counts the ways to fill the last groups with the options that each has `left`, times `scale`. For
+// Counts the ways to fill the last slots with the options that each has `left`, times `scale`. For
 // each option, it adds those that take any one of its twins to `uses`.
 fn Counter.count(self, left: [Left], scale: i128, edit uses: [i128]) -> i128 {
   spec weights = weights_of(@sizes, left)
@@ -266,8 +265,8 @@ fn Counter.count(self, left: [Left], scale: i128, edit uses: [i128]) -> i128 {
     return 0
   }
 
-  if left.size == @groups.size - @left_out and @is_diagram_quicker(left) {
-    proof are_in_open_groups(self, left)
+  if left.size == @slot_bits.size - @left_out and @is_diagram_quicker(left) {
+    proof are_in_open_slots(self, left)
     return @diagram.count(sizes_left(@sizes, left), scale, edit uses)
   }
 
@@ -281,7 +280,7 @@ fn Counter.count(self, left: [Left], scale: i128, edit uses: [i128]) -> i128 {
 
   var total = i128(0), rest = copy left[1..]
   for tried, option in left[0] {
-    invariant total == scale * ways_by_group(@fits, weights, left.size, left[0], tried)
+    invariant total == scale * ways_by_slot(@fits, weights, left.size, left[0], tried)
     invariant every other in 0..uses.size {
       (uses[other] - (old uses)[other]) * @sizes[other]
         == scale * share(@fits, weights, left, tried, other)
@@ -307,41 +306,41 @@ fn Counter.count(self, left: [Left], scale: i128, edit uses: [i128]) -> i128 {
   total
 }
 
-fn counter_for(term: Term, offered: [SectionId], groups: [Group], max_nodes: Size) -> Counter {
-  proved require are_groups(term, offered, groups)
-  claim result.is_sound() and result.mirrors(term, offered) and result.groups.size == groups.size
+fn counter_for(term: Term, offered: [SectionId], slots: [SlotTwins], max_nodes: Size) -> Counter {
+  proved require are_slots(term, offered, slots)
+  claim result.is_sound() and result.mirrors(term, offered) and result.slot_bits.size == slots.size
 
   var left_out = 0
   loop {
-    // This ends, since a diagram of no groups is never too large.
-    return Counter.new(term, offered, groups, left_out, max_nodes) catch TooLarge(_) {
+    // This ends, since a diagram of no slots is never too large.
+    return Counter.new(term, offered, slots, left_out, max_nodes) catch TooLarge(_) {
       left_out += 1
       continue
     }
   }
 }
 
-// Counts the ways to take one of `offered` from each group.
-fn count_sets(term: Term, offered: [SectionId], groups: [Group], max_nodes: Size) -> Counts {
-  proved require are_groups(term, offered, groups)
-  claim result.total == sets_of(term, offered, groups.size)
+// Counts the ways to take one of `offered` from each slot.
+fn count_sets(term: Term, offered: [SectionId], slots: [SlotTwins], max_nodes: Size) -> Counts {
+  proved require are_slots(term, offered, slots)
+  claim result.total == sets_of(term, offered, slots.size)
   claim every section in offered {
     result.by_section.get(section) is some(count)
-      and count == sets_of(term, fitting(term, section, offered), groups.size - 1)
+      and count == sets_of(term, fitting(term, section, offered), slots.size - 1)
   }
 
-  counter = counter_for(term, offered, groups, max_nodes)
+  counter = counter_for(term, offered, slots, max_nodes)
   var uses = List.filled(counter.options.size, i128(0))
   every_option = List.filled_by(counter.options.size, at => Int(at))
-  left = counter.groups.map(group => every_option.filter(option => group.has(option)))
+  left = counter.slot_bits.map(bits => every_option.filter(option => bits.has(option)))
   prove weights_of(counter.sizes, left) == counter.sizes
   total = counter.count(left, 1, edit uses)
-  proof sets_are_ways(term, offered, counter, offered, counter.sizes, groups.size)
+  proof sets_are_ways(term, offered, counter, offered, counter.sizes, slots.size)
 
   var by_section = Map<SectionId, i128>()
   for section in offered {
     option = find_option(counter.options, section)
-    proof uses_are_sets(term, offered, counter, section, uses[option], groups.size)
+    proof uses_are_sets(term, offered, counter, section, uses[option], slots.size)
     by_section[section] = uses[option]
   }
 
@@ -356,7 +355,7 @@ pub spec fn Counts.are_right(self, term: Term, choices: [Choice], offered: [Sect
   }
 }
 
-// Counts the timetables that have one of `offered` for each course and kind among them. Returns
+// Counts the timetables that have one of `offered` in each slot among them. Returns
 // none if there might be too many for an i128, which takes thousands of sections in each course.
 pub fn count(term: Term, offered: [SectionId], max_nodes: Size = 200_000) -> Counts? {
   // They're right for any choices that leave these sections on offer, as a Plan's do.
@@ -367,20 +366,18 @@ pub fn count(term: Term, offered: [SectionId], max_nodes: Size = 200_000) -> Cou
   }
 
   if offered.is_empty() { return Counts {} }
-  groups = groups_of(term, offered)
-    .sorted_by(group => (not group.any(twins => links_days(term, twins[0])), group.size))
+  slots = slots_of(term, offered)
+    .sorted_by(slot => (not slot.any(twins => links_days(term, twins[0])), slot.size))
 
   var bound = i128(1)
-  for group in groups {
-    bound = try bound.checked_mul(group.sum(twins => twins.size))
-  }
+  for slot in slots { bound = try bound.checked_mul(slot.sum(twins => twins.size)) }
 
-  counts = count_sets(term, offered, groups, max_nodes)
+  counts = count_sets(term, offered, slots, max_nodes)
   prove every choices: List<Choice> {
     if are_offers(term, choices, offered) { counts.are_right(term, choices, offered) }
   } by {
-    has_places(term, offered, groups)
-    combinations.timetables_are_sets(term, choices, offered, firsts(groups))
+    has_samples(term, offered, slots)
+    combinations.timetables_are_sets(term, choices, offered, firsts(slots))
   }
 
   counts

@@ -8,7 +8,7 @@ fn every_section(term: Term) -> List<SectionId> {
   List.filled_by(term.sections.size, at => SectionId.at(term.sections, at))
 }
 
-// A small limit on the diagram makes it leave out some of the groups, or all of them.
+// A small limit on the diagram makes it leave out some of the slots, or all of them.
 fn expect_model_counts(plan: Plan) {
   timetables = model.timetables(plan.term, plan.choices)
   for max_nodes in [0, 4, 30, 200_000] {
@@ -87,8 +87,8 @@ test "among millions of timetables, a section's count is the total once it's pin
   plan = fixtures.plan_of_every_course(term)
   counts = count(term, plan.offered) else panic("that fits")
   for course in term.courses {
-    for group in [course.lectures, course.labs] {
-      expect group.sum(id => counts.by_section.get(id) else 0) == counts.total
+    for rivals in [course.lectures, course.labs] {
+      expect rivals.sum(id => counts.by_section.get(id) else 0) == counts.total
     }
   }
 

@@ -1,11 +1,11 @@
-// Counts the ways to take one option from each of some groups, so that every two of them fit.
+// Counts the ways to take one option from each of some slots, so that every two of them fit.
 //
 // It uses a zero-suppressed decision diagram. Each node takes an option or skips it, and paths that
 // leave the same options behind them share a node, so billions of paths can fit in a few thousand.
 part proofs/building, proofs/flow
 
 import bitset { BitSet }
-import ./puzzle { Puzzle, are_within, is_mutual, only, same_ways, split_on, too_few_groups, ways }
+import ./puzzle { Puzzle, are_within, is_mutual, only, same_ways, split_on, too_few_slots, ways }
 
 // The first two nodes are where paths end.
 const dead_end = 0
@@ -46,11 +46,11 @@ pub spec fn Diagram.is_ordered(self) -> Bool { are_ordered(@nodes) and @root < @
 
 pub spec fn Diagram.paths(self, weights: [u32]) -> Int { paths(@nodes, weights, @root) }
 
-// Whatever the weights, there's a path for each way to take an option from every group.
+// Whatever the weights, there's a path for each way to take an option from every slot.
 pub spec fn Diagram.solves(self, puzzle: Puzzle) -> Bool {
   @is_ordered() and every weights: List<u32> {
-    if weights.size == puzzle.fits.size and are_within(weights, puzzle.groups) {
-      @paths(weights) == ways(puzzle.fits, weights, puzzle.groups.size)
+    if weights.size == puzzle.fits.size and are_within(weights, puzzle.slot_bits) {
+      @paths(weights) == ways(puzzle.fits, weights, puzzle.slot_bits.size)
     }
   }
 }
@@ -59,26 +59,26 @@ pub type TooLarge {}
 
 type Builder { nodes: List<Node>, known: Map<List<u64>, u32> = Map(), max_nodes: Size }
 
-fn count_groups_in(puzzle: Puzzle, left: BitSet) -> Size {
+fn count_slots_in(puzzle: Puzzle, left: BitSet) -> Size {
   proved require puzzle.is_sound()
-  claim result == groups_in(puzzle, left)
+  claim result == slots_in(puzzle, left)
 
-  puzzle.groups.count(group => group.has_any(left))
+  puzzle.slot_bits.count(bits => bits.has_any(left))
 }
 
-// Returns the node for the ways to fill `open_groups` groups from the options that are `left`.
-fn Builder.node_for(edit self, puzzle: Puzzle, take left: BitSet, open_groups: Int) -> u32
+// Returns the node for the ways to fill `open_slots` slots from the options that are `left`.
+fn Builder.node_for(edit self, puzzle: Puzzle, take left: BitSet, open_slots: Int) -> u32
     fails TooLarge {
   proved require puzzle.is_sound(), is_consistent(@nodes, @known, puzzle)
-  proved require are_in_groups(puzzle, left), groups_in(puzzle, left) <= open_groups
+  proved require are_in_slots(puzzle, left), slots_in(puzzle, left) <= open_slots
   claim if succeeds {
     is_consistent(@nodes, @known, puzzle) and (old @nodes).is_prefix_of(@nodes)
   }
 
-  claim if succeeds { stands_for(@nodes, puzzle, result, old left, open_groups) }
+  claim if succeeds { stands_for(@nodes, puzzle, result, old left, open_slots) }
 
-  if count_groups_in(puzzle, left) < open_groups {
-    proof is_dead_end(@nodes, puzzle, left, open_groups)
+  if count_slots_in(puzzle, left) < open_slots {
+    proof is_dead_end(@nodes, puzzle, left, open_slots)
     return dead_end
   }
 
@@ -97,12 +97,12 @@ fn Builder.node_for(edit self, puzzle: Puzzle, take left: BitSet, open_groups: I
   var after_taking = copy left, after_skipping = copy left
   after_taking.retain_all(puzzle.fits[option])
   after_skipping.remove(option)
-  proof leaves_fewer_groups(puzzle, left, option, after_taking, after_skipping)
+  proof leaves_fewer_slots(puzzle, left, option, after_taking, after_skipping)
   spec (taken, skipped) = (after_taking, after_skipping)
-  if_taken = @node_for(puzzle, after_taking, open_groups - 1)
+  if_taken = @node_for(puzzle, after_taking, open_slots - 1)
   spec halfway = @nodes
-  if_skipped = @node_for(puzzle, after_skipping, open_groups)
-  proof still_stands_for(halfway, @nodes, puzzle, if_taken, taken, open_groups - 1)
+  if_skipped = @node_for(puzzle, after_skipping, open_slots)
+  proof still_stands_for(halfway, @nodes, puzzle, if_taken, taken, open_slots - 1)
   spec before = @nodes
 
   var node = if_skipped
@@ -112,7 +112,7 @@ fn Builder.node_for(edit self, puzzle: Puzzle, take left: BitSet, open_groups: I
   }
 
   proof joins(
-    before, @nodes, puzzle, option, if_skipped, if_taken, node, left, taken, skipped, open_groups,
+    before, @nodes, puzzle, option, if_skipped, if_taken, node, left, taken, skipped, open_slots,
   )
   proof stays_consistent(before, @nodes, @known, puzzle)
   @known[copy left.key()] = node
@@ -126,13 +126,13 @@ pub fn Diagram.new(puzzle: Puzzle, max_nodes: Size) -> Diagram {
   claim if succeeds { result.solves(puzzle) }
 
   var every_option = BitSet.new()
-  for group in puzzle.groups { every_option.add_all(group) }
+  for bits in puzzle.slot_bits { every_option.add_all(bits) }
 
   ending = Node { option: 0, if_skipped: dead_end, if_taken: dead_end }
   var builder = Builder { nodes: [ending, ending], max_nodes }
   spec all = every_option
 
-  root = builder.node_for(puzzle, every_option, puzzle.groups.size)
+  root = builder.node_for(puzzle, every_option, puzzle.slot_bits.size)
   proof is_solved(builder.nodes, puzzle, root, all)
   Diagram { nodes: take builder.nodes, root }
 }
@@ -156,7 +156,7 @@ fn Diagram.ways_to(self, weights: [u32], scale: i128) -> List<i128> {
     if arrived != 0 {
       node = @nodes[at]
 
-      // There can be more ways to a dead end than to fill the groups, and too many for an i128.
+      // There can be more ways to a dead end than to fill the slots, and too many for an i128.
       if node.if_skipped != dead_end { ways_to[node.if_skipped] += arrived }
       ways_to[node.if_taken] += arrived * weights[node.option]
     }
@@ -168,7 +168,7 @@ fn Diagram.ways_to(self, weights: [u32], scale: i128) -> List<i128> {
 }
 
 // Returns the number of ways, where each option can be taken in `weights[option]` ways of its own,
-// which may be 0. For each option, it adds `scale` times the ways to fill the other groups to
+// which may be 0. For each option, it adds `scale` times the ways to fill the other slots to
 // `uses`.
 pub fn Diagram.count(self, weights: [u32], scale: i128, edit uses: [i128]) -> i128 {
   proved require @is_ordered(), scale >= 0, uses.size == weights.size

@@ -3,22 +3,22 @@ import ./collision { Collision }
 import ./plan { sections_of }
 import ./rules { Conflict }
 import ./search { Choice }
-import ./term { CourseId, Kind, SectionId, Term }
+import ./term { Kind, SectionId, SlotId, Term, slot_of }
 
 pub type Fact =
   // Two lectures, or two labs, of one course would be needed.
   | only_one(Kind)
   | wrong_lecture(lab: SectionId, lecture: SectionId)
   | collision(Collision)
-  // The facts after this one rule out each of the course's lectures, or each of its labs.
-  | none_left(CourseId, Kind)
+  // The facts after this one rule out each section that could fill the slot.
+  | none_left(SlotId)
   // No short list of facts shows it.
   | conflict_among_the_rest
 
 // The choices have to leave no timetable.
 pub fn against(term: Term, choices: [Choice]) -> List<Fact> {
   slots = choices.flat_map(choice => {
-    sections_of(term, choice).group_by(id => term.sections[id].kind).values()
+    sections_of(term, choice).group_by(id => slot_of(term, id)).values()
   })
 
   // The student has to be in these, since they're pinned or have no alternative.
@@ -37,11 +37,7 @@ pub fn against(term: Term, choices: [Choice]) -> List<Fact> {
         else first_busy_conflict(term, section, choices)
     })
 
-    if facts.size == options.size {
-      first = term.sections[options[0]]
-      return [Fact.none_left(first.course, first.kind)] + facts
-    }
-
+    if facts.size == options.size { return [Fact.none_left(slot_of(term, options[0]))] + facts }
     partial.append(facts)
   }
 

@@ -98,7 +98,7 @@ fn describe(term: Term, fact: Fact) -> Text {
       "{section_name(term, lab)} is tied to {allowed}, not {term.sections[lecture].name}."
     }
     :collision(found) => describe_collision(term, found)
-    :none_left(course, kind) => "That leaves no {term.courses[course].code} {kind.name}:"
+    :none_left((course, kind)) => "That leaves no {term.courses[course].code} {kind.name}:"
     :conflict_among_the_rest =>
       "Each way to choose the remaining sections has a conflict among them."
   }

@@ -4,7 +4,7 @@ part plan/blaming, plan/finishing, plan/moving, proofs/plan
 import ./blame { Blocker, are_rightly_blamed, go_together, left_after, spares_courses }
 import ./busy { BusyTime }
 import ./search { Choice, Search, are_rivals, goes_with, is_called_for, is_possible, is_timetable }
-import ./term { CourseId, SectionId, Term, is_well_filed, place_of }
+import ./term { CourseId, SectionId, Term, is_well_filed, slot_of }
 
 pub const max_courses = 6
 pub const max_busy_times = 12

@@ -6,9 +6,10 @@ import bitset { BitSet }
 // Options are numbered in the order that they're decided. The diagram is small if those that don't
 // fit are near each other.
 pub data Puzzle {
-  // For each option, the options in other groups that fit with it.
+  // For each option, the options in other slots that fit with it.
   fits: List<BitSet>,
-  groups: List<BitSet>,
+  // For each slot, the options that could fill it.
+  slot_bits: List<BitSet>,
 }
 
 // Fitting is mutual, and no option fits with itself.
@@ -18,19 +19,19 @@ pub spec fn is_mutual(fits: [BitSet]) -> Bool {
   }
 }
 
-// No two options of a group fit.
-pub spec fn are_exclusive(fits: [BitSet], groups: [BitSet]) -> Bool {
-  every group in groups {
+// No two options of a slot fit.
+pub spec fn are_exclusive(fits: [BitSet], slot_bits: [BitSet]) -> Bool {
+  every bits in slot_bits {
     every a in 0..fits.size {
-      every b in 0..fits.size { not (group.has(a) and group.has(b) and fits[a].has(b)) }
+      every b in 0..fits.size { not (bits.has(a) and bits.has(b) and fits[a].has(b)) }
     }
   }
 }
 
 pub spec fn Puzzle.is_sound(self) -> Bool {
-  is_mutual(@fits) and are_exclusive(@fits, @groups) and every group in @groups {
+  is_mutual(@fits) and are_exclusive(@fits, @slot_bits) and every bits in @slot_bits {
     every option: Int {
-      if group.has(option) { 0 <= option < @fits.size }
+      if bits.has(option) { 0 <= option < @fits.size }
     }
   }
 }
@@ -69,9 +70,9 @@ pub spec fn ways_with(fits: [BitSet], weights: [u32], needed: Int, option: Int) 
   weights[option] * ways(fits, only(weights, fits[option]), needed - 1)
 }
 
-// Every option that can be taken is in one of the groups.
-pub spec fn are_within(weights: [u32], groups: [BitSet]) -> Bool {
+// Every option that can be taken is in one of the slots.
+pub spec fn are_within(weights: [u32], slot_bits: [BitSet]) -> Bool {
   every at in 0..weights.size {
-    weights[at] == 0 or any group in groups { group.has(at) }
+    weights[at] == 0 or any bits in slot_bits { bits.has(at) }
   }
 }

@@ -1,7 +1,7 @@
 // Finds a timetable for a student's choices, or shows that there's none.
 import ./busy { BusyTime }
 import ./rules { compatible, keeps_free }
-import ./term { CourseId, Kind, SectionId, Term, is_filed_as, is_well_filed }
+import ./term { CourseId, SectionId, SlotId, Term, is_filed_as, is_well_filed, slot_of }
 
 pub type Choice = course(CourseId) | pin(SectionId) | busy(BusyTime)
 
@@ -77,8 +77,8 @@ pub fn is_undone_by(term: Term, choice: Choice, withdrawn: Choice) -> Bool {
   term.courses[course].lectures.has(section) or term.courses[course].labs.has(section)
 }
 
-// A place in the timetable, which one of `options` has to fill.
-pub data Slot { course: CourseId, kind: Kind, options: List<SectionId> }
+// A slot in the timetable, which one of `options` has to fill.
+pub data Slot { id: SlotId, options: List<SectionId> }
 
 spec fn is_filled(timetable: [SectionId], slot: Slot) -> Bool {
   any option in slot.options { timetable.has(option) }
@@ -111,17 +111,14 @@ fn slots_for(term: Term, choices: [Choice]) -> List<Slot> {
   var slots = List<Slot>()
   for choice in choices {
     match choice {
-      :pin(id) => {
-        section = term.sections[id]
-        slots.push(Slot { course: section.course, kind: section.kind, options: [id] })
-      }
+      :pin(section) => slots.push(Slot { id: slot_of(term, section), options: [section] })
       :course(course) => {
         (lectures, labs) = (term.courses[course].lectures, term.courses[course].labs)
         if lectures.size > 0 {
-          slots.push(Slot { course, kind: :lecture, options: lectures })
+          slots.push(Slot { id: (course, :lecture), options: lectures })
         }
 
-        if labs.size > 0 { slots.push(Slot { course, kind: :lab, options: labs }) }
+        if labs.size > 0 { slots.push(Slot { id: (course, :lab), options: labs }) }
       }
       :busy(_) => {}
     }
@@ -158,7 +155,7 @@ fn around_busy_times(term: Term, take slots: List<Slot>, choices: [Choice]) -> L
   if not choices.any(choice => choice is :busy(_)) { return slots }
   slots.map(slot => {
     options = slot.options.filter(option => not is_ruled_out(term, option, choices))
-    Slot { course: slot.course, kind: slot.kind, options }
+    Slot { id: slot.id, options }
   })
 }
 
@@ -177,7 +174,7 @@ fn slots_after(term: Term, slots: [Slot], filled: Size, chosen: SectionId) -> Li
   List.filled_by(slots.size - 1, at => {
     slot = slots[if at < filled { at } else { at + 1 }]
     options = slot.options.filter(option => rules.conflict(term, chosen, option) is none)
-    Slot { course: slot.course, kind: slot.kind, options }
+    Slot { id: slot.id, options }
   })
 }
 
@@ -186,7 +183,7 @@ pub type Search {
   // Parallel labs leave the same options behind them. Without this, a search for six labs in five
   // afternoons would try every room on every afternoon.
   dead_ends: Set<List<Slot>> = Set(),
-  failures: Map<(CourseId, Kind), Int> = Map(),
+  failures: Map<SlotId, Int> = Map(),
 }
 
 pub spec fn Search.is_true_of(self, term: Term) -> Bool {
@@ -204,7 +201,7 @@ pub fn Search.new() -> Search {
 // each arrangement of the others.
 fn Search.hardest(self, slots: [Slot]) -> Size? {
   slots.find_min_by(slot => {
-    F64(slot.options.size - 1) / (1.0 + F64(@failures.get((slot.course, slot.kind)) else 0))
+    F64(slot.options.size - 1) / (1.0 + F64(@failures.get(slot.id) else 0))
   })
 }
 
@@ -249,7 +246,7 @@ fn Search.fill(edit self, term: Term, slots: List<Slot>) -> List<SectionId>? {
     return timetable
   }
 
-  @failures.increment((slots[at].course, slots[at].kind))
+  @failures.increment(slots[at].id)
   @dead_ends.add(slots)
   none
 }

@@ -83,10 +83,11 @@ pub data Term {
   walks: Map<(BuildingId, BuildingId), Minute> = Map(),
 }
 
-// A timetable has a place for a lecture of each course, and one for a lab.
-pub type Place = (CourseId, Kind)
+// A timetable has a slot for a lecture of each course, and one for a lab. The sections that could
+// fill the same slot are rivals.
+pub type SlotId = (CourseId, Kind)
 
-pub fn place_of(term: Term, id: SectionId) -> Place {
+pub fn slot_of(term: Term, id: SectionId) -> SlotId {
   (term.sections[id].course, term.sections[id].kind)
 }
 

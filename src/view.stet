@@ -228,14 +228,14 @@ fn busy_summary(plan: Plan, time: BusyTime) {
 fn course_summary(plan: Plan, course: CourseId) {
   ui.text(plan.term.courses[course].title, style: Style { bold: true })
   sections = sections_of(plan.term, :course(course))
-  for kind, group in sections.group_by(id => plan.term.sections[id].kind) {
-    offered = group.filter(id => plan.offered.has(id))
+  for kind, rivals in sections.group_by(id => plan.term.sections[id].kind) {
+    offered = rivals.filter(id => plan.offered.has(id))
     if offered is [only] {
       state = if plan.is_pinned(only) { "pinned" } else { "the only one left" }
       schedule = wording.schedule(plan.term, only).join("; ")
       ui.text("{kind.name} {plan.term.sections[only].name} ({state}): {schedule}")
     } else {
-      ui.text("{offered.size} of {group.size} {kind.name}s on offer")
+      ui.text("{offered.size} of {rivals.size} {kind.name}s on offer")
     }
   }
 }

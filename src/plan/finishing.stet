@@ -17,7 +17,7 @@ pub spec fn is_only_timetable(term: Term, choices: [Choice], timetable: [Section
 }
 
 fn Plan.has_rival_on_offer(self, section: SectionId) -> Bool {
-  @offered.any(other => other != section and place_of(@term, other) == place_of(@term, section))
+  @offered.any(other => other != section and slot_of(@term, other) == slot_of(@term, section))
 }
 
 // Returns the sections that are pinned, or are the only lecture or lab that their course has left.

@@ -23,7 +23,7 @@ fn Plan.pinned_rival(self, section: SectionId) -> SectionId? {
 
   for choice in @choices {
     :pin(other) = choice else continue
-    if other == section or place_of(@term, other) != place_of(@term, section) { continue }
+    if other == section or slot_of(@term, other) != slot_of(@term, section) { continue }
     prove every from: SectionId {
       if can_move(@term, @choices, from, section) { other == from }
     } by {

@@ -1,6 +1,6 @@
 part of diagram
 
-// Each node stands for the ways to fill some groups from the options that are left.
+// Each node stands for the ways to fill some slots from the options that are left.
 
 spec fn stands_for(nodes: [Node], puzzle: Puzzle, node: Int, left: BitSet, needed: Int) -> Bool {
   0 <= node < nodes.size
@@ -12,26 +12,26 @@ spec fn stands_for(nodes: [Node], puzzle: Puzzle, node: Int, left: BitSet, neede
     }
 }
 
-spec fn are_in_groups(puzzle: Puzzle, left: BitSet) -> Bool {
+spec fn are_in_slots(puzzle: Puzzle, left: BitSet) -> Bool {
   every option: Int {
     if left.has(option) {
-      any group in puzzle.groups { group.has(option) }
+      any bits in puzzle.slot_bits { bits.has(option) }
     }
   }
 }
 
-spec fn meet(puzzle: Puzzle, group: BitSet, left: BitSet) -> Bool {
-  any option in 0..puzzle.fits.size { group.has(option) and left.has(option) }
+spec fn meet(puzzle: Puzzle, bits: BitSet, left: BitSet) -> Bool {
+  any option in 0..puzzle.fits.size { bits.has(option) and left.has(option) }
 }
 
-spec fn groups_in(puzzle: Puzzle, left: BitSet) -> Int {
-  puzzle.groups.count(group => meet(puzzle, group, left))
+spec fn slots_in(puzzle: Puzzle, left: BitSet) -> Int {
+  puzzle.slot_bits.count(bits => meet(puzzle, bits, left))
 }
 
-// The key leaves out how many groups are open, since that's always how many have options left.
+// The key leaves out how many slots are open, since that's always how many have options left.
 spec fn is_answer(nodes: [Node], puzzle: Puzzle, key: [u64], node: Int) -> Bool {
   any left: BitSet {
-    left.key() == key and stands_for(nodes, puzzle, node, left, groups_in(puzzle, left))
+    left.key() == key and stands_for(nodes, puzzle, node, left, slots_in(puzzle, left))
   }
 }
 
@@ -42,21 +42,21 @@ spec fn is_consistent(nodes: [Node], known: Map<List<u64>, u32>, puzzle: Puzzle)
 proof fn is_dead_end(nodes: [Node], puzzle: Puzzle, left: BitSet, needed: Int) {
   require puzzle.is_sound(),
     nodes.size >= 2,
-    are_in_groups(puzzle, left),
-    groups_in(puzzle, left) < needed
+    are_in_slots(puzzle, left),
+    slots_in(puzzle, left) < needed
   claim stands_for(nodes, puzzle, dead_end, left, needed)
 
-  open = puzzle.groups.filter(group => meet(puzzle, group, left))
+  open = puzzle.slot_bits.filter(bits => meet(puzzle, bits, left))
   prove every weights: List<u32> {
     if weights.size == puzzle.fits.size { ways(puzzle.fits, only(weights, left), needed) == 0 }
   } by {
-    too_few_groups(puzzle.fits, only(weights, left), needed, open)
+    too_few_slots(puzzle.fits, only(weights, left), needed, open)
   }
 }
 
 proof fn is_complete(nodes: [Node], puzzle: Puzzle, left: BitSet) {
   require nodes.size >= 2, every option in 0..puzzle.fits.size { not left.has(option) }
-  claim groups_in(puzzle, left) == 0, stands_for(nodes, puzzle, complete, left, 0)
+  claim slots_in(puzzle, left) == 0, stands_for(nodes, puzzle, complete, left, 0)
 }
 
 proof fn was_known(
@@ -68,12 +68,12 @@ proof fn was_known(
 ) {
   require is_consistent(nodes, known, puzzle),
     known.get(left.key()) is some(found) and found == node
-  claim stands_for(nodes, puzzle, node, left, groups_in(puzzle, left))
+  claim stands_for(nodes, puzzle, node, left, slots_in(puzzle, left))
 
   prove every other: BitSet {
     if other.key() == left.key()
-        and stands_for(nodes, puzzle, node, other, groups_in(puzzle, other)) {
-      stands_for(nodes, puzzle, node, left, groups_in(puzzle, left))
+        and stands_for(nodes, puzzle, node, other, slots_in(puzzle, other)) {
+      stands_for(nodes, puzzle, node, left, slots_in(puzzle, left))
     }
   } by {
     stands_for_equal(nodes, puzzle, node, other, left)
@@ -82,10 +82,10 @@ proof fn was_known(
 
 proof fn stands_for_equal(nodes: [Node], puzzle: Puzzle, node: Int, a: BitSet, b: BitSet) {
   require every option: Int { a.has(option) == b.has(option) }
-  require stands_for(nodes, puzzle, node, a, groups_in(puzzle, a))
-  claim stands_for(nodes, puzzle, node, b, groups_in(puzzle, b))
+  require stands_for(nodes, puzzle, node, a, slots_in(puzzle, a))
+  claim stands_for(nodes, puzzle, node, b, slots_in(puzzle, b))
 
-  count_same(puzzle.groups, group => meet(puzzle, group, a), group => meet(puzzle, group, b))
+  count_same(puzzle.slot_bits, bits => meet(puzzle, bits, a), bits => meet(puzzle, bits, b))
 }
 
 // These are what's left after taking the first option of `left`, and after skipping it.
@@ -103,7 +103,7 @@ spec fn are_branches(
   }
 }
 
-proof fn leaves_fewer_groups(
+proof fn leaves_fewer_slots(
   puzzle: Puzzle,
   left: BitSet,
   option: Int,
@@ -111,10 +111,10 @@ proof fn leaves_fewer_groups(
   skipped: BitSet,
 ) {
   require puzzle.is_sound(),
-    are_in_groups(puzzle, left),
+    are_in_slots(puzzle, left),
     are_branches(puzzle, left, option, taken, skipped)
-  claim are_in_groups(puzzle, taken), groups_in(puzzle, taken) < groups_in(puzzle, left)
-  claim are_in_groups(puzzle, skipped), groups_in(puzzle, skipped) <= groups_in(puzzle, left)
+  claim are_in_slots(puzzle, taken), slots_in(puzzle, taken) < slots_in(puzzle, left)
+  claim are_in_slots(puzzle, skipped), slots_in(puzzle, skipped) <= slots_in(puzzle, left)
 }
 
 proof fn still_stands_for(
@@ -140,8 +140,8 @@ proof fn stays_consistent(
 
   prove every key, node in known { is_answer(after, puzzle, key, node) } by {
     prove every left: BitSet {
-      if stands_for(before, puzzle, node, left, groups_in(puzzle, left)) {
-        stands_for(after, puzzle, node, left, groups_in(puzzle, left))
+      if stands_for(before, puzzle, node, left, slots_in(puzzle, left)) {
+        stands_for(after, puzzle, node, left, slots_in(puzzle, left))
       }
     }
   }
@@ -211,16 +211,16 @@ proof fn joins(
 }
 
 proof fn is_solved(nodes: [Node], puzzle: Puzzle, root: Int, all: BitSet) {
-  require stands_for(nodes, puzzle, root, all, puzzle.groups.size)
+  require stands_for(nodes, puzzle, root, all, puzzle.slot_bits.size)
   require every option: Int {
-    all.has(option) == any group in puzzle.groups { group.has(option) }
+    all.has(option) == any bits in puzzle.slot_bits { bits.has(option) }
   }
 
   claim every weights: List<u32> {
-    if weights.size == puzzle.fits.size and are_within(weights, puzzle.groups) {
-      paths(nodes, weights, root) == ways(puzzle.fits, weights, puzzle.groups.size)
+    if weights.size == puzzle.fits.size and are_within(weights, puzzle.slot_bits) {
+      paths(nodes, weights, root) == ways(puzzle.fits, weights, puzzle.slot_bits.size)
     }
   } by {
-    same_ways(puzzle.fits, only(weights, all), weights, puzzle.groups.size)
+    same_ways(puzzle.fits, only(weights, all), weights, puzzle.slot_bits.size)
   }
 }

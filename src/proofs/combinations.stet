@@ -8,12 +8,12 @@ spec fn joining(term: Term, chosen: [SectionId], sections: [SectionId]) -> [Sect
   sections.filter(section => joins_all(term, chosen, section))
 }
 
-spec fn is_taken(term: Term, place: SectionId, chosen: [SectionId]) -> Bool {
-  any section in chosen { are_rivals(term, place, section) }
+spec fn is_taken(term: Term, sample: SectionId, chosen: [SectionId]) -> Bool {
+  any section in chosen { are_rivals(term, sample, section) }
 }
 
-spec fn unfilled(term: Term, places: [SectionId], chosen: [SectionId]) -> Int {
-  places.count(place => not is_taken(term, place, chosen))
+spec fn unfilled(term: Term, samples: [SectionId], chosen: [SectionId]) -> Int {
+  samples.count(sample => not is_taken(term, sample, chosen))
 }
 
 proof fn joins_one_more(term: Term, chosen: [SectionId], added: SectionId, sections: [SectionId]) {
@@ -42,23 +42,25 @@ proof fn conflict_stays(
   conflict_stays(term, choices, chosen + [last], undecided[..undecided.size - 1])
 }
 
-proof fn fills_one_place(
+proof fn fills_one_slot(
   term: Term,
   offered: [SectionId],
-  places: [SectionId],
+  samples: [SectionId],
   chosen: [SectionId],
   section: SectionId,
 ) {
-  require are_places(term, offered, places), offered.has(section), joins_all(term, chosen, section)
-  claim unfilled(term, places, chosen + [section]) == unfilled(term, places, chosen) - 1
+  require are_samples(term, offered, samples),
+    offered.has(section),
+    joins_all(term, chosen, section)
+  claim unfilled(term, samples, chosen + [section]) == unfilled(term, samples, chosen) - 1
 
   prove every other in chosen { not are_rivals(term, other, section) }
 
-  at = places.find_where(place => are_rivals(term, place, section)) else return
-  prove every i, place in places { are_rivals(term, place, section) == (i == at) }
+  at = samples.find_where(sample => are_rivals(term, sample, section)) else return
+  prove every i, sample in samples { are_rivals(term, sample, section) == (i == at) }
 }
 
-// Filling every place honors a choice, since a pin leaves no rival on offer.
+// Filling every slot honors a choice, since a pin leaves no rival on offer.
 proof fn honors_if_full(
   term: Term,
   choices: [Choice],
@@ -95,12 +97,12 @@ proof fn complete_if_full(
   term: Term,
   choices: [Choice],
   offered: [SectionId],
-  places: [SectionId],
+  samples: [SectionId],
   chosen: [SectionId],
 ) {
-  require are_offers(term, choices, offered), offered.size > 0, are_places(term, offered, places)
+  require are_offers(term, choices, offered), offered.size > 0, are_samples(term, offered, samples)
   require has_no_conflict(term, chosen), every section in chosen { offered.has(section) }
-  claim is_timetable(term, chosen, choices) == (unfilled(term, places, chosen) == 0)
+  claim is_timetable(term, chosen, choices) == (unfilled(term, samples, chosen) == 0)
 
   if not is_timetable(term, chosen, choices) {
     prove plan.should_be_offered(term, choices, offered[0])
@@ -120,31 +122,31 @@ proof fn completes(
   term: Term,
   choices: [Choice],
   offered: [SectionId],
-  places: [SectionId],
+  samples: [SectionId],
   chosen: [SectionId],
   undecided: [SectionId],
 ) {
-  require are_offers(term, choices, offered), offered.size > 0, are_places(term, offered, places)
+  require are_offers(term, choices, offered), offered.size > 0, are_samples(term, offered, samples)
   require has_no_conflict(term, chosen), every section in chosen { offered.has(section) }
   require every section in undecided { offered.has(section) }
   claim timetables_with(term, choices, chosen, undecided)
-    == sets_of(term, joining(term, chosen, undecided), unfilled(term, places, chosen))
+    == sets_of(term, joining(term, chosen, undecided), unfilled(term, samples, chosen))
   decreases undecided.size
 
   if undecided.size == 0 {
-    complete_if_full(term, choices, offered, places, chosen)
+    complete_if_full(term, choices, offered, samples, chosen)
     return
   }
 
   (last, rest) = (undecided[undecided.size - 1], undecided[..undecided.size - 1])
-  completes(term, choices, offered, places, chosen, rest)
+  completes(term, choices, offered, samples, chosen, rest)
   if joins_all(term, chosen, last) {
     prove every other in chosen { compatible(term, last, other) } by {
       rules.compatible_both_ways(term, last, other)
     }
 
-    completes(term, choices, offered, places, chosen + [last], rest)
-    fills_one_place(term, offered, places, chosen, last)
+    completes(term, choices, offered, samples, chosen + [last], rest)
+    fills_one_slot(term, offered, samples, chosen, last)
     joins_one_more(term, chosen, last, rest)
   } else {
     if not chosen.has(last) { conflict_stays(term, choices, chosen + [last], rest) }

@@ -1,20 +1,20 @@
 part of counting
 
-// A counter tries each option of the groups that its diagram leaves out, and adds up the results.
+// A counter tries each option of the slots that its diagram leaves out, and adds up the results.
 
 spec fn Counter.is_sound(self) -> Bool {
   @sizes.size == @fits.size
     and @sizes_beside.size == @fits.size
     and (every at in 0..@fits.size { @sizes_beside[at] == only(@sizes, @fits[at]) })
-    and @left_out <= @groups.size
-    and Puzzle { fits: @fits, groups: @groups }.is_sound()
-    and @diagram.solves(Puzzle { fits: @fits, groups: @groups[@left_out..] })
+    and @left_out <= @slot_bits.size
+    and Puzzle { fits: @fits, slot_bits: @slot_bits }.is_sound()
+    and @diagram.solves(Puzzle { fits: @fits, slot_bits: @slot_bits[@left_out..] })
 }
 
-// Each of the last groups has some of its own options left.
+// Each of the last slots has some of its own options left.
 spec fn Counter.are_left(self, left: [Left]) -> Bool {
-  left.size <= @groups.size and every at in 0..left.size {
-    are_some_of(@fits, left[at], @groups[@groups.size - left.size + at])
+  left.size <= @slot_bits.size and every at in 0..left.size {
+    are_some_of(@fits, left[at], @slot_bits[@slot_bits.size - left.size + at])
   }
 }
 
@@ -34,15 +34,15 @@ spec fn is_left(left: [Left], option: Int) -> Bool {
   any options in left { options.has(option) }
 }
 
-// The ways that take `option`, among those that take one of the first `end` of the first group's.
+// The ways that take `option`, among those that take one of the first `end` of the first slot's.
 spec fn share(fits: [BitSet], weights: [u32], left: [Left], end: Int, option: Int) -> Int {
   if left.size == 0 or not 0 <= option < weights.size { return 0 }
-  ways_by_group(fits, weights, left.size, left[0], end)
-    - ways_by_group(fits, weights.with_item_at(option, 0), left.size, left[0], end)
+  ways_by_slot(fits, weights, left.size, left[0], end)
+    - ways_by_slot(fits, weights.with_item_at(option, 0), left.size, left[0], end)
 }
 
-proof fn are_in_open_groups(counter: Counter, left: [Left]) {
-  spec open = counter.groups[counter.groups.size - left.size..]
+proof fn are_in_open_slots(counter: Counter, left: [Left]) {
+  spec open = counter.slot_bits[counter.slot_bits.size - left.size..]
 
   require counter.is_sound(), counter.are_left(left)
 
@@ -59,7 +59,7 @@ proof fn has_no_way(counter: Counter, left: [Left]) {
   claim every option in 0..fits.size { ways(fits, weights.with_item_at(option, 0), left.size) == 0 }
 
   empty = left.find_where(options => options.size == 0) else return
-  open = counter.groups[counter.groups.size - left.size..]
+  open = counter.slot_bits[counter.slot_bits.size - left.size..]
   fewer = open.without(empty)
   prove every at in 0..left.size {
     at == empty or are_some_of(fits, left[at], fewer[if at < empty { at } else { at - 1 }])
@@ -69,7 +69,7 @@ proof fn has_no_way(counter: Counter, left: [Left]) {
   prove every option in 0..fits.size {
     ways(fits, weights.with_item_at(option, 0), left.size) == 0
   } by {
-    too_few_groups(fits, weights.with_item_at(option, 0), left.size, fewer)
+    too_few_slots(fits, weights.with_item_at(option, 0), left.size, fewer)
   }
 }
 
@@ -81,7 +81,7 @@ spec fn Counter.is_narrowed(self, kept: [Int], options: [Int], taken: Int) -> Bo
   }
 }
 
-// `rest` is what the other groups have left, once the first has given the option at `tried`.
+// `rest` is what the other slots have left, once the first has given the option at `tried`.
 spec fn is_rest(counter: Counter, left: [Left], tried: Int, rest: [Left]) -> Bool {
   counter.are_left(left)
     and rest.size == left.size - 1
@@ -106,7 +106,7 @@ proof fn weights_of_rest(counter: Counter, left: [Left], tried: Int, rest: [Left
   }
 }
 
-// How one option's share grows when the first group's next option is tried.
+// How one option's share grows when the first slot's next option is tried.
 proof fn next_share(counter: Counter, left: [Left], tried: Int, rest: [Left], other: Int) {
   spec fits = counter.fits
   spec weights = weights_of(counter.sizes, left)
@@ -188,20 +188,20 @@ proof fn shares_add_up(counter: Counter, left: [Left]) {
 
   require counter.is_sound(), counter.are_left(left), left.size > 0
 
-  claim ways_by_group(fits, weights, left.size, left[0], left[0].size)
+  claim ways_by_slot(fits, weights, left.size, left[0], left[0].size)
     == ways(fits, weights, left.size)
   claim every option in 0..fits.size {
     share(fits, weights, left, left[0].size, option)
       == ways(fits, weights, left.size) - ways(fits, weights.with_item_at(option, 0), left.size)
   }
 
-  at = counter.groups.size - left.size
-  (first, others) = (counter.groups[at], counter.groups[at + 1..])
-  split_on_group(fits, weights, first, left[0], others)
+  at = counter.slot_bits.size - left.size
+  (first, others) = (counter.slot_bits[at], counter.slot_bits[at + 1..])
+  split_on_slot(fits, weights, first, left[0], others)
   prove every option in 0..fits.size {
-    ways_by_group(fits, weights.with_item_at(option, 0), left.size, left[0], left[0].size)
+    ways_by_slot(fits, weights.with_item_at(option, 0), left.size, left[0], left[0].size)
       == ways(fits, weights.with_item_at(option, 0), left.size)
   } by {
-    split_on_group(fits, weights.with_item_at(option, 0), first, left[0], others)
+    split_on_slot(fits, weights.with_item_at(option, 0), first, left[0], others)
   }
 }

@@ -1,6 +1,6 @@
 part of counting
 
-// With two groups left, an option is in a way for each partner that it has in the other group.
+// With two slots left, an option is in a way for each partner that it has in the other slot.
 
 spec fn Counter.are_options(self, options: [Int]) -> Bool {
   every option in options { 0 <= option < @sizes.size }
@@ -41,7 +41,7 @@ proof fn ways_to_take_one(fits: [BitSet], weights: [u32], sizes: [u32], options:
   decreases options.size
 
   if options.size == 0 {
-    too_few_groups(fits, weights, 1, [])
+    too_few_slots(fits, weights, 1, [])
     return
   }
 
@@ -50,7 +50,7 @@ proof fn ways_to_take_one(fits: [BitSet], weights: [u32], sizes: [u32], options:
   ways_to_take_one(fits, weights.with_item_at(last, 0), sizes, rest)
 }
 
-// `side` is the group that has the option.
+// `side` is the slot that has the option.
 proof fn ways_with_partners(counter: Counter, left: [Left], side: Int, option: Int) {
   spec fits = counter.fits
   spec weights = weights_of(counter.sizes, left)
@@ -68,7 +68,7 @@ proof fn ways_with_partners(counter: Counter, left: [Left], side: Int, option: I
 
 proof fn pairs_up_to(counter: Counter, left: [Left], end: Int) {
   require counter.is_sound(), counter.are_left(left), left.size == 2, 0 <= end <= left[0].size
-  claim ways_by_group(counter.fits, weights_of(counter.sizes, left), 2, left[0], end)
+  claim ways_by_slot(counter.fits, weights_of(counter.sizes, left), 2, left[0], end)
     == left[0][..end].sum(option => counter.sizes[option] * counter.partners(option, left[1]))
   decreases end
 
@@ -78,7 +78,7 @@ proof fn pairs_up_to(counter: Counter, left: [Left], end: Int) {
   }
 }
 
-// `start`, `halfway` and `after` are the uses before, between and after the two groups' turns.
+// `start`, `halfway` and `after` are the uses before, between and after the two slots' turns.
 proof fn pairs_are_ways(
   counter: Counter,
   left: [Left],

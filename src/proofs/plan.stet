@@ -8,7 +8,7 @@ spec fn have_no_rivals(term: Term, sections: [SectionId]) -> Bool {
   }
 }
 
-// Any timetable fills each place with a section on offer, so it has those that have no rival.
+// Any timetable fills each slot with a section on offer, so it has those that have no rival.
 proof fn has_every_offer(
   term: Term,
   choices: [Choice],

@@ -59,31 +59,31 @@ pub proof fn split_on(fits: [BitSet], weights: [u32], needed: Int, option: Int) 
   split_below(fits, weights, weights.size, needed, option)
 }
 
-proof fn too_few_below(fits: [BitSet], weights: [u32], end: Int, needed: Int, groups: [BitSet]) {
-  require are_exclusive(fits, groups), are_within(weights, groups), groups.size < needed
+proof fn too_few_below(fits: [BitSet], weights: [u32], end: Int, needed: Int, slot_bits: [BitSet]) {
+  require are_exclusive(fits, slot_bits), are_within(weights, slot_bits), slot_bits.size < needed
   require 0 <= end <= weights.size, weights.size == fits.size
   claim ways_below(fits, weights, end, needed) == 0
   decreases end
 
   if end == 0 { return }
   last = end - 1
-  too_few_below(fits, weights, last, needed, groups)
+  too_few_below(fits, weights, last, needed, slot_bits)
   if weights[last] == 0 { return }
-  rest = groups.filter(group => not group.has(last))
+  rest = slot_bits.filter(bits => not bits.has(last))
   too_few_below(fits, only(weights, fits[last]), last, needed - 1, rest)
 }
 
-// A group gives at most one option, so there's no way to take more options than there are groups.
-pub proof fn too_few_groups(fits: [BitSet], weights: [u32], needed: Int, groups: [BitSet]) {
-  require are_exclusive(fits, groups), are_within(weights, groups), groups.size < needed
+// A slot gives at most one option, so there's no way to take more options than there are slots.
+pub proof fn too_few_slots(fits: [BitSet], weights: [u32], needed: Int, slot_bits: [BitSet]) {
+  require are_exclusive(fits, slot_bits), are_within(weights, slot_bits), slot_bits.size < needed
   require weights.size == fits.size
   claim ways(fits, weights, needed) == 0
 
-  too_few_below(fits, weights, weights.size, needed, groups)
+  too_few_below(fits, weights, weights.size, needed, slot_bits)
 }
 
-// The ways that take one of the first `end` of a group's options.
-pub spec fn ways_by_group(
+// The ways that take one of the first `end` of a slot's options.
+pub spec fn ways_by_slot(
   fits: [BitSet],
   weights: [u32],
   needed: Int,
@@ -93,14 +93,14 @@ pub spec fn ways_by_group(
   decreases end
 
   if not 0 < end <= options.size { return 0 }
-  ways_by_group(fits, weights, needed, options, end - 1)
+  ways_by_slot(fits, weights, needed, options, end - 1)
     + ways_with(fits, weights, needed, options[end - 1])
 }
 
-// These are some of the group's options, each of them once.
-pub spec fn are_some_of(fits: [BitSet], options: [Int], group: BitSet) -> Bool {
+// These are some of the slot's options, each of them once.
+pub spec fn are_some_of(fits: [BitSet], options: [Int], bits: BitSet) -> Bool {
   options.all_distinct(option => option)
-    and every option in options { 0 <= option < fits.size and group.has(option) }
+    and every option in options { 0 <= option < fits.size and bits.has(option) }
 }
 
 // `left` is `weights` without the first `end` of the options.
@@ -109,18 +109,18 @@ proof fn split_up_to(
   weights: [u32],
   left: [u32],
   needed: Int,
-  group: BitSet,
+  bits: BitSet,
   options: [Int],
   end: Int,
 ) {
-  require is_mutual(fits), are_exclusive(fits, [group]), are_some_of(fits, options, group)
+  require is_mutual(fits), are_exclusive(fits, [bits]), are_some_of(fits, options, bits)
   require weights.size == fits.size, left.size == fits.size, 0 <= end <= options.size
   require every at in 0..fits.size {
     left[at] == if options[..end].has(at) { 0 } else { weights[at] }
   }
 
   claim ways(fits, weights, needed)
-    == ways(fits, left, needed) + ways_by_group(fits, weights, needed, options, end)
+    == ways(fits, left, needed) + ways_by_slot(fits, weights, needed, options, end)
   decreases end
 
   if end == 0 {
@@ -130,14 +130,14 @@ proof fn split_up_to(
 
   last = options[end - 1]
   before = left.with_item_at(last, weights[last])
-  split_up_to(fits, weights, before, needed, group, options, end - 1)
+  split_up_to(fits, weights, before, needed, bits, options, end - 1)
   split_on(fits, before, needed, last)
   same_ways(fits, before.with_item_at(last, 0), left, needed)
   same_ways(fits, only(before, fits[last]), only(weights, fits[last]), needed - 1)
 }
 
-// Each way to fill the groups takes just one of the options that the first has left.
-pub proof fn split_on_group(
+// Each way to fill the slots takes just one of the options that the first has left.
+pub proof fn split_on_slot(
   fits: [BitSet],
   weights: [u32],
   first: BitSet,
@@ -147,13 +147,13 @@ pub proof fn split_on_group(
   require is_mutual(fits), are_exclusive(fits, [first]), are_exclusive(fits, others)
   require weights.size == fits.size, are_some_of(fits, options, first)
   require every at in 0..weights.size {
-    weights[at] == 0 or options.has(at) or any group in others { group.has(at) }
+    weights[at] == 0 or options.has(at) or any bits in others { bits.has(at) }
   }
 
   claim ways(fits, weights, others.size + 1)
-    == ways_by_group(fits, weights, others.size + 1, options, options.size)
+    == ways_by_slot(fits, weights, others.size + 1, options, options.size)
 
   left = range_list(0, fits.size).map(at => if options.has(at) { 0 } else { weights[at] })
   split_up_to(fits, weights, left, others.size + 1, first, options, options.size)
-  too_few_groups(fits, left, others.size + 1, others)
+  too_few_slots(fits, left, others.size + 1, others)
 }

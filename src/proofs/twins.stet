@@ -10,34 +10,34 @@ spec fn are_twins(term: Term, sections: [SectionId], twins: [SectionId]) -> Bool
   }
 }
 
-spec fn is_group(term: Term, sections: [SectionId], group: [Twins]) -> Bool {
-  group.size > 0 and group[0].size > 0 and every twins in group {
-    are_twins(term, sections, twins) and are_rivals(term, group[0][0], twins[0])
+spec fn is_slot(term: Term, sections: [SectionId], slot: [Twins]) -> Bool {
+  slot.size > 0 and slot[0].size > 0 and every twins in slot {
+    are_twins(term, sections, twins) and are_rivals(term, slot[0][0], twins[0])
   }
 }
 
-spec fn is_for(term: Term, group: [Twins], section: SectionId) -> Bool {
-  group.size > 0 and group[0].size > 0 and are_rivals(term, group[0][0], section)
+spec fn is_for(term: Term, slot: [Twins], section: SectionId) -> Bool {
+  slot.size > 0 and slot[0].size > 0 and are_rivals(term, slot[0][0], section)
 }
 
-// There's just one group for each course and kind among the sections.
-spec fn are_groups(term: Term, sections: [SectionId], groups: [Group]) -> Bool {
-  (every group in groups { is_group(term, sections, group) })
+// Each slot that the sections could fill is there just once.
+spec fn are_slots(term: Term, sections: [SectionId], slots: [SlotTwins]) -> Bool {
+  (every slot in slots { is_slot(term, sections, slot) })
     and (every section in sections {
-      any group in groups { is_for(term, group, section) }
+      any slot in slots { is_for(term, slot, section) }
     })
-    and every i, a in groups {
-      every j, b in groups { i == j or not is_for(term, a, b[0][0]) }
+    and every i, a in slots {
+      every j, b in slots { i == j or not is_for(term, a, b[0][0]) }
     }
 }
 
-spec fn firsts(groups: [Group]) -> [SectionId] {
-  groups.filter_map(group => group.first()?.first())
+spec fn firsts(slots: [SlotTwins]) -> [SectionId] {
+  slots.filter_map(slot => slot.first()?.first())
 }
 
-proof fn has_places(term: Term, sections: [SectionId], groups: [Group]) {
-  require are_groups(term, sections, groups)
-  claim firsts(groups).size == groups.size, are_places(term, sections, firsts(groups))
+proof fn has_samples(term: Term, sections: [SectionId], slots: [SlotTwins]) {
+  require are_slots(term, sections, slots)
+  claim firsts(slots).size == slots.size, are_samples(term, sections, firsts(slots))
 }
 
 spec fn option_of(options: [Twins], section: SectionId) -> Int {
@@ -63,7 +63,7 @@ spec fn Counter.mirrors(self, term: Term, offered: [SectionId]) -> Bool {
   @options.size == @sizes.size
     and fit_alike(term, offered, @options, @fits)
     and are_sizes(@options, offered, @sizes)
-    and are_within(@sizes, @groups)
+    and are_within(@sizes, @slot_bits)
 }
 
 proof fn twins_fit_alike(
@@ -86,18 +86,18 @@ proof fn twins_fit_alike(
 proof fn is_set_up(
   term: Term,
   offered: [SectionId],
-  groups: [Group],
+  slots: [SlotTwins],
   options: [Twins],
   sizes: [u32],
   fits: [BitSet],
-  members: [BitSet],
+  slot_bits: [BitSet],
 ) {
-  require are_groups(term, offered, groups),
+  require are_slots(term, offered, slots),
     sizes.size == options.size,
     fits.size == options.size,
-    members.size == groups.size
+    slot_bits.size == slots.size
   require every twins in options {
-    any group in groups { group.has(twins) }
+    any slot in slots { slot.has(twins) }
   }
 
   require every section in offered { option_of(options, section) >= 0 }
@@ -110,16 +110,16 @@ proof fn is_set_up(
     }
   }
 
-  require every at, group in groups {
+  require every at, slot in slots {
     every option: Int {
-      members[at].has(option)
-        == (0 <= option < options.size and is_for(term, group, options[option][0]))
+      slot_bits[at].has(option)
+        == (0 <= option < options.size and is_for(term, slot, options[option][0]))
     }
   }
 
   claim is_mutual(fits),
-    are_exclusive(fits, members),
-    are_within(sizes, members),
+    are_exclusive(fits, slot_bits),
+    are_within(sizes, slot_bits),
     fit_alike(term, offered, options, fits)
 
   prove every a in 0..options.size {
@@ -187,7 +187,7 @@ proof fn sets_are_ways(
 
   fits = counter.fits
   if sections.size == 0 {
-    if needed > 0 { too_few_groups(fits, sizes, needed, []) }
+    if needed > 0 { too_few_slots(fits, sizes, needed, []) }
     return
   }
 
