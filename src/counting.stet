@@ -115,8 +115,8 @@ type Counter {
   sizes_beside: List<List<u32>>,
   // For each slot, the options that could fill it.
   slot_bits: List<BitSet>,
-  // The number of slots, from the first, that the diagram leaves out.
-  left_out: Size,
+  // The diagram has the slots from this one on.
+  first_in_diagram: Size,
   diagram: Diagram,
 }
 
@@ -124,7 +124,7 @@ fn Counter.new(
   term: Term,
   offered: [SectionId],
   slots: [SlotTwins],
-  left_out: Size,
+  first_in_diagram: Size,
   max_nodes: Size,
 ) -> Counter {
   proved require are_slots(term, offered, slots)
@@ -132,8 +132,8 @@ fn Counter.new(
     result.is_sound() and result.mirrors(term, offered) and result.slot_bits.size == slots.size
   }
 
-  options = sweep_order(term, slots[left_out..].flat_map(slot => slot))
-    + slots[..left_out].flat_map(slot => slot)
+  options = sweep_order(term, slots[first_in_diagram..].flat_map(slot => slot))
+    + slots[..first_in_diagram].flat_map(slot => slot)
 
   fits = options.map(twins => positions(options.map(other => fit(term, twins[0], other[0]))))
   slot_bits = slots.map(slot => {
@@ -142,9 +142,9 @@ fn Counter.new(
 
   sizes = sizes_of(options, offered)
   proof is_set_up(term, offered, slots, options, sizes, fits, slot_bits)
-  diagram = Diagram.new(Puzzle { fits, slot_bits: slot_bits[left_out..] }, max_nodes)
+  diagram = Diagram.new(Puzzle { fits, slot_bits: slot_bits[first_in_diagram..] }, max_nodes)
   sizes_beside = fits.map(kept => sizes_within(sizes, kept))
-  Counter { options, sizes, fits, sizes_beside, slot_bits, left_out, diagram }
+  Counter { options, sizes, fits, sizes_beside, slot_bits, first_in_diagram, diagram }
 }
 
 fn find_option(options: [Twins], section: SectionId) -> Size {
@@ -183,10 +183,10 @@ fn sizes_within(sizes: [u32], kept: BitSet) -> List<u32> {
 }
 
 // The options of one slot that fit with all that have been taken.
-type Left = List<Int>
+type OptionsLeft = List<Int>
 
-fn sizes_left(sizes: [u32], left: [Left]) -> List<u32> {
-  claim result == weights_of(sizes, left)
+fn weigh_options_left(sizes: [u32], left: [OptionsLeft]) -> List<u32> {
+  claim result == weights_left(sizes, left)
 
   var weights = List.filled(sizes.size, u32(0))
   all = left.flat_map(options => options)
@@ -203,7 +203,7 @@ fn sizes_left(sizes: [u32], left: [Left]) -> List<u32> {
 
 // Sets `kept` to the options that have a size. It reuses the list and has no branch, since a large
 // count spends much of its time here.
-fn narrow(edit kept: Left, options: [Int], sizes: [u32]) {
+fn narrow(edit kept: OptionsLeft, options: [Int], sizes: [u32]) {
   proved require every option in options { 0 <= option < sizes.size }
   claim kept == options.filter(option => sizes[option] > 0)
 
@@ -218,7 +218,7 @@ fn narrow(edit kept: Left, options: [Int], sizes: [u32]) {
 }
 
 // The diagram visits all of its nodes, however few options are left.
-fn Counter.is_diagram_quicker(self, left: [Left]) -> Bool {
+fn Counter.is_diagram_quicker(self, left: [OptionsLeft]) -> Bool {
   var tries = 1.0
   for options in left { tries *= F64(options.size) }
   tries > F64(@diagram.size())
@@ -248,8 +248,8 @@ fn Counter.count_pairs(self, these: [Int], those: [Int], scale: i128, edit uses:
 
 // Counts the ways to fill the last slots with the options that each has `left`, times `scale`. For
 // each option, it adds those that take any one of its twins to `uses`.
-fn Counter.count(self, left: [Left], scale: i128, edit uses: [i128]) -> i128 {
-  spec weights = weights_of(@sizes, left)
+fn Counter.count(self, left: [OptionsLeft], scale: i128, edit uses: [i128]) -> i128 {
+  spec weights = weights_left(@sizes, left)
   proved require @is_sound(), @are_left(left), scale >= 0, uses.size == @sizes.size
   claim result == scale * ways(@fits, weights, left.size)
   claim every option in 0..uses.size {
@@ -265,9 +265,9 @@ fn Counter.count(self, left: [Left], scale: i128, edit uses: [i128]) -> i128 {
     return 0
   }
 
-  if left.size == @slot_bits.size - @left_out and @is_diagram_quicker(left) {
+  if left.size == @slot_bits.size - @first_in_diagram and @is_diagram_quicker(left) {
     proof are_in_open_slots(self, left)
-    return @diagram.count(sizes_left(@sizes, left), scale, edit uses)
+    return @diagram.count(weigh_options_left(@sizes, left), scale, edit uses)
   }
 
   if left is [these, those] {
@@ -310,11 +310,11 @@ fn counter_for(term: Term, offered: [SectionId], slots: [SlotTwins], max_nodes: 
   proved require are_slots(term, offered, slots)
   claim result.is_sound() and result.mirrors(term, offered) and result.slot_bits.size == slots.size
 
-  var left_out = 0
+  var first_in_diagram = 0
   loop {
     // This ends, since a diagram of no slots is never too large.
-    return Counter.new(term, offered, slots, left_out, max_nodes) catch TooLarge(_) {
-      left_out += 1
+    return Counter.new(term, offered, slots, first_in_diagram, max_nodes) catch TooLarge(_) {
+      first_in_diagram += 1
       continue
     }
   }
@@ -333,7 +333,7 @@ fn count_sets(term: Term, offered: [SectionId], slots: [SlotTwins], max_nodes: S
   var uses = List.filled(counter.options.size, i128(0))
   every_option = List.filled_by(counter.options.size, at => Int(at))
   left = counter.slot_bits.map(bits => every_option.filter(option => bits.has(option)))
-  prove weights_of(counter.sizes, left) == counter.sizes
+  prove weights_left(counter.sizes, left) == counter.sizes
   total = counter.count(left, 1, edit uses)
   proof sets_are_ways(term, offered, counter, offered, counter.sizes, slots.size)
 

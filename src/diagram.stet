@@ -26,10 +26,10 @@ spec fn paths(nodes: [Node], weights: [u32], at: Int) -> Int {
   node = nodes[at]
   if node.if_skipped >= at or node.if_taken >= at { return 0 }
   paths(nodes, weights, node.if_skipped)
-    + weight_of(weights, node) * paths(nodes, weights, node.if_taken)
+    + node_weight(weights, node) * paths(nodes, weights, node.if_taken)
 }
 
-spec fn weight_of(weights: [u32], node: Node) -> Int { weights.get(node.option) else 0 }
+spec fn node_weight(weights: [u32], node: Node) -> Int { weights.get(node.option) else 0 }
 
 // A node leads to earlier nodes, for later options.
 spec fn are_ordered(nodes: [Node]) -> Bool {

@@ -6,20 +6,20 @@ spec fn Counter.is_sound(self) -> Bool {
   @sizes.size == @fits.size
     and @sizes_beside.size == @fits.size
     and (every at in 0..@fits.size { @sizes_beside[at] == only(@sizes, @fits[at]) })
-    and @left_out <= @slot_bits.size
+    and @first_in_diagram <= @slot_bits.size
     and Puzzle { fits: @fits, slot_bits: @slot_bits }.is_sound()
-    and @diagram.solves(Puzzle { fits: @fits, slot_bits: @slot_bits[@left_out..] })
+    and @diagram.solves(Puzzle { fits: @fits, slot_bits: @slot_bits[@first_in_diagram..] })
 }
 
 // Each of the last slots has some of its own options left.
-spec fn Counter.are_left(self, left: [Left]) -> Bool {
+spec fn Counter.are_left(self, left: [OptionsLeft]) -> Bool {
   left.size <= @slot_bits.size and every at in 0..left.size {
     are_some_of(@fits, left[at], @slot_bits[@slot_bits.size - left.size + at])
   }
 }
 
 // The sizes of the options that are left, and 0 for the rest.
-spec fn weights_of(sizes: [u32], left: [Left]) -> [u32] {
+spec fn weights_left(sizes: [u32], left: [OptionsLeft]) -> [u32] {
   opaque
 
   claim result.size == sizes.size
@@ -30,28 +30,28 @@ spec fn weights_of(sizes: [u32], left: [Left]) -> [u32] {
   range_list(0, sizes.size).map(at => if is_left(left, at) { sizes[at] } else { 0 })
 }
 
-spec fn is_left(left: [Left], option: Int) -> Bool {
+spec fn is_left(left: [OptionsLeft], option: Int) -> Bool {
   any options in left { options.has(option) }
 }
 
 // The ways that take `option`, among those that take one of the first `end` of the first slot's.
-spec fn share(fits: [BitSet], weights: [u32], left: [Left], end: Int, option: Int) -> Int {
+spec fn share(fits: [BitSet], weights: [u32], left: [OptionsLeft], end: Int, option: Int) -> Int {
   if left.size == 0 or not 0 <= option < weights.size { return 0 }
   ways_by_slot(fits, weights, left.size, left[0], end)
     - ways_by_slot(fits, weights.with_item_at(option, 0), left.size, left[0], end)
 }
 
-proof fn are_in_open_slots(counter: Counter, left: [Left]) {
+proof fn are_in_open_slots(counter: Counter, left: [OptionsLeft]) {
   spec open = counter.slot_bits[counter.slot_bits.size - left.size..]
 
   require counter.is_sound(), counter.are_left(left)
 
-  claim are_within(weights_of(counter.sizes, left), open)
+  claim are_within(weights_left(counter.sizes, left), open)
 }
 
-proof fn has_no_way(counter: Counter, left: [Left]) {
+proof fn has_no_way(counter: Counter, left: [OptionsLeft]) {
   spec fits = counter.fits
-  spec weights = weights_of(counter.sizes, left)
+  spec weights = weights_left(counter.sizes, left)
 
   require counter.is_sound(), counter.are_left(left), any options in left { options.size == 0 }
 
@@ -82,35 +82,46 @@ spec fn Counter.is_narrowed(self, kept: [Int], options: [Int], taken: Int) -> Bo
 }
 
 // `rest` is what the other slots have left, once the first has given the option at `tried`.
-spec fn is_rest(counter: Counter, left: [Left], tried: Int, rest: [Left]) -> Bool {
+spec fn is_rest(counter: Counter, left: [OptionsLeft], tried: Int, rest: [OptionsLeft]) -> Bool {
   counter.are_left(left)
     and rest.size == left.size - 1
     and 0 <= tried < left[0].size
     and every at in 0..rest.size { counter.is_narrowed(rest[at], left[at + 1], left[0][tried]) }
 }
 
-proof fn rest_is_left(counter: Counter, left: [Left], tried: Int, rest: [Left]) {
+proof fn rest_is_left(counter: Counter, left: [OptionsLeft], tried: Int, rest: [OptionsLeft]) {
   require counter.is_sound(), is_rest(counter, left, tried, rest)
   claim counter.are_left(rest)
 }
 
-proof fn weights_of_rest(counter: Counter, left: [Left], tried: Int, rest: [Left]) {
+proof fn weights_left_after(
+  counter: Counter,
+  left: [OptionsLeft],
+  tried: Int,
+  rest: [OptionsLeft],
+) {
   spec beside = counter.fits[left[0][tried]]
 
   require counter.is_sound(), is_rest(counter, left, tried, rest)
 
   claim every at in 0..counter.fits.size {
-    weights_of(counter.sizes, rest)[at] == only(weights_of(counter.sizes, left), beside)[at]
+    weights_left(counter.sizes, rest)[at] == only(weights_left(counter.sizes, left), beside)[at]
   } by {
     prove if is_left(rest, at) { is_left(left, at) and beside.has(at) }
   }
 }
 
 // How one option's share grows when the first slot's next option is tried.
-proof fn next_share(counter: Counter, left: [Left], tried: Int, rest: [Left], other: Int) {
+proof fn next_share(
+  counter: Counter,
+  left: [OptionsLeft],
+  tried: Int,
+  rest: [OptionsLeft],
+  other: Int,
+) {
   spec fits = counter.fits
-  spec weights = weights_of(counter.sizes, left)
-  spec later = weights_of(counter.sizes, rest)
+  spec weights = weights_left(counter.sizes, left)
+  spec later = weights_left(counter.sizes, rest)
   spec option = left[0][tried]
 
   require counter.is_sound(), is_rest(counter, left, tried, rest), 0 <= other < fits.size
@@ -124,7 +135,7 @@ proof fn next_share(counter: Counter, left: [Left], tried: Int, rest: [Left], ot
     )
   claim ways(fits, later.with_item_at(option, 0), rest.size) == ways(fits, later, rest.size)
 
-  weights_of_rest(counter, left, tried, rest)
+  weights_left_after(counter, left, tried, rest)
   same_ways(fits, later.with_item_at(option, 0), later, rest.size)
   same_ways(
     fits,
@@ -138,9 +149,9 @@ proof fn next_share(counter: Counter, left: [Left], tried: Int, rest: [Left], ot
 // counting the rest, and once the option's own have been added.
 proof fn adds_its_share(
   counter: Counter,
-  left: [Left],
+  left: [OptionsLeft],
   tried: Int,
-  rest: [Left],
+  rest: [OptionsLeft],
   scale: Int,
   found: Int,
   start: [i128],
@@ -150,8 +161,8 @@ proof fn adds_its_share(
 ) {
   spec fits = counter.fits
   spec sizes = counter.sizes
-  spec weights = weights_of(sizes, left)
-  spec later = weights_of(sizes, rest)
+  spec weights = weights_left(sizes, left)
+  spec later = weights_left(sizes, rest)
   spec option = left[0][tried]
 
   require counter.is_sound(), is_rest(counter, left, tried, rest), sizes[option] > 0
@@ -182,9 +193,9 @@ proof fn adds_its_share(
   }
 }
 
-proof fn shares_add_up(counter: Counter, left: [Left]) {
+proof fn shares_add_up(counter: Counter, left: [OptionsLeft]) {
   spec fits = counter.fits
-  spec weights = weights_of(counter.sizes, left)
+  spec weights = weights_left(counter.sizes, left)
 
   require counter.is_sound(), counter.are_left(left), left.size > 0
 

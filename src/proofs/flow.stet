@@ -46,7 +46,7 @@ spec fn has_reached(nodes: [Node], weights: [u32], ways_to: [i128], at: Int) -> 
       node = nodes[done]
       if ways_to[done] > 0 {
         (node.if_skipped == dead_end or (ways_to.get(node.if_skipped) else 0) > 0)
-          and (weight_of(weights, node) == 0 or (ways_to.get(node.if_taken) else 0) > 0)
+          and (node_weight(weights, node) == 0 or (ways_to.get(node.if_taken) else 0) > 0)
       }
     }
 }
@@ -176,7 +176,7 @@ proof fn still_accounts_for(
   require is_passed_on(
     nodes[at],
     before[at],
-    before[at] * weight_of(weights, nodes[at]),
+    before[at] * node_weight(weights, nodes[at]),
     before,
     after,
   )
@@ -189,7 +189,7 @@ proof fn still_accounts_for(
     without,
     node,
     before[at],
-    before[at] * weight_of(weights, node),
+    before[at] * node_weight(weights, node),
     before,
     after,
     at,
@@ -199,7 +199,7 @@ proof fn still_accounts_for(
     == waiting(nodes, without, before, at) + before[at] * paths(nodes, without, at)
   prove paths(nodes, without, at)
     == paths(nodes, without, node.if_skipped)
-      + weight_of(without, node) * paths(nodes, without, node.if_taken)
+      + node_weight(without, node) * paths(nodes, without, node.if_taken)
   if node.option == option { is_past(nodes, weights, option, node.if_taken) }
 }
 
@@ -218,7 +218,7 @@ proof fn pass_flow_on(
   require is_passed_on(
     nodes[at],
     before[at],
-    before[at] * weight_of(weights, nodes[at]),
+    before[at] * node_weight(weights, nodes[at]),
     before,
     after,
   )
@@ -230,7 +230,7 @@ proof fn pass_flow_on(
     weights,
     node,
     before[at],
-    before[at] * weight_of(weights, node),
+    before[at] * node_weight(weights, node),
     before,
     after,
     at,

@@ -6,12 +6,12 @@ spec fn Counter.are_options(self, options: [Int]) -> Bool {
   every option in options { 0 <= option < @sizes.size }
 }
 
-spec fn weight_of(weights: [u32], options: [Int]) -> Int {
+spec fn total_weight(weights: [u32], options: [Int]) -> Int {
   options.sum(option => Int(weights.get(option) else 0))
 }
 
 spec fn Counter.partners(self, option: Int, others: [Int]) -> Int {
-  if 0 <= option < @sizes_beside.size { weight_of(@sizes_beside[option], others) } else { 0 }
+  if 0 <= option < @sizes_beside.size { total_weight(@sizes_beside[option], others) } else { 0 }
 }
 
 spec fn Counter.has_added_pairs(
@@ -37,7 +37,7 @@ proof fn ways_to_take_one(fits: [BitSet], weights: [u32], sizes: [u32], options:
     weights[at] == if options.has(at) { sizes[at] } else { 0 }
   }
 
-  claim ways(fits, weights, 1) == weight_of(sizes, options)
+  claim ways(fits, weights, 1) == total_weight(sizes, options)
   decreases options.size
 
   if options.size == 0 {
@@ -51,9 +51,9 @@ proof fn ways_to_take_one(fits: [BitSet], weights: [u32], sizes: [u32], options:
 }
 
 // `side` is the slot that has the option.
-proof fn ways_with_partners(counter: Counter, left: [Left], side: Int, option: Int) {
+proof fn ways_with_partners(counter: Counter, left: [OptionsLeft], side: Int, option: Int) {
   spec fits = counter.fits
-  spec weights = weights_of(counter.sizes, left)
+  spec weights = weights_left(counter.sizes, left)
 
   require counter.is_sound(), counter.are_left(left), left.size == 2, 0 <= side < 2
   require left[side].has(option)
@@ -66,9 +66,9 @@ proof fn ways_with_partners(counter: Counter, left: [Left], side: Int, option: I
   ways_to_take_one(fits, only(weights, fits[option]), counter.sizes_beside[option], left[1 - side])
 }
 
-proof fn pairs_up_to(counter: Counter, left: [Left], end: Int) {
+proof fn pairs_up_to(counter: Counter, left: [OptionsLeft], end: Int) {
   require counter.is_sound(), counter.are_left(left), left.size == 2, 0 <= end <= left[0].size
-  claim ways_by_slot(counter.fits, weights_of(counter.sizes, left), 2, left[0], end)
+  claim ways_by_slot(counter.fits, weights_left(counter.sizes, left), 2, left[0], end)
     == left[0][..end].sum(option => counter.sizes[option] * counter.partners(option, left[1]))
   decreases end
 
@@ -81,14 +81,14 @@ proof fn pairs_up_to(counter: Counter, left: [Left], end: Int) {
 // `start`, `halfway` and `after` are the uses before, between and after the two slots' turns.
 proof fn pairs_are_ways(
   counter: Counter,
-  left: [Left],
+  left: [OptionsLeft],
   scale: Int,
   start: [i128],
   halfway: [i128],
   after: [i128],
 ) {
   spec fits = counter.fits
-  spec weights = weights_of(counter.sizes, left)
+  spec weights = weights_left(counter.sizes, left)
 
   require counter.is_sound(), counter.are_left(left), left.size == 2, start.size == fits.size
   require counter.has_added_pairs(left[1], left[0], scale, start, halfway)
