@@ -86,6 +86,13 @@ fn links_days(term: Term, id: SectionId) -> Bool {
     or term.courses[section.course].labs.any(lab => term.sections[lab].tied_to.has(id))
 }
 
+// Slots are left out of the diagram from the first. So those that link days come first, since
+// they're what makes it large. Then a slot with fewer options comes earlier, since the rest are
+// counted again for each option that's tried. The order only changes the speed.
+fn trying_order(term: Term, slot: SlotTwins) -> (Bool, Size) {
+  (not slot.any(twins => links_days(term, twins[0])), slot.size)
+}
+
 // Sorts the options into the order of the sweep. That's by time of day, within each set of days
 // that some section joins, such as Monday, Wednesday and Friday.
 fn sweep_order(term: Term, options: [Twins]) -> List<Twins> {
@@ -185,6 +192,64 @@ fn sizes_within(sizes: [u32], kept: BitSet) -> List<u32> {
 // The options of one slot that fit with all that have been taken.
 type OptionsLeft = List<Int>
 
+spec fn Counter.can_count(self, left: [OptionsLeft], scale: Int, uses: [i128]) -> Bool {
+  @is_sound() and @are_left(left) and scale >= 0 and uses.size == @sizes.size
+}
+
+// `total` is `scale` times the ways to fill the last slots with the options that each has `left`.
+// Each option's uses have grown by those that take any one of its twins.
+spec fn Counter.has_counted(
+  self,
+  left: [OptionsLeft],
+  scale: Int,
+  before: [i128],
+  after: [i128],
+  total: Int,
+) -> Bool {
+  weights = weights_left(@sizes, left)
+  all = ways(@fits, weights, left.size)
+  total == scale * all and after.size == before.size and every option in 0..after.size {
+    (after[option] - before[option]) * @sizes[option]
+      == scale * (all - ways(@fits, weights.with_item_at(option, 0), left.size))
+  }
+}
+
+// There are three ways to count, which give the same answer. This picks the quickest.
+fn Counter.count(self, left: [OptionsLeft], scale: i128, edit uses: [i128]) -> i128 {
+  proved require @can_count(left, scale, uses)
+  claim @has_counted(left, scale, old uses, uses, result)
+
+  if left.is_empty() { return scale }
+  if left.any(options => options.is_empty()) {
+    proof has_no_way(self, left)
+    return 0
+  }
+
+  if left.size == @slot_bits.size - @first_in_diagram and @is_diagram_quicker(left) {
+    @count_by_diagram(left, scale, edit uses)
+  } else if left.size == 2 {
+    @count_by_pairs(left, scale, edit uses)
+  } else {
+    @count_by_trying(left, scale, edit uses)
+  }
+}
+
+// The diagram visits all of its nodes, however few options are left.
+fn Counter.is_diagram_quicker(self, left: [OptionsLeft]) -> Bool {
+  var tries = 1.0
+  for options in left { tries *= F64(options.size) }
+  tries > F64(@diagram.size())
+}
+
+// Counts the very slots that the diagram has, in one sweep.
+fn Counter.count_by_diagram(self, left: [OptionsLeft], scale: i128, edit uses: [i128]) -> i128 {
+  proved require @can_count(left, scale, uses), left.size == @slot_bits.size - @first_in_diagram
+  claim @has_counted(left, scale, old uses, uses, result)
+
+  proof are_in_open_slots(self, left)
+  @diagram.count(weigh_options_left(@sizes, left), scale, edit uses)
+}
+
 fn weigh_options_left(sizes: [u32], left: [OptionsLeft]) -> List<u32> {
   claim result == weights_left(sizes, left)
 
@@ -201,32 +266,23 @@ fn weigh_options_left(sizes: [u32], left: [OptionsLeft]) -> List<u32> {
   weights
 }
 
-// Sets `kept` to the options that have a size. It reuses the list and has no branch, since a large
-// count spends much of its time here.
-fn narrow(edit kept: OptionsLeft, options: [Int], sizes: [u32]) {
-  proved require every option in options { 0 <= option < sizes.size }
-  claim kept == options.filter(option => sizes[option] > 0)
+// Counts the last two slots, by adding up the partners that each option has in the other.
+fn Counter.count_by_pairs(self, left: [OptionsLeft], scale: i128, edit uses: [i128]) -> i128 {
+  proved require @can_count(left, scale, uses), left.size == 2
+  claim @has_counted(left, scale, old uses, uses, result)
 
-  kept.grow_to(options.size, 0)
-  var size = 0
-  for option in options {
-    kept[size] = option
-    size += Int(sizes[option] > 0)
-  }
-
-  kept.truncate(size)
-}
-
-// The diagram visits all of its nodes, however few options are left.
-fn Counter.is_diagram_quicker(self, left: [OptionsLeft]) -> Bool {
-  var tries = 1.0
-  for options in left { tries *= F64(options.size) }
-  tries > F64(@diagram.size())
+  // A pass only adds to the uses of one slot, which keeps its inner loop a plain sum. So each slot
+  // needs a pass. Both find the same pairs, and only one of their totals is needed.
+  _ = @add_pairs(left[1], left[0], scale, edit uses)
+  spec halfway = uses[..]
+  total = @add_pairs(left[0], left[1], scale, edit uses)
+  proof pairs_are_ways(self, left, scale, old uses, halfway, uses)
+  total
 }
 
 // Counts the ways to take one of `these` and one of `those`, times `scale`. It only adds to the
 // `uses` of `these`.
-fn Counter.count_pairs(self, these: [Int], those: [Int], scale: i128, edit uses: [i128]) -> i128 {
+fn Counter.add_pairs(self, these: [Int], those: [Int], scale: i128, edit uses: [i128]) -> i128 {
   proved require @is_sound(), uses.size == @sizes.size, these.all_distinct(option => option)
   proved require @are_options(these), @are_options(those)
   claim result == scale * these.sum(option => @sizes[option] * @partners(option, those))
@@ -246,37 +302,11 @@ fn Counter.count_pairs(self, these: [Int], those: [Int], scale: i128, edit uses:
   scale * total
 }
 
-// Counts the ways to fill the last slots with the options that each has `left`, times `scale`. For
-// each option, it adds those that take any one of its twins to `uses`.
-fn Counter.count(self, left: [OptionsLeft], scale: i128, edit uses: [i128]) -> i128 {
+// Takes each of the first slot's options in turn, and counts the rest of the slots beside it.
+fn Counter.count_by_trying(self, left: [OptionsLeft], scale: i128, edit uses: [i128]) -> i128 {
   spec weights = weights_left(@sizes, left)
-  proved require @is_sound(), @are_left(left), scale >= 0, uses.size == @sizes.size
-  claim result == scale * ways(@fits, weights, left.size)
-  claim every option in 0..uses.size {
-    (uses[option] - (old uses)[option]) * @sizes[option]
-      == scale * (
-        ways(@fits, weights, left.size) - ways(@fits, weights.with_item_at(option, 0), left.size)
-      )
-  }
-
-  if left.is_empty() { return scale }
-  if left.any(options => options.is_empty()) {
-    proof has_no_way(self, left)
-    return 0
-  }
-
-  if left.size == @slot_bits.size - @first_in_diagram and @is_diagram_quicker(left) {
-    proof are_in_open_slots(self, left)
-    return @diagram.count(weigh_options_left(@sizes, left), scale, edit uses)
-  }
-
-  if left is [these, those] {
-    _ = @count_pairs(those, these, scale, edit uses)
-    spec halfway = uses[..]
-    pairs = @count_pairs(these, those, scale, edit uses)
-    proof pairs_are_ways(self, left, scale, old uses, halfway, uses)
-    return pairs
-  }
+  proved require @can_count(left, scale, uses), left.size > 0
+  claim @has_counted(left, scale, old uses, uses, result)
 
   var total = i128(0), rest = copy left[1..]
   for tried, option in left[0] {
@@ -306,6 +336,23 @@ fn Counter.count(self, left: [OptionsLeft], scale: i128, edit uses: [i128]) -> i
   total
 }
 
+// Sets `kept` to the options that have a size. It reuses the list and has no branch, since a large
+// count spends much of its time here.
+fn narrow(edit kept: OptionsLeft, options: [Int], sizes: [u32]) {
+  proved require every option in options { 0 <= option < sizes.size }
+  claim kept == options.filter(option => sizes[option] > 0)
+
+  kept.grow_to(options.size, 0)
+  var size = 0
+  for option in options {
+    kept[size] = option
+    size += Int(sizes[option] > 0)
+  }
+
+  kept.truncate(size)
+}
+
+// Leaves as few slots out of the diagram as keeps it within `max_nodes`.
 fn counter_for(term: Term, offered: [SectionId], slots: [SlotTwins], max_nodes: Size) -> Counter {
   proved require are_slots(term, offered, slots)
   claim result.is_sound() and result.mirrors(term, offered) and result.slot_bits.size == slots.size
@@ -366,8 +413,7 @@ pub fn count(term: Term, offered: [SectionId], max_nodes: Size = 200_000) -> Cou
   }
 
   if offered.is_empty() { return Counts {} }
-  slots = slots_of(term, offered)
-    .sorted_by(slot => (not slot.any(twins => links_days(term, twins[0])), slot.size))
+  slots = slots_of(term, offered).sorted_by(slot => trying_order(term, slot))
 
   var bound = i128(1)
   for slot in slots { bound = try bound.checked_mul(slot.sum(twins => twins.size)) }
