@@ -49,11 +49,11 @@ fn smallest_cause(
 
   var cause = copy suspects
   for at, suspect in suspects {
-    invariant searches.is_true_of(term)
-
-    // What's left is still a cause, and each suspect that was tried and kept is needed for that.
+    // What's left is still a cause.
     invariant not go_together(term, fixed, cause)
     invariant every choice in cause { suspects.has(choice) }
+
+    // Each suspect that was tried and kept is needed for that.
     invariant every choice in suspects[..at] {
       if cause.has(choice) {
         go_together(term, fixed, cause.filter(other => other != choice))

@@ -291,7 +291,6 @@ fn Counter.add_pairs(self, these: [Int], those: [Int], scale: i128, edit uses: [
   var total = 0
   for at, option in these {
     invariant total == these[..at].sum(done => @sizes[done] * @partners(done, those))
-    invariant @has_added_pairs(these[..at], those, scale, old uses, uses)
 
     beside = @sizes_beside[option]
     partners = those.sum(other => Int(beside[other]))

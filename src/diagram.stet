@@ -82,10 +82,7 @@ fn Builder.node_for(edit self, puzzle: Puzzle, take left: BitSet, open_slots: In
     return dead_end
   }
 
-  option = left.first_from(0) else {
-    proof is_complete(@nodes, puzzle, left)
-    return complete
-  }
+  option = left.first_from(0) else return complete
 
   if @known.get(left.key()) is some(node) {
     proof was_known(@nodes, @known, puzzle, left, node)
@@ -100,9 +97,7 @@ fn Builder.node_for(edit self, puzzle: Puzzle, take left: BitSet, open_slots: In
   proof leaves_fewer_slots(puzzle, left, option, after_taking, after_skipping)
   spec (taken, skipped) = (after_taking, after_skipping)
   if_taken = @node_for(puzzle, after_taking, open_slots - 1)
-  spec halfway = @nodes
   if_skipped = @node_for(puzzle, after_skipping, open_slots)
-  proof still_stands_for(halfway, @nodes, puzzle, if_taken, taken, open_slots - 1)
   spec before = @nodes
 
   var node = if_skipped
@@ -116,7 +111,6 @@ fn Builder.node_for(edit self, puzzle: Puzzle, take left: BitSet, open_slots: In
   )
   proof stays_consistent(before, @nodes, @known, puzzle)
   @known[copy left.key()] = node
-  prove is_answer(@nodes, puzzle, left.key(), node)
   node
 }
 

@@ -54,11 +54,6 @@ proof fn is_dead_end(nodes: [Node], puzzle: Puzzle, left: BitSet, needed: Int) {
   }
 }
 
-proof fn is_complete(nodes: [Node], puzzle: Puzzle, left: BitSet) {
-  require nodes.size >= 2, every option in 0..puzzle.fits.size { not left.has(option) }
-  claim slots_in(puzzle, left) == 0, stands_for(nodes, puzzle, complete, left, 0)
-}
-
 proof fn was_known(
   nodes: [Node],
   known: Map<List<u64>, u32>,
@@ -115,18 +110,6 @@ proof fn leaves_fewer_slots(
     are_branches(puzzle, left, option, taken, skipped)
   claim are_in_slots(puzzle, taken), slots_in(puzzle, taken) < slots_in(puzzle, left)
   claim are_in_slots(puzzle, skipped), slots_in(puzzle, skipped) <= slots_in(puzzle, left)
-}
-
-proof fn still_stands_for(
-  before: [Node],
-  after: [Node],
-  puzzle: Puzzle,
-  node: Int,
-  left: BitSet,
-  needed: Int,
-) {
-  require before.is_prefix_of(after), stands_for(before, puzzle, node, left, needed)
-  claim stands_for(after, puzzle, node, left, needed)
 }
 
 proof fn stays_consistent(

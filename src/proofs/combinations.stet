@@ -55,9 +55,6 @@ proof fn fills_one_slot(
   claim unfilled(term, samples, chosen + [section]) == unfilled(term, samples, chosen) - 1
 
   prove every other in chosen { not are_rivals(term, other, section) }
-
-  at = samples.find_where(sample => are_rivals(term, sample, section)) else return
-  prove every i, sample in samples { are_rivals(term, sample, section) == (i == at) }
 }
 
 // Filling every slot honors a choice, since a pin leaves no rival on offer.

@@ -106,8 +106,6 @@ proof fn weights_left_after(
 
   claim every at in 0..counter.fits.size {
     weights_left(counter.sizes, rest)[at] == only(weights_left(counter.sizes, left), beside)[at]
-  } by {
-    prove if is_left(rest, at) { is_left(left, at) and beside.has(at) }
   }
 }
 

@@ -62,7 +62,6 @@ proof fn ways_with_partners(counter: Counter, left: [OptionsLeft], side: Int, op
     == counter.sizes[option] * counter.partners(option, left[1 - side])
   claim counter.partners(option, left[side]) == 0
 
-  prove every other in left[side] { not fits[option].has(other) }
   ways_to_take_one(fits, only(weights, fits[option]), counter.sizes_beside[option], left[1 - side])
 }
 

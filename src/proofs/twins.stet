@@ -193,9 +193,7 @@ proof fn sets_are_ways(
 
   (last, rest) = (sections[sections.size - 1], sections[..sections.size - 1])
   option = option_of(counter.options, last)
-  prove sizes[option] > 0
   fewer = sizes.with_item_at(option, sizes[option] - 1)
-  prove are_sizes(counter.options, rest, fewer)
   sizes_of_fitting(term, offered, counter, last, rest, fewer)
   sets_are_ways(term, offered, counter, rest, fewer, needed)
   sets_are_ways(
