@@ -7,6 +7,17 @@ import extra/tui
 
 const patience = 30s
 
+pub const up = "\x1b[A"
+pub const down = "\x1b[B"
+pub const right = "\x1b[C"
+pub const end = "\x1b[F"
+pub const erase_line = "\x15"
+
+// The keys that add the courses C0 to C5, or six with another prefix.
+pub fn adding_six(prefix: Str = "C") -> Text {
+  List.filled_by(6, number => "a{prefix}{number}\r").join("")
+}
+
 // `screen` is a terminal emulator, which plays the program's output.
 pub type Picker { child: exec.Child, screen: tui.Pane }
 

@@ -1,19 +1,12 @@
 // Runs the built program on a large university's term: 3,000 courses in 100 buildings.
 import random
-import ./driver
+import ./driver { adding_six, down, end, erase_line }
+import ./terms { days, header, hour_of_week, hours }
 
-const days = ["Mon", "Tue", "Wed", "Thu", "Fri"]
 const buildings = 100
-const down = "\x1b[B"
-const end = "\x1b[F"
 
 fn walks() -> Text {
-  var rows = "from,to,minutes\n"
-  for from in 0..buildings {
-    for to in 0..from { rows.add("H{from},H{to},{2 + (from + to) % 14}\n") }
-  }
-
-  rows
+  terms.walks_among(buildings, (from, to) => 2 + (from + to) % 14)
 }
 
 // Each lecture group meets on two days, and each lab on one, at any hour.
@@ -24,7 +17,7 @@ fn scattered_course(edit rng: random.Rng, code: Str, lectures: Int, labs: Int) -
     for day in [first_day, (first_day + 1 + rng.below(4)) % 5] {
       hour = 8 + rng.below(10)
       rows.add(
-        "{code},lecture,L{number},{days[day]},{hour}:00,{hour}:50,1-12,H{rng.below(buildings)},\n"
+        "{code},lecture,L{number},{days[day]},{hours(hour, 1)},1-12,H{rng.below(buildings)},\n"
       )
     }
   }
@@ -32,9 +25,7 @@ fn scattered_course(edit rng: random.Rng, code: Str, lectures: Int, labs: Int) -
   for number in 0..labs {
     (day, hour) = (days[rng.below(5)], 8 + rng.below(10))
     weeks = ["1-12", "1 3 5 7 9 11", "2 4 6 8 10 12"][rng.below(3)]
-    rows.add(
-      "{code},lab,B{number},{day},{hour}:00,{hour + 1}:50,{weeks},H{rng.below(buildings)},\n"
-    )
+    rows.add("{code},lab,B{number},{day},{hours(hour, 2)},{weeks},H{rng.below(buildings)},\n")
   }
 
   rows
@@ -44,7 +35,7 @@ fn scattered_course(edit rng: random.Rng, code: Str, lectures: Int, labs: Int) -
 fn even_course(code: Str) -> Text {
   var rows = ""
   for time in 0..16 {
-    when = "{days[time % 5]},{9 + time / 5}:00,{9 + time / 5}:50,1-12,H0,"
+    when = "{hour_of_week(time)},1-12,H0,"
     rows.add("{code},lecture,L{time},{when}\n{code},lab,B{time},{when}\n")
   }
 
@@ -52,7 +43,7 @@ fn even_course(code: Str) -> Text {
 }
 
 fn sections() -> Text {
-  var rng = random.new(1), rows = "course,kind,section,days,start,end,weeks,building,lectures\n"
+  var rng = random.new(1), rows = copy header
   for number in 0..6 {
     rows.add(even_course("EVEN{number}"))
     rows.add(scattered_course(edit rng, "HUGE{number}", 20, 100))
@@ -61,8 +52,6 @@ fn sections() -> Text {
   for number in 12..3000 { rows.add(scattered_course(edit rng, "C{number}", 2, 6)) }
   rows
 }
-
-fn adding_six(prefix: Str) -> Text { List.filled_by(6, number => "a{prefix}{number}\r").join("") }
 
 fn main() {
   var picker = driver.start(sections(), walks())
@@ -80,7 +69,7 @@ fn main() {
     )
   }
 
-  picker.press("\r\x15Job, {days.join(" ")}, 0:00-24:00\r", "There's no timetable")
+  picker.press("\r{erase_line}Job, {days.join(" ")}, 0:00-24:00\r", "There's no timetable")
   picker.press("d", "counting timetables…")
 
   // Once a lab is pinned too, the other lectures are listed just below it.

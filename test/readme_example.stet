@@ -1,13 +1,7 @@
 // Follows the example in README.md, in the built program.
 import io
-import ./driver
-
-const example_sections: Str = embed "../example/sections.csv"
-const example_walks: Str = embed "../example/walks.csv"
-
-const down = "\x1b[B"
-const up = "\x1b[A"
-const right = "\x1b[C"
+import ./driver { down, right, up }
+import ./terms { example_sections, example_walks }
 
 fn main() {
   var picker = driver.start(example_sections, example_walks)
