@@ -1,7 +1,6 @@
 // Types into the built program, PROGRAM, on a terminal of its own, and watches what it draws.
 import exec
 import io
-import settings
 import tasks
 import extra/tui
 
@@ -21,8 +20,10 @@ pub fn adding_six(prefix: Str = "C") -> Text {
 // `screen` is a terminal emulator, which plays the program's output.
 pub type Picker { child: exec.Child, screen: tui.Pane }
 
-pub fn start(sections: Str, walks: Str) -> Picker {
-  program = settings.program("PROGRAM") else panic("PROGRAM isn't set")
+// Its printer, if it has one, is called desk. Its PATH is just the script's folder, so the only lp
+// that it can run is a stand-in.
+pub fn start(sections: Str, walks: Str, has_printer: Bool = false) -> Picker {
+  program = Env.get("PROGRAM") else panic("PROGRAM isn't set")
   io.save("sections.csv", sections)
   io.save("walks.csv", walks)
   options = exec.Start {
@@ -30,11 +31,17 @@ pub fn start(sections: Str, walks: Str) -> Picker {
     output: :terminal,
     rows: 24,
     columns: 80,
+    settings: [exec.any_env("PATH", io.real_path("."))],
     input_permit: exec.any_input(),
   }
 
-  :started(child) =
-    exec.start("{program} sections.csv walks.csv", options) else panic("it didn't start")
+  command: exec.Command = if has_printer {
+    "{program} sections.csv walks.csv --printer desk"
+  } else {
+    "{program} sections.csv walks.csv"
+  }
+
+  :started(child) = exec.start(command, options) else panic("it didn't start")
   var picker = Picker { child, screen: tui.Pane.new(80, 24, 0) }
   picker.press("", "add a course")
   picker
