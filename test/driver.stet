@@ -57,11 +57,18 @@ pub fn Picker.press(edit self, keys: Str, expected: Str) {
   }
 }
 
-pub fn Picker.quit(take self) {
+pub fn Picker.quit(take self) { _ = @quit_and_time() }
+
+// Returns the processor time that the program took, which other work on the machine changes less
+// than it does the wait.
+pub fn Picker.quit_and_time(take self) -> Duration {
   terminal = Exec.stream(@child, :input) else panic("it has no terminal")
   terminal.add("q".bytes)
 
   // Read to the end, since it can't end while the terminal's buffer is full.
   while tasks.limit_waits(patience, () => terminal.next()) is not none {}
+  _ = Exec.wait_without_reaping(@child)
+  :ok(user_micros, _, _) = Exec.resource_usage(@child) else panic("its time isn't known")
   if not exec.wait_for_end(@child) is :exited(0) { panic("it didn't end cleanly") }
+  Duration.from_ms(user_micros / 1000)
 }
