@@ -1,15 +1,112 @@
 # Class section picker
 
-Tells an adviser whether up to six courses can be taken together, around a student's busy times.
-Each section shows how many complete timetables it allows, pinning one fills in a weekly grid and
-narrows the rest, and a section that's shut out says which choices did that and what to undo.
+This program helps an adviser at a timetabling office to find out whether a student can take up to
+six courses together, and to settle on a weekly timetable. It runs in a terminal, and reads the
+term's lectures and labs from a file.
+
+Each lecture group or lab is called a *section*. The program shows how many complete timetables each
+section allows. The adviser *pins* the sections that the student wants, which fills in a grid of the
+week and narrows the rest. A section that no longer fits is *shut out*, and the program says which
+choices did that and what to undo. It can also keep a student's busy times free, such as a job's.
+
+## From the term to a printed page
+Build the program, and start it on the example term. The screens below are 80 columns by 24 rows.
 
     stet build
     tmp/main example/sections.csv example/walks.csv
 
-To try it, type `a` `chem` Enter and `a` `math` Enter, which leaves 10 timetables. Open CHEM101 and
-pin lab B1. Press → for MATH101, and select lecture L1 to see why it's shut out. Then pin L3 and
-press `p`.
+**Step 1.** Add two courses. Press `a`, type `chem` and press Enter, and then do the same with
+`math`. The top line says:
+
+```text
+These courses can be taken together: 10 complete timetables
+```
+
+**Step 2.** Press ↑ and Enter to open CHEM101. Press ↓ twice to select lab B1, and Enter to pin it.
+The number beside a section is how many timetables it allows. B1 only goes with lecture L1, so the
+grid now has both.
+
+```text
+These courses can be taken together: 2 complete timetables
+╭ CHEM101  (←→ other courses) ─────╮╭ Week ────────────────────────────────────╮
+│  lec L1 MoWeFr 09:00           2 ││   Mon     Tue     Wed     Thu     Fri    │
+│● lab B1 Mo 14:00               2 ││09▌CHEM101 .      ▌CHEM101 .      ▌CHEM101│
+│× lec L2 MoWeFr 11:00    shut out ││10 .       .       .       .       .      │
+│× lab B2 Tu 14:00        shut out ││11 .       .       .       .       .      │
+│× lab B3 We 14:00        shut out ││12 .       .       .       .       .      │
+│× lab B4 Th 14:00        shut out ││13 .       .       .       .       .      │
+│                                  ││14▌CHEM101 .       .       .       .      │
+│                                  ││15▌lab B1  .       .       .       .      │
+│                                  ││16▌        .       .       .       .      │
+```
+
+**Step 3.** Press → to open MATH101, and ↓ twice to select lecture L1, which is shut out. The panel
+below the grid says why. Press `]` to scroll to the end of it.
+
+```text
+╭ MATH101 lecture L1  ([ ] scroll) ────────────────────────────────────────────╮
+│Shut out by pinning CHEM101 lab B1 while taking CHEM101.                      │
+│  That leaves no CHEM101 lecture:                                            ┃│
+│  CHEM101 lecture L1 (09:00-09:50) clashes with MATH101 lecture L1           ┃│
+│  (09:00-09:50) on Mon in weeks 1-12.                                        ┃│
+│  CHEM101 lab B1 is tied to lecture L1, not L2.                              ┃│
+│To get it back, unpin CHEM101 lab B1.                                        ┃│
+╰──────────────────────────────────────────────────────────────────────────────╯
+```
+
+**Step 4.** Press ↑ and Enter to pin lecture L3 instead. That leaves one timetable, and the top line
+says:
+
+```text
+The timetable is finished: press p to print it
+```
+
+**Step 5.** Press `p`, and then `q` to quit. The program has saved this page as
+timetables/timetable-1.txt, and the next page gets the next number.
+
+```text
+WEEKLY TIMETABLE
+
+   Mon            Tue            Wed            Thu            Fri
+09|CHEM101       |MATH101       |CHEM101       |MATH101       |CHEM101
+  |lec L1        |lec L3        |lec L1        |lec L3        |lec L1
+  |09:00-09:50   |09:00-10:20   |09:00-09:50   |09:00-10:20   |09:00-09:50
+10 .             |Turing G2      .             |Turing G2      .
+
+
+11 .              .              .              .              .
+
+
+12 .              .              .              .              .
+
+
+13 .              .              .              .              .
+
+
+14|CHEM101        .              .              .              .
+  |lab B1
+  |14:00-16:50
+15|Curie Lab A    .              .              .              .
+  |
+  |
+16|               .              .              .              .
+  |
+  |
+
+CHEM101  General Chemistry
+  lecture L1  Mon Wed Fri 09:00-09:50, Curie 101, weeks 1-12
+  lab B1      Mon 14:00-16:50, Curie Lab A, weeks 1, 3, 5, 7, 9, 11
+
+MATH101  Calculus I
+  lecture L3  Tue Thu 09:00-10:20, Turing G2, weeks 1-12
+```
+
+If you start the program with `--printer NAME`, `p` also sends the page to that printer with `lp`.
+
+## The screen
+The grid has the sections that are pinned or are the only ones left. It marks the selected section
+with `?`, or with `×` if that's shut out. Classes in alternate weeks are side by side. A busy time
+has `░` down its left edge, or `#` on the page.
 
 | Key | What it does |
 |-|-|
@@ -22,39 +119,34 @@ press `p`.
 | `p` | Prints the timetable, once only one is left |
 | `u`, `n`, `q` | Undoes a change, starts on the next student, or quits |
 
+In a course with a pinned lab, Enter on another lab moves the pin there, and likewise for lectures.
+The key help says "move" just where that works. If something else shuts the section out too, such as
+a pinned lecture that it can't go with, the pin stays and the explanation says what's in the way.
+
 No key with Alt closes the search or a busy time's line, changes a choice, prints or quits. Some edit
 the text, as Alt-Backspace deletes a word. If Esc and the next key arrive too close together to tell
 from Alt (within 50 ms, or while the screen is waiting), they're read as Alt. So that what follows
 still only types, Alt-A and Alt-B open the search and the line wherever `a` and `b` do.
 
-In a course with a pinned lab, Enter on another lab moves the pin there, and likewise for lectures.
-The key help says "move" where that works. If something else shuts the section out too, such as a
-pinned lecture that it can't go with, the pin stays and the explanation says what's in the way.
-
-The grid has the sections that are pinned or are the only ones left. It marks the selected section
-with `?`, or with `×` if that's shut out. Classes in alternate weeks are side by side. A busy
-time has `░` down its left edge, or `#` on the page.
-
-`p` saves a page of text as timetables/timetable-N.txt. If you start the program with
-`--printer NAME`, it also sends the page to that printer with `lp`.
-
 ## Busy times
-A student can have twelve, each typed as `name, days, start-end, weeks, building`:
+A student can have up to twelve busy times. Press `b`, and type one as
+`name, days, start-end, weeks, building`:
 
     Job, Tue, 13:00-17:00
     Care, Mon Fri, 08:00-09:30, 1-6 8
     Gym, Mon, 08:00-08:55, , Turing
 
-Days, times and weeks are written as in the term's file, with spaces between items. No weeks means
-every week, and no building means no walk. A night shift takes two lines. The building needn't have
-classes, if the walks join it to every one that has.
+Days, times and weeks are written as in the term's file, with spaces between items. A busy time with
+no weeks is in every week from 0 to 53, and one with no building needs no walk. A night shift takes
+two lines. The building needn't have classes, if the walks join it to every one that has.
 
 A start or an end whose hour is one digit from 1 to 7 is refused, so write 1:00 as `13:00` or
 `01:00`. Nothing else is caught: `8:00-10:00` always means the morning, and so does `1:00` in the
 term's file.
 
 ## The term's files
-Both are CSV in UTF-8, with a header. The first has a row for each time that a section meets:
+The program reads two files, which are both CSV in UTF-8, with a header. The first has a row for
+each time that a section meets:
 
 | Column | Example | |
 |-|-|-|
@@ -91,9 +183,10 @@ a lecture group of each course that has lectures, and a lab of each that has lab
 - **Offers.** A section of a picked course is on offer exactly when some complete timetable has it.
   So a pin never leads to a dead end.
 - **Choices.** Picking a course, pinning a section, or adding or changing a busy time keeps every
-  other choice in its place. Unpinning takes away just that pin, removing a busy time just that one,
-  and dropping a course just that course and its pins. There are never more than six courses or
-  twelve busy times. A busy time whose line has no mistake is only refused as a thirteenth.
+  other choice in its place, and a changed busy time keeps its own. Unpinning takes away just that
+  pin, removing a busy time just that one, and dropping a course just that course and its pins.
+  There are never more than six courses or twelve busy times. A busy time whose line has no mistake
+  is only refused as a thirteenth.
 - **The grid.** The sections that are chosen for it, besides the selected one, are just the pins and
   any lecture or lab that's the only one its course has left.
 - **Moves.** A pin moves to another lab of its course, or from a lecture to another, exactly when
@@ -115,8 +208,8 @@ a lecture group of each course that has lectures, and a lab of each that has lab
   timetable's, each under its own course, with every pin among them.
 
 ## What's only tested
-These are tested on random terms of up to six courses in up to five buildings, against a plain
-listing of every timetable:
+The following jobs are tested on random terms of up to six courses in up to five buildings, against
+a plain listing of every timetable:
 - **Reading the files.** A term is written out with its rows, columns and spellings in any order,
   and has to come back with the same sections, meetings, weeks, ties and walks. Splitting rows' weeks
   over several rows has to load the very same term.
@@ -129,16 +222,16 @@ listing of every timetable:
   and draw each under its day and time. It has to list every busy time too.
 
 Examples cover the mistakes in a file or a busy time's line, the other keys, the grid on the screen,
-saving the page, and that "too many" is only shown for a count that might not fit. Generated runs
-check that neither a count from the background nor an explanation is ever shown for other choices,
-that what follows `a` or `b` only types, wherever it's pressed, and that a busy time changes no day,
-hour or class on a grid. Every ASCII key and a few others are pressed with Alt in the list, a course,
-the search and the line. `lp` is only tried against a stand-in.
+saving the page, and that "too many" is only shown for a count that might not fit in 128 bits.
+Generated runs check that neither a count from the background nor an explanation is ever shown for
+other choices, that what follows `a` or `b` only types, wherever it's pressed, and that a busy time
+changes no day, hour or class on a grid. Every ASCII key and a few others are pressed with Alt in
+the list, a course, the search and the line. `lp` is only tried against a stand-in.
 
 ## How long it takes
 Counting runs in the background, so offers, pins and explanations don't wait for it, and each pin
-shortens it. These waits were measured for six courses with 6 lecture groups each, at scattered
-times:
+shortens it. A count that might not fit in 128 bits is shown as "too many". These waits were
+measured for six courses with 6 lecture groups each, at scattered times:
 
 | Labs a course | How often they meet | Wait |
 |-|-|-|
@@ -147,10 +240,12 @@ times:
 | 30 | twice | 1.6 s |
 | 60 | twice | 36 s |
 
-The last three are for the term of bug 3 in REVIEWS.md, and other terms can take longer. With 30
-such labs and lectures on any two days, a count took 4 s. With 60 labs a course that meet twice in
-just two of the courses, it took two minutes. With 60 that meet once, 8 lecture groups each take up
-to about 8 s, and 12 over a minute.
+The last three are for the term that test/labs_twice_a_week.stet draws. There each lecture group
+meets for an hour on Monday, Wednesday and Friday, or on Tuesday and Thursday. Each lab has two
+hours on one weekday and one on another, and every class is in one building between 8:00 and 18:00.
+Other terms can take longer. With 30 such labs and lectures on any two days, a count took 4 s. With
+60 labs a course that meet twice in just two of the courses, it took two minutes. With 60 that meet
+once, 8 lecture groups each take up to about 8 s, and 12 over a minute.
 
 The screen does wait for the offers and for a new explanation. That's usually too short to notice,
 but it took up to two seconds where six courses with 6 lecture groups and 60 labs each only just
