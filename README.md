@@ -250,5 +250,7 @@ once, 8 lecture groups each take up to about 8 s, and 12 over a minute.
 The screen does wait for the offers and for a new explanation. That's usually too short to notice,
 but it took up to two seconds where six courses with 6 lecture groups and 60 labs each only just
 fitted, or only just didn't. With twelve busy times as well, an explanation took up to four seconds.
-With 12 lecture groups each and no busy times, the screen waited nine. A row for each week makes no
-difference. No key works meanwhile, not even Ctrl-C, and nothing limits the wait.
+With 12 lecture groups each and no busy times, the screen waited nine. That term had every class
+between 9:00 and 14:00, in five buildings, and test/row_for_each_week.stet draws it with 6 groups. A
+row for each week makes no difference. No key works meanwhile, not even Ctrl-C, and nothing limits
+the wait.
